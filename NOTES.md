@@ -1,0 +1,37 @@
+# Notes
+
+## Open questions
+- **Does she learn several pieces side by side, or one after another?** We took it to be side by side. So each piece has its own place and its own pace, since a fugue goes slower than a waltz. The days that she has left are those of the piece whose gap she'll reach first, and days are never added up across pieces.
+- **Should her place move on by itself as days pass?** We took it that it shouldn't, since only she may change it. Days are days of practice from the place that she last recorded, and her volunteers are told how long ago that was.
+- **Is there one musician?** We let anyone start a board, and let a volunteer help several musicians.
+- **May she proofread on her own board?** We took it that she may not, since the brief gives that work to volunteers. She may volunteer on someone else's.
+
+## Rules that always hold
+
+### Who may see and do what
+| Who | Sees | Does |
+|-|-|-|
+| A visitor | The sign-in form | Joins, or signs in |
+| Anyone with an account | The name of a musician whose invitation link they have | Starts a board of their own, or asks to help on one |
+| A musician | All of her board, and who is asking to help | Enters pieces and passages, sets her pace and place, lets volunteers in and removes them, releases a stalled claim, and reports a problem in a proofread passage |
+| A volunteer | The pieces, passages and history of each musician who has let them in | Claims a passage, and delivers, sends back or releases what they've claimed. They may leave |
+| Staff and admins | The list of accounts, and no more of a board than anyone else | Invite and disable accounts. Admins give roles |
+
+### Her material
+1. Her material is only the proofread bars that follow her place with no break. It ends at the first gap, whatever is ready beyond that.
+2. A bar that's in no passage is a gap too.
+3. She's never told that she has a day of material unless there's a whole day of it.
+4. Only she can change her pace, her place or anything else about her pieces.
+5. Only she can add or remove her passages. They lie within their piece, and no bar is in two of them.
+
+### The work
+6. Nobody proofreads their own transcription, even after it has been sent back and someone else has corrected it.
+7. A passage is only proofread once one volunteer has delivered its transcription, and another its proofreading.
+8. One volunteer at a time holds a passage. Nobody is given work that they didn't claim, and only its holder can deliver it.
+9. A passage that someone holds can't be removed.
+
+### The team
+10. Only she can let a volunteer in, and only one who has asked.
+11. Nobody but she and her volunteers can see her board or work on it. Someone who has left holds none of her passages.
+
+## Other rules
