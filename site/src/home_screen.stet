@@ -1,0 +1,27 @@
+// The first screen, which depends on what the person is here for.
+import ../../src/boards
+import ./layout { Shell }
+
+view Home() at "/" in Shell {
+  live has_board = await Server.boards.has_board()
+
+  if @has_board { <h1>"Your board is ready"</h1> } else { <Welcome/> }
+}
+
+view Welcome() {
+  <hgroup>
+    <h1>"Welcome"</h1>
+    <p>"A musician lists the passages that she needs, and her volunteers keep them coming."</p>
+  </hgroup>
+  <div class="columns">
+    <div class="card stack">
+      <h2>"I learn music from braille"</h2>
+      <p>"Enter your pieces and your pace, and always know how many days of material you have."</p>
+      <button class="primary" on.click={await Server.boards.start()}>"Start my board"</button>
+    </div>
+    <div class="card stack">
+      <h2>"I transcribe or proofread"</h2>
+      <p>"Ask the musician for her invitation link. Once she has let you in, her work is here."</p>
+    </div>
+  </div>
+}
