@@ -1,0 +1,109 @@
+// Who may make each move on a passage, and what the move does. Nothing here reads the store.
+import ../share/stages { Move, Stage }
+
+// What someone is on one board.
+pub type Part = musician | volunteer
+
+pub data Actor { id: Text, part: Part }
+
+pub data Progress {
+  stage: Stage = :to_transcribe,
+
+  // The volunteer who holds the passage, or who proofread it once it's finished.
+  worker_id: Text? = none,
+
+  // Everyone who has ever delivered a transcription of it. A correction keeps most of the first
+  // transcriber's braille, so nobody is taken off this list.
+  transcriber_ids: List<Text> = [],
+}
+
+pub fn Progress.is_held_by(self, id: Str) -> Bool { @stage.is_claimed() and @worker_id == id }
+
+pub type Refusal =
+  | wrong_stage
+  | taken
+  | not_holder
+  | own_transcription
+  | volunteers_only
+  | musician_only
+
+pub table Refusal.message(self) -> Str {
+  :wrong_stage       => "That passage isn't at that stage now. Please look at it again."
+  :taken             => "That passage has already been claimed."
+  :not_holder        => "You don't hold that passage. Your claim may have been released."
+  :own_transcription => "You transcribed that passage, so someone else has to proofread it."
+  :volunteers_only   => "Only your volunteers can claim your passages."
+  :musician_only     => "Only the musician can report a problem in a proofread passage."
+}
+
+// Says why the actor may not make this move, or gives none if they may.
+pub fn Progress.refusal(self, actor: Actor, move: Move) -> Refusal? {
+  spec is_volunteer = actor.part == :volunteer
+
+  // These say exactly when a move is allowed, so refusing every move wouldn't pass.
+  claim if move == :claim_transcription {
+    (result is none) == (is_volunteer and @stage == :to_transcribe)
+  }
+
+  claim if move == :claim_proofreading {
+    (result is none)
+      == (is_volunteer and @stage == :to_proofread and not @transcriber_ids.has(actor.id))
+  }
+
+  claim if move == :deliver_transcription {
+    (result is none) == (@stage == :transcribing and @worker_id == actor.id)
+  }
+
+  claim if move == :deliver_proofreading {
+    (result is none)
+      == (@stage == :proofreading and @worker_id == actor.id and not @transcriber_ids.has(actor.id))
+  }
+
+  is_proofreading = move is :claim_proofreading | :deliver_proofreading
+  if is_proofreading and @transcriber_ids.has(actor.id) { return :own_transcription }
+  refusal_at(move, @stage, actor.part, is_holder: @is_held_by(actor.id))
+}
+
+// The first row that matches wins.
+table refusal_at(move: Move, stage: Stage, part: Part, is_holder: Bool) -> Refusal? {
+  :claim_transcription or :claim_proofreading | _      | :musician  | _     => :volunteers_only
+  :claim_transcription                | :to_transcribe | _          | _     => none
+  :claim_transcription                | :transcribing  | _          | _     => :taken
+  :claim_proofreading                 | :to_proofread  | _          | _     => none
+  :claim_proofreading                 | :proofreading  | _          | _     => :taken
+  :claim_transcription or :claim_proofreading | _      | _          | _     => :wrong_stage
+  :reopen                             | _              | :volunteer | _     => :musician_only
+  :reopen                             | :proofread     | _          | _     => none
+  :reopen                             | _              | _          | _     => :wrong_stage
+  :release                            | :transcribing  | :musician  | _     => none
+  :release                            | :proofreading  | :musician  | _     => none
+  :release                            | _              | :musician  | _     => :wrong_stage
+  _                                   | _              | _          | false => :not_holder
+  :release                            | _              | _          | true  => none
+  :deliver_transcription              | :transcribing  | _          | true  => none
+  :deliver_proofreading or :send_back | :proofreading  | _          | true  => none
+  _                                   | _              | _          | _     => :wrong_stage
+}
+
+// The progress after a move that `refusal` allows.
+pub fn Progress.after(self, actor_id: Text, move: Move) -> Progress {
+  var transcriber_ids = @transcriber_ids
+  if move == :deliver_transcription and not transcriber_ids.has(actor_id) {
+    transcriber_ids.push(actor_id)
+  }
+
+  stage = stage_after(move, @stage)
+  is_waiting = stage is :to_transcribe | :to_proofread
+  Progress { stage, worker_id: if is_waiting { none } else { actor_id }, transcriber_ids }
+}
+
+table stage_after(move: Move, stage: Stage) -> Stage {
+  :claim_transcription   | _             => :transcribing
+  :deliver_transcription | _             => :to_proofread
+  :claim_proofreading    | _             => :proofreading
+  :deliver_proofreading  | _             => :proofread
+  :send_back             | _             => :to_transcribe
+  :release               | :proofreading => :to_proofread
+  :release               | _             => :to_transcribe
+  :reopen                | _             => :to_proofread
+}
