@@ -35,3 +35,6 @@
 11. Nobody but she and her volunteers can see her board or work on it. Someone who has left holds none of her passages.
 
 ## Other rules
+- Bars are numbered from 1 to at most 9999. A pickup counts as part of bar 1, and a movement that starts again at 1 is a piece of its own.
+- A pace is a whole number of bars a day, from 1 to 999.
+- Her place may go back, or past a gap, since she may forget bars or learn some by ear. It can't pass the end of the piece.

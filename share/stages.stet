@@ -10,5 +10,5 @@ pub type Move =
   | claim_proofreading
   | deliver_proofreading
   | send_back  // The proofreader has found mistakes for a transcriber to correct.
-  | release  // A claim is given up, or taken back by the musician.
-  | reopen  // The musician has found a problem in a passage that was proofread.
+  | release    // A claim is given up, or taken back by the musician.
+  | reopen     // The musician has found a problem in a passage that was proofread.

@@ -22,3 +22,12 @@
 .sign-in-again > .row { order: -1 }
 .sign-in-again::backdrop { background: var(--background) }
 fieldset[name=code] { display: contents }
+
+/* Forms */
+.piece-form { max-width: 48rem }
+.fields { display: grid; gap: 1rem; grid-template-columns: repeat(auto-fit, minmax(11rem, 1fr)) }
+.place-form, .place-form label { display: flex; flex-flow: row wrap; align-items: center; gap: .5rem .75rem }
+.place-form input { width: 5rem }
+.place-form :is(.field-error, .form-error) { order: 1; flex-basis: 100% }
+
+.note { white-space: pre-line; overflow-wrap: anywhere }

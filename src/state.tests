@@ -1,11 +1,25 @@
 // These tests break each rule in `State.rules` on purpose. The mutations never do, so nothing else
 // would notice if a rule were weakened or removed.
 
-// Clara has a board.
+// Clara has a board, with a nocturne of 34 bars.
 fn sample_state() -> State {
   var sample = State {}
   sample.boards.insert("clara", Board { invitation_code: "code" })
+  sample.pieces.insert("nocturne", Private("clara", nocturne()))
   sample
+}
+
+fn nocturne() -> Piece {
+  Piece {
+    title: "Nocturne",
+    composer: "",
+    bar_count: 34,
+    pace: 4,
+    instructions: "",
+    is_for_later: false,
+    place: 0,
+    place_recorded_at: Moment.epoch(),
+  }
 }
 
 // Returns the name of the rule that `user_id` would break by making this edit to the sample.
@@ -28,4 +42,14 @@ test "only she can start or change her board" {
   expect broken_rule("clara", db => db.boards.put("clara", board)) is none
   expect broken_rule("bo", Role.admin.rank(), db => db.boards.put(each("clara", "ann"), board))
     == "only she can start or change her board"
+}
+
+test "only she can change her pieces, pace or place" {
+  rule = "only she can change her pieces, pace or place"
+  changed = each(Piece { ..nocturne(), pace: 9 }, Piece { ..nocturne(), place: 9 })
+  expect broken_rule("clara", db => db.pieces.put("nocturne", Private("clara", changed))) is none
+  expect broken_rule("bo", db => db.pieces.put("nocturne", Private(each("clara", "bo"), changed)))
+    == rule
+  expect broken_rule("bo", db => db.pieces.put("new", Private("clara", changed))) == rule
+  expect broken_rule("bo", Role.admin.rank(), db => db.pieces.remove("nocturne")) == rule
 }

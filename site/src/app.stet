@@ -5,6 +5,8 @@ import ./layout { Layout }
 import ./account_screen
 import ./home_screen
 import ./people_screen
+import ./piece_forms
+import ./piece_screen
 import ./reset_screens
 import ./sign_in { SignInForm }
 

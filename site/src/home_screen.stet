@@ -1,11 +1,12 @@
 // The first screen, which depends on what the person is here for.
 import ../../src/boards
+import ./board_screen { Board }
 import ./layout { Shell }
 
 view Home() at "/" in Shell {
-  live has_board = await Server.boards.has_board()
+  live board = await Server.boards.mine()
 
-  if @has_board { <h1>"Your board is ready"</h1> } else { <Welcome/> }
+  if @board is some(board) { <Board board={board}/> } else { <Welcome/> }
 }
 
 view Welcome() {

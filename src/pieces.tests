@@ -1,0 +1,91 @@
+import test_tabs { css }
+import server/scenarios { TestClient, wait }
+import ./account { joined }
+import ./boards { musician }
+import ./main { play }
+
+with scenarios
+
+pub fn add_piece(owner: TestClient, title: Str, bar_count: Int, pace: Int, place: Int = 0) -> Text {
+  owner.send(Server.pieces.add(Details { title, bar_count, pace }, place))
+}
+
+test "she adds a piece, changes its pace, records her place and removes it" with test_tabs {
+  play(() => {
+    tab = musician("Clara").open_tab("/")
+    tab.click("Add a piece")
+    tab.type("Title", "Nocturne")
+    tab.type("Composer", "Chopin")
+    tab.type("Length in bars", "34")
+    tab.type("Pace in bars a day", "4")
+    tab.type("Instructions for volunteers", "Bar over bar, please.")
+    tab.click("Add the piece")
+    expect tab.is_visible("Chopin. 34 bars, not begun, at 4 bars a day.")
+    expect tab.is_visible("Bar over bar, please.")
+
+    tab.type("Learned through bar, in Nocturne", "6")
+    tab.click("Save my place in Nocturne")
+    tab.click("Edit piece or pace")
+    tab.type("Pace in bars a day", "1")
+    tab.click("Save")
+    expect tab.is_visible("Chopin. Learned through bar 6 of 34, at 1 bar a day.")
+
+    tab.click("Edit piece or pace")
+    tab.click("Remove this piece")
+    tab.click("Remove")
+    expect tab.address() == "/" and tab.count(css(".piece")) == 0
+  })
+}
+
+test "a pace of nothing, or a place past the end, is explained" with test_tabs {
+  play(() => {
+    clara = musician("Clara")
+    tab = clara.open_tab("/pieces/{add_piece(clara, "Nocturne", 34, pace: 4, place: 20)}")
+    tab.type("Learned through bar, in Nocturne", "35")
+    tab.click("Save my place in Nocturne")
+    expect tab.is_visible("Your place can't be bar 35 in a piece that ends at bar 34.")
+
+    tab.click("Edit piece or pace")
+    tab.type("Length in bars", "19")
+    tab.click("Save")
+    expect tab.is_visible("Your place can't be bar 20 in a piece that ends at bar 19.")
+    tab.type("Pace in bars a day", "0")
+    tab.click("Save")
+    expect tab.is_visible("Enter a pace from 1 to 999 bars a day.")
+  })
+}
+
+test "a screen that's behind can't undo the place that she saved since" {
+  play(() => {
+    clara = musician("Clara")
+    id = add_piece(clara, "Nocturne", 34, pace: 4)
+    _ = clara.send(Server.pieces.set_place(id, Edit.of(0, 12)))
+    expect clara.send(Server.pieces.set_place(id, Edit.of(0, 4))) fails e
+      and e.code == "changed_elsewhere"
+  })
+}
+
+test "a piece is added once, whatever the network does" with test_tabs {
+  play(() => {
+    clara = musician("Clara")
+    tab = clara.open_tab("/new-piece")
+    tab.type("Title", "Nocturne")
+    tab.type("Length in bars", "34")
+    tab.type("Pace in bars a day", "4")
+    tab.set_network(each(:lost_request(1), :lost_reply(1), :repeat(5s)))
+    tab.click("Add the piece")
+    wait(45s)
+    expect clara.send(Server.boards.mine())?.pieces.size == 1
+  })
+}
+
+test "a stranger can't see or change her piece, or add one without a board" {
+  play(() => {
+    (clara, stranger) = (musician("Clara"), joined("Mal"))
+    id = add_piece(clara, "Nocturne", 34, pace: 4)
+    expect stranger.send(Server.boards.piece(id)) fails e and e.kind is :not_found
+    expect stranger.send(Server.pieces.set_place(id, Edit.of(0, 4))) fails e
+      and e.kind is :not_found
+    expect add_piece(stranger, "Waltz", 16, pace: 4) fails e and e.kind is :forbidden
+  })
+}
