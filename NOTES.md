@@ -38,3 +38,4 @@
 - Bars are numbered from 1 to at most 9999. A pickup counts as part of bar 1, and a movement that starts again at 1 is a piece of its own.
 - A pace is a whole number of bars a day, from 1 to 999.
 - Her place may go back, or past a gap, since she may forget bars or learn some by ear. It can't pass the end of the piece.
+- A piece has up to 200 passages. A passage's bars can't be edited, since work may have been done on them, so she removes it and adds another.

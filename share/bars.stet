@@ -10,3 +10,45 @@ pub type Place = Int
 
 // Bars a day.
 pub type Pace = Int where 1 <= it <= 999, "Enter a pace from 1 to 999 bars a day."
+
+// A run of bars, which includes both of its ends.
+pub data Span { first: Bar, last: Bar } where first <= last
+
+pub fn Span.size(self) -> Int { @last - @first + 1 }
+pub fn Span.has(self, bar: Int) -> Bool { @first <= bar <= @last }
+
+pub fn Span.overlaps(self, other: Span) -> Bool {
+  claim result == (any bar in @first..=@last { other.first <= bar <= other.last })
+
+  @has(other.first) or other.has(@first)
+}
+
+// Cuts the span into parts of `size` bars. The last may be shorter.
+pub fn Span.split(self, size: Bar) -> List<Span> {
+  var parts = List<Span>(), first: Int = @first
+  while first <= @last {
+    parts.push(Span { first, last: min(first + size - 1, @last) })
+    first += size
+  }
+
+  parts
+}
+
+// A screen reader may read "5–8" as a subtraction, or skip the dash.
+pub fn Span.words(self) -> Text {
+  if @first == @last { "bar {@first}" } else { "bars {@first} to {@last}" }
+}
+
+pub fn Span.heading(self) -> Text { @words().replace("bar", "Bar") }
+
+// The runs of a piece's bars that are in none of `spans`.
+pub fn left_out(spans: [Span], bar_count: Bar) -> List<Span> {
+  var gaps = List<Span>(), next = 1
+  for span in spans.sorted_by(it => it.first) {
+    if next < span.first { gaps.push(Span { first: next, last: span.first - 1 }) }
+    next = max(next, span.last + 1)
+  }
+
+  if next <= bar_count { gaps.push(Span { first: next, last: bar_count }) }
+  gaps
+}

@@ -3,7 +3,7 @@
 import calls
 import server/backend { User }
 import server/private_rows { Reader }
-import ./state { Piece, State }
+import ./state { Passage, Piece, State }
 import ./workflow { Actor }
 
 // Someone who may see one board. Only `viewer_of` makes one, so a query can't skip its test.
@@ -60,4 +60,14 @@ pub fn own_piece(db: State, user: User, id: Str) -> Piece {
   }
 
   found
+}
+
+// ## Passages
+
+const no_passage = "That passage has been removed, or isn't on a board that you can see."
+
+pub fn passage(db: State, user: User, id: Str) -> (Viewer, Passage) {
+  found = db.passages.get(id) else fail calls.not_found(no_passage)
+  viewer = viewer_of(db, user, found.musician_id) else fail calls.not_found(no_passage)
+  (viewer, found)
 }

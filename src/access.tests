@@ -4,6 +4,7 @@ import server/two_worlds
 import ./account { joined, signed_in }
 import ./boards { musician }
 import ./main { play }
+import ./passages { add_passages }
 import ./people { invited }
 import ./pieces { add_piece }
 
@@ -45,7 +46,8 @@ fn set_up_users(name: Str) -> Customer {
   expect signed_out.post("/_calls/sign_out", "").status() == 204
   ((clerk, _), (leaver, leaver_id)) =
     (invited("clerk-{name}", :staff), invited("left-{name}", :staff))
-  _ = add_piece(user, "A nocturne for {name}", 34, pace: 4)
+  piece_id = add_piece(user, "A nocturne for {name}", 34, pace: 4)
+  add_passages(user, piece_id, 1, 16)
   Customer {
     people: [user],
     staff: [copy admin, copy clerk],  // They may see every user's data.

@@ -15,10 +15,10 @@ export mutation start(edit db: State, edit tx: Tx) {
 
 export query mine(user: User, db: State) -> BoardReport? {
   viewer = try access.viewer_of(db, user, user.id)
-  BoardReport { pieces: viewer.pieces(db).map((id, saved) => reports.on_piece(id, saved)) }
+  BoardReport { pieces: viewer.pieces(db).map((id, saved) => reports.on_piece(db, id, saved)) }
 }
 
 export query piece(user: User, db: State, id: Text) -> PieceReport {
   (_, saved) = access.piece(db, user, id)
-  reports.on_piece(id, saved)
+  reports.on_piece(db, id, saved)
 }

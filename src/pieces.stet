@@ -4,6 +4,7 @@ import server/backend { Tx, User }
 import server/private_rows { Private }
 import ../share/bars { Bar, Pace, Place }
 import ./access
+import ./passages
 import ./state { Composer, Note, Piece, State, Title }
 
 pub data Details {
@@ -49,6 +50,13 @@ export query to_edit(user: User, db: State, id: Text) -> Details {
 export mutation update(user: User, edit db: State, id: Text, change: Edit<Details>) -> Details {
   piece = access.own_piece(db, user, id)
   details = change.over(Details.of(piece))
+  for _, passage in db.passages_of(id) {
+    if passage.bars.last > details.bar_count {
+      problem = "The passage of {passage.bars.words()} goes past that. Remove it first."
+      fail calls.invalid(problem, field: "bar_count")
+    }
+  }
+
   db.pieces.put(id, Private(user.id, details.to_piece(piece.place, piece.place_recorded_at)))
   details
 }
@@ -69,5 +77,6 @@ export mutation set_place(
 
 export mutation remove(user: User, edit db: State, id: Text, seen: Seen<Details>) {
   seen.check_unchanged(Details.of(access.own_piece(db, user, id)))
+  passages.remove_all_of(edit db, id)
   db.pieces.remove(id)
 }

@@ -1,11 +1,12 @@
 // What the server saves, and the rules that it follows. Rows are held in memory, and each change is
 // synced to a log on disk before the reply is sent.
 import server/members
-import server/private_rows { Private }
+import server/private_rows { Private, Reader }
 import server/saved_state
 import server/store
-import ../share/bars { Bar, Pace, Place }
+import ../share/bars { Bar, Pace, Place, Span }
 import ./roles { Role }
+import ./workflow { Progress }
 
 // A form shows the message that follows each `where`.
 pub type UserName = Text
@@ -38,15 +39,38 @@ pub PieceIndexes is store.Indexes<Text, Private<Piece>> {
   fn add_keys(edit self, _id: Text, piece: Private<Piece>) { @musician.add(piece.owner) }
 }
 
+pub data Passage {
+  musician_id: Text,
+  piece_id: Text,
+  bars: Span,
+  progress: Progress = Progress {},
+  moved_at: Moment,  // when it came to its present stage
+
+  // This goes up with each move, so that a screen that's out of date can be told from a fresh one.
+  revision: Int = 0,
+}
+
+pub data PassageIndexes { piece: store.Index<Text> }
+
+pub PassageIndexes is store.Indexes<Text, Passage> {
+  fn add_keys(edit self, _id: Text, passage: Passage) { @piece.add(passage.piece_id) }
+}
+
 // The owner of every private row is the musician whose board it's on.
 pub type State {
   // By user id. Show these to others, and not email addresses.
   pub names: store.Table<Text, UserName> = store.Table(),
   pub boards: store.Table<Text, Board> = store.Table(),
   pub pieces: store.Table<Text, Private<Piece>, store.InMemory, PieceIndexes> = store.Table(),
+  pub passages: store.Table<Text, Passage, store.InMemory, PassageIndexes> = store.Table(),
 }
 
 pub State is store.Tables
+
+// A piece's passages, by id.
+pub fn State.passages_of(self, piece_id: Str) -> Map<Text, Passage> {
+  @passages.all_with_key(it => it.piece, piece_id).to_map()
+}
 
 pub const database = saved_state.Database<State>.new()
 
@@ -69,7 +93,7 @@ pub State is saved_state.Stored {
   // This runs after every change, whichever mutation, job or sign-up made it. If a rule is broken,
   // nothing is saved. Those with `proved require` are also proved for every mutation.
   fn rules(before: State, after: State, edit tx: saved_state.Tx) {
-    State { names, boards, pieces } = after
+    State { names, boards, pieces, passages } = after
 
     only_own_name = names.all_changes(before.names, (member_id, _, _) => member_id == tx.user_id)
     tx.guard_rule(
@@ -85,5 +109,61 @@ pub State is saved_state.Stored {
       and pieces.all_new_values(before.pieces, piece => piece.owner, id => id == tx.user_id)
     kept_pieces = tx.keeps_rule("only she can change her pieces, pace or place", only_own_pieces)
     proved require kept_pieces
+
+    only_own_passages = passages.all_changes(before.passages, (_, was, now) => match (was, now) {
+      (some(a), some(b)) =>
+        a.musician_id == b.musician_id and a.piece_id == b.piece_id and a.bars == b.bars
+      (some(passage), none) | (none, some(passage)) => passage.musician_id == tx.user_id
+      (none, none) => true
+    })
+
+    tx.guard_rule(
+      "only she adds or removes her passages, and their bars never change",
+      only_own_passages,
+    )
+
+    claims_stay = passages.all_changes(before.passages, (_, was, now) => {
+      now is not none or was?.progress.stage.is_claimed() != true
+    })
+
+    kept_claims = tx.keeps_rule("a passage that someone holds can't be removed", claims_stay)
+    proved require kept_claims
   }
+
+  // These are about how rows agree with one another, and a new release tests them on every row.
+  fn invariants(before: State, after: State, edit checks: saved_state.Checks) {
+    State { pieces, passages, .. } = after
+
+    // This can be broken by saving a passage, or by shortening or removing its piece.
+    saved_ones_fit = passages.all_changes(before.passages, (_, _, now) => {
+      passage = now else return true
+      after.has_room_for(passage, private_rows.read_as(passage.musician_id))
+    })
+
+    others_still_fit = pieces.all_changes(before.pieces, (id, _, _) => {
+      after.passages_of(id).all((_, passage) => {
+        after.has_room_for(passage, private_rows.read_as(passage.musician_id))
+      })
+    })
+
+    checks.guard_rule(
+      "a passage lies within one of its musician's pieces",
+      saved_ones_fit and others_still_fit,
+    )
+
+    // The one passage that it overlaps is itself.
+    are_apart = passages.all_new_values(
+      before.passages,
+      passage => (passage.piece_id, passage.bars),
+      ((piece_id, bars)) => after.passages_of(piece_id)
+          .count((_, other) => other.bars.overlaps(bars))
+        == 1,
+    )
+    checks.guard_rule("no bar is in two passages", are_apart)
+  }
+}
+
+fn State.has_room_for(self, passage: Passage, reader: Reader) -> Bool {
+  stored = @pieces.get(passage.piece_id) else return false
+  stored.read(reader) is some(piece) and passage.bars.last <= piece.bar_count
 }

@@ -1,12 +1,23 @@
 // These tests break each rule in `State.rules` on purpose. The mutations never do, so nothing else
 // would notice if a rule were weakened or removed.
 
-// Clara has a board, with a nocturne of 34 bars.
-fn sample_state() -> State {
+// Clara has a board, with a nocturne of 34 bars. Its one passage, the opening, is bars 1 to 8.
+fn sample_state(progress: Progress) -> State {
   var sample = State {}
   sample.boards.insert("clara", Board { invitation_code: "code" })
   sample.pieces.insert("nocturne", Private("clara", nocturne()))
+  sample.passages.insert("opening", passage(1, 8, progress))
   sample
+}
+
+fn passage(first: Int, last: Int, progress: Progress = Progress {}) -> Passage {
+  Passage {
+    musician_id: "clara",
+    piece_id: "nocturne",
+    bars: Span { first, last },
+    progress,
+    moved_at: Moment.epoch(),
+  }
 }
 
 fn nocturne() -> Piece {
@@ -23,8 +34,13 @@ fn nocturne() -> Piece {
 }
 
 // Returns the name of the rule that `user_id` would break by making this edit to the sample.
-fn broken_rule(user_id: Str, role: Int = 0, make_edit: fn(edit State)) -> Text? {
-  before = sample_state()
+fn broken_rule(
+  user_id: Str,
+  role: Int = 0,
+  opening: Progress = Progress {},
+  make_edit: fn(edit State),
+) -> Text? {
+  before = sample_state(opening)
   var after = copy before, tx = saved_state.fake_tx(user_id, Moment.epoch(), role)
   make_edit(edit after)
   saved_state.run_rules(before, after, edit tx)
@@ -52,4 +68,33 @@ test "only she can change her pieces, pace or place" {
     == rule
   expect broken_rule("bo", db => db.pieces.put("new", Private("clara", changed))) == rule
   expect broken_rule("bo", Role.admin.rank(), db => db.pieces.remove("nocturne")) == rule
+}
+
+test "only she adds or removes her passages, and their bars never change" {
+  rule = "only she adds or removes her passages, and their bars never change"
+  expect broken_rule("clara", db => db.passages.put("next", passage(9, 34))) is none
+  expect broken_rule("bo", db => db.passages.put("next", passage(9, 34))) == rule
+  expect broken_rule("bo", db => db.passages.remove("opening")) == rule
+  expect broken_rule("clara", db => db.passages.put("opening", passage(1, 9))) == rule
+}
+
+test "a passage that someone holds can't be removed" {
+  held = Progress { stage: :transcribing, worker_id: "ann" }
+  expect broken_rule("clara", opening: held, db => db.passages.remove("opening"))
+    == "a passage that someone holds can't be removed"
+}
+
+test "a passage lies within one of its musician's pieces" {
+  rule = "a passage lies within one of its musician's pieces"
+  shortened = Private("clara", Piece { ..nocturne(), bar_count: 7 })
+  intruder = Passage { ..passage(9, 12), musician_id: "bo" }
+  expect broken_rule("clara", db => db.passages.put("next", passage(9, 35))) == rule
+  expect broken_rule("clara", db => db.pieces.put("nocturne", shortened)) == rule
+  expect broken_rule("clara", db => db.pieces.remove("nocturne")) == rule
+  expect broken_rule("bo", db => db.passages.put("next", intruder)) == rule
+}
+
+test "no bar is in two passages" {
+  expect broken_rule("clara", db => db.passages.put("next", passage(8, 12)))
+    == "no bar is in two passages"
 }

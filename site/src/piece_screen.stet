@@ -1,6 +1,11 @@
-// One piece.
+// One piece, with its passages in order.
+import locale
+import ../../share/bars
 import ../../src/boards
+import ../../src/reports { PieceReport }
 import ./layout { Shell }
+import ./passage_form { PassageForm }
+import ./passage_row { PassageRow }
 import ./place_form { PlaceForm }
 import ./wording
 
@@ -23,4 +28,24 @@ view PieceScreen(id: Text) at "/pieces/{id}" in Shell {
       <p class="note">{@details.instructions}</p>
     </section>
   }
+  <Passages piece={@piece}/>
+}
+
+view Passages(piece: PieceReport) {
+  live left_out =
+    bars.left_out(piece.passages.map(passage => passage.bars), piece.details.bar_count)
+
+  // This takes the focus if the row or the form that had it goes.
+  <section tabindex="-1">
+    <h2>"Passages"</h2>
+    if not piece.passages.is_empty() {
+      <ol class="list">
+        for passage in piece.passages { <PassageRow passage={passage}/> }
+      </ol>
+    }
+    if @left_out.first() is some(suggested) {
+      <p>"Not in any passage yet: {locale.list(@left_out.map(span => span.words()))}."</p>
+      <PassageForm piece_id={piece.id} suggested={suggested}/>
+    }
+  </section>
 }

@@ -1,0 +1,22 @@
+pub fn span(first: Int, last: Int) -> Span { Span { first, last } }
+
+type SmallBar = Int where 1 <= it <= 30
+
+expect span(5, 8).words() == "bars 5 to 8" and span(5, 5).heading() == "Bar 5"
+expect span(3, 20).split(8) == [span(3, 10), span(11, 18), span(19, 20)]
+expect span(max_bar, max_bar).split(max_bar) == [span(max_bar, max_bar)]
+expect left_out([span(9, 12), span(3, 4)], 13) == [span(1, 2), span(5, 8), span(13, 13)]
+
+test "a split puts each bar in just one part" (a: SmallBar, b: SmallBar, size: SmallBar) {
+  whole = span(min(a, b), max(a, b))
+  for bar in 0..=31 {
+    expect whole.split(size).count(part => part.has(bar)) == (if whole.has(bar) { 1 } else { 0 })
+  }
+}
+
+test "a bar is left out just when no span has it" (ends: List<(SmallBar, SmallBar)>) {
+  spans = ends.map(((a, b)) => span(min(a, b), max(a, b)))
+  for bar in 1..=30 {
+    expect left_out(spans, 30).any(gap => gap.has(bar)) != spans.any(it => it.has(bar))
+  }
+}

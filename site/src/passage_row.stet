@@ -1,0 +1,34 @@
+// A passage in a piece's list.
+import calls
+import widgets/dialog
+import widgets/toasts
+import ../../src/passages
+import ../../src/reports { PassageReport }
+
+pub view PassageRow(passage: PassageReport) {
+  <li class="passage" tabindex="-1">
+    <div>
+      <strong>{passage.bars.heading()}</strong>
+      <small>"Waiting for a transcriber"</small>
+    </div>
+    <RemoveButton passage={passage}/>
+  </li>
+}
+
+view RemoveButton(passage: PassageReport) {
+  live decision = calls.deciding_on(passage.revision)
+
+  <button
+    class="ghost"
+    aria-label="Remove {passage.bars.words()}"
+    on.click={
+      bars = passage.bars.words()
+      if await dialog.confirm("Remove {bars}?", accept: "Remove", is_destructive: true) {
+        await Server.passages.remove(passage.id, @decision.seen)
+        toasts.show("Removed {bars}.")
+      }
+    }
+  >
+    "Remove"
+  </button>
+}

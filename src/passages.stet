@@ -1,0 +1,68 @@
+// Dividing a piece into passages.
+import calls { Seen }
+import server/backend { Tx, User }
+import ../share/bars { Bar, Span }
+import ./access
+import ./state { Passage, State }
+
+// Every report on a piece reads all of its passages, so their number is limited.
+const max_passages = 200
+
+// Adds the bars as one passage, or as several of `size` bars each.
+export mutation add(
+  user: User,
+  edit db: State,
+  edit tx: Tx,
+  piece_id: Text,
+  first: Bar,
+  last: Bar,
+  size: Bar?,
+) -> List<Span> {
+  piece = access.own_piece(db, user, piece_id)
+  if last < first {
+    fail calls.invalid("The last bar can't come before the first.", field: "last")
+  }
+
+  if last > piece.bar_count {
+    fail calls.invalid("This piece ends at bar {piece.bar_count}.", field: "last")
+  }
+
+  whole = Span { first, last }
+  existing = db.passages_of(piece_id).values()
+  if existing.first_where(other => other.bars.overlaps(whole)) is some(clash) {
+    fail calls.invalid("That overlaps the passage of {clash.bars.words()}.")
+  }
+
+  parts = whole.split(size else whole.size())
+  if existing.size + parts.size > max_passages {
+    fail calls.invalid("A piece can have up to {max_passages} passages. Try longer ones.")
+  }
+
+  for bars in parts {
+    id = tx.new_id()
+    db.passages.insert(id, Passage { musician_id: user.id, piece_id, bars, moved_at: tx.now })
+  }
+
+  parts
+}
+
+export mutation remove(user: User, edit db: State, id: Text, seen_revision: Seen<Int>) {
+  (_, passage) = access.passage(db, user, id)
+  _ = access.own_piece(db, user, passage.piece_id)
+  check_unclaimed(passage)
+  seen_revision.check_unchanged(passage.revision)
+  db.passages.remove(id)
+}
+
+pub fn remove_all_of(edit db: State, piece_id: Str) {
+  for id in db.passages.all_with_key(it => it.piece, piece_id).keys() {
+    check_unclaimed(db.passages.get(id) else continue)
+    db.passages.remove(id)
+  }
+}
+
+fn check_unclaimed(passage: Passage) {
+  if passage.progress.stage.is_claimed() {
+    fail calls.invalid("Someone is working on {passage.bars.words()}. Release their claim first.")
+  }
+}
