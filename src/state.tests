@@ -10,7 +10,7 @@ fn sample_state(progress: Progress) -> State {
   sample
 }
 
-fn passage(first: Int, last: Int, progress: Progress = Progress {}) -> Passage {
+pub fn passage(first: Int, last: Int, progress: Progress = Progress {}) -> Passage {
   Passage {
     musician_id: "clara",
     piece_id: "nocturne",
@@ -20,7 +20,7 @@ fn passage(first: Int, last: Int, progress: Progress = Progress {}) -> Passage {
   }
 }
 
-fn nocturne() -> Piece {
+pub fn nocturne() -> Piece {
   Piece {
     title: "Nocturne",
     composer: "",

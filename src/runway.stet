@@ -1,0 +1,58 @@
+// How far the musician can go in one piece, and what stops her there. The claims hold for any list
+// of passages, in any order.
+import ../share/bars { Bar, Place, Span }
+import ../share/lead { Lead }
+import ./state { Passage, Piece }
+
+// `gap` is the first missing passage, or a run of bars that's in no passage. It's none if the piece
+// is ready to its end.
+pub data Runway { ready: Lead, gap: Span? }
+
+spec fn is_proofread(bar: Int, passages: [Passage]) -> Bool {
+  any it in passages {
+    it.progress.stage == :proofread and it.bars.first <= bar <= it.bars.last
+  }
+}
+
+pub fn measure(piece: Piece, passages: [Passage]) -> Runway {
+  spec next = piece.place + result.ready.bars + 1
+
+  // Her material is the proofread bars after her place, and it only ends at a gap or the last bar.
+  claim every bar in piece.place + 1..next { is_proofread(bar, passages) }
+  claim not is_proofread(next, passages)
+  claim result.ready.pace == piece.pace
+
+  // She's never told that all is well while a bar ahead of her is missing.
+  claim (result.gap is none)
+    == (every bar in piece.place + 1..=piece.bar_count { is_proofread(bar, passages) })
+
+  // The gap has the first bar that she lacks, and is a passage whenever one has that bar.
+  claim if result.gap is some(gap) {
+    gap.first <= next <= gap.last
+      and (any it in passages { it.bars == gap })
+        == (any it in passages { it.bars.first <= next <= it.bars.last })
+  }
+
+  reach = last_ready_bar(piece.place, passages)
+  Runway {
+    ready: Lead { bars: reach - piece.place, pace: piece.pace },
+    gap: if reach < piece.bar_count { gap_at(reach + 1, piece.bar_count, passages) } else { none },
+  }
+}
+
+fn last_ready_bar(place: Place, passages: [Passage]) -> Place {
+  var reach = place
+  while passages.first_where(it => it.progress.stage == :proofread and it.bars.has(reach + 1))
+      is some(found) {
+    reach = found.bars.last
+  }
+
+  reach
+}
+
+fn gap_at(bar: Bar, bar_count: Bar, passages: [Passage]) -> Span {
+  if passages.first_where(it => it.bars.has(bar)) is some(missing) { return missing.bars }
+
+  following = passages.filter(it => it.bars.first > bar).map(it => it.bars.first).min()
+  Span { first: bar, last: if following is some(first) { first - 1 } else { bar_count } }
+}
