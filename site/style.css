@@ -24,7 +24,7 @@
 fieldset[name=code] { display: contents }
 
 /* Forms */
-.piece-form { max-width: 48rem }
+.form-card { max-width: 48rem }
 .fields { display: grid; gap: 1rem; grid-template-columns: repeat(auto-fit, minmax(11rem, 1fr)) }
 .place-form, .place-form label { display: flex; flex-flow: row wrap; align-items: center; gap: .5rem .75rem }
 .place-form input { width: 5rem }

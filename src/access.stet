@@ -3,31 +3,84 @@
 import calls
 import server/backend { User }
 import server/private_rows { Reader }
-import ./state { Passage, Piece, State }
+import ./state { Offer, Offers, Passage, Piece, State }
 import ./workflow { Actor }
 
 // Someone who may see one board. Only `viewer_of` makes one, so a query can't skip its test.
 pub check Viewer { reader: Reader, pub readonly musician_id: Text, pub readonly actor: Actor }
 
-// Gives none unless the user is this board's musician.
-pub fn viewer_of(db: State, user: User, musician_id: Str) -> Viewer? {
-  claim (result is not none) == (db.boards.has(musician_id) and user.id == musician_id)
+// Gives none unless the user is this board's musician or one of her volunteers.
+pub fn viewer_of(db: State, user: User, musician_id: Text) -> Viewer? {
+  claim (result is not none)
+    == (db.boards.has(musician_id)
+      and (user.id == musician_id or db.volunteers.has((musician_id, user.id))))
   claim if result is some(found) {
-    found.reader.owner == musician_id and found.actor.id == user.id
+    found.reader.owner == musician_id
+      and found.actor.id == user.id
+      and (found.actor.part == :musician) == (user.id == musician_id)
   }
 
-  if not db.boards.has(musician_id) or user.id != musician_id { return none }
-  Viewer {
-    reader: private_rows.read_as(musician_id),
-    musician_id,
-    actor: Actor { id: user.id, part: :musician },
-  }
+  if not db.boards.has(musician_id) { return none }
+  actor = try db.actor_on(musician_id, user.id)
+  Viewer { reader: private_rows.read_as(musician_id), musician_id, actor }
 }
 
 pub fn Viewer.is_musician(self) -> Bool { @actor.part == :musician }
 
 pub fn own_board(db: State, user: User) -> Viewer {
   viewer_of(db, user, user.id) else fail calls.forbidden("You haven't started a board yet.")
+}
+
+pub fn board(db: State, user: User, musician_id: Text) -> Viewer {
+  viewer_of(db, user, musician_id) else fail calls.not_found("That isn't a board that you can see.")
+}
+
+// The boards on which the user is a volunteer.
+pub fn helped_boards(db: State, user: User) -> List<Viewer> {
+  keys = db.volunteers.all_with_key(it => it.person, user.id).keys()
+  keys.filter_map(((musician_id, _)) => viewer_of(db, user, musician_id))
+}
+
+// ## The team
+
+pub type Standing = stranger | asking | volunteer | musician
+
+// The id of the musician whose link has this code, and how the user stands with her.
+pub fn invitation(db: State, user: User, code: Text) -> (Text, Standing) {
+  (musician_id, _) = db.boards.find(it => it.invitation_code, code)
+    else fail calls.not_found("That link doesn't work. Ask the musician for a new one.")
+
+  if musician_id == user.id { return (musician_id, :musician) }
+  key = (musician_id, user.id)
+  if db.volunteers.has(key) { return (musician_id, :volunteer) }
+  (musician_id, if db.requests.has(key) { :asking } else { :stranger })
+}
+
+// The ids of the musicians who have yet to answer the user.
+pub fn asked_musicians(db: State, user: User) -> List<Text> {
+  db.requests.all_with_key(it => it.person, user.id).keys().map(key => key.0)
+}
+
+pub data OwnTeam { invitation_code: Text, volunteers: Map<Text, Offer>, asking: Map<Text, Offer> }
+
+// Only the musician sees her link, and what people told her when they asked.
+pub fn own_team(db: State, user: User) -> OwnTeam {
+  viewer = own_board(db, user)
+  OwnTeam {
+    invitation_code: db.boards.get(user.id)?.invitation_code else panic("she has a board"),
+    volunteers: viewer.offers_in(db.volunteers),
+    asking: viewer.offers_in(db.requests),
+  }
+}
+
+fn Viewer.offers_in(self, table: Offers) -> Map<Text, Offer> {
+  var offers = Map<Text, Offer>()
+  for row in table.all().under(@musician_id) {
+    stored = row.value()
+    if stored.read(@reader) is some(offer) { offers[row.key().1] = offer }
+  }
+
+  offers
 }
 
 // ## Pieces

@@ -7,6 +7,7 @@ import ./main { play }
 import ./passages { add_passages }
 import ./people { invited }
 import ./pieces { add_piece }
+import ./team { code_of, enlist }
 
 // This fails if a user can see or change what's another's, or use what's only for staff. It finds
 // each export by itself.
@@ -15,6 +16,9 @@ test "each route keeps users apart" with scenarios {
   access_test.run(play, set_up_users, [
     :shared("/_calls/account/join"),
     :shared("/_calls/reset/*"),
+    // An invitation link works for whoever has it.
+    :shared_input("POST /_calls/team/invitation", "code"),
+    :shared_input("POST /_calls/team/ask", "code"),
   ])
 }
 
@@ -48,6 +52,8 @@ fn set_up_users(name: Str) -> Customer {
     (invited("clerk-{name}", :staff), invited("left-{name}", :staff))
   piece_id = add_piece(user, "A nocturne for {name}", 34, pace: 4)
   add_passages(user, piece_id, 1, 16)
+  _ = enlist(user, leaver)
+  joined("asker-{name}").send(Server.team.ask(code_of(user), "I'd like to help {name}."))
   Customer {
     people: [user],
     staff: [copy admin, copy clerk],  // They may see every user's data.

@@ -1,6 +1,8 @@
 // What the page is told about a piece and its passages.
 import ../share/bars { Place, Span }
 import ../share/stages { Stage }
+import ./access { Viewer }
+import ./account
 import ./pieces { Details }
 import ./state { Passage, Piece, State }
 
@@ -8,16 +10,22 @@ pub data PassageReport { key id: Text, revision: Int, bars: Span, stage: Stage, 
 
 pub data PieceReport {
   key id: Text,
+  musician_id: Text,
+  musician: Text,
+  is_mine: Bool,
   details: Details,
   place: Place,
   place_recorded_at: Moment,
   passages: List<PassageReport>,  // in the order of their bars
 }
 
-pub fn on_piece(db: State, id: Text, piece: Piece) -> PieceReport {
+pub fn on_piece(db: State, viewer: Viewer, id: Text, piece: Piece) -> PieceReport {
   passages = db.passages_of(id)
   PieceReport {
     id,
+    musician_id: viewer.musician_id,
+    musician: account.name_of(db, viewer.musician_id),
+    is_mine: viewer.is_musician(),
     details: Details.of(piece),
     place: piece.place,
     place_recorded_at: piece.place_recorded_at,

@@ -6,7 +6,7 @@ import server/saved_state
 import server/store
 import ../share/bars { Bar, Pace, Place, Span }
 import ./roles { Role }
-import ./workflow { Progress }
+import ./workflow { Actor, Progress }
 
 // A form shows the message that follows each `where`.
 pub type UserName = Text
@@ -21,6 +21,26 @@ pub type Note = Text where it.char_count() <= 1_000, "Keep this to 1,000 charact
 // A musician's board, which goes by her account's id. The code is in the link that she gives to
 // volunteers.
 pub data Board { invitation_code: Text }
+
+pub data BoardIndexes { invitation_code: store.Index<Text> }
+
+pub BoardIndexes is store.Indexes<Text, Board> {
+  fn add_keys(edit self, _id: Text, board: Board) {
+    @invitation_code.add_unique(board.invitation_code)
+  }
+}
+
+// What someone tells a musician when they ask to help.
+pub data Offer { email: Text, message: Note }
+
+pub data OfferIndexes { person: store.Index<Text> }
+
+pub OfferIndexes is store.Indexes<(Text, Text), Private<Offer>> {
+  fn add_keys(edit self, key: (Text, Text), _offer: Private<Offer>) { @person.add(key.1) }
+}
+
+// The key is the musician's id and then the other person's.
+pub type Offers = store.Table<(Text, Text), Private<Offer>, store.InMemory, OfferIndexes>
 
 pub data Piece {
   title: Title,
@@ -60,12 +80,20 @@ pub PassageIndexes is store.Indexes<Text, Passage> {
 pub type State {
   // By user id. Show these to others, and not email addresses.
   pub names: store.Table<Text, UserName> = store.Table(),
-  pub boards: store.Table<Text, Board> = store.Table(),
+  pub boards: store.Table<Text, Board, store.InMemory, BoardIndexes> = store.Table(),
+  pub requests: Offers = store.Table(),    // those that she hasn't answered
+  pub volunteers: Offers = store.Table(),  // those that she has accepted
   pub pieces: store.Table<Text, Private<Piece>, store.InMemory, PieceIndexes> = store.Table(),
   pub passages: store.Table<Text, Passage, store.InMemory, PassageIndexes> = store.Table(),
 }
 
 pub State is store.Tables
+
+// Gives none for someone who has no part on this musician's board.
+pub fn State.actor_on(self, musician_id: Text, id: Text) -> Actor? {
+  if id == musician_id { return Actor { id, part: :musician } }
+  if @volunteers.has((musician_id, id)) { Actor { id, part: :volunteer } } else { none }
+}
 
 // A piece's passages, by id.
 pub fn State.passages_of(self, piece_id: Str) -> Map<Text, Passage> {
@@ -93,7 +121,7 @@ pub State is saved_state.Stored {
   // This runs after every change, whichever mutation, job or sign-up made it. If a rule is broken,
   // nothing is saved. Those with `proved require` are also proved for every mutation.
   fn rules(before: State, after: State, edit tx: saved_state.Tx) {
-    State { names, boards, pieces, passages } = after
+    State { names, boards, requests, volunteers, pieces, passages } = after
 
     only_own_name = names.all_changes(before.names, (member_id, _, _) => member_id == tx.user_id)
     tx.guard_rule(
@@ -104,6 +132,25 @@ pub State is saved_state.Stored {
     only_own_board = boards.all_changes(before.boards, (id, _, _) => id == tx.user_id)
     kept_boards = tx.keeps_rule("only she can start or change her board", only_own_board)
     proved require kept_boards
+
+    ask_for_themselves = requests.all_changes(before.requests, (key, _, now) => {
+      (musician_id, person_id) = key
+      tx.user_id == (if now is none { musician_id } else { person_id })
+    })
+
+    kept_requests =
+      tx.keeps_rule("people ask for themselves, and only she answers", ask_for_themselves)
+    proved require kept_requests
+
+    are_let_in = volunteers.all_changes(before.volunteers, (key, _, now) => {
+      (musician_id, person_id) = key
+      if now is none { return tx.user_id == musician_id or tx.user_id == person_id }
+      tx.user_id == musician_id and before.requests.has(key)
+    })
+
+    kept_team =
+      tx.keeps_rule("she chooses her volunteers from those who ask, and they may leave", are_let_in)
+    proved require kept_team
 
     only_own_pieces = pieces.all_old_rows(before.pieces, piece => piece.owner == tx.user_id)
       and pieces.all_new_values(before.pieces, piece => piece.owner, id => id == tx.user_id)

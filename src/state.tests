@@ -1,10 +1,13 @@
 // These tests break each rule in `State.rules` on purpose. The mutations never do, so nothing else
 // would notice if a rule were weakened or removed.
 
-// Clara has a board, with a nocturne of 34 bars. Its one passage, the opening, is bars 1 to 8.
+// Clara has a board, with a nocturne of 34 bars. Its one passage, the opening, is bars 1 to 8. Ann
+// and Bo are her volunteers, and Cy has asked to be.
 fn sample_state(progress: Progress) -> State {
   var sample = State {}
   sample.boards.insert("clara", Board { invitation_code: "code" })
+  for id in ["ann", "bo"] { sample.volunteers.insert(("clara", id), offer()) }
+  sample.requests.insert(("clara", "cy"), offer())
   sample.pieces.insert("nocturne", Private("clara", nocturne()))
   sample.passages.insert("opening", passage(1, 8, progress))
   sample
@@ -19,6 +22,8 @@ pub fn passage(first: Int, last: Int, progress: Progress = Progress {}) -> Passa
     moved_at: Moment.epoch(),
   }
 }
+
+fn offer() -> Private<Offer> { Private("clara", Offer { email: "", message: "" }) }
 
 pub fn nocturne() -> Piece {
   Piece {
@@ -97,4 +102,20 @@ test "a passage lies within one of its musician's pieces" {
 test "no bar is in two passages" {
   expect broken_rule("clara", db => db.passages.put("next", passage(8, 12)))
     == "no bar is in two passages"
+}
+
+test "people ask for themselves, and only she answers" {
+  rule = "people ask for themselves, and only she answers"
+  expect broken_rule("di", db => db.requests.put(("clara", "di"), offer())) is none
+  expect broken_rule("clara", db => db.requests.put(("clara", "di"), offer())) == rule
+  expect broken_rule("bo", db => db.requests.remove(("clara", "cy"))) == rule
+}
+
+test "she chooses her volunteers from those who ask, and they may leave" {
+  rule = "she chooses her volunteers from those who ask, and they may leave"
+  expect broken_rule("clara", db => db.volunteers.put(("clara", "cy"), offer())) is none
+  expect broken_rule(each("clara", "bo"), db => db.volunteers.remove(("clara", "bo"))) is none
+  expect broken_rule("clara", db => db.volunteers.put(("clara", "di"), offer())) == rule
+  expect broken_rule(each("bo", "cy"), db => db.volunteers.put(("clara", "cy"), offer())) == rule
+  expect broken_rule("ann", db => db.volunteers.remove(("clara", "bo"))) == rule
 }

@@ -1,9 +1,12 @@
 // A user's own account.
+import router
 import ../../src/account
+import ../../src/boards
 import ./layout { Field, Shell }
 
 view AccountScreen() at "/account" in Shell {
   live is_staff = await Server.account.is_staff()
+  live parts = await Server.boards.my_parts()
   var is_changed = false
 
   <title>"Your account"</title>
@@ -39,4 +42,19 @@ view AccountScreen() at "/account" in Shell {
       if @is_changed { "Your password has been changed." }
     </p>
   </form>
+  if not @parts.is_musician {
+    <section>
+      <h2>"Do you learn music from braille?"</h2>
+      <p>
+        <button
+          on.click={
+            await Server.boards.start()
+            router.push("/")
+          }
+        >
+          "Start my own board"
+        </button>
+      </p>
+    </section>
+  }
 }

@@ -4,11 +4,14 @@ import site
 import ./layout { Layout }
 import ./account_screen
 import ./home_screen
+import ./join_screen
 import ./people_screen
 import ./piece_forms
 import ./piece_screen
 import ./reset_screens
 import ./sign_in { SignInForm }
+import ./team_screen
+import ./work_screen
 
 const config = site.Config {}
 

@@ -2,11 +2,23 @@
 import ../../src/boards
 import ./board_screen { Board }
 import ./layout { Shell }
+import ./work_screen { Work }
 
 view Home() at "/" in Shell {
   live board = await Server.boards.mine()
+  live helped = await Server.boards.helped()
+  live parts = await Server.boards.my_parts()
 
-  if @board is some(board) { <Board board={board}/> } else { <Welcome/> }
+  if @board is some(board) {
+    <Board board={board}/>
+  } else if not @helped.is_empty() {
+    <Work helped={@helped}/>
+  } else {
+    <Welcome/>
+  }
+  for i, musician in @parts.waiting_for key i {
+    <p class="alert">"You've asked to help {musician}, who hasn't answered yet."</p>
+  }
 }
 
 view Welcome() {

@@ -4,6 +4,7 @@ import router
 import widgets/dialog
 import widgets/toasts
 import ../../src/account
+import ../../src/boards
 import ./sign_in { SignInAgain }
 
 // Goes around every screen.
@@ -26,6 +27,7 @@ pub view VisitorLayout(children: view()) in Layout { <main class="flow narrow">c
 // Goes around the screens that need an account.
 pub view Shell(children: view()) in Layout {
   live name = await Server.account.my_name()
+  live parts = await Server.boards.my_parts()
 
   task live { await Server.follow_changes() }
 
@@ -35,6 +37,13 @@ pub view Shell(children: view()) in Layout {
       // This icon has the six dots of a braille cell.
       <a class="brand" href="/"><Icon name={icons.grip_vertical}/>"Bars Ahead"</a>
       <nav aria-label="Main">
+        if @parts.is_musician {
+          <NavLink section="">"My board"</NavLink>
+          <NavLink section="volunteers">"Volunteers"</NavLink>
+        }
+        if @parts.is_volunteer {
+          <NavLink section="work" is_home={not @parts.is_musician}>"Work"</NavLink>
+        }
         <NavLink section="account">"Account"</NavLink>
       </nav>
       <div class="row">
@@ -46,8 +55,10 @@ pub view Shell(children: view()) in Layout {
   </div>
 }
 
-view NavLink(section: Str, children: view()) {
-  live is_current = (router.segments().first() else "") == section
+// `is_home` says that the home page shows this section too.
+view NavLink(section: Str, is_home: Bool = false, children: view()) {
+  live shown = router.segments().first() else ""
+  live is_current = @shown == section or (is_home and @shown == "")
 
   <a href="/{section}" aria-current={if @is_current { "page" }}>
     children()

@@ -7,7 +7,7 @@ import ./layout { Field }
 pub view PassageForm(piece_id: Text, suggested: Span) {
   // allow(unchecked-edit): It only adds, and its defaults are just the first bars that are left out.
   <form
-    class="card piece-form"
+    class="card form-card"
     on.submit={
       added = await Server.passages.add(piece_id, form)
       form.reset()

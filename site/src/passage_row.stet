@@ -3,15 +3,15 @@ import calls
 import widgets/dialog
 import widgets/toasts
 import ../../src/passages
-import ../../src/reports { PassageReport }
+import ../../src/reports { PassageReport, PieceReport }
 
-pub view PassageRow(passage: PassageReport) {
+pub view PassageRow(piece: PieceReport, passage: PassageReport) {
   <li class="passage" tabindex="-1">
     <div>
       <strong>{passage.bars.heading()}</strong>
       <small>"Waiting for a transcriber"</small>
     </div>
-    <RemoveButton passage={passage}/>
+    if piece.is_mine { <RemoveButton passage={passage}/> }
   </li>
 }
 

@@ -14,7 +14,7 @@ view NewPiece() at "/new-piece" in Shell {
   <title>"Add a piece"</title>
   <h1>"Add a piece"</h1>
   <form
-    class="card piece-form"
+    class="card form-card"
     edits={edit @draft}
     key={1}
     on.submit={
@@ -48,7 +48,7 @@ view EditPiece(id: Text) at "/pieces/{id}/edit" in Shell {
   <title>"Edit {@details.title}"</title>
   <h1>"Edit {@details.title}"</h1>
   <form
-    class="card piece-form"
+    class="card form-card"
     edits={edit @draft}
     key={id}
     on.submit={

@@ -19,9 +19,13 @@ view PieceScreen(id: Text) at "/pieces/{id}" in Shell {
       <h1>{@details.title}</h1>
       <p>{wording.byline(@piece)}</p>
     </hgroup>
-    <a class="button" href="/pieces/{id}/edit">"Edit piece or pace"</a>
+    if @piece.is_mine {
+      <a class="button" href="/pieces/{id}/edit">"Edit piece or pace"</a>
+    } else {
+      <a class="button" href="/boards/{@piece.musician_id}">"{@piece.musician}'s board"</a>
+    }
   </header>
-  <PlaceForm piece={@piece}/>
+  if @piece.is_mine { <PlaceForm piece={@piece}/> }
   if not @details.instructions.is_blank() {
     <section>
       <h2>"Instructions for volunteers"</h2>
@@ -40,12 +44,12 @@ view Passages(piece: PieceReport) {
     <h2>"Passages"</h2>
     if not piece.passages.is_empty() {
       <ol class="list">
-        for passage in piece.passages { <PassageRow passage={passage}/> }
+        for passage in piece.passages { <PassageRow piece={piece} passage={passage}/> }
       </ol>
     }
     if @left_out.first() is some(suggested) {
       <p>"Not in any passage yet: {locale.list(@left_out.map(span => span.words()))}."</p>
-      <PassageForm piece_id={piece.id} suggested={suggested}/>
+      if piece.is_mine { <PassageForm piece_id={piece.id} suggested={suggested}/> }
     }
   </section>
 }

@@ -1,0 +1,80 @@
+// How volunteers join a board and leave it. They ask by the musician's link, and she lets them in.
+import calls
+import server/backend { Tx, User }
+import server/private_rows { Private }
+import ./access
+import ./access { Standing }
+import ./account
+import ./state { Board, Note, Offer, State }
+
+pub data Invitation { musician: Text, standing: Standing }
+pub data Helper { key id: Text, name: Text, email: Text, message: Text }
+pub data Team { invitation_code: Text, volunteers: List<Helper>, asking: List<Helper> }
+
+// ## For a volunteer
+
+export query invitation(user: User, db: State, code: Text) -> Invitation {
+  (musician_id, standing) = access.invitation(db, user, code)
+  Invitation { musician: account.name_of(db, musician_id), standing }
+}
+
+export mutation ask(user: User, edit db: State, edit tx: Tx, code: Text, message: Note) {
+  (musician_id, standing) = access.invitation(db, user, code)
+  if standing == :musician { fail calls.invalid("You can't volunteer on your own board.") }
+  if standing != :stranger { return }
+
+  email = tx.members.get(user.id)?.name else ""
+  db.requests.put((musician_id, user.id), Private(musician_id, Offer { email, message }))
+}
+
+export mutation leave(user: User, edit db: State, musician_id: Text) {
+  db.volunteers.remove((musician_id, user.id))
+}
+
+// ## For the musician
+
+export query mine(user: User, db: State) -> Team {
+  people = access.own_team(db, user)
+  Team {
+    invitation_code: people.invitation_code,
+    volunteers: helpers(db, people.volunteers),
+    asking: helpers(db, people.asking),
+  }
+}
+
+fn helpers(db: State, offers: Map<Text, Offer>) -> List<Helper> {
+  offers
+    .map((id, offer) => Helper {
+      id,
+      name: account.name_of(db, id),
+      email: offer.email,
+      message: offer.message,
+    })
+    .sorted_by(it => it.name[..])
+}
+
+export mutation let_in(edit db: State, edit tx: Tx, person_id: Text) {
+  key = (tx.user_id, person_id)
+  offer = db.requests.get(key) else fail calls.not_found("That request has already been answered.")
+  db.requests.remove(key)
+  db.volunteers.put(key, offer)
+}
+
+export mutation decline(edit db: State, edit tx: Tx, person_id: Text) {
+  key = (tx.user_id, person_id)
+  if not db.requests.has(key) {
+    fail calls.not_found("That request has already been answered.")
+  }
+
+  db.requests.remove(key)
+}
+
+export mutation dismiss(user: User, edit db: State, person_id: Text) {
+  db.volunteers.remove((user.id, person_id))
+}
+
+export mutation replace_link(user: User, edit db: State, edit tx: Tx) {
+  _ = access.own_board(db, user)
+  invitation_code = tx.new_id()
+  db.boards.put(user.id, Board { invitation_code })
+}

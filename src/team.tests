@@ -1,0 +1,104 @@
+import calls { Edit, Seen }
+import test_tabs { css, open_tab }
+import server/scenarios { TestClient, becomes_true, wait }
+import ./account { join_by_form, joined, signed_in }
+import ./boards { musician }
+import ./main { play }
+import ./passages { add_passages }
+import ./pieces { add_piece, Details }
+
+with scenarios
+
+pub fn code_of(owner: TestClient) -> Text { owner.send(Server.team.mine()).invitation_code }
+
+// Puts someone on the owner's board, and returns their id.
+pub fn enlist(owner: TestClient, person: TestClient) -> Text {
+  person.send(Server.team.ask(code_of(owner), ""))
+  id = copy owner.send(Server.team.mine()).asking[0].id
+  owner.send(Server.team.let_in(id))
+  id
+}
+
+pub fn volunteer(owner: TestClient, name: Str) -> TestClient {
+  person = joined(name)
+  _ = enlist(owner, person)
+  person
+}
+
+test "a visitor follows her link, joins, asks, is let in, and later leaves" with test_tabs {
+  play(() => {
+    clara = musician("Clara")
+    _ = add_piece(clara, "Nocturne", 34, pace: 4)
+    (hers, link) = (clara.open_tab("/volunteers"), "/join/{code_of(clara)}")
+    expect hers.value("Link").starts_with("http") and hers.value("Link").ends_with(link)
+
+    his = open_tab(link, browser: "Bo's")
+    join_by_form(his, "Bo")
+    his.type("A few words about yourself", "Certified in 2019.")
+    his.click("Ask to help")
+    expect becomes_true(5s, () => hers.is_visible("Certified in 2019."))
+    expect hers.is_visible("Bo@example.com")
+
+    wait(1s)
+    hers.click("Let Bo in")
+    his.visit("/")
+    his.click("Clara's board")
+    his.click("Nocturne")
+    expect his.count(css("form")) == 0 and not his.is_visible("Edit piece or pace")
+
+    his.click("Work")
+    his.click("Leave Clara's board")
+    his.click("Yes, leave")
+    expect clara.send(Server.team.mine()).volunteers.is_empty()
+  })
+}
+
+test "a volunteer can't change her pace, her place, her pieces or her passages" {
+  play(() => {
+    clara = musician("Clara")
+    (bo, id) = (volunteer(clara, "Bo"), add_piece(clara, "Nocturne", 34, pace: 4))
+    add_passages(clara, id, 1, 8)
+    piece = bo.send(Server.boards.piece(id))
+    faster = Edit.of(piece.details, Details { ..piece.details, pace: 9 })
+    expect bo.send(Server.pieces.update(id, faster)) fails e and e.kind is :forbidden
+    expect bo.send(Server.pieces.set_place(id, Edit.of(0, 4))) fails e and e.kind is :forbidden
+    expect bo.send(Server.pieces.remove(id, Seen.of(piece.details))) fails e
+      and e.kind is :forbidden
+    expect add_passages(bo, id, 9, 16) fails e and e.kind is :forbidden
+    expect bo.send(Server.passages.remove(piece.passages[0].id, Seen.of(0))) fails e
+      and e.kind is :forbidden
+  })
+}
+
+test "her board is closed to an admin, and to someone who has only asked, or was removed" {
+  play(() => {
+    (clara, asking, removed) = (musician("Clara"), joined("Mal"), joined("Bo"))
+    id = add_piece(clara, "Nocturne", 34, pace: 4)
+    clara.send(Server.team.dismiss(enlist(clara, removed)))
+    asking.send(Server.team.ask(code_of(clara), ""))
+    asking_id = copy clara.send(Server.team.mine()).asking[0].id
+    board_id = clara.send(Server.boards.mine())?.musician_id else never
+    for outsider in [asking, removed, signed_in("admin")] {
+      expect outsider.send(Server.team.let_in(asking_id)) fails e and e.kind is :not_found
+      expect outsider.send(Server.boards.piece(id)) fails e and e.kind is :not_found
+      expect outsider.send(Server.boards.one(board_id)) fails e and e.kind is :not_found
+      expect outsider.send(Server.boards.helped()).is_empty()
+    }
+  })
+}
+
+test "she declines someone and replaces her link, so they can't ask again" with test_tabs {
+  play(() => {
+    (clara, mal) = (musician("Clara"), joined("Mal"))
+    asking = Server.team.ask(code_of(clara), "")
+    mal.send(asking)
+    expect clara.send(asking) fails e and e.message == "You can't volunteer on your own board."
+
+    tab = clara.open_tab("/volunteers")
+    tab.click("Decline Mal")
+    tab.click("Replace the link")
+    tab.click("Yes, replace")
+    expect mal.send(asking) fails e and e.message.contains("Ask the musician for a new one.")
+    expect clara.send(Server.team.mine()).asking.is_empty()
+  })
+}
