@@ -27,6 +27,12 @@ pub fn viewer_of(db: State, user: User, musician_id: Text) -> Viewer? {
 
 pub fn Viewer.is_musician(self) -> Bool { @actor.part == :musician }
 
+fn Viewer.check_is_musician(self) {
+  if not @is_musician() {
+    fail calls.forbidden("Only the musician can change her pieces, passages, pace or place.")
+  }
+}
+
 pub fn own_board(db: State, user: User) -> Viewer {
   viewer_of(db, user, user.id) else fail calls.forbidden("You haven't started a board yet.")
 }
@@ -108,10 +114,7 @@ pub fn piece(db: State, user: User, id: Str) -> (Viewer, Piece) {
 
 pub fn own_piece(db: State, user: User, id: Str) -> Piece {
   (viewer, found) = piece(db, user, id)
-  if not viewer.is_musician() {
-    fail calls.forbidden("Only the musician can change her pieces, passages, pace or place.")
-  }
-
+  viewer.check_is_musician()
   found
 }
 
@@ -123,4 +126,10 @@ pub fn passage(db: State, user: User, id: Str) -> (Viewer, Passage) {
   found = db.passages.get(id) else fail calls.not_found(no_passage)
   viewer = viewer_of(db, user, found.musician_id) else fail calls.not_found(no_passage)
   (viewer, found)
+}
+
+pub fn own_passage(db: State, user: User, id: Str) -> Passage {
+  (viewer, found) = passage(db, user, id)
+  viewer.check_is_musician()
+  found
 }

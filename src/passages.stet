@@ -47,16 +47,15 @@ export mutation add(
 }
 
 export mutation remove(user: User, edit db: State, id: Text, seen_revision: Seen<Int>) {
-  (_, passage) = access.passage(db, user, id)
-  _ = access.own_piece(db, user, passage.piece_id)
+  passage = access.own_passage(db, user, id)
   check_unclaimed(passage)
   seen_revision.check_unchanged(passage.revision)
   db.passages.remove(id)
 }
 
-pub fn remove_all_of(edit db: State, piece_id: Str) {
+pub fn remove_all_of(edit db: State, user: User, piece_id: Str) {
   for id in db.passages.all_with_key(it => it.piece, piece_id).keys() {
-    check_unclaimed(db.passages.get(id) else continue)
+    check_unclaimed(access.own_passage(db, user, id))
     db.passages.remove(id)
   }
 }

@@ -77,6 +77,6 @@ export mutation set_place(
 
 export mutation remove(user: User, edit db: State, id: Text, seen: Seen<Details>) {
   seen.check_unchanged(Details.of(access.own_piece(db, user, id)))
-  passages.remove_all_of(edit db, id)
+  passages.remove_all_of(edit db, user, id)
   db.pieces.remove(id)
 }

@@ -1,5 +1,7 @@
-// What the server saves, and the rules that it follows. Rows are held in memory, and each change is
-// synced to a log on disk before the reply is sent.
+// What the server saves. Rows are held in memory, and each change is synced to a log on disk before
+// the reply is sent. rules.stet has the rules that every change follows.
+part rules
+
 import server/members
 import server/private_rows { Private, Reader }
 import server/saved_state
@@ -111,106 +113,4 @@ pub const store_options: saved_state.Options = saved_state.Options {
     // the rest, so say that in your README.
     top_role: Role.admin.rank(),
   },
-}
-
-pub State is saved_state.Stored {
-  keeps_members = true
-  keeps_jobs = true
-  staff_role = Role.staff.rank()  // The lowest rank for an export that takes `Staff`.
-
-  // This runs after every change, whichever mutation, job or sign-up made it. If a rule is broken,
-  // nothing is saved. Those with `proved require` are also proved for every mutation.
-  fn rules(before: State, after: State, edit tx: saved_state.Tx) {
-    State { names, boards, requests, volunteers, pieces, passages } = after
-
-    only_own_name = names.all_changes(before.names, (member_id, _, _) => member_id == tx.user_id)
-    tx.guard_rule(
-      "only staff can set someone else's name",
-      only_own_name or tx.role >= Role.staff.rank(),
-    )
-
-    only_own_board = boards.all_changes(before.boards, (id, _, _) => id == tx.user_id)
-    kept_boards = tx.keeps_rule("only she can start or change her board", only_own_board)
-    proved require kept_boards
-
-    ask_for_themselves = requests.all_changes(before.requests, (key, _, now) => {
-      (musician_id, person_id) = key
-      tx.user_id == (if now is none { musician_id } else { person_id })
-    })
-
-    kept_requests =
-      tx.keeps_rule("people ask for themselves, and only she answers", ask_for_themselves)
-    proved require kept_requests
-
-    are_let_in = volunteers.all_changes(before.volunteers, (key, _, now) => {
-      (musician_id, person_id) = key
-      if now is none { return tx.user_id == musician_id or tx.user_id == person_id }
-      tx.user_id == musician_id and before.requests.has(key)
-    })
-
-    kept_team =
-      tx.keeps_rule("she chooses her volunteers from those who ask, and they may leave", are_let_in)
-    proved require kept_team
-
-    only_own_pieces = pieces.all_old_rows(before.pieces, piece => piece.owner == tx.user_id)
-      and pieces.all_new_values(before.pieces, piece => piece.owner, id => id == tx.user_id)
-    kept_pieces = tx.keeps_rule("only she can change her pieces, pace or place", only_own_pieces)
-    proved require kept_pieces
-
-    only_own_passages = passages.all_changes(before.passages, (_, was, now) => match (was, now) {
-      (some(a), some(b)) =>
-        a.musician_id == b.musician_id and a.piece_id == b.piece_id and a.bars == b.bars
-      (some(passage), none) | (none, some(passage)) => passage.musician_id == tx.user_id
-      (none, none) => true
-    })
-
-    tx.guard_rule(
-      "only she adds or removes her passages, and their bars never change",
-      only_own_passages,
-    )
-
-    claims_stay = passages.all_changes(before.passages, (_, was, now) => {
-      now is not none or was?.progress.stage.is_claimed() != true
-    })
-
-    kept_claims = tx.keeps_rule("a passage that someone holds can't be removed", claims_stay)
-    proved require kept_claims
-  }
-
-  // These are about how rows agree with one another, and a new release tests them on every row.
-  fn invariants(before: State, after: State, edit checks: saved_state.Checks) {
-    State { pieces, passages, .. } = after
-
-    // This can be broken by saving a passage, or by shortening or removing its piece.
-    saved_ones_fit = passages.all_changes(before.passages, (_, _, now) => {
-      passage = now else return true
-      after.has_room_for(passage, private_rows.read_as(passage.musician_id))
-    })
-
-    others_still_fit = pieces.all_changes(before.pieces, (id, _, _) => {
-      after.passages_of(id).all((_, passage) => {
-        after.has_room_for(passage, private_rows.read_as(passage.musician_id))
-      })
-    })
-
-    checks.guard_rule(
-      "a passage lies within one of its musician's pieces",
-      saved_ones_fit and others_still_fit,
-    )
-
-    // The one passage that it overlaps is itself.
-    are_apart = passages.all_new_values(
-      before.passages,
-      passage => (passage.piece_id, passage.bars),
-      ((piece_id, bars)) => after.passages_of(piece_id)
-          .count((_, other) => other.bars.overlaps(bars))
-        == 1,
-    )
-    checks.guard_rule("no bar is in two passages", are_apart)
-  }
-}
-
-fn State.has_room_for(self, passage: Passage, reader: Reader) -> Bool {
-  stored = @pieces.get(passage.piece_id) else return false
-  stored.read(reader) is some(piece) and passage.bars.last <= piece.bar_count
 }

@@ -1,0 +1,110 @@
+// The rules that every change to the State follows. In their closures, `was` and `now` are a row
+// before and after the change, and each is none if the row wasn't there.
+part of state
+
+pub State is saved_state.Stored {
+  keeps_members = true
+  keeps_jobs = true
+  staff_role = Role.staff.rank()  // The lowest rank for an export that takes `Staff`.
+
+  // This runs after every change, whichever mutation, job or sign-up made it. If a rule is broken,
+  // nothing is saved. Those with `proved require` are also proved for every mutation.
+  fn rules(before: State, after: State, edit tx: saved_state.Tx) {
+    State { names, boards, requests, volunteers, pieces, passages } = after
+    user_id = copy tx.user_id
+
+    own_name = names.all_changes(before.names, (id, _, _) => id == user_id)
+    tx.guard_rule(
+      "only staff can set someone else's name",
+      own_name or tx.role >= Role.staff.rank(),
+    )
+
+    kept_boards = tx.keeps_rule(
+      "only she can start or change her board",
+      boards.all_changes(before.boards, (id, _, _) => id == user_id),
+    )
+    proved require kept_boards
+
+    kept_requests = tx.keeps_rule(
+      "people ask for themselves, and only she answers",
+      requests.all_changes(before.requests, ((musician_id, person_id), _, now) => {
+        user_id == (if now is none { musician_id } else { person_id })
+      }),
+    )
+    proved require kept_requests
+
+    kept_team = tx.keeps_rule(
+      "she chooses her volunteers from those who ask, and they may leave",
+      volunteers.all_changes(before.volunteers, ((musician_id, person_id), _, now) => {
+        if now is none { return user_id == musician_id or user_id == person_id }
+        user_id == musician_id and before.requests.has((musician_id, person_id))
+      }),
+    )
+    proved require kept_team
+
+    kept_pieces = tx.keeps_rule(
+      "only she can change her pieces, pace or place",
+      pieces.all_old_rows(before.pieces, piece => piece.owner == user_id)
+        and pieces.all_new_values(before.pieces, piece => piece.owner, id => id == user_id),
+    )
+    proved require kept_pieces
+
+    kept_passages = tx.keeps_rule(
+      "only she adds or removes her passages, and their bars never change",
+      passages.all_changes(before.passages, (_, was, now) => keeps_her_bars(was, now, user_id)),
+    )
+    proved require kept_passages
+
+    kept_claims = tx.keeps_rule(
+      "a passage that someone holds can't be removed",
+      passages.all_changes(before.passages, (_, was, now) => {
+        now is not none or was?.progress.stage.is_claimed() != true
+      }),
+    )
+    proved require kept_claims
+  }
+
+  // These are about how rows agree with one another, and a new release tests them on every row.
+  fn invariants(before: State, after: State, edit checks: saved_state.Checks) {
+    State { pieces, passages, .. } = after
+
+    // This can be broken by saving a passage, or by shortening or removing its piece.
+    saved_ones_fit = passages.all_changes(before.passages, (_, _, now) => {
+      passage = now else return true
+      after.has_room_for(passage, private_rows.read_as(passage.musician_id))
+    })
+
+    others_still_fit = pieces.all_changes(before.pieces, (id, _, _) => {
+      after.passages_of(id).all((_, passage) => {
+        after.has_room_for(passage, private_rows.read_as(passage.musician_id))
+      })
+    })
+
+    checks.guard_rule(
+      "a passage lies within one of its musician's pieces",
+      saved_ones_fit and others_still_fit,
+    )
+
+    // The one passage that it overlaps is itself.
+    are_apart = passages.all_new_values(
+      before.passages,
+      passage => (passage.piece_id, passage.bars),
+      ((id, bars)) => after.passages_of(id).count((_, other) => other.bars.overlaps(bars)) == 1,
+    )
+    checks.guard_rule("no bar is in two passages", are_apart)
+  }
+}
+
+fn State.has_room_for(self, passage: Passage, reader: Reader) -> Bool {
+  stored = @pieces.get(passage.piece_id) else return false
+  stored.read(reader) is some(piece) and passage.bars.last <= piece.bar_count
+}
+
+fn keeps_her_bars(was: Passage?, now: Passage?, user_id: Str) -> Bool {
+  match (was, now) {
+    (some(a), some(b)) =>
+      a.musician_id == b.musician_id and a.piece_id == b.piece_id and a.bars == b.bars
+    (some(passage), none) | (none, some(passage)) => passage.musician_id == user_id
+    (none, none) => true
+  }
+}
