@@ -41,3 +41,6 @@
 - A piece has up to 200 passages. A passage's bars can't be edited, since work may have been done on them, so she removes it and adds another.
 - Someone who asks to help shows the musician their email address. Other volunteers see only their name.
 - She can replace her invitation link, which stops the old one and keeps her volunteers.
+- A passage that a proofreader sends back is free for any volunteer to correct.
+- A passage in which she reports a problem stops counting as her material until it has been proofread again.
+- A claim never runs out by itself. Its holder or the musician releases it.

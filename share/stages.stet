@@ -12,3 +12,5 @@ pub type Move =
   | send_back  // The proofreader has found mistakes for a transcriber to correct.
   | release    // A claim is given up, or taken back by the musician.
   | reopen     // The musician has found a problem in a passage that was proofread.
+
+pub fn Move.is_claim(self) -> Bool { self is :claim_transcription | :claim_proofreading }

@@ -1,3 +1,4 @@
+import calls { Seen }
 import server/access_test { Customer }
 import server/scenarios { anonymous }
 import server/two_worlds
@@ -7,7 +8,8 @@ import ./main { play }
 import ./passages { add_passages }
 import ./people { invited }
 import ./pieces { add_piece }
-import ./team { code_of, enlist }
+import ./team { code_of, enlist, volunteer }
+import ./work
 
 // This fails if a user can see or change what's another's, or use what's only for staff. It finds
 // each export by itself.
@@ -53,9 +55,12 @@ fn set_up_users(name: Str) -> Customer {
   piece_id = add_piece(user, "A nocturne for {name}", 34, pace: 4)
   add_passages(user, piece_id, 1, 16)
   _ = enlist(user, leaver)
+  transcriber = volunteer(user, "helper-{name}")
+  opening = copy user.send(Server.boards.piece(piece_id)).passages[0]
+  transcriber.send(Server.work.make_move(opening.id, Seen.of(0), :claim_transcription))
   joined("asker-{name}").send(Server.team.ask(code_of(user), "I'd like to help {name}."))
   Customer {
-    people: [user],
+    people: [user, transcriber],
     staff: [copy admin, copy clerk],  // They may see every user's data.
     staff_only: ["/_calls/people/*"],
     refused: [(signed_out, "/_calls/account/my_name"), (clerk, only_for_admins)],

@@ -62,11 +62,31 @@ pub State is saved_state.Stored {
       }),
     )
     proved require kept_claims
+
+    kept_steps = tx.keeps_rule(
+      "a passage moves one step at a time, by the person whose step it is",
+      passages.all_changes(before.passages, (_, was, now) => {
+        passage = now else return true
+        earlier = was else return passage.progress == Progress {}
+        actor = before.actor_on(passage.musician_id, user_id) else return false
+        is_their_step(earlier.progress, passage.progress, actor)
+      }),
+    )
+    proved require kept_steps
+
+    kept_second_reader = tx.keeps_rule(
+      "nobody proofreads their own transcription",
+      passages.all_changes(before.passages, (_, was, now) => {
+        (some(earlier), some(passage)) = (was, now) else return true
+        has_second_reader(earlier.progress, passage.progress)
+      }),
+    )
+    proved require kept_second_reader
   }
 
   // These are about how rows agree with one another, and a new release tests them on every row.
   fn invariants(before: State, after: State, edit checks: saved_state.Checks) {
-    State { pieces, passages, .. } = after
+    State { volunteers, pieces, passages, .. } = after
 
     // This can be broken by saving a passage, or by shortening or removing its piece.
     saved_ones_fit = passages.all_changes(before.passages, (_, _, now) => {
@@ -92,6 +112,24 @@ pub State is saved_state.Stored {
       ((id, bars)) => after.passages_of(id).count((_, other) => other.bars.overlaps(bars)) == 1,
     )
     checks.guard_rule("no bar is in two passages", are_apart)
+
+    held_by_volunteers = passages.all_new_values(
+      before.passages,
+      passage => (passage.musician_id, passage.progress.holder_id()),
+      ((musician_id, holder)) => if holder is some(id) {
+        volunteers.has((musician_id, id))
+      } else {
+        true
+      },
+    )
+    leavers_hold_none = volunteers.all_changes(before.volunteers, (key, _, now) => {
+      now is not none or passages.count_by(it => it.holder, key) == 0
+    })
+
+    checks.guard_rule(
+      "only her volunteers hold her passages",
+      held_by_volunteers and leavers_hold_none,
+    )
   }
 }
 
@@ -107,4 +145,27 @@ fn keeps_her_bars(was: Passage?, now: Passage?, user_id: Str) -> Bool {
     (some(passage), none) | (none, some(passage)) => passage.musician_id == user_id
     (none, none) => true
   }
+}
+
+// This and the next function check the moves in workflow.stet, so they share none of its code.
+fn is_their_step(was: Progress, now: Progress, actor: Actor) -> Bool {
+  (held_it, has_it) = (was.worker_id == actor.id, now.worker_id == actor.id)
+  match (was.stage, now.stage) {
+    (:to_transcribe, :transcribing) | (:to_proofread, :proofreading) =>
+      has_it and actor.part == :volunteer
+    (:transcribing, :to_proofread) => held_it and now.transcriber_ids.has(actor.id)
+    (:proofreading, :proofread) => held_it and has_it
+    (:proofreading, :to_transcribe) => held_it
+    (:transcribing, :to_transcribe) | (:proofreading, :to_proofread) =>
+      held_it or actor.part == :musician
+    (:proofread, :to_proofread) => actor.part == :musician
+    else => now == was
+  }
+}
+
+// No transcriber is forgotten, and the proofreader isn't one of them.
+fn has_second_reader(was: Progress, now: Progress) -> Bool {
+  if not was.transcriber_ids.all(id => now.transcriber_ids.has(id)) { return false }
+  if now == was or now.stage is not :proofreading | :proofread { return true }
+  now.worker_id is some(id) and not now.transcriber_ids.has(id)
 }

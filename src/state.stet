@@ -72,10 +72,14 @@ pub data Passage {
   revision: Int = 0,
 }
 
-pub data PassageIndexes { piece: store.Index<Text> }
+// A key in `holder` is the musician's id and then the volunteer's.
+pub data PassageIndexes { piece: store.Index<Text>, holder: store.Index<(Text, Text)> }
 
 pub PassageIndexes is store.Indexes<Text, Passage> {
-  fn add_keys(edit self, _id: Text, passage: Passage) { @piece.add(passage.piece_id) }
+  fn add_keys(edit self, _id: Text, passage: Passage) {
+    @piece.add(passage.piece_id)
+    if passage.progress.holder_id() is some(id) { @holder.add((passage.musician_id, id)) }
+  }
 }
 
 // The owner of every private row is the musician whose board it's on.

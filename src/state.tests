@@ -119,3 +119,42 @@ test "she chooses her volunteers from those who ask, and they may leave" {
   expect broken_rule(each("bo", "cy"), db => db.volunteers.put(("clara", "cy"), offer())) == rule
   expect broken_rule("ann", db => db.volunteers.remove(("clara", "bo"))) == rule
 }
+
+fn rule_broken_by_move(user_id: Str, was: Progress, now: Progress) -> Text? {
+  broken_rule(user_id, opening: was, db => db.passages.put("opening", passage(1, 8, now)))
+}
+
+test "a passage moves one step at a time, by the person whose step it is" {
+  rule = "a passage moves one step at a time, by the person whose step it is"
+  held = Progress { stage: :transcribing, worker_id: "ann" }
+  delivered = Progress { stage: :to_proofread, transcriber_ids: ["ann"] }
+  finished = Progress { ..delivered, stage: :proofread, worker_id: "bo" }
+  expect rule_broken_by_move("ann", Progress {}, held) is none
+  expect rule_broken_by_move("ann", held, delivered) is none
+  expect rule_broken_by_move("clara", Progress {}, held) == rule
+  expect rule_broken_by_move("cy", Progress {}, Progress { ..held, worker_id: "cy" }) == rule
+  expect rule_broken_by_move(
+    "bo",
+    held,
+    each(delivered, Progress {}, Progress { ..held, worker_id: "bo" }),
+  ) == rule
+  expect rule_broken_by_move("ann", held, Progress { stage: :to_proofread }) == rule
+  expect rule_broken_by_move("bo", delivered, finished) == rule
+  expect rule_broken_by_move("bo", finished, delivered) == rule
+  expect broken_rule("clara", db => db.passages.put("next", passage(9, 12, finished))) == rule
+}
+
+test "nobody proofreads their own transcription" {
+  rule = "nobody proofreads their own transcription"
+  delivered = Progress { stage: :to_proofread, transcriber_ids: ["ann"] }
+  by_ann = Progress { ..delivered, stage: :proofreading, worker_id: "ann" }
+  expect rule_broken_by_move("bo", delivered, Progress { ..by_ann, worker_id: "bo" }) is none
+  expect rule_broken_by_move("ann", delivered, by_ann) == rule
+  expect rule_broken_by_move("ann", delivered, Progress { ..by_ann, transcriber_ids: [] }) == rule
+}
+
+test "only her volunteers hold her passages" {
+  held = Progress { stage: :transcribing, worker_id: "ann" }
+  expect broken_rule("ann", opening: held, db => db.volunteers.remove(("clara", "ann")))
+    == "only her volunteers hold her passages"
+}

@@ -6,6 +6,7 @@ import ./access
 import ./access { Standing }
 import ./account
 import ./state { Board, Note, Offer, State }
+import ./work
 
 pub data Invitation { musician: Text, standing: Standing }
 pub data Helper { key id: Text, name: Text, email: Text, message: Text }
@@ -27,8 +28,8 @@ export mutation ask(user: User, edit db: State, edit tx: Tx, code: Text, message
   db.requests.put((musician_id, user.id), Private(musician_id, Offer { email, message }))
 }
 
-export mutation leave(user: User, edit db: State, musician_id: Text) {
-  db.volunteers.remove((musician_id, user.id))
+export mutation leave(user: User, edit db: State, edit tx: Tx, musician_id: Text) {
+  take_off_board(edit db, edit tx, musician_id, user.id)
 }
 
 // ## For the musician
@@ -69,12 +70,18 @@ export mutation decline(edit db: State, edit tx: Tx, person_id: Text) {
   db.requests.remove(key)
 }
 
-export mutation dismiss(user: User, edit db: State, person_id: Text) {
-  db.volunteers.remove((user.id, person_id))
+export mutation dismiss(user: User, edit db: State, edit tx: Tx, person_id: Text) {
+  take_off_board(edit db, edit tx, user.id, person_id)
 }
 
 export mutation replace_link(user: User, edit db: State, edit tx: Tx) {
   _ = access.own_board(db, user)
   invitation_code = tx.new_id()
   db.boards.put(user.id, Board { invitation_code })
+}
+
+fn take_off_board(edit db: State, edit tx: Tx, musician_id: Text, person_id: Text) {
+  if not db.volunteers.has((musician_id, person_id)) { return }
+  work.release_all(edit db, edit tx, musician_id, person_id)
+  db.volunteers.remove((musician_id, person_id))
 }

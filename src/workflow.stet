@@ -17,7 +17,9 @@ pub data Progress {
   transcriber_ids: List<Text> = [],
 }
 
-pub fn Progress.is_held_by(self, id: Str) -> Bool { @stage.is_claimed() and @worker_id == id }
+pub fn Progress.holder_id(self) -> Text? {
+  if @stage.is_claimed() { @worker_id } else { none }
+}
 
 pub type Refusal =
   | wrong_stage
@@ -61,7 +63,7 @@ pub fn Progress.refusal(self, actor: Actor, move: Move) -> Refusal? {
 
   is_proofreading = move is :claim_proofreading | :deliver_proofreading
   if is_proofreading and @transcriber_ids.has(actor.id) { return :own_transcription }
-  refusal_at(move, @stage, actor.part, is_holder: @is_held_by(actor.id))
+  refusal_at(move, @stage, actor.part, is_holder: @holder_id() == actor.id)
 }
 
 // The first row that matches wins.

@@ -4,14 +4,17 @@ import widgets/dialog
 import widgets/toasts
 import ../../src/passages
 import ../../src/reports { PassageReport, PieceReport }
+import ./move_buttons { MoveButtons }
+import ./wording
 
 pub view PassageRow(piece: PieceReport, passage: PassageReport) {
   <li class="passage" tabindex="-1">
     <div>
       <strong>{passage.bars.heading()}</strong>
-      <small>"Waiting for a transcriber"</small>
+      <small class="stage">{wording.stage(passage)}</small>
     </div>
-    if piece.is_mine { <RemoveButton passage={passage}/> }
+    <MoveButtons title={piece.details.title} passage={passage}/>
+    if piece.is_mine and not passage.stage.is_claimed() { <RemoveButton passage={passage}/> }
   </li>
 }
 

@@ -1,6 +1,6 @@
 // The sentences that the screens say. They're written to be heard, so they have no dashes, slashes
 // or abbreviations.
-import ../../src/reports { PieceReport }
+import ../../src/reports { PassageReport, PieceReport }
 
 pub fn byline(piece: PieceReport) -> Text {
   details = piece.details
@@ -12,4 +12,17 @@ pub fn byline(piece: PieceReport) -> Text {
   }
 
   "{composer}{place}, at {details.pace.with_noun("bar", "bars")} a day."
+}
+
+pub fn stage(passage: PassageReport) -> Text {
+  worker: Text = if passage.is_my_work { "you" } else { passage.worker }
+  match passage.stage {
+    :to_transcribe => "Waiting for a transcriber"
+    :transcribing => "Being transcribed by {worker}"
+    :to_proofread if passage.is_my_transcription =>
+      "Waiting for someone else to proofread your transcription"
+    :to_proofread => "Transcribed, and waiting for a proofreader"
+    :proofreading => "Being proofread by {worker}"
+    :proofread => "Proofread by {worker}"
+  }
 }

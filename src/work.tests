@@ -1,0 +1,173 @@
+import tasks
+import test_tabs { BrowserTab, css }
+import server/scenarios { TestClient, becomes_true, kill, start, wait }
+import ./account { joined }
+import ./boards { musician }
+import ./main { play }
+import ./passages { add_passages }
+import ./pieces { add_piece }
+import ./reports { PassageReport }
+import ./team { enlist, volunteer }
+
+with scenarios
+
+// Clara's nocturne, and her two volunteers.
+pub data Cast { clara: TestClient, ann: TestClient, bo: TestClient, piece_id: Text }
+
+// The nocturne has 34 bars in passages of 8, and she learns 4 bars a day.
+pub fn set_up() -> Cast {
+  clara = musician("Clara")
+  piece_id = add_piece(clara, "Nocturne", 34, pace: 4)
+  add_passages(clara, piece_id, 1, 34)
+  Cast { clara, ann: volunteer(clara, "Ann"), bo: volunteer(clara, "Bo"), piece_id }
+}
+
+// The passage that has this bar.
+pub fn Cast.passage(self, bar: Int) -> PassageReport {
+  listed = @clara.send(Server.boards.piece(@piece_id)).passages
+  listed.first_where(it => it.bars.has(bar)) else panic("no passage has that bar")
+}
+
+pub fn Cast.call(self, move: Move, bar: Int) -> calls.ExportCall<()> {
+  seen = @passage(bar)
+  Server.work.make_move(seen.id, Seen.of(seen.revision), move)
+}
+
+// Ann transcribes the passage that has this bar.
+pub fn Cast.transcribe(self, bar: Int) {
+  @ann.send(@call(:claim_transcription, bar))
+  @ann.send(@call(:deliver_transcription, bar))
+}
+
+// Ann transcribes it, and Bo proofreads it.
+pub fn Cast.finish(self, bar: Int) {
+  @transcribe(bar)
+  @bo.send(@call(:claim_proofreading, bar))
+  @bo.send(@call(:deliver_proofreading, bar))
+}
+
+fn first_status(tab: BrowserTab) -> Text { tab.texts(css(".passage .stage"))[0] }
+
+test "one volunteer transcribes a passage, and only the other may proofread it" with test_tabs {
+  play(() => {
+    cast = set_up()
+    ann = cast.ann.open_tab("/pieces/{cast.piece_id}")
+    expect first_status(ann) == "Waiting for a transcriber"
+    ann.click("Transcribe: bars 1 to 8 of Nocturne")
+    expect first_status(ann) == "Being transcribed by you"
+    ann.click("Mark transcribed: bars 1 to 8 of Nocturne")
+    ann.click("Confirm")
+    expect first_status(ann) == "Waiting for someone else to proofread your transcription"
+    expect not ann.is_visible("Proofread: bars 1 to 8 of Nocturne")
+    expect cast.ann.send(cast.call(:claim_proofreading, 1)) fails e
+      and e.message == "You transcribed that passage, so someone else has to proofread it."
+
+    bo = cast.bo.open_tab("/pieces/{cast.piece_id}")
+    expect first_status(bo) == "Transcribed, and waiting for a proofreader"
+    bo.click("Proofread: bars 1 to 8 of Nocturne")
+    expect becomes_true(5s, () => first_status(ann) == "Being proofread by Bo")
+    bo.click("Mark proofread: bars 1 to 8 of Nocturne")
+    bo.click("Confirm")
+    expect becomes_true(5s, () => first_status(ann) == "Proofread by Bo")
+  })
+}
+
+test "at every stage, the server refuses each move that the page doesn't offer" {
+  play(() => {
+    (cast, stranger) = (set_up(), joined("Mal"))
+    steps: List<(TestClient, Move)> = [
+      (cast.ann, :claim_transcription), (cast.ann, :deliver_transcription),
+      (cast.bo, :claim_proofreading), (cast.bo, :deliver_proofreading), (cast.clara, :reopen),
+    ]
+    for (mover, step) in steps {
+      for person in [cast.clara, cast.ann, cast.bo] {
+        offered = copy person.send(Server.boards.piece(cast.piece_id)).passages[0].moves
+        for move in Move.all.filter(it => not offered.has(it)) {
+          expect person.send(cast.call(move, 1)) fails e and e.kind is :forbidden
+        }
+      }
+
+      expect stranger.send(cast.call(step, 1)) fails e and e.kind is :not_found
+      mover.send(cast.call(step, 1))
+    }
+  })
+}
+
+test "of three volunteers who claim a passage at once, one gets it" {
+  play(() => {
+    cast = set_up()
+    people = [cast.ann, cast.bo, volunteer(cast.clara, "Cy")]
+    claiming = cast.call(:claim_transcription, 1)
+    replies = simulate(only: [], () => tasks.map_index(3, i => people[i].post_call(claiming)))
+    expect replies.count(reply => reply.status() == 200) == 1
+    expect replies.count(reply => reply.contains("already been claimed")) == 2
+  })
+}
+
+test "a volunteer whose claim is overtaken is told so" with test_tabs {
+  play(() => {
+    cast = set_up()
+    tab = cast.ann.open_tab("/pieces/{cast.piece_id}")
+    tab.set_network(:late_request(2s))
+    tab.click("Transcribe: bars 1 to 8 of Nocturne")
+    cast.bo.send(cast.call(:claim_transcription, 1))
+    expect becomes_true(10s, () => tab.is_visible("That passage has already been claimed."))
+    expect first_status(tab) == "Being transcribed by Bo"
+  })
+}
+
+test "a release that was meant for Ann's claim doesn't end Bo's" {
+  play(() => {
+    cast = set_up()
+    cast.ann.send(cast.call(:claim_transcription, 1))
+    (releasing, delivering) = (cast.call(:release, 1), cast.call(:deliver_transcription, 1))
+    cast.clara.send(releasing)
+    cast.bo.send(cast.call(:claim_transcription, 1))
+    expect cast.clara.send(releasing) fails e and e.code == "changed_elsewhere"
+    expect cast.ann.send(delivering) fails e and e.message.contains("may have been released")
+    expect cast.passage(1).worker == "Bo"
+  })
+}
+
+test "a claim whose reply is lost is made once, and outlasts a restart" with test_tabs {
+  play(() => {
+    cast = set_up()
+    tab = cast.ann.open_tab("/pieces/{cast.piece_id}")
+    tab.set_network(:lost_reply(1))
+    tab.click("Transcribe: bars 1 to 8 of Nocturne")
+    kill()
+    start([])
+    wait(45s)
+    expect first_status(tab) == "Being transcribed by you" and cast.passage(1).revision == 1
+    expect not tab.is_visible("That passage has already been claimed.")
+  })
+}
+
+test "work in hand can't be removed, and is freed on just that board when its holder goes" {
+  play(() => {
+    (cast, cy, fanny) = (set_up(), joined("Cy"), musician("Fanny"))
+    other = Cast { ..cast, clara: fanny, piece_id: add_piece(fanny, "Waltz", 8, pace: 2) }
+    add_passages(fanny, other.piece_id, 1, 8)
+    (cy_id, _) = (enlist(cast.clara, cy), enlist(fanny, cy))
+    cast.transcribe(1)
+    cy.send(cast.call(:claim_proofreading, 1))
+    cy.send(cast.call(:claim_transcription, 9))
+    cy.send(other.call(:claim_transcription, 1))
+
+    details = cast.clara.send(Server.pieces.to_edit(cast.piece_id))
+    removing_piece = Server.pieces.remove(cast.piece_id, Seen.of(details))
+    expect cast.clara.send(removing_piece) fails e and e.kind is :invalid
+    expect cast.clara.send(Server.passages.remove(cast.passage(9).id, Seen.of(1))) fails e
+      and e.message == "Someone is working on bars 9 to 16. Release their claim first."
+
+    if each(true, false) {
+      cast.clara.send(Server.team.dismiss(cy_id))
+    } else {
+      cy.send(Server.team.leave(cy.send(Server.boards.piece(cast.piece_id)).musician_id))
+    }
+
+    expect cast.passage(1).stage == :to_proofread and cast.passage(9).stage == :to_transcribe
+    expect other.passage(1).worker == "Cy"
+    cast.clara.send(removing_piece)
+  })
+}
