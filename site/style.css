@@ -31,3 +31,21 @@ fieldset[name=code] { display: contents }
 .place-form :is(.field-error, .form-error) { order: 1; flex-basis: 100% }
 
 .note { white-space: pre-line; overflow-wrap: anywhere }
+
+/* The forecast */
+.forecast {
+  --accent-color: var(--primary);
+  display: grid;
+  gap: .75rem;
+  padding: clamp(1rem, 4vw, 2rem);
+  border-radius: var(--radius);
+  border-inline-start: .5rem solid var(--accent-color);
+  background: color-mix(in srgb, var(--accent-color) 10%, var(--card));
+  overflow-wrap: anywhere;
+}
+.forecast h1 { font-size: clamp(1.6rem, 4vw, 2.4rem); line-height: 1.15 }
+.forecast p { font-size: 1.2rem }
+.tone-danger { --accent-color: #c8372d }
+.tone-warning { --accent-color: #d99a1e }
+.tone-success { --accent-color: #1f9160 }
+.piece h3 { font-size: 1.35rem }

@@ -11,6 +11,7 @@ pub data BoardReport {
   musician: Text,
   is_mine: Bool,
   pieces: List<PieceReport>,
+  first_stop: PieceReport?,
 }
 
 // What the user is here for. `waiting_for` names the musicians who have yet to answer them.
@@ -49,10 +50,12 @@ export query piece(user: User, db: State, id: Text) -> PieceReport {
 }
 
 fn report_on(db: State, viewer: Viewer) -> BoardReport {
+  pieces = viewer.pieces(db).map((id, saved) => reports.on_piece(db, viewer, id, saved))
   BoardReport {
     musician_id: viewer.musician_id,
     musician: account.name_of(db, viewer.musician_id),
     is_mine: viewer.is_musician(),
-    pieces: viewer.pieces(db).map((id, saved) => reports.on_piece(db, viewer, id, saved)),
+    first_stop: reports.first_to_stop(pieces),
+    pieces,
   }
 }

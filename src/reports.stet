@@ -1,9 +1,11 @@
 // What the page is told about a piece and its passages.
 import ../share/bars { Place, Span }
+import ../share/lead { Lead }
 import ../share/stages { Move, Stage }
 import ./access { Viewer }
 import ./account
 import ./pieces { Details }
+import ./runway
 import ./state { Passage, Piece, State }
 
 pub data PassageReport {
@@ -26,11 +28,14 @@ pub data PieceReport {
   details: Details,
   place: Place,
   place_recorded_at: Moment,
+  ready: Lead,
+  gap: Span?,
   passages: List<PassageReport>,  // in the order of their bars
 }
 
 pub fn on_piece(db: State, viewer: Viewer, id: Text, piece: Piece) -> PieceReport {
   passages = db.passages_of(id)
+  runway.Runway { ready, gap } = runway.measure(piece, passages.values())
   PieceReport {
     id,
     musician_id: viewer.musician_id,
@@ -39,6 +44,8 @@ pub fn on_piece(db: State, viewer: Viewer, id: Text, piece: Piece) -> PieceRepor
     details: Details.of(piece),
     place: piece.place,
     place_recorded_at: piece.place_recorded_at,
+    ready,
+    gap,
     passages: passages
       .map((passage_id, passage) => on_passage(db, viewer, passage_id, passage))
       .sorted_by(passage => passage.bars.first),
@@ -58,4 +65,27 @@ fn on_passage(db: State, viewer: Viewer, id: Text, passage: Passage) -> PassageR
     is_my_transcription: progress.transcriber_ids.has(viewer.actor.id),
     moves: Move.all.filter(move => progress.refusal(viewer.actor, move) is none),
   }
+}
+
+// Of the pieces that she's learning, the one whose gap she'll reach soonest.
+pub fn first_to_stop(pieces: [PieceReport]) -> PieceReport? {
+  claim (result is none) == (every it in pieces { it.gap is none or it.details.is_for_later })
+  claim if result is some(first) {
+    pieces.has(first) and first.gap is not none and not first.details.is_for_later
+  }
+
+  claim every other in pieces {
+    if result is some(first) and other.gap is not none and not other.details.is_for_later {
+      first.ready.bars * other.ready.pace <= other.ready.bars * first.ready.pace
+    }
+  }
+
+  var soonest: PieceReport? = none
+  for piece in pieces {
+    if piece.gap is none or piece.details.is_for_later { continue }
+    if soonest is some(found) and not piece.ready.is_shorter_than(found.ready) { continue }
+    soonest = piece
+  }
+
+  soonest
 }

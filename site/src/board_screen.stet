@@ -1,6 +1,9 @@
-// A musician's board.
+// A musician's board. Its title and first heading are the forecast, so that's what she hears first.
+import widgets/relative_time { RelativeTime }
 import ../../src/boards { BoardReport }
 import ../../src/reports { PieceReport }
+import ./bar_strip { BarStrip, Legend }
+import ./forecast { Shelf }
 import ./layout { Shell }
 import ./place_form { PlaceForm }
 import ./wording
@@ -12,19 +15,55 @@ view BoardScreen(id: Text) at "/boards/{id}" in Shell {
 }
 
 pub view Board(board: BoardReport) {
-  <header>
-    <h1>"{board.musician}'s pieces"</h1>
-    if board.is_mine { <a class="button" href="/new-piece">"Add a piece"</a> }
-  </header>
-  for piece in board.pieces { <PieceCard piece={piece}/> }
+  live tone = board.first_stop.map(piece => forecast.tone(piece.ready.days())) else "primary"
+
+  <title>{forecast.headline(board)}</title>
+  <div class="forecast tone-{@tone}" aria-live="polite" aria-atomic="true">
+    <h1>{forecast.headline(board)}</h1>
+    <p>{forecast.first_stop(board)}</p>
+  </div>
+  for shelf in Shelf.all {
+    pieces = board.pieces.filter(it => forecast.shelf(it) == shelf)
+    if pieces.is_empty() { continue }
+    <section class="shelf-{shelf.name}">
+      <header>
+        <h2>{heading(shelf)}</h2>
+        if shelf == :learning { <Legend/> }
+      </header>
+      for piece in pieces { <PieceCard piece={piece}/> }
+    </section>
+  }
+  if board.is_mine {
+    <p><a class="button primary" href="/new-piece">"Add a piece"</a></p>
+  }
+}
+
+table heading(shelf: Shelf) -> Str {
+  :learning  => "Pieces in progress"
+  :for_later => "For later"
+  :learned   => "Learned"
 }
 
 view PieceCard(piece: PieceReport) {
-  <article class="card stack piece">
+  <div class="card stack piece">
     <hgroup>
       <h3><a href="/pieces/{piece.id}">{piece.details.title}</a></h3>
       <p>{wording.byline(piece)}</p>
     </hgroup>
-    if piece.is_mine { <PlaceForm piece={piece}/> }
-  </article>
+    if forecast.shelf(piece) != :learned { <Outlook piece={piece}/> }
+  </div>
+}
+
+pub view Outlook(piece: PieceReport) {
+  <p class="outlook">{forecast.for_piece(piece)}</p>
+  <BarStrip piece={piece}/>
+  if piece.is_mine {
+    <PlaceForm piece={piece}/>
+  } else {
+    <p class="muted recorded">
+      "{piece.musician} last recorded this place "
+      <RelativeTime at={piece.place_recorded_at} is_past={true}/>
+      "."
+    </p>
+  }
 }

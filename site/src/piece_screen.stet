@@ -3,10 +3,11 @@ import locale
 import ../../share/bars
 import ../../src/boards
 import ../../src/reports { PieceReport }
+import ./bar_strip { Legend }
+import ./board_screen { Outlook }
 import ./layout { Shell }
 import ./passage_form { PassageForm }
 import ./passage_row { PassageRow }
-import ./place_form { PlaceForm }
 import ./wording
 
 view PieceScreen(id: Text) at "/pieces/{id}" in Shell {
@@ -25,7 +26,7 @@ view PieceScreen(id: Text) at "/pieces/{id}" in Shell {
       <a class="button" href="/boards/{@piece.musician_id}">"{@piece.musician}'s board"</a>
     }
   </header>
-  if @piece.is_mine { <PlaceForm piece={@piece}/> }
+  <div class="card stack"><Outlook piece={@piece}/><Legend/></div>
   if not @details.instructions.is_blank() {
     <section>
       <h2>"Instructions for volunteers"</h2>

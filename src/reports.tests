@@ -1,0 +1,124 @@
+// These read the forecast back from the page, and compare it with answers worked out by hand.
+import calls { Edit }
+import test_tabs { BrowserTab, css }
+import server/scenarios { becomes_true, wait }
+import ./main { play }
+import ./passages { add_passages }
+import ./pieces { add_piece }
+import ./work { Cast, set_up }
+
+with scenarios
+
+fn forecast(tab: BrowserTab) -> List<Text> { tab.texts(css(".forecast > *")) }
+
+test "the forecast counts whole days up to the first gap, and follows the work" with test_tabs {
+  play(() => {
+    cast = set_up()
+    tab = cast.clara.open_tab("/")
+    expect forecast(tab) == [
+      "You have no material left in Nocturne",
+      "What's stopping you is bars 1 to 8, which nobody has claimed to transcribe.",
+    ]
+
+    // Bars 6 to 16 are 11 bars, which is under 3 days at 4 a day. Bars 25 to 32 are past the gap.
+    for bar in [1, 9, 25] { cast.finish(bar) }
+    cast.transcribe(17)
+    _ = cast.clara.send(Server.pieces.set_place(cast.piece_id, Edit.of(0, 5)))
+    wait(2s)
+    expect forecast(tab) == [
+      "You have 2 days of material left in Nocturne",
+      "What will stop you first is bars 17 to 24, which nobody has claimed to proofread.",
+    ]
+
+    cast.bo.send(cast.call(:claim_proofreading, 17))
+    wait(2s)
+    expect tab.texts(css(".outlook")) == [
+      "Ready to learn: bars 6 to 16, which is 2 days of material. The first gap is bars 17 to 24, which Bo is proofreading.",
+    ]
+
+    // Closing the gap brings in what was beyond it, so she has 27 bars.
+    cast.bo.send(cast.call(:deliver_proofreading, 17))
+    cast.ann.send(cast.call(:claim_transcription, 33))
+    expect becomes_true(5s, () => forecast(tab)[1].ends_with("which Ann is transcribing."))
+    expect forecast(tab)[0] == "You have 6 days of material left in Nocturne"
+  })
+}
+
+test "the first stop is the nearest in time, among the pieces in progress" with test_tabs {
+  play(() => {
+    // The nocturne has 7 bars at 4 a day. The waltz has more, 10, but at 8 a day they go sooner.
+    nocturne = set_up()
+    clara = copy nocturne.clara
+    nocturne.finish(1)
+    _ = clara.send(Server.pieces.set_place(nocturne.piece_id, Edit.of(0, 1)))
+    waltz = Cast { ..nocturne, piece_id: add_piece(clara, "Waltz", 40, pace: 8) }
+    add_passages(clara, waltz.piece_id, 1, 10, size: 10)
+    add_passages(clara, waltz.piece_id, 21, 40)
+    waltz.finish(1)
+
+    // None of these can stop her, though each has less material.
+    prelude = Cast { ..nocturne, piece_id: add_piece(clara, "Prelude", 2, pace: 8) }
+    add_passages(clara, prelude.piece_id, 1, 2)
+    prelude.finish(1)
+    _ = add_piece(clara, "Minuet", 16, pace: 4, place: 16)
+    _ = clara.send(
+      Server.pieces.add(Details { title: "Fugue", bar_count: 9, pace: 1, is_for_later: true }, 0)
+    )
+
+    tab = clara.open_tab("/")
+    expect forecast(tab) == [
+      "You have 1 day of material left in Waltz",
+      "What will stop you first is bars 11 to 20, for which there's no passage yet.",
+    ]
+    expect tab.texts(css(".shelf-learning h3")) == ["Nocturne", "Waltz", "Prelude"]
+    expect tab.texts(css(".shelf-for_later h3")) == ["Fugue"]
+    expect tab.texts(css(".shelf-learned h3")) == ["Minuet"]
+  })
+}
+
+test "one press records a day's bars and says what's left, up to the end" with test_tabs {
+  play(() => {
+    cast = set_up()
+    for bar in [25, 33] { cast.finish(bar) }
+    _ = cast.clara.send(Server.pieces.set_place(cast.piece_id, Edit.of(0, 27)))
+    tab = cast.clara.open_tab("/")
+    expect forecast(tab) == [
+      "You have 1 day of material left, with no gaps",
+      "Every piece in progress is proofread to its end.",
+    ]
+
+    tab.click("I've learned bars 28 to 31 of Nocturne")
+    expect tab.has_text(css(".toasts"), "bars 32 to 34, which is less than a day of material.")
+    wait(1s)
+    tab.click("I've learned bars 32 to 34 of Nocturne")
+    expect forecast(tab)[0] == "You have no piece in progress"
+  })
+}
+
+test "her place doesn't move by itself, and a volunteer is told how old it is" with test_tabs {
+  play(() => {
+    cast = set_up()
+    cast.finish(1)
+    wait(73h)
+    tab = cast.ann.open_tab("/")
+    tab.click("Clara's board")
+    expect forecast(tab)[0] == "Clara has 2 days of material left in Nocturne"
+    expect tab.texts(css(".recorded")) == ["Clara last recorded this place 3 days ago."]
+  })
+}
+
+test "the strip draws each stretch at its share of the piece" with test_tabs {
+  play(() => {
+    var cast = set_up()
+    cast.piece_id = add_piece(cast.clara, "Waltz", 50, pace: 4, place: 4)
+    add_passages(cast.clara, cast.piece_id, 1, 30, size: 10)
+    cast.finish(1)
+    cast.transcribe(11)
+    tab = cast.clara.open_tab("/pieces/{cast.piece_id}")
+    for (paint, left, width) in [
+      ("learned", 0, 8), ("ready", 8, 12), ("begun", 20, 20), ("waiting", 40, 20),
+    ] {
+      expect tab.attribute(css(".strip .{paint}"), "style") == "left: {left}%; width: {width}%;"
+    }
+  })
+}
