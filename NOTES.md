@@ -46,3 +46,4 @@
 - A claim never runs out by itself. Its holder or the musician releases it.
 - A piece that she keeps for later is left out of the forecast, but volunteers can work on it.
 - If two gaps are exactly as near, the forecast names the piece that she added first. With no gaps, it gives the days in her longest piece.
+- Volunteers are offered passages in the order that they'll be reached. Those of pieces for later come next, and last those that she has learned without.

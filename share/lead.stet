@@ -16,3 +16,14 @@ pub fn Lead.days(self) -> Int {
 
 // This compares exact fractions, so of two leads within the same day it still finds the shorter.
 pub fn Lead.is_shorter_than(self, other: Lead) -> Bool { @bars * other.pace < other.bars * @pace }
+
+// When she'll want a passage, if nothing stops her sooner.
+pub type Need = ahead(Lead) | for_later | passed
+
+pub fn Need.is_sooner_than(self, other: Need) -> Bool {
+  match (self, other) {
+    (:ahead(a), :ahead(b)) => a.is_shorter_than(b)
+    (:ahead(_), _) | (:for_later, :passed) => true
+    else => false
+  }
+}

@@ -49,3 +49,8 @@ fieldset[name=code] { display: contents }
 .tone-warning { --accent-color: #d99a1e }
 .tone-success { --accent-color: #1f9160 }
 .piece h3 { font-size: 1.35rem }
+
+/* A volunteer's work */
+.cards { display: grid; gap: 1rem; grid-template-columns: repeat(auto-fill, minmax(min(100%, 28rem), 1fr)) }
+.cards:empty { display: none }
+.held > :last-child { margin-top: auto }

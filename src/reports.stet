@@ -1,6 +1,6 @@
 // What the page is told about a piece and its passages.
 import ../share/bars { Place, Span }
-import ../share/lead { Lead }
+import ../share/lead { Lead, Need }
 import ../share/stages { Move, Stage }
 import ./access { Viewer }
 import ./account
@@ -13,6 +13,7 @@ pub data PassageReport {
   revision: Int,
   bars: Span,
   stage: Stage,
+  need: Need,
   moved_at: Moment,
   worker: Text,  // The name of its holder, or of its proofreader once it's finished, or else "".
   is_my_work: Bool,
@@ -47,18 +48,25 @@ pub fn on_piece(db: State, viewer: Viewer, id: Text, piece: Piece) -> PieceRepor
     ready,
     gap,
     passages: passages
-      .map((passage_id, passage) => on_passage(db, viewer, passage_id, passage))
+      .map((passage_id, passage) => on_passage(db, viewer, piece, passage_id, passage))
       .sorted_by(passage => passage.bars.first),
   }
 }
 
-fn on_passage(db: State, viewer: Viewer, id: Text, passage: Passage) -> PassageReport {
+fn on_passage(
+  db: State,
+  viewer: Viewer,
+  piece: Piece,
+  id: Text,
+  passage: Passage,
+) -> PassageReport {
   Passage { revision, bars, progress, moved_at, .. } = passage
   PassageReport {
     id,
     revision,
     bars,
     stage: progress.stage,
+    need: runway.need(piece, bars),
     moved_at,
     worker: account.name_of(db, progress.worker_id else ""),
     is_my_work: progress.worker_id == viewer.actor.id,

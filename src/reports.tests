@@ -2,9 +2,11 @@
 import calls { Edit }
 import test_tabs { BrowserTab, css }
 import server/scenarios { becomes_true, wait }
+import ./boards { musician }
 import ./main { play }
 import ./passages { add_passages }
 import ./pieces { add_piece }
+import ./team { enlist }
 import ./work { Cast, set_up }
 
 with scenarios
@@ -120,5 +122,35 @@ test "the strip draws each stretch at its share of the piece" with test_tabs {
     ] {
       expect tab.attribute(css(".strip .{paint}"), "style") == "left: {left}%; width: {width}%;"
     }
+  })
+}
+
+test "a volunteer is offered the work of all their boards, soonest needed first" with test_tabs {
+  play(() => {
+    (cast, fanny) = (set_up(), musician("Fanny"))
+    _ = enlist(fanny, cast.ann)
+    add_passages(fanny, add_piece(fanny, "Waltz", 30, pace: 10, place: 1), 3, 30, size: 14)
+    fugue = Details { title: "Fugue", bar_count: 8, pace: 1, is_for_later: true }
+    add_passages(fanny, fanny.send(Server.pieces.add(fugue, 0)), 1, 8)
+    _ = cast.clara.send(Server.pieces.set_place(cast.piece_id, Edit.of(0, 8)))
+    cast.transcribe(25)
+    cast.bo.send(cast.call(:claim_transcription, 33))
+
+    tab = cast.ann.open_tab("/")
+    expect tab.texts(css("tbody a, tbody .need")) == [
+      "Bars 9 to 16 of Nocturne", "Needed now",
+      "Bars 3 to 16 of Waltz", "Needed within a day",
+      "Bars 17 to 30 of Waltz", "Needed in 1 day",
+      "Bars 17 to 24 of Nocturne", "Needed in 2 days",
+      "Bars 1 to 8 of Fugue", "For later",
+      "Bars 1 to 8 of Nocturne", "Already learned",
+    ]
+    expect tab.texts(css(".musician small")).sorted()
+      == ["Clara has no material left in Nocturne.", "Fanny has no material left in Waltz."]
+
+    tab.click("Transcribe: bars 3 to 16 of Waltz")
+    expect tab.texts(css(".held h3")) == ["Bars 3 to 16 of Waltz"]
+      and tab.count(css("tbody a")) == 5
+    expect cast.bo.open_tab("/").is_visible("Proofread: bars 25 to 32 of Nocturne")
   })
 }

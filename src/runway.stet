@@ -1,7 +1,7 @@
 // How far the musician can go in one piece, and what stops her there. The claims hold for any list
 // of passages, in any order.
 import ../share/bars { Bar, Place, Span }
-import ../share/lead { Lead }
+import ../share/lead { Lead, Need }
 import ./state { Passage, Piece }
 
 // `gap` is the first missing passage, or a run of bars that's in no passage. It's none if the piece
@@ -55,4 +55,10 @@ fn gap_at(bar: Bar, bar_count: Bar, passages: [Passage]) -> Span {
 
   following = passages.filter(it => it.bars.first > bar).map(it => it.bars.first).min()
   Span { first: bar, last: if following is some(first) { first - 1 } else { bar_count } }
+}
+
+pub fn need(piece: Piece, bars: Span) -> Need {
+  if bars.last <= piece.place { return :passed }
+  if piece.is_for_later { return :for_later }
+  :ahead(Lead { bars: max(0, bars.first - 1 - piece.place), pace: piece.pace })
 }

@@ -5,6 +5,7 @@ import widgets/toasts
 import ../../src/passages
 import ../../src/reports { PassageReport, PieceReport }
 import ./move_buttons { MoveButtons }
+import ./need_badge { NeedBadge }
 import ./wording
 
 pub view PassageRow(piece: PieceReport, passage: PassageReport) {
@@ -13,6 +14,7 @@ pub view PassageRow(piece: PieceReport, passage: PassageReport) {
       <strong>{passage.bars.heading()}</strong>
       <small class="stage">{wording.stage(passage)}</small>
     </div>
+    if passage.stage != :proofread { <NeedBadge need={passage.need}/> }
     <MoveButtons title={piece.details.title} passage={passage}/>
     if piece.is_mine and not passage.stage.is_claimed() { <RemoveButton passage={passage}/> }
   </li>

@@ -2,7 +2,13 @@
 import widgets/dialog
 import ../../src/boards { BoardReport }
 import ../../src/team
+import ./forecast
+import ./job_table { JobTable }
+import ./jobs { Job }
 import ./layout { Shell }
+import ./move_buttons { MoveButtons }
+import ./need_badge { NeedBadge }
+import ./wording
 
 view WorkScreen() at "/work" in Shell {
   live helped = await Server.boards.helped()
@@ -11,8 +17,26 @@ view WorkScreen() at "/work" in Shell {
 }
 
 pub view Work(helped: List<BoardReport>) {
+  live held = jobs.held(helped)
+  live claimable = jobs.claimable(helped)
+
   <title>"Your work"</title>
   <h1>"Your work"</h1>
+  <section tabindex="-1">
+    <h2>"In your hands"</h2>
+    if @held.is_empty() { <p class="muted">"You aren't holding any passages."</p> }
+    <div class="cards">
+      for job in @held key job.passage.id { <HeldJob job={job}/> }
+    </div>
+  </section>
+  <section tabindex="-1">
+    <h2>"To claim, soonest needed first"</h2>
+    if @claimable.is_empty() {
+      <p class="muted">"There's nothing for you to claim just now."</p>
+    } else {
+      <JobTable offered={@claimable}/>
+    }
+  </section>
   <section tabindex="-1">
     <h2>"Your musicians"</h2>
     if helped.is_empty() {
@@ -24,9 +48,26 @@ pub view Work(helped: List<BoardReport>) {
   </section>
 }
 
+view HeldJob(job: Job) {
+  <div class="card stack held">
+    <hgroup>
+      <h3><a href="/pieces/{job.piece_id}">{job.name()}</a></h3>
+      <p>"{wording.stage(job.passage)}, for {job.musician}."</p>
+    </hgroup>
+    <p><NeedBadge need={job.passage.need}/></p>
+    if not job.instructions.is_blank() {
+      <p class="note">"{job.musician} asks: {job.instructions}"</p>
+    }
+    <div class="row"><MoveButtons title={job.title} passage={job.passage}/></div>
+  </div>
+}
+
 view Musician(board: BoardReport) {
   <li class="musician">
-    <div><a href="/boards/{board.musician_id}">"{board.musician}'s board"</a></div>
+    <div>
+      <a href="/boards/{board.musician_id}">"{board.musician}'s board"</a>
+      <small>"{forecast.headline(board)}."</small>
+    </div>
     <button
       class="ghost"
       aria-label="Leave {board.musician}'s board"
