@@ -31,6 +31,9 @@ fieldset[name=code] { display: contents }
 .place-form :is(.field-error, .form-error) { order: 1; flex-basis: 100% }
 
 .note { white-space: pre-line; overflow-wrap: anywhere }
+.quoted { margin-top: .35rem; padding-inline-start: .75rem; border-inline-start: 3px solid var(--border) }
+.passage .need { margin-inline-start: .75rem }
+.move-dialog { width: 34rem }
 
 /* The forecast */
 .forecast {

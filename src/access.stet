@@ -2,8 +2,8 @@
 // test the user themselves.
 import calls
 import server/backend { User }
-import server/private_rows { Reader }
-import ./state { Offer, Offers, Passage, Piece, State }
+import server/private_rows { Private, Reader }
+import ./state { Event, Offer, Offers, Passage, Piece, State }
 import ./workflow { Actor }
 
 // Someone who may see one board. Only `viewer_of` makes one, so a query can't skip its test.
@@ -132,4 +132,20 @@ pub fn own_passage(db: State, user: User, id: Str) -> Passage {
   (viewer, found) = passage(db, user, id)
   viewer.check_is_musician()
   found
+}
+
+// ## History
+
+// Oldest first.
+pub fn Viewer.events_of(self, db: State, passage_id: Str) -> List<Event> {
+  @read_events(db.events.all_with_key(it => it.passage, passage_id).values())
+}
+
+// Newest first.
+pub fn Viewer.latest_events(self, db: State, count: Int) -> List<Event> {
+  @read_events(db.events.all().under(@musician_id).reversed().limit(count).values())
+}
+
+fn Viewer.read_events(self, rows: [Private<Event>]) -> List<Event> {
+  rows.filter_map(stored => copy stored.read(@reader))
 }

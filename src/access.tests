@@ -57,7 +57,7 @@ fn set_up_users(name: Str) -> Customer {
   _ = enlist(user, leaver)
   transcriber = volunteer(user, "helper-{name}")
   opening = copy user.send(Server.boards.piece(piece_id)).passages[0]
-  transcriber.send(Server.work.make_move(opening.id, Seen.of(0), :claim_transcription))
+  transcriber.send(Server.work.make_move(opening.id, Seen.of(0), :claim_transcription, ""))
   joined("asker-{name}").send(Server.team.ask(code_of(user), "I'd like to help {name}."))
   Customer {
     people: [user, transcriber],

@@ -3,8 +3,10 @@ import server/backend { Tx, User }
 import ./access
 import ./access { Viewer }
 import ./account
-import ./reports { PieceReport }
-import ./state { Board, State }
+import ./history { Entry }
+import ./pieces { Details }
+import ./reports { PassageReport, PieceReport }
+import ./state { Board, Event, Piece, State }
 
 pub data BoardReport {
   key musician_id: Text,
@@ -12,6 +14,19 @@ pub data BoardReport {
   is_mine: Bool,
   pieces: List<PieceReport>,
   first_stop: PieceReport?,
+  news: List<News>,
+}
+
+pub data News { passage_id: Text, passage_name: Text, entry: Entry }
+
+const news_count = 6
+
+pub data PassageStory {
+  piece_id: Text,
+  details: Details,
+  passage: PassageReport,
+  entries: List<Entry>,
+  may_remove: Bool,
 }
 
 // What the user is here for. `waiting_for` names the musicians who have yet to answer them.
@@ -49,13 +64,37 @@ export query piece(user: User, db: State, id: Text) -> PieceReport {
   reports.on_piece(db, viewer, id, saved)
 }
 
+export query passage(user: User, db: State, id: Text) -> PassageStory {
+  (viewer, saved) = access.passage(db, user, id)
+  (_, its_piece) = access.piece(db, user, saved.piece_id)
+  PassageStory {
+    piece_id: saved.piece_id,
+    details: Details.of(its_piece),
+    passage: reports.on_passage(db, viewer, its_piece, id, saved),
+    entries: viewer.events_of(db, id).map(event => Entry.of(db, event)),
+    may_remove: viewer.is_musician() and not saved.progress.stage.is_claimed(),
+  }
+}
+
 fn report_on(db: State, viewer: Viewer) -> BoardReport {
-  pieces = viewer.pieces(db).map((id, saved) => reports.on_piece(db, viewer, id, saved))
+  saved = viewer.pieces(db)
+  listed = saved.map((id, it) => reports.on_piece(db, viewer, id, it))
   BoardReport {
     musician_id: viewer.musician_id,
     musician: account.name_of(db, viewer.musician_id),
     is_mine: viewer.is_musician(),
-    first_stop: reports.first_to_stop(pieces),
-    pieces,
+    first_stop: reports.first_to_stop(listed),
+    pieces: listed,
+    news: viewer.latest_events(db, news_count).map(event => news_of(db, saved, event)),
+  }
+}
+
+fn news_of(db: State, her_pieces: Map<Text, Piece>, event: Event) -> News {
+  moved = db.passages.get(event.passage_id) else panic("events are erased with their passage")
+  title = her_pieces.get(moved.piece_id)?.title else panic("every passage is in a piece")
+  News {
+    passage_id: event.passage_id,
+    passage_name: "{moved.bars.words()} of {title}",
+    entry: Entry.of(db, event),
   }
 }

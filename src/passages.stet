@@ -3,6 +3,7 @@ import calls { Seen }
 import server/backend { Tx, User }
 import ../share/bars { Bar, Span }
 import ./access
+import ./history
 import ./state { Passage, State }
 
 // Every report on a piece reads all of its passages, so their number is limited.
@@ -47,21 +48,22 @@ export mutation add(
 }
 
 export mutation remove(user: User, edit db: State, id: Text, seen_revision: Seen<Int>) {
-  passage = access.own_passage(db, user, id)
-  check_unclaimed(passage)
-  seen_revision.check_unchanged(passage.revision)
-  db.passages.remove(id)
+  seen_revision.check_unchanged(access.own_passage(db, user, id).revision)
+  remove_one(edit db, user, id)
 }
 
 pub fn remove_all_of(edit db: State, user: User, piece_id: Str) {
   for id in db.passages.all_with_key(it => it.piece, piece_id).keys() {
-    check_unclaimed(access.own_passage(db, user, id))
-    db.passages.remove(id)
+    remove_one(edit db, user, id)
   }
 }
 
-fn check_unclaimed(passage: Passage) {
+fn remove_one(edit db: State, user: User, id: Str) {
+  passage = access.own_passage(db, user, id)
   if passage.progress.stage.is_claimed() {
     fail calls.invalid("Someone is working on {passage.bars.words()}. Release their claim first.")
   }
+
+  history.erase(edit db, id)
+  db.passages.remove(id)
 }

@@ -27,8 +27,9 @@ test "she adds passages out of order, splits the rest, and removes one" with tes
     expect tab.texts(css(".passage strong"))
       == ["Bars 1 to 8", "Bars 9 to 16", "Bar 17", "Bars 18 to 30"]
 
-    tab.click("Remove bars 9 to 16")
-    tab.click(css("dialog button", text: "Remove"))
+    tab.click("Bars 9 to 16")
+    tab.click("Remove this passage")
+    tab.click("Remove")
     expect tab.is_visible("Not in any passage yet: bars 9 to 16 and bars 31 to 34.")
   })
 }

@@ -4,6 +4,7 @@ import ../share/lead { Lead, Need }
 import ../share/stages { Move, Stage }
 import ./access { Viewer }
 import ./account
+import ./history { Entry }
 import ./pieces { Details }
 import ./runway
 import ./state { Passage, Piece, State }
@@ -18,6 +19,7 @@ pub data PassageReport {
   worker: Text,  // The name of its holder, or of its proofreader once it's finished, or else "".
   is_my_work: Bool,
   is_my_transcription: Bool,
+  handover: Entry?,   // the last move that passed it on, whose note is for whoever comes next
   moves: List<Move>,  // those that the viewer may make
 }
 
@@ -53,7 +55,7 @@ pub fn on_piece(db: State, viewer: Viewer, id: Text, piece: Piece) -> PieceRepor
   }
 }
 
-fn on_passage(
+pub fn on_passage(
   db: State,
   viewer: Viewer,
   piece: Piece,
@@ -61,6 +63,7 @@ fn on_passage(
   passage: Passage,
 ) -> PassageReport {
   Passage { revision, bars, progress, moved_at, .. } = passage
+  handovers = viewer.events_of(db, id).filter(it => not it.move.is_claim() and it.move != :release)
   PassageReport {
     id,
     revision,
@@ -71,6 +74,7 @@ fn on_passage(
     worker: account.name_of(db, progress.worker_id else ""),
     is_my_work: progress.worker_id == viewer.actor.id,
     is_my_transcription: progress.transcriber_ids.has(viewer.actor.id),
+    handover: handovers.last().map(event => Entry.of(db, event)),
     moves: Move.all.filter(move => progress.refusal(viewer.actor, move) is none),
   }
 }

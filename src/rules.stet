@@ -10,7 +10,7 @@ pub State is saved_state.Stored {
   // This runs after every change, whichever mutation, job or sign-up made it. If a rule is broken,
   // nothing is saved. Those with `proved require` are also proved for every mutation.
   fn rules(before: State, after: State, edit tx: saved_state.Tx) {
-    State { names, boards, requests, volunteers, pieces, passages } = after
+    State { names, boards, requests, volunteers, pieces, passages, events: _ } = after
     user_id = copy tx.user_id
 
     own_name = names.all_changes(before.names, (id, _, _) => id == user_id)

@@ -7,6 +7,7 @@ import server/private_rows { Private, Reader }
 import server/saved_state
 import server/store
 import ../share/bars { Bar, Pace, Place, Span }
+import ../share/stages { Move }
 import ./roles { Role }
 import ./workflow { Actor, Progress }
 
@@ -82,6 +83,17 @@ pub PassageIndexes is store.Indexes<Text, Passage> {
   }
 }
 
+// A move that someone made. Its note may say where the braille of a copyrighted score is kept.
+pub data Event { passage_id: Text, actor_id: Text, move: Move, note: Note, at: Moment }
+
+pub data EventIndexes { passage: store.Index<Text> }
+
+pub EventIndexes is store.Indexes<(Text, Text), Private<Event>> {
+  fn add_keys(edit self, _key: (Text, Text), event: Private<Event>) {
+    @passage.add(event.read_for_index(@passage).passage_id)
+  }
+}
+
 // The owner of every private row is the musician whose board it's on.
 pub type State {
   // By user id. Show these to others, and not email addresses.
@@ -91,6 +103,10 @@ pub type State {
   pub volunteers: Offers = store.Table(),  // those that she has accepted
   pub pieces: store.Table<Text, Private<Piece>, store.InMemory, PieceIndexes> = store.Table(),
   pub passages: store.Table<Text, Passage, store.InMemory, PassageIndexes> = store.Table(),
+
+  // The key is the musician's id and then the event's, so a board's events are in order.
+  pub events: store.Table<(Text, Text), Private<Event>, store.InMemory, EventIndexes> =
+    store.Table(),
 }
 
 pub State is store.Tables

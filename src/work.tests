@@ -28,9 +28,9 @@ pub fn Cast.passage(self, bar: Int) -> PassageReport {
   listed.first_where(it => it.bars.has(bar)) else panic("no passage has that bar")
 }
 
-pub fn Cast.call(self, move: Move, bar: Int) -> calls.ExportCall<()> {
+pub fn Cast.call(self, move: Move, bar: Int, note: Str = "") -> calls.ExportCall<()> {
   seen = @passage(bar)
-  Server.work.make_move(seen.id, Seen.of(seen.revision), move)
+  Server.work.make_move(seen.id, Seen.of(seen.revision), move, note)
 }
 
 // Ann transcribes the passage that has this bar.
@@ -88,7 +88,7 @@ test "at every stage, the server refuses each move that the page doesn't offer" 
       }
 
       expect stranger.send(cast.call(step, 1)) fails e and e.kind is :not_found
-      mover.send(cast.call(step, 1))
+      mover.send(cast.call(step, 1, note: "See bar 3."))
     }
   })
 }

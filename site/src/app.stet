@@ -5,6 +5,7 @@ import ./layout { Layout }
 import ./account_screen
 import ./home_screen
 import ./join_screen
+import ./passage_screen
 import ./people_screen
 import ./piece_forms
 import ./piece_screen

@@ -1,9 +1,10 @@
 // A musician's board. Its title and first heading are the forecast, so that's what she hears first.
 import widgets/relative_time { RelativeTime }
-import ../../src/boards { BoardReport }
+import ../../src/boards { BoardReport, News }
 import ../../src/reports { PieceReport }
 import ./bar_strip { BarStrip, Legend }
 import ./forecast { Shelf }
+import ./history_views { EntryRow }
 import ./layout { Shell }
 import ./place_form { PlaceForm }
 import ./wording
@@ -36,6 +37,22 @@ pub view Board(board: BoardReport) {
   if board.is_mine {
     <p><a class="button primary" href="/new-piece">"Add a piece"</a></p>
   }
+  if not board.news.is_empty() { <LatestNews news={board.news}/> }
+}
+
+view LatestNews(news: List<News>) {
+  <section>
+    <h2>"Latest news"</h2>
+    <ol class="list">
+      for i, item in news key i {
+        <EntryRow entry={item.entry}>
+          <a href="/passages/{item.passage_id}">
+            {item.entry.move.sentence(item.entry.who, item.passage_name)}
+          </a>
+        </EntryRow>
+      }
+    </ol>
+  </section>
 }
 
 table heading(shelf: Shelf) -> Str {

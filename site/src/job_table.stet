@@ -30,7 +30,7 @@ pub view JobTable(offered: List<Job>) {
     view cell(row, field) {
       job = offered.first_where(it => it.passage.id == row.id) else return
       match field {
-        "name" => <a href="/pieces/{job.piece_id}">{row.name}</a>
+        "name" => <a href="/passages/{job.passage.id}">{row.name}</a>
         "need" => <NeedBadge need={job.passage.need}/>
         "actions" => <MoveButtons title={job.title} passage={job.passage}/>
         else => "{@listed.cell_text(row, field)}"

@@ -2,13 +2,7 @@
 import ../../src/boards { BoardReport }
 import ../../src/reports { PassageReport }
 
-pub data Job {
-  musician: Text,
-  piece_id: Text,
-  title: Text,
-  instructions: Text,
-  passage: PassageReport,
-}
+pub data Job { musician: Text, title: Text, instructions: Text, passage: PassageReport }
 
 pub fn Job.name(self) -> Text { "{@passage.bars.heading()} of {@title}" }
 
@@ -27,7 +21,6 @@ fn soonest_first(boards: [BoardReport], is_wanted: fn(PassageReport) -> Bool) ->
       if not is_wanted(passage) { continue }
       jobs.push(Job {
         musician: piece.musician,
-        piece_id: piece.id,
         title: piece.details.title,
         instructions: piece.details.instructions,
         passage,

@@ -27,13 +27,17 @@ view PieceScreen(id: Text) at "/pieces/{id}" in Shell {
     }
   </header>
   <div class="card stack"><Outlook piece={@piece}/><Legend/></div>
-  if not @details.instructions.is_blank() {
+  <Instructions text={@details.instructions}/>
+  <Passages piece={@piece}/>
+}
+
+pub view Instructions(text: Str) {
+  if not text.is_blank() {
     <section>
       <h2>"Instructions for volunteers"</h2>
-      <p class="note">{@details.instructions}</p>
+      <p class="note">{text}</p>
     </section>
   }
-  <Passages piece={@piece}/>
 }
 
 view Passages(piece: PieceReport) {
@@ -45,7 +49,9 @@ view Passages(piece: PieceReport) {
     <h2>"Passages"</h2>
     if not piece.passages.is_empty() {
       <ol class="list">
-        for passage in piece.passages { <PassageRow piece={piece} passage={passage}/> }
+        for passage in piece.passages {
+          <PassageRow title={piece.details.title} passage={passage}/>
+        }
       </ol>
     }
     if @left_out.first() is some(suggested) {

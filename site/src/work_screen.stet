@@ -3,6 +3,7 @@ import widgets/dialog
 import ../../src/boards { BoardReport }
 import ../../src/team
 import ./forecast
+import ./history_views { Handover }
 import ./job_table { JobTable }
 import ./jobs { Job }
 import ./layout { Shell }
@@ -51,13 +52,14 @@ pub view Work(helped: List<BoardReport>) {
 view HeldJob(job: Job) {
   <div class="card stack held">
     <hgroup>
-      <h3><a href="/pieces/{job.piece_id}">{job.name()}</a></h3>
+      <h3><a href="/passages/{job.passage.id}">{job.name()}</a></h3>
       <p>"{wording.stage(job.passage)}, for {job.musician}."</p>
     </hgroup>
     <p><NeedBadge need={job.passage.need}/></p>
     if not job.instructions.is_blank() {
       <p class="note">"{job.musician} asks: {job.instructions}"</p>
     }
+    <Handover passage={job.passage}/>
     <div class="row"><MoveButtons title={job.title} passage={job.passage}/></div>
   </div>
 }

@@ -1,0 +1,65 @@
+// One passage, with all that has happened to it.
+import calls
+import router
+import widgets/dialog
+import widgets/toasts
+import ../../src/boards
+import ../../src/passages
+import ../../src/reports { PassageReport }
+import ./history_views { EntryRow }
+import ./layout { Shell }
+import ./move_buttons { MoveButtons }
+import ./need_badge { NeedBadge }
+import ./piece_screen { Instructions }
+import ./wording
+
+view PassageScreen(id: Text) at "/passages/{id}" in Shell {
+  live story = await Server.boards.passage(id)
+  live passage = @story.passage
+  live title = @story.details.title
+
+  <title>"{@passage.bars.heading()} of {@title}"</title>
+  <header>
+    <hgroup>
+      <h1>"{@passage.bars.heading()} of {@title}"</h1>
+      <p>"{wording.stage(@passage)}."</p>
+    </hgroup>
+    <a class="button" href="/pieces/{@story.piece_id}">"The whole piece"</a>
+  </header>
+  <div class="row">
+    if @passage.stage != :proofread { <NeedBadge need={@passage.need}/> }
+    <MoveButtons title={@title} passage={@passage}/>
+    if @story.may_remove {
+      <RemoveButton piece_id={@story.piece_id} passage={@passage}/>
+    }
+  </div>
+  <Instructions text={@story.details.instructions}/>
+  <section>
+    <h2>"History"</h2>
+    if @story.entries.is_empty() { <p class="muted">"Nobody has claimed it yet."</p> }
+    <ol class="list">
+      for i, entry in @story.entries key i {
+        <EntryRow entry={entry}>{entry.move.sentence(entry.who, "it")}</EntryRow>
+      }
+    </ol>
+  </section>
+}
+
+view RemoveButton(piece_id: Str, passage: PassageReport) {
+  live decision = calls.deciding_on(passage.revision)
+
+  <button
+    class="ghost"
+    on.click={
+      bars = passage.bars.words()
+      detail = "Any work on it, and its history, will go too."
+      if await dialog.confirm("Remove {bars}?", detail, accept: "Remove", is_destructive: true) {
+        await Server.passages.remove(passage.id, @decision.seen)
+        router.push("/pieces/{piece_id}")
+        toasts.show("Removed {bars}.")
+      }
+    }
+  >
+    "Remove this passage"
+  </button>
+}

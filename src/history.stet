@@ -1,0 +1,29 @@
+// The record of the moves on each passage, with the notes that people left.
+import server/backend { Tx }
+import server/private_rows { Private }
+import ../share/stages { Move }
+import ./account
+import ./state { Event, Note, State }
+
+pub data Entry { who: Text, move: Move, note: Text, at: Moment }
+
+pub fn Entry.of(db: State, event: Event) -> Entry {
+  Event { actor_id, move, note, at, .. } = event
+  Entry { who: account.name_of(db, actor_id), move, note, at }
+}
+
+pub fn record(
+  edit db: State,
+  edit tx: Tx,
+  musician_id: Text,
+  passage_id: Text,
+  move: Move,
+  note: Note,
+) {
+  event = Event { passage_id, actor_id: tx.user_id, move, note, at: tx.now }
+  db.events.insert((musician_id, tx.new_id()), Private(musician_id, event))
+}
+
+pub fn erase(edit db: State, passage_id: Str) {
+  for key in db.events.all_with_key(it => it.passage, passage_id).keys() { db.events.remove(key) }
+}

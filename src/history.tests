@@ -1,0 +1,72 @@
+import calls { Seen }
+import test_tabs { css }
+import server/scenarios
+import ./main { play }
+import ./passages
+import ./work { set_up }
+
+with scenarios
+
+test "a passage is sent back with a note, which its next transcriber is shown" with test_tabs {
+  play(() => {
+    cast = set_up()
+    cast.ann.send(cast.call(:claim_transcription, 1))
+    cast.ann.send(cast.call(:deliver_transcription, 1, note: "It's in our folder."))
+    cast.bo.send(cast.call(:claim_proofreading, 1))
+    expect cast.bo.send(cast.call(:send_back, 1, note: " ")) fails e
+      and e.message == "Say what's wrong, so that it can be put right."
+
+    bo = cast.bo.open_tab("/")
+    expect bo.texts(css(".held .quoted")) == ["Ann wrote: It's in our folder."]
+    bo.click("Send back: bars 1 to 8 of Nocturne")
+    bo.type("What's wrong?", "Bar 3 lacks an octave mark.")
+    bo.click("Confirm")
+    expect bo.has_text(css(".toasts"), "You sent bars 1 to 8 of Nocturne back to be corrected.")
+
+    cast.ann.send(cast.call(:claim_transcription, 1))
+    ann = cast.ann.open_tab("/")
+    expect ann.texts(css(".held .quoted")) == ["Bo wrote: Bar 3 lacks an octave mark."]
+    ann.click("Bars 1 to 8 of Nocturne")
+    expect ann.texts(css(".entry p")) == [
+      "Ann claimed it to transcribe.",
+      "Ann transcribed it.",
+      "Note: It's in our folder.",
+      "Bo claimed it to proofread.",
+      "Bo sent it back to be corrected.",
+      "Note: Bar 3 lacks an octave mark.",
+      "Ann claimed it to transcribe.",
+    ]
+  })
+}
+
+test "a passage in which she reports a problem stops being her material" with test_tabs {
+  play(() => {
+    cast = set_up()
+    for bar in [1, 9, 17] { cast.finish(bar) }
+    tab = cast.clara.open_tab("/pieces/{cast.piece_id}")
+    tab.click("Report a problem: bars 9 to 16 of Nocturne")
+    tab.type("What's wrong?", "Bar 12 is a beat short.")
+    tab.click("Confirm")
+    expect tab.has_text(css(".outlook"), "bars 1 to 8, which is 2 days of material.")
+
+    // The button has gone, so her screen reader is left on its row.
+    expect tab.is_focused(css(".passage:nth-child(2)"))
+  })
+}
+
+test "the news has the latest six moves, and none from a passage that was removed" with test_tabs {
+  play(() => {
+    cast = set_up()
+    for bar in [1, 9, 17] { cast.finish(bar) }
+    removed = cast.passage(9)
+    cast.clara.send(Server.passages.remove(removed.id, Seen.of(removed.revision)))
+    expect cast.clara.open_tab("/").texts(css(".entry p")) == [
+      "Bo finished proofreading bars 17 to 24 of Nocturne.",
+      "Bo claimed bars 17 to 24 of Nocturne to proofread.",
+      "Ann transcribed bars 17 to 24 of Nocturne.",
+      "Ann claimed bars 17 to 24 of Nocturne to transcribe.",
+      "Bo finished proofreading bars 1 to 8 of Nocturne.",
+      "Bo claimed bars 1 to 8 of Nocturne to proofread.",
+    ]
+  })
+}
