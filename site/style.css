@@ -47,7 +47,7 @@ fieldset[name=code] { display: contents }
   overflow-wrap: anywhere;
 }
 .forecast h1 { font-size: clamp(1.6rem, 4vw, 2.4rem); line-height: 1.15 }
-.forecast p { font-size: 1.2rem }
+.forecast hgroup p { margin-top: .6rem; font-size: 1.2rem; color: inherit }
 .tone-danger { --accent-color: #c8372d }
 .tone-warning { --accent-color: #d99a1e }
 .tone-success { --accent-color: #1f9160 }
@@ -57,3 +57,4 @@ fieldset[name=code] { display: contents }
 .cards { display: grid; gap: 1rem; grid-template-columns: repeat(auto-fill, minmax(min(100%, 28rem), 1fr)) }
 .cards:empty { display: none }
 .held > :last-child { margin-top: auto }
+.dated-need { display: inline-flex; flex-wrap: wrap; align-items: baseline; gap: 0 .5rem }

@@ -67,6 +67,15 @@ pub fn asked_musicians(db: State, user: User) -> List<Text> {
   db.requests.all_with_key(it => it.person, user.id).keys().map(key => key.0)
 }
 
+pub fn Viewer.volunteer_ids(self, db: State) -> List<Text> {
+  db.volunteers.all().under(@musician_id).keys().map(key => key.1)
+}
+
+// Volunteers aren't told that anyone is asking.
+pub fn Viewer.asking_count(self, db: State) -> Int {
+  if @is_musician() { db.requests.count_under(@musician_id) } else { 0 }
+}
+
 pub data OwnTeam { invitation_code: Text, volunteers: Map<Text, Offer>, asking: Map<Text, Offer> }
 
 // Only the musician sees her link, and what people told her when they asked.

@@ -12,6 +12,8 @@ pub data BoardReport {
   key musician_id: Text,
   musician: Text,
   is_mine: Bool,
+  volunteer_count: Int,
+  asking_count: Int,
   pieces: List<PieceReport>,
   first_stop: PieceReport?,
   news: List<News>,
@@ -83,6 +85,8 @@ fn report_on(db: State, viewer: Viewer) -> BoardReport {
     musician_id: viewer.musician_id,
     musician: account.name_of(db, viewer.musician_id),
     is_mine: viewer.is_musician(),
+    volunteer_count: viewer.volunteer_ids(db).size,
+    asking_count: viewer.asking_count(db),
     first_stop: reports.first_to_stop(listed),
     pieces: listed,
     news: viewer.latest_events(db, news_count).map(event => news_of(db, saved, event)),

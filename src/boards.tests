@@ -17,6 +17,7 @@ test "a newcomer starts a board, which is nobody else's" with test_tabs {
     tab = joined("Clara").open_tab("/")
     tab.click("Start my board")
     expect tab.is_visible("Add a piece")
+    expect tab.is_visible("You need two volunteers: one to transcribe, and another to proofread.")
     expect joined("Bo").send(Server.boards.mine()) is none
   })
 }

@@ -15,12 +15,14 @@ pub data PassageReport {
   bars: Span,
   stage: Stage,
   need: Need,
+  need_as_of: Moment,  // when she recorded the place that `need` counts from
   moved_at: Moment,
   worker: Text,  // The name of its holder, or of its proofreader once it's finished, or else "".
   is_my_work: Bool,
   is_my_transcription: Bool,
-  handover: Entry?,   // the last move that passed it on, whose note is for whoever comes next
-  moves: List<Move>,  // those that the viewer may make
+  lacks_proofreader: Bool,  // It waits for one, but every volunteer has transcribed it.
+  handover: Entry?,         // the last move that passed it on, whose note is for whoever comes next
+  moves: List<Move>,        // those that the viewer may make
 }
 
 pub data PieceReport {
@@ -70,10 +72,13 @@ pub fn on_passage(
     bars,
     stage: progress.stage,
     need: runway.need(piece, bars),
+    need_as_of: piece.place_recorded_at,
     moved_at,
     worker: account.name_of(db, progress.worker_id else ""),
     is_my_work: progress.worker_id == viewer.actor.id,
     is_my_transcription: progress.transcriber_ids.has(viewer.actor.id),
+    lacks_proofreader: progress.stage == :to_proofread
+      and viewer.volunteer_ids(db).all(it => progress.transcriber_ids.has(it)),
     handover: handovers.last().map(event => Entry.of(db, event)),
     moves: Move.all.filter(move => progress.refusal(viewer.actor, move) is none),
   }

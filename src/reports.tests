@@ -2,16 +2,17 @@
 import calls { Edit }
 import test_tabs { BrowserTab, css }
 import server/scenarios { becomes_true, wait }
+import ./account { joined }
 import ./boards { musician }
 import ./main { play }
 import ./passages { add_passages }
 import ./pieces { add_piece }
-import ./team { enlist }
+import ./team { code_of, enlist }
 import ./work { Cast, set_up }
 
 with scenarios
 
-fn forecast(tab: BrowserTab) -> List<Text> { tab.texts(css(".forecast > *")) }
+fn forecast(tab: BrowserTab) -> List<Text> { tab.texts(css(".forecast hgroup > *")) }
 
 test "the forecast counts whole days up to the first gap, and follows the work" with test_tabs {
   play(() => {
@@ -103,6 +104,8 @@ test "her place doesn't move by itself, and a volunteer is told how old it is" w
     cast.finish(1)
     wait(73h)
     tab = cast.ann.open_tab("/")
+    expect tab.texts(css("tbody .need, tbody .as-of"))[..2]
+      == ["Needed in 2 days", "as of 3 days ago"]
     tab.click("Clara's board")
     expect forecast(tab)[0] == "Clara has 2 days of material left in Nocturne"
     expect tab.texts(css(".recorded")) == ["Clara last recorded this place 3 days ago."]
@@ -152,5 +155,40 @@ test "a volunteer is offered the work of all their boards, soonest needed first"
     expect tab.texts(css(".held h3")) == ["Bars 3 to 16 of Waltz"]
       and tab.count(css("tbody a")) == 5
     expect cast.bo.open_tab("/").is_visible("Proofread: bars 25 to 32 of Nocturne")
+  })
+}
+
+test "she's told how long the passage that will stop her has been held" with test_tabs {
+  play(() => {
+    cast = set_up()
+    wait(48h)
+    cast.ann.send(cast.call(:claim_transcription, 1))
+    wait(97h)
+    tab = cast.clara.open_tab("/")
+    expect tab.texts(css(".since")) == ["It was claimed 4 days ago."]
+    tab.click("Open bars 1 to 8 of Nocturne")
+    tab.click("Release: bars 1 to 8 of Nocturne")
+    tab.click("Confirm")
+    expect tab.is_visible("Waiting for a transcriber.")
+  })
+}
+
+test "she's told when none of her volunteers may proofread a passage" with test_tabs {
+  play(() => {
+    (cast, cy) = (set_up(), joined("Cy"))
+    for bar in [1, 9] { cast.transcribe(bar) }
+    moves: List<Move> = [
+      :claim_proofreading, :send_back, :claim_transcription, :deliver_transcription,
+    ]
+    for move in moves { cast.bo.send(cast.call(move, 1, note: "I'll redo it.")) }
+    cy.send(Server.team.ask(code_of(cast.clara), ""))
+
+    tab = cast.clara.open_tab("/")
+    expect tab.texts(css(".reminders p")) == [
+      "1 person is asking to help.",
+      "All your volunteers have transcribed bars 1 to 8 of Nocturne. Invite another to proofread.",
+    ]
+    _ = enlist(cast.clara, cy)
+    expect becomes_true(5s, () => tab.count(css(".reminders")) == 0)
   })
 }

@@ -7,6 +7,7 @@ import ./forecast { Shelf }
 import ./history_views { EntryRow }
 import ./layout { Shell }
 import ./place_form { PlaceForm }
+import ./reminders { Reminders }
 import ./wording
 
 view BoardScreen(id: Text) at "/boards/{id}" in Shell {
@@ -16,13 +17,9 @@ view BoardScreen(id: Text) at "/boards/{id}" in Shell {
 }
 
 pub view Board(board: BoardReport) {
-  live tone = board.first_stop.map(piece => forecast.tone(piece.ready.days())) else "primary"
-
   <title>{forecast.headline(board)}</title>
-  <div class="forecast tone-{@tone}" aria-live="polite" aria-atomic="true">
-    <h1>{forecast.headline(board)}</h1>
-    <p>{forecast.first_stop(board)}</p>
-  </div>
+  <Forecast board={board}/>
+  if board.is_mine { <Reminders board={board}/> }
   for shelf in Shelf.all {
     pieces = board.pieces.filter(it => forecast.shelf(it) == shelf)
     if pieces.is_empty() { continue }
@@ -38,6 +35,34 @@ pub view Board(board: BoardReport) {
     <p><a class="button primary" href="/new-piece">"Add a piece"</a></p>
   }
   if not board.news.is_empty() { <LatestNews news={board.news}/> }
+}
+
+view Forecast(board: BoardReport) {
+  live tone = board.first_stop.map(piece => forecast.tone(piece.ready.days())) else "primary"
+
+  <div class="forecast tone-{@tone}">
+    // This is read out whenever it changes, so the time, which ticks, is outside it.
+    <hgroup aria-live="polite" aria-atomic="true">
+      <h1>{forecast.headline(board)}</h1>
+      <p>{forecast.first_stop(board)}</p>
+    </hgroup>
+    if board.first_stop is some(piece) { <GapLink piece={piece}/> }
+  </div>
+}
+
+view GapLink(piece: PieceReport) {
+  <div class="row">
+    if forecast.missing_passage(piece) is some(passage) {
+      if passage.stage.is_claimed() {
+        <p class="since">
+          "It was claimed " <RelativeTime at={passage.moved_at} is_past={true}/> "."
+        </p>
+      }
+      <a href="/passages/{passage.id}">"Open {passage.bars.words()} of {piece.details.title}"</a>
+    } else if piece.is_mine {
+      <a href="/pieces/{piece.id}">"Add passages to {piece.details.title}"</a>
+    }
+  </div>
 }
 
 view LatestNews(news: List<News>) {

@@ -2,7 +2,7 @@
 import ../../share/bars { Span }
 import ../../share/lead { Lead }
 import ../../src/boards { BoardReport }
-import ../../src/reports { PieceReport }
+import ../../src/reports { PassageReport, PieceReport }
 
 pub type Shelf = learning | for_later | learned
 
@@ -32,7 +32,7 @@ pub fn first_stop(board: BoardReport) -> Text {
       "What will stop {whom} first is"
     }
 
-    return "{stops} {gap.words()}, {why_missing(piece, gap)}."
+    return "{stops} {gap.words()}, {why_missing(piece)}."
   }
 
   if board.pieces.any(it => shelf(it) == :learning) {
@@ -49,7 +49,7 @@ pub fn first_stop(board: BoardReport) -> Text {
 pub fn for_piece(piece: PieceReport) -> Text {
   if shelf(piece) == :learned { return "Learned to the end." }
   gap = piece.gap else return "{ready(piece)} That's the end of the piece."
-  "{ready(piece)} The first gap is {gap.words()}, {why_missing(piece, gap)}."
+  "{ready(piece)} The first gap is {gap.words()}, {why_missing(piece)}."
 }
 
 fn ready(piece: PieceReport) -> Text {
@@ -69,9 +69,13 @@ fn material(lead: Lead) -> Text {
   "{lead.days().with_noun("day", "days")} of material"
 }
 
-fn why_missing(piece: PieceReport, gap: Span) -> Text {
-  passage =
-    piece.passages.first_where(it => it.bars == gap) else return "for which there's no passage yet"
+// The passage at the piece's first gap, unless those bars are in none.
+pub fn missing_passage(piece: PieceReport) -> PassageReport? {
+  piece.passages.first_where(it => piece.gap == it.bars)
+}
+
+fn why_missing(piece: PieceReport) -> Text {
+  passage = missing_passage(piece) else return "for which there's no passage yet"
   worker_is: Text = if passage.is_my_work { "you are" } else { "{passage.worker} is" }
   match passage.stage {
     :to_transcribe => "which nobody has claimed to transcribe"

@@ -3,7 +3,7 @@ import fields
 import extra/data_table { DataTable }
 import ./jobs { Job }
 import ./move_buttons { MoveButtons }
-import ./need_badge { NeedBadge }
+import ./need_badge { DatedNeed }
 
 // The words that the table searches and filters by.
 data Row { id: Text, name: Text, musician: Text, kind: Text }
@@ -31,7 +31,7 @@ pub view JobTable(offered: List<Job>) {
       job = offered.first_where(it => it.passage.id == row.id) else return
       match field {
         "name" => <a href="/passages/{job.passage.id}">{row.name}</a>
-        "need" => <NeedBadge need={job.passage.need}/>
+        "need" => <DatedNeed passage={job.passage}/>
         "actions" => <MoveButtons title={job.title} passage={job.passage}/>
         else => "{@listed.cell_text(row, field)}"
       }

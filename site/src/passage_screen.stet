@@ -9,7 +9,7 @@ import ../../src/reports { PassageReport }
 import ./history_views { EntryRow }
 import ./layout { Shell }
 import ./move_buttons { MoveButtons }
-import ./need_badge { NeedBadge }
+import ./need_badge { DatedNeed }
 import ./piece_screen { Instructions }
 import ./wording
 
@@ -26,8 +26,8 @@ view PassageScreen(id: Text) at "/passages/{id}" in Shell {
     </hgroup>
     <a class="button" href="/pieces/{@story.piece_id}">"The whole piece"</a>
   </header>
+  if @passage.stage != :proofread { <p><DatedNeed passage={@passage}/></p> }
   <div class="row">
-    if @passage.stage != :proofread { <NeedBadge need={@passage.need}/> }
     <MoveButtons title={@title} passage={@passage}/>
     if @story.may_remove {
       <RemoveButton piece_id={@story.piece_id} passage={@passage}/>

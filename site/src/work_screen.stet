@@ -8,7 +8,7 @@ import ./job_table { JobTable }
 import ./jobs { Job }
 import ./layout { Shell }
 import ./move_buttons { MoveButtons }
-import ./need_badge { NeedBadge }
+import ./need_badge { DatedNeed }
 import ./wording
 
 view WorkScreen() at "/work" in Shell {
@@ -55,7 +55,7 @@ view HeldJob(job: Job) {
       <h3><a href="/passages/{job.passage.id}">{job.name()}</a></h3>
       <p>"{wording.stage(job.passage)}, for {job.musician}."</p>
     </hgroup>
-    <p><NeedBadge need={job.passage.need}/></p>
+    <p><DatedNeed passage={job.passage}/></p>
     if not job.instructions.is_blank() {
       <p class="note">"{job.musician} asks: {job.instructions}"</p>
     }
