@@ -47,3 +47,4 @@
 - A piece that she keeps for later is left out of the forecast, but volunteers can work on it.
 - If two gaps are exactly as near, the forecast names the piece that she added first. With no gaps, it gives the days in her longest piece.
 - Volunteers are offered passages in the order that they'll be reached. Those of pieces for later come next, and last those that she has learned without.
+- She's emailed when someone asks to help, or proofreads or releases a passage. Volunteers are emailed when they're let in, when a transcription or a problem report arrives that they may proofread, when their transcription is sent back, and when she releases their claim. Anyone can turn that off.

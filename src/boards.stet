@@ -1,6 +1,5 @@
 // Starting a board, and reading one.
 import server/backend { Tx, User }
-import ./access
 import ./access { Viewer }
 import ./account
 import ./history { Entry }

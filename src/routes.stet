@@ -4,6 +4,7 @@ import server/http
 import ./account
 import ./account_mail
 import ./boards
+import ./notices
 import ./passages
 import ./people
 import ./pieces
@@ -23,6 +24,7 @@ pub fn config() -> http.Config {
 pub fn add(edit router: backend.Router) {
   account.add_routes(edit router)
   boards.add_routes(edit router)
+  notices.add_routes(edit router)
   passages.add_routes(edit router)
   people.add_routes(edit router)
   pieces.add_routes(edit router)
@@ -32,6 +34,7 @@ pub fn add(edit router: backend.Router) {
   backend.add_sign_out(edit router, database)
   router.background(() => account_mail.send_codes(database))
   router.background(() => account_mail.send_links(database))
+  router.background(() => notices.deliver())
 }
 
 // Says who sent each request.

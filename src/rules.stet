@@ -10,13 +10,18 @@ pub State is saved_state.Stored {
   // This runs after every change, whichever mutation, job or sign-up made it. If a rule is broken,
   // nothing is saved. Those with `proved require` are also proved for every mutation.
   fn rules(before: State, after: State, edit tx: saved_state.Tx) {
-    State { names, boards, requests, volunteers, pieces, passages, events: _ } = after
+    State { names, wants_mail, boards, requests, volunteers, pieces, passages, events: _ } = after
     user_id = copy tx.user_id
 
     own_name = names.all_changes(before.names, (id, _, _) => id == user_id)
     tx.guard_rule(
       "only staff can set someone else's name",
       own_name or tx.role >= Role.staff.rank(),
+    )
+
+    tx.guard_rule(
+      "each person chooses whether they're emailed",
+      wants_mail.all_changes(before.wants_mail, (id, _, _) => id == user_id),
     )
 
     kept_boards = tx.keeps_rule(

@@ -98,6 +98,7 @@ pub EventIndexes is store.Indexes<(Text, Text), Private<Event>> {
 pub type State {
   // By user id. Show these to others, and not email addresses.
   pub names: store.Table<Text, UserName> = store.Table(),
+  pub wants_mail: store.Table<Text, Bool> = store.Table(),  // by user id, for those who have chosen
   pub boards: store.Table<Text, Board, store.InMemory, BoardIndexes> = store.Table(),
   pub requests: Offers = store.Table(),    // those that she hasn't answered
   pub volunteers: Offers = store.Table(),  // those that she has accepted

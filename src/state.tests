@@ -58,6 +58,11 @@ test "only staff can set someone else's name" {
   expect broken_rule("bo", Role.staff.rank(), db => db.names.put("ann", "Ann")) is none
 }
 
+test "each person chooses whether they're emailed" {
+  expect broken_rule("ann", db => db.wants_mail.put("ann", false)) is none
+  expect broken_rule("bo", db => db.wants_mail.put("ann", false)) is not none
+}
+
 test "only she can start or change her board" {
   board = Board { invitation_code: "another" }
   expect broken_rule("clara", db => db.boards.put("clara", board)) is none

@@ -2,9 +2,9 @@
 import calls
 import server/backend { Tx, User }
 import server/private_rows { Private }
-import ./access
 import ./access { Standing }
 import ./account
+import ./notices { Notice }
 import ./state { Board, Note, Offer, State }
 import ./work
 
@@ -26,6 +26,8 @@ export mutation ask(user: User, edit db: State, edit tx: Tx, code: Text, message
 
   email = tx.members.get(user.id)?.name else ""
   db.requests.put((musician_id, user.id), Private(musician_id, Offer { email, message }))
+  sentence = "{account.name_of(db, user.id)} is asking to help on your board."
+  notices.send(edit tx, musician_id, Notice { musician_id, sentence, note: message })
 }
 
 export mutation leave(user: User, edit db: State, edit tx: Tx, musician_id: Text) {
@@ -54,15 +56,17 @@ fn helpers(db: State, offers: Map<Text, Offer>) -> List<Helper> {
     .sorted_by(it => it.name[..])
 }
 
-export mutation let_in(edit db: State, edit tx: Tx, person_id: Text) {
-  key = (tx.user_id, person_id)
+export mutation let_in(user: User, edit db: State, edit tx: Tx, person_id: Text) {
+  key = (user.id, person_id)
   offer = db.requests.get(key) else fail calls.not_found("That request has already been answered.")
   db.requests.remove(key)
   db.volunteers.put(key, offer)
+  sentence = "{account.name_of(db, user.id)} has let you in as a volunteer."
+  notices.send(edit tx, person_id, Notice { musician_id: user.id, sentence })
 }
 
-export mutation decline(edit db: State, edit tx: Tx, person_id: Text) {
-  key = (tx.user_id, person_id)
+export mutation decline(user: User, edit db: State, person_id: Text) {
+  key = (user.id, person_id)
   if not db.requests.has(key) {
     fail calls.not_found("That request has already been answered.")
   }

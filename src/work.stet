@@ -3,7 +3,9 @@ import calls { Seen }
 import server/backend { Tx, User }
 import ../share/stages { Move }
 import ./access
+import ./account
 import ./history
+import ./notices { Notice }
 import ./state { Passage, State }
 
 pub type Note = state.Note
@@ -30,6 +32,25 @@ export mutation make_move(
   }
 
   save_move(edit db, edit tx, id, passage, move, note)
+
+  (_, piece) = access.piece(db, user, passage.piece_id)
+  sentence = move.sentence(account.name_of(db, user.id), "{passage.bars.words()} of {piece.title}")
+  notice = Notice { musician_id: passage.musician_id, sentence, note, passage_id: id }
+  for person_id in concerned_by(move, passage, viewer.volunteer_ids(db)) {
+    if person_id != user.id { notices.send(edit tx, person_id, notice) }
+  }
+}
+
+// Who should hear of a move, given the passage as it was before.
+fn concerned_by(move: Move, passage: Passage, volunteer_ids: [Text]) -> List<Text> {
+  transcriber_ids = passage.progress.transcriber_ids
+  match move {
+    :claim_transcription | :claim_proofreading => []
+    :deliver_transcription | :reopen => volunteer_ids.filter(id => not transcriber_ids.has(id))
+    :deliver_proofreading => [passage.musician_id]
+    :send_back => transcriber_ids
+    :release => volunteer_ids.filter(id => passage.progress.worker_id == id) + [passage.musician_id]
+  }
 }
 
 // Frees the passages that a volunteer holds on one board.

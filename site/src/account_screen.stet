@@ -2,11 +2,13 @@
 import router
 import ../../src/account
 import ../../src/boards
+import ../../src/notices
 import ./layout { Field, Shell }
 
 view AccountScreen() at "/account" in Shell {
   live is_staff = await Server.account.is_staff()
   live parts = await Server.boards.my_parts()
+  live wants_mail = await Server.notices.are_wanted()
   var is_changed = false
 
   <title>"Your account"</title>
@@ -14,8 +16,17 @@ view AccountScreen() at "/account" in Shell {
     <h1>"Your account"</h1>
     if @is_staff { <a class="button" href="/people">"People"</a> }
   </header>
+  <label>
+    <input
+      type="checkbox"
+      role="switch"
+      checked={Server.notices.set_wanted.pending.last()?.args.is_wanted else @wants_mail}
+      on.change={Server.notices.set_wanted(checked)}
+    />
+    "Email me when something needs my attention"
+  </label>
   <form
-    class="card"
+    class="card form-card"
     on.submit={
       @is_changed = false
       await Server.account.change_password(form)

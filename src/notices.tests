@@ -1,0 +1,80 @@
+import test_tabs
+import server/scenarios { Checkpoint, checkpoint, last_as_reply, wait }
+import ./main { play }
+import ./passages { add_passages }
+import ./pieces { add_piece }
+import ./team
+import ./work { set_up }
+
+with scenarios
+
+// The first line of each mail to this person, at their address as they typed it.
+fn mail_to(name: Str, since: Checkpoint) -> List<Text> {
+  wait(20s)
+  sent = since.outgoing_calls("MAIL {name}@example.com")
+  List.filled_by(sent.size, i => Text(last_as_reply(sent[..i + 1]).body.lines()[0]))
+}
+
+fn quiet_moment() -> Checkpoint {
+  wait(20s)
+  checkpoint()
+}
+
+test "she hears who asks to help, and they hear when she lets them in" {
+  play(() => {
+    since = checkpoint()
+    _ = set_up()
+    expect mail_to("Clara", since).has("Ann is asking to help on your board.")
+    expect mail_to("Ann", since).has("Clara has let you in as a volunteer.")
+  })
+}
+
+test "each move is mailed to just those whom it concerns" {
+  play(() => {
+    cast = set_up()
+    since = quiet_moment()
+    cast.finish(1)
+    expect mail_to("Ann", since) == []
+    expect mail_to("Bo", since) == ["Ann transcribed bars 1 to 8 of Nocturne."]
+    expect mail_to("Clara", since) == ["Bo finished proofreading bars 1 to 8 of Nocturne."]
+
+    later = checkpoint()
+    cast.clara.send(cast.call(:reopen, 1, note: "A beat is missing."))
+    cast.bo.send(cast.call(:claim_proofreading, 1))
+    cast.bo.send(cast.call(:send_back, 1, note: "See bar 3."))
+    expect mail_to("Bo", later) == ["Clara reported a problem in bars 1 to 8 of Nocturne."]
+    to_ann = last_as_reply(later.outgoing_calls("MAIL Ann@example.com"))
+    expect to_ann.contains("Their note: See bar 3.")
+    expect to_ann.contains("https://app.example/passages/{cast.passage(1).id}")
+
+    last = checkpoint()
+    cast.ann.send(cast.call(:claim_transcription, 1))
+    cast.clara.send(cast.call(:release, 1))
+    expect mail_to("Ann", last) == ["Clara released the claim on bars 1 to 8 of Nocturne."]
+    expect mail_to("Clara", later) == []
+  })
+}
+
+test "nothing is mailed to someone who has turned it off, or has been removed" with test_tabs {
+  play(() => {
+    cast = set_up()
+    cast.bo.open_tab("/account").click("Email me when something needs my attention")
+    since = quiet_moment()
+    cast.transcribe(1)
+    cast.clara.send(Server.team.dismiss(cast.clara.send(Server.team.mine()).volunteers[0].id))
+    cast.bo.send(cast.call(:claim_proofreading, 1))
+    cast.bo.send(cast.call(:send_back, 1, note: "See bar 3."))
+    expect mail_to("Ann", since) == [] and mail_to("Bo", since) == []
+  })
+}
+
+test "a title with accents and a line break is still mailed" {
+  play(() => {
+    var cast = set_up()
+    cast.piece_id = add_piece(cast.clara, "Étude\r\nBcc: mal@example.com", 8, pace: 4)
+    add_passages(cast.clara, cast.piece_id, 1, 8)
+    since = quiet_moment()
+    cast.transcribe(1)
+    expect mail_to("Bo", since).size == 1 and mail_to("mal", since) == []
+  })
+}
