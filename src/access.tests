@@ -1,4 +1,3 @@
-import calls { Seen }
 import server/access_test { Customer }
 import server/scenarios { anonymous }
 import server/two_worlds
@@ -9,7 +8,7 @@ import ./passages { add_passages }
 import ./people { invited }
 import ./pieces { add_piece }
 import ./team { code_of, enlist, volunteer }
-import ./work
+import ./work { Cast, set_up }
 
 // This fails if a user can see or change what's another's, or use what's only for staff. It finds
 // each export by itself.
@@ -39,6 +38,33 @@ test "only staff can tell what a member's email address is" with scenarios {
   })
 }
 
+test "nobody off her board can tell what's happening on it, not even an admin" with scenarios {
+  set_time_limit(5m)
+  two_worlds.run(play, worlds => {
+    (cast, asking) = (set_up(), musician("Mal"))
+    asking.send(Server.team.ask(code_of(cast.clara), ""))
+    claiming = cast.call(:claim_transcription, 1, note: "The score is in our folder.")
+    _ = worlds.secretly(
+      owner: cast.ann,
+      outsiders: [asking, signed_in("admin"), anonymous()],
+      () => cast.ann.post_call(claiming),
+    )
+  })
+}
+
+test "her volunteers can't tell that someone is asking to help" with scenarios {
+  set_time_limit(5m)
+  two_worlds.run(play, worlds => {
+    (clara, cy) = (musician("Clara"), joined("Cy"))
+    asking = Server.team.ask(code_of(clara), "My number is 555 0100.")
+    _ = worlds.secretly(
+      owner: clara,
+      outsiders: [volunteer(clara, "Bo")],
+      () => cy.post_call(asking),
+    )
+  })
+}
+
 // List what a lower role may use after `except`, so that a route that's added later is refused too.
 const only_for_admins = """
   /_calls/people/* except /_calls/people/list /_calls/people/invite /_calls/people/withdraw
@@ -53,17 +79,37 @@ fn set_up_users(name: Str) -> Customer {
   ((clerk, _), (leaver, leaver_id)) =
     (invited("clerk-{name}", :staff), invited("left-{name}", :staff))
   piece_id = add_piece(user, "A nocturne for {name}", 34, pace: 4)
-  add_passages(user, piece_id, 1, 16)
-  _ = enlist(user, leaver)
-  transcriber = volunteer(user, "helper-{name}")
-  opening = copy user.send(Server.boards.piece(piece_id)).passages[0]
-  transcriber.send(Server.work.make_move(opening.id, Seen.of(0), :claim_transcription, ""))
-  joined("asker-{name}").send(Server.team.ask(code_of(user), "I'd like to help {name}."))
+  add_passages(user, piece_id, 1, 24)
+  cast = Cast {
+    clara: user,
+    ann: volunteer(user, "ann-{name}"),
+    bo: volunteer(user, "bo-{name}"),
+    piece_id,
+  }
+
+  dismissed = joined("gone-{name}")
+  (dismissed_id, _) = (enlist(user, dismissed), enlist(user, leaver))
+  make_every_move(cast, "A note for {name}")
+  cast.bo.send(Server.team.leave(user.send(Server.boards.piece(piece_id)).musician_id))
+  cast.bo.send(Server.team.ask(code_of(user), "I'd like to help {name} again."))
+  _ = (cast.ann.send(Server.boards.helped()), cast.bo.send(Server.boards.my_parts()))
   Customer {
-    people: [user, transcriber],
+    people: [copy user, copy cast.ann, copy cast.bo],
     staff: [copy admin, copy clerk],  // They may see every user's data.
     staff_only: ["/_calls/people/*"],
     refused: [(signed_out, "/_calls/account/my_name"), (clerk, only_for_admins)],
-    leavers: [(leaver, admin.new_call(Server.people.set_disabled(leaver_id, true)))],
+    leavers: [
+      (leaver, admin.new_call(Server.people.set_disabled(leaver_id, true))),
+      (dismissed, user.new_call(Server.team.dismiss(dismissed_id))),
+    ],
   }
+}
+
+fn make_every_move(cast: Cast, note: Str) {
+  cast.finish(1)
+  cast.clara.send(cast.call(:reopen, 1, note))
+  cast.bo.send(cast.call(:claim_proofreading, 1))
+  cast.bo.send(cast.call(:send_back, 1, note))
+  cast.ann.send(cast.call(:claim_transcription, 1))
+  cast.ann.send(cast.call(:release, 1))
 }

@@ -143,6 +143,20 @@ test "a claim whose reply is lost is made once, and outlasts a restart" with tes
   })
 }
 
+test "a delivery is saved once, with its note, even if the server crashes or its disk fails" {
+  play(() => {
+    cast = set_up()
+    cast.ann.send(cast.call(:claim_transcription, 1))
+    delivering = cast.call(:deliver_transcription, 1, note: "Sent.")
+    same_call = cast.ann.with_header("idempotency-key", "delivery")
+    _ = simulate(() => same_call.post_call(delivering))
+    same_call.send(delivering)
+    story = cast.bo.send(Server.boards.passage(cast.passage(1).id))
+    expect story.passage.stage == :to_proofread
+      and story.entries.map(it => it.note) == ["", "Sent."]
+  })
+}
+
 test "work in hand can't be removed, and is freed on just that board when its holder goes" {
   play(() => {
     (cast, cy, fanny) = (set_up(), joined("Cy"), musician("Fanny"))
