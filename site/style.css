@@ -11,6 +11,8 @@
 [tabindex="-1"]:focus { outline: none }
 
 .brand svg { stroke-width: 3 }
+.shell nav a { font-size: .95rem }
+main > section { border-top: 1px solid var(--border) }
 .skip { position: fixed; inset: .5rem auto auto .5rem; z-index: 100 }
 .skip:not(:focus) { translate: 0 -5rem }
 
@@ -28,12 +30,19 @@ fieldset[name=code] { display: contents }
 .fields { display: grid; gap: 1rem; grid-template-columns: repeat(auto-fit, minmax(11rem, 1fr)) }
 .place-form, .place-form label { display: flex; flex-flow: row wrap; align-items: center; gap: .5rem .75rem }
 .place-form input { width: 5rem }
+.place-form > [type=button] { margin-inline-end: auto }
 .place-form :is(.field-error, .form-error) { order: 1; flex-basis: 100% }
 
+.move-dialog { width: 34rem }
+.move-dialog p { margin: 0 }
+
+/* Lists and notes, which wrap so that no sentence is cut off */
+.list > li { flex-wrap: wrap }
+.list > li > div { flex: 1 1 14rem }
+.list small { white-space: normal; overflow-wrap: anywhere }
 .note { white-space: pre-line; overflow-wrap: anywhere }
 .quoted { margin-top: .35rem; padding-inline-start: .75rem; border-inline-start: 3px solid var(--border) }
-.passage .need { margin-inline-start: .75rem }
-.move-dialog { width: 34rem }
+.passage .need { margin-inline-start: .5rem }
 
 /* The forecast */
 .forecast {
@@ -52,9 +61,11 @@ fieldset[name=code] { display: contents }
 .tone-warning { --accent-color: #d99a1e }
 .tone-success { --accent-color: #1f9160 }
 .piece h3 { font-size: 1.35rem }
+.reminders .stack { --gap: .35rem }
 
 /* A volunteer's work */
 .cards { display: grid; gap: 1rem; grid-template-columns: repeat(auto-fill, minmax(min(100%, 28rem), 1fr)) }
 .cards:empty { display: none }
 .held > :last-child { margin-top: auto }
 .dated-need { display: inline-flex; flex-wrap: wrap; align-items: baseline; gap: 0 .5rem }
+tbody td { padding-block: .6rem }

@@ -98,6 +98,18 @@ test "one press records a day's bars and says what's left, up to the end" with t
   })
 }
 
+test "with no gaps, she has the days of her longest piece, and not their sum" with test_tabs {
+  play(() => {
+    cast = set_up()
+    for bar in [25, 33] { cast.finish(bar) }
+    _ = cast.clara.send(Server.pieces.set_place(cast.piece_id, Edit.of(0, 24)))
+    prelude = Cast { ..cast, piece_id: add_piece(cast.clara, "Prelude", 5, pace: 1) }
+    add_passages(cast.clara, prelude.piece_id, 1, 5)
+    prelude.finish(1)
+    expect forecast(cast.clara.open_tab("/"))[0] == "You have 5 days of material left, with no gaps"
+  })
+}
+
 test "her place doesn't move by itself, and a volunteer is told how old it is" with test_tabs {
   play(() => {
     cast = set_up()

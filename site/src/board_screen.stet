@@ -2,11 +2,11 @@
 import widgets/relative_time { RelativeTime }
 import ../../src/boards { BoardReport, News }
 import ../../src/reports { PieceReport }
-import ./bar_strip { BarStrip, Legend }
+import ./bar_strip { Legend }
 import ./forecast { Shelf }
 import ./history_views { EntryRow }
 import ./layout { Shell }
-import ./place_form { PlaceForm }
+import ./outlook { Outlook }
 import ./reminders { Reminders }
 import ./wording
 
@@ -94,18 +94,4 @@ view PieceCard(piece: PieceReport) {
     </hgroup>
     if forecast.shelf(piece) != :learned { <Outlook piece={piece}/> }
   </div>
-}
-
-pub view Outlook(piece: PieceReport) {
-  <p class="outlook">{forecast.for_piece(piece)}</p>
-  <BarStrip piece={piece}/>
-  if piece.is_mine {
-    <PlaceForm piece={piece}/>
-  } else {
-    <p class="muted recorded">
-      "{piece.musician} last recorded this place "
-      <RelativeTime at={piece.place_recorded_at} is_past={true}/>
-      "."
-    </p>
-  }
 }

@@ -39,11 +39,7 @@ pub fn first_stop(board: BoardReport) -> Text {
     return "Every piece in progress is proofread to its end."
   }
 
-  if board.is_mine {
-    "Add a piece, or begin one that you've kept for later."
-  } else {
-    "Nothing is urgent."
-  }
+  if board.is_mine { "Add the piece that you'll learn next." } else { "Nothing is urgent." }
 }
 
 pub fn for_piece(piece: PieceReport) -> Text {

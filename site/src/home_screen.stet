@@ -22,6 +22,7 @@ view Home() at "/" in Shell {
 }
 
 view Welcome() {
+  <title>"Welcome to Bars Ahead of the Player"</title>
   <hgroup>
     <h1>"Welcome"</h1>
     <p>"A musician lists the passages that she needs, and her volunteers keep them coming."</p>

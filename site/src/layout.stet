@@ -38,13 +38,15 @@ pub view Shell(children: view()) in Layout {
       <a class="brand" href="/"><Icon name={icons.grip_vertical}/>"Bars Ahead"</a>
       <nav aria-label="Main">
         if @parts.is_musician {
-          <NavLink section="">"My board"</NavLink>
-          <NavLink section="volunteers">"Volunteers"</NavLink>
+          <NavLink section=""><Icon name={icons.music}/>"My board"</NavLink>
+          <NavLink section="volunteers"><Icon name={icons.users}/>"Volunteers"</NavLink>
         }
         if @parts.is_volunteer {
-          <NavLink section="work" is_home={not @parts.is_musician}>"Work"</NavLink>
+          <NavLink section="work" is_home={not @parts.is_musician}>
+            <Icon name={icons.list_checks}/>"Work"
+          </NavLink>
         }
-        <NavLink section="account">"Account"</NavLink>
+        <NavLink section="account"><Icon name={icons.circle_user}/>"Account"</NavLink>
       </nav>
       <div class="row">
         <span class="muted wide-only">{@name}</span>

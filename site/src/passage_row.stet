@@ -9,7 +9,7 @@ pub view PassageRow(title: Str, passage: PassageReport) {
   <li class="passage" tabindex="-1">
     <div>
       <a href="/passages/{passage.id}"><strong>{passage.bars.heading()}</strong></a>
-      if passage.stage != :proofread { <NeedBadge need={passage.need}/> }
+      if passage.stage != :proofread { " " <NeedBadge need={passage.need}/> }
       <small class="stage">{wording.stage(passage)}</small>
       <Handover passage={passage}/>
     </div>

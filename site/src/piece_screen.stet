@@ -3,9 +3,8 @@ import locale
 import ../../share/bars
 import ../../src/boards
 import ../../src/reports { PieceReport }
-import ./bar_strip { Legend }
-import ./board_screen { Outlook }
 import ./layout { Shell }
+import ./outlook { Outlook }
 import ./passage_form { PassageForm }
 import ./passage_row { PassageRow }
 import ./wording
@@ -26,7 +25,7 @@ view PieceScreen(id: Text) at "/pieces/{id}" in Shell {
       <a class="button" href="/boards/{@piece.musician_id}">"{@piece.musician}'s board"</a>
     }
   </header>
-  <div class="card stack"><Outlook piece={@piece}/><Legend/></div>
+  <div class="card stack"><Outlook piece={@piece} has_legend={true}/></div>
   <Instructions text={@details.instructions}/>
   <Passages piece={@piece}/>
 }
