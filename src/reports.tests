@@ -120,7 +120,10 @@ test "her place doesn't move by itself, and a volunteer is told how old it is" w
       == ["Needed in 2 days", "as of 3 days ago"]
     tab.click("Clara's board")
     expect forecast(tab)[0] == "Clara has 2 days of material left in Nocturne"
-    expect tab.texts(css(".recorded")) == ["Clara last recorded this place 3 days ago."]
+    expect tab.texts(css(".recorded")) == ["This is Clara's place as of 3 days ago."]
+
+    _ = cast.clara.send(Server.pieces.set_place(cast.piece_id, Edit.of(0, 4)))
+    expect becomes_true(5s, () => tab.is_visible("This is Clara's place as of now."))
   })
 }
 
@@ -167,6 +170,24 @@ test "a volunteer is offered the work of all their boards, soonest needed first"
     expect tab.texts(css(".held h3")) == ["Bars 3 to 16 of Waltz"]
       and tab.count(css("tbody a")) == 5
     expect cast.bo.open_tab("/").is_visible("Proofread: bars 25 to 32 of Nocturne")
+  })
+}
+
+test "a proofreader's screens show only what's left for them to do" with test_tabs {
+  play(() => {
+    cast = set_up()
+    cast.finish(9)
+    cast.transcribe(17)
+    tab = cast.bo.open_tab("/")
+    expect tab.count(css(".held")) == 0
+    expect tab.texts(css("tbody td:nth-child(4)"))
+      == ["Transcription", "Proofreading", "Transcription", "Transcription"]
+    expect tab.texts(css(".need.danger")) == ["Needed now"]
+    expect tab.texts(css(".need.warning")) == ["Needed in 4 days"]
+
+    tab.click("Bars 1 to 8 of Nocturne")
+    expect tab.is_visible("Nobody has claimed it yet.")
+      and not tab.is_visible("Remove this passage")
   })
 }
 

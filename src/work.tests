@@ -183,5 +183,6 @@ test "work in hand can't be removed, and is freed on just that board when its ho
     expect cast.passage(1).stage == :to_proofread and cast.passage(9).stage == :to_transcribe
     expect other.passage(1).worker == "Cy"
     cast.clara.send(removing_piece)
+    expect cast.clara.send(Server.boards.mine())?.news.size == 0
   })
 }

@@ -15,7 +15,7 @@ pub view Outlook(piece: PieceReport, has_legend: Bool = false) {
     <PlaceForm piece={piece}/>
   } else {
     <p class="muted recorded">
-      "{piece.musician} last recorded this place "
+      "This is {piece.musician}'s place as of "
       <RelativeTime at={piece.place_recorded_at} is_past={true}/>
       "."
     </p>

@@ -5,7 +5,7 @@ import ../../src/passages
 import ./layout { Field }
 
 pub view PassageForm(piece_id: Text, suggested: Span) {
-  // allow(unchecked-edit): It only adds, and its defaults are just the first bars that are left out.
+  // allow(unchecked-edit): It only adds, and its defaults are just a suggestion.
   <form
     class="card form-card"
     on.submit={
