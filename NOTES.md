@@ -44,6 +44,7 @@
 - A passage that a proofreader sends back is free for any volunteer to correct.
 - A passage in which she reports a problem stops counting as her material until it has been proofread again.
 - A claim never runs out by itself. Its holder or the musician releases it.
+- Someone who claimed a transcription and released it, without delivering, may still proofread that passage.
 - A piece that she keeps for later is left out of the forecast, but volunteers can work on it.
 - If two gaps are exactly as near, the forecast names the piece that she added first. With no gaps, it gives the days in her longest piece.
 - Volunteers are offered passages in the order that they'll be reached. Those of pieces for later come next, and last those that she has learned without.
