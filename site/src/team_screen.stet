@@ -35,18 +35,20 @@ view TeamScreen() at "/volunteers" in Shell {
 view Request(person: Helper) {
   <li>
     <About person={person}/>
-    <button
-      class="primary"
-      on.click={
-        await Server.team.let_in(person.id)
-        toasts.show("{person.name} is now one of your volunteers.")
-      }
-    >
-      "Let {person.name} in"
-    </button>
-    <button aria-label="Decline {person.name}" on.click={await Server.team.decline(person.id)}>
-      "Decline"
-    </button>
+    <span class="row">
+      <button
+        class="primary"
+        on.click={
+          await Server.team.let_in(person.id)
+          toasts.show("{person.name} is now one of your volunteers.")
+        }
+      >
+        "Let {person.name} in"
+      </button>
+      <button aria-label="Decline {person.name}" on.click={await Server.team.decline(person.id)}>
+        "Decline"
+      </button>
+    </span>
   </li>
 }
 
