@@ -41,24 +41,19 @@ pub table Refusal.message(self) -> Str {
 // Says why the actor may not make this move, or gives none if they may.
 pub fn Progress.refusal(self, actor: Actor, move: Move) -> Refusal? {
   spec is_volunteer = actor.part == :volunteer
+  spec is_worker = @worker_id == actor.id
+  spec is_transcriber = @transcriber_ids.has(actor.id)
 
-  // These say exactly when a move is allowed, so refusing every move wouldn't pass.
-  claim if move == :claim_transcription {
-    (result is none) == (is_volunteer and @stage == :to_transcribe)
-  }
-
-  claim if move == :claim_proofreading {
-    (result is none)
-      == (is_volunteer and @stage == :to_proofread and not @transcriber_ids.has(actor.id))
-  }
-
-  claim if move == :deliver_transcription {
-    (result is none) == (@stage == :transcribing and @worker_id == actor.id)
-  }
-
-  claim if move == :deliver_proofreading {
-    (result is none)
-      == (@stage == :proofreading and @worker_id == actor.id and not @transcriber_ids.has(actor.id))
+  // This says exactly when each move is allowed, so refusing every move wouldn't pass. A new move
+  // won't compile until it's listed.
+  claim (result is none) == match move {
+    :claim_transcription => @stage == :to_transcribe and is_volunteer
+    :deliver_transcription => @stage == :transcribing and is_worker
+    :claim_proofreading => @stage == :to_proofread and is_volunteer and not is_transcriber
+    :deliver_proofreading => @stage == :proofreading and is_worker and not is_transcriber
+    :send_back => @stage == :proofreading and is_worker
+    :release => (@stage is :transcribing | :proofreading) and (is_worker or not is_volunteer)
+    :reopen => @stage == :proofread and not is_volunteer
   }
 
   is_proofreading = move is :claim_proofreading | :deliver_proofreading
@@ -108,4 +103,19 @@ table stage_after(move: Move, stage: Stage) -> Stage {
   :release               | :proofreading => :to_proofread
   :release               | _             => :to_transcribe
   :reopen                | _             => :to_proofread
+}
+
+// A volunteer who goes quiet can't leave her stuck. Whatever has happened to an unfinished passage,
+// a new volunteer may claim it, at once or after she has released it.
+pub proof fn work_can_be_handed_on(progress: Progress, musician: Actor, newcomer: Actor) {
+  require musician.part == :musician and newcomer.part == :volunteer
+  require progress.stage != :proofread and not progress.transcriber_ids.has(newcomer.id)
+  claim may_claim(newcomer, progress)
+    or (progress.refusal(musician, :release) is none
+      and may_claim(newcomer, progress.after(musician.id, :release)))
+}
+
+spec fn may_claim(actor: Actor, progress: Progress) -> Bool {
+  progress.refusal(actor, :claim_transcription) is none
+    or progress.refusal(actor, :claim_proofreading) is none
 }
