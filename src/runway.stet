@@ -14,6 +14,10 @@ spec fn is_proofread(bar: Int, passages: [Passage]) -> Bool {
   }
 }
 
+spec fn is_in_a_passage(bar: Int, passages: [Passage]) -> Bool {
+  any it in passages { it.bars.first <= bar <= it.bars.last }
+}
+
 pub fn measure(piece: Piece, passages: [Passage]) -> Runway {
   spec next = piece.place + result.ready.bars + 1
 
@@ -29,8 +33,19 @@ pub fn measure(piece: Piece, passages: [Passage]) -> Runway {
   // The gap has the first bar that she lacks, and is a passage whenever one has that bar.
   claim if result.gap is some(gap) {
     gap.first <= next <= gap.last
-      and (any it in passages { it.bars == gap })
-        == (any it in passages { it.bars.first <= next <= it.bars.last })
+      and (any it in passages { it.bars == gap }) == is_in_a_passage(next, passages)
+  }
+
+  // Otherwise it runs from that bar up to the next passage, or to the piece's end.
+  claim if result.gap is some(gap) and not is_in_a_passage(next, passages) {
+    gap.first == next
+      and (every bar in gap.first..=gap.last { not is_in_a_passage(bar, passages) })
+      and (is_in_a_passage(gap.last + 1, passages) or gap.last == piece.bar_count)
+  }
+
+  // She's never told of a bar that the piece doesn't have.
+  claim if every it in passages { it.bars.last <= piece.bar_count } {
+    next <= piece.bar_count + 1 and (result.gap?.last else 0) <= piece.bar_count
   }
 
   reach = last_ready_bar(piece.place, passages)

@@ -24,6 +24,8 @@ test "bars that are in no passage are a gap" {
   expect measured(0, []) == (0, 0, span(1, 34))
   expect measured(0, [(1, 8, :proofread), (20, 34, :proofread), (10, 19, :proofread)])
     == (8, 2, span(9, 9))
+  expect measured(11, [(1, 8, :proofread), (30, 34, :proofread), (20, 24, :to_transcribe)])
+    == (0, 0, span(12, 19))
   expect measured(0, [(1, 33, :proofread)]) == (33, 8, span(34, 34))
 }
 
