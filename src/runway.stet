@@ -73,6 +73,23 @@ fn gap_at(bar: Bar, bar_count: Bar, passages: [Passage]) -> Span {
 }
 
 pub fn need(piece: Piece, bars: Span) -> Need {
+  spec is_learned = every bar in bars.first..=bars.last { bar <= piece.place }
+
+  // The lead ends just before the first of these bars that she has yet to learn.
+  claim match result {
+    :passed => is_learned
+    :for_later => not is_learned and piece.is_for_later
+    :ahead(lead) => not is_learned
+      and not piece.is_for_later
+      and lead.pace == piece.pace
+      and piece.place + lead.bars + 1 == max(bars.first, piece.place + 1)
+  }
+
+  // A volunteer who takes all the days that they're given never keeps her waiting.
+  claim if result is :ahead(lead) {
+    every bar in piece.place + 1..=piece.place + lead.days() * piece.pace { bar < bars.first }
+  }
+
   if bars.last <= piece.place { return :passed }
   if piece.is_for_later { return :for_later }
   :ahead(Lead { bars: max(0, bars.first - 1 - piece.place), pace: piece.pace })

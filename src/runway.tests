@@ -34,3 +34,13 @@ test "a gap behind her doesn't count, but one that she's inside does" {
   expect measured(7, [(1, 8, :to_transcribe), (9, 34, :proofread)]) == (0, 0, span(1, 8))
   expect measured(34, []) == (0, 0, none)
 }
+
+test "a passage is needed until she has learned its last bar" {
+  piece = Piece { ..nocturne(), place: 8 }
+  expect need(piece, span(1, 8)) == :passed
+  expect need(piece, each(span(1, 9), span(9, 16))) == :ahead(Lead { bars: 0, pace: 4 })
+  expect need(piece, span(20, 24)) == :ahead(Lead { bars: 11, pace: 4 })
+
+  shelved = Piece { ..piece, is_for_later: true }
+  expect need(shelved, span(1, 8)) == :passed and need(shelved, span(9, 16)) == :for_later
+}
