@@ -7,7 +7,7 @@ import ./state { Event, Offer, Offers, Passage, Piece, State }
 import ./workflow { Actor }
 
 // Someone who may see one board. Only `viewer_of` makes one, so a query can't skip its test.
-pub check Viewer { reader: Reader, pub readonly musician_id: Text, pub readonly actor: Actor }
+pub check Viewer { reader: Reader, pub readonly actor: Actor }
 
 // Gives none unless the user is this board's musician or one of her volunteers.
 pub fn viewer_of(db: State, user: User, musician_id: Text) -> Viewer? {
@@ -22,9 +22,10 @@ pub fn viewer_of(db: State, user: User, musician_id: Text) -> Viewer? {
 
   if not db.boards.has(musician_id) { return none }
   actor = try db.actor_on(musician_id, user.id)
-  Viewer { reader: private_rows.read_as(musician_id), musician_id, actor }
+  Viewer { reader: private_rows.read_as(musician_id), actor }
 }
 
+pub fn Viewer.musician_id(self) -> Str { @reader.owner }
 pub fn Viewer.is_musician(self) -> Bool { @actor.part == :musician }
 
 fn Viewer.check_is_musician(self) {
@@ -68,12 +69,12 @@ pub fn asked_musicians(db: State, user: User) -> List<Text> {
 }
 
 pub fn Viewer.volunteer_ids(self, db: State) -> List<Text> {
-  db.volunteers.all().under(@musician_id).keys().map(key => key.1)
+  db.volunteers.all().under(@musician_id()).keys().map(key => key.1)
 }
 
 // Volunteers aren't told that anyone is asking.
 pub fn Viewer.asking_count(self, db: State) -> Int {
-  if @is_musician() { db.requests.count_under(@musician_id) } else { 0 }
+  if @is_musician() { db.requests.count_under(@musician_id()) } else { 0 }
 }
 
 pub data OwnTeam { invitation_code: Text, volunteers: Map<Text, Offer>, asking: Map<Text, Offer> }
@@ -90,7 +91,7 @@ pub fn own_team(db: State, user: User) -> OwnTeam {
 
 fn Viewer.offers_in(self, table: Offers) -> Map<Text, Offer> {
   var offers = Map<Text, Offer>()
-  for row in table.all().under(@musician_id) {
+  for row in table.all().under(@musician_id()) {
     stored = row.value()
     if stored.read(@reader) is some(offer) { offers[row.key().1] = offer }
   }
@@ -103,7 +104,7 @@ fn Viewer.offers_in(self, table: Offers) -> Map<Text, Offer> {
 // The board's pieces by id, oldest first.
 pub fn Viewer.pieces(self, db: State) -> Map<Text, Piece> {
   var pieces = Map<Text, Piece>()
-  for row in db.pieces.all_with_key(it => it.musician, @musician_id) {
+  for row in db.pieces.all_with_key(it => it.musician, @musician_id()) {
     stored = row.value()
     if stored.read(@reader) is some(found) { pieces[row.key()] = found }
   }
@@ -121,10 +122,10 @@ pub fn piece(db: State, user: User, id: Str) -> (Viewer, Piece) {
   (viewer, found)
 }
 
-pub fn own_piece(db: State, user: User, id: Str) -> Piece {
+pub fn own_piece(db: State, user: User, id: Str) -> (Viewer, Piece) {
   (viewer, found) = piece(db, user, id)
   viewer.check_is_musician()
-  found
+  (viewer, found)
 }
 
 // ## Passages
@@ -132,8 +133,9 @@ pub fn own_piece(db: State, user: User, id: Str) -> Piece {
 const no_passage = "That passage has been removed, or isn't on a board that you can see."
 
 pub fn passage(db: State, user: User, id: Str) -> (Viewer, Passage) {
-  found = db.passages.get(id) else fail calls.not_found(no_passage)
-  viewer = viewer_of(db, user, found.musician_id) else fail calls.not_found(no_passage)
+  musician_id = db.owner_of_passage(id) else fail calls.not_found(no_passage)
+  viewer = viewer_of(db, user, musician_id) else fail calls.not_found(no_passage)
+  found = db.passage(viewer, id) else fail calls.not_found(no_passage)
   (viewer, found)
 }
 
@@ -152,7 +154,7 @@ pub fn Viewer.events_of(self, db: State, passage_id: Str) -> List<Event> {
 
 // Newest first.
 pub fn Viewer.latest_events(self, db: State, count: Int) -> List<Event> {
-  @read_events(db.events.all().under(@musician_id).reversed().limit(count).values())
+  @read_events(db.events.all().under(@musician_id()).reversed().limit(count).values())
 }
 
 fn Viewer.read_events(self, rows: [Private<Event>]) -> List<Event> {

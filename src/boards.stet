@@ -81,19 +81,19 @@ fn report_on(db: State, viewer: Viewer) -> BoardReport {
   saved = viewer.pieces(db)
   listed = saved.map((id, it) => reports.on_piece(db, viewer, id, it))
   BoardReport {
-    musician_id: viewer.musician_id,
-    musician: account.name_of(db, viewer.musician_id),
+    musician_id: viewer.musician_id(),
+    musician: account.name_of(db, viewer.musician_id()),
     is_mine: viewer.is_musician(),
     volunteer_count: viewer.volunteer_ids(db).size,
     asking_count: viewer.asking_count(db),
     first_stop: reports.first_to_stop(listed),
     pieces: listed,
-    news: viewer.latest_events(db, news_count).map(event => news_of(db, saved, event)),
+    news: viewer.latest_events(db, news_count).map(event => news_of(db, viewer, saved, event)),
   }
 }
 
-fn news_of(db: State, her_pieces: Map<Text, Piece>, event: Event) -> News {
-  moved = db.passages.get(event.passage_id) else panic("events are erased with their passage")
+fn news_of(db: State, viewer: Viewer, her_pieces: Map<Text, Piece>, event: Event) -> News {
+  moved = db.passage(viewer, event.passage_id) else panic("events are erased with their passage")
   title = her_pieces.get(moved.piece_id)?.title else panic("every passage is in a piece")
   News {
     passage_id: event.passage_id,

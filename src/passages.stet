@@ -2,7 +2,7 @@
 import calls { Seen }
 import server/backend { Tx, User }
 import ../share/bars { Bar, Span }
-import ./access
+import ./access { Viewer }
 import ./history
 import ./state { Passage, State }
 
@@ -19,7 +19,7 @@ export mutation add(
   last: Bar,
   size: Bar?,
 ) -> List<Span> {
-  piece = access.own_piece(db, user, piece_id)
+  (viewer, piece) = access.own_piece(db, user, piece_id)
   if last < first {
     fail calls.invalid("The last bar can't come before the first.", field: "last")
   }
@@ -29,7 +29,7 @@ export mutation add(
   }
 
   whole = Span { first, last }
-  existing = db.passages_of(piece_id).values()
+  existing = db.passages_of(viewer, piece_id).values()
   if existing.first_where(other => other.bars.overlaps(whole)) is some(clash) {
     fail calls.invalid("That overlaps the passage of {clash.bars.words()}.")
   }
@@ -41,29 +41,27 @@ export mutation add(
 
   for bars in parts {
     id = tx.new_id()
-    db.passages.insert(id, Passage { musician_id: user.id, piece_id, bars, moved_at: tx.now })
+    db.add_passage(id, Passage { musician_id: user.id, piece_id, bars, moved_at: tx.now })
   }
 
   parts
 }
 
 export mutation remove(user: User, edit db: State, id: Text, seen_revision: Seen<Int>) {
-  seen_revision.check_unchanged(access.own_passage(db, user, id).revision)
-  remove_one(edit db, user, id)
-}
-
-pub fn remove_all_of(edit db: State, user: User, piece_id: Str) {
-  for id in db.passages.all_with_key(it => it.piece, piece_id).keys() {
-    remove_one(edit db, user, id)
-  }
-}
-
-fn remove_one(edit db: State, user: User, id: Str) {
   passage = access.own_passage(db, user, id)
+  seen_revision.check_unchanged(passage.revision)
+  remove_one(edit db, id, passage)
+}
+
+pub fn remove_all_of(edit db: State, viewer: Viewer, piece_id: Str) {
+  for id, passage in db.passages_of(viewer, piece_id) { remove_one(edit db, id, passage) }
+}
+
+fn remove_one(edit db: State, id: Str, passage: Passage) {
   if passage.progress.stage.is_claimed() {
     fail calls.invalid("Someone is working on {passage.bars.words()}. Release their claim first.")
   }
 
   history.erase(edit db, id)
-  db.passages.remove(id)
+  db.remove_passage(id)
 }

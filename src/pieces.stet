@@ -39,18 +39,19 @@ export mutation add(
 ) -> Text {
   viewer = access.own_board(db, user)
   id = tx.new_id()
-  db.pieces.insert(id, Private(viewer.musician_id, details.to_piece(place, tx.now)))
+  db.pieces.insert(id, Private(viewer.musician_id(), details.to_piece(place, tx.now)))
   id
 }
 
 export query to_edit(user: User, db: State, id: Text) -> Details {
-  Details.of(access.own_piece(db, user, id))
+  (_, piece) = access.own_piece(db, user, id)
+  Details.of(piece)
 }
 
 export mutation update(user: User, edit db: State, id: Text, change: Edit<Details>) -> Details {
-  piece = access.own_piece(db, user, id)
+  (viewer, piece) = access.own_piece(db, user, id)
   details = change.over(Details.of(piece))
-  for _, passage in db.passages_of(id) {
+  for _, passage in db.passages_of(viewer, id) {
     if passage.bars.last > details.bar_count {
       problem = "The passage of {passage.bars.words()} goes past that. Remove it first."
       fail calls.invalid(problem, field: "bar_count")
@@ -69,14 +70,15 @@ export mutation set_place(
   id: Text,
   change: Edit<Place>,
 ) -> Place {
-  piece = access.own_piece(db, user, id)
+  (_, piece) = access.own_piece(db, user, id)
   place = change.over(piece.place)
   db.pieces.put(id, Private(user.id, Details.of(piece).to_piece(place, tx.now)))
   place
 }
 
 export mutation remove(user: User, edit db: State, id: Text, seen: Seen<Details>) {
-  seen.check_unchanged(Details.of(access.own_piece(db, user, id)))
-  passages.remove_all_of(edit db, user, id)
+  (viewer, piece) = access.own_piece(db, user, id)
+  seen.check_unchanged(Details.of(piece))
+  passages.remove_all_of(edit db, viewer, id)
   db.pieces.remove(id)
 }

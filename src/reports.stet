@@ -39,12 +39,12 @@ pub data PieceReport {
 }
 
 pub fn on_piece(db: State, viewer: Viewer, id: Text, piece: Piece) -> PieceReport {
-  passages = db.passages_of(id)
+  passages = db.passages_of(viewer, id)
   runway.Runway { ready, gap } = runway.measure(piece, passages.values())
   PieceReport {
     id,
-    musician_id: viewer.musician_id,
-    musician: account.name_of(db, viewer.musician_id),
+    musician_id: viewer.musician_id(),
+    musician: account.name_of(db, viewer.musician_id()),
     is_mine: viewer.is_musician(),
     details: Details.of(piece),
     place: piece.place,

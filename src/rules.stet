@@ -100,7 +100,7 @@ pub State is saved_state.Stored {
     })
 
     others_still_fit = pieces.all_changes(before.pieces, (id, _, _) => {
-      after.passages_of(id).all((_, passage) => {
+      after.all_passages_of(id).all((_, passage) => {
         after.has_room_for(passage, private_rows.read_as(passage.musician_id))
       })
     })
@@ -114,7 +114,7 @@ pub State is saved_state.Stored {
     are_apart = passages.all_new_values(
       before.passages,
       passage => (passage.piece_id, passage.bars),
-      ((id, bars)) => after.passages_of(id).count((_, other) => other.bars.overlaps(bars)) == 1,
+      ((id, bars)) => after.all_passages_of(id).count((_, other) => other.bars.overlaps(bars)) == 1,
     )
     checks.guard_rule("no bar is in two passages", are_apart)
 

@@ -1,5 +1,6 @@
 // What the server saves. Rows are held in memory, and each change is synced to a log on disk before
 // the reply is sent. rules.stet has the rules that every change follows.
+part passage_rows
 part rules
 
 import server/members
@@ -8,6 +9,7 @@ import server/saved_state
 import server/store
 import ../share/bars { Bar, Pace, Place, Span }
 import ../share/stages { Move }
+import ./access { Viewer }
 import ./roles { Role }
 import ./workflow { Actor, Progress }
 
@@ -103,7 +105,9 @@ pub type State {
   pub requests: Offers = store.Table(),    // those that she hasn't answered
   pub volunteers: Offers = store.Table(),  // those that she has accepted
   pub pieces: store.Table<Text, Private<Piece>, store.InMemory, PieceIndexes> = store.Table(),
-  pub passages: store.Table<Text, Passage, store.InMemory, PassageIndexes> = store.Table(),
+
+  // This isn't `pub`, so that it takes a Viewer to read one (passage_rows.stet).
+  passages: store.Table<Text, Passage, store.InMemory, PassageIndexes> = store.Table(),
 
   // The key is the musician's id and then the event's, so a board's events are in order.
   pub events: store.Table<(Text, Text), Private<Event>, store.InMemory, EventIndexes> =
@@ -116,11 +120,6 @@ pub State is store.Tables
 pub fn State.actor_on(self, musician_id: Text, id: Text) -> Actor? {
   if id == musician_id { return Actor { id, part: :musician } }
   if @volunteers.has((musician_id, id)) { Actor { id, part: :volunteer } } else { none }
-}
-
-// A piece's passages, by id.
-pub fn State.passages_of(self, piece_id: Str) -> Map<Text, Passage> {
-  @passages.all_with_key(it => it.piece, piece_id).to_map()
 }
 
 pub const database = saved_state.Database<State>.new()

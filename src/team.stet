@@ -31,7 +31,7 @@ export mutation ask(user: User, edit db: State, edit tx: Tx, code: Text, message
 }
 
 export mutation leave(user: User, edit db: State, edit tx: Tx, musician_id: Text) {
-  take_off_board(edit db, edit tx, musician_id, user.id)
+  take_off_board(edit db, edit tx, user, musician_id, user.id)
 }
 
 // ## For the musician
@@ -75,7 +75,7 @@ export mutation decline(user: User, edit db: State, person_id: Text) {
 }
 
 export mutation dismiss(user: User, edit db: State, edit tx: Tx, person_id: Text) {
-  take_off_board(edit db, edit tx, user.id, person_id)
+  take_off_board(edit db, edit tx, user, user.id, person_id)
 }
 
 export mutation replace_link(user: User, edit db: State, edit tx: Tx) {
@@ -84,8 +84,9 @@ export mutation replace_link(user: User, edit db: State, edit tx: Tx) {
   db.boards.put(user.id, Board { invitation_code })
 }
 
-fn take_off_board(edit db: State, edit tx: Tx, musician_id: Text, person_id: Text) {
+fn take_off_board(edit db: State, edit tx: Tx, user: User, musician_id: Text, person_id: Text) {
+  viewer = access.viewer_of(db, user, musician_id) else return
   if not db.volunteers.has((musician_id, person_id)) { return }
-  work.release_all(edit db, edit tx, musician_id, person_id)
+  work.release_all(edit db, edit tx, viewer, person_id)
   db.volunteers.remove((musician_id, person_id))
 }

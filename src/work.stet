@@ -2,7 +2,7 @@
 import calls { Seen }
 import server/backend { Tx, User }
 import ../share/stages { Move }
-import ./access
+import ./access { Viewer }
 import ./account
 import ./history
 import ./notices { Notice }
@@ -54,8 +54,8 @@ fn concerned_by(move: Move, passage: Passage, volunteer_ids: [Text]) -> List<Tex
 }
 
 // Frees the passages that a volunteer holds on one board.
-pub fn release_all(edit db: State, edit tx: Tx, musician_id: Text, person_id: Text) {
-  for id, passage in db.passages.all_with_key(it => it.holder, (musician_id, person_id)).to_map() {
+pub fn release_all(edit db: State, edit tx: Tx, viewer: Viewer, person_id: Text) {
+  for id, passage in db.passages_held_by(viewer, person_id) {
     save_move(edit db, edit tx, id, passage, :release, "Its holder is no longer on this board.")
   }
 }
@@ -63,7 +63,7 @@ pub fn release_all(edit db: State, edit tx: Tx, musician_id: Text, person_id: Te
 fn save_move(edit db: State, edit tx: Tx, id: Str, passage: Passage, move: Move, note: Note) {
   history.record(edit db, edit tx, passage.musician_id, id, move, note)
   progress = passage.progress.after(tx.user_id, move)
-  db.passages.put(id, Passage {
+  db.put_passage(id, Passage {
     ..passage,
     progress,
     moved_at: tx.now,
