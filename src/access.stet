@@ -9,11 +9,14 @@ import ./workflow { Actor }
 // Someone who may see one board. Only `viewer_of` makes one, so a query can't skip its test.
 pub check Viewer { reader: Reader, pub readonly actor: Actor }
 
+pub spec fn is_on_board(db: State, user: User, musician_id: Text) -> Bool {
+  db.boards.has(musician_id)
+    and (user.id == musician_id or db.volunteers.has((musician_id, user.id)))
+}
+
 // Gives none unless the user is this board's musician or one of her volunteers.
 pub fn viewer_of(db: State, user: User, musician_id: Text) -> Viewer? {
-  claim (result is not none)
-    == (db.boards.has(musician_id)
-      and (user.id == musician_id or db.volunteers.has((musician_id, user.id))))
+  claim (result is not none) == is_on_board(db, user, musician_id)
   claim if result is some(found) {
     found.reader.owner == musician_id
       and found.actor.id == user.id
@@ -116,6 +119,9 @@ pub fn Viewer.pieces(self, db: State) -> Map<Text, Piece> {
 const no_piece = "That piece has been removed, or isn't on a board that you can see."
 
 pub fn piece(db: State, user: User, id: Str) -> (Viewer, Piece) {
+  claim succeeds == (db.pieces.row(id) is some(it) and is_on_board(db, user, it.owner))
+  claim if fails refusal { identical(refusal, calls.not_found(no_piece)) }
+
   stored = db.pieces.get(id) else fail calls.not_found(no_piece)
   viewer = viewer_of(db, user, stored.owner) else fail calls.not_found(no_piece)
   found: Piece = copy (stored.read(viewer.reader) else fail calls.not_found(no_piece))
@@ -133,6 +139,9 @@ pub fn own_piece(db: State, user: User, id: Str) -> (Viewer, Piece) {
 const no_passage = "That passage has been removed, or isn't on a board that you can see."
 
 pub fn passage(db: State, user: User, id: Str) -> (Viewer, Passage) {
+  claim succeeds == (db.owner_of_passage(id) is some(owner) and is_on_board(db, user, owner))
+  claim if fails refusal { identical(refusal, calls.not_found(no_passage)) }
+
   musician_id = db.owner_of_passage(id) else fail calls.not_found(no_passage)
   viewer = viewer_of(db, user, musician_id) else fail calls.not_found(no_passage)
   found = db.passage(viewer, id) else fail calls.not_found(no_passage)

@@ -1,3 +1,4 @@
+import calls { Edit }
 import server/access_test { Customer }
 import server/scenarios { anonymous }
 import server/two_worlds
@@ -6,7 +7,7 @@ import ./boards { musician }
 import ./main { play }
 import ./passages { add_passages }
 import ./people { invited }
-import ./pieces { add_piece }
+import ./pieces { add_piece, Details }
 import ./team { code_of, enlist, volunteer }
 import ./work { Cast, set_up }
 
@@ -38,30 +39,57 @@ test "only staff can tell what a member's email address is" with scenarios {
   })
 }
 
+type Happening = claim_made | piece_added | passage_added | place_recorded
+
+// In these tests Cy is invited, which shows two_worlds how to call reset/set_password.
 test "nobody off her board can tell what's happening on it, not even an admin" with scenarios {
-  set_time_limit(5m)
+  set_time_limit(10m)
+  happening = each(Happening.all)
   two_worlds.run(play, worlds => {
-    (cast, asking) = (set_up(), musician("Mal"))
+    (cast, asking, dismissed) = (set_up(), musician("Mal"), invited("cy").0)
+    cast.clara.send(Server.team.dismiss(enlist(cast.clara, dismissed)))
     asking.send(Server.team.ask(code_of(cast.clara), ""))
+    waltz = add_piece(cast.clara, "Waltz", 16, pace: 2)
     claiming = cast.call(:claim_transcription, 1, note: "The score is in our folder.")
-    _ = worlds.secretly(
-      owner: cast.ann,
-      outsiders: [asking, signed_in("admin"), anonymous()],
-      () => cast.ann.post_call(claiming),
-    )
+    fugue = Details { title: "Fugue", bar_count: 9, pace: 1 }
+    outsiders = [asking, dismissed, signed_in("admin"), anonymous()]
+    _ = worlds.secretly(owner: cast.clara, outsiders: outsiders, () => match happening {
+      :claim_made => cast.ann.post_call(claiming)
+      :piece_added => cast.clara.post_call(Server.pieces.add(fugue, 0))
+      :passage_added => cast.clara.post_call(Server.passages.add(waltz, 1, 8, none))
+      :place_recorded => cast.clara.post_call(Server.pieces.set_place(waltz, Edit.of(0, 4)))
+    })
+
+    // This brings the id of any new passage into the scene, for the outsiders to try.
+    _ = cast.clara.send(Server.boards.piece(waltz))
   })
 }
 
 test "her volunteers can't tell that someone is asking to help" with scenarios {
   set_time_limit(5m)
   two_worlds.run(play, worlds => {
-    (clara, cy) = (musician("Clara"), joined("Cy"))
+    (clara, cy) = (musician("Clara"), invited("cy").0)
     asking = Server.team.ask(code_of(clara), "My number is 555 0100.")
     _ = worlds.secretly(
       owner: clara,
       outsiders: [volunteer(clara, "Bo")],
       () => cy.post_call(asking),
     )
+  })
+}
+
+test "her volunteers can't tell what another told her when they asked" with scenarios {
+  set_time_limit(5m)
+  two_worlds.run(play, worlds => {
+    (clara, cy) = (musician("Clara"), invited("cy").0)
+    code = code_of(clara)
+    _ = worlds.secretly_either(
+      owner: clara,
+      outsiders: [volunteer(clara, "Bo")],
+      () => cy.post_call(Server.team.ask(code, "My number is 555 0100.")),
+      () => cy.post_call(Server.team.ask(code, "My number is 555 0199.")),
+    )
+    clara.send(Server.team.let_in(clara.send(Server.team.mine()).asking[0].id))
   })
 }
 
