@@ -25,8 +25,21 @@ pub fn Span.overlaps(self, other: Span) -> Bool {
 
 // Cuts the span into parts of `size` bars. The last may be shorter.
 pub fn Span.split(self, size: Bar) -> List<Span> {
+  claim every part in result { @first <= part.first and part.last <= @last }
+  claim every later in 0..result.size {
+    every earlier in 0..later { result[earlier].last < result[later].first }
+  }
+
+  claim every bar in @first..=@last {
+    any part in result { part.first <= bar <= part.last }
+  }
+
   var parts = List<Span>(), first: Int = @first
   while first <= @last {
+    invariant every bar in @first..min(first, @last + 1) {
+      any part in parts { part.first <= bar <= part.last }
+    }
+
     parts.push(Span { first, last: min(first + size - 1, @last) })
     first += size
   }

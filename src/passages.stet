@@ -39,7 +39,12 @@ export mutation add(
     fail calls.invalid("A piece can have up to {max_passages} passages. Try longer ones.")
   }
 
-  for bars in parts {
+  for done, bars in parts {
+    invariant if (old db).is_valid() { db.passages_are_apart() }
+    invariant if (old db).is_valid() {
+      every i in done..parts.size { db.are_free(piece_id, parts[i]) }
+    }
+
     id = tx.new_id()
     db.add_passage(id, Passage { musician_id: user.id, piece_id, bars, moved_at: tx.now })
   }

@@ -63,7 +63,7 @@ pub State is saved_state.Stored {
     kept_claims = tx.keeps_rule(
       "a passage that someone holds can't be removed",
       passages.all_changes(before.passages, (_, was, now) => {
-        now is not none or was?.progress.stage.is_claimed() != true
+        now is not none or was?.progress.stage is not some(:transcribing | :proofreading)
       }),
     )
     proved require kept_claims
@@ -87,6 +87,13 @@ pub State is saved_state.Stored {
       }),
     )
     proved require kept_second_reader
+
+    // No change ever needs the invariants to stop it. The first lines are steps to the last.
+    if not tx.skips_proof {
+      proved require if before.is_valid() { after.passages_fit() }
+      proved require if before.is_valid() { after.passages_are_apart() }
+      proved require if before.is_valid() { after.is_valid() }
+    }
   }
 
   // These are about how rows agree with one another, and a new release tests them on every row.
@@ -110,13 +117,15 @@ pub State is saved_state.Stored {
       saved_ones_fit and others_still_fit,
     )
 
-    // The one passage that it overlaps is itself.
-    are_apart = passages.all_new_values(
-      before.passages,
-      passage => (passage.piece_id, passage.bars),
-      ((id, bars)) => after.all_passages_of(id).count((_, other) => other.bars.overlaps(bars)) == 1,
-    )
-    checks.guard_rule("no bar is in two passages", are_apart)
+    are_apart = passages.all_changes(before.passages, (id, was, now) => {
+      passage = now else return true
+      has_same_bars = was?.piece_id == passage.piece_id and was?.bars == passage.bars
+      has_same_bars or after.is_alone(id, passage)
+    })
+
+    // At a start, `before` is empty, and the proof needs a plain walk of the rows.
+    start_apart = before.passages.size() > 0 or after.has_no_overlaps()
+    checks.guard_rule("no bar is in two passages", are_apart and start_apart)
 
     held_by_volunteers = passages.all_new_values(
       before.passages,
@@ -135,12 +144,36 @@ pub State is saved_state.Stored {
       "only her volunteers hold her passages",
       held_by_volunteers and leavers_hold_none,
     )
+
+    // Those guards are enough, so a server only starts on rows that are valid.
+    spec has_passed = before.is_valid() and checks.have_passed()
+    proved require if has_passed { after.passages_fit() }
+    proved require if has_passed { after.passages_are_apart() }
+    proved require if has_passed { after.is_valid() }
   }
 }
 
 fn State.has_room_for(self, passage: Passage, reader: Reader) -> Bool {
   stored = @pieces.get(passage.piece_id) else return false
   stored.read(reader) is some(piece) and passage.bars.last <= piece.bar_count
+}
+
+fn State.has_no_overlaps(self) -> Bool {
+  claim if result { @passages_are_apart() }
+
+  @passages.all().to_map().all((id, passage) => @is_alone(id, passage))
+}
+
+// No other passage has any of this one's bars.
+fn State.is_alone(self, id: Text, passage: Passage) -> Bool {
+  claim every other_id: Text {
+    if result and other_id != id and @passages.row(other_id) is some(other) {
+      other.piece_id != passage.piece_id or are_disjoint(passage.bars, other.bars)
+    }
+  }
+
+  neighbors = @all_passages_of(passage.piece_id)
+  neighbors.all((other_id, other) => other_id == id or not other.bars.overlaps(passage.bars))
 }
 
 fn keeps_her_bars(was: Passage?, now: Passage?, user_id: Str) -> Bool {

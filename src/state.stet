@@ -2,6 +2,7 @@
 // the reply is sent. rules.stet has the rules that every change follows.
 part passage_rows
 part rules
+part valid
 
 import server/members
 import server/private_rows { Private, Reader }

@@ -89,7 +89,7 @@ test "only she adds or removes her passages, and their bars never change" {
 }
 
 test "a passage that someone holds can't be removed" {
-  held = Progress { stage: :transcribing, worker_id: "ann" }
+  held = Progress { stage: each(:transcribing, :proofreading), worker_id: "ann" }
   expect broken_rule("clara", opening: held, db => db.passages.remove("opening"))
     == "a passage that someone holds can't be removed"
 }
@@ -105,7 +105,12 @@ test "a passage lies within one of its musician's pieces" {
 }
 
 test "no bar is in two passages" {
-  expect broken_rule("clara", db => db.passages.put("next", passage(8, 12)))
+  expect broken_rule("clara", db => {
+    for id in ["next", "again"] { db.passages.put(id, passage(9, 12)) }
+  }) == "no bar is in two passages"
+
+  clashing = each(passage(8, 12), passage(1, 8), passage(3, 4), passage(1, 34))
+  expect broken_rule("clara", db => db.passages.put("next", clashing))
     == "no bar is in two passages"
 }
 
@@ -159,7 +164,7 @@ test "nobody proofreads their own transcription" {
 }
 
 test "only her volunteers hold her passages" {
-  held = Progress { stage: :transcribing, worker_id: "ann" }
+  held = Progress { stage: each(:transcribing, :proofreading), worker_id: "ann" }
   expect broken_rule("ann", opening: held, db => db.volunteers.remove(("clara", "ann")))
     == "only her volunteers hold her passages"
 }

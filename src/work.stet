@@ -55,7 +55,14 @@ fn concerned_by(move: Move, passage: Passage, volunteer_ids: [Text]) -> List<Tex
 
 // Frees the passages that a volunteer holds on one board.
 pub fn release_all(edit db: State, edit tx: Tx, viewer: Viewer, person_id: Text) {
-  for id, passage in db.passages_held_by(viewer, person_id) {
+  held = db.passages_held_by(viewer, person_id)
+  for id, passage in held {
+    invariant every other_id: Text {
+      if db.passage_on(viewer.musician_id(), other_id)?.progress.holder_id() == person_id {
+        _rest.has(other_id)
+      }
+    }
+
     save_move(edit db, edit tx, id, passage, :release, "Its holder is no longer on this board.")
   }
 }
