@@ -34,6 +34,10 @@
 10. Only she can let a volunteer in, and only one who has asked.
 11. Nobody but she and her volunteers can see her board or work on it. Someone who has left holds none of her passages.
 
+### The history
+12. Every move is recorded once, under the name of whoever made it, with the time and their note. Nothing else is recorded.
+13. Nobody can alter what's recorded, not even she. It's only erased when she removes its passage, and then all of it goes.
+
 ## Other rules
 - Bars are numbered from 1 to at most 9999. A pickup counts as part of bar 1, and a movement that starts again at 1 is a piece of its own.
 - A pace is a whole number of bars a day, from 1 to 999.

@@ -20,10 +20,29 @@ pub fn record(
   move: Move,
   note: Note,
 ) {
+  claim any key: (Text, Text) {
+    key.0 == musician_id
+      and (old db).events.row(key) is none
+      and db.events.differs_only_at(old db.events, key)
+      and db.events.row(key)?.owner == musician_id
+      and db.event(key) == Event { passage_id, actor_id: tx.user_id, move, note, at: tx.now }
+  }
+
+  claim tx.user_id == old tx.user_id and tx.now == old tx.now
+
   event = Event { passage_id, actor_id: tx.user_id, move, note, at: tx.now }
   db.events.insert((musician_id, tx.new_id()), Private(musician_id, event))
 }
 
 pub fn erase(edit db: State, passage_id: Str) {
+  claim every key: (Text, Text) {
+    if (old db).event(key)?.passage_id == passage_id { db.events.row(key) is none }
+  }
+
+  claim every key: (Text, Text) {
+    (old db).event(key)?.passage_id == passage_id
+      or identical(db.events.row(key), (old db).events.row(key))
+  }
+
   for key in db.events.all_with_key(it => it.passage, passage_id).keys() { db.events.remove(key) }
 }

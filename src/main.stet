@@ -17,9 +17,13 @@ import ./people
 import ./routes
 import ./state { database }
 
-// A private row can only be read by someone whom access.viewer_of has let in, and by the
+// A private row can only be read by someone whom access.viewer_of has let in, and by the rules and
 // invariants, which show nobody anything.
-claim never uses private_rows.read_as except [access.viewer_of, state.State.invariants]
+claim never uses private_rows.read_as except [
+  access.viewer_of,
+  state.State.rules,
+  state.State.invariants,
+]
 
 fn main() {
   system.private_file_modes()  // so that this machine's other users can't read what it saves

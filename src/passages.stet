@@ -40,6 +40,11 @@ export mutation add(
   }
 
   for done, bars in parts {
+    // No older passage changes, and the parts that are to come overlap none.
+    invariant every other_id: Text {
+      if (old db).saved_passage(other_id) is some(other) { db.saved_passage(other_id) == other }
+    }
+
     invariant if (old db).is_valid() { db.passages_are_apart() }
     invariant if (old db).is_valid() {
       every i in done..parts.size { db.are_free(piece_id, parts[i]) }
@@ -59,7 +64,22 @@ export mutation remove(user: User, edit db: State, id: Text, seen_revision: Seen
 }
 
 pub fn remove_all_of(edit db: State, viewer: Viewer, piece_id: Str) {
-  for id, passage in db.passages_of(viewer, piece_id) { remove_one(edit db, id, passage) }
+  for id, passage in db.passages_of(viewer, piece_id) {
+    // Rows only go, and an event only with its passage.
+    invariant every other_id: Text {
+      db.saved_passage(other_id) is none
+        or identical(db.saved_passage(other_id), (old db).saved_passage(other_id))
+    }
+
+    invariant every key: (Text, Text) {
+      identical(db.events.row(key), (old db).events.row(key))
+        or (db.events.row(key) is none
+          and (old db).event(key) is some(event)
+          and db.saved_passage(event.passage_id) is none)
+    }
+
+    remove_one(edit db, id, passage)
+  }
 }
 
 fn remove_one(edit db: State, id: Str, passage: Passage) {

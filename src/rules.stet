@@ -10,7 +10,7 @@ pub State is saved_state.Stored {
   // This runs after every change, whichever mutation, job or sign-up made it. If a rule is broken,
   // nothing is saved. Those with `proved require` are also proved for every mutation.
   fn rules(before: State, after: State, edit tx: saved_state.Tx) {
-    State { names, wants_mail, boards, requests, volunteers, pieces, passages, events: _ } = after
+    State { names, wants_mail, boards, requests, volunteers, pieces, passages, events } = after
     user_id = copy tx.user_id
 
     own_name = names.all_changes(before.names, (id, _, _) => id == user_id)
@@ -87,6 +87,43 @@ pub State is saved_state.Stored {
       }),
     )
     proved require kept_second_reader
+
+    kept_history = tx.keeps_rule(
+      "the history is never altered, and is only erased with its passage",
+      events.all_changes(before.events, (_, was, now) => {
+        stored = was else return true
+        event = stored.read(private_rows.read_as(stored.owner)) else return false
+        now is none and not passages.has(event.passage_id)
+      }),
+    )
+    proved require kept_history
+
+    time = tx.now
+    kept_honest = tx.keeps_rule(
+      "the history has only real moves, each with who made it and when",
+      events.all_changes(before.events, ((musician_id, _), _, now) => {
+        stored = now else return true
+        event = stored.read(private_rows.read_as(musician_id)) else return false
+        id = event.passage_id
+        is_real_move(before.passages.get(id), passages.get(id), musician_id, event.move)
+          and event.actor_id == user_id
+          and event.at == time
+      }),
+    )
+    proved require kept_honest
+
+    // It's proved that each move is recorded. That it isn't recorded twice is only guarded.
+    tx.guard_rule(
+      "each move is recorded once",
+      passages.all_changes(before.passages, (id, was, now) => {
+        (some(earlier), some(passage)) = (was, now) else return true
+        if passage.progress == earlier.progress { return true }
+        events.count_by(it => it.passage, id) == before.events.count_by(it => it.passage, id) + 1
+      }),
+    )
+    if not tx.skips_proof {
+      proved require after.records_each_move_since(before)
+    }
 
     // No change ever needs the invariants to stop it. The first lines are steps to the last.
     if not tx.skips_proof {

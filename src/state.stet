@@ -1,5 +1,6 @@
 // What the server saves. Rows are held in memory, and each change is synced to a log on disk before
 // the reply is sent. rules.stet has the rules that every change follows.
+part history_rules
 part passage_rows
 part rules
 part valid
@@ -9,7 +10,7 @@ import server/private_rows { Private, Reader }
 import server/saved_state
 import server/store
 import ../share/bars { Bar, Pace, Place, Span }
-import ../share/stages { Move }
+import ../share/stages { Move, Stage }
 import ./access { Viewer }
 import ./roles { Role }
 import ./workflow { Actor, Progress }

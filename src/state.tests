@@ -2,7 +2,7 @@
 // would notice if a rule were weakened or removed.
 
 // Clara has a board, with a nocturne of 34 bars. Its one passage, the opening, is bars 1 to 8. Ann
-// and Bo are her volunteers, and Cy has asked to be.
+// and Bo are her volunteers, and Cy has asked to be. The history says that Bo once released it.
 fn sample_state(progress: Progress) -> State {
   var sample = State {}
   sample.boards.insert("clara", Board { invitation_code: "code" })
@@ -10,7 +10,16 @@ fn sample_state(progress: Progress) -> State {
   sample.requests.insert(("clara", "cy"), offer())
   sample.pieces.insert("nocturne", Private("clara", nocturne()))
   sample.passages.insert("opening", passage(1, 8, progress))
+  record(edit sample, "old", event("bo", :release))
   sample
+}
+
+fn event(actor_id: Str, move: Move) -> Event {
+  Event { passage_id: "opening", actor_id, move, note: "See bar 3.", at: Moment.epoch() }
+}
+
+fn record(edit db: State, id: Str, saved: Event) {
+  db.events.put(("clara", id), Private("clara", saved))
 }
 
 pub fn passage(first: Int, last: Int, progress: Progress = Progress {}) -> Passage {
@@ -130,8 +139,14 @@ test "she chooses her volunteers from those who ask, and they may leave" {
   expect broken_rule("ann", db => db.volunteers.remove(("clara", "bo"))) == rule
 }
 
+// The move is recorded in the history, if it's one that there's a name for.
 fn rule_broken_by_move(user_id: Str, was: Progress, now: Progress) -> Text? {
-  broken_rule(user_id, opening: was, db => db.passages.put("opening", passage(1, 8, now)))
+  broken_rule(user_id, opening: was, db => {
+    db.passages.put("opening", passage(1, 8, now))
+    if move_between(was.stage, now.stage) is some(move) {
+      record(edit db, "new", event(user_id, move))
+    }
+  })
 }
 
 test "a passage moves one step at a time, by the person whose step it is" {
@@ -167,4 +182,47 @@ test "only her volunteers hold her passages" {
   held = Progress { stage: each(:transcribing, :proofreading), worker_id: "ann" }
   expect broken_rule("ann", opening: held, db => db.volunteers.remove(("clara", "ann")))
     == "only her volunteers hold her passages"
+}
+
+test "the history is never altered, and is only erased with its passage" {
+  rule = "the history is never altered, and is only erased with its passage"
+  (user_id, saved) = (each("clara", "bo"), event("bo", :release))
+  altered = each(Event { ..saved, note: "" }, Event { ..saved, actor_id: "ann" })
+  expect broken_rule(user_id, db => record(edit db, "old", altered)) == rule
+  expect broken_rule(user_id, db => db.events.remove(("clara", "old"))) == rule
+  expect broken_rule("clara", db => {
+    db.events.remove(("clara", "old"))
+    db.passages.remove("opening")
+  }) is none
+}
+
+// Ann claims the opening, and these events are saved on this musician's board.
+fn rule_broken_by_recording(saved: [Event], musician_id: Str = "clara") -> Text? {
+  broken_rule("ann", db => {
+    db.passages.put("opening", passage(1, 8, Progress { stage: :transcribing, worker_id: "ann" }))
+    for i, it in saved {
+      db.events.put((musician_id, "new-{i}"), Private(musician_id, it))
+    }
+  })
+}
+
+test "the history has only real moves, each with who made it and when" {
+  rule = "the history has only real moves, each with who made it and when"
+  claimed = event("ann", :claim_transcription)
+  forged = each(
+    Event { ..claimed, actor_id: "bo" },
+    Event { ..claimed, move: :deliver_transcription },
+    Event { ..claimed, at: Moment.epoch() + 1h },
+    Event { ..claimed, passage_id: "another" },
+  )
+  expect rule_broken_by_recording([claimed]) is none
+  expect rule_broken_by_recording([forged]) == rule
+  expect rule_broken_by_recording([claimed], musician_id: "fanny") == rule
+  expect broken_rule("ann", db => record(edit db, "new", claimed)) == rule
+}
+
+test "each move is recorded once" {
+  claimed = event("ann", :claim_transcription)
+  expect rule_broken_by_recording([]) == "each move is recorded once"
+  expect rule_broken_by_recording([claimed, claimed]) == "each move is recorded once"
 }

@@ -14,6 +14,13 @@ pub spec fn State.piece_on(self, musician_id: Text, id: Text) -> Piece? {
   stored.read(private_rows.read_as(musician_id))
 }
 
+pub spec fn State.saved_passage(self, id: Text) -> Passage? { @passages.row(id) }
+
+pub spec fn State.event(self, key: (Text, Text)) -> Event? {
+  stored = try @events.row(key)
+  stored.read(private_rows.read_as(stored.owner))
+}
+
 spec fn State.passages_fit(self) -> Bool {
   every id: Text {
     if @passages.row(id) is some(it) {

@@ -1,7 +1,7 @@
 // Claiming and delivering passages. workflow.stet decides which moves are allowed.
 import calls { Seen }
 import server/backend { Tx, User }
-import ../share/stages { Move }
+import ../share/stages { Move, Stage }
 import ./access { Viewer }
 import ./account
 import ./history
@@ -55,15 +55,37 @@ fn concerned_by(move: Move, passage: Passage, volunteer_ids: [Text]) -> List<Tex
 
 // Frees the passages that a volunteer holds on one board.
 pub fn release_all(edit db: State, edit tx: Tx, viewer: Viewer, person_id: Text) {
+  claim every id: Text {
+    db.passage_on(viewer.musician_id(), id)?.progress.holder_id() != person_id
+  }
+
   held = db.passages_held_by(viewer, person_id)
   for id, passage in held {
+    // They still hold just the passages that are to come.
     invariant every other_id: Text {
-      if db.passage_on(viewer.musician_id(), other_id)?.progress.holder_id() == person_id {
-        _rest.has(other_id)
+      if _rest.has(other_id) {
+        identical(db.saved_passage(other_id), (old db).saved_passage(other_id))
+      } else {
+        db.passage_on(viewer.musician_id(), other_id)?.progress.holder_id() != person_id
       }
     }
 
+    // The history has kept its rules so far.
+    invariant tx.user_id == old tx.user_id and tx.now == old tx.now
+    invariant db.keeps_events_of(old db)
+    invariant db.records_each_move_since(old db)
+    invariant db.records_only_moves_since(old db, tx.user_id, tx.now)
+
+    spec earlier = db
     save_move(edit db, edit tx, id, passage, :release, "Its holder is no longer on this board.")
+    prove db.has_new_event(earlier, id)
+    prove every other_id: Text {
+      if other_id == id or earlier.has_new_event(old db, other_id) {
+        db.has_new_event(old db, other_id)
+      }
+    } by {
+      state.new_events_add_up(old db, earlier, db, other_id)
+    }
   }
 }
 

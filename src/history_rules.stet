@@ -1,0 +1,74 @@
+// What the rules about the history need. None of it shares code with workflow.stet or history.stet.
+part of state
+
+fn is_real_move(was: Passage?, now: Passage?, musician_id: Str, move: Move) -> Bool {
+  (some(earlier), some(passage)) = (was, now) else return false
+  passage.musician_id == musician_id
+    and move_between(earlier.progress.stage, passage.progress.stage) == move
+}
+
+table move_between(was: Stage, now: Stage) -> Move? {
+  :to_transcribe | :transcribing  => :claim_transcription
+  :transcribing  | :to_proofread  => :deliver_transcription
+  :transcribing  | :to_transcribe => :release
+  :to_proofread  | :proofreading  => :claim_proofreading
+  :proofreading  | :proofread     => :deliver_proofreading
+  :proofreading  | :to_transcribe => :send_back
+  :proofreading  | :to_proofread  => :release
+  :proofread     | :to_proofread  => :reopen
+  _              | _              => none
+}
+
+// ## For proofs
+
+pub spec fn State.records_each_move_since(self, before: State) -> Bool {
+  every id: Text {
+    if before.passages.row(id) is some(was)
+        and @passages.row(id) is some(now)
+        and now.progress != was.progress {
+      @has_new_event(before, id)
+    }
+  }
+}
+
+pub spec fn State.records_only_moves_since(
+  self,
+  before: State,
+  user_id: Text,
+  time: Moment,
+) -> Bool {
+  every key: (Text, Text) {
+    if @events.row(key) is some(stored)
+        and not identical(@events.row(key), before.events.row(key)) {
+      stored.read(private_rows.read_as(key.0)) is some(event)
+        and event.actor_id == user_id
+        and event.at == time
+        and is_real_move(
+          before.passages.row(event.passage_id),
+          @passages.row(event.passage_id),
+          key.0,
+          event.move,
+        )
+    }
+  }
+}
+
+pub spec fn State.has_new_event(self, before: State, passage_id: Text) -> Bool {
+  any key: (Text, Text) {
+    before.events.row(key) is none and @event(key)?.passage_id == passage_id
+  }
+}
+
+pub spec fn State.keeps_events_of(self, before: State) -> Bool {
+  every key: (Text, Text) {
+    before.events.row(key) is none or identical(@events.row(key), before.events.row(key))
+  }
+}
+
+// An event that's added in either of two steps is new after both.
+pub proof fn new_events_add_up(first: State, middle: State, last: State, passage_id: Text) {
+  require middle.keeps_events_of(first) and last.keeps_events_of(middle)
+  claim if middle.has_new_event(first, passage_id) or last.has_new_event(middle, passage_id) {
+    last.has_new_event(first, passage_id)
+  }
+}
