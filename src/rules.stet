@@ -129,13 +129,14 @@ pub State is saved_state.Stored {
     if not tx.skips_proof {
       proved require if before.is_valid() { after.passages_fit() }
       proved require if before.is_valid() { after.passages_are_apart() }
+      proved require if before.is_valid() { after.holders_are_volunteers() }
       proved require if before.is_valid() { after.is_valid() }
     }
   }
 
   // These are about how rows agree with one another, and a new release tests them on every row.
   fn invariants(before: State, after: State, edit checks: saved_state.Checks) {
-    State { volunteers, pieces, passages, .. } = after
+    State { volunteers, pieces, passages, events, .. } = after
 
     // This can be broken by saving a passage, or by shortening or removing its piece.
     saved_ones_fit = passages.all_changes(before.passages, (_, _, now) => {
@@ -182,10 +183,29 @@ pub State is saved_state.Stored {
       held_by_volunteers and leavers_hold_none,
     )
 
+    // Her board's news would panic on an event that had lost its passage.
+    events_have_passages = events.all_changes(before.events, ((musician_id, _), _, now) => {
+      stored = now else return true
+      event = stored.read(private_rows.read_as(musician_id)) else return false
+      passages.get(event.passage_id)?.musician_id == musician_id
+    })
+
+    none_left_behind = passages.all_changes(before.passages, (id, was, now) => {
+      was is none
+        or now?.musician_id == was?.musician_id
+        or events.count_by(it => it.passage, id) == 0
+    })
+
+    checks.guard_rule(
+      "every event is about a passage on its board",
+      events_have_passages and none_left_behind,
+    )
+
     // Those guards are enough, so a server only starts on rows that are valid.
     spec has_passed = before.is_valid() and checks.have_passed()
     proved require if has_passed { after.passages_fit() }
     proved require if has_passed { after.passages_are_apart() }
+    proved require if has_passed { after.holders_are_volunteers() }
     proved require if has_passed { after.is_valid() }
   }
 }

@@ -226,3 +226,8 @@ test "each move is recorded once" {
   expect rule_broken_by_recording([]) == "each move is recorded once"
   expect rule_broken_by_recording([claimed, claimed]) == "each move is recorded once"
 }
+
+test "a passage can't be removed without its history" {
+  expect broken_rule("clara", db => db.passages.remove("opening"))
+    == "every event is about a passage on its board"
+}

@@ -3,7 +3,10 @@
 part of state
 
 pub spec fn State.is_valid(self) -> Bool {
-  @passages_fit() and @passages_are_apart() and @holders_are_volunteers()
+  @passages_fit()
+    and @passages_are_apart()
+    and @holders_are_volunteers()
+    and @events_have_passages()
 }
 
 pub proof fn new_state_is_valid() { claim State {}.is_valid() }
@@ -55,5 +58,11 @@ spec fn State.holders_are_volunteers(self) -> Bool {
         and it.progress.worker_id is some(worker_id) {
       @volunteers.row((it.musician_id, worker_id)) is not none
     }
+  }
+}
+
+pub spec fn State.events_have_passages(self) -> Bool {
+  every key: (Text, Text) {
+    if @event(key) is some(event) { @passages.row(event.passage_id)?.musician_id == key.0 }
   }
 }

@@ -72,6 +72,7 @@ pub fn release_all(edit db: State, edit tx: Tx, viewer: Viewer, person_id: Text)
 
     // The history has kept its rules so far.
     invariant tx.user_id == old tx.user_id and tx.now == old tx.now
+    invariant if (old db).is_valid() { db.events_have_passages() }
     invariant db.keeps_events_of(old db)
     invariant db.records_each_move_since(old db)
     invariant db.records_only_moves_since(old db, tx.user_id, tx.now)
