@@ -6,6 +6,7 @@ import ./history { Entry }
 import ./pieces { Details }
 import ./reports { PassageReport, PieceReport }
 import ./state { Board, Event, Piece, State }
+import ./true_reports { actor_for, is_true_piece }
 
 pub data BoardReport {
   key musician_id: Text,
@@ -61,6 +62,11 @@ export query one(user: User, db: State, id: Text) -> BoardReport {
 }
 
 export query piece(user: User, db: State, id: Text) -> PieceReport {
+  claim succeeds == (db.pieces.row(id) is some(it) and access.is_on_board(db, user, it.owner))
+  claim if succeeds {
+    result.id == id and is_true_piece(db, actor_for(user.id, result.musician_id), result)
+  }
+
   (viewer, saved) = access.piece(db, user, id)
   reports.on_piece(db, viewer, id, saved)
 }

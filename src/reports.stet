@@ -8,6 +8,7 @@ import ./history { Entry }
 import ./pieces { Details }
 import ./runway
 import ./state { Passage, Piece, State }
+import ./true_reports
 
 pub data PassageReport {
   key id: Text,
@@ -39,6 +40,16 @@ pub data PieceReport {
 }
 
 pub fn on_piece(db: State, viewer: Viewer, id: Text, piece: Piece) -> PieceReport {
+  claim result.id == id and result.musician_id == viewer.musician_id()
+
+  // These three are steps to the last, which the queries rely on.
+  claim true_reports.has_her_material(db, result)
+  claim true_reports.has_her_gap(db, result)
+  claim true_reports.has_each_passage(db, result)
+  claim if db.piece_on(viewer.musician_id(), id) == piece {
+    true_reports.is_true_piece(db, viewer.actor, result)
+  }
+
   passages = db.passages_of(viewer, id)
   runway.Runway { ready, gap } = runway.measure(piece, passages.values())
   PieceReport {
@@ -51,10 +62,31 @@ pub fn on_piece(db: State, viewer: Viewer, id: Text, piece: Piece) -> PieceRepor
     place_recorded_at: piece.place_recorded_at,
     ready,
     gap,
-    passages: passages
-      .map((passage_id, passage) => on_passage(db, viewer, piece, passage_id, passage))
-      .sorted_by(passage => passage.bars.first),
+    passages: on_passages(db, viewer, piece, passages),
   }
+}
+
+fn on_passages(
+  db: State,
+  viewer: Viewer,
+  piece: Piece,
+  passages: Map<Text, Passage>,
+) -> List<PassageReport> {
+  claim every id, _ in passages {
+    any it in result { it.id == id }
+  }
+
+  claim every it in result {
+    passages.get(it.id) is some(passage)
+      and true_reports.is_true_passage(it, viewer.actor, piece, passage)
+  }
+
+  claim every i in 1..result.size { result[i - 1].bars.first <= result[i].bars.first }
+
+  var listed = List<PassageReport>()
+  for id, passage in passages { listed.push(on_passage(db, viewer, piece, id, passage)) }
+  listed.sort_by(it => it.bars.first)
+  listed
 }
 
 pub fn on_passage(
@@ -64,6 +96,8 @@ pub fn on_passage(
   id: Text,
   passage: Passage,
 ) -> PassageReport {
+  claim result.id == id and true_reports.is_true_passage(result, viewer.actor, piece, passage)
+
   Passage { revision, bars, progress, moved_at, .. } = passage
   handovers = viewer.events_of(db, id).filter(it => not it.move.is_claim() and it.move != :release)
   PassageReport {

@@ -1,0 +1,101 @@
+// What it takes for a report to be true of the saved rows. The queries in boards.stet claim this of
+// what they send. These read the tables by key, so they share no index or walk with that code.
+import ../share/bars { Span }
+import ../share/stages { Move }
+import ./reports { PassageReport, PieceReport }
+import ./runway
+import ./state { Passage, Piece, State }
+import ./workflow { Actor }
+
+pub spec fn is_true_piece(db: State, actor: Actor, report: PieceReport) -> Bool {
+  piece = db.piece_on(report.musician_id, report.id) else return false
+  has_her_figures(report, piece)
+    and has_her_material(db, report)
+    and has_her_gap(db, report)
+    and has_each_passage(db, report)
+    and (every i in 1..report.passages.size {
+      report.passages[i - 1].bars.first <= report.passages[i].bars.first
+    })
+    and every listed in report.passages {
+      its_passage(db, report, listed.id) is some(passage)
+        and is_true_passage(listed, actor, piece, passage)
+    }
+}
+
+pub spec fn actor_for(user_id: Text, musician_id: Text) -> Actor {
+  Actor { id: user_id, part: if user_id == musician_id { :musician } else { :volunteer } }
+}
+
+spec fn has_her_figures(report: PieceReport, piece: Piece) -> Bool {
+  report.place == piece.place
+    and report.ready.pace == piece.pace
+    and report.details.title == piece.title
+    and report.details.bar_count == piece.bar_count
+    and report.details.is_for_later == piece.is_for_later
+}
+
+// It counts the proofread bars that follow her place, up to the first that isn't.
+pub spec fn has_her_material(db: State, report: PieceReport) -> Bool {
+  next = report.place + report.ready.bars + 1
+  not is_proofread(db, report, next)
+    and every bar in report.place + 1..next { is_proofread(db, report, bar) }
+}
+
+// The gap is the passage that has the first bar she lacks. If none has, it runs from that bar up to
+// the next passage, or to the piece's end.
+pub spec fn has_her_gap(db: State, report: PieceReport) -> Bool {
+  (next, last_bar) = (report.place + report.ready.bars + 1, report.details.bar_count)
+  gap = report.gap else return next > last_bar
+  if next > last_bar { return false }
+  if is_in_a_passage(db, report, next) {
+    return gap.first <= next <= gap.last and is_a_passage(db, report, gap)
+  }
+
+  gap.first == next
+    and (is_in_a_passage(db, report, gap.last + 1) or gap.last == last_bar)
+    and every bar in gap.first..=gap.last { not is_in_a_passage(db, report, bar) }
+}
+
+pub spec fn has_each_passage(db: State, report: PieceReport) -> Bool {
+  every id: Text {
+    its_passage(db, report, id) is none or any listed in report.passages { listed.id == id }
+  }
+}
+
+pub spec fn is_true_passage(
+  report: PassageReport,
+  actor: Actor,
+  piece: Piece,
+  passage: Passage,
+) -> Bool {
+  report.bars == passage.bars
+    and report.stage == passage.progress.stage
+    and report.need == runway.need(piece, passage.bars)
+    and report.is_my_work == (passage.progress.worker_id == actor.id)
+    and every move: Move {
+      report.moves.has(move) == (passage.progress.refusal(actor, move) is none)
+    }
+}
+
+spec fn its_passage(db: State, report: PieceReport, id: Text) -> Passage? {
+  passage = try db.passage_on(report.musician_id, id)
+  if passage.piece_id == report.id { passage } else { none }
+}
+
+spec fn is_proofread(db: State, report: PieceReport, bar: Int) -> Bool {
+  any id: Text {
+    its_passage(db, report, id) is some(it)
+      and it.progress.stage == :proofread
+      and it.bars.first <= bar <= it.bars.last
+  }
+}
+
+spec fn is_in_a_passage(db: State, report: PieceReport, bar: Int) -> Bool {
+  any id: Text {
+    its_passage(db, report, id) is some(it) and it.bars.first <= bar <= it.bars.last
+  }
+}
+
+spec fn is_a_passage(db: State, report: PieceReport, bars: Span) -> Bool {
+  any id: Text { its_passage(db, report, id)?.bars == bars }
+}
