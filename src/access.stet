@@ -106,10 +106,19 @@ fn Viewer.offers_in(self, table: Offers) -> Map<Text, Offer> {
 
 // The board's pieces by id, oldest first.
 pub fn Viewer.pieces(self, db: State) -> Map<Text, Piece> {
+  claim every id: Text { result.get(id) == db.piece_on(@musician_id(), id) }
+  claim every later in 0..result.size {
+    every earlier in 0..later {
+      result.entry_list()[earlier].key < result.entry_list()[later].key
+    }
+  }
+
   var pieces = Map<Text, Piece>()
-  for row in db.pieces.all_with_key(it => it.musician, @musician_id()) {
-    stored = row.value()
-    if stored.read(@reader) is some(found) { pieces[row.key()] = found }
+  rows = db.pieces.all_with_key(it => it.musician, @musician_id()).to_list()
+  for done, (id, stored) in rows {
+    invariant pieces.size == done and every i in 0..done { pieces.entry_list()[i].key == rows[i].0 }
+
+    if stored.read(@reader) is some(found) { pieces[id] = found }
   }
 
   pieces

@@ -6,7 +6,7 @@ import ./history { Entry }
 import ./pieces { Details }
 import ./reports { PassageReport, PieceReport }
 import ./state { Board, Event, Piece, State }
-import ./true_reports { actor_for, is_true_piece }
+import ./true_reports { actor_for, is_true_board, is_true_piece }
 
 pub data BoardReport {
   key musician_id: Text,
@@ -50,14 +50,35 @@ export query my_parts(user: User, db: State) -> Parts {
 }
 
 export query mine(user: User, db: State) -> BoardReport? {
+  claim succeeds and (result is not none) == db.boards.has(user.id)
+  claim if succeeds and result is some(it) {
+    it.musician_id == user.id and is_true_board(db, actor_for(user.id, user.id), it)
+  }
+
   report_on(db, try access.viewer_of(db, user, user.id))
 }
 
 export query helped(user: User, db: State) -> List<BoardReport> {
+  claim succeeds and every it in result {
+    access.is_on_board(db, user, it.musician_id)
+      and is_true_board(db, actor_for(user.id, it.musician_id), it)
+  }
+
+  claim succeeds and every id: Text {
+    if db.boards.has(id) and db.volunteers.has((id, user.id)) {
+      any it in result { it.musician_id == id }
+    }
+  }
+
   access.helped_boards(db, user).map(viewer => report_on(db, viewer))
 }
 
 export query one(user: User, db: State, id: Text) -> BoardReport {
+  claim succeeds == access.is_on_board(db, user, id)
+  claim if succeeds {
+    result.musician_id == id and is_true_board(db, actor_for(user.id, id), result)
+  }
+
   report_on(db, access.board(db, user, id))
 }
 
@@ -84,6 +105,8 @@ export query passage(user: User, db: State, id: Text) -> PassageStory {
 }
 
 fn report_on(db: State, viewer: Viewer) -> BoardReport {
+  claim result.musician_id == viewer.musician_id() and is_true_board(db, viewer.actor, result)
+
   saved = viewer.pieces(db)
   listed = saved.map((id, it) => reports.on_piece(db, viewer, id, it))
   BoardReport {

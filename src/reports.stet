@@ -131,6 +131,19 @@ pub fn first_to_stop(pieces: [PieceReport]) -> PieceReport? {
     }
   }
 
+  // A tie goes to the earliest, so she'd reach the gap of any earlier piece strictly later.
+  claim if result is some(first) {
+    any at in 0..pieces.size {
+      identical(pieces[at], first) and every other in pieces[..at] {
+        other.gap is none
+          or other.details.is_for_later
+          or first.ready.bars * other.ready.pace < other.ready.bars * first.ready.pace
+      }
+    }
+  }
+
+  claim if true_reports.are_oldest_first(pieces) { true_reports.is_first_stop(result, pieces) }
+
   var soonest: PieceReport? = none
   for piece in pieces {
     if piece.gap is none or piece.details.is_for_later { continue }

@@ -1,7 +1,7 @@
 // These read the forecast back from the page, and compare it with answers worked out by hand.
 import calls { Edit }
 import test_tabs { BrowserTab, css }
-import server/scenarios { becomes_true, wait }
+import server/scenarios { becomes_true, move_clock, wait }
 import ./account { joined }
 import ./boards { musician }
 import ./main { play }
@@ -76,6 +76,20 @@ test "the first stop is the nearest in time, among the pieces in progress" with 
     expect tab.texts(css(".shelf-learning h3")) == ["Nocturne", "Waltz", "Prelude"]
     expect tab.texts(css(".shelf-for_later h3")) == ["Fugue"]
     expect tab.texts(css(".shelf-learned h3")) == ["Minuet"]
+  })
+}
+
+test "of two gaps that are exactly as near, she's told of the older piece's" with test_tabs {
+  play(() => {
+    // The nocturne has 8 bars at 4 a day, and the air has 4 at 2 a day. The air is added second,
+    // though its title and the clock both say otherwise.
+    nocturne = set_up()
+    nocturne.finish(1)
+    move_clock(-1h)
+    air = Cast { ..nocturne, piece_id: add_piece(nocturne.clara, "Air", 20, pace: 2) }
+    add_passages(air.clara, air.piece_id, 1, 20, size: 4)
+    air.finish(1)
+    expect forecast(air.clara.open_tab("/"))[0] == "You have 2 days of material left in Nocturne"
   })
 }
 

@@ -2,10 +2,60 @@
 // what they send. These read the tables by key, so they share no index or walk with that code.
 import ../share/bars { Span }
 import ../share/stages { Move }
+import ./boards { BoardReport }
 import ./reports { PassageReport, PieceReport }
 import ./runway
 import ./state { Passage, Piece, State }
 import ./workflow { Actor }
+
+// ## A board
+
+pub spec fn is_true_board(db: State, actor: Actor, report: BoardReport) -> Bool {
+  has_her_pieces(db, actor, report.musician_id, report.pieces)
+    and is_first_stop(report.first_stop, report.pieces)
+}
+
+// They're all of her pieces and no others, each once, and in the order of their ids. The store
+// makes ids that sort by age, so that's the order in which she added them.
+pub spec fn has_her_pieces(
+  db: State,
+  actor: Actor,
+  musician_id: Text,
+  listed: [PieceReport],
+) -> Bool {
+  (every it in listed {
+    it.musician_id == musician_id and is_true_piece(db, actor, it)
+  })
+    and (every id: Text {
+      db.piece_on(musician_id, id) is none or any it in listed { it.id == id }
+    })
+    and are_oldest_first(listed)
+}
+
+pub spec fn are_oldest_first(listed: [PieceReport]) -> Bool {
+  every later in 0..listed.size {
+    every earlier in 0..later { listed[earlier].id < listed[later].id }
+  }
+}
+
+pub spec fn is_first_stop(stop: PieceReport?, listed: [PieceReport]) -> Bool {
+  first = stop else return every it in listed { not can_stop_her(it) }
+  can_stop_her(first) and (any it in listed { identical(it, first) }) and every other in listed {
+    if can_stop_her(other) { goes_before(first, other) }
+  }
+}
+
+spec fn can_stop_her(piece: PieceReport) -> Bool {
+  piece.gap is not none and not piece.details.is_for_later
+}
+
+// She'll reach a's gap sooner than b's, or just as soon if b wasn't added before it.
+spec fn goes_before(a: PieceReport, b: PieceReport) -> Bool {
+  (time_to_a, time_to_b) = (a.ready.bars * b.ready.pace, b.ready.bars * a.ready.pace)
+  time_to_a < time_to_b or (time_to_a == time_to_b and a.id <= b.id)
+}
+
+// ## A piece
 
 pub spec fn is_true_piece(db: State, actor: Actor, report: PieceReport) -> Bool {
   piece = db.piece_on(report.musician_id, report.id) else return false
