@@ -14,6 +14,10 @@ pub spec fn is_on_board(db: State, user: User, musician_id: Text) -> Bool {
     and (user.id == musician_id or db.volunteers.has((musician_id, user.id)))
 }
 
+pub spec fn actor_for(user_id: Text, musician_id: Text) -> Actor {
+  Actor { id: user_id, part: if user_id == musician_id { :musician } else { :volunteer } }
+}
+
 // Gives none unless the user is this board's musician or one of her volunteers.
 pub fn viewer_of(db: State, user: User, musician_id: Text) -> Viewer? {
   claim (result is not none) == is_on_board(db, user, musician_id)

@@ -1,12 +1,12 @@
 // Starting a board, and reading one.
 import server/backend { Tx, User }
-import ./access { Viewer }
+import ./access { actor_for, Viewer }
 import ./account
 import ./history { Entry }
 import ./pieces { Details }
 import ./reports { PassageReport, PieceReport }
 import ./state { Board, Event, Piece, State }
-import ./true_reports { actor_for, is_true_board, is_true_piece }
+import ./true_reports { is_true_board, is_true_piece }
 
 pub data BoardReport {
   key musician_id: Text,
@@ -93,6 +93,19 @@ export query piece(user: User, db: State, id: Text) -> PieceReport {
 }
 
 export query passage(user: User, db: State, id: Text) -> PassageStory {
+  claim if succeeds {
+    db.saved_passage(id) is some(it)
+      and access.is_on_board(db, user, it.musician_id)
+      and (not db.is_valid()
+        or (db.piece_on(it.musician_id, it.piece_id) is some(whole)
+          and true_reports.is_true_passage(
+            result.passage,
+            actor_for(user.id, it.musician_id),
+            whole,
+            it,
+          )))
+  }
+
   (viewer, saved) = access.passage(db, user, id)
   (_, its_piece) = access.piece(db, user, saved.piece_id)
   PassageStory {

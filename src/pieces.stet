@@ -49,6 +49,15 @@ export query to_edit(user: User, db: State, id: Text) -> Details {
 }
 
 export mutation update(user: User, edit db: State, id: Text, change: Edit<Details>) -> Details {
+  // It saves the pace that she gave, and never moves her place or makes that look fresher.
+  claim if succeeds {
+    (old db).piece_on(user.id, id) is some(was)
+      and db.piece_on(user.id, id) is some(now)
+      and now.pace == change.over(Details.of(was)).pace
+      and (now.place, now.place_recorded_at) == (was.place, was.place_recorded_at)
+      and db.pieces.differs_only_at(old db.pieces, id)
+  }
+
   (viewer, piece) = access.own_piece(db, user, id)
   details = change.over(Details.of(piece))
   for _, passage in db.passages_of(viewer, id) {
@@ -70,6 +79,20 @@ export mutation set_place(
   id: Text,
   change: Edit<Place>,
 ) -> Place {
+  spec saved = (old db).piece_on(user.id, id)
+
+  // From a screen that's up to date, she may record any place in the piece. Nothing else changes.
+  claim if (old db).boards.has(user.id) and saved is some(was) {
+    if change.over(was.place) returns wanted { succeeds == (wanted <= was.bar_count) }
+  }
+
+  claim if succeeds {
+    saved is some(was)
+      and result == change.over(was.place)
+      and db.piece_on(user.id, id) == Piece { ..was, place: result, place_recorded_at: tx.now }
+      and db.pieces.differs_only_at(old db.pieces, id)
+  }
+
   (_, piece) = access.own_piece(db, user, id)
   place = change.over(piece.place)
   db.pieces.put(id, Private(user.id, Details.of(piece).to_piece(place, tx.now)))

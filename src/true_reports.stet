@@ -72,10 +72,6 @@ pub spec fn is_true_piece(db: State, actor: Actor, report: PieceReport) -> Bool 
     }
 }
 
-pub spec fn actor_for(user_id: Text, musician_id: Text) -> Actor {
-  Actor { id: user_id, part: if user_id == musician_id { :musician } else { :volunteer } }
-}
-
 spec fn has_her_figures(report: PieceReport, piece: Piece) -> Bool {
   report.place == piece.place
     and report.ready.pace == piece.pace

@@ -6,7 +6,7 @@ import ./access { Viewer }
 import ./account
 import ./history
 import ./notices { Notice }
-import ./state { Passage, State }
+import ./state { Event, Passage, State }
 
 pub type Note = state.Note
 
@@ -19,6 +19,30 @@ export mutation make_move(
   move: Move,
   note: Note,
 ) {
+  spec saved = (old db).saved_passage(id)
+  spec is_allowed = saved is some(it)
+    and access.is_on_board(old db, user, it.musician_id)
+    and it.progress.refusal(access.actor_for(user.id, it.musician_id), move) is none
+    and seen_revision.value == it.revision
+    and not (move is :send_back | :reopen and note.is_blank())
+
+  // The store's rules can't see a request, so they'd pass if this refused everything, made another
+  // move, or lost the note.
+  claim if (old db).is_valid() { succeeds == is_allowed }
+  claim if succeeds {
+    saved is some(was)
+      and db.saved_passage(id) is some(now)
+      and now.progress == was.progress.after(tx.user_id, move)
+      and now.revision > was.revision
+  }
+
+  claim if succeeds {
+    any key: (Text, Text) {
+      (old db).events.row(key) is none
+        and db.event(key) == Event { passage_id: id, actor_id: tx.user_id, move, note, at: tx.now }
+    }
+  }
+
   (viewer, passage) = access.passage(db, user, id)
 
   // A refusal says more than that the passage has changed, so it comes first.
