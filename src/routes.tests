@@ -1,0 +1,193 @@
+// Runs generated actions on the real server and on a plain model, which is written from NOTES.md
+// and shares none of the server's code. Each action has to be accepted by both or by neither.
+import calls { Edit, Seen }
+import server/scenarios { TestClient, kill, start }
+import ../share/bars { span, Span }
+import ../share/stages { Move, Stage }
+import ./boards
+import ./main { play }
+import ./passages
+import ./pieces { add_piece, Details }
+import ./reports { PieceReport }
+import ./team { enlist }
+import ./work { Cast, set_up }
+
+table Person | title: Str {
+  clara      | "Clara"
+  ann        | "Ann"
+  bo         | "Bo"
+}
+
+type SmallBar = Int where 1 <= it <= 10
+
+// An action names a passage by one of its bars.
+type Action =
+  | add(SmallBar, SmallBar)
+  | remove(SmallBar)
+  | resize(SmallBar)
+  | learn_up_to(SmallBar)
+  | attempt(Person, Move, SmallBar)
+  | advance(SmallBar, steps: SmallBar)  // by the usual moves, so that a run gets far
+  | dismiss_or_enlist(is_ann: Bool)
+  | crash
+
+type Actions = List<Action> where it.size <= 24
+
+data ModelPassage {
+  first: Int,
+  last: Int,
+  stage: Stage = :to_transcribe,
+  holder: Person? = none,
+  history: List<(Person, Move)> = [],
+}
+
+data Model {
+  bar_count: Int = 8,
+  place: Int = 0,
+  volunteers: List<Person> = [:ann, :bo],
+  listed: List<ModelPassage> = [],
+}
+
+fn Model.position_of(self, bar: Int) -> Int? {
+  @listed.find_where(it => it.first <= bar <= it.last)
+}
+
+// Returns false if the move isn't allowed.
+fn ModelPassage.make(edit self, who: Person, move: Move) -> Bool {
+  (is_hers, holds_it) = (who == :clara, @holder == who)
+  has_transcribed = @history.has((who, :deliver_transcription))
+  @stage = match (@stage, move) {
+    (:to_transcribe, :claim_transcription) if not is_hers => :transcribing
+    (:transcribing, :deliver_transcription) if holds_it => :to_proofread
+    (:transcribing, :release) if holds_it or is_hers => :to_transcribe
+    (:to_proofread, :claim_proofreading) if not is_hers and not has_transcribed => :proofreading
+    (:proofreading, :deliver_proofreading) if holds_it => :proofread
+    (:proofreading, :send_back) if holds_it => :to_transcribe
+    (:proofreading, :release) if holds_it or is_hers => :to_proofread
+    (:proofread, :reopen) if is_hers => :to_proofread
+    else => return false
+  }
+
+  @holder = if @stage is :transcribing | :proofreading { who } else { none }
+  @history.push((who, move))
+  true
+}
+
+// Her material and her first gap, found a bar at a time.
+fn Model.outlook(self) -> (Int, Span?) {
+  var bar = @place + 1
+  while @position_of(bar) is some(at) and @listed[at].stage == :proofread { bar += 1 }
+  ready = bar - 1 - @place
+  if bar > @bar_count { return (ready, none) }
+  if @position_of(bar) is some(at) { return (ready, span(@listed[at].first, @listed[at].last)) }
+
+  var last = bar
+  while last < @bar_count and @position_of(last + 1) is none { last += 1 }
+  (ready, span(bar, last))
+}
+
+fn client(cast: Cast, who: Person) -> TestClient { copy [cast.clara, cast.ann, cast.bo][Int(who)] }
+fn report(cast: Cast) -> PieceReport { cast.clara.send(Server.boards.piece(cast.piece_id)) }
+
+// A 500, as from a broken rule, doesn't count as a refusal.
+fn is_accepted<T: Owned>(caller: TestClient, call: calls.ExportCall<T>) -> Bool {
+  status = caller.post_call(call).status()
+  expect status < 500
+  status == 200
+}
+
+fn Model.try_move(edit self, cast: Cast, who: Person, move: Move, bar: Int) {
+  at = @position_of(bar) else return
+  is_allowed = (who == :clara or @volunteers.has(who)) and @listed[at].make(who, move)
+  expect is_accepted(client(cast, who), cast.call(move, bar, note: "See bar 3.")) == is_allowed
+}
+
+fn Model.act(edit self, cast: Cast, action: Action) {
+  (clara, piece_id) = (cast.clara, cast.piece_id)
+  match action {
+    :add(a, b) => {
+      (first, last) = (min(a, b), max(a, b))
+      fits = last <= @bar_count and @listed.all(it => it.last < first or last < it.first)
+      expect is_accepted(clara, Server.passages.add(piece_id, first, last, 2)) == fits
+      if not fits { return }
+      for bar in first..=last by 2 {
+        @listed.push(ModelPassage { first: bar, last: min(bar + 1, last) })
+      }
+    }
+    :remove(bar) => {
+      at = @position_of(bar) else return
+      (seen, is_free) = (cast.passage(bar), @listed[at].holder is none)
+      expect is_accepted(clara, Server.passages.remove(seen.id, Seen.of(seen.revision))) == is_free
+      if is_free { @listed.remove(at) }
+    }
+    :resize(bar_count) => {
+      was = report(cast).details
+      change = Edit.of(was, Details { ..was, bar_count })
+      fits = @place <= bar_count and @listed.all(it => it.last <= bar_count)
+      expect is_accepted(clara, Server.pieces.update(piece_id, change)) == fits
+      if fits { @bar_count = bar_count }
+    }
+    :learn_up_to(bar) => {
+      fits = bar - 1 <= @bar_count
+      expect is_accepted(clara, Server.pieces.set_place(piece_id, Edit.of(@place, bar - 1))) == fits
+      if fits { @place = bar - 1 }
+    }
+    :attempt(who, move, bar) => @try_move(cast, who, move, bar)
+    :advance(bar, steps) => for (who, move) in usual_moves[..steps] {
+      @try_move(cast, who, move, bar)
+    }
+    :dismiss_or_enlist(is_ann) => @dismiss_or_enlist(cast, if is_ann { :ann } else { :bo })
+    :crash => {
+      kill()
+      start([])
+    }
+  }
+}
+
+const usual_moves: List<(Person, Move)> = [
+  (:ann, :claim_transcription), (:ann, :deliver_transcription),
+  (:bo, :claim_proofreading), (:bo, :deliver_proofreading),
+  (:clara, :reopen), (:bo, :claim_proofreading), (:bo, :send_back),
+  (:bo, :claim_transcription), (:bo, :deliver_transcription), (:ann, :claim_proofreading),
+]
+
+fn Model.dismiss_or_enlist(edit self, cast: Cast, who: Person) {
+  if not @volunteers.has(who) {
+    _ = enlist(cast.clara, client(cast, who))
+    return @volunteers.push(who)
+  }
+
+  helpers = cast.clara.send(Server.team.mine()).volunteers
+  helper = helpers.first_where(it => it.name == who.title) else panic("they're on her team")
+  cast.clara.send(Server.team.dismiss(helper.id))
+  @volunteers.retain(it => it != who)
+  for edit passage in @listed {
+    if passage.holder == who { expect passage.make(:clara, :release) }
+  }
+}
+
+fn Model.compare(self, cast: Cast) {
+  sent = report(cast)
+  expect (sent.ready.bars, sent.gap) == @outlook()
+  expect sent.passages.map(it => (it.bars, it.stage))
+    == @listed.sorted_by(it => it.first).map(it => (span(it.first, it.last), it.stage))
+}
+
+test "the server agrees with a plain model of one piece" (actions: Actions) with scenarios {
+  set_time_limit(5m)
+  play(() => {
+    var cast = set_up(), model = Model {}
+    cast.piece_id = add_piece(cast.clara, "Waltz", model.bar_count, pace: 2)
+    opening: List<Action> = [:add(1, 6), :advance(1, 4), :advance(3, 3), :advance(5, 1)]
+    for action in opening + actions {
+      model.act(cast, action)
+      model.compare(cast)
+    }
+
+    for passage in model.listed {
+      story = cast.clara.send(Server.boards.passage(cast.passage(passage.first).id))
+      expect story.entries.map(it => (it.who, it.move))
+        == passage.history.map(((who, move)) => (Text(who.title), move))
+    }
+  })
+}
