@@ -12,6 +12,10 @@ pub fn shelf(piece: PieceReport) -> Shelf {
 }
 
 pub fn headline(board: BoardReport) -> Text {
+  claim if board.is_mine and board.first_stop is some(piece) {
+    result == "You have {material(piece.ready)} left in {piece.details.title}"
+  }
+
   has: Text = if board.is_mine { "You have" } else { "{board.musician} has" }
   if board.first_stop is some(piece) {
     return "{has} {material(piece.ready)} left in {piece.details.title}"
@@ -55,11 +59,23 @@ fn ready(piece: PieceReport) -> Text {
 
 // Up to `count` of the bars that are ready for her.
 pub fn next_bars(piece: PieceReport, count: Int) -> Span? {
+  // The button that records these bars can't take her place past a gap.
+  claim if result is some(bars) {
+    bars.first == piece.place + 1 and bars.last <= piece.place + piece.ready.bars
+  }
+
   size = min(count, piece.ready.bars)
   if size > 0 { Span { first: piece.place + 1, last: piece.place + size } } else { none }
 }
 
 fn material(lead: Lead) -> Text {
+  // She only hears a number of days once she has a whole day's bars.
+  claim if lead.bars < lead.pace {
+    result == (if lead.bars == 0 { "no material" } else { "less than a day of material" })
+  } else {
+    result == "{lead.days().with_noun("day", "days")} of material"
+  }
+
   if lead.bars == 0 { return "no material" }
   if lead.days() == 0 { return "less than a day of material" }
   "{lead.days().with_noun("day", "days")} of material"
