@@ -1,7 +1,9 @@
 import test_tabs
-import server/scenarios { Checkpoint, checkpoint, last_as_reply, wait }
+import server/scenarios { Checkpoint, checkpoint, last_as_reply, set_peer, wait }
+import ./account { signed_in }
 import ./main { play }
 import ./passages { add_passages }
+import ./people
 import ./pieces { add_piece }
 import ./team
 import ./work { set_up }
@@ -65,6 +67,27 @@ test "nothing is mailed to someone who has turned it off, or has been removed" w
     cast.bo.send(cast.call(:claim_proofreading, 1))
     cast.bo.send(cast.call(:send_back, 1, note: "See bar 3."))
     expect mail_to("Ann", since) == [] and mail_to("Bo", since) == []
+  })
+}
+
+test "a note that waited for the relay is only mailed to someone who's still on her board" {
+  play(() => {
+    (cast, fate) = (set_up(), each("stays", "dismissed", "disabled"))
+    bo_id = copy cast.clara.send(Server.team.mine()).volunteers[1].id
+    since = quiet_moment()
+    set_peer("smtp", :down)
+    cast.ann.send(cast.call(:claim_transcription, 1))
+    cast.ann.send(cast.call(:deliver_transcription, 1, note: "It is in our folder."))
+    wait(5s)
+    if fate == "dismissed" { cast.clara.send(Server.team.dismiss(bo_id)) }
+    if fate == "disabled" {
+      signed_in("admin").send(Server.people.set_disabled(bo_id, true))
+    }
+
+    set_peer("smtp", :ok)
+    wait(15m)
+    expect since.places_reached("It is in our folder.")
+      == (if fate == "stays" { [:mail("Bo@example.com")] } else { [] })
   })
 }
 

@@ -104,6 +104,44 @@ test "of three volunteers who claim a passage at once, one gets it" {
   })
 }
 
+test "a claim that races with its volunteer's dismissal leaves them holding nothing" {
+  play(() => {
+    (cast, cy) = (set_up(), joined("Cy"))
+    dismissing = Server.team.dismiss(enlist(cast.clara, cy))
+    claiming = cast.call(:claim_transcription, 1)
+    (claimed, dismissed) = simulate(only: [], () => {
+      tasks.all(() => cy.post_call(claiming), () => cast.clara.post_call(dismissing))
+    })
+
+    story = cast.clara.send(Server.boards.passage(cast.passage(1).id))
+    expect dismissed.status() == 200 and story.passage.stage == :to_transcribe
+    if claimed.status() == 200 {
+      expect story.entries.map(it => (it.who, it.move))
+        == [("Cy", :claim_transcription), ("Clara", :release)]
+    } else {
+      expect claimed.status() == 404 and story.entries.is_empty()
+    }
+  })
+}
+
+test "of a claim and the passage's removal at once, just one happens" {
+  play(() => {
+    cast = set_up()
+    removing = Server.passages.remove(cast.passage(1).id, Seen.of(0))
+    claiming = cast.call(:claim_transcription, 1)
+    (claimed, removed) = simulate(only: [], () => {
+      tasks.all(() => cast.ann.post_call(claiming), () => cast.clara.post_call(removing))
+    })
+
+    if claimed.status() == 200 {
+      expect removed.contains("changed_elsewhere") and cast.passage(1).worker == "Ann"
+    } else {
+      expect (claimed.status(), removed.status()) == (404, 200)
+      expect cast.clara.send(Server.boards.mine())?.news.size == 0
+    }
+  })
+}
+
 test "a volunteer whose claim is overtaken is told so" with test_tabs {
   play(() => {
     cast = set_up()
