@@ -11,13 +11,14 @@ import ./workflow { Actor }
 // ## A board
 
 pub spec fn is_true_board(db: State, actor: Actor, report: BoardReport) -> Bool {
-  has_her_pieces(db, actor, report.musician_id, report.pieces)
+  report.is_mine == (actor.part == :musician)
+    and has_her_pieces(db, actor, report.musician_id, report.pieces)
     and is_first_stop(report.first_stop, report.pieces)
 }
 
 // They're all of her pieces and no others, each once, and in the order of their ids. The store
 // makes ids that sort by age, so that's the order in which she added them.
-pub spec fn has_her_pieces(
+spec fn has_her_pieces(
   db: State,
   actor: Actor,
   musician_id: Text,
