@@ -20,24 +20,48 @@ Nobody has to be in charge. An admin, if you add one, looks after accounts and c
 
 ## What's proved
 
-For every mutation, in src/rules.stet:
+The proofs are about calls that return. They take Stet's word for its store, and for who is signed in.
+
+**For every mutation,** including any that's added later (src/rules.stet):
 - Only the musician can change her pieces, pace or place, or add or remove her passages. A passage that someone holds can't be removed.
 - No account proofreads a passage whose transcription it has ever delivered. One person with two accounts could, if she let both in.
 - A passage moves one step at a time. Volunteers claim only for themselves, and only its holder delivers it.
 - Only she lets a volunteer in, and only one who asked.
+- Every move goes into the history, with who made it and when, and nothing else does. No record is altered, or erased while its passage remains.
+- Passages lie within their piece and don't overlap, only her volunteers hold them, and a removed passage leaves no history behind. The server won't start on saved data that breaks one of these.
 
-For the functions that decide. That the queries and mutations give them the right rows, and use their answers, is only tested.
-- Her material is exactly the proofread bars from her place to the first gap, and the gap that's named has the first bar that she lacks (src/runway.stet).
-- Her days are those bars divided by her pace, rounded down (share/lead.stet).
-- Of her pieces in progress, none has a gap that she'd reach sooner than the one that's named (src/reports.stet).
-- A volunteer may claim any waiting passage, unless they'd be proofreading their own (src/workflow.stet).
-- Only she and her volunteers can get the `Viewer` that it takes to read her saved pieces and their history (src/access.stet).
+**For what she and her volunteers are sent,** compared with the saved rows (src/true_reports.stet):
+- A board has all of her pieces, and each piece has all of its own passages and no others.
+- Her material is exactly the proofread bars from her place to the first gap.
+- The gap is the passage that has the first bar that she lacks. If no passage has it, the gap runs from that bar up to the next passage, or to the piece's end.
+- Her first stop is the gap that she'd reach soonest, among all her pieces in progress. A tie goes to the piece with the lowest id. That this is the one she added first is the store's promise, and only tested.
+- A passage is needed when she'd reach the first of its bars that she hasn't learned, unless its piece is for later. Its moves are just those that this person may make.
+
+**For what they ask** (src/workflow.stet, src/work.stet and src/pieces.stet):
+- Each of the seven moves is accepted from exactly the people whose move it is, if their screen is up to date and they give any note that it needs. That move is the one that's saved, with their note.
+- Any unfinished passage can be claimed by a new volunteer, at once or after she releases it.
+- She can record any place in her piece, and that's the place that's saved. Editing a piece saves the pace that she gave, and doesn't move her place.
+
+**For privacy** (src/access.stet and src/passage_rows.stet):
+- Only she and her volunteers can get the `Viewer` that it takes to read her saved pieces, passages and history. The store's rules read them without one. So could a function that's added to the state module, in the case of passages.
+- An outsider who looks up her piece or passage is refused in the same words as if it didn't exist.
+
+**On the page** (site/src/forecast.stet and site/src/jobs.stet):
+- When she has a gap, the text for her headline gives the bars up to it divided by her pace, rounded down. The bars that she can record with one press never pass a gap.
+- A volunteer's two lists have just the passages that they hold or may claim, soonest needed first, then those for later, then those that she has learned without.
 
 ## What's only checked or tested
 
-The server checks on every change that passages lie within their piece and don't overlap, and that only her volunteers hold them.
+The server checks on every change that no move is recorded twice, that only staff set someone else's name, and that each person chooses whether they're emailed.
 
-The rest is tested: the sentences, lists and strip on the page, the order of the work, the history, the mail, and that no route shows an outsider her passages. The tests include races, old screens, lost replies and crashes. Nobody has tried the page with a real screen reader yet.
+The rest is tested:
+- That the screens draw those texts and lists, and the other sentences, the strip, the news, and how the history is shown.
+- That a fair request to add or remove a piece or a passage, to edit a piece, or to join or leave, is accepted. src/routes.tests compares the server with a plain model of one piece, on generated actions.
+- Who is emailed, and that mail which has waited doesn't go to someone who has left.
+- That no route lets an outsider tell what's on her board, even by a count or a refusal, and that volunteers can't tell what others wrote when they asked to help. Any code can see whose a piece or a passage is, and count her pieces and history, so only these tests cover that.
+- Races, old screens, lost replies and crashes. Each race is tried in only about ten orders.
+
+Nobody has tried the page with a real screen reader yet.
 
 ## The code
 
