@@ -58,6 +58,9 @@ export mutation update(user: User, edit db: State, id: Text, change: Edit<Detail
       and db.pieces.differs_only_at(old db.pieces, id)
   }
 
+  // The piece is never cut shorter than its passages. The proof in rules.stet rests on this.
+  claim if succeeds and (old db).is_valid() { db.passages_fit() }
+
   (viewer, piece) = access.own_piece(db, user, id)
   details = change.over(Details.of(piece))
   for _, passage in db.passages_of(viewer, id) {

@@ -18,12 +18,7 @@ pub spec fn is_true_board(db: State, actor: Actor, report: BoardReport) -> Bool 
 
 // They're all of her pieces and no others, each once, and in the order of their ids. The store
 // makes ids that sort by age, so that's the order in which she added them.
-spec fn has_her_pieces(
-  db: State,
-  actor: Actor,
-  musician_id: Text,
-  listed: [PieceReport],
-) -> Bool {
+spec fn has_her_pieces(db: State, actor: Actor, musician_id: Text, listed: [PieceReport]) -> Bool {
   (every it in listed {
     it.musician_id == musician_id and is_true_piece(db, actor, it)
   })

@@ -24,7 +24,7 @@ pub spec fn State.event(self, key: (Text, Text)) -> Event? {
   stored.read(private_rows.read_as(stored.owner))
 }
 
-spec fn State.passages_fit(self) -> Bool {
+pub spec fn State.passages_fit(self) -> Bool {
   every id: Text {
     if @passages.row(id) is some(it) {
       @piece_on(it.musician_id, it.piece_id) is some(piece) and it.bars.last <= piece.bar_count
