@@ -1,0 +1,73 @@
+"""What the scripts share: starting the built server, and people who call it."""
+import http.cookiejar
+import json
+import os
+import pathlib
+import re
+import socket
+import subprocess
+import tempfile
+import time
+import urllib.error
+import urllib.request
+
+
+def eventually(attempt):
+    for _ in range(300):
+        try:
+            if result := attempt():
+                return result
+        except OSError:
+            pass
+        time.sleep(0.1)
+    raise TimeoutError("the server didn't answer")
+
+
+class Person:
+    def __init__(self, site, log, name):
+        self.site = site
+        cookies = urllib.request.HTTPCookieProcessor(http.cookiejar.CookieJar())
+        self.browser = urllib.request.build_opener(cookies, urllib.request.ProxyHandler({}))
+
+        # With SMTP=log, the server prints the code that it would have mailed.
+        seen = len(log.read_text())
+        account = {"name": name, "email": f"{name}@example.com", "password": "a-long-password"}
+        self.call("account/join", **account)
+        code = eventually(lambda: re.search(r"\w{4}-\w{4}-\w{4}", log.read_text()[seen:]))
+        self.call("account/join", **account, code=code[0])
+
+    def call(self, export, **arguments):
+        headers = {"content-type": "application/json", "origin": self.site}
+        body = json.dumps(arguments).encode()
+        request = urllib.request.Request(f"{self.site}/_calls/{export}", body, headers)
+        try:
+            return json.loads(self.browser.open(request, timeout=30).read() or "null")
+        except urllib.error.HTTPError as refusal:
+            raise AssertionError(f"{export}: {refusal.code} {refusal.read().decode()}") from None
+
+
+def set_up(site, log):
+    """Returns Clara and her two volunteers."""
+    clara, ann, bo = (Person(site, log, name) for name in ["clara", "ann", "bo"])
+    clara.call("boards/start")
+    for person in [ann, bo]:
+        person.call("team/ask", code=clara.call("team/mine")["invitation_code"], message="")
+        clara.call("team/let_in", person_id=clara.call("team/mine")["asking"][0]["id"])
+    return clara, ann, bo
+
+
+def run(play):
+    """Starts the server on an empty store, and gives `play` those three people."""
+    with tempfile.TemporaryDirectory() as folder:
+        port, log = int(os.environ["PORT"]), pathlib.Path(folder, "log")
+        settings = {"PORT": str(port), "DATA": f"{folder}/data", "SMTP": "log"}
+        with log.open("w") as output:
+            program = os.environ["PROGRAM"]
+            server = subprocess.Popen([program], env=settings, stdout=output, stderr=output)
+        try:
+            site = f"http://127.0.0.1:{port}"
+            eventually(lambda: socket.create_connection(("127.0.0.1", port))).close()
+            play(*set_up(site, log))
+        finally:
+            server.terminate()
+            server.wait()
