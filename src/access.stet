@@ -169,16 +169,23 @@ pub fn own_passage(db: State, user: User, id: Str) -> Passage {
 
 // ## History
 
+// Volunteers can make a history as long as they like, so it's only ever read a page at a time.
+const events_per_page = 100
+
 // Oldest first.
 pub fn Viewer.events_of(self, db: State, passage_id: Str) -> List<Event> {
   @read_events(db.events.all_with_key(it => it.passage, passage_id).values())
 }
 
 // Newest first.
-pub fn Viewer.latest_events(self, db: State, count: Int) -> List<Event> {
+pub fn Viewer.latest_events(self, db: State, count: Size) -> List<Event> {
+  proved require count <= events_per_page
+
   @read_events(db.events.all().under(@musician_id()).reversed().limit(count).values())
 }
 
 fn Viewer.read_events(self, rows: [Private<Event>]) -> List<Event> {
+  proved require rows.size <= events_per_page
+
   rows.filter_map(stored => copy stored.read(@reader))
 }
