@@ -43,6 +43,7 @@
 - A pace is a whole number of bars a day, from 1 to 999.
 - Her place may go back, or past a gap, since she may forget bars or learn some by ear. It can't pass the end of the piece.
 - A piece has up to 200 passages. A passage's bars can't be edited, since work may have been done on them, so she removes it and adds another.
+- A passage's history is shown 100 moves at a time, with a link to the earlier ones.
 - Someone who asks to help shows the musician their email address. Other volunteers see only their name.
 - She can replace her invitation link, which stops the old one and keeps her volunteers.
 - A passage that a proofreader sends back is free for any volunteer to correct.

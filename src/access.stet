@@ -3,6 +3,7 @@
 import calls
 import server/backend { User }
 import server/private_rows { Private, Reader }
+import server/store
 import ./state { Event, Offer, Offers, Passage, Piece, State }
 import ./workflow { Actor }
 
@@ -172,9 +173,16 @@ pub fn own_passage(db: State, user: User, id: Str) -> Passage {
 // Volunteers can make a history as long as they like, so it's only ever read a page at a time.
 const events_per_page = 100
 
-// Oldest first.
-pub fn Viewer.events_of(self, db: State, passage_id: Str) -> List<Event> {
-  @read_events(db.events.all_with_key(it => it.passage, passage_id).values())
+// Newest first. The first page's cursor is "".
+pub fn Viewer.events_of(self, db: State, passage_id: Str, cursor: Str) -> store.Page<Event> {
+  rows = db.events.all_with_key(it => it.passage, passage_id).reversed()
+  page = rows.page(cursor, events_per_page, (_, stored) => some(copy stored))
+  store.Page { items: @read_events(page.items), next: page.next }
+}
+
+pub fn Viewer.last_handover(self, db: State, passage_id: Str) -> Event? {
+  rows = db.events.all_with_key(it => it.handover, passage_id).reversed().limit(1).values()
+  copy @read_events(rows).first()
 }
 
 // Newest first.

@@ -27,7 +27,8 @@ pub data PassageStory {
   piece_id: Text,
   details: Details,
   passage: PassageReport,
-  entries: List<Entry>,
+  entries: List<Entry>,  // one page of its history, oldest first
+  earlier: Text?,        // the cursor for the page before that, if there is one
   may_remove: Bool,
 }
 
@@ -92,7 +93,8 @@ export query piece(user: User, db: State, id: Text) -> PieceReport {
   reports.on_piece(db, viewer, id, saved)
 }
 
-export query passage(user: User, db: State, id: Text) -> PassageStory {
+// With no cursor, this has the latest page of its history.
+export query passage(user: User, db: State, id: Text, cursor: Text = "") -> PassageStory {
   claim if succeeds {
     db.saved_passage(id) is some(it)
       and access.is_on_board(db, user, it.musician_id)
@@ -108,11 +110,13 @@ export query passage(user: User, db: State, id: Text) -> PassageStory {
 
   (viewer, saved) = access.passage(db, user, id)
   (_, its_piece) = access.piece(db, user, saved.piece_id)
+  events = viewer.events_of(db, id, cursor)
   PassageStory {
     piece_id: saved.piece_id,
     details: Details.of(its_piece),
     passage: reports.on_passage(db, viewer, its_piece, id, saved),
-    entries: viewer.events_of(db, id).map(event => Entry.of(db, event)),
+    entries: events.items.reversed().map(event => Entry.of(db, event)),
+    earlier: events.next,
     may_remove: viewer.is_musician() and not saved.progress.stage.is_claimed(),
   }
 }

@@ -70,3 +70,31 @@ test "the news has the latest six moves, and none from a passage that was remove
     ]
   })
 }
+
+test "a long history is shown a page at a time, and doesn't bury the last handover" with test_tabs {
+  set_time_limit(2m)
+  play(() => {
+    cast = set_up()
+    cast.ann.send(cast.call(:claim_transcription, 1))
+    cast.ann.send(cast.call(:deliver_transcription, 1, note: "It's in our folder."))
+    for round in 1..=50 {
+      cast.bo.send(cast.call(:claim_proofreading, 1))
+      cast.bo.send(cast.call(:release, 1, note: "Try {round}."))
+    }
+
+    expect cast.passage(1).handover?.note == "It's in our folder."
+
+    tab = cast.clara.open_tab("/passages/{cast.passage(1).id}")
+    latest = List.filled_by(50, i => Text("Note: Try {i + 1}."))
+    expect tab.count(css(".entry")) == 100 and tab.texts(css(".entry .note")) == latest
+    expect not tab.is_visible("Show the latest moves")
+
+    tab.click("Show earlier moves")
+    expect tab.texts(css(".entry p"))
+      == ["Ann claimed it to transcribe.", "Ann transcribed it.", "Note: It's in our folder."]
+    expect not tab.is_visible("Show earlier moves")
+
+    tab.click("Show the latest moves")
+    expect tab.texts(css(".entry .note")) == latest
+  })
+}

@@ -99,7 +99,6 @@ pub fn on_passage(
   claim result.id == id and true_reports.is_true_passage(result, viewer.actor, piece, passage)
 
   Passage { revision, bars, progress, moved_at, .. } = passage
-  handovers = viewer.events_of(db, id).filter(it => not it.move.is_claim() and it.move != :release)
   PassageReport {
     id,
     revision,
@@ -113,7 +112,7 @@ pub fn on_passage(
     is_my_transcription: progress.transcriber_ids.has(viewer.actor.id),
     lacks_proofreader: progress.stage == :to_proofread
       and viewer.volunteer_ids(db).all(it => progress.transcriber_ids.has(it)),
-    handover: handovers.last().map(event => Entry.of(db, event)),
+    handover: viewer.last_handover(db, id).map(event => Entry.of(db, event)),
     moves: Move.all.filter(move => progress.refusal(viewer.actor, move) is none),
   }
 }

@@ -90,11 +90,14 @@ pub PassageIndexes is store.Indexes<Text, Passage> {
 // A move that someone made. Its note may say where the braille of a copyrighted score is kept.
 pub data Event { passage_id: Text, actor_id: Text, move: Move, note: Note, at: Moment }
 
-pub data EventIndexes { passage: store.Index<Text> }
+// Both go by the passage's id, and `handover` has only the moves that passed it on.
+pub data EventIndexes { passage: store.Index<Text>, handover: store.Index<Text> }
 
 pub EventIndexes is store.Indexes<(Text, Text), Private<Event>> {
-  fn add_keys(edit self, _key: (Text, Text), event: Private<Event>) {
-    @passage.add(event.read_for_index(@passage).passage_id)
+  fn add_keys(edit self, _key: (Text, Text), stored: Private<Event>) {
+    event = stored.read_for_index(@passage)
+    @passage.add(event.passage_id)
+    if not event.move.is_claim() and event.move != :release { @handover.add(event.passage_id) }
   }
 }
 

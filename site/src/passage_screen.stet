@@ -13,8 +13,8 @@ import ./need_badge { DatedNeed }
 import ./piece_screen { Instructions }
 import ./wording
 
-view PassageScreen(id: Text) at "/passages/{id}" in Shell {
-  live story = await Server.boards.passage(id)
+view PassageScreen(id: Text, cursor: Text = "") at "/passages/{id}" in Shell {
+  live story = await Server.boards.passage(id, cursor)
   live passage = @story.passage
   live title = @story.details.title
 
@@ -34,14 +34,20 @@ view PassageScreen(id: Text) at "/passages/{id}" in Shell {
     }
   </div>
   <Instructions text={@story.details.instructions}/>
-  <section>
+
+  // This takes the focus if the link that had it goes.
+  <section tabindex="-1">
     <h2>"History"</h2>
     if @story.entries.is_empty() { <p class="muted">"Nobody has claimed it yet."</p> }
+    if @story.earlier is some(earlier) {
+      <p><a href="/passages/{id}?cursor={earlier}">"Show earlier moves"</a></p>
+    }
     <ol class="list">
       for i, entry in @story.entries key i {
         <EntryRow entry={entry}>{entry.move.sentence(entry.who, "it")}</EntryRow>
       }
     </ol>
+    if not cursor.is_empty() { <p><a href="/passages/{id}">"Show the latest moves"</a></p> }
   </section>
 }
 
