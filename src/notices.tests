@@ -1,6 +1,7 @@
 import test_tabs
 import server/scenarios { Checkpoint, checkpoint, last_as_reply, set_peer, wait }
 import ./account { signed_in }
+import ./boards
 import ./main { play }
 import ./passages { add_passages }
 import ./people
@@ -54,6 +55,22 @@ test "each move is mailed to just those whom it concerns" {
     cast.clara.send(cast.call(:release, 1))
     expect mail_to("Ann", last) == ["Clara released the claim on bars 1 to 8 of Nocturne."]
     expect mail_to("Clara", later) == []
+  })
+}
+
+test "she hears of each passage that a volunteer gives up by leaving" {
+  play(() => {
+    cast = set_up()
+    cast.transcribe(1)
+    cast.bo.send(cast.call(:claim_proofreading, 1))
+    cast.bo.send(cast.call(:claim_transcription, 9))
+    since = quiet_moment()
+    cast.bo.send(Server.team.leave(cast.bo.send(Server.boards.piece(cast.piece_id)).musician_id))
+    expect mail_to("Clara", since).sorted() == [
+      "Bo released the claim on bars 1 to 8 of Nocturne.",
+      "Bo released the claim on bars 9 to 16 of Nocturne.",
+    ]
+    expect since.places_reached("is no longer on this board") == [:mail("Clara@example.com")]
   })
 }
 
