@@ -1,7 +1,8 @@
 // Runs generated actions on the real server and on a plain model, which is written from NOTES.md
-// and shares none of the server's code. Each action has to be accepted by both or by neither.
+// and shares none of the server's code. Each action has to be accepted by both or by neither, and
+// both have to mail the same people.
 import calls { Edit, Seen }
-import server/scenarios { TestClient, kill, start }
+import server/scenarios { Checkpoint, TestClient, checkpoint, kill, start, wait }
 import ../share/bars { span, Span }
 import ../share/stages { Move, Stage }
 import ./boards
@@ -29,6 +30,7 @@ type Action =
   | attempt(Person, Move, SmallBar)
   | advance(SmallBar, steps: SmallBar)  // by the usual moves, so that a run gets far
   | dismiss_or_enlist(is_ann: Bool)
+  | leave(is_ann: Bool)
   | crash
 
 type Actions = List<Action> where it.size <= 24
@@ -46,6 +48,7 @@ data Model {
   place: Int = 0,
   volunteers: List<Person> = [:ann, :bo],
   listed: List<ModelPassage> = [],
+  mailed: List<Person> = [],  // once for each mail since the last comparison
 }
 
 fn Model.position_of(self, bar: Int) -> Int? {
@@ -70,6 +73,26 @@ fn ModelPassage.make(edit self, who: Person, move: Move) -> Bool {
 
   @holder = if @stage is :transcribing | :proofreading { who } else { none }
   @history.push((who, move))
+  true
+}
+
+// Makes the move if it's allowed, and mails those on her board who should hear of it.
+fn Model.make(edit self, at: Int, who: Person, move: Move) -> Bool {
+  holder = copy @listed[at].holder
+  if not @listed[at].make(who, move) { return false }
+  for person in [Person.clara] + @volunteers {
+    has_transcribed = @listed[at].history.has((person, :deliver_transcription))
+    should_hear = match move {
+      :claim_transcription | :claim_proofreading => false
+      :deliver_transcription | :reopen => person != :clara and not has_transcribed
+      :deliver_proofreading => person == :clara
+      :send_back => has_transcribed
+      :release => if who == :clara { holder == person } else { person == :clara }
+    }
+
+    if should_hear { @mailed.push(person) }
+  }
+
   true
 }
 
@@ -98,7 +121,7 @@ fn is_accepted<T: Owned>(caller: TestClient, call: calls.ExportCall<T>) -> Bool 
 
 fn Model.try_move(edit self, cast: Cast, who: Person, move: Move, bar: Int) {
   at = @position_of(bar) else return
-  is_allowed = (who == :clara or @volunteers.has(who)) and @listed[at].make(who, move)
+  is_allowed = (who == :clara or @volunteers.has(who)) and @make(at, who, move)
   expect is_accepted(client(cast, who), cast.call(move, bar, note: "See bar 3.")) == is_allowed
 }
 
@@ -137,6 +160,7 @@ fn Model.act(edit self, cast: Cast, action: Action) {
       @try_move(cast, who, move, bar)
     }
     :dismiss_or_enlist(is_ann) => @dismiss_or_enlist(cast, if is_ann { :ann } else { :bo })
+    :leave(is_ann) => @leave(cast, if is_ann { :ann } else { :bo })
     :crash => {
       kill()
       start([])
@@ -154,16 +178,36 @@ const usual_moves: List<(Person, Move)> = [
 fn Model.dismiss_or_enlist(edit self, cast: Cast, who: Person) {
   if not @volunteers.has(who) {
     _ = enlist(cast.clara, client(cast, who))
+    @mailed.extend([:clara, who])
     return @volunteers.push(who)
   }
 
   helpers = cast.clara.send(Server.team.mine()).volunteers
   helper = helpers.first_where(it => it.name == who.title) else panic("they're on her team")
   cast.clara.send(Server.team.dismiss(helper.id))
+  @take_off_board(who, :clara)
+}
+
+fn Model.leave(edit self, cast: Cast, who: Person) {
+  client(cast, who).send(Server.team.leave(report(cast).musician_id))
+  @take_off_board(who, who)
+}
+
+fn Model.take_off_board(edit self, who: Person, actor: Person) {
   @volunteers.retain(it => it != who)
-  for edit passage in @listed {
-    if passage.holder == who { expect passage.make(:clara, :release) }
+  for at in 0..@listed.size {
+    if @listed[at].holder == who { expect @make(at, actor, :release) }
   }
+}
+
+fn Model.compare_mail(edit self, since: Checkpoint) {
+  wait(20s)
+  for person in Person.all {
+    sent = since.outgoing_calls("MAIL {person.title}@example.com")
+    expect (person, sent.size) == (person, @mailed.count(it => it == person))
+  }
+
+  @mailed.clear()
 }
 
 fn Model.compare(self, cast: Cast) {
@@ -179,9 +223,12 @@ test "the server agrees with a plain model of one piece" (actions: Actions) with
     var cast = set_up(), model = Model {}
     cast.piece_id = add_piece(cast.clara, "Waltz", model.bar_count, pace: 2)
     opening: List<Action> = [:add(1, 6), :advance(1, 4), :advance(3, 3), :advance(5, 1)]
+    wait(20s)  // for the mail from setting up
     for action in opening + actions {
+      since = checkpoint()
       model.act(cast, action)
       model.compare(cast)
+      model.compare_mail(since)
     }
 
     for passage in model.listed {
