@@ -129,6 +129,11 @@ pub fn Viewer.pieces(self, db: State) -> Map<Text, Piece> {
   pieces
 }
 
+pub fn Viewer.title_of(self, db: State, piece_id: Str) -> Text? {
+  stored = try db.pieces.get(piece_id)
+  copy stored.read(@reader)?.title
+}
+
 // A stranger is told the same as someone whose piece has gone, so they can't tell what exists.
 const no_piece = "That piece has been removed, or isn't on a board that you can see."
 

@@ -55,27 +55,10 @@ export mutation make_move(
     fail calls.invalid("Say what's wrong, so that it can be put right.", field: "note")
   }
 
-  save_move(edit db, edit tx, id, passage, move, note)
-
-  (_, piece) = access.piece(db, user, passage.piece_id)
-  sentence = move.sentence(account.name_of(db, user.id), "{passage.bars.words()} of {piece.title}")
-  notice = Notice { musician_id: passage.musician_id, sentence, note, passage_id: id }
-  for person_id in concerned_by(move, passage, viewer.volunteer_ids(db)) {
-    if person_id != user.id { notices.send(edit tx, person_id, notice) }
-  }
+  save_move(edit db, edit tx, viewer, id, passage, move, note)
 }
 
-// Who should hear of a move, given the passage as it was before.
-fn concerned_by(move: Move, passage: Passage, volunteer_ids: [Text]) -> List<Text> {
-  transcriber_ids = passage.progress.transcriber_ids
-  match move {
-    :claim_transcription | :claim_proofreading => []
-    :deliver_transcription | :reopen => volunteer_ids.filter(id => not transcriber_ids.has(id))
-    :deliver_proofreading => [passage.musician_id]
-    :send_back => transcriber_ids
-    :release => volunteer_ids.filter(id => passage.progress.worker_id == id) + [passage.musician_id]
-  }
-}
+const leaver_note = "Its holder is no longer on this board."
 
 // Frees the passages that a volunteer holds on one board.
 pub fn release_all(edit db: State, edit tx: Tx, viewer: Viewer, person_id: Text) {
@@ -102,7 +85,7 @@ pub fn release_all(edit db: State, edit tx: Tx, viewer: Viewer, person_id: Text)
     invariant db.records_only_moves_since(old db, tx.user_id, tx.now)
 
     spec earlier = db
-    save_move(edit db, edit tx, id, passage, :release, "Its holder is no longer on this board.")
+    save_move(edit db, edit tx, viewer, id, passage, :release, leaver_note)
     prove db.has_new_event(earlier, id)
     prove every other_id: Text {
       if other_id == id or earlier.has_new_event(old db, other_id) {
@@ -114,7 +97,17 @@ pub fn release_all(edit db: State, edit tx: Tx, viewer: Viewer, person_id: Text)
   }
 }
 
-fn save_move(edit db: State, edit tx: Tx, id: Str, passage: Passage, move: Move, note: Note) {
+// Every move is made here, so none goes unrecorded or unannounced.
+fn save_move(
+  edit db: State,
+  edit tx: Tx,
+  viewer: Viewer,
+  id: Str,
+  passage: Passage,
+  move: Move,
+  note: Note,
+) {
+  announce(db, edit tx, viewer, id, passage, move, note)
   history.record(edit db, edit tx, passage.musician_id, id, move, note)
   progress = passage.progress.after(tx.user_id, move)
   db.put_passage(id, Passage {
@@ -123,4 +116,33 @@ fn save_move(edit db: State, edit tx: Tx, id: Str, passage: Passage, move: Move,
     moved_at: tx.now,
     revision: passage.revision + 1,
   })
+}
+
+fn announce(
+  db: State,
+  edit tx: Tx,
+  viewer: Viewer,
+  id: Str,
+  passage: Passage,
+  move: Move,
+  note: Note,
+) {
+  title = viewer.title_of(db, passage.piece_id) else panic("every passage is in a piece")
+  sentence = move.sentence(account.name_of(db, tx.user_id), "{passage.bars.words()} of {title}")
+  notice = Notice { musician_id: passage.musician_id, sentence, note, passage_id: id }
+  for person_id in concerned_by(move, passage, viewer.volunteer_ids(db)) {
+    if person_id != tx.user_id { notices.send(edit tx, person_id, notice) }
+  }
+}
+
+// Who should hear of a move, given the passage as it was before.
+fn concerned_by(move: Move, passage: Passage, volunteer_ids: [Text]) -> List<Text> {
+  transcriber_ids = passage.progress.transcriber_ids
+  match move {
+    :claim_transcription | :claim_proofreading => []
+    :deliver_transcription | :reopen => volunteer_ids.filter(id => not transcriber_ids.has(id))
+    :deliver_proofreading => [passage.musician_id]
+    :send_back => transcriber_ids
+    :release => volunteer_ids.filter(id => passage.progress.worker_id == id) + [passage.musician_id]
+  }
 }
