@@ -135,7 +135,7 @@ pub fn Viewer.title_of(self, db: State, piece_id: Str) -> Text? {
 }
 
 // A stranger is told the same as someone whose piece has gone, so they can't tell what exists.
-const no_piece = "That piece has been removed, or isn't on a board that you can see."
+pub const no_piece = "That piece has been removed, or isn't on a board that you can see."
 
 pub fn piece(db: State, user: User, id: Str) -> (Viewer, Piece) {
   claim succeeds == (db.pieces.row(id) is some(it) and is_on_board(db, user, it.owner))
@@ -155,7 +155,7 @@ pub fn own_piece(db: State, user: User, id: Str) -> (Viewer, Piece) {
 
 // ## Passages
 
-const no_passage = "That passage has been removed, or isn't on a board that you can see."
+pub const no_passage = "That passage has been removed, or isn't on a board that you can see."
 
 pub fn passage(db: State, user: User, id: Str) -> (Viewer, Passage) {
   claim succeeds == (db.owner_of_passage(id) is some(owner) and is_on_board(db, user, owner))

@@ -1,4 +1,5 @@
 // Starting a board, and reading one.
+import calls
 import server/backend { Tx, User }
 import ./access { actor_for, Viewer }
 import ./account
@@ -85,6 +86,10 @@ export query one(user: User, db: State, id: Text) -> BoardReport {
 
 export query piece(user: User, db: State, id: Text) -> PieceReport {
   claim succeeds == (db.pieces.row(id) is some(it) and access.is_on_board(db, user, it.owner))
+  claim if fails refusal {
+    refusal is calls.CallError(it) and identical(it, calls.not_found(access.no_piece))
+  }
+
   claim if succeeds {
     result.id == id and is_true_piece(db, actor_for(user.id, result.musician_id), result)
   }
@@ -95,6 +100,11 @@ export query piece(user: User, db: State, id: Text) -> PieceReport {
 
 // With no cursor, this has the latest page of its history.
 export query passage(user: User, db: State, id: Text, cursor: Text = "") -> PassageStory {
+  claim if fails refusal {
+    (db.saved_passage(id) is some(it) and access.is_on_board(db, user, it.musician_id))
+      or (refusal is calls.CallError(said) and identical(said, calls.not_found(access.no_passage)))
+  }
+
   claim if succeeds {
     db.saved_passage(id) is some(it)
       and access.is_on_board(db, user, it.musician_id)

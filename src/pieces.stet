@@ -37,6 +37,11 @@ export mutation add(
   details: Details,
   place: Place,
 ) -> Text {
+  claim if succeeds {
+    db.piece_on(user.id, result) is some(saved)
+      and (saved.bar_count, saved.pace, saved.place) == (details.bar_count, details.pace, place)
+  }
+
   viewer = access.own_board(db, user)
   id = tx.new_id()
   db.pieces.insert(id, Private(viewer.musician_id(), details.to_piece(place, tx.now)))

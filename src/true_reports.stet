@@ -70,7 +70,9 @@ pub spec fn is_true_piece(db: State, actor: Actor, report: PieceReport) -> Bool 
 
 spec fn has_her_figures(report: PieceReport, piece: Piece) -> Bool {
   report.place == piece.place
+    and report.place_recorded_at == piece.place_recorded_at
     and report.ready.pace == piece.pace
+    and report.details.pace == piece.pace
     and report.details.title == piece.title
     and report.details.bar_count == piece.bar_count
     and report.details.is_for_later == piece.is_for_later
@@ -113,6 +115,7 @@ pub spec fn is_true_passage(
   report.bars == passage.bars
     and report.stage == passage.progress.stage
     and report.need == runway.need(piece, passage.bars)
+    and report.need_as_of == piece.place_recorded_at
     and report.is_my_work == (passage.progress.worker_id == actor.id)
     and every move: Move {
       report.moves.has(move) == (passage.progress.refusal(actor, move) is none)
