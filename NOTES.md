@@ -5,6 +5,12 @@
 - **Should her place move on by itself as days pass?** We took it that it shouldn't, since only she may change it. Days are days of practice from the place that she last recorded, and her volunteers are told how long ago that was.
 - **Is there one musician?** We let anyone start a board, and let a volunteer help several musicians.
 - **May she proofread on her own board?** We took it that she may not, since the brief gives that work to volunteers. She may volunteer on someone else's.
+- **Should there be a limit on what one account can store?** There's none on pieces or moves, and anyone may join, so a script can fill the server. A board with 2,000 pieces of 200 passages is too large to send. Its volunteers then can't open their home or work screen, which is where they'd leave it. A limit for each board would stop that, but could refuse a real musician.
+- **Does braille that was never marked delivered count as someone's own transcription?** We took it that it doesn't, since the work happens elsewhere. So someone may proofread bars that they worked on if their claim was released first, if she has removed the passage and added its bars again, or if she has let in a second account of theirs. Barring everyone who ever claimed a passage would stop the first, but would often leave a team of two with no proofreader.
+- **Should a disabled account come off her board?** It stays, keeps its claims and counts toward her two volunteers, and she isn't told. So she may wait for someone who can't sign in. Taking it off would let staff change her board.
+- **Should more people be emailed?** A volunteer whom she removes isn't told, and may go on working. Other volunteers aren't told when a passage is added, released or sent back, so one that's sent back after its transcriber has left is mailed to nobody.
+- **Should removing a piece stop if work has just been delivered?** It only stops if someone holds a passage, or the piece has been edited since she opened it. Removing one passage stops at any move that she hasn't seen.
+- **Should a piece be named with its composer?** The forecast, the mail and a volunteer's lists give only the title, so two pieces called Prelude sound the same. For now she has to tell them apart in their titles.
 
 ## Rules that always hold
 
@@ -53,4 +59,4 @@
 - A piece that she keeps for later is left out of the forecast, but volunteers can work on it.
 - If two gaps are exactly as near, the forecast names the piece that she added first. With no gaps, it gives the days in her longest piece.
 - Volunteers are offered passages in the order that they'll be reached. Those of pieces for later come next, and last those that she has learned without.
-- She's emailed when someone asks to help, or proofreads or releases a passage. Volunteers are emailed when they're let in, when a transcription or a problem report arrives that they may proofread, when their transcription is sent back, and when she releases their claim. Anyone can turn that off.
+- She's emailed when someone asks to help, or proofreads or releases a passage, including each one that they release by leaving. Volunteers are emailed when they're let in, when a transcription or a problem report arrives that they may proofread, when their transcription is sent back, and when she releases their claim, unless that's by removing them. Anyone can turn that off.

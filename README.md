@@ -6,7 +6,7 @@ A work board that keeps proofread braille music arriving ahead of a blind musici
 >
 > What will stop you first is bars 17 to 24, which Bo is proofreading.
 
-She enters pieces, passages and her pace, and records a day's bars with one press. Volunteers join by her link, claim the passages that she'll need soonest, do the work elsewhere and mark it delivered. A proofreader can send a passage back, she can report a problem in one, and whoever is next gets an email. [NOTES.md](NOTES.md) has the rules and the open questions.
+She enters pieces, passages and her pace, and records a day's bars with one press. Volunteers join by her link, claim the passages that she'll need soonest, do the work elsewhere and mark it delivered. A proofreader can send a passage back, and she can report a problem in one. Each delivery is emailed to whoever is next. [NOTES.md](NOTES.md) has the rules and the open questions.
 
 ## Starting it
 
@@ -28,26 +28,27 @@ The proofs are about calls that return. They take Stet's word for its store, and
 - A passage moves one step at a time. Volunteers claim only for themselves, and only its holder delivers it.
 - Only she lets a volunteer in, and only one who asked.
 - Every move goes into the history, with who made it and when, and nothing else does. No record is altered, or erased while its passage remains.
-- Passages lie within their piece and don't overlap, only her volunteers hold them, and a removed passage leaves no history behind. The server won't start on saved data that breaks one of these.
+- Passages lie within their piece and don't overlap, only her volunteers hold them, and a removed passage leaves no history behind. A new release won't start on saved data that breaks one of these four.
 
 **For what she and her volunteers are sent,** compared with the saved rows (src/true_reports.stet):
-- A board has all of her pieces, and each piece has all of its own passages and no others.
+- A board has all of her pieces. Each has her pace, her place, when she recorded that, and all of its own passages and no others.
 - Her material is exactly the proofread bars from her place to the first gap.
 - The gap is the passage that has the first bar that she lacks. If no passage has it, the gap runs from that bar up to the next passage, or to the piece's end.
 - Her first stop is the gap that she'd reach soonest, among all her pieces in progress. A tie goes to the piece with the lowest id. That this is the one she added first is the store's promise, and only tested.
+- A passage's history is read at most 100 moves at a time, however long it grows.
 - A passage is needed when she'd reach the first of its bars that she hasn't learned, unless its piece is for later. Its moves are just those that this person may make.
 
 **For what they ask** (src/workflow.stet, src/work.stet and src/pieces.stet):
 - Each of the seven moves is accepted from exactly the people whose move it is, if their screen is up to date and they give any note that it needs. That move is the one that's saved, with their note.
 - Any unfinished passage can be claimed by a new volunteer, at once or after she releases it.
-- She can record any place in her piece, and that's the place that's saved. Editing a piece saves the pace that she gave, and doesn't move her place.
+- She can record any place in her piece, and that's the place that's saved. Adding a piece saves the length, pace and place that she gave. Editing one saves the pace that she gave, and doesn't move her place.
 
 **For privacy** (src/access.stet and src/passage_rows.stet):
-- Only she and her volunteers can get the `Viewer` that it takes to read her saved pieces, passages and history. The store's rules read them without one. So could a function that's added to the state module, in the case of passages.
+- Code can only read her pieces, passages and history on behalf of her or one of her volunteers, for whom it gets a `Viewer`. There are two exceptions: the store's own rules, and for passages, any function that's added to the state module.
 - An outsider who looks up her piece or passage is refused in the same words as if it didn't exist.
 
 **On the page** (site/src/forecast.stet and site/src/jobs.stet):
-- When she has a gap, the text for her headline gives the bars up to it divided by her pace, rounded down. The bars that she can record with one press never pass a gap.
+- When a piece in progress has a gap, the text for her headline gives the bars up to her first stop divided by her pace, rounded down. The bars that she can record with one press never pass a gap.
 - A volunteer's two lists have just the passages that they hold or may claim, soonest needed first, then those for later, then those that she has learned without.
 
 ## What's only checked or tested
@@ -55,11 +56,13 @@ The proofs are about calls that return. They take Stet's word for its store, and
 The server checks on every change that no move is recorded twice, that only staff set someone else's name, and that each person chooses whether they're emailed.
 
 The rest is tested:
-- That the screens draw those texts and lists, and the other sentences, the strip, the news, and how the history is shown.
+- The sentence that names what will stop her, and her days when there's no gap.
+- That the screens draw the texts and lists above, and the other sentences, the strip, the news, and how the history is shown.
 - That a fair request to add or remove a piece or a passage, to edit a piece, or to join or leave, is accepted. src/routes.tests compares the server with a plain model of one piece, on generated actions.
-- Who is emailed, and that mail which has waited doesn't go to someone who has left.
+- Who is emailed, which that model also checks after every action, and that mail which has waited doesn't go to someone who has left.
 - That no route lets an outsider tell what's on her board, even by a count or a refusal, and that volunteers can't tell what others wrote when they asked to help. Any code can see whose a piece or a passage is, and count her pieces and history, so only these tests cover that.
 - Races, old screens, lost replies and crashes. Each race is tried in only about ten orders.
+- That her board still opens after 40,000 moves on one passage. That's slow/longest_history.py, which `stet test` doesn't run.
 
 Nobody has tried the page with a real screen reader yet.
 
