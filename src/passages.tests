@@ -5,6 +5,8 @@ import server/scenarios { TestClient }
 import ./boards { musician }
 import ./main { play }
 import ./pieces { add_piece, Details }
+import ./team { volunteer }
+import ./work
 
 with scenarios
 
@@ -75,5 +77,37 @@ test "the same bars, sent from three devices at once, are added once" {
     id = add_piece(clara, "Nocturne", 34, pace: 4)
     replies = tasks.map_index(3, _ => clara.post_call(Server.passages.add(id, 1, 8, none)))
     expect replies.count(reply => reply.status() == 200) == 1
+  })
+}
+
+test "her board takes 10,000 passages, and an addition that would pass that adds none" {
+  set_time_limit(5m)
+  play(() => {
+    (clara, dora) = (musician("Clara"), musician("Dora"))
+    for number in 1..=50 {
+      study = Details { title: "Study", bar_count: 200, pace: 4, is_for_later: number == 2 }
+      study_id = clara.send(Server.pieces.add(study, if number == 3 { 200 } else { 0 }))
+      add_passages(clara, study_id, 1, if number == 1 { 198 } else { 200 }, size: 1)
+    }
+
+    (ann, id) = (volunteer(clara, "Ann"), add_piece(clara, "Nocturne", 24, pace: 4))
+    refusal = "A board can have up to 10,000 passages. Remove a piece that you've finished with."
+    expect add_passages(clara, id, 1, 24) fails e and e.message == refusal
+    expect clara.send(Server.boards.piece(id)).passages.is_empty()
+    add_passages(clara, id, 1, 16)
+    expect add_passages(clara, id, 17, 24) fails e and e.message == refusal
+
+    _ = clara.send(Server.pieces.set_place(id, Edit.of(0, 4)))
+    opening = copy ann.send(Server.boards.piece(id)).passages[0]
+    ann.send(Server.work.make_move(opening.id, Seen.of(0), :claim_transcription, ""))
+    add_passages(dora, add_piece(dora, "Waltz", 16, pace: 4), 1, 16)
+
+    // A removal makes room for one passage, which only one of her three devices gets.
+    clara.send(
+      Server.passages.remove(clara.send(Server.boards.piece(id)).passages[1].id, Seen.of(0))
+    )
+    replies = tasks.map_index(3, i => clara.post_call(Server.passages.add(id, 9 + i, 9 + i, none)))
+    expect replies.count(reply => reply.status() == 200) == 1
+    expect replies.count(reply => reply.contains("10,000 passages")) == 2
   })
 }

@@ -89,3 +89,32 @@ test "a stranger can't see or change her piece, or add one without a board" {
     expect add_piece(stranger, "Waltz", 16, pace: 4) fails e and e.kind is :forbidden
   })
 }
+
+test "her board takes 500 pieces, counting those that are learned or for later" with test_tabs {
+  set_time_limit(5m)
+  play(() => {
+    (clara, dora) = (musician("Clara"), musician("Dora"))
+    learned_id = add_piece(clara, "Minuet", 16, pace: 4, place: 16)
+    for number in 2..=500 {
+      study = Details { title: "Study {number}", bar_count: 8, pace: 4, is_for_later: number > 400 }
+      _ = clara.send(Server.pieces.add(study, 0))
+    }
+
+    tab = clara.open_tab("/new-piece")
+    tab.type("Title", "Nocturne")
+    tab.type("Length in bars", "24")
+    tab.type("Pace in bars a day", "4")
+    tab.click("Add the piece")
+    expect tab.is_visible(
+      "A board can have up to 500 pieces. Remove a piece that you've finished with."
+    )
+    expect clara.send(Server.boards.mine())?.pieces.size == 500
+    _ = add_piece(dora, "Waltz", 16, pace: 4)
+
+    editor = clara.open_tab("/pieces/{learned_id}/edit", browser: "phone")
+    editor.click("Remove this piece")
+    editor.click("Remove")
+    tab.click("Add the piece")
+    expect tab.is_visible("24 bars, not begun, at 4 bars a day.")
+  })
+}
