@@ -60,6 +60,27 @@ pub State is saved_state.Stored {
     )
     proved require kept_passages
 
+    // These aren't invariants, since a board that was saved before the limits may be over them.
+    kept_piece_limit = tx.keeps_rule(
+      "no addition takes a board past 500 pieces",
+      pieces.all_new_values(
+        before.pieces,
+        piece => piece.owner,
+        id => pieces.count_by(it => it.musician, id) <= 500,
+      ),
+    )
+    proved require kept_piece_limit
+
+    kept_passage_limit = tx.keeps_rule(
+      "no addition takes a board past 10,000 passages",
+      passages.all_new_values(
+        before.passages,
+        passage => passage.musician_id,
+        id => passages.count_by(it => it.musician, id) <= 10_000,
+      ),
+    )
+    proved require kept_passage_limit
+
     kept_claims = tx.keeps_rule(
       "a passage that someone holds can't be removed",
       passages.all_changes(before.passages, (_, was, now) => {

@@ -78,10 +78,15 @@ pub data Passage {
 }
 
 // A key in `holder` is the musician's id and then the volunteer's.
-pub data PassageIndexes { piece: store.Index<Text>, holder: store.Index<(Text, Text)> }
+pub data PassageIndexes {
+  musician: store.Index<Text>,
+  piece: store.Index<Text>,
+  holder: store.Index<(Text, Text)>,
+}
 
 pub PassageIndexes is store.Indexes<Text, Passage> {
   fn add_keys(edit self, _id: Text, passage: Passage) {
+    @musician.add(passage.musician_id)
     @piece.add(passage.piece_id)
     if passage.progress.holder_id() is some(id) { @holder.add((passage.musician_id, id)) }
   }

@@ -54,7 +54,10 @@ fn broken_rule(
   opening: Progress = Progress {},
   make_edit: fn(edit State),
 ) -> Text? {
-  before = sample_state(opening)
+  rule_broken_from(sample_state(opening), user_id, role, make_edit)
+}
+
+fn rule_broken_from(before: State, user_id: Str, role: Int, make_edit: fn(edit State)) -> Text? {
   var after = copy before, tx = saved_state.fake_tx(user_id, Moment.epoch(), role)
   make_edit(edit after)
   saved_state.run_rules(before, after, edit tx)
@@ -95,6 +98,42 @@ test "only she adds or removes her passages, and their bars never change" {
   expect broken_rule("bo", db => db.passages.put("next", passage(9, 34))) == rule
   expect broken_rule("bo", db => db.passages.remove("opening")) == rule
   expect broken_rule("clara", db => db.passages.put("opening", passage(1, 9))) == rule
+}
+
+// The sample, grown to these sizes. The new passages are a bar each, 200 to a piece.
+pub fn board_of(piece_count: Int, passage_count: Int) -> State {
+  var db = sample_state(Progress {})
+  study = Private("clara", Piece { ..nocturne(), bar_count: 200 })
+  for i in 0..piece_count - 1 { db.pieces.insert("study-{i}", study) }
+  for i in 0..passage_count - 1 {
+    bar = i % 200 + 1
+    db.passages.insert("bar-{i}", Passage { ..passage(bar, bar), piece_id: "study-{i / 200}" })
+  }
+
+  db
+}
+
+test "no addition takes a board past 500 pieces, but one that's over can do all else" {
+  count = each(499, 500, 600)
+  (before, piece) = (board_of(count, 1), Private("clara", Piece { ..nocturne(), place: 4 }))
+  expect rule_broken_from(before, "clara", 0, db => db.pieces.put("new", piece))
+    == (if count == 499 { none } else { "no addition takes a board past 500 pieces" })
+  expect rule_broken_from(before, "clara", 0, db => {
+    db.pieces.put("nocturne", piece)
+    db.pieces.remove("study-0")
+    db.passages.put("next", passage(9, 34))
+  }) is none
+}
+
+test "no addition takes a board past 10,000 passages, but one that's over can do all else" {
+  count = each(9_999, 10_000, 10_100)
+  before = board_of(60, count)
+  expect rule_broken_from(before, "clara", 0, db => db.passages.put("next", passage(9, 34)))
+    == (if count == 9_999 { none } else { "no addition takes a board past 10,000 passages" })
+  expect rule_broken_from(before, "clara", 0, db => {
+    db.pieces.put("new", Private("clara", nocturne()))
+    db.passages.remove("bar-0")
+  }) is none
 }
 
 test "a passage that someone holds can't be removed" {
