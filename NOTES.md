@@ -5,7 +5,6 @@
 - **Should her place move on by itself as days pass?** We took it that it shouldn't, since only she may change it. Days are days of practice from the place that she last recorded, and her volunteers are told how long ago that was.
 - **Is there one musician?** We let anyone start a board, and let a volunteer help several musicians.
 - **May she proofread on her own board?** We took it that she may not, since the brief gives that work to volunteers. She may volunteer on someone else's.
-- **Should there be a limit on what one account can store?** There's none on pieces or moves, and anyone may join, so a script can fill the server. A board with 2,000 pieces of 200 passages is too large to send. Its volunteers then can't open their home or work screen, which is where they'd leave it. A limit for each board would stop that, but could refuse a real musician.
 - **Does braille that was never marked delivered count as someone's own transcription?** We took it that it doesn't, since the work happens elsewhere. So someone may proofread bars that they worked on if their claim was released first, if she has removed the passage and added its bars again, or if she has let in a second account of theirs. Barring everyone who ever claimed a passage would stop the first, but would often leave a team of two with no proofreader.
 - **Should a disabled account come off her board?** It stays, keeps its claims and counts toward her two volunteers, and she isn't told. So she may wait for someone who can't sign in. Taking it off would let staff change her board.
 - **Should more people be emailed?** A volunteer whom she removes isn't told, and may go on working. Other volunteers aren't told when a passage is added, released or sent back, so one that's sent back after its transcriber has left is mailed to nobody.
@@ -44,11 +43,15 @@
 12. Every move is recorded once, under the name of whoever made it, with the time and their note. Nothing else is recorded.
 13. Nobody can alter what's recorded, not even she. It's only erased when she removes its passage, and then all of it goes.
 
+### A board's size
+14. No addition takes a board past 500 pieces or 10,000 passages.
+
 ## Other rules
 - Bars are numbered from 1 to at most 9999. A pickup counts as part of bar 1, and a movement that starts again at 1 is a piece of its own.
 - A pace is a whole number of bars a day, from 1 to 999.
 - Her place may go back, or past a gap, since she may forget bars or learn some by ear. It can't pass the end of the piece.
 - A piece has up to 200 passages. A passage's bars can't be edited, since work may have been done on them, so she removes it and adds another.
+- A board that was saved before the limits, and is over one, keeps everything. It's only refused more of what it has too many of, so one with 600 pieces and few passages can still be given passages.
 - A passage's history is shown 100 moves at a time, with a link to the earlier ones.
 - Someone who asks to help shows the musician their email address. Other volunteers see only their name.
 - She can replace her invitation link, which stops the old one and keeps her volunteers.

@@ -8,6 +8,10 @@ A work board that keeps proofread braille music arriving ahead of a blind musici
 
 She enters pieces, passages and her pace, and records a day's bars with one press. Volunteers join by her link, claim the passages that she'll need soonest, do the work elsewhere and mark it delivered. A proofreader can send a passage back, and she can report a problem in one. Each delivery is emailed to whoever is next. [NOTES.md](NOTES.md) has the rules and the open questions.
 
+## Limits
+
+A board can have up to 500 pieces and 10,000 passages in all, counting those that are learned or for later, and a piece up to 200 passages. An addition that would pass a limit adds nothing. There's no limit on accounts or on moves, and anyone may join, so a script can still fill the server.
+
 ## Starting it
 
     stet run --watch    # serves it at http://127.0.0.1:8081, and prints its mail
@@ -24,6 +28,7 @@ The proofs are about calls that return. They take Stet's word for its store, and
 
 **For every mutation,** including any that's added later (src/rules.stet):
 - Only the musician can change her pieces, pace or place, or add or remove her passages. A passage that someone holds can't be removed.
+- No addition takes a board past 500 pieces or 10,000 passages.
 - No account proofreads a passage whose transcription it has ever delivered. One person with two accounts could, if she let both in.
 - A passage moves one step at a time. Volunteers claim only for themselves, and only its holder delivers it.
 - Only she lets a volunteer in, and only one who asked.

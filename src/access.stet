@@ -129,6 +129,10 @@ pub fn Viewer.pieces(self, db: State) -> Map<Text, Piece> {
   pieces
 }
 
+pub fn Viewer.piece_count(self, db: State) -> Int {
+  db.pieces.count_by(it => it.musician, @musician_id())
+}
+
 pub fn Viewer.title_of(self, db: State, piece_id: Str) -> Text? {
   stored = try db.pieces.get(piece_id)
   copy stored.read(@reader)?.title

@@ -24,6 +24,10 @@ pub fn State.passages_of(self, viewer: Viewer, piece_id: Text) -> Map<Text, Pass
   found
 }
 
+pub fn State.passage_count(self, viewer: Viewer) -> Int {
+  @passages.count_by(it => it.musician, viewer.musician_id())
+}
+
 pub fn State.passages_held_by(self, viewer: Viewer, person_id: Text) -> Map<Text, Passage> {
   claim every id: Text {
     saved = @passage_on(viewer.musician_id(), id)

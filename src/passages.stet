@@ -6,8 +6,13 @@ import ./access { Viewer }
 import ./history
 import ./state { Passage, State }
 
-// Every report on a piece reads all of its passages, so their number is limited.
-const max_passages = 200
+// A report on a piece or a board reads all of its passages, so their number is limited.
+const max_in_piece = 200
+const max_on_board = 10_000
+
+pub fn board_is_full(limit: Str) -> calls.CallError {
+  calls.invalid("A board can have up to {limit}. Remove a piece that you've finished with.")
+}
 
 // Adds the bars as one passage, or as several of `size` bars each.
 export mutation add(
@@ -35,8 +40,12 @@ export mutation add(
   }
 
   parts = whole.split(size else whole.size())
-  if existing.size + parts.size > max_passages {
-    fail calls.invalid("A piece can have up to {max_passages} passages. Try longer ones.")
+  if existing.size + parts.size > max_in_piece {
+    fail calls.invalid("A piece can have up to {max_in_piece} passages. Try longer ones.")
+  }
+
+  if db.passage_count(viewer) + parts.size > max_on_board {
+    fail board_is_full("{max_on_board.with_commas()} passages")
   }
 
   for done, bars in parts {

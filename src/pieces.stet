@@ -7,6 +7,9 @@ import ./access
 import ./passages
 import ./state { Composer, Note, Piece, State, Title }
 
+// A board is sent whole, so its size is limited. passages.stet has the other limit.
+const max_pieces = 500
+
 pub data Details {
   title: Title,
   composer: Composer = "",
@@ -42,7 +45,14 @@ export mutation add(
       and (saved.bar_count, saved.pace, saved.place) == (details.bar_count, details.pace, place)
   }
 
+  // Her board's size only stops a piece that would be past the 500th.
+  claim if (old db).boards.has(user.id) and place <= details.bar_count {
+    succeeds == ((old db).pieces.count_by(it => it.musician, user.id) < 500)
+  }
+
   viewer = access.own_board(db, user)
+  if viewer.piece_count(db) >= max_pieces { fail passages.board_is_full("{max_pieces} pieces") }
+
   id = tx.new_id()
   db.pieces.insert(id, Private(viewer.musician_id(), details.to_piece(place, tx.now)))
   id

@@ -1,8 +1,11 @@
 import test_tabs { css }
+import server/backend { fake_user }
+import server/saved_state { fake_tx }
 import server/scenarios { TestClient, wait }
 import ./account { joined }
 import ./boards { musician }
 import ./main { play }
+import ./state { board_of }
 
 with scenarios
 
@@ -117,4 +120,19 @@ test "her board takes 500 pieces, counting those that are learned or for later" 
     tab.click("Add the piece")
     expect tab.is_visible("24 bars, not begun, at 4 bars a day.")
   })
+}
+
+test "a board that's already over one limit is only refused more of that kind" {
+  (piece_count, passage_count) = each((600, 1), (60, 10_100))
+  var db = board_of(piece_count, passage_count), tx = fake_tx("clara", Moment.epoch())
+  (clara, waltz) = (fake_user("clara"), Details { title: "Waltz", bar_count: 8, pace: 2 })
+  if piece_count == 600 {
+    expect add(clara, edit db, edit tx, waltz, 0) fails calls.CallError(e)
+      and e.message.contains("500 pieces")
+    expect passages.add(clara, edit db, edit tx, "nocturne", 9, 16, none).size == 1
+  } else {
+    expect db.pieces.has(add(clara, edit db, edit tx, waltz, 0))
+    expect passages.add(clara, edit db, edit tx, "nocturne", 9, 16, none) fails calls.CallError(e)
+      and e.message.contains("10,000 passages")
+  }
 }
