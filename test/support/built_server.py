@@ -1,4 +1,5 @@
 """What the scripts share: starting the built server, and people who call it."""
+import contextlib
 import http.cookiejar
 import json
 import os
@@ -25,8 +26,8 @@ def eventually(attempt):
 
 class Person:
     def __init__(self, site, log, name):
-        self.site = site
-        cookies = urllib.request.HTTPCookieProcessor(http.cookiejar.CookieJar())
+        self.site, self.cookies = site, http.cookiejar.CookieJar()
+        cookies = urllib.request.HTTPCookieProcessor(self.cookies)
         self.browser = urllib.request.build_opener(cookies, urllib.request.ProxyHandler({}))
 
         # With SMTP=log, the server prints the code that it would have mailed.
@@ -46,28 +47,36 @@ class Person:
             raise AssertionError(f"{export}: {refusal.code} {refusal.read().decode()}") from None
 
 
+def enlist(musician, person):
+    person.call("team/ask", code=musician.call("team/mine")["invitation_code"], message="")
+    musician.call("team/let_in", person_id=musician.call("team/mine")["asking"][0]["id"])
+
+
 def set_up(site, log):
     """Returns Clara and her two volunteers."""
     clara, ann, bo = (Person(site, log, name) for name in ["clara", "ann", "bo"])
     clara.call("boards/start")
     for person in [ann, bo]:
-        person.call("team/ask", code=clara.call("team/mine")["invitation_code"], message="")
-        clara.call("team/let_in", person_id=clara.call("team/mine")["asking"][0]["id"])
+        enlist(clara, person)
     return clara, ann, bo
+
+
+@contextlib.contextmanager
+def serving(program, folder, **more_settings):
+    """Runs a server on the data in this folder, and gives its address and its log."""
+    port, log = int(os.environ["PORT"]), pathlib.Path(folder, "log")
+    settings = {"PORT": str(port), "DATA": f"{folder}/data", "SMTP": "log", **more_settings}
+    with log.open("w") as output:
+        server = subprocess.Popen([program], env=settings, stdout=output, stderr=output)
+    try:
+        eventually(lambda: socket.create_connection(("127.0.0.1", port))).close()
+        yield f"http://127.0.0.1:{port}", log
+    finally:
+        server.terminate()
+        server.wait()
 
 
 def run(play):
     """Starts the server on an empty store, and gives `play` those three people."""
-    with tempfile.TemporaryDirectory() as folder:
-        port, log = int(os.environ["PORT"]), pathlib.Path(folder, "log")
-        settings = {"PORT": str(port), "DATA": f"{folder}/data", "SMTP": "log"}
-        with log.open("w") as output:
-            program = os.environ["PROGRAM"]
-            server = subprocess.Popen([program], env=settings, stdout=output, stderr=output)
-        try:
-            site = f"http://127.0.0.1:{port}"
-            eventually(lambda: socket.create_connection(("127.0.0.1", port))).close()
-            play(*set_up(site, log))
-        finally:
-            server.terminate()
-            server.wait()
+    with tempfile.TemporaryDirectory() as folder, serving(os.environ["PROGRAM"], folder) as server:
+        play(*set_up(*server))
