@@ -1,7 +1,10 @@
+import test_server { every_time }
 import test_tabs
-import server/scenarios { TestClient }
+import server/scenarios { TestClient, becomes_true, wait }
 import ./account { joined }
 import ./main { play }
+import ./team { enlist }
+import ./work { set_up }
 
 with scenarios
 
@@ -19,5 +22,33 @@ test "a newcomer starts a board, which is nobody else's" with test_tabs {
     expect tab.is_visible("Add a piece")
     expect tab.is_visible("You need two volunteers: one to transcribe, and another to proofread.")
     expect joined("Bo").send(Server.boards.mine()) is none
+  })
+}
+
+// A scene has no limit on memory, so here it's the network that keeps the boards from coming.
+test "someone whose work can't be loaded still has their own board, and can leave any other"
+    with test_tabs {
+  (has_own_board, address) = (each(true, false), each("/", "/work"))
+  play(() => {
+    (cast, dora) = (set_up(), musician("Dora"))
+    _ = enlist(dora, cast.ann)
+    if has_own_board { cast.ann.send(Server.boards.start()) }
+    tab = cast.ann.open_tab("/account")
+    tab.set_network(:lost_request(every_time), only: "POST /_calls/boards/helped")
+    tab.visit(address)
+    if has_own_board and address == "/" {
+      expect tab.is_visible("You have no piece in progress")
+      tab.click("Work")
+    }
+
+    expect tab.is_visible("Leave Clara's board") and tab.is_visible("Leave Dora's board")
+    wait(each(1s, 1m))
+    tab.click("Leave Dora's board")
+    tab.click("Yes, leave")
+    expect dora.send(Server.team.mine()).volunteers.is_empty()
+
+    tab.set_network(:ok)
+    expect becomes_true(40s, () => tab.is_visible("Transcribe: bars 1 to 8 of Nocturne"))
+    expect not tab.is_visible("Leave Dora's board")
   })
 }
