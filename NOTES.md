@@ -45,6 +45,7 @@
 
 ### A board's size
 14. No addition takes a board past 500 pieces or 10,000 passages.
+15. However large or many the boards that someone helps on, they can open their own board, and reach Leave for each of the others.
 
 ## Other rules
 - Bars are numbered from 1 to at most 9999. A pickup counts as part of bar 1, and a movement that starts again at 1 is a piece of its own.

@@ -12,6 +12,8 @@ She enters pieces, passages and her pace, and records a day's bars with one pres
 
 A board can have up to 500 pieces and 10,000 passages in all, counting those that are learned or for later, and a piece up to 200 passages. An addition that would pass a limit adds nothing. There's no limit on accounts or on moves, and anyone may join, so a script can still fill the server.
 
+Someone who helps on dozens of full boards, or on a huge one from before the limits, may have too much work to send. Their work screen then says so, and still has Leave for each board. Their own board isn't affected.
+
 ## Starting it
 
     stet run --watch    # serves it at http://127.0.0.1:8081, and prints its mail

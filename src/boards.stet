@@ -36,6 +36,8 @@ pub data PassageStory {
 // What the user is here for. `waiting_for` names the musicians who have yet to answer them.
 pub data Parts { is_musician: Bool, is_volunteer: Bool, waiting_for: List<Text> }
 
+pub data Musician { key id: Text, name: Text }
+
 // Starting again changes nothing, so a link that she has given out goes on working.
 export mutation start(edit db: State, edit tx: Tx) {
   if db.boards.has(tx.user_id) { return }
@@ -60,6 +62,23 @@ export query mine(user: User, db: State) -> BoardReport? {
   report_on(db, try access.viewer_of(db, user, user.id))
 }
 
+// Those whom the user helps. It reads nothing on their boards, so it works however large they are.
+export query my_musicians(user: User, db: State) -> List<Musician> {
+  claim Viewer.pieces never called and State.passages_of never called
+  claim succeeds and every it in result { access.is_on_board(db, user, it.id) }
+  claim succeeds and every id: Text {
+    if db.boards.has(id) and db.volunteers.has((id, user.id)) {
+      any it in result { it.id == id }
+    }
+  }
+
+  access.helped_boards(db, user).map(viewer => Musician {
+    id: viewer.musician_id(),
+    name: account.name_of(db, viewer.musician_id()),
+  })
+}
+
+// Together these can be too large to send, so no screen may wait for them.
 export query helped(user: User, db: State) -> List<BoardReport> {
   claim succeeds and every it in result {
     access.is_on_board(db, user, it.musician_id)

@@ -6,13 +6,13 @@ import ./work_screen { Work }
 
 view Home() at "/" in Shell {
   live board = await Server.boards.mine()
-  live helped = await Server.boards.helped()
+  live musicians = await Server.boards.my_musicians()
   live parts = await Server.boards.my_parts()
 
   if @board is some(board) {
     <Board board={board}/>
-  } else if not @helped.is_empty() {
-    <Work helped={@helped}/>
+  } else if not @musicians.is_empty() {
+    <Work musicians={@musicians}/>
   } else {
     <Welcome/>
   }

@@ -1,6 +1,6 @@
 // A volunteer's work, across all the boards that they help on.
 import widgets/dialog
-import ../../src/boards { BoardReport }
+import ../../src/boards { BoardReport, Musician }
 import ../../src/team
 import ./forecast
 import ./history_views { Handover }
@@ -12,17 +12,45 @@ import ./need_badge { DatedNeed }
 import ./wording
 
 view WorkScreen() at "/work" in Shell {
-  live helped = await Server.boards.helped()
+  live musicians = await Server.boards.my_musicians()
 
-  <Work helped={@helped}/>
+  <Work musicians={@musicians}/>
 }
 
-pub view Work(helped: List<BoardReport>) {
-  live held = jobs.held(helped)
-  live claimable = jobs.claimable(helped)
+pub view Work(musicians: List<Musician>) {
+  // This isn't awaited, so that they can still leave a board if it's too large to send.
+  live helped = Server.boards.helped()
 
   <title>"Your work"</title>
   <h1>"Your work"</h1>
+  if @helped is some(loaded) {
+    <Jobs helped={loaded}/>
+  } else if @helped.failure is not none {
+    <p class="alert" role="alert">
+      "Your work couldn't be loaded. If that goes on, the boards that you help on may be too large "
+      "to send, and you can leave any of them below."
+    </p>
+  } else {
+    <p class="muted">"Your work is loading."</p>
+  }
+  <section tabindex="-1">
+    <h2>"Your musicians"</h2>
+    if musicians.is_empty() {
+      <p class="empty">"Ask a musician for her invitation link."</p>
+    }
+    <ul class="list">
+      for musician in musicians {
+        board = @helped?.first_where(it => it.musician_id == musician.id)
+        <MusicianRow musician={musician} headline={board.map(forecast.headline)}/>
+      }
+    </ul>
+  </section>
+}
+
+view Jobs(helped: List<BoardReport>) {
+  live held = jobs.held(helped)
+  live claimable = jobs.claimable(helped)
+
   <section tabindex="-1">
     <h2>"In your hands"</h2>
     if @held.is_empty() { <p class="muted">"You aren't holding any passages."</p> }
@@ -37,15 +65,6 @@ pub view Work(helped: List<BoardReport>) {
     } else {
       <JobTable offered={@claimable}/>
     }
-  </section>
-  <section tabindex="-1">
-    <h2>"Your musicians"</h2>
-    if helped.is_empty() {
-      <p class="empty">"Ask a musician for her invitation link."</p>
-    }
-    <ul class="list">
-      for board in helped { <Musician board={board}/> }
-    </ul>
   </section>
 }
 
@@ -64,19 +83,19 @@ view HeldJob(job: Job) {
   </div>
 }
 
-view Musician(board: BoardReport) {
+view MusicianRow(musician: Musician, headline: Text?) {
   <li class="musician">
     <div>
-      <a href="/boards/{board.musician_id}">"{board.musician}'s board"</a>
-      <small>"{forecast.headline(board)}."</small>
+      <a href="/boards/{musician.id}">"{musician.name}'s board"</a>
+      if headline is some(sentence) { <small>"{sentence}."</small> }
     </div>
     <button
       class="ghost"
-      aria-label="Leave {board.musician}'s board"
+      aria-label="Leave {musician.name}'s board"
       on.click={
         detail = "Any passages that you hold will be free for others to claim."
-        if await dialog.confirm("Leave {board.musician}'s board?", detail, accept: "Yes, leave") {
-          await Server.team.leave(board.musician_id)
+        if await dialog.confirm("Leave {musician.name}'s board?", detail, accept: "Yes, leave") {
+          await Server.team.leave(musician.id)
         }
       }
     >
