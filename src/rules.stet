@@ -176,15 +176,18 @@ pub State is saved_state.Stored {
       saved_ones_fit and others_still_fit,
     )
 
-    are_apart = passages.all_changes(before.passages, (id, was, now) => {
-      passage = now else return true
-      has_same_bars = was?.piece_id == passage.piece_id and was?.bars == passage.bars
-      has_same_bars or after.is_alone(id, passage)
-    })
+    // At a start, `before` is empty, and every row is tested while requests wait.
+    are_apart = if before.passages.size() == 0 {
+      after.has_no_overlaps()
+    } else {
+      passages.all_changes(before.passages, (id, was, now) => {
+        passage = now else return true
+        has_same_bars = was?.piece_id == passage.piece_id and was?.bars == passage.bars
+        has_same_bars or after.is_alone(id, passage)
+      })
+    }
 
-    // At a start, `before` is empty, and the proof needs a plain walk of the rows.
-    start_apart = before.passages.size() > 0 or after.has_no_overlaps()
-    checks.guard_rule("no bar is in two passages", are_apart and start_apart)
+    checks.guard_rule("no bar is in two passages", are_apart)
 
     held_by_volunteers = passages.all_new_values(
       before.passages,
@@ -236,10 +239,34 @@ fn State.has_room_for(self, passage: Passage, reader: Reader) -> Bool {
   stored.read(reader) is some(piece) and passage.bars.last <= piece.bar_count
 }
 
+// This reads each piece's passages once, where `is_alone` would read them again for each of them.
 fn State.has_no_overlaps(self) -> Bool {
   claim if result { @passages_are_apart() }
 
-  @passages.all().to_map().all((id, passage) => @is_alone(id, passage))
+  piece_ids = Set.of(@passages.all().values().map(it => it.piece_id))
+  prove every id: Text {
+    if @passages.row(id) is some(it) { piece_ids.has(it.piece_id) }
+  }
+
+  piece_ids.all(piece_id => @has_no_overlaps_in(piece_id))
+}
+
+fn State.has_no_overlaps_in(self, piece_id: Text) -> Bool {
+  claim every id: Text {
+    every other_id: Text {
+      if result
+          and id != other_id
+          and @passages.row(id) is some(a)
+          and @passages.row(other_id) is some(b) {
+        a.piece_id != piece_id or b.piece_id != piece_id or are_disjoint(a.bars, b.bars)
+      }
+    }
+  }
+
+  neighbors = @all_passages_of(piece_id)
+  neighbors.all((id, passage) => {
+    neighbors.all((other_id, other) => not other.bars.overlaps(passage.bars) or other_id == id)
+  })
 }
 
 // No other passage has any of this one's bars.

@@ -162,6 +162,13 @@ test "no bar is in two passages" {
     == "no bar is in two passages"
 }
 
+test "a start refuses saved passages that overlap, in whichever piece" {
+  var db = board_of(3, 300)
+  expect db.has_no_overlaps()
+  db.passages.put("next", Passage { ..passage(8, 9), piece_id: each("nocturne", "study-1") })
+  expect not db.has_no_overlaps()
+}
+
 test "people ask for themselves, and only she answers" {
   rule = "people ask for themselves, and only she answers"
   expect broken_rule("di", db => db.requests.put(("clara", "di"), offer())) is none
