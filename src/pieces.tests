@@ -5,7 +5,9 @@ import server/scenarios { TestClient, wait }
 import ./account { joined }
 import ./boards { musician }
 import ./main { play }
+import ./passages { add_passages }
 import ./state { board_of }
+import ./work { Cast, set_up }
 
 with scenarios
 
@@ -135,4 +137,30 @@ test "a board that's already over one limit is only refused more of that kind" {
     expect passages.add(clara, edit db, edit tx, "nocturne", 9, 16, none) fails calls.CallError(e)
       and e.message.contains("10,000 passages")
   }
+}
+
+const piece_has_changed =
+  "That piece has changed, so it hasn't been removed. Please look at it again."
+
+test "a piece isn't removed if work arrives while she's confirming" with test_tabs {
+  is_same_piece = each(true, false)
+  play(() => {
+    nocturne = set_up()
+    waltz = Cast { ..nocturne, piece_id: add_piece(nocturne.clara, "Waltz", 8, pace: 2) }
+    add_passages(waltz.clara, waltz.piece_id, 1, 8)
+    tab = nocturne.clara.open_tab("/pieces/{nocturne.piece_id}/edit")
+    tab.click("Remove this piece")
+    (if is_same_piece { nocturne } else { waltz }).transcribe(1)
+    wait(2s)
+    tab.click("Remove")
+    if is_same_piece {
+      expect tab.is_visible(piece_has_changed)
+      story = nocturne.clara.send(Server.boards.passage(nocturne.passage(1).id))
+      expect story.entries.map(it => it.move) == [:claim_transcription, :deliver_transcription]
+      tab.click("Remove this piece")
+      tab.click("Remove")
+    }
+
+    expect tab.texts(css(".piece h3")) == ["Waltz"]
+  })
 }
