@@ -1,12 +1,12 @@
 import calls { Edit }
 import tasks
 import test_tabs { css }
-import server/scenarios { TestClient }
+import server/scenarios { TestClient, wait }
 import ./boards { musician }
 import ./main { play }
 import ./pieces { add_piece, Details }
 import ./team { volunteer }
-import ./work
+import ./work { set_up }
 
 with scenarios
 
@@ -33,6 +33,28 @@ test "she adds passages out of order, splits the rest, and removes one" with tes
     tab.click("Remove this passage")
     tab.click("Remove")
     expect tab.is_visible("Not in any passage yet: bars 9 to 16 and bars 31 to 34.")
+  })
+}
+
+test "a passage isn't removed if work arrives while she's confirming" with test_tabs {
+  play(() => {
+    cast = set_up()
+    tab = cast.clara.open_tab("/passages/{cast.passage(1).id}")
+    tab.click("Remove this passage")
+    if each(true, false) {
+      // A page that hears of the claim takes its question back.
+      cast.ann.send(cast.call(:claim_transcription, 1))
+      wait(2s)
+      cast.ann.send(cast.call(:deliver_transcription, 1))
+      expect tab.is_visible("This page changed before you could answer “Remove bars 1 to 8?”")
+    } else {
+      tab.set_network(:offline, optional: true)
+      cast.transcribe(1)
+      tab.set_network(:ok)
+      tab.click("Remove")
+    }
+
+    expect cast.passage(1).stage == :to_proofread
   })
 }
 

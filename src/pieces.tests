@@ -139,7 +139,7 @@ test "a board that's already over one limit is only refused more of that kind" {
   }
 }
 
-const piece_has_changed =
+pub const piece_has_changed =
   "That piece has changed, so it hasn't been removed. Please look at it again."
 
 test "a piece isn't removed if work arrives while she's confirming" with test_tabs {

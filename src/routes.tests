@@ -2,13 +2,14 @@
 // and shares none of the server's code. Each action has to be accepted by both or by neither, and
 // both have to mail the same people.
 import calls { Edit, Seen }
+import test_tabs { css }
 import server/scenarios { Checkpoint, TestClient, checkpoint, kill, start, wait }
 import ../share/bars { span, Span }
 import ../share/stages { Move, Stage }
 import ./boards
 import ./main { play }
 import ./passages
-import ./pieces { add_piece, Details }
+import ./pieces { add_piece, Details, piece_has_changed }
 import ./reports { PieceReport }
 import ./team { enlist }
 import ./work { Cast, set_up }
@@ -49,6 +50,7 @@ data Model {
   volunteers: List<Person> = [:ann, :bo],
   listed: List<ModelPassage> = [],
   mailed: List<Person> = [],  // once for each mail since the last comparison
+  change_count: Int = 0,      // moves, and additions and removals of passages
 }
 
 fn Model.position_of(self, bar: Int) -> Int? {
@@ -80,6 +82,7 @@ fn ModelPassage.make(edit self, who: Person, move: Move) -> Bool {
 fn Model.make(edit self, at: Int, who: Person, move: Move) -> Bool {
   holder = copy @listed[at].holder
   if not @listed[at].make(who, move) { return false }
+  @change_count += 1
   for person in [Person.clara] + @volunteers {
     has_transcribed = @listed[at].history.has((person, :deliver_transcription))
     should_hear = match move {
@@ -133,6 +136,7 @@ fn Model.act(edit self, cast: Cast, action: Action) {
       fits = last <= @bar_count and @listed.all(it => it.last < first or last < it.first)
       expect is_accepted(clara, Server.passages.add(piece_id, first, last, 2)) == fits
       if not fits { return }
+      @change_count += 1
       for bar in first..=last by 2 {
         @listed.push(ModelPassage { first: bar, last: min(bar + 1, last) })
       }
@@ -141,7 +145,9 @@ fn Model.act(edit self, cast: Cast, action: Action) {
       at = @position_of(bar) else return
       (seen, is_free) = (cast.passage(bar), @listed[at].holder is none)
       expect is_accepted(clara, Server.passages.remove(seen.id, Seen.of(seen.revision))) == is_free
-      if is_free { @listed.remove(at) }
+      if not is_free { return }
+      @change_count += 1
+      @listed.remove(at)
     }
     :resize(bar_count) => {
       was = report(cast).details
@@ -237,4 +243,62 @@ test "the server agrees with a plain model of one piece" (actions: Actions) with
         == passage.history.map(((who, move)) => (Text(who.title), move))
     }
   })
+}
+
+// ## Removing the piece
+
+// Its length stays the same, since an edit to the piece stops a removal too (pieces.tests).
+type FewActions = List<Action> where it.size <= 4 and it.all(action => action is not :resize(_))
+
+// Her screen is open for `earlier`, and `meanwhile` comes between her press and her answer.
+fn check_removal(earlier: [Action], meanwhile: [Action], is_heard: Bool) {
+  play(() => {
+    var cast = set_up(), model = Model {}
+    cast.piece_id = add_piece(cast.clara, "Waltz", model.bar_count, pace: 2)
+    model.act(cast, :add(1, 6))
+    model.act(cast, :advance(1, 4))
+    tab = cast.clara.open_tab("/pieces/{cast.piece_id}/edit")
+    for action in earlier { model.act(cast, action) }
+    wait(5s)
+
+    tab.click("Remove this piece")
+    count_at_press = model.change_count
+    if not is_heard { tab.set_network(:offline, optional: true) }
+    for action in meanwhile { model.act(cast, action) }
+    wait(2s)
+    tab.set_network(:ok)
+    tab.click("Remove")
+    wait(2s)
+    if model.change_count != count_at_press {
+      expect tab.is_visible(piece_has_changed)
+      model.compare(cast)
+      tab.click("Remove this piece")
+      tab.click("Remove")
+    }
+
+    is_held = model.listed.any(it => it.holder is not none)
+    if is_held { expect tab.has_text(css("body"), "Release their claim first.") }
+    expect is_accepted(cast.clara, Server.boards.piece(cast.piece_id)) == is_held
+  })
+}
+
+test "a removal is stopped by just the changes since she pressed Remove" (
+  earlier: FewActions,
+  meanwhile: FewActions,
+  is_heard: Bool,
+) with scenarios, test_tabs {
+  set_time_limit(5m)
+  check_removal(earlier, meanwhile, is_heard)
+}
+
+test "a removal is stopped even by changes that leave the piece looking the same"
+    with scenarios, test_tabs {
+  meanwhile: List<Action> = each(
+    [:advance(3, 1), :attempt(:ann, :release, 3)],
+    [:advance(3, 1), :leave(is_ann: true)],
+    [:attempt(:clara, :reopen, 1), :advance(1, 4)],
+    [:add(7, 8), :remove(7)],
+    [:remove(3), :add(3, 4)],
+  )
+  check_removal([:advance(5, 2)], meanwhile, is_heard: each(true, false))
 }

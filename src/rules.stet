@@ -100,6 +100,15 @@ pub State is saved_state.Stored {
     )
     proved require kept_steps
 
+    kept_revisions = tx.keeps_rule(
+      "every move raises its passage's revision, by which a removal knows of it",
+      passages.all_changes(before.passages, (_, was, now) => {
+        (some(earlier), some(passage)) = (was, now) else return true
+        passage.revision > earlier.revision or passage == earlier
+      }),
+    )
+    proved require kept_revisions
+
     kept_second_reader = tx.keeps_rule(
       "nobody proofreads their own transcription",
       passages.all_changes(before.passages, (_, was, now) => {

@@ -188,7 +188,7 @@ test "she chooses her volunteers from those who ask, and they may leave" {
 // The move is recorded in the history, if it's one that there's a name for.
 fn rule_broken_by_move(user_id: Str, was: Progress, now: Progress) -> Text? {
   broken_rule(user_id, opening: was, db => {
-    db.passages.put("opening", passage(1, 8, now))
+    db.passages.put("opening", Passage { ..passage(1, 8, now), revision: 1 })
     if move_between(was.stage, now.stage) is some(move) {
       record(edit db, "new", event(user_id, move))
     }
@@ -213,6 +213,14 @@ test "a passage moves one step at a time, by the person whose step it is" {
   expect rule_broken_by_move("bo", delivered, finished) == rule
   expect rule_broken_by_move("bo", finished, delivered) == rule
   expect broken_rule("clara", db => db.passages.put("next", passage(9, 12, finished))) == rule
+}
+
+test "every move raises its passage's revision" {
+  held = passage(1, 8, Progress { stage: :transcribing, worker_id: "ann" })
+  expect broken_rule("ann", db => {
+    db.passages.put("opening", Passage { ..held, revision: each(0, -1) })
+    record(edit db, "new", event("ann", :claim_transcription))
+  }) == "every move raises its passage's revision, by which a removal knows of it"
 }
 
 test "nobody proofreads their own transcription" {
@@ -245,7 +253,8 @@ test "the history is never altered, and is only erased with its passage" {
 // Ann claims the opening, and these events are saved on this musician's board.
 fn rule_broken_by_recording(saved: [Event], musician_id: Str = "clara") -> Text? {
   broken_rule("ann", db => {
-    db.passages.put("opening", passage(1, 8, Progress { stage: :transcribing, worker_id: "ann" }))
+    held = passage(1, 8, Progress { stage: :transcribing, worker_id: "ann" })
+    db.passages.put("opening", Passage { ..held, revision: 1 })
     for i, it in saved {
       db.events.put((musician_id, "new-{i}"), Private(musician_id, it))
     }
