@@ -8,7 +8,6 @@
 - **Does braille that was never marked delivered count as someone's own transcription?** We took it that it doesn't, since the work happens elsewhere. So someone may proofread bars that they worked on if their claim was released first, if she has removed the passage and added its bars again, or if she has let in a second account of theirs. Barring everyone who ever claimed a passage would stop the first, but would often leave a team of two with no proofreader.
 - **Should a disabled account come off her board?** It stays, keeps its claims and counts toward her two volunteers, and she isn't told. So she may wait for someone who can't sign in. Taking it off would let staff change her board.
 - **Should more people be emailed?** A volunteer whom she removes isn't told, and may go on working. Other volunteers aren't told when a passage is added, released or sent back, so one that's sent back after its transcriber has left is mailed to nobody.
-- **Should removing a piece stop if work has just been delivered?** It only stops if someone holds a passage, or the piece has been edited since she opened it. Removing one passage stops at any move that she hasn't seen.
 - **Should a piece be named with its composer?** The forecast, the mail and a volunteer's lists give only the title, so two pieces called Prelude sound the same. For now she has to tell them apart in their titles.
 
 ## Rules that always hold
@@ -42,10 +41,11 @@
 ### The history
 12. Every move is recorded once, under the name of whoever made it, with the time and their note. Nothing else is recorded.
 13. Nobody can alter what's recorded, not even she. It's only erased when she removes its passage, and then all of it goes.
+14. Removing a piece never erases a move made after she pressed Remove.
 
 ### A board's size
-14. No addition takes a board past 500 pieces or 10,000 passages.
-15. However large or many the boards that someone helps on, they can open their own board, and reach Leave for each of the others.
+15. No addition takes a board past 500 pieces or 10,000 passages.
+16. However large or many the boards that someone helps on, they can open their own board, and reach Leave for each of the others.
 
 ## Other rules
 - Bars are numbered from 1 to at most 9999. A pickup counts as part of bar 1, and a movement that starts again at 1 is a piece of its own.
@@ -53,6 +53,7 @@
 - Her place may go back, or past a gap, since she may forget bars or learn some by ear. It can't pass the end of the piece.
 - A piece has up to 200 passages. A passage's bars can't be edited, since work may have been done on them, so she removes it and adds another.
 - A board that was saved before the limits, and is over one, keeps everything. It's only refused more of what it has too many of, so one with 600 pieces and few passages can still be given passages.
+- Removing a piece is refused if any of its passages has had a move, or been added or removed, since she pressed Remove, or if her screen was behind when she did. She can then press it again. It's also refused while someone holds a passage, and once if the piece has been edited since she opened it.
 - A passage's history is shown 100 moves at a time, with a link to the earlier ones.
 - Someone who asks to help shows the musician their email address. Other volunteers see only their name.
 - She can replace her invitation link, which stops the old one and keeps her volunteers.

@@ -1,10 +1,11 @@
 // Dividing a piece into passages.
 import calls { Seen }
 import server/backend { Tx, User }
+import server/private_rows { Private }
 import ../share/bars { Bar, Span }
 import ./access { Viewer }
 import ./history
-import ./state { Passage, State }
+import ./state { Passage, Piece, State }
 
 // A report on a piece or a board reads all of its passages, so their number is limited.
 const max_in_piece = 200
@@ -69,7 +70,10 @@ export mutation add(
 export mutation remove(user: User, edit db: State, id: Text, seen_revision: Seen<Int>) {
   passage = access.own_passage(db, user, id)
   seen_revision.check_unchanged(passage.revision)
+  (_, piece) = access.own_piece(db, user, passage.piece_id)
   remove_one(edit db, id, passage)
+  counted = Piece { ..piece, removed_passage_count: piece.removed_passage_count + 1 }
+  db.pieces.put(passage.piece_id, Private(user.id, counted))
 }
 
 pub fn remove_all_of(edit db: State, viewer: Viewer, piece_id: Str) {

@@ -3,7 +3,7 @@ import calls { Edit, Seen }
 import server/backend { Tx, User }
 import server/private_rows { Private }
 import ../share/bars { Bar, Pace, Place }
-import ./access
+import ./access { Viewer }
 import ./passages
 import ./state { Composer, Note, Piece, State, Title }
 
@@ -24,13 +24,28 @@ pub fn Details.of(piece: Piece) -> Details {
   Details { title, composer, bar_count, pace, instructions, is_for_later }
 }
 
-fn Details.to_piece(self, place: Place, place_recorded_at: Moment) -> Piece {
+fn Details.to_piece(
+  self,
+  place: Place,
+  place_recorded_at: Moment,
+  removed_passage_count: Int,
+) -> Piece {
   Details { title, composer, bar_count, pace, instructions, is_for_later } = self
   if place > bar_count {
     fail calls.invalid("Your place can't be bar {place} in a piece that ends at bar {bar_count}.")
   }
 
-  Piece { title, composer, bar_count, pace, instructions, is_for_later, place, place_recorded_at }
+  Piece {
+    title,
+    composer,
+    bar_count,
+    pace,
+    instructions,
+    is_for_later,
+    place,
+    place_recorded_at,
+    removed_passage_count,
+  }
 }
 
 export mutation add(
@@ -54,7 +69,8 @@ export mutation add(
   if viewer.piece_count(db) >= max_pieces { fail passages.board_is_full("{max_pieces} pieces") }
 
   id = tx.new_id()
-  db.pieces.insert(id, Private(viewer.musician_id(), details.to_piece(place, tx.now)))
+  piece = details.to_piece(place, tx.now, removed_passage_count: 0)
+  db.pieces.insert(id, Private(viewer.musician_id(), piece))
   id
 }
 
@@ -70,6 +86,7 @@ export mutation update(user: User, edit db: State, id: Text, change: Edit<Detail
       and db.piece_on(user.id, id) is some(now)
       and now.pace == change.over(Details.of(was)).pace
       and (now.place, now.place_recorded_at) == (was.place, was.place_recorded_at)
+      and now.removed_passage_count == was.removed_passage_count
       and db.pieces.differs_only_at(old db.pieces, id)
   }
 
@@ -85,7 +102,8 @@ export mutation update(user: User, edit db: State, id: Text, change: Edit<Detail
     }
   }
 
-  db.pieces.put(id, Private(user.id, details.to_piece(piece.place, piece.place_recorded_at)))
+  edited = details.to_piece(piece.place, piece.place_recorded_at, piece.removed_passage_count)
+  db.pieces.put(id, Private(user.id, edited))
   details
 }
 
@@ -113,13 +131,49 @@ export mutation set_place(
 
   (_, piece) = access.own_piece(db, user, id)
   place = change.over(piece.place)
-  db.pieces.put(id, Private(user.id, Details.of(piece).to_piece(place, tx.now)))
+  edited = Details.of(piece).to_piece(place, tx.now, piece.removed_passage_count)
+  db.pieces.put(id, Private(user.id, edited))
   place
 }
 
-export mutation remove(user: User, edit db: State, id: Text, seen: Seen<Details>) {
+// What would go with a piece. It changes whenever a passage has a move, or is added or removed.
+pub data Contents {
+  revisions: Map<Text, Int>,  // by passage id
+  removed_count: Int,
+}
+
+fn Contents.of(db: State, viewer: Viewer, id: Text, piece: Piece) -> Contents {
+  var revisions = Map<Text, Int>()
+  for passage_id, passage in db.passages_of(viewer, id) { revisions[passage_id] = passage.revision }
+  Contents { revisions, removed_count: piece.removed_passage_count }
+}
+
+export query contents(user: User, db: State, id: Text) -> Contents {
+  (viewer, piece) = access.own_piece(db, user, id)
+  Contents.of(db, viewer, id, piece)
+}
+
+export mutation remove(
+  user: User,
+  edit db: State,
+  id: Text,
+  seen: Seen<Details>,
+  seen_contents: Seen<Contents>,
+) {
+  // No passage goes unless she had seen it, and its latest move.
+  claim every passage_id: Text {
+    if (old db).saved_passage(passage_id) is some(it) and db.saved_passage(passage_id) is none {
+      seen_contents.value.revisions.get(passage_id) == it.revision
+    }
+  }
+
   (viewer, piece) = access.own_piece(db, user, id)
   seen.check_unchanged(Details.of(piece))
+  seen_contents.check_unchanged(
+    Contents.of(db, viewer, id, piece),
+    message: "That piece has changed, so it hasn't been removed. Please look at it again.",
+  )
+
   passages.remove_all_of(edit db, viewer, id)
   db.pieces.remove(id)
 }

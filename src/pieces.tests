@@ -1,3 +1,4 @@
+import tasks
 import test_tabs { css }
 import server/backend { fake_user }
 import server/saved_state { fake_tx }
@@ -13,6 +14,12 @@ with scenarios
 
 pub fn add_piece(owner: TestClient, title: Str, bar_count: Int, pace: Int, place: Int = 0) -> Text {
   owner.send(Server.pieces.add(Details { title, bar_count, pace }, place))
+}
+
+// The call that her page would make if she pressed Remove now.
+pub fn removal_of(owner: TestClient, id: Str) -> calls.ExportCall<()> {
+  details = owner.send(Server.pieces.to_edit(id))
+  Server.pieces.remove(id, Seen.of(details), Seen.of(owner.send(Server.pieces.contents(id))))
 }
 
 test "she adds a piece, changes its pace, records her place and removes it" with test_tabs {
@@ -162,5 +169,38 @@ test "a piece isn't removed if work arrives while she's confirming" with test_ta
     }
 
     expect tab.texts(css(".piece h3")) == ["Waltz"]
+  })
+}
+
+test "a piece that was edited after she opened it isn't removed at the first try" with test_tabs {
+  play(() => {
+    clara = musician("Clara")
+    id = add_piece(clara, "Nocturne", 34, pace: 4)
+    (tab, was) = (clara.open_tab("/pieces/{id}/edit"), clara.send(Server.pieces.to_edit(id)))
+    _ = clara.send(Server.pieces.update(id, Edit.of(was, Details { ..was, pace: 2 })))
+    wait(2s)
+    for pieces_left in [1, 0] {
+      tab.click("Remove this piece")
+      tab.click("Remove")
+      expect clara.send(Server.boards.mine())?.pieces.size == pieces_left
+    }
+  })
+}
+
+test "of a move and its piece's removal at once, just one happens" {
+  play(() => {
+    cast = set_up()
+    cast.finish(1)
+    (reopening, removing) =
+      (cast.call(:reopen, 1, "See bar 3."), removal_of(cast.clara, cast.piece_id))
+    (reopened, removed) = simulate(only: [], () => {
+      tasks.all(() => cast.clara.post_call(reopening), () => cast.clara.post_call(removing))
+    })
+
+    if reopened.status() == 200 {
+      expect removed.contains(piece_has_changed) and cast.passage(1).stage == :to_proofread
+    } else {
+      expect (reopened.status(), removed.status()) == (404, 200)
+    }
   })
 }

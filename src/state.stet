@@ -58,6 +58,9 @@ pub data Piece {
   is_for_later: Bool,
   place: Place,
   place_recorded_at: Moment,
+
+  // Without this, a passage that was added and then removed would leave no trace.
+  removed_passage_count: Int = 0,
 } where place <= bar_count
 
 pub data PieceIndexes { musician: store.Index<Text> }

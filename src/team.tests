@@ -5,7 +5,7 @@ import ./account { join_by_form, joined, signed_in }
 import ./boards { musician }
 import ./main { play }
 import ./passages { add_passages }
-import ./pieces { add_piece, Details }
+import ./pieces { add_piece, Details, removal_of }
 
 with scenarios
 
@@ -62,8 +62,7 @@ test "a volunteer can't change her pace, her place, her pieces or her passages" 
     faster = Edit.of(piece.details, Details { ..piece.details, pace: 9 })
     expect bo.send(Server.pieces.update(id, faster)) fails e and e.kind is :forbidden
     expect bo.send(Server.pieces.set_place(id, Edit.of(0, 4))) fails e and e.kind is :forbidden
-    expect bo.send(Server.pieces.remove(id, Seen.of(piece.details))) fails e
-      and e.kind is :forbidden
+    expect bo.send(removal_of(clara, id)) fails e and e.kind is :forbidden
     expect add_passages(bo, id, 9, 16) fails e and e.kind is :forbidden
     expect bo.send(Server.passages.remove(piece.passages[0].id, Seen.of(0))) fails e
       and e.kind is :forbidden

@@ -5,7 +5,7 @@ import ./account { joined }
 import ./boards { musician }
 import ./main { play }
 import ./passages { add_passages }
-import ./pieces { add_piece }
+import ./pieces { add_piece, removal_of }
 import ./reports { PassageReport }
 import ./team { enlist, volunteer }
 
@@ -206,9 +206,8 @@ test "work in hand can't be removed, and is freed on just that board when its ho
     cy.send(cast.call(:claim_transcription, 9))
     cy.send(other.call(:claim_transcription, 1))
 
-    details = cast.clara.send(Server.pieces.to_edit(cast.piece_id))
-    removing_piece = Server.pieces.remove(cast.piece_id, Seen.of(details))
-    expect cast.clara.send(removing_piece) fails e and e.kind is :invalid
+    expect cast.clara.send(removal_of(cast.clara, cast.piece_id)) fails e
+      and e.message == "Someone is working on bars 1 to 8. Release their claim first."
     expect cast.clara.send(Server.passages.remove(cast.passage(9).id, Seen.of(1))) fails e
       and e.message == "Someone is working on bars 9 to 16. Release their claim first."
 
@@ -220,7 +219,7 @@ test "work in hand can't be removed, and is freed on just that board when its ho
 
     expect cast.passage(1).stage == :to_proofread and cast.passage(9).stage == :to_transcribe
     expect other.passage(1).worker == "Cy"
-    cast.clara.send(removing_piece)
+    cast.clara.send(removal_of(cast.clara, cast.piece_id))
     expect cast.clara.send(Server.boards.mine())?.news.size == 0
   })
 }

@@ -32,14 +32,18 @@ view NewPiece() at "/new-piece" in Shell {
 
 view EditPiece(id: Text) at "/pieces/{id}/edit" in Shell {
   live details = await Server.pieces.to_edit(id)
+  live contents = await Server.pieces.contents(id)
   live decision = calls.deciding_on(@details)
   var draft = Draft.of(@details)
 
   fn remove() {
     title = @details.title
+
+    // This is taken before she's asked, since `contents` follows the work while she answers.
+    contents_at_press = calls.Seen.of(@contents)
     detail = "Its passages and their history go with it. This can't be undone."
     if await dialog.confirm("Remove {title}?", detail, accept: "Remove", is_destructive: true) {
-      await Server.pieces.remove(id, @decision.seen)
+      await Server.pieces.remove(id, @decision.seen, contents_at_press)
       router.push("/")
       toasts.show("{title} has been removed.")
     }
