@@ -1,11 +1,14 @@
 import calls { Edit, Seen }
 import test_tabs { css, open_tab }
 import server/scenarios { TestClient, becomes_true, wait }
+import ../share/stages { Move }
 import ./account { join_by_form, joined, signed_in }
 import ./boards { musician }
 import ./main { play }
 import ./passages { add_passages }
+import ./people
 import ./pieces { add_piece, Details, removal_of }
+import ./work { set_up }
 
 with scenarios
 
@@ -99,5 +102,64 @@ test "she declines someone and replaces her link, so they can't ask again" with 
     tab.click("Yes, replace")
     expect mal.send(asking) fails e and e.message.contains("Ask the musician for a new one.")
     expect clara.send(Server.team.mine()).asking.is_empty()
+  })
+}
+
+// The admin disables or enables the account that has this name.
+pub fn set_disabled(name: Str, is_disabled: Bool) {
+  admin = signed_in("admin")
+  person =
+    admin.send(Server.people.list()).first_where(it => it.name == name) else panic("no such name")
+  admin.send(Server.people.set_disabled(person.id, is_disabled))
+}
+
+test "she's told that a volunteer can't sign in, and what he holds, until he's enabled"
+    with test_tabs {
+  play(() => {
+    cast = set_up()
+    cast.bo.send(cast.call(:claim_transcription, 9))
+    (board, volunteers) = (cast.clara.open_tab("/"), cast.clara.open_tab("/volunteers"))
+    anns = cast.ann.open_tab("/")
+    anns.click("Clara's board")
+    set_disabled("Bo", true)
+    wait(2s)
+    expect board.texts(css(".reminders p")) == [
+      "You need two volunteers: one to transcribe, and another to proofread.",
+      "Bo can't sign in, and holds bars 9 to 16 of Nocturne.",
+    ]
+    expect volunteers.texts(css("li strong, li .badge")) == ["Ann", "Bo", "Can't sign in"]
+    expect volunteers.has_text(css("main"), "You need at least two volunteers")
+    expect anns.count(css(".reminders, .badge.danger")) == 0
+
+    releasing = cast.clara.open_tab("/", browser: "phone")
+    releasing.click("Open bars 9 to 16 of Nocturne to release the claim")
+    expect releasing.is_visible("Release: bars 9 to 16 of Nocturne")
+
+    set_disabled("Bo", false)
+    wait(2s)
+    expect board.count(css(".reminders")) == 0
+    expect volunteers.texts(css("li strong, li .badge")) == ["Ann", "Bo"]
+    expect not volunteers.has_text(css("main"), "You need at least two volunteers")
+    signed_in("Bo").send(cast.call(:deliver_transcription, 9))
+  })
+}
+
+test "a volunteer who can't sign in doesn't count as someone who could proofread" with test_tabs {
+  play(() => {
+    cast = set_up()
+    cy = volunteer(cast.clara, "Cy")
+    cast.transcribe(1)
+    moves: List<Move> = [
+      :claim_proofreading, :send_back, :claim_transcription, :deliver_transcription,
+    ]
+    for move in moves { cy.send(cast.call(move, 1, note: "I'll redo it.")) }
+    tab = cast.clara.open_tab("/")
+    expect tab.count(css(".reminders")) == 0
+
+    set_disabled("Bo", true)
+    wait(2s)
+    expect tab.texts(css(".reminders p")) == [
+      "All your volunteers who can sign in have transcribed bars 1 to 8 of Nocturne. Invite another to proofread.",
+    ]
   })
 }
