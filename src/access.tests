@@ -93,6 +93,23 @@ test "her volunteers can't tell what another told her when they asked" with scen
   })
 }
 
+test "her volunteers can't tell that one of them is disabled" with scenarios {
+  set_time_limit(5m)
+
+  // Signing in tells whoever has Cy's own password.
+  two_worlds.run(play, except: ["POST /_calls/account/sign_in"], worlds => {
+    (cast, admin, (cy, cy_id)) = (set_up(), signed_in("admin"), invited("cy"))
+    _ = enlist(cast.clara, cy)
+    cast.clara.send(Server.team.dismiss(cast.clara.send(Server.team.mine()).volunteers[1].id))
+
+    // Cy holds one passage, and is the only one who could proofread another.
+    cast.transcribe(1)
+    cy.send(cast.call(:claim_transcription, 9))
+    disabling = Server.people.set_disabled(cy_id, true)
+    _ = worlds.secretly(owner: admin, outsiders: [cast.ann], () => admin.post_call(disabling))
+  })
+}
+
 // List what a lower role may use after `except`, so that a route that's added later is refused too.
 const only_for_admins = """
   /_calls/people/* except /_calls/people/list /_calls/people/invite /_calls/people/withdraw

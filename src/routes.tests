@@ -1,24 +1,28 @@
 // Runs generated actions on the real server and on a plain model, which is written from NOTES.md
 // and shares none of the server's code. Each action has to be accepted by both or by neither, and
-// both have to mail the same people.
+// both have to mail the same people and remind her of the same things.
 import calls { Edit, Seen }
 import test_tabs { css }
 import server/scenarios { Checkpoint, TestClient, checkpoint, kill, start, wait }
 import ../share/bars { span, Span }
 import ../share/stages { Move, Stage }
+import ./account { signed_in }
 import ./boards
 import ./main { play }
 import ./passages
 import ./pieces { add_piece, Details, piece_has_changed }
 import ./reports { PieceReport }
-import ./team { enlist }
+import ./team { enlist, set_disabled, volunteer }
 import ./work { Cast, set_up }
 
 table Person | title: Str {
   clara      | "Clara"
   ann        | "Ann"
   bo         | "Bo"
+  cy         | "Cy"
 }
+
+type Volunteer = Person where it != :clara
 
 type SmallBar = Int where 1 <= it <= 10
 
@@ -30,8 +34,9 @@ type Action =
   | learn_up_to(SmallBar)
   | attempt(Person, Move, SmallBar)
   | advance(SmallBar, steps: SmallBar)  // by the usual moves, so that a run gets far
-  | dismiss_or_enlist(is_ann: Bool)
-  | leave(is_ann: Bool)
+  | dismiss_or_enlist(Volunteer)
+  | leave(Volunteer)
+  | disable_or_enable(Volunteer)
   | crash
 
 type Actions = List<Action> where it.size <= 24
@@ -45,13 +50,25 @@ data ModelPassage {
 }
 
 data Model {
+  clients: List<TestClient>,  // in the order of Person
   bar_count: Int = 8,
   place: Int = 0,
-  volunteers: List<Person> = [:ann, :bo],
+  volunteers: List<Person> = [:ann, :bo, :cy],
+  disabled: List<Person> = [],
   listed: List<ModelPassage> = [],
   mailed: List<Person> = [],  // once for each mail since the last comparison
   change_count: Int = 0,      // moves, and additions and removals of passages
 }
+
+// Clara has an empty waltz, and three volunteers.
+fn set_up_model() -> (Cast, Model) {
+  var cast = set_up()
+  model = Model { clients: [cast.clara, cast.ann, cast.bo, volunteer(cast.clara, "Cy")] }
+  cast.piece_id = add_piece(cast.clara, "Waltz", model.bar_count, pace: 2)
+  (cast, model)
+}
+
+fn Model.able_volunteers(self) -> List<Person> { @volunteers.filter(it => not @disabled.has(it)) }
 
 fn Model.position_of(self, bar: Int) -> Int? {
   @listed.find_where(it => it.first <= bar <= it.last)
@@ -83,7 +100,7 @@ fn Model.make(edit self, at: Int, who: Person, move: Move) -> Bool {
   holder = copy @listed[at].holder
   if not @listed[at].make(who, move) { return false }
   @change_count += 1
-  for person in [Person.clara] + @volunteers {
+  for person in [Person.clara] + @able_volunteers() {
     has_transcribed = @listed[at].history.has((person, :deliver_transcription))
     should_hear = match move {
       :claim_transcription | :claim_proofreading => false
@@ -112,7 +129,32 @@ fn Model.outlook(self) -> (Int, Span?) {
   (ready, span(bar, last))
 }
 
-fn client(cast: Cast, who: Person) -> TestClient { copy [cast.clara, cast.ann, cast.bo][Int(who)] }
+fn Model.reminders(self) -> List<Text> {
+  able = @able_volunteers()
+  var sentences = List<Text>()
+  if able.size < 2 {
+    sentences.push("You need two volunteers: one to transcribe, and another to proofread.")
+  }
+
+  for it in @listed {
+    name = "{span(it.first, it.last).words()} of Waltz"
+    if it.holder is some(who) and @disabled.has(who) {
+      sentences.push("{who.title} can't sign in, and holds {name}.")
+    }
+
+    have_all_transcribed = able.all(who => it.history.has((who, :deliver_transcription)))
+    if able.size >= 2 and it.stage == :to_proofread and have_all_transcribed {
+      which = if able == @volunteers { "" } else { " who can sign in" }
+      sentences.push(
+        "All your volunteers{which} have transcribed {name}. Invite another to proofread."
+      )
+    }
+  }
+
+  sentences
+}
+
+fn Model.client(self, who: Person) -> TestClient { copy @clients[Int(who)] }
 fn report(cast: Cast) -> PieceReport { cast.clara.send(Server.boards.piece(cast.piece_id)) }
 
 // A 500, as from a broken rule, doesn't count as a refusal.
@@ -124,8 +166,8 @@ fn is_accepted<T: Owned>(caller: TestClient, call: calls.ExportCall<T>) -> Bool 
 
 fn Model.try_move(edit self, cast: Cast, who: Person, move: Move, bar: Int) {
   at = @position_of(bar) else return
-  is_allowed = (who == :clara or @volunteers.has(who)) and @make(at, who, move)
-  expect is_accepted(client(cast, who), cast.call(move, bar, note: "See bar 3.")) == is_allowed
+  is_allowed = (who == :clara or @able_volunteers().has(who)) and @make(at, who, move)
+  expect is_accepted(@client(who), cast.call(move, bar, note: "See bar 3.")) == is_allowed
 }
 
 fn Model.act(edit self, cast: Cast, action: Action) {
@@ -165,8 +207,9 @@ fn Model.act(edit self, cast: Cast, action: Action) {
     :advance(bar, steps) => for (who, move) in usual_moves[..steps] {
       @try_move(cast, who, move, bar)
     }
-    :dismiss_or_enlist(is_ann) => @dismiss_or_enlist(cast, if is_ann { :ann } else { :bo })
-    :leave(is_ann) => @leave(cast, if is_ann { :ann } else { :bo })
+    :dismiss_or_enlist(who) => @dismiss_or_enlist(cast, who)
+    :leave(who) => @leave(cast, who)
+    :disable_or_enable(who) => @disable_or_enable(who)
     :crash => {
       kill()
       start([])
@@ -183,7 +226,8 @@ const usual_moves: List<(Person, Move)> = [
 
 fn Model.dismiss_or_enlist(edit self, cast: Cast, who: Person) {
   if not @volunteers.has(who) {
-    _ = enlist(cast.clara, client(cast, who))
+    if @disabled.has(who) { return }  // They can't ask.
+    _ = enlist(cast.clara, @client(who))
     @mailed.extend([:clara, who])
     return @volunteers.push(who)
   }
@@ -195,8 +239,16 @@ fn Model.dismiss_or_enlist(edit self, cast: Cast, who: Person) {
 }
 
 fn Model.leave(edit self, cast: Cast, who: Person) {
-  client(cast, who).send(Server.team.leave(report(cast).musician_id))
-  @take_off_board(who, who)
+  can_sign_in = not @disabled.has(who)
+  expect is_accepted(@client(who), Server.team.leave(report(cast).musician_id)) == can_sign_in
+  if can_sign_in { @take_off_board(who, who) }
+}
+
+fn Model.disable_or_enable(edit self, who: Person) {
+  set_disabled(who.title, not @disabled.has(who))
+  if not @disabled.has(who) { return @disabled.push(who) }
+  @disabled.retain(it => it != who)
+  @clients[Int(who)] = signed_in(who.title)
 }
 
 fn Model.take_off_board(edit self, who: Person, actor: Person) {
@@ -223,18 +275,20 @@ fn Model.compare(self, cast: Cast) {
     == @listed.sorted_by(it => it.first).map(it => (span(it.first, it.last), it.stage))
 }
 
-test "the server agrees with a plain model of one piece" (actions: Actions) with scenarios {
+test "the server agrees with a plain model of one piece" (actions: Actions)
+    with scenarios, test_tabs {
   set_time_limit(5m)
   play(() => {
-    var cast = set_up(), model = Model {}
-    cast.piece_id = add_piece(cast.clara, "Waltz", model.bar_count, pace: 2)
+    var (cast, model) = set_up_model()
     opening: List<Action> = [:add(1, 6), :advance(1, 4), :advance(3, 3), :advance(5, 1)]
+    tab = cast.clara.open_tab("/")
     wait(20s)  // for the mail from setting up
     for action in opening + actions {
       since = checkpoint()
       model.act(cast, action)
       model.compare(cast)
       model.compare_mail(since)
+      expect tab.texts(css(".reminders p")).sorted() == model.reminders().sorted()
     }
 
     for passage in model.listed {
@@ -253,8 +307,7 @@ type FewActions = List<Action> where it.size <= 4 and it.all(action => action is
 // Her screen is open for `earlier`, and `meanwhile` comes between her press and her answer.
 fn check_removal(earlier: [Action], meanwhile: [Action], is_heard: Bool) {
   play(() => {
-    var cast = set_up(), model = Model {}
-    cast.piece_id = add_piece(cast.clara, "Waltz", model.bar_count, pace: 2)
+    var (cast, model) = set_up_model()
     model.act(cast, :add(1, 6))
     model.act(cast, :advance(1, 4))
     tab = cast.clara.open_tab("/pieces/{cast.piece_id}/edit")
@@ -277,7 +330,10 @@ fn check_removal(earlier: [Action], meanwhile: [Action], is_heard: Bool) {
     }
 
     is_held = model.listed.any(it => it.holder is not none)
-    if is_held { expect tab.has_text(css("body"), "Release their claim first.") }
+    if is_held {
+      expect tab.has_text(css("body"), "Release their claim first.")
+    }
+
     expect is_accepted(cast.clara, Server.boards.piece(cast.piece_id)) == is_held
   })
 }
@@ -295,7 +351,7 @@ test "a removal is stopped even by changes that leave the piece looking the same
     with scenarios, test_tabs {
   meanwhile: List<Action> = each(
     [:advance(3, 1), :attempt(:ann, :release, 3)],
-    [:advance(3, 1), :leave(is_ann: true)],
+    [:advance(3, 1), :leave(:ann)],
     [:attempt(:clara, :reopen, 1), :advance(1, 4)],
     [:add(7, 8), :remove(7)],
     [:remove(3), :add(3, 4)],
