@@ -6,7 +6,6 @@
 - **Is there one musician?** We let anyone start a board, and let a volunteer help several musicians.
 - **May she proofread on her own board?** We took it that she may not, since the brief gives that work to volunteers. She may volunteer on someone else's.
 - **Does braille that was never marked delivered count as someone's own transcription?** We took it that it doesn't, since the work happens elsewhere. So someone may proofread bars that they worked on if their claim was released first, if she has removed the passage and added its bars again, or if she has let in a second account of theirs. Barring everyone who ever claimed a passage would stop the first, but would often leave a team of two with no proofreader.
-- **Should a disabled account come off her board?** It stays, keeps its claims and counts toward her two volunteers, and she isn't told. So she may wait for someone who can't sign in. Taking it off would let staff change her board.
 - **Should more people be emailed?** A volunteer whom she removes isn't told, and may go on working. Other volunteers aren't told when a passage is added, released or sent back, so one that's sent back after its transcriber has left is mailed to nobody.
 - **Should a piece be named with its composer?** The forecast, the mail and a volunteer's lists give only the title, so two pieces called Prelude sound the same. For now she has to tell them apart in their titles.
 
@@ -56,6 +55,7 @@
 - Removing a piece is refused if any of its passages has had a move, or been added or removed, since she pressed Remove, or if her screen was behind when she did. She can then press it again. It's also refused while someone holds a passage, and once if the piece has been edited since she opened it.
 - A passage's history is shown 100 moves at a time, with a link to the earlier ones.
 - Someone who asks to help shows the musician their email address. Other volunteers see only their name.
+- A disabled volunteer stays on her board and keeps their claims, since staff mustn't change her board. Until they're enabled, they don't count toward her two volunteers or as someone who could proofread. Her Volunteers screen marks them, and her board lists each passage that they hold. Other volunteers aren't told, and someone who has only asked to help isn't marked.
 - She can replace her invitation link, which stops the old one and keeps her volunteers.
 - A passage that a proofreader sends back is free for any volunteer to correct.
 - A passage in which she reports a problem stops counting as her material until it has been proofread again.

@@ -80,12 +80,21 @@ pub fn Viewer.volunteer_ids(self, db: State) -> List<Text> {
   db.volunteers.all().under(@musician_id()).keys().map(key => key.1)
 }
 
+// Only the musician is told that one of her volunteers can't sign in.
+pub fn Viewer.knows_is_disabled(self, db: State, volunteer_id: Text) -> Bool {
+  @is_musician() and db.disabled.has(volunteer_id)
+}
+
+pub fn Viewer.disabled_ids(self, db: State) -> List<Text> {
+  @volunteer_ids(db).filter(id => @knows_is_disabled(db, id))
+}
+
 // Volunteers aren't told that anyone is asking.
 pub fn Viewer.asking_count(self, db: State) -> Int {
   if @is_musician() { db.requests.count_under(@musician_id()) } else { 0 }
 }
 
-pub data OwnTeam { invitation_code: Text, volunteers: Map<Text, Offer>, asking: Map<Text, Offer> }
+pub data OwnTeam { invitation_code: Text, volunteers: Map<Text, Offer>, disabled_ids: List<Text>, asking: Map<Text, Offer> }
 
 // Only the musician sees her link, and what people told her when they asked.
 pub fn own_team(db: State, user: User) -> OwnTeam {
@@ -93,6 +102,7 @@ pub fn own_team(db: State, user: User) -> OwnTeam {
   OwnTeam {
     invitation_code: db.boards.get(user.id)?.invitation_code else panic("she has a board"),
     volunteers: viewer.offers_in(db.volunteers),
+    disabled_ids: viewer.disabled_ids(db),
     asking: viewer.offers_in(db.requests),
   }
 }

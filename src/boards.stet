@@ -14,6 +14,7 @@ pub data BoardReport {
   musician: Text,
   is_mine: Bool,
   volunteer_count: Int,
+  disabled_count: Int,  // how many of those can't sign in, which only she is told
   asking_count: Int,
   pieces: List<PieceReport>,
   first_stop: PieceReport?,
@@ -130,6 +131,7 @@ export query passage(user: User, db: State, id: Text, cursor: Text = "") -> Pass
       and (not db.is_valid()
         or (db.piece_on(it.musician_id, it.piece_id) is some(whole)
           and true_reports.is_true_passage(
+            db,
             result.passage,
             actor_for(user.id, it.musician_id),
             whole,
@@ -160,6 +162,7 @@ fn report_on(db: State, viewer: Viewer) -> BoardReport {
     musician: account.name_of(db, viewer.musician_id()),
     is_mine: viewer.is_musician(),
     volunteer_count: viewer.volunteer_ids(db).size,
+    disabled_count: viewer.disabled_ids(db).size,
     asking_count: viewer.asking_count(db),
     first_stop: reports.first_to_stop(listed),
     pieces: listed,

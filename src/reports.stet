@@ -21,7 +21,8 @@ pub data PassageReport {
   worker: Text,  // The name of its holder, or of its proofreader once it's finished, or else "".
   is_my_work: Bool,
   is_my_transcription: Bool,
-  lacks_proofreader: Bool,  // It waits for one, but every volunteer has transcribed it.
+  is_holder_disabled: Bool,  // It's always false for a volunteer, who isn't told.
+  lacks_proofreader: Bool,  // It waits for one, but everyone who could has transcribed it.
   handover: Entry?,         // the last move that passed it on, whose note is for whoever comes next
   moves: List<Move>,        // those that the viewer may make
 }
@@ -78,7 +79,7 @@ fn on_passages(
 
   claim every it in result {
     passages.get(it.id) is some(passage)
-      and true_reports.is_true_passage(it, viewer.actor, piece, passage)
+      and true_reports.is_true_passage(db, it, viewer.actor, piece, passage)
   }
 
   claim every i in 1..result.size { result[i - 1].bars.first <= result[i].bars.first }
@@ -96,7 +97,7 @@ pub fn on_passage(
   id: Text,
   passage: Passage,
 ) -> PassageReport {
-  claim result.id == id and true_reports.is_true_passage(result, viewer.actor, piece, passage)
+  claim result.id == id and true_reports.is_true_passage(db, result, viewer.actor, piece, passage)
 
   Passage { revision, bars, progress, moved_at, .. } = passage
   PassageReport {
@@ -110,8 +111,11 @@ pub fn on_passage(
     worker: account.name_of(db, progress.worker_id else ""),
     is_my_work: progress.worker_id == viewer.actor.id,
     is_my_transcription: progress.transcriber_ids.has(viewer.actor.id),
+    is_holder_disabled: progress.holder_id() is some(holder_id) and viewer.knows_is_disabled(db, holder_id),
     lacks_proofreader: progress.stage == :to_proofread
-      and viewer.volunteer_ids(db).all(it => progress.transcriber_ids.has(it)),
+      and viewer.volunteer_ids(db).all(it => {
+        progress.transcriber_ids.has(it) or viewer.knows_is_disabled(db, it)
+      }),
     handover: viewer.last_handover(db, id).map(event => Entry.of(db, event)),
     moves: Move.all.filter(move => progress.refusal(viewer.actor, move) is none),
   }

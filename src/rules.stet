@@ -10,7 +10,8 @@ pub State is saved_state.Stored {
   // This runs after every change, whichever mutation, job or sign-up made it. If a rule is broken,
   // nothing is saved. Those with `proved require` are also proved for every mutation.
   fn rules(before: State, after: State, edit tx: saved_state.Tx) {
-    State { names, wants_mail, boards, requests, volunteers, pieces, passages, events } = after
+    State { names, wants_mail, disabled, boards, requests, volunteers, pieces, passages, events } =
+      after
     user_id = copy tx.user_id
 
     own_name = names.all_changes(before.names, (id, _, _) => id == user_id)
@@ -23,6 +24,12 @@ pub State is saved_state.Stored {
       "each person chooses whether they're emailed",
       wants_mail.all_changes(before.wants_mail, (id, _, _) => id == user_id),
     )
+
+    is_true_copy = disabled.all_changes(before.disabled, (id, _, now) => {
+      (now is not none) == (tx.members.get(id)?.disabled == true)
+    })
+
+    tx.guard_rule("an account is only listed as disabled while it is", is_true_copy)
 
     kept_boards = tx.keeps_rule(
       "only she can start or change her board",

@@ -114,6 +114,10 @@ pub type State {
   // By user id. Show these to others, and not email addresses.
   pub names: store.Table<Text, UserName> = store.Table(),
   pub wants_mail: store.Table<Text, Bool> = store.Table(),  // by user id, for those who have chosen
+
+  // The ids of the accounts that are disabled. It's a copy, which people.stet keeps, since a query
+  // that follows the State's changes can't read the accounts.
+  pub disabled: store.Table<Text, ()> = store.Table(),
   pub boards: store.Table<Text, Board, store.InMemory, BoardIndexes> = store.Table(),
   pub requests: Offers = store.Table(),    // those that she hasn't answered
   pub volunteers: Offers = store.Table(),  // those that she has accepted

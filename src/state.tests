@@ -75,6 +75,11 @@ test "each person chooses whether they're emailed" {
   expect broken_rule("bo", db => db.wants_mail.put("ann", false)) is not none
 }
 
+test "an account is only listed as disabled while it is" {
+  expect broken_rule("bo", Role.admin.rank(), db => db.disabled.put("ann", ()))
+    == "an account is only listed as disabled while it is"
+}
+
 test "only she can start or change her board" {
   board = Board { invitation_code: "another" }
   expect broken_rule("clara", db => db.boards.put("clara", board)) is none

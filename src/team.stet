@@ -10,7 +10,13 @@ import ./work
 
 pub data Invitation { musician: Text, standing: Standing }
 pub data Helper { key id: Text, name: Text, email: Text, message: Text }
-pub data Team { invitation_code: Text, volunteers: List<Helper>, asking: List<Helper> }
+
+pub data Team {
+  invitation_code: Text,
+  volunteers: List<Helper>,
+  disabled_ids: List<Text>,  // those of her volunteers who can't sign in
+  asking: List<Helper>,
+}
 
 // ## For a volunteer
 
@@ -41,6 +47,7 @@ export query mine(user: User, db: State) -> Team {
   Team {
     invitation_code: people.invitation_code,
     volunteers: helpers(db, people.volunteers),
+    disabled_ids: people.disabled_ids,
     asking: helpers(db, people.asking),
   }
 }

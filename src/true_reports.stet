@@ -64,7 +64,7 @@ pub spec fn is_true_piece(db: State, actor: Actor, report: PieceReport) -> Bool 
     })
     and every listed in report.passages {
       its_passage(db, report, listed.id) is some(passage)
-        and is_true_passage(listed, actor, piece, passage)
+        and is_true_passage(db, listed, actor, piece, passage)
     }
 }
 
@@ -107,6 +107,7 @@ pub spec fn has_each_passage(db: State, report: PieceReport) -> Bool {
 }
 
 pub spec fn is_true_passage(
+  db: State,
   report: PassageReport,
   actor: Actor,
   piece: Piece,
@@ -117,9 +118,16 @@ pub spec fn is_true_passage(
     and report.need == runway.need(piece, passage.bars)
     and report.need_as_of == piece.place_recorded_at
     and report.is_my_work == (passage.progress.worker_id == actor.id)
+    and report.is_holder_disabled == (actor.part == :musician and has_disabled_holder(db, passage))
     and every move: Move {
       report.moves.has(move) == (passage.progress.refusal(actor, move) is none)
     }
+}
+
+spec fn has_disabled_holder(db: State, passage: Passage) -> Bool {
+  (passage.progress.stage is :transcribing | :proofreading)
+    and passage.progress.worker_id is some(id)
+    and db.disabled.row(id) is not none
 }
 
 spec fn its_passage(db: State, report: PieceReport, id: Text) -> Passage? {

@@ -12,6 +12,23 @@ pub view Reminders(board: BoardReport) {
       </div>
     </div>
   }
+  if board.pieces.any(piece => piece.passages.any(it => it.is_holder_disabled)) {
+    <DisabledHolders board={board}/>
+  }
+}
+
+view DisabledHolders(board: BoardReport) {
+  <div class="alert reminders">
+    <div class="stack">
+      for piece in board.pieces {
+        for passage in piece.passages if passage.is_holder_disabled {
+          name = "{passage.bars.words()} of {piece.details.title}"
+          <p>"{passage.worker} can't sign in, and holds {name}."</p>
+          <a href="/passages/{passage.id}">"Open {name} to release the claim"</a>
+        }
+      }
+    </div>
+  </div>
 }
 
 fn reminders(board: BoardReport) -> List<Text> {
@@ -20,15 +37,16 @@ fn reminders(board: BoardReport) -> List<Text> {
     sentences.push("{board.asking_count.with_noun("person is", "people are")} asking to help.")
   }
 
-  if board.volunteer_count < 2 {
+  if board.volunteer_count - board.disabled_count < 2 {
     sentences.push("You need two volunteers: one to transcribe, and another to proofread.")
     return sentences
   }
 
+  who = if board.disabled_count > 0 { "volunteers who can sign in" } else { "volunteers" }
   for piece in board.pieces {
     for passage in piece.passages.filter(it => it.lacks_proofreader) {
       name = "{passage.bars.words()} of {piece.details.title}"
-      sentences.push("All your volunteers have transcribed {name}. Invite another to proofread.")
+      sentences.push("All your {who} have transcribed {name}. Invite another to proofread.")
     }
   }
 

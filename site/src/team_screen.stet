@@ -20,12 +20,12 @@ view TeamScreen() at "/volunteers" in Shell {
   }
   <section tabindex="-1">
     <h2>"On your board"</h2>
-    if @people.volunteers.size < 2 {
+    if @people.volunteers.size - @people.disabled_ids.size < 2 {
       <p>"You need at least two volunteers, since nobody proofreads their own transcription."</p>
     }
     if not @people.volunteers.is_empty() {
       <ul class="list">
-        for person in @people.volunteers { <Volunteer person={person}/> }
+        for person in @people.volunteers { <Volunteer person={person} is_disabled={@people.disabled_ids.has(person.id)}/> }
       </ul>
     }
   </section>
@@ -52,9 +52,9 @@ view Request(person: Helper) {
   </li>
 }
 
-view Volunteer(person: Helper) {
+view Volunteer(person: Helper, is_disabled: Bool) {
   <li>
-    <About person={person}/>
+    <About person={person} is_disabled={is_disabled}/>
     <button
       class="ghost"
       aria-label="Remove {person.name}"
@@ -75,9 +75,10 @@ view Volunteer(person: Helper) {
   </li>
 }
 
-view About(person: Helper) {
+view About(person: Helper, is_disabled: Bool = false) {
   <div>
     <strong>{person.name}</strong>
+    if is_disabled { " " <span class="badge danger">"Can't sign in"</span> }
     <small>{person.email}</small>
     if not person.message.is_blank() { <p class="note">{person.message}</p> }
   </div>
