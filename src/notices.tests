@@ -6,7 +6,7 @@ import ./main { play }
 import ./passages { add_passages }
 import ./people
 import ./pieces { add_piece }
-import ./team
+import ./team { set_disabled, volunteer }
 import ./work { set_up }
 
 with scenarios
@@ -116,5 +116,39 @@ test "a title with accents and a line break is still mailed" {
     since = quiet_moment()
     cast.transcribe(1)
     expect mail_to("Bo", since).size == 1 and mail_to("mal", since) == []
+  })
+}
+
+test "a passage that's sent back goes to everyone else if its transcriber can't correct it" {
+  fate = each("stays", "stays with mail off", "leaves", "disabled")
+  play(() => {
+    cast = set_up()
+    _ = volunteer(cast.clara, "Cy")
+    cast.transcribe(1)
+    cast.bo.send(cast.call(:claim_proofreading, 1))
+    if fate == "stays with mail off" { cast.ann.send(Server.notices.set_wanted(false)) }
+    if fate == "leaves" {
+      cast.ann.send(Server.team.leave(cast.ann.send(Server.boards.my_musicians())[0].id))
+    }
+
+    if fate == "disabled" { set_disabled("Ann", true) }
+    since = quiet_moment()
+    cast.bo.send(cast.call(:send_back, 1, note: "See bar 3."))
+    told: List<Text> = match fate {
+      "stays" => ["Ann"]
+      "stays with mail off" => []
+      else => ["Clara", "Cy"]
+    }
+
+    for name in ["Clara", "Ann", "Bo", "Cy"] {
+      expect mail_to(name, since)
+        == (if told.has(name) {
+          ["Bo sent bars 1 to 8 of Nocturne back to be corrected."]
+        } else {
+          []
+        })
+    }
+
+    expect since.places_reached("Their note: See bar 3.").size == told.size
   })
 }
