@@ -100,13 +100,15 @@ fn Model.make(edit self, at: Int, who: Person, move: Move) -> Bool {
   holder = copy @listed[at].holder
   if not @listed[at].make(who, move) { return false }
   @change_count += 1
+  has_its_transcriber =
+    @able_volunteers().any(it => @listed[at].history.has((it, :deliver_transcription)))
   for person in [Person.clara] + @able_volunteers() {
     has_transcribed = @listed[at].history.has((person, :deliver_transcription))
     should_hear = match move {
       :claim_transcription | :claim_proofreading => false
       :deliver_transcription | :reopen => person != :clara and not has_transcribed
       :deliver_proofreading => person == :clara
-      :send_back => has_transcribed
+      :send_back => if has_its_transcriber { has_transcribed } else { person != who }
       :release => if who == :clara { holder == person } else { person == :clara }
     }
 
