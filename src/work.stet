@@ -130,19 +130,21 @@ fn announce(
   title = viewer.title_of(db, passage.piece_id) else panic("every passage is in a piece")
   sentence = move.sentence(account.name_of(db, tx.user_id), "{passage.bars.words()} of {title}")
   notice = Notice { musician_id: passage.musician_id, sentence, note, passage_id: id }
-  for person_id in concerned_by(move, passage, viewer.volunteer_ids(db)) {
+  for person_id in concerned_by(db, move, passage, viewer.volunteer_ids(db)) {
     if person_id != tx.user_id { notices.send(edit tx, person_id, notice) }
   }
 }
 
 // Who should hear of a move, given the passage as it was before.
-fn concerned_by(move: Move, passage: Passage, volunteer_ids: [Text]) -> List<Text> {
+fn concerned_by(db: State, move: Move, passage: Passage, volunteer_ids: [Text]) -> List<Text> {
   transcriber_ids = passage.progress.transcriber_ids
+  able_ids = volunteer_ids.filter(id => not db.disabled.has(id))
   match move {
     :claim_transcription | :claim_proofreading => []
     :deliver_transcription | :reopen => volunteer_ids.filter(id => not transcriber_ids.has(id))
     :deliver_proofreading => [passage.musician_id]
-    :send_back => transcriber_ids
+    :send_back if able_ids.any(id => transcriber_ids.has(id)) => transcriber_ids
+    :send_back => able_ids + [passage.musician_id]
     :release => volunteer_ids.filter(id => passage.progress.worker_id == id) + [passage.musician_id]
   }
 }
