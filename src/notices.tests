@@ -1,3 +1,4 @@
+import tasks
 import test_tabs
 import server/scenarios { Checkpoint, checkpoint, last_as_reply, set_peer, wait }
 import ./account { signed_in }
@@ -150,5 +151,29 @@ test "a passage that's sent back goes to everyone else if its transcriber can't 
     }
 
     expect since.places_reached("Their note: See bar 3.").size == told.size
+  })
+}
+
+const removal =
+  "Clara has removed you from their board. Any passages that you held have been released."
+
+test "a volunteer whom she removes gets one email, which names no piece or passage" {
+  play(() => {
+    cast = set_up()
+    for bar in [1, 9] { cast.bo.send(cast.call(:claim_transcription, bar)) }
+    dismissing = Server.team.dismiss(cast.clara.send(Server.team.mine()).volunteers[1].id)
+    since = quiet_moment()
+    _ = simulate(only: [], () => tasks.map_index(2, _ => cast.clara.post_call(dismissing)))
+    expect cast.passage(1).stage == :to_transcribe and cast.passage(9).stage == :to_transcribe
+    expect mail_to("Bo", since) == [removal]
+
+    sent = last_as_reply(since.outgoing_calls("MAIL Bo@example.com"))
+    expect sent.header("subject") == removal
+    expect sent.body.lines().filter(it => not it.is_blank())
+      == [removal, "https://app.example", "You can turn these emails off under Account."]
+
+    cast.clara.send(dismissing)
+    wait(20s)
+    expect since.outgoing_calls("MAIL").size == 1
   })
 }
