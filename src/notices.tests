@@ -1,13 +1,13 @@
 import tasks
 import test_tabs
-import server/scenarios { Checkpoint, checkpoint, last_as_reply, set_peer, wait }
+import server/scenarios { Checkpoint, checkpoint, kill, last_as_reply, set_peer, start, wait }
 import ./account { signed_in }
 import ./boards
 import ./main { play }
 import ./passages { add_passages }
 import ./people
 import ./pieces { add_piece }
-import ./team { set_disabled, volunteer }
+import ./team { code_of, set_disabled, volunteer }
 import ./work { set_up }
 
 with scenarios
@@ -154,7 +154,7 @@ test "a passage that's sent back goes to everyone else if its transcriber can't 
   })
 }
 
-const removal =
+pub const removal =
   "Clara has removed you from their board. Any passages that you held have been released."
 
 test "a volunteer whom she removes gets one email, which names no piece or passage" {
@@ -175,5 +175,42 @@ test "a volunteer whom she removes gets one email, which names no piece or passa
     cast.clara.send(dismissing)
     wait(20s)
     expect since.outgoing_calls("MAIL").size == 1
+  })
+}
+
+test "someone who's off her board is only ever mailed that she removed them" {
+  (way, is_wanted, is_relay_down) = (each("removed", "leaves", "declined"), each(true, false), each(false, true))
+  play(() => {
+    cast = set_up()
+    bo_id = copy cast.clara.send(Server.team.mine()).volunteers[1].id
+    board_id = copy cast.bo.send(Server.boards.my_musicians())[0].id
+    cast.bo.send(Server.notices.set_wanted(is_wanted))
+    cast.bo.send(cast.call(:claim_transcription, 9))
+    since = quiet_moment()
+    if is_relay_down {
+      set_peer("smtp", :down, optional: true)
+      cast.transcribe(1)
+    }
+
+    if way == "removed" {
+      cast.clara.send(Server.team.dismiss(bo_id))
+    } else {
+      cast.bo.send(Server.team.leave(board_id))
+    }
+
+    if way == "declined" {
+      cast.bo.send(Server.team.ask(code_of(cast.clara), ""))
+      cast.clara.send(Server.team.decline(bo_id))
+    }
+
+    cast.transcribe(17)
+    if is_relay_down {
+      kill()
+      start([])
+      set_peer("smtp", :ok)
+      wait(15m)
+    }
+
+    expect mail_to("Bo", since) == (if way == "removed" and is_wanted { [removal] } else { [] })
   })
 }

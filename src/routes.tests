@@ -9,6 +9,7 @@ import ../share/stages { Move, Stage }
 import ./account { signed_in }
 import ./boards
 import ./main { play }
+import ./notices { removal }
 import ./passages
 import ./pieces { add_piece, Details, piece_has_changed }
 import ./reports { PieceReport }
@@ -238,6 +239,7 @@ fn Model.dismiss_or_enlist(edit self, cast: Cast, who: Person) {
   helper = helpers.first_where(it => it.name == who.title) else panic("they're on her team")
   cast.clara.send(Server.team.dismiss(helper.id))
   @take_off_board(who, :clara)
+  if not @disabled.has(who) { @mailed.push(who) }
 }
 
 fn Model.leave(edit self, cast: Cast, who: Person) {
@@ -265,6 +267,11 @@ fn Model.compare_mail(edit self, since: Checkpoint) {
   for person in Person.all {
     sent = since.outgoing_calls("MAIL {person.title}@example.com")
     expect (person, sent.size) == (person, @mailed.count(it => it == person))
+    if person != :clara and not @volunteers.has(person) {
+      expect sent.all(
+        it => it.contains(removal) and not it.contains("Waltz") and not it.contains("/passages/")
+      )
+    }
   }
 
   @mailed.clear()
