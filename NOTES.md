@@ -6,7 +6,6 @@
 - **Is there one musician?** We let anyone start a board, and let a volunteer help several musicians.
 - **May she proofread on her own board?** We took it that she may not, since the brief gives that work to volunteers. She may volunteer on someone else's.
 - **Does braille that was never marked delivered count as someone's own transcription?** We took it that it doesn't, since the work happens elsewhere. So someone may proofread bars that they worked on if their claim was released first, if she has removed the passage and added its bars again, or if she has let in a second account of theirs. Barring everyone who ever claimed a passage would stop the first, but would often leave a team of two with no proofreader.
-- **Should more people be emailed?** A volunteer whom she removes isn't told, and may go on working. Other volunteers aren't told when a passage is added, released or sent back, so one that's sent back after its transcriber has left is mailed to nobody.
 - **Should a piece be named with its composer?** The forecast, the mail and a volunteer's lists give only the title, so two pieces called Prelude sound the same. For now she has to tell them apart in their titles.
 
 ## Rules that always hold
@@ -35,7 +34,7 @@
 
 ### The team
 10. Only she can let a volunteer in, and only one who has asked.
-11. Nobody but she and her volunteers can see her board or work on it. Someone who has left holds none of her passages.
+11. Nobody but she and her volunteers can see her board or work on it. Someone who has left holds none of her passages, and learns nothing more about them or her pieces.
 
 ### The history
 12. Every move is recorded once, under the name of whoever made it, with the time and their note. Nothing else is recorded.
@@ -66,4 +65,5 @@
 - Volunteers are offered passages in the order that they'll be reached. Those of pieces for later come next, and last those that she has learned without.
 - She's emailed when someone asks to help, or proofreads or releases a passage, including each one that they release by leaving. Volunteers are emailed when they're let in, when a transcription or a problem report arrives that they may proofread, and when she releases their claim, unless that's by removing them.
 - A passage that's sent back is mailed to its transcribers, even if they've turned mail off and so get none. If none of them is both on the board and able to sign in at that moment, it's mailed to her and her other volunteers instead, but not the sender.
+- A volunteer whom she removes gets one email that says so, and names no piece or passage. Other mail that was waiting for them is dropped. Someone who leaves, or whose request is declined, gets none.
 - Anyone can turn their mail off, and a disabled account gets none. Nobody is emailed about anything else on a board.

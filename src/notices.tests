@@ -75,7 +75,7 @@ test "she hears of each passage that a volunteer gives up by leaving" {
   })
 }
 
-test "nothing is mailed to someone who has turned it off, or has been removed" with test_tabs {
+test "no move is mailed to someone who has turned it off, or has been removed" with test_tabs {
   play(() => {
     cast = set_up()
     cast.bo.open_tab("/account").click("Email me when something needs my attention")
@@ -84,7 +84,7 @@ test "nothing is mailed to someone who has turned it off, or has been removed" w
     cast.clara.send(Server.team.dismiss(cast.clara.send(Server.team.mine()).volunteers[0].id))
     cast.bo.send(cast.call(:claim_proofreading, 1))
     cast.bo.send(cast.call(:send_back, 1, note: "See bar 3."))
-    expect mail_to("Ann", since) == [] and mail_to("Bo", since) == []
+    expect mail_to("Ann", since) == [removal] and mail_to("Bo", since) == []
   })
 }
 
@@ -179,7 +179,8 @@ test "a volunteer whom she removes gets one email, which names no piece or passa
 }
 
 test "someone who's off her board is only ever mailed that she removed them" {
-  (way, is_wanted, is_relay_down) = (each("removed", "leaves", "declined"), each(true, false), each(false, true))
+  (way, is_wanted, is_relay_down) =
+    (each("removed", "leaves", "declined"), each(true, false), each(false, true))
   play(() => {
     cast = set_up()
     bo_id = copy cast.clara.send(Server.team.mine()).volunteers[1].id

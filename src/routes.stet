@@ -35,6 +35,7 @@ pub fn add(edit router: backend.Router) {
   router.background(() => account_mail.send_codes(database))
   router.background(() => account_mail.send_links(database))
   router.background(() => notices.deliver())
+  router.background(() => notices.deliver_removals())
 }
 
 // Says who sent each request.

@@ -82,7 +82,9 @@ export mutation decline(user: User, edit db: State, person_id: Text) {
 }
 
 export mutation dismiss(user: User, edit db: State, edit tx: Tx, person_id: Text) {
+  if not db.volunteers.has((user.id, person_id)) { return }
   take_off_board(edit db, edit tx, user, user.id, person_id)
+  notices.send_removal(edit tx, person_id, user.id)
 }
 
 export mutation replace_link(user: User, edit db: State, edit tx: Tx) {
