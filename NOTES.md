@@ -1,12 +1,7 @@
 # Notes
 
 ## Open questions
-- **Does she learn several pieces side by side, or one after another?** We took it to be side by side. So each piece has its own place and its own pace, since a fugue goes slower than a waltz. The days that she has left are those of the piece whose gap she'll reach first, and days are never added up across pieces.
-- **Should her place move on by itself as days pass?** We took it that it shouldn't, since only she may change it. Days are days of practice from the place that she last recorded, and her volunteers are told how long ago that was.
-- **Is there one musician?** We let anyone start a board, and let a volunteer help several musicians.
-- **May she proofread on her own board?** We took it that she may not, since the brief gives that work to volunteers. She may volunteer on someone else's.
-- **Does braille that was never marked delivered count as someone's own transcription?** We took it that it doesn't, since the work happens elsewhere. So someone may proofread bars that they worked on if their claim was released first, if she has removed the passage and added its bars again, or if she has let in a second account of theirs. Barring everyone who ever claimed a passage would stop the first, but would often leave a team of two with no proofreader.
-- **Should a piece be named with its composer?** The forecast, the mail and a volunteer's lists give only the title, so two pieces called Prelude sound the same. For now she has to tell them apart in their titles.
+- **Should the owner of a board that's too large to send have a way to shrink it?** A board that was saved with 2,000 pieces of 200 passages keeps everything, and its volunteers can leave. But its own screen still won't open, so she can only reach a piece to remove it by a link that she already has.
 
 ## Rules that always hold
 
@@ -46,6 +41,11 @@
 16. However large or many the boards that someone helps on, they can open their own board, and reach Leave for each of the others.
 
 ## Other rules
+- There are many musicians. Anyone may start a board, and a volunteer may help several.
+- She learns her pieces side by side, so each has its own place and pace. The days that she has left are those of the piece whose gap she'll reach first, and are never added up across pieces.
+- Her place never moves by itself. Days are days of practice from the place that she last recorded, and her volunteers are told how long ago that was.
+- She doesn't transcribe or proofread on her own board, but may volunteer on someone else's.
+- She tells pieces apart by their titles. The forecast, the mail and a volunteer's lists don't give the composer.
 - Bars are numbered from 1 to at most 9999. A pickup counts as part of bar 1, and a movement that starts again at 1 is a piece of its own.
 - A pace is a whole number of bars a day, from 1 to 999.
 - Her place may go back, or past a gap, since she may forget bars or learn some by ear. It can't pass the end of the piece.
@@ -59,7 +59,7 @@
 - A passage that a proofreader sends back is free for any volunteer to correct.
 - A passage in which she reports a problem stops counting as her material until it has been proofread again.
 - A claim never runs out by itself. Its holder or the musician releases it.
-- Someone who claimed a transcription and released it, without delivering, may still proofread that passage.
+- Only a delivered transcription counts as someone's own. So they may proofread bars that they worked on if their claim was released first, if she has removed the passage and added its bars again, or if she has let in a second account of theirs.
 - A piece that she keeps for later is left out of the forecast, but volunteers can work on it.
 - If two gaps are exactly as near, the forecast names the piece that she added first. With no gaps, it gives the days in her longest piece.
 - Volunteers are offered passages in the order that they'll be reached. Those of pieces for later come next, and last those that she has learned without.
