@@ -94,7 +94,12 @@ pub fn Viewer.asking_count(self, db: State) -> Int {
   if @is_musician() { db.requests.count_under(@musician_id()) } else { 0 }
 }
 
-pub data OwnTeam { invitation_code: Text, volunteers: Map<Text, Offer>, disabled_ids: List<Text>, asking: Map<Text, Offer> }
+pub data OwnTeam {
+  invitation_code: Text,
+  volunteers: Map<Text, Offer>,
+  disabled_ids: List<Text>,
+  asking: Map<Text, Offer>,
+}
 
 // Only the musician sees her link, and what people told her when they asked.
 pub fn own_team(db: State, user: User) -> OwnTeam {

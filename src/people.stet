@@ -38,7 +38,11 @@ pub fn catch_up_on_disabled() {
 }
 
 fn copy_disabled(edit db: State, tx: Tx, id: Text) {
-  if tx.members.get(id)?.disabled == true { db.disabled.put(id, ()) } else { db.disabled.remove(id) }
+  if tx.members.get(id)?.disabled == true {
+    db.disabled.put(id, ())
+  } else {
+    db.disabled.remove(id)
+  }
 }
 
 pub data Person {

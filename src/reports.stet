@@ -23,8 +23,8 @@ pub data PassageReport {
   is_my_transcription: Bool,
   is_holder_disabled: Bool,  // It's always false for a volunteer, who isn't told.
   lacks_proofreader: Bool,  // It waits for one, but everyone who could has transcribed it.
-  handover: Entry?,         // the last move that passed it on, whose note is for whoever comes next
-  moves: List<Move>,        // those that the viewer may make
+  handover: Entry?,  // the last move that passed it on, whose note is for whoever comes next
+  moves: List<Move>,  // those that the viewer may make
 }
 
 pub data PieceReport {
@@ -111,11 +111,11 @@ pub fn on_passage(
     worker: account.name_of(db, progress.worker_id else ""),
     is_my_work: progress.worker_id == viewer.actor.id,
     is_my_transcription: progress.transcriber_ids.has(viewer.actor.id),
-    is_holder_disabled: progress.holder_id() is some(holder_id) and viewer.knows_is_disabled(db, holder_id),
-    lacks_proofreader: progress.stage == :to_proofread
-      and viewer.volunteer_ids(db).all(it => {
-        progress.transcriber_ids.has(it) or viewer.knows_is_disabled(db, it)
-      }),
+    is_holder_disabled: progress.holder_id() is some(holder_id)
+      and viewer.knows_is_disabled(db, holder_id),
+    lacks_proofreader: progress.stage == :to_proofread and viewer.volunteer_ids(db).all(it => {
+      progress.transcriber_ids.has(it) or viewer.knows_is_disabled(db, it)
+    }),
     handover: viewer.last_handover(db, id).map(event => Entry.of(db, event)),
     moves: Move.all.filter(move => progress.refusal(viewer.actor, move) is none),
   }

@@ -25,7 +25,9 @@ view TeamScreen() at "/volunteers" in Shell {
     }
     if not @people.volunteers.is_empty() {
       <ul class="list">
-        for person in @people.volunteers { <Volunteer person={person} is_disabled={@people.disabled_ids.has(person.id)}/> }
+        for person in @people.volunteers {
+          <Volunteer person={person} is_disabled={@people.disabled_ids.has(person.id)}/>
+        }
       </ul>
     }
   </section>
