@@ -42,6 +42,10 @@ pub spec fn State.passage_on(self, musician_id: Text, id: Text) -> Passage? {
   if @passages.row(id) is some(it) and it.musician_id == musician_id { it } else { none }
 }
 
+pub spec fn State.passage_count_on(self, musician_id: Text) -> Int {
+  @passages.rows_with(it => it.musician, musician_id).size()
+}
+
 fn State.all_passages_of(self, piece_id: Str) -> Map<Text, Passage> {
   @passages.all_with_key(it => it.piece, piece_id).to_map()
 }

@@ -55,6 +55,7 @@ export mutation add(
       if (old db).saved_passage(other_id) is some(other) { db.saved_passage(other_id) == other }
     }
 
+    invariant db.passage_count_on(user.id) + parts.size - done <= max_on_board
     invariant if (old db).is_valid() { db.passages_are_apart() }
     invariant if (old db).is_valid() {
       every i in done..parts.size { db.are_free(piece_id, parts[i]) }
@@ -77,6 +78,12 @@ export mutation remove(user: User, edit db: State, id: Text, seen_revision: Seen
 }
 
 pub fn remove_all_of(edit db: State, viewer: Viewer, piece_id: Str) {
+  claim every id: Text {
+    if (old db).saved_passage(id) is some(it) and db.saved_passage(id) is none {
+      it.piece_id == piece_id and it.musician_id == viewer.musician_id()
+    }
+  }
+
   for id, passage in db.passages_of(viewer, piece_id) {
     // Rows only go, and an event only with its passage.
     invariant every other_id: Text {

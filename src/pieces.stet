@@ -143,6 +143,12 @@ pub data Contents {
 }
 
 fn Contents.of(db: State, viewer: Viewer, id: Text, piece: Piece) -> Contents {
+  claim every passage_id: Text {
+    if db.passage_on(viewer.musician_id(), passage_id) is some(it) and it.piece_id == id {
+      result.revisions.get(passage_id) == it.revision
+    }
+  }
+
   var revisions = Map<Text, Int>()
   for passage_id, passage in db.passages_of(viewer, id) { revisions[passage_id] = passage.revision }
   Contents { revisions, removed_count: piece.removed_passage_count }

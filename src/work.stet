@@ -77,6 +77,17 @@ pub fn release_all(edit db: State, edit tx: Tx, viewer: Viewer, person_id: Text)
       }
     }
 
+    // No passage comes or goes, or changes its board or its bars.
+    invariant every other_id: Text {
+      match ((old db).saved_passage(other_id), db.saved_passage(other_id)) {
+        (some(was), some(now)) => now.musician_id == was.musician_id
+          and now.piece_id == was.piece_id
+          and now.bars == was.bars
+        (none, none) => true
+        else => false
+      }
+    }
+
     // The history has kept its rules so far.
     invariant tx.user_id == old tx.user_id and tx.now == old tx.now
     invariant if (old db).is_valid() { db.events_have_passages() }

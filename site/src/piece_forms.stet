@@ -39,7 +39,7 @@ view EditPiece(id: Text) at "/pieces/{id}/edit" in Shell {
   fn remove() {
     title = @details.title
 
-    // This is taken before she's asked, since `contents` follows the work while she answers.
+    // allow(unchecked-edit): Only changes after her press count, so it's taken before she's asked.
     contents_at_press = calls.Seen.of(@contents)
     detail = "Its passages and their history go with it. This can't be undone."
     if await dialog.confirm("Remove {title}?", detail, accept: "Remove", is_destructive: true) {
