@@ -1,0 +1,43 @@
+#!/usr/bin/env python3
+"""Takes a board that's at both of its limits through the built server."""
+from support import built_server
+
+
+def add_piece(clara):
+    details = {"title": "𝄞" * 120, "bar_count": 21, "pace": 4, "instructions": "𝄞" * 1000}
+    return clara.call("pieces/add", details=details, place=0)
+
+
+def refusal_of(attempt):
+    try:
+        attempt()
+    except AssertionError as refusal:
+        return str(refusal)
+    raise AssertionError("it was accepted")
+
+
+def play(clara, ann, bo):
+    for _ in range(500):
+        last_id = add_piece(clara)
+        clara.call("passages/add", piece_id=last_id, first=1, last=20, size=1)
+
+    assert "500 pieces" in refusal_of(lambda: add_piece(clara))
+    one_more = {"piece_id": last_id, "first": 21, "last": 21}
+    assert "10,000 passages" in refusal_of(lambda: clara.call("passages/add", **one_more))
+
+    # Ann holds every passage when she's removed.
+    claiming = {"seen_revision": 0, "move": "claim_transcription", "note": ""}
+    for piece in ann.call("boards/helped")[0]["pieces"]:
+        for passage in piece["passages"]:
+            ann.call("work/make_move", id=passage["id"], **claiming)
+
+    clara.call("team/dismiss", person_id=clara.call("team/mine")["volunteers"][0]["id"])
+    stages = [it["stage"] for piece in clara.call("boards/mine")["pieces"] for it in piece["passages"]]
+    assert stages == ["to_transcribe"] * 10_000
+
+    details, contents = (clara.call(f"pieces/{it}", id=last_id) for it in ["to_edit", "contents"])
+    clara.call("pieces/remove", id=last_id, seen=details, seen_contents=contents)
+    clara.call("passages/add", piece_id=add_piece(clara), first=1, last=20, size=1)
+
+
+built_server.run(play)
