@@ -6,7 +6,7 @@ A work board that keeps proofread braille music arriving ahead of a blind musici
 >
 > What will stop you first is bars 17 to 24, which Bo is proofreading.
 
-She enters pieces, passages and her pace, and records a day's bars with one press. Volunteers join by her link, claim the passages that she'll need soonest, do the work elsewhere and mark it delivered. A proofreader can send a passage back, and she can report a problem in one. Each delivery is emailed to whoever is next. [NOTES.md](NOTES.md) has the rules and the open questions.
+She enters pieces, passages and her pace, and records a day's bars with one press. Volunteers join by her link, claim the passages that she'll need soonest, do the work elsewhere and mark it delivered. A proofreader can send a passage back, and she can report a problem in one. Each delivery is emailed to whoever is next. [NOTES.md](NOTES.md) has the rules and any open question.
 
 ## Limits
 
@@ -22,7 +22,7 @@ Someone who helps on dozens of full boards, or on a huge one from before the lim
 
 These need Node 22.15 or later. Create an account with the code that's printed, and press "Start my board". Then open the link under Volunteers in two other browsers, since a passage takes two volunteers.
 
-Nobody has to be in charge. An admin, if you add one, looks after accounts and can't see anyone's board. Admins can demote or disable each other.
+Nobody has to be in charge. An admin, if you add one, looks after accounts and can't see or change anyone's board. If they disable one of her volunteers, her board tells her. Admins can demote or disable each other.
 
 ## What's proved
 
@@ -32,7 +32,7 @@ The proofs are about calls that return. They take Stet's word for its store, and
 - Only the musician can change her pieces, pace or place, or add or remove her passages. A passage that someone holds can't be removed.
 - No addition takes a board past 500 pieces or 10,000 passages.
 - No account proofreads a passage whose transcription it has ever delivered. One person with two accounts could, if she let both in.
-- A passage moves one step at a time. Volunteers claim only for themselves, and only its holder delivers it.
+- A passage moves one step at a time, and each step raises its revision. Volunteers claim only for themselves, and only its holder delivers it.
 - Only she lets a volunteer in, and only one who asked.
 - Every move goes into the history, with who made it and when, and nothing else does. No record is altered, or erased while its passage remains.
 - Passages lie within their piece and don't overlap, only her volunteers hold them, and a removed passage leaves no history behind. A new release won't start on saved data that breaks one of these four.
@@ -44,11 +44,15 @@ The proofs are about calls that return. They take Stet's word for its store, and
 - Her first stop is the gap that she'd reach soonest, among all her pieces in progress. A tie goes to the piece with the lowest id. That this is the one she added first is the store's promise, and only tested.
 - A passage's history is read at most 100 moves at a time, however long it grows.
 - A passage is needed when she'd reach the first of its bars that she hasn't learned, unless its piece is for later. Its moves are just those that this person may make.
+- A passage is marked for her just when its holder is on the list of disabled accounts, and is never marked for a volunteer. Keeping that list is only checked and tested.
+- The names that a volunteer's Leave buttons are drawn from include every musician whom they help, and are found without listing any board's pieces or passages.
 
 **For what they ask** (src/workflow.stet, src/work.stet and src/pieces.stet):
 - Each of the seven moves is accepted from exactly the people whose move it is, if their screen is up to date and they give any note that it needs. That move is the one that's saved, with their note.
 - Any unfinished passage can be claimed by a new volunteer, at once or after she releases it.
 - She can record any place in her piece, and that's the place that's saved. Adding a piece saves the length, pace and place that she gave. Editing one saves the pace that she gave, and doesn't move her place.
+- A board with fewer than 500 pieces accepts another, if her place lies within it.
+- Removing a piece only erases passages that are still at the revisions that her page sent. That it sends those from when she pressed Remove is only tested, and so is the refusal after a passage has been removed.
 
 **For privacy** (src/access.stet and src/passage_rows.stet):
 - Code can only read her pieces, passages and history on behalf of her or one of her volunteers, for whom it gets a `Viewer`. There are two exceptions: the store's own rules, and for passages, any function that's added to the state module.
@@ -60,16 +64,18 @@ The proofs are about calls that return. They take Stet's word for its store, and
 
 ## What's only checked or tested
 
-The server checks on every change that no move is recorded twice, that only staff set someone else's name, and that each person chooses whether they're emailed.
+The server checks on every change that no move is recorded twice, that only staff set someone else's name, that each person chooses whether they're emailed, and that an account only goes on or off the list of disabled ones to match the account itself. The compiler checks that only one mutation can disable or enable an account.
 
 The rest is tested:
 - The sentence that names what will stop her, and her days when there's no gap.
 - That the screens draw the texts and lists above, and the other sentences, the strip, the news, and how the history is shown.
-- That a fair request to add or remove a piece or a passage, to edit a piece, or to join or leave, is accepted. src/routes.tests compares the server with a plain model of one piece, on generated actions.
-- Who is emailed, which that model also checks after every action, and that mail which has waited doesn't go to someone who has left.
-- That no route lets an outsider tell what's on her board, even by a count or a refusal, and that volunteers can't tell what others wrote when they asked to help. Any code can see whose a piece or a passage is, and count her pieces and history, so only these tests cover that.
+- Her reminders, such as that she needs two volunteers or that someone can't sign in.
+- That her own board and the Leave buttons work when a volunteer's work can't be loaded.
+- That a fair request to add a passage, to remove a piece or a passage, to edit a piece, or to join or leave, is accepted. src/routes.tests compares the server with a plain model of one piece, on generated actions.
+- Who is emailed, which that model also checks after every action, and that someone who has left gets no mail but the one that says she removed them, even if other mail was waiting.
+- That no route lets an outsider tell what's on her board, even by a count or a refusal, and that volunteers can't tell what others wrote when they asked to help, or that one of them is disabled. Any code can see whose a piece or a passage is and who is disabled, and count her pieces and history, so only these tests cover that.
 - Races, old screens, lost replies and crashes. Each race is tried in only about ten orders.
-- That her board still opens after 40,000 moves on one passage. That's slow/longest_history.py, which `stet test` doesn't run.
+- That her board still opens after 40,000 moves on one passage, and that a volunteer can leave a board of 400,000 passages from before the limits. Those are the scripts in slow/, which `stet test` doesn't run.
 
 Nobody has tried the page with a real screen reader yet.
 
