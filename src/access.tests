@@ -7,7 +7,7 @@ import ./boards { musician }
 import ./main { play }
 import ./passages { add_passages }
 import ./people { invited }
-import ./pieces { add_piece, Details }
+import ./pieces { add_piece, Details, removal_of }
 import ./team { code_of, enlist, volunteer }
 import ./work { Cast, set_up }
 
@@ -138,6 +138,8 @@ fn set_up_users(name: Str) -> Customer {
   cast.bo.send(Server.team.leave(user.send(Server.boards.piece(piece_id)).musician_id))
   cast.bo.send(Server.team.ask(code_of(user), "I'd like to help {name} again."))
   _ = (cast.ann.send(Server.boards.helped()), cast.bo.send(Server.boards.my_parts()))
+  _ = cast.ann.send(Server.boards.my_musicians())
+  user.send(removal_of(user, add_piece(user, "A waltz for {name}", 8, pace: 2)))
   Customer {
     people: [copy user, copy cast.ann, copy cast.bo],
     staff: [copy admin, copy clerk],  // They may see every user's data.
