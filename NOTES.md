@@ -1,7 +1,7 @@
 # Notes
 
 ## Open questions
-- **Should the owner of a board that's too large to send have a way to shrink it?** A board that was saved with 2,000 pieces of 200 passages keeps everything, and its volunteers can leave. But its own screen still won't open, so she can only reach a piece to remove it by a link that she already has.
+None.
 
 ## Rules that always hold
 
@@ -10,8 +10,8 @@
 |-|-|-|
 | A visitor | The sign-in form | Joins, or signs in |
 | Anyone with an account | The name of a musician whose invitation link they have | Starts a board of their own, or asks to help on one |
-| A musician | All of her board, and who is asking to help | Enters pieces and passages, sets her pace and place, lets volunteers in and removes them, releases a stalled claim, and reports a problem in a proofread passage |
-| A volunteer | The pieces, passages and history of each musician who has let them in | Claims a passage, and delivers, sends back or releases what they've claimed. They may leave |
+| A musician | All of her board, and who is asking to help | Enters pieces and passages, sets her pace, place and calendar, lets volunteers in and removes them, releases a stalled claim, and reports a problem in a proofread passage |
+| A volunteer | The pieces, passages, calendar and history of each musician who has let them in | Claims a passage, and promises, delivers, sends back or releases what they've claimed. They may leave |
 | Staff and admins | The list of accounts, and no more of a board than anyone else | Invite and disable accounts. Admins give roles |
 
 ### Her material
@@ -40,10 +40,16 @@
 15. No addition takes a board past 500 pieces or 10,000 passages.
 16. However large or many the boards that someone helps on, they can open their own board, and reach Leave for each of the others.
 
+### Dates and promises
+17. Only she can change her calendar.
+18. She's never told that a step is in time unless its present holder can sign in, and has promised a date from today to its due date.
+19. Only its holder can promise a passage, and no promise outlives its claim.
+20. No date or promise adds to her material or moves her place.
+
 ## Other rules
 - There are many musicians. Anyone may start a board, and a volunteer may help several.
 - She learns her pieces side by side, so each has its own place and pace. The days that she has left are those of the piece whose gap she'll reach first, and are never added up across pieces.
-- Her place never moves by itself. Days are days of practice from the place that she last recorded, and her volunteers are told how long ago that was.
+- Her place never moves by itself. Days are days of practice from the place that she last recorded, and her board tells her volunteers how long ago that was.
 - She doesn't transcribe or proofread on her own board, but may volunteer on someone else's.
 - She tells pieces apart by their titles. The forecast, the mail and a volunteer's lists don't give the composer.
 - Bars are numbered from 1 to at most 9999. A pickup counts as part of bar 1, and a movement that starts again at 1 is a piece of its own.
@@ -58,12 +64,29 @@
 - She can replace her invitation link, which stops the old one and keeps her volunteers.
 - A passage that a proofreader sends back is free for any volunteer to correct.
 - A passage in which she reports a problem stops counting as her material until it has been proofread again.
-- A claim never runs out by itself. Its holder or the musician releases it.
+- A claim never runs out by itself, even if its promise is missed. Its holder or the musician releases it.
 - Only a delivered transcription counts as someone's own. So they may proofread bars that they worked on if their claim was released first, if she has removed the passage and added its bars again, or if she has let in a second account of theirs.
 - A piece that she keeps for later is left out of the forecast, but volunteers can work on it.
 - If two gaps are exactly as near, the forecast names the piece that she added first. With no gaps, it gives the days in her longest piece.
-- Volunteers are offered passages in the order that they'll be reached. Those of pieces for later come next, and last those that she has learned without.
+- A volunteer's lists go by due date, and on the same date by the order that the passages will be reached. Those of pieces for later come next, and last those that she has learned without.
 - She's emailed when someone asks to help, or proofreads or releases a passage, including each one that they release by leaving. Volunteers are emailed when they're let in, when a transcription or a problem report arrives that they may proofread, and when she releases their claim, unless that's by removing them.
 - A passage that's sent back is mailed to its transcribers, even if they've turned mail off and so get none. If none of them is both on the board and able to sign in at that moment, it's mailed to her and her other volunteers instead, but not the sender.
 - A volunteer whom she removes gets one email that says so, and names no piece or passage. Other mail that was waiting for them is dropped. Someone who leaves, or whose request is declined, gets none.
+- She's emailed each time that someone promises a date after the due date, but not when a change of hers makes a promise late.
+- When a promise passes with its claim still held, she and the holder each get one email, within an hour of her midnight or of the server's next start. That goes for a passage with no due date too, and she gets hers even if the holder is disabled. A promise also passes if she moves to a zone where its day is over, and moving back doesn't bring a second email.
 - Anyone can turn their mail off, and a disabled account gets none. Nobody is emailed about anything else on a board.
+
+### Her calendar and due dates
+- Her calendar has her time zone (at first UTC), her practice weekdays (at least one, at first all), and the calendar days allowed for proofreading (0 to 14, at first 2). A board that was saved without one has those first settings.
+- Today and the dates on her board are in her zone, by the server's clock, and an open screen follows them past midnight. Dates read "Monday 11 January", with the year if it isn't this one. A time such as "2 days ago" isn't a date, and its tooltip is in the reader's own zone.
+- If a passage is N whole days of practice ahead, she reaches it on practice day N + 1 after the starting date. Its proofreading is due the day before, and its transcription earlier by her allowance.
+- The starting date is when she last recorded her place, or else added the piece. For passages after her next bar, it's today while that bar isn't proofread or is in no passage, and afterwards the later of its latest proofreading and her recording.
+- A passage shows when the step at hand is due, or was. One that's proofread, learned or for later has no due date.
+
+### Promises
+- A holder can promise a date for their step, from today to 365 days ahead, even if it has no due date. They can change it, but not withdraw it.
+- Each promise is a move in the history and may have a note, even one that repeats the date. It doesn't change when the passage was claimed, or the note that its last handover left.
+- The current promise is shown with the passage, to everyone on the board.
+- If a passage will stop her first, her forecast says when she'll reach it, and whether its promise has passed, is late or is in time, or that there's none.
+- "Running late" has each passage with a due date, if that date or its promise has passed, or it's promised late. It lists the five earliest due, with ties as in a volunteer's lists, and counts the rest.
+- Only she sees those two, and in both a disabled holder's promise counts as none.
