@@ -14,6 +14,8 @@ A board can have up to 500 pieces and 10,000 passages in all, counting those tha
 
 Someone who helps on dozens of full boards, or on a huge one from before the limits, may have too much work to send. Their work screen then says so, and still has Leave for each board. Their own board isn't affected.
 
+A board that was saved before the limits, and is far over them, may not open, even for its musician. It keeps everything, and there's no way to shrink it from the board.
+
 ## Starting it
 
     stet run --watch    # serves it at http://127.0.0.1:8081, and prints its mail

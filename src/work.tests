@@ -223,3 +223,14 @@ test "work in hand can't be removed, and is freed on just that board when its ho
     expect cast.clara.send(Server.boards.mine())?.news.size == 0
   })
 }
+
+test "Release, Leave and Report a problem look like any other button" with test_tabs {
+  play(() => {
+    cast = set_up()
+    cast.finish(1)
+    cast.ann.send(cast.call(:claim_transcription, 9))
+    (hers, anns) = (cast.clara.open_tab("/pieces/{cast.piece_id}"), cast.ann.open_tab("/"))
+    expect hers.texts(css(".passage button:not(.ghost)")) == ["Report a problem", "Release"]
+    expect anns.texts(css(".musician button:not(.ghost)")) == ["Leave"]
+  })
+}

@@ -21,7 +21,6 @@ pub view MoveButtons(title: Str, passage: PassageReport) {
   for move in passage.moves {
     <button
       class.primary={move is :deliver_transcription | :deliver_proofreading}
-      class.ghost={move is :release | :reopen}
       aria-label="{label(move)}: {@name}"
       on.click={if move.is_claim() { await make(move, "") } else { @asking = move }}
     >

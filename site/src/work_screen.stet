@@ -90,7 +90,6 @@ view MusicianRow(musician: Musician, headline: Text?) {
       if headline is some(sentence) { <small>"{sentence}."</small> }
     </div>
     <button
-      class="ghost"
       aria-label="Leave {musician.name}'s board"
       on.click={
         detail = "Any passages that you hold will be free for others to claim."
