@@ -4,7 +4,7 @@ import calls
 import server/backend { User }
 import server/private_rows { Private, Reader }
 import server/store
-import ./state { Event, Offer, Offers, Passage, Piece, State }
+import ./state { Board, Event, Offer, Offers, Passage, Piece, State }
 import ./workflow { Actor }
 
 // Someone who may see one board. Only `viewer_of` makes one, so a query can't skip its test.
@@ -48,6 +48,10 @@ pub fn own_board(db: State, user: User) -> Viewer {
 
 pub fn board(db: State, user: User, musician_id: Text) -> Viewer {
   viewer_of(db, user, musician_id) else fail calls.not_found("That isn't a board that you can see.")
+}
+
+pub fn Viewer.board(self, db: State) -> Board {
+  db.boards.get(@musician_id()) else panic("a board is never removed")
 }
 
 // The boards on which the user is a volunteer.
@@ -105,7 +109,7 @@ pub data OwnTeam {
 pub fn own_team(db: State, user: User) -> OwnTeam {
   viewer = own_board(db, user)
   OwnTeam {
-    invitation_code: db.boards.get(user.id)?.invitation_code else panic("she has a board"),
+    invitation_code: viewer.board(db).invitation_code,
     volunteers: viewer.offers_in(db.volunteers),
     disabled_ids: viewer.disabled_ids(db),
     asking: viewer.offers_in(db.requests),

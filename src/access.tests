@@ -2,6 +2,7 @@ import calls { Edit }
 import server/access_test { Customer }
 import server/scenarios { anonymous }
 import server/two_worlds
+import ../share/calendar { Calendar, first_calendar }
 import ./account { joined, signed_in }
 import ./boards { musician }
 import ./main { play }
@@ -10,6 +11,7 @@ import ./people { invited }
 import ./pieces { add_piece, Details, removal_of }
 import ./team { code_of, enlist, volunteer }
 import ./work { Cast, set_up }
+import ./calendars
 
 // This fails if a user can see or change what's another's, or use what's only for staff. It finds
 // each export by itself.
@@ -39,7 +41,7 @@ test "only staff can tell what a member's email address is" with scenarios {
   })
 }
 
-type Happening = claim_made | piece_added | passage_added | place_recorded
+type Happening = claim_made | piece_added | passage_added | place_recorded | calendar_set
 
 // In these tests Cy is invited, which shows two_worlds how to call reset/set_password.
 test "nobody off her board can tell what's happening on it, not even an admin" with scenarios {
@@ -52,12 +54,15 @@ test "nobody off her board can tell what's happening on it, not even an admin" w
     waltz = add_piece(cast.clara, "Waltz", 16, pace: 2)
     claiming = cast.call(:claim_transcription, 1, note: "The score is in our folder.")
     fugue = Details { title: "Fugue", bar_count: 9, pace: 1 }
+    abroad = Calendar { ..first_calendar, zone: "Pacific/Auckland" }
     outsiders = [asking, dismissed, signed_in("admin"), anonymous()]
     _ = worlds.secretly(owner: cast.clara, outsiders: outsiders, () => match happening {
       :claim_made => cast.ann.post_call(claiming)
       :piece_added => cast.clara.post_call(Server.pieces.add(fugue, 0))
       :passage_added => cast.clara.post_call(Server.passages.add(waltz, 1, 8, none))
       :place_recorded => cast.clara.post_call(Server.pieces.set_place(waltz, Edit.of(0, 4)))
+      :calendar_set =>
+        cast.clara.post_call(Server.calendars.update(Edit.of(first_calendar, abroad)))
     })
 
     // This brings the id of any new passage into the scene, for the outsiders to try.

@@ -10,6 +10,7 @@ import server/private_rows { Private, Reader }
 import server/saved_state
 import server/store
 import ../share/bars { Bar, Pace, Place, Span }
+import ../share/calendar { Calendar, first_calendar }
 import ../share/stages { Move, Stage }
 import ./access { Viewer }
 import ./roles { Role }
@@ -27,7 +28,7 @@ pub type Note = Text where it.char_count() <= 1_000, "Keep this to 1,000 charact
 
 // A musician's board, which goes by her account's id. The code is in the link that she gives to
 // volunteers.
-pub data Board { invitation_code: Text }
+pub data Board { invitation_code: Text, calendar: Calendar = first_calendar }
 
 pub data BoardIndexes { invitation_code: store.Index<Text> }
 

@@ -81,7 +81,10 @@ test "an account is only listed as disabled while it is" {
 }
 
 test "only she can start or change her board" {
-  board = Board { invitation_code: "another" }
+  board = each(
+    Board { invitation_code: "another" },
+    Board { invitation_code: "another", calendar: Calendar { ..first_calendar, allowance: 3 } },
+  )
   expect broken_rule("clara", db => db.boards.put("clara", board)) is none
   expect broken_rule("bo", Role.admin.rank(), db => db.boards.put(each("clara", "ann"), board))
     == "only she can start or change her board"

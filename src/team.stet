@@ -88,9 +88,9 @@ export mutation dismiss(user: User, edit db: State, edit tx: Tx, person_id: Text
 }
 
 export mutation replace_link(user: User, edit db: State, edit tx: Tx) {
-  _ = access.own_board(db, user)
+  board = access.own_board(db, user).board(db)
   invitation_code = tx.new_id()
-  db.boards.put(user.id, Board { invitation_code })
+  db.boards.put(user.id, Board { ..board, invitation_code })
 }
 
 fn take_off_board(edit db: State, edit tx: Tx, user: User, musician_id: Text, person_id: Text) {

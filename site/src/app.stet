@@ -3,6 +3,7 @@ import calls { CallError }
 import site
 import ./layout { Layout }
 import ./account_screen
+import ./calendar_screen
 import ./home_screen
 import ./join_screen
 import ./passage_screen

@@ -40,6 +40,7 @@ pub view Shell(children: view()) in Layout {
         if @parts.is_musician {
           <NavLink section=""><Icon name={icons.music}/>"My board"</NavLink>
           <NavLink section="volunteers"><Icon name={icons.users}/>"Volunteers"</NavLink>
+          <NavLink section="calendar"><Icon name={icons.calendar}/>"Calendar"</NavLink>
         }
         if @parts.is_volunteer {
           <NavLink section="work" is_home={not @parts.is_musician}>
