@@ -1,4 +1,5 @@
 // When a musician practises, and how long she allows for proofreading.
+import time { Date }
 
 pub table Weekday | title: Str {
   monday          | "Monday"
@@ -24,4 +25,38 @@ pub const first_calendar = Calendar {
   zone: "UTC",
   practice_days: [:monday, :tuesday, :wednesday, :thursday, :friday, :saturday, :sunday],
   allowance: 2,
+}
+
+// Her nth day of practice after `start`, which doesn't count itself.
+pub fn Calendar.practice_day(self, start: Date, n: Int) -> Date {
+  require n >= 1
+
+  shift(start, @days_to_practice(start.weekday(), n))
+}
+
+// Whole weeks are skipped, since a long piece can take thousands of them.
+fn Calendar.days_to_practice(self, weekday: Int, n: Int) -> Int {
+  require 1 <= weekday <= 7 and n >= 1
+
+  per_week = Weekday.all.count(day => @practice_days.has(day))
+  weeks = (n - 1) / per_week
+  var days = weeks * 7, left = n - weeks * per_week
+  while left > 0 {
+    days += 1
+    if @practice_days.has(Weekday.all[(weekday - 1 + days) % 7]) { left -= 1 }
+  }
+
+  days
+}
+
+pub fn shift(date: Date, days: Int) -> Date {
+  date.plus_days(days) else panic("even the slowest piece is learned within 200 years")
+}
+
+// The date in her zone, with the calendar that her board's other dates are worked out by.
+pub data Today { date: Date, calendar: Calendar }
+
+pub fn Today.words(self, date: Date) -> Text {
+  year: Text = if date.year == @date.year { "" } else { " {date.year}" }
+  "{Weekday.all[date.weekday() - 1].title} {date.day} {time.month_names[date.month - 1]}{year}"
 }

@@ -4,6 +4,18 @@ pub type Stage = to_transcribe | transcribing | to_proofread | proofreading | pr
 
 pub fn Stage.is_claimed(self) -> Bool { self is :transcribing | :proofreading }
 
+pub table Step  | title: Str {
+  transcription | "Transcription"
+  proofreading  | "Proofreading"
+}
+
+// The step at hand, whether or not anyone has claimed it.
+pub table Stage.step(self) -> Step? {
+  :to_transcribe or :transcribing => :transcription
+  :to_proofread or :proofreading  => :proofreading
+  :proofread                      => none
+}
+
 pub type Move =
   | claim_transcription
   | deliver_transcription
