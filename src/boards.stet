@@ -26,6 +26,7 @@ pub data News { passage_id: Text, passage_name: Text, entry: Entry }
 const news_count = 6
 
 pub data PassageStory {
+  musician_id: Text,
   piece_id: Text,
   details: Details,
   passage: PassageReport,
@@ -142,10 +143,12 @@ export query passage(user: User, db: State, id: Text, cursor: Text = "") -> Pass
   (viewer, saved) = access.passage(db, user, id)
   (_, its_piece) = access.piece(db, user, saved.piece_id)
   events = viewer.events_of(db, id, cursor)
+  starts = reports.starts_in(db, viewer, saved.piece_id, its_piece)
   PassageStory {
+    musician_id: saved.musician_id,
     piece_id: saved.piece_id,
     details: Details.of(its_piece),
-    passage: reports.on_passage(db, viewer, its_piece, id, saved),
+    passage: reports.on_passage(db, viewer, its_piece, starts, id, saved),
     entries: events.items.reversed().map(event => Entry.of(db, event)),
     earlier: events.next,
     may_remove: viewer.is_musician() and not saved.progress.stage.is_claimed(),

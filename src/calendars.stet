@@ -1,9 +1,10 @@
 // A musician's calendar, and the dates in her time zone.
 import calls { Edit }
 import tzdata
-import server/backend { User }
-import ../share/calendar { Calendar }
-import ./access
+import zone { Zone }
+import server/backend { Now, User }
+import ../share/calendar { Calendar, Today }
+import ./access { Viewer }
 import ./state { Board, State }
 
 pub data Choices { calendar: Calendar, zones: List<Text> }
@@ -21,4 +22,20 @@ export mutation update(user: User, edit db: State, change: Edit<Calendar>) -> Ca
 
   db.boards.put(user.id, Board { ..board, calendar })
   calendar
+}
+
+// By musician, for each board that the user can see. An open screen runs a query that takes `now`
+// every two seconds, so this is the only one that does, and it reads no pieces or passages.
+export query todays(user: User, db: State, now: Now) -> Map<Text, Today> {
+  var viewers = access.helped_boards(db, user)
+  if access.viewer_of(db, user, user.id) is some(own) { viewers.push(own) }
+  Map.of(viewers, viewer => (Text(viewer.musician_id()), today_on(db, viewer, now)))
+}
+
+pub fn today_on(db: State, viewer: Viewer, now: Moment) -> Today {
+  Today { date: zone_of(db, viewer).to_local(now).date, calendar: viewer.board(db).calendar }
+}
+
+pub fn zone_of(db: State, viewer: Viewer) -> Zone {
+  tzdata.load(viewer.board(db).calendar.zone) else panic("only a known zone is saved")
 }

@@ -1,12 +1,14 @@
 import calls { Edit }
-import test_tabs { css, role }
-import server/scenarios { TestClient }
+import test_tabs { BrowserTab, css, open_blank_tab, role }
+import server/scenarios { TestClient, wait }
 import ../share/calendar { first_calendar, Weekday }
-import ./account { signed_in }
+import ./account { sign_in_by_form, signed_in }
 import ./boards { musician }
 import ./main { play }
-import ./team
-import ./work { set_up }
+import ./passages { add_passages }
+import ./pieces { add_piece, Details }
+import ./team { enlist }
+import ./work { Cast, go_to, set_up, set_up_friday }
 
 with scenarios
 
@@ -103,5 +105,132 @@ test "neither a volunteer nor an admin can change her calendar" {
     }
 
     expect calendar_of(cast.clara) == first_calendar
+  })
+}
+
+// ## Due dates
+
+// Those on a piece's screen, once it has caught up. A proofread passage has none.
+pub fn due_dates(tab: BrowserTab) -> List<Text> {
+  wait(3s)
+  tab.texts(css(".passage .need"))
+}
+
+test "due dates follow her pace and her practice days, and her headline doesn't" with test_tabs {
+  play(() => {
+    cast = set_up_friday()
+    (tab, board) = (cast.ann.open_tab("/pieces/{cast.piece_id}"), cast.clara.open_tab("/"))
+    headline = "You have 2 days of material left in Nocturne"
+    expect due_dates(tab)[..2]
+      == ["Transcription due Friday 8 January", "Transcription due Sunday 10 January"]
+    expect board.is_visible(headline)
+
+    cast.edit_piece(it => Details { ..it, pace: 3 })
+    expect due_dates(tab)[..2]
+      == ["Transcription due Friday 8 January", "Transcription due Monday 11 January"]
+    expect board.is_visible(headline)
+
+    cast.edit_piece(it => Details { ..it, pace: 4 })
+    set_calendar(cast.clara, Calendar { ..first_calendar, practice_days: weekdays })
+    expect due_dates(tab)[..3] == [
+      "Transcription due Sunday 10 January",
+      "Transcription due Tuesday 12 January",
+      "Transcription due Saturday 16 January",
+    ]
+    expect board.is_visible(headline)
+  })
+}
+
+test "later passages wait for her next bar, and an open screen follows the date" with test_tabs {
+  play(() => {
+    go_to(8)
+    cast = set_up()
+    go_to(15)
+    tab = cast.clara.open_tab("/pieces/{cast.piece_id}")
+    expect due_dates(tab)[..3] == [
+      "Transcription was due Wednesday 6 January",
+      "Transcription due Friday 15 January",
+      "Transcription due Sunday 17 January",
+    ]
+
+    go_to(16)
+    expect due_dates(tab)[2] == "Transcription due Monday 18 January"
+    cast.finish(1)
+    expect due_dates(tab)[..2]
+      == ["Transcription due Saturday 16 January", "Transcription due Monday 18 January"]
+    go_to(17)
+    expect due_dates(tab)[..2]
+      == ["Transcription was due Saturday 16 January", "Transcription due Monday 18 January"]
+
+    // Her recording is now the later of the two.
+    cast.record_place(0)
+    expect due_dates(tab)[1] == "Transcription due Tuesday 19 January"
+    tab.click("Bars 17 to 24")
+    expect tab.texts(css(".dated-need")) == ["Transcription due Tuesday 19 January"]
+  })
+}
+
+test "she can't begin at a bar that's in no passage, or that she has reported" with test_tabs {
+  play(() => {
+    cast = set_up_friday()
+    if each(true, false) {
+      cast.clara.send(cast.call(:reopen, 1, note: "A beat is missing."))
+    } else {
+      cast.clara.send(Server.passages.remove(cast.passage(1).id, calls.Seen.of(4)))
+    }
+
+    go_to(15)
+    tab = cast.bo.open_tab("/passages/{cast.passage(9).id}")
+    expect tab.texts(css(".need")) == ["Transcription due Friday 15 January"]
+  })
+}
+
+test "the date turns at her midnight, whatever zone the reader is in" with test_tabs {
+  play(() => {
+    go_to(8, hour: 2)  // It's Thursday evening in New York.
+    cast = set_up()
+    cast.finish(1)
+    set_zone(cast.clara, "America/New_York")
+    tab = open_blank_tab()
+    tab.set_time_zone("Asia/Tokyo")
+    tab.visit("/pieces/{cast.piece_id}")
+    sign_in_by_form(tab, "Ann", "a-password")
+    wait(2h + 58m)
+    expect due_dates(tab)[0] == "Transcription due Thursday 7 January"
+    wait(2m)
+    expect due_dates(tab)[0] == "Transcription was due Thursday 7 January"
+  })
+}
+
+test "a volunteer's lists go by due date, and then by need" with test_tabs {
+  play(() => {
+    go_to(4)
+    (dora, helpers) = (musician("Dora"), set_up())
+    for person in [helpers.ann, helpers.bo] { _ = enlist(dora, person) }
+    study = Cast { ..helpers, clara: dora, piece_id: add_piece(dora, "Study", 20, pace: 2) }
+    add_passages(dora, study.piece_id, 1, 20, size: 10)
+    study.finish(1)
+
+    go_to(8)
+    helpers.record_place(0)
+    helpers.finish(1)
+    helpers.bo.send(helpers.call(:claim_transcription, 9))
+    helpers.bo.send(helpers.call(:deliver_transcription, 9))
+    tab = helpers.ann.open_tab("/")
+    listed: List<Text> = [
+      "Bars 11 to 20 of Study",
+      "Transcription was due Thursday 7 January",
+      "Bars 9 to 16 of Nocturne",
+      "Proofreading due Sunday 10 January",
+      "Bars 17 to 24 of Nocturne",
+      "Transcription due Sunday 10 January",
+    ]
+    expect tab.texts(css("tbody a, tbody .need"))[..6] == listed
+
+    helpers.ann.send(helpers.call(:claim_transcription, 17))
+    helpers.ann.send(helpers.call(:claim_proofreading, 9))
+    helpers.ann.send(study.call(:claim_transcription, 11))
+    wait(3s)
+    expect tab.texts(css(".held h3, .held .need")) == listed
   })
 }

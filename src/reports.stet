@@ -1,12 +1,14 @@
 // What the page is told about a piece and its passages.
 import ../share/bars { Place, Span }
+import ../share/deadlines { Start }
 import ../share/lead { Lead, Need }
 import ../share/stages { Move, Stage }
 import ./access { Viewer }
 import ./account
+import ./calendars
 import ./history { Entry }
 import ./pieces { Details }
-import ./runway
+import ./runway { Starts }
 import ./state { Passage, Piece, State }
 import ./true_reports
 
@@ -17,6 +19,7 @@ pub data PassageReport {
   stage: Stage,
   need: Need,
   need_as_of: Moment,  // when she recorded the place that `need` counts from
+  start: Start,
   moved_at: Moment,
   worker: Text,  // The name of its holder, or of its proofreader once it's finished, or else "".
   is_my_work: Bool,
@@ -52,7 +55,9 @@ pub fn on_piece(db: State, viewer: Viewer, id: Text, piece: Piece) -> PieceRepor
   }
 
   passages = db.passages_of(viewer, id)
-  runway.Runway { ready, gap } = runway.measure(piece, passages.values())
+  saved = passages.values()
+  runway.Runway { ready, gap } = runway.measure(piece, saved)
+  starts = runway.starts(piece, saved, calendars.zone_of(db, viewer))
   PieceReport {
     id,
     musician_id: viewer.musician_id(),
@@ -63,7 +68,7 @@ pub fn on_piece(db: State, viewer: Viewer, id: Text, piece: Piece) -> PieceRepor
     place_recorded_at: piece.place_recorded_at,
     ready,
     gap,
-    passages: on_passages(db, viewer, piece, passages),
+    passages: on_passages(db, viewer, piece, starts, passages),
   }
 }
 
@@ -71,6 +76,7 @@ fn on_passages(
   db: State,
   viewer: Viewer,
   piece: Piece,
+  starts: Starts,
   passages: Map<Text, Passage>,
 ) -> List<PassageReport> {
   claim every id, _ in passages {
@@ -85,15 +91,23 @@ fn on_passages(
   claim every i in 1..result.size { result[i - 1].bars.first <= result[i].bars.first }
 
   var listed = List<PassageReport>()
-  for id, passage in passages { listed.push(on_passage(db, viewer, piece, id, passage)) }
+  for id, passage in passages {
+    listed.push(on_passage(db, viewer, piece, starts, id, passage))
+  }
+
   listed.sort_by(it => it.bars.first)
   listed
+}
+
+pub fn starts_in(db: State, viewer: Viewer, piece_id: Text, piece: Piece) -> Starts {
+  runway.starts(piece, db.passages_of(viewer, piece_id).values(), calendars.zone_of(db, viewer))
 }
 
 pub fn on_passage(
   db: State,
   viewer: Viewer,
   piece: Piece,
+  starts: Starts,
   id: Text,
   passage: Passage,
 ) -> PassageReport {
@@ -107,6 +121,7 @@ pub fn on_passage(
     stage: progress.stage,
     need: runway.need(piece, bars),
     need_as_of: piece.place_recorded_at,
+    start: starts.of(bars),
     moved_at,
     worker: account.name_of(db, progress.worker_id else ""),
     is_my_work: progress.worker_id == viewer.actor.id,

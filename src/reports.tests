@@ -131,7 +131,7 @@ test "her place doesn't move by itself, and a volunteer is told how old it is" w
     wait(73h)
     tab = cast.ann.open_tab("/")
     expect tab.texts(css("tbody .need, tbody .as-of"))[..2]
-      == ["Needed in 2 days", "as of 3 days ago"]
+      == ["Transcription was due Monday 1 March", "Transcription was due Wednesday 3 March"]
     tab.click("Clara's board")
     expect forecast(tab)[0] == "Clara has 2 days of material left in Nocturne"
     expect tab.texts(css(".recorded")) == ["This is Clara's place as of 3 days ago."]
@@ -169,13 +169,21 @@ test "a volunteer is offered the work of all their boards, soonest needed first"
     cast.bo.send(cast.call(:claim_transcription, 33))
 
     tab = cast.ann.open_tab("/")
-    expect tab.texts(css("tbody a, tbody .need")) == [
-      "Bars 9 to 16 of Nocturne", "Needed now",
-      "Bars 3 to 16 of Waltz", "Needed within a day",
-      "Bars 17 to 30 of Waltz", "Needed in 1 day",
-      "Bars 17 to 24 of Nocturne", "Needed in 2 days",
-      "Bars 1 to 8 of Fugue", "For later",
-      "Bars 1 to 8 of Nocturne", "Already learned",
+    expect tab.texts(css("tbody a, tbody .need, tbody .as-of")) == [
+      "Bars 9 to 16 of Nocturne",
+      "Transcription was due Saturday 27 February",
+      "Bars 3 to 16 of Waltz",
+      "Transcription was due Saturday 27 February",
+      "Bars 17 to 30 of Waltz",
+      "Transcription was due Sunday 28 February",
+      "Bars 17 to 24 of Nocturne",
+      "Transcription due Monday 1 March",
+      "Bars 1 to 8 of Fugue",
+      "For later",
+      "as of now",
+      "Bars 1 to 8 of Nocturne",
+      "Already learned",
+      "as of now",
     ]
     expect tab.texts(css(".musician small")).sorted()
       == ["Clara has no material left in Nocturne.", "Fanny has no material left in Waltz."]
@@ -196,8 +204,9 @@ test "a proofreader's screens show only what's left for them to do" with test_ta
     expect tab.count(css(".held")) == 0
     expect tab.texts(css("tbody td:nth-child(4)"))
       == ["Transcription", "Proofreading", "Transcription", "Transcription"]
-    expect tab.texts(css(".need.danger")) == ["Needed now"]
-    expect tab.texts(css(".need.warning")) == ["Needed in 4 days"]
+    expect tab.texts(css(".need.danger")) == ["Transcription was due Saturday 27 February"]
+    expect tab.texts(css(".need.warning"))
+      == ["Proofreading due Friday 5 March", "Transcription due Friday 5 March"]
 
     tab.click("Bars 1 to 8 of Nocturne")
     expect tab.is_visible("Nobody has claimed it yet.")

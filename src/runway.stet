@@ -1,6 +1,8 @@
 // How far the musician can go in one piece, and what stops her there. The claims hold for any list
 // of passages, in any order.
+import zone { Zone }
 import ../share/bars { Bar, Place, Span }
+import ../share/deadlines { Start }
 import ../share/lead { Lead, Need }
 import ./state { Passage, Piece }
 
@@ -93,4 +95,26 @@ pub fn need(piece: Piece, bars: Span) -> Need {
   if bars.last <= piece.place { return :passed }
   if piece.is_for_later { return :for_later }
   :ahead(Lead { bars: max(0, bars.first - 1 - piece.place), pace: piece.pace })
+}
+
+// The starting dates in one piece. She can't begin without her next bar, so the passages after that
+// bar's wait for it.
+pub data Starts { next_bar: Int, at_next_bar: Start, after_it: Start }
+
+pub fn starts(piece: Piece, passages: [Passage], her_zone: Zone) -> Starts {
+  (next_bar, recorded_at) = (piece.place + 1, piece.place_recorded_at)
+  ready = passages.first_where(it => it.progress.stage == :proofread and it.bars.has(next_bar))
+  Starts {
+    next_bar,
+    at_next_bar: :on(her_zone.to_local(recorded_at).date),
+    after_it: if ready is some(it) {
+      :on(her_zone.to_local(max(it.moved_at, recorded_at)).date)
+    } else {
+      :today
+    },
+  }
+}
+
+pub fn Starts.of(self, bars: Span) -> Start {
+  if bars.first <= @next_bar { @at_next_bar } else { @after_it }
 }

@@ -1,11 +1,13 @@
+import calls { Edit }
 import tasks
 import test_tabs { BrowserTab, css }
-import server/scenarios { TestClient, becomes_true, kill, start, wait }
+import server/scenarios { TestClient, becomes_true, checkpoint, kill, move_clock, start, wait }
+import ../share/calendar { january }
 import ./account { joined }
 import ./boards { musician }
 import ./main { play }
 import ./passages { add_passages }
-import ./pieces { add_piece, removal_of }
+import ./pieces { add_piece, Details, removal_of }
 import ./reports { PassageReport }
 import ./team { enlist, volunteer }
 
@@ -20,6 +22,30 @@ pub fn set_up() -> Cast {
   piece_id = add_piece(clara, "Nocturne", 34, pace: 4)
   add_passages(clara, piece_id, 1, 34)
   Cast { clara, ann: volunteer(clara, "Ann"), bo: volunteer(clara, "Bo"), piece_id }
+}
+
+// Scenes begin in March. This sets the server's clock to an hour, in UTC, of a day in January 2027.
+pub fn go_to(day: Int, hour: Int = 12) {
+  move_clock(january(day).start_of_day() + 1h * hour - Moment.epoch() - 1ms * checkpoint().at)
+  wait(3s)
+}
+
+// It's noon on Friday 8 January. She recorded place 0 today, and bars 1 to 8 were proofread today.
+pub fn set_up_friday() -> Cast {
+  go_to(8)
+  cast = set_up()
+  cast.finish(1)
+  cast
+}
+
+pub fn Cast.record_place(self, place: Int) {
+  was = @clara.send(Server.boards.piece(@piece_id)).place
+  _ = @clara.send(Server.pieces.set_place(@piece_id, Edit.of(was, place)))
+}
+
+pub fn Cast.edit_piece(self, change: fn(Details) -> Details) {
+  was = @clara.send(Server.pieces.to_edit(@piece_id))
+  _ = @clara.send(Server.pieces.update(@piece_id, Edit.of(was, change(was))))
 }
 
 // The passage that has this bar.

@@ -1,5 +1,6 @@
 // The first screen, which depends on what the person is here for.
 import ../../src/boards
+import ../../src/calendars
 import ./board_screen { Board }
 import ./layout { Shell }
 import ./work_screen { Work }
@@ -8,11 +9,12 @@ view Home() at "/" in Shell {
   live board = await Server.boards.mine()
   live musicians = await Server.boards.my_musicians()
   live parts = await Server.boards.my_parts()
+  live todays = await Server.calendars.todays()
 
   if @board is some(board) {
     <Board board={board}/>
   } else if not @musicians.is_empty() {
-    <Work musicians={@musicians}/>
+    <Work musicians={@musicians} todays={@todays}/>
   } else {
     <Welcome/>
   }

@@ -1,9 +1,9 @@
 // The passages that a volunteer could claim, to search and filter.
 import fields
 import extra/data_table { DataTable }
+import ./due_badge { DatedNeed }
 import ./jobs { Job }
 import ./move_buttons { MoveButtons }
-import ./need_badge { DatedNeed }
 
 // The words that the table searches and filters by.
 data Row { id: Text, name: Text, musician: Text, kind: Text }
@@ -16,7 +16,7 @@ fn row_for(job: Job) -> Row {
 }
 
 pub view JobTable(offered: List<Job>) {
-  // No column sorts, since the order of need is what the table is for.
+  // No column sorts, since the order of the due dates is what the table is for.
   live columns = [
     data_table.column("name", "Passage", sortable: false),
     data_table.column("need", "When", sortable: false, has_data: false),
@@ -31,7 +31,7 @@ pub view JobTable(offered: List<Job>) {
       job = offered.first_where(it => it.passage.id == row.id) else return
       match field {
         "name" => <a href="/passages/{job.passage.id}">{row.name}</a>
-        "need" => <DatedNeed passage={job.passage}/>
+        "need" => <DatedNeed passage={job.passage} today={job.today}/>
         "actions" => <MoveButtons title={job.title} passage={job.passage}/>
         else => "{@listed.cell_text(row, field)}"
       }

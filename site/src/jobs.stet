@@ -1,51 +1,73 @@
-// A volunteer's passages, from all their boards, in the order that they're needed.
+// A volunteer's passages, from all their boards, in the order that they're due.
+import ../../share/calendar { Today }
+import ../../share/deadlines { Deadline }
 import ../../share/lead { Need }
 import ../../src/boards { BoardReport }
 import ../../src/reports { PassageReport }
+import ./timing
 
-pub data Job { musician: Text, title: Text, instructions: Text, passage: PassageReport }
+pub data Job {
+  musician: Text,
+  title: Text,
+  instructions: Text,
+  passage: PassageReport,
+  today: Today,  // on its board
+  deadline: Deadline?,
+}
 
 pub fn Job.name(self) -> Text { "{@passage.bars.heading()} of {@title}" }
 
-pub fn held(boards: [BoardReport]) -> List<Job> {
-  claim is_in_order_of_need(result)
+pub fn held(boards: [BoardReport], todays: Map<Text, Today>) -> List<Job> {
+  claim is_in_order(result)
   claim lists_just(
     result,
     boards,
     it => it.is_my_work and it.stage is :transcribing | :proofreading,
   )
 
-  soonest_first(boards, passage => passage.is_my_work and passage.stage.is_claimed())
+  soonest_first(boards, todays, passage => passage.is_my_work and passage.stage.is_claimed())
 }
 
-pub fn claimable(boards: [BoardReport]) -> List<Job> {
-  claim is_in_order_of_need(result)
+pub fn claimable(boards: [BoardReport], todays: Map<Text, Today>) -> List<Job> {
+  claim is_in_order(result)
   claim lists_just(
     result,
     boards,
     it => it.moves.any(move => move is :claim_transcription | :claim_proofreading),
   )
 
-  soonest_first(boards, passage => passage.moves.any(move => move.is_claim()))
+  soonest_first(boards, todays, passage => passage.moves.any(move => move.is_claim()))
 }
 
-fn soonest_first(boards: [BoardReport], is_wanted: fn(PassageReport) -> Bool) -> List<Job> {
+fn soonest_first(boards: [BoardReport], todays: Map<Text, Today>, is_wanted: fn(PassageReport) -> Bool) -> List<Job> {
   pieces = boards.flat_map(board => board.pieces)
   var jobs = List<Job>()
   for done, piece in pieces {
     invariant jobs.map(job => job.passage)
       == pieces[..done].flat_map(it => it.passages.filter(is_wanted))
 
+    today = todays.get(piece.musician_id) else panic("a screen waits for each board's date")
     jobs.append(piece.passages.filter(is_wanted).map(passage => Job {
       musician: piece.musician,
       title: piece.details.title,
       instructions: piece.details.instructions,
       passage,
+      today,
+      deadline: timing.deadline(passage, today),
     }))
   }
 
-  jobs.sort_with((a, b) => a.passage.need.is_sooner_than(b.passage.need))
+  jobs.sort_with((a, b) => a.goes_before(b))
   jobs
+}
+
+fn Job.goes_before(self, other: Job) -> Bool {
+  match (@deadline, other.deadline) {
+    (some(mine), some(theirs)) if mine.due != theirs.due => mine.due < theirs.due
+    (some(_), none) => true
+    (none, some(_)) => false
+    else => @passage.need.is_sooner_than(other.passage.need)
+  }
 }
 
 // The jobs have each wanted passage on these boards once, and no other.
@@ -58,12 +80,18 @@ spec fn lists_just(
   is_permutation(jobs.map(job => job.passage), pieces.flat_map(it => it.passages.filter(is_wanted)))
 }
 
-spec fn is_in_order_of_need(jobs: [Job]) -> Bool {
+spec fn is_in_order(jobs: [Job]) -> Bool {
   every later in 0..jobs.size {
-    every earlier in 0..later {
-      may_precede(jobs[earlier].passage.need, jobs[later].passage.need)
-    }
+    every earlier in 0..later { may_come_first(jobs[earlier], jobs[later]) }
   }
+}
+
+// Those with a due date come first, by that date. Ties, and the rest, go by need.
+spec fn may_come_first(a: Job, b: Job) -> Bool {
+  if a.deadline?.due == b.deadline?.due { return may_precede(a.passage.need, b.passage.need) }
+  first = a.deadline else return false
+  second = b.deadline else return true
+  first.due < second.due
 }
 
 // This checks `Need.is_sooner_than`, so it shares none of its code.

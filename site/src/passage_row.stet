@@ -1,15 +1,16 @@
 // A passage in a piece's list.
+import ../../share/calendar { Today }
 import ../../src/reports { PassageReport }
+import ./due_badge { DueBadge }
 import ./history_views { Handover }
 import ./move_buttons { MoveButtons }
-import ./need_badge { NeedBadge }
 import ./wording
 
-pub view PassageRow(title: Str, passage: PassageReport) {
+pub view PassageRow(title: Str, passage: PassageReport, today: Today) {
   <li class="passage" tabindex="-1">
     <div>
       <a href="/passages/{passage.id}"><strong>{passage.bars.heading()}</strong></a>
-      if passage.stage != :proofread { " " <NeedBadge need={passage.need}/> }
+      if passage.stage != :proofread { " " <DueBadge passage={passage} today={today}/> }
       <small class="stage">{wording.stage(passage)}</small>
       <Handover passage={passage}/>
     </div>

@@ -4,20 +4,23 @@ import router
 import widgets/dialog
 import widgets/toasts
 import ../../src/boards
+import ../../src/calendars
 import ../../src/passages
 import ../../src/reports { PassageReport }
+import ./due_badge { DatedNeed }
 import ./history_views { EntryRow }
 import ./layout { Shell }
 import ./move_buttons { MoveButtons }
-import ./need_badge { DatedNeed }
 import ./piece_screen { Instructions }
 import ./wording
 
 view PassageScreen(id: Text, cursor: Text = "") at "/passages/{id}" in Shell {
   live story = await Server.boards.passage(id, cursor)
+  live todays = await Server.calendars.todays()
   live passage = @story.passage
   live title = @story.details.title
 
+  today = @todays.get(@story.musician_id) else return
   <title>"{@passage.bars.heading()} of {@title}"</title>
   <header>
     <hgroup>
@@ -26,7 +29,7 @@ view PassageScreen(id: Text, cursor: Text = "") at "/passages/{id}" in Shell {
     </hgroup>
     <a class="button" href="/pieces/{@story.piece_id}">"The whole piece"</a>
   </header>
-  if @passage.stage != :proofread { <p><DatedNeed passage={@passage}/></p> }
+  if @passage.stage != :proofread { <p><DatedNeed passage={@passage} today={today}/></p> }
   <div class="row">
     <MoveButtons title={@title} passage={@passage}/>
     if @story.may_remove {

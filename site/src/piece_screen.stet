@@ -1,7 +1,9 @@
 // One piece, with its passages in order.
 import locale
 import ../../share/bars
+import ../../share/calendar { Today }
 import ../../src/boards
+import ../../src/calendars
 import ../../src/reports { PieceReport }
 import ./layout { Shell }
 import ./outlook { Outlook }
@@ -11,6 +13,7 @@ import ./wording
 
 view PieceScreen(id: Text) at "/pieces/{id}" in Shell {
   live piece = await Server.boards.piece(id)
+  live todays = await Server.calendars.todays()
   live details = @piece.details
 
   <title>{@details.title}</title>
@@ -27,7 +30,7 @@ view PieceScreen(id: Text) at "/pieces/{id}" in Shell {
   </header>
   <div class="card stack"><Outlook piece={@piece} has_legend={true}/></div>
   <Instructions text={@details.instructions}/>
-  <Passages piece={@piece}/>
+  if @todays.get(@piece.musician_id) is some(today) { <Passages piece={@piece} today={today}/> }
 }
 
 pub view Instructions(text: Str) {
@@ -39,7 +42,7 @@ pub view Instructions(text: Str) {
   }
 }
 
-view Passages(piece: PieceReport) {
+view Passages(piece: PieceReport, today: Today) {
   live left_out =
     bars.left_out(piece.passages.map(passage => passage.bars), piece.details.bar_count)
 
@@ -49,7 +52,7 @@ view Passages(piece: PieceReport) {
     if not piece.passages.is_empty() {
       <ol class="list">
         for passage in piece.passages {
-          <PassageRow title={piece.details.title} passage={passage}/>
+          <PassageRow title={piece.details.title} passage={passage} today={today}/>
         }
       </ol>
     }

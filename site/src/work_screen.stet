@@ -1,30 +1,33 @@
 // A volunteer's work, across all the boards that they help on.
 import widgets/dialog
+import ../../share/calendar { Today }
 import ../../src/boards { BoardReport, Musician }
+import ../../src/calendars
 import ../../src/team
+import ./due_badge { DatedNeed }
 import ./forecast
 import ./history_views { Handover }
 import ./job_table { JobTable }
 import ./jobs { Job }
 import ./layout { Shell }
 import ./move_buttons { MoveButtons }
-import ./need_badge { DatedNeed }
 import ./wording
 
 view WorkScreen() at "/work" in Shell {
   live musicians = await Server.boards.my_musicians()
+  live todays = await Server.calendars.todays()
 
-  <Work musicians={@musicians}/>
+  <Work musicians={@musicians} todays={@todays}/>
 }
 
-pub view Work(musicians: List<Musician>) {
+pub view Work(musicians: List<Musician>, todays: Map<Text, Today>) {
   // This isn't awaited, so that they can still leave a board if it's too large to send.
   live helped = Server.boards.helped()
 
   <title>"Your work"</title>
   <h1>"Your work"</h1>
-  if @helped is some(loaded) {
-    <Jobs helped={loaded}/>
+  if @helped is some(loaded) and loaded.all(board => todays.has(board.musician_id)) {
+    <Jobs helped={loaded} todays={todays}/>
   } else if @helped.failure is not none {
     <p class="alert" role="alert">
       "Your work couldn't be loaded. If that goes on, the boards that you help on may be too large "
@@ -47,9 +50,9 @@ pub view Work(musicians: List<Musician>) {
   </section>
 }
 
-view Jobs(helped: List<BoardReport>) {
-  live held = jobs.held(helped)
-  live claimable = jobs.claimable(helped)
+view Jobs(helped: List<BoardReport>, todays: Map<Text, Today>) {
+  live held = jobs.held(helped, todays)
+  live claimable = jobs.claimable(helped, todays)
 
   <section tabindex="-1">
     <h2>"In your hands"</h2>
@@ -74,7 +77,7 @@ view HeldJob(job: Job) {
       <h3><a href="/passages/{job.passage.id}">{job.name()}</a></h3>
       <p>"{wording.stage(job.passage)}, for {job.musician}."</p>
     </hgroup>
-    <p><DatedNeed passage={job.passage}/></p>
+    <p><DatedNeed passage={job.passage} today={job.today}/></p>
     if not job.instructions.is_blank() {
       <p class="note">"{job.musician} asks: {job.instructions}"</p>
     }
