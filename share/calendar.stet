@@ -56,6 +56,12 @@ pub fn shift(date: Date, days: Int) -> Date {
 // The date in her zone, with the calendar that her board's other dates are worked out by.
 pub data Today { date: Date, calendar: Calendar }
 
+pub const max_promise_days = 365
+
+pub fn Today.may_promise(self, date: Date) -> Bool {
+  0 <= time.days_between(@date, date) <= max_promise_days
+}
+
 pub fn Today.words(self, date: Date) -> Text {
   year: Text = if date.year == @date.year { "" } else { " {date.year}" }
   "{Weekday.all[date.weekday() - 1].title} {date.day} {time.month_names[date.month - 1]}{year}"

@@ -22,19 +22,22 @@ pub type Move =
   | claim_proofreading
   | deliver_proofreading
   | send_back  // The proofreader has found mistakes for a transcriber to correct.
+  | promise    // The holder gives a date for their step, or changes it.
   | release    // A claim is given up, or taken back by the musician.
   | reopen     // The musician has found a problem in a passage that was proofread.
 
 pub fn Move.is_claim(self) -> Bool { self is :claim_transcription | :claim_proofreading }
 pub fn Move.needs_note(self) -> Bool { self is :send_back | :reopen }
 
-pub fn Move.sentence(self, who: Str, passage: Str) -> Text {
+// Only a promise has a `date`.
+pub fn Move.sentence(self, who: Str, passage: Str, date: Str = "") -> Text {
   match self {
     :claim_transcription => "{who} claimed {passage} to transcribe."
     :deliver_transcription => "{who} transcribed {passage}."
     :claim_proofreading => "{who} claimed {passage} to proofread."
     :deliver_proofreading => "{who} finished proofreading {passage}."
     :send_back => "{who} sent {passage} back to be corrected."
+    :promise => "{who} promised {passage} by {date}."
     :release => "{who} released the claim on {passage}."
     :reopen => "{who} reported a problem in {passage}."
   }

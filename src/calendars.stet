@@ -1,5 +1,6 @@
 // A musician's calendar, and the dates in her time zone.
 import calls { Edit }
+import time { Date }
 import tzdata
 import zone { Zone }
 import server/backend { Now, User }
@@ -38,4 +39,10 @@ pub fn today_on(db: State, viewer: Viewer, now: Moment) -> Today {
 
 pub fn zone_of(db: State, viewer: Viewer) -> Zone {
   tzdata.load(viewer.board(db).calendar.zone) else panic("only a known zone is saved")
+}
+
+// The date at this moment in a musician's zone, for claims.
+pub spec fn date_on(db: State, musician_id: Text, at: Moment) -> Date? {
+  board = try db.boards.row(musician_id)
+  tzdata.load(board.calendar.zone)?.to_local(at).date
 }

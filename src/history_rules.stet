@@ -1,19 +1,28 @@
 // What the rules about the history need. None of it shares code with workflow.stet or history.stet.
 part of state
 
-fn is_real_move(was: Passage?, now: Passage?, musician_id: Str, move: Move) -> Bool {
+fn is_real_move(was: Passage?, now: Passage?, musician_id: Str, event: Event) -> Bool {
   (some(earlier), some(passage)) = (was, now) else return false
   passage.musician_id == musician_id
-    and move_between(earlier.progress.stage, passage.progress.stage) == move
+    and move_between(earlier.progress.stage, passage.progress.stage) == event.move
+    and event.promise == passage.progress.promise
+    and (event.move != :promise or (event.promise is not none and has_moved(earlier, passage)))
+}
+
+// A promise that repeats its date changes only the revision.
+fn has_moved(was: Passage, now: Passage) -> Bool {
+  now.progress != was.progress or now.revision != was.revision
 }
 
 table move_between(was: Stage, now: Stage) -> Move? {
   :to_transcribe | :transcribing  => :claim_transcription
   :transcribing  | :to_proofread  => :deliver_transcription
+  :transcribing  | :transcribing  => :promise
   :transcribing  | :to_transcribe => :release
   :to_proofread  | :proofreading  => :claim_proofreading
   :proofreading  | :proofread     => :deliver_proofreading
   :proofreading  | :to_transcribe => :send_back
+  :proofreading  | :proofreading  => :promise
   :proofreading  | :to_proofread  => :release
   :proofread     | :to_proofread  => :reopen
   _              | _              => none
@@ -25,7 +34,7 @@ pub spec fn State.records_each_move_since(self, before: State) -> Bool {
   every id: Text {
     if before.passages.row(id) is some(was)
         and @passages.row(id) is some(now)
-        and now.progress != was.progress {
+        and has_moved(was, now) {
       @has_new_event(before, id)
     }
   }
@@ -47,7 +56,7 @@ pub spec fn State.records_only_moves_since(
           before.passages.row(event.passage_id),
           @passages.row(event.passage_id),
           key.0,
-          event.move,
+          event,
         )
     }
   }

@@ -1,4 +1,5 @@
 // What the page is told about a piece and its passages.
+import time { Date }
 import ../share/bars { Place, Span }
 import ../share/deadlines { Start }
 import ../share/lead { Lead, Need }
@@ -22,6 +23,7 @@ pub data PassageReport {
   start: Start,
   moved_at: Moment,
   worker: Text,  // The name of its holder, or of its proofreader once it's finished, or else "".
+  promise: Date?,  // its holder's
   is_my_work: Bool,
   is_my_transcription: Bool,
   is_holder_disabled: Bool,  // It's always false for a volunteer, who isn't told.
@@ -124,6 +126,7 @@ pub fn on_passage(
     start: starts.of(bars),
     moved_at,
     worker: account.name_of(db, progress.worker_id else ""),
+    promise: progress.promise,
     is_my_work: progress.worker_id == viewer.actor.id,
     is_my_transcription: progress.transcriber_ids.has(viewer.actor.id),
     is_holder_disabled: progress.holder_id() is some(holder_id)

@@ -106,7 +106,7 @@ fn Model.make(edit self, at: Int, who: Person, move: Move) -> Bool {
   for person in [Person.clara] + @able_volunteers() {
     has_transcribed = @listed[at].history.has((person, :deliver_transcription))
     should_hear = match move {
-      :claim_transcription | :claim_proofreading => false
+      :claim_transcription | :claim_proofreading | :promise => false
       :deliver_transcription | :reopen => person != :clara and not has_transcribed
       :deliver_proofreading => person == :clara
       :send_back => if has_its_transcriber { has_transcribed } else { person != who }

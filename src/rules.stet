@@ -107,6 +107,15 @@ pub State is saved_state.Stored {
     )
     proved require kept_steps
 
+    kept_promises = tx.keeps_rule(
+      "only its holder promises a passage, and no promise outlives its claim",
+      passages.all_changes(before.passages, (_, was, now) => {
+        (some(earlier), some(passage)) = (was, now) else return true
+        is_holders_promise(earlier.progress, passage.progress, user_id)
+      }),
+    )
+    proved require kept_promises
+
     kept_revisions = tx.keeps_rule(
       "every move raises its passage's revision, by which a removal knows of it",
       passages.all_changes(before.passages, (_, was, now) => {
@@ -142,7 +151,7 @@ pub State is saved_state.Stored {
         stored = now else return true
         event = stored.read(private_rows.read_as(musician_id)) else return false
         id = event.passage_id
-        is_real_move(before.passages.get(id), passages.get(id), musician_id, event.move)
+        is_real_move(before.passages.get(id), passages.get(id), musician_id, event)
           and event.actor_id == user_id
           and event.at == time
       }),
@@ -154,7 +163,7 @@ pub State is saved_state.Stored {
       "each move is recorded once",
       passages.all_changes(before.passages, (id, was, now) => {
         (some(earlier), some(passage)) = (was, now) else return true
-        if passage.progress == earlier.progress { return true }
+        if not has_moved(earlier, passage) { return true }
         events.count_by(it => it.passage, id) == before.events.count_by(it => it.passage, id) + 1
       }),
     )
@@ -306,7 +315,8 @@ fn keeps_her_bars(was: Passage?, now: Passage?, user_id: Str) -> Bool {
   }
 }
 
-// This and the next function check the moves in workflow.stet, so they share none of its code.
+// This and the next three functions check the moves in workflow.stet, so they share none of its
+// code.
 fn is_their_step(was: Progress, now: Progress, actor: Actor) -> Bool {
   (held_it, has_it) = (was.worker_id == actor.id, now.worker_id == actor.id)
   match (was.stage, now.stage) {
@@ -315,6 +325,8 @@ fn is_their_step(was: Progress, now: Progress, actor: Actor) -> Bool {
     (:transcribing, :to_proofread) => held_it and now.transcriber_ids.has(actor.id)
     (:proofreading, :proofread) => held_it and has_it
     (:proofreading, :to_transcribe) => held_it
+    (:transcribing, :transcribing) | (:proofreading, :proofreading) =>
+      now == was or (held_it and is_only_promised(was, now))
     (:transcribing, :to_transcribe) | (:proofreading, :to_proofread) =>
       held_it or actor.part == :musician
     (:proofread, :to_proofread) => actor.part == :musician
@@ -322,9 +334,22 @@ fn is_their_step(was: Progress, now: Progress, actor: Actor) -> Bool {
   }
 }
 
+fn is_only_promised(was: Progress, now: Progress) -> Bool {
+  now.promise is not none and now == Progress { ..was, promise: now.promise }
+}
+
+// A passage that changes is left with no promise, unless its holder has just made one.
+fn is_holders_promise(was: Progress, now: Progress, user_id: Str) -> Bool {
+  if now == was or now.promise is none { return true }
+  (was.stage is :transcribing | :proofreading)
+    and was.worker_id == user_id
+    and (now.stage, now.worker_id) == (was.stage, was.worker_id)
+}
+
 // No transcriber is forgotten, and the proofreader isn't one of them.
 fn has_second_reader(was: Progress, now: Progress) -> Bool {
   if not was.transcriber_ids.all(id => now.transcriber_ids.has(id)) { return false }
-  if now == was or now.stage is not :proofreading | :proofread { return true }
+  if now == was or is_only_promised(was, now) { return true }
+  if now.stage is not :proofreading | :proofread { return true }
   now.worker_id is some(id) and not now.transcriber_ids.has(id)
 }

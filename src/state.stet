@@ -5,6 +5,7 @@ part passage_rows
 part rules
 part valid
 
+import time { Date }
 import server/members
 import server/private_rows { Private, Reader }
 import server/saved_state
@@ -97,7 +98,14 @@ pub PassageIndexes is store.Indexes<Text, Passage> {
 }
 
 // A move that someone made. Its note may say where the braille of a copyrighted score is kept.
-pub data Event { passage_id: Text, actor_id: Text, move: Move, note: Note, at: Moment }
+pub data Event {
+  passage_id: Text,
+  actor_id: Text,
+  move: Move,
+  note: Note,
+  at: Moment,
+  promise: Date? = none,  // the date that was promised, if the move is a promise
+}
 
 // Both go by the passage's id, and `handover` has only the moves that passed it on.
 pub data EventIndexes { passage: store.Index<Text>, handover: store.Index<Text> }
@@ -106,7 +114,9 @@ pub EventIndexes is store.Indexes<(Text, Text), Private<Event>> {
   fn add_keys(edit self, _key: (Text, Text), stored: Private<Event>) {
     event = stored.read_for_index(@passage)
     @passage.add(event.passage_id)
-    if not event.move.is_claim() and event.move != :release { @handover.add(event.passage_id) }
+    if not event.move.is_claim() and event.move is not :promise | :release {
+      @handover.add(event.passage_id)
+    }
   }
 }
 

@@ -1,5 +1,6 @@
 // These tests break each rule in `State.rules` on purpose. The mutations never do, so nothing else
 // would notice if a rule were weakened or removed.
+import ../share/calendar { january }
 
 // Clara has a board, with a nocturne of 34 bars. Its one passage, the opening, is bars 1 to 8. Ann
 // and Bo are her volunteers, and Cy has asked to be. The history says that Bo once released it.
@@ -198,7 +199,7 @@ fn rule_broken_by_move(user_id: Str, was: Progress, now: Progress) -> Text? {
   broken_rule(user_id, opening: was, db => {
     db.passages.put("opening", Passage { ..passage(1, 8, now), revision: 1 })
     if move_between(was.stage, now.stage) is some(move) {
-      record(edit db, "new", event(user_id, move))
+      record(edit db, "new", Event { ..event(user_id, move), promise: now.promise })
     }
   })
 }
@@ -221,6 +222,42 @@ test "a passage moves one step at a time, by the person whose step it is" {
   expect rule_broken_by_move("bo", delivered, finished) == rule
   expect rule_broken_by_move("bo", finished, delivered) == rule
   expect broken_rule("clara", db => db.passages.put("next", passage(9, 12, finished))) == rule
+}
+
+test "only its holder promises a passage, and no promise outlives its claim" {
+  rule = "only its holder promises a passage, and no promise outlives its claim"
+  held = Progress { stage: :transcribing, worker_id: "ann" }
+  promised = Progress { ..held, promise: january(9) }
+  expect rule_broken_by_move("ann", each(held, promised), promised) is none
+  expect rule_broken_by_move("ann", Progress {}, promised) == rule
+  expect rule_broken_by_move("clara", promised, Progress { promise: january(9) }) == rule
+
+  delivered = Progress { stage: :to_proofread, transcriber_ids: ["ann"] }
+  expect rule_broken_by_move("ann", promised, delivered) is none
+  expect rule_broken_by_move("ann", promised, Progress { ..delivered, promise: january(9) }) == rule
+
+  // An earlier rule stops these first.
+  steps = "a passage moves one step at a time, by the person whose step it is"
+  expect rule_broken_by_move(each("bo", "clara"), held, promised) == steps
+  expect rule_broken_by_move("ann", promised, held) == steps
+  expect not is_holders_promise(held, promised, "bo")
+}
+
+test "a promise is recorded with its date, and only when it's made" {
+  rule = "the history has only real moves, each with who made it and when"
+  promised = Progress { stage: :transcribing, worker_id: "ann", promise: january(9) }
+  (repeated, recorded) =
+    (Passage { ..passage(1, 8, promised), revision: 1 }, event("ann", :promise))
+  expect broken_rule("ann", opening: promised, db => db.passages.put("opening", repeated))
+    == "each move is recorded once"
+  expect broken_rule("ann", opening: promised, db => {
+    record(edit db, "new", Event { ..recorded, promise: january(9) })
+  }) == rule
+
+  expect broken_rule("ann", opening: promised, db => {
+    db.passages.put("opening", repeated)
+    record(edit db, "new", Event { ..recorded, promise: each(none, some(january(10))) })
+  }) == rule
 }
 
 test "every move raises its passage's revision" {

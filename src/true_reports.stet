@@ -117,6 +117,7 @@ pub spec fn is_true_passage(
     and report.stage == passage.progress.stage
     and report.need == runway.need(piece, passage.bars)
     and report.need_as_of == piece.place_recorded_at
+    and report.promise == passage.progress.promise
     and report.is_my_work == (passage.progress.worker_id == actor.id)
     and report.is_holder_disabled == (actor.part == :musician and has_disabled_holder(db, passage))
     and every move: Move {

@@ -1,15 +1,19 @@
 // Claiming and delivering passages. workflow.stet decides which moves are allowed.
 import calls { Seen }
+import time { Date }
 import server/backend { Tx, User }
+import ../share/calendar { max_promise_days }
 import ../share/stages { Move, Stage }
 import ./access { Viewer }
 import ./account
+import ./calendars
 import ./history
 import ./notices { Notice }
 import ./state { Event, Passage, State }
 
 pub type Note = state.Note
 
+// Only a promise has a `date`.
 export mutation make_move(
   user: User,
   edit db: State,
@@ -18,6 +22,7 @@ export mutation make_move(
   seen_revision: Seen<Int>,
   move: Move,
   note: Note,
+  date: Date? = none,
 ) {
   spec saved = (old db).saved_passage(id)
   spec is_allowed = saved is some(it)
@@ -25,6 +30,13 @@ export mutation make_move(
     and it.progress.refusal(access.actor_for(user.id, it.musician_id), move) is none
     and seen_revision.value == it.revision
     and not (move is :send_back | :reopen and note.is_blank())
+    and if date is some(promised) {
+      move == :promise
+        and calendars.date_on(old db, it.musician_id, (old tx).now) is some(today)
+        and 0 <= time.days_between(today, promised) <= 365
+    } else {
+      move != :promise
+    }
 
   // The store's rules can't see a request, so they'd pass if this refused everything, made another
   // move, or lost the note.
@@ -32,14 +44,16 @@ export mutation make_move(
   claim if succeeds {
     saved is some(was)
       and db.saved_passage(id) is some(now)
-      and now.progress == was.progress.after(tx.user_id, move)
+      and now.progress == was.progress.after(tx.user_id, move, date)
+      and now.progress.promise == date
       and now.revision > was.revision
   }
 
   claim if succeeds {
     any key: (Text, Text) {
       (old db).events.row(key) is none
-        and db.event(key) == Event { passage_id: id, actor_id: tx.user_id, move, note, at: tx.now }
+        and db.event(key)
+          == Event { passage_id: id, actor_id: tx.user_id, move, note, at: tx.now, promise: date }
     }
   }
 
@@ -55,7 +69,17 @@ export mutation make_move(
     fail calls.invalid("Say what's wrong, so that it can be put right.", field: "note")
   }
 
-  save_move(edit db, edit tx, viewer, id, passage, move, note)
+  if move == :promise {
+    today = calendars.today_on(db, viewer, tx.now)
+    if date is not some(promised) or not today.may_promise(promised) {
+      limits = "from today, {today.words(today.date)}, to {max_promise_days} days ahead"
+      fail calls.invalid("Choose a date {limits}.", field: "date")
+    }
+  } else if date is not none {
+    fail calls.invalid("Only a promise has a date.")
+  }
+
+  save_move(edit db, edit tx, viewer, id, passage, move, note, date)
 }
 
 const leaver_note = "Its holder is no longer on this board."
@@ -96,7 +120,7 @@ pub fn release_all(edit db: State, edit tx: Tx, viewer: Viewer, person_id: Text)
     invariant db.records_only_moves_since(old db, tx.user_id, tx.now)
 
     spec earlier = db
-    save_move(edit db, edit tx, viewer, id, passage, :release, leaver_note)
+    save_move(edit db, edit tx, viewer, id, passage, :release, leaver_note, none)
     prove db.has_new_event(earlier, id)
     prove every other_id: Text {
       if other_id == id or earlier.has_new_event(old db, other_id) {
@@ -117,14 +141,15 @@ fn save_move(
   passage: Passage,
   move: Move,
   note: Note,
+  date: Date?,
 ) {
   announce(db, edit tx, viewer, id, passage, move, note)
-  history.record(edit db, edit tx, passage.musician_id, id, move, note)
-  progress = passage.progress.after(tx.user_id, move)
+  history.record(edit db, edit tx, passage.musician_id, id, move, note, date)
+  progress = passage.progress.after(tx.user_id, move, date)
   db.put_passage(id, Passage {
     ..passage,
     progress,
-    moved_at: tx.now,
+    moved_at: if move == :promise { passage.moved_at } else { tx.now },
     revision: passage.revision + 1,
   })
 }
@@ -151,7 +176,7 @@ fn concerned_by(db: State, move: Move, passage: Passage, volunteer_ids: [Text]) 
   transcriber_ids = passage.progress.transcriber_ids
   able_ids = volunteer_ids.filter(id => not db.disabled.has(id))
   match move {
-    :claim_transcription | :claim_proofreading => []
+    :claim_transcription | :claim_proofreading | :promise => []
     :deliver_transcription | :reopen => volunteer_ids.filter(id => not transcriber_ids.has(id))
     :deliver_proofreading => [passage.musician_id]
     :send_back if able_ids.any(id => transcriber_ids.has(id)) => transcriber_ids

@@ -59,6 +59,12 @@ pub fn Cast.call(self, move: Move, bar: Int, note: Str = "") -> calls.ExportCall
   Server.work.make_move(seen.id, Seen.of(seen.revision), move, note)
 }
 
+// The day is one of January 2027.
+pub fn Cast.promise(self, bar: Int, day: Int, note: Str = "") -> calls.ExportCall<()> {
+  seen = @passage(bar)
+  Server.work.make_move(seen.id, Seen.of(seen.revision), :promise, note, january(day))
+}
+
 // Ann transcribes the passage that has this bar.
 pub fn Cast.transcribe(self, bar: Int) {
   @ann.send(@call(:claim_transcription, bar))
@@ -258,5 +264,124 @@ test "Release, Leave and Report a problem look like any other button" with test_
     (hers, anns) = (cast.clara.open_tab("/pieces/{cast.piece_id}"), cast.ann.open_tab("/"))
     expect hers.texts(css(".passage button:not(.ghost)")) == ["Report a problem", "Release"]
     expect anns.texts(css(".musician button:not(.ghost)")) == ["Leave"]
+  })
+}
+
+// ## Promises
+
+test "its holder promises a date and changes it, and the history has both" with test_tabs {
+  play(() => {
+    cast = set_up_friday()
+    tab = cast.ann.open_tab("/")
+    tab.click("Transcribe: bars 9 to 16 of Nocturne")
+    for date in ["2027-01-08", "2027-01-10"] {
+      tab.click("Promise a date: bars 9 to 16 of Nocturne")
+      expect tab.is_focused("Promised by")
+      expect tab.is_visible(
+        "On this board, today is Friday 8 January. Transcription due Friday 8 January."
+      )
+      tab.type("Promised by", date)
+      tab.click("Confirm")
+    }
+
+    expect tab.has_text(
+      css(".toasts"),
+      "You promised bars 9 to 16 of Nocturne by Sunday 10 January.",
+    )
+    expect tab.texts(css(".held .promise")) == ["You promised it by Sunday 10 January."]
+
+    hers = cast.clara.open_tab("/")
+    expect hers.texts(css(".entry p"))[0]
+      == "Ann promised bars 9 to 16 of Nocturne by Sunday 10 January."
+    hers.click("Nocturne")
+    expect hers.texts(css(".passage .promise")) == ["Ann promised it by Sunday 10 January."]
+    hers.click("Bars 9 to 16")
+    expect hers.texts(css(".promise")) == ["Ann promised it by Sunday 10 January."]
+    expect hers.texts(css(".entry p")) == [
+      "Ann claimed it to transcribe.",
+      "Ann promised it by Friday 8 January.",
+      "Ann promised it by Sunday 10 January.",
+    ]
+  })
+}
+
+test "a promise is only taken from its holder, for today or up to 365 days ahead" with test_tabs {
+  play(() => {
+    cast = set_up_friday()
+    cast.ann.send(cast.call(:claim_transcription, 9))
+    for person in [cast.bo, cast.clara] {
+      expect person.send(cast.promise(9, 10)) fails e and e.kind is :forbidden
+    }
+
+    for refused in [cast.promise(9, 7), cast.promise(9, 8 + 366), cast.call(:promise, 9)] {
+      expect cast.ann.send(refused) fails e
+        and e.message == "Choose a date from today, Friday 8 January, to 365 days ahead."
+    }
+
+    seen = cast.passage(9)
+    expect cast.ann.send(
+      Server.work.make_move(seen.id, Seen.of(1), :release, "", january(9))
+    ) fails e and e.message == "Only a promise has a date."
+    expect cast.passage(9) == seen and seen.revision == 1 and seen.promise is none
+
+    cast.ann.send(cast.promise(9, 8 + 365))
+    expect cast.bo.open_tab("/passages/{seen.id}").texts(css(".promise"))
+      == ["Ann promised it by Saturday 8 January 2028."]
+  })
+}
+
+test "a promise ends with its claim, however that ends" {
+  ending = each("delivers", "sends back", "releases", "is released", "leaves", "is removed")
+  play(() => {
+    cast = set_up_friday()
+    cast.transcribe(9)
+    cast.bo.send(cast.call(:claim_proofreading, 9))
+    cast.bo.send(cast.promise(9, 10))
+    match ending {
+      "delivers" => cast.bo.send(cast.call(:deliver_proofreading, 9))
+      "sends back" => cast.bo.send(cast.call(:send_back, 9, note: "See bar 9."))
+      "releases" => cast.bo.send(cast.call(:release, 9))
+      "is released" => cast.clara.send(cast.call(:release, 9))
+      "leaves" => cast.bo.send(Server.team.leave(cast.bo.send(Server.boards.my_musicians())[0].id))
+      else =>
+        cast.clara.send(Server.team.dismiss(cast.clara.send(Server.team.mine()).volunteers[1].id))
+    }
+
+    expect cast.passage(9).promise is none
+  })
+}
+
+test "a promise keeps the time of the claim and the last note, and missing it releases nothing" {
+  play(() => {
+    cast = set_up_friday()
+    cast.ann.send(cast.call(:claim_transcription, 9))
+    cast.ann.send(cast.call(:deliver_transcription, 9, note: "It's in our folder."))
+    cast.bo.send(cast.call(:claim_proofreading, 9))
+    claimed = cast.passage(9)
+    go_to(9)
+    for _ in 0..2 { cast.bo.send(cast.promise(9, 9, note: "After lunch.")) }
+    go_to(20)
+    expect cast.passage(9) == PassageReport { ..claimed, promise: january(9), revision: 5 }
+  })
+}
+
+test "of a promise and her release at once, just one happens" {
+  play(() => {
+    cast = set_up_friday()
+    cast.ann.send(cast.call(:claim_transcription, 9))
+    (promising, releasing) = (cast.promise(9, 10), cast.call(:release, 9))
+    (promised, released) = simulate(only: [], () => {
+      tasks.all(() => cast.ann.post_call(promising), () => cast.clara.post_call(releasing))
+    })
+
+    if promised.status() == 200 {
+      expect released.contains("changed_elsewhere") and cast.passage(9).promise == january(10)
+    } else {
+      expect released.status() == 200 and cast.passage(9).promise is none
+
+      // Nor does it count toward her next claim, if it's sent again.
+      cast.ann.send(cast.call(:claim_transcription, 9))
+      expect cast.ann.send(promising) fails e and e.code == "changed_elsewhere"
+    }
   })
 }

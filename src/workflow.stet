@@ -1,4 +1,5 @@
 // Who may make each move on a passage, and what the move does. Nothing here reads the store.
+import time { Date }
 import ../share/stages { Move, Stage }
 
 // What someone is on one board.
@@ -15,6 +16,9 @@ pub data Progress {
   // Everyone who has ever delivered a transcription of it. A correction keeps most of the first
   // transcriber's braille, so nobody is taken off this list.
   transcriber_ids: List<Text> = [],
+
+  // The date by which its holder has promised their step.
+  promise: Date? = none,
 }
 
 pub fn Progress.holder_id(self) -> Text? {
@@ -52,6 +56,7 @@ pub fn Progress.refusal(self, actor: Actor, move: Move) -> Refusal? {
     :claim_proofreading => @stage == :to_proofread and is_volunteer and not is_transcriber
     :deliver_proofreading => @stage == :proofreading and is_worker and not is_transcriber
     :send_back => @stage == :proofreading and is_worker
+    :promise => (@stage is :transcribing | :proofreading) and is_worker
     :release => (@stage is :transcribing | :proofreading) and (is_worker or not is_volunteer)
     :reopen => @stage == :proofread and not is_volunteer
   }
@@ -76,14 +81,15 @@ table refusal_at(move: Move, stage: Stage, part: Part, is_holder: Bool) -> Refus
   :release                            | :proofreading  | :musician  | _     => none
   :release                            | _              | :musician  | _     => :wrong_stage
   _                                   | _              | _          | false => :not_holder
-  :release                            | _              | _          | true  => none
+  :release or :promise                | _              | _          | true  => none
   :deliver_transcription              | :transcribing  | _          | true  => none
   :deliver_proofreading or :send_back | :proofreading  | _          | true  => none
   _                                   | _              | _          | _     => :wrong_stage
 }
 
-// The progress after a move that `refusal` allows.
-pub fn Progress.after(self, actor_id: Text, move: Move) -> Progress {
+// The progress after a move that `refusal` allows. Only a promise has a `date`, and any other move
+// ends the promise.
+pub fn Progress.after(self, actor_id: Text, move: Move, date: Date? = none) -> Progress {
   var transcriber_ids = @transcriber_ids
   if move == :deliver_transcription and not transcriber_ids.has(actor_id) {
     transcriber_ids.push(actor_id)
@@ -91,7 +97,12 @@ pub fn Progress.after(self, actor_id: Text, move: Move) -> Progress {
 
   stage = stage_after(move, @stage)
   is_waiting = stage is :to_transcribe | :to_proofread
-  Progress { stage, worker_id: if is_waiting { none } else { actor_id }, transcriber_ids }
+  Progress {
+    stage,
+    worker_id: if is_waiting { none } else { actor_id },
+    transcriber_ids,
+    promise: if move == :promise { date } else { none },
+  }
 }
 
 table stage_after(move: Move, stage: Stage) -> Stage {
@@ -100,6 +111,7 @@ table stage_after(move: Move, stage: Stage) -> Stage {
   :claim_proofreading    | _             => :proofreading
   :deliver_proofreading  | _             => :proofread
   :send_back             | _             => :to_transcribe
+  :promise               | _             => stage
   :release               | :proofreading => :to_proofread
   :release               | _             => :to_transcribe
   :reopen                | _             => :to_proofread

@@ -25,7 +25,7 @@ test "each person has just their own moves at each stage" {
 
   progress = progress.after("ann", :claim_transcription)
   expect moves_for(:clara, progress) == [:release]
-  expect moves_for(:ann, progress) == [:deliver_transcription, :release]
+  expect moves_for(:ann, progress) == [:deliver_transcription, :promise, :release]
   expect moves_for(:bo, progress) == []
 
   progress = progress.after("ann", :deliver_transcription)
@@ -35,7 +35,7 @@ test "each person has just their own moves at each stage" {
   progress = progress.after("bo", :claim_proofreading)
   expect moves_for(:clara, progress) == [:release]
   expect moves_for(:ann, progress) == [] and moves_for(:cy, progress) == []
-  expect moves_for(:bo, progress) == [:deliver_proofreading, :send_back, :release]
+  expect moves_for(:bo, progress) == [:deliver_proofreading, :send_back, :promise, :release]
 
   progress = progress.after("bo", :deliver_proofreading)
   expect moves_for(:clara, progress) == [:reopen]

@@ -1,6 +1,8 @@
 // A musician's board. Its title and first heading are the forecast, so that's what she hears first.
 import widgets/relative_time { RelativeTime }
+import ../../share/calendar { Today }
 import ../../src/boards { BoardReport, News }
+import ../../src/calendars
 import ../../src/reports { PieceReport }
 import ./bar_strip { Legend }
 import ./forecast { Shelf }
@@ -12,11 +14,13 @@ import ./wording
 
 view BoardScreen(id: Text) at "/boards/{id}" in Shell {
   live board = await Server.boards.one(id)
+  live todays = await Server.calendars.todays()
 
-  <Board board={@board}/>
+  <Board board={@board} todays={@todays}/>
 }
 
-pub view Board(board: BoardReport) {
+pub view Board(board: BoardReport, todays: Map<Text, Today>) {
+  today = todays.get(board.musician_id) else return
   <title>{forecast.headline(board)}</title>
   <Forecast board={board}/>
   if board.is_mine { <Reminders board={board}/> }
@@ -34,7 +38,7 @@ pub view Board(board: BoardReport) {
   if board.is_mine {
     <p><a class="button primary" href="/new-piece">"Add a piece"</a></p>
   }
-  if not board.news.is_empty() { <LatestNews news={board.news}/> }
+  if not board.news.is_empty() { <LatestNews news={board.news} today={today}/> }
 }
 
 view Forecast(board: BoardReport) {
@@ -65,14 +69,14 @@ view GapLink(piece: PieceReport) {
   </div>
 }
 
-view LatestNews(news: List<News>) {
+view LatestNews(news: List<News>, today: Today) {
   <section>
     <h2>"Latest news"</h2>
     <ol class="list">
       for i, item in news key i {
         <EntryRow entry={item.entry}>
           <a href="/passages/{item.passage_id}">
-            {item.entry.move.sentence(item.entry.who, item.passage_name)}
+            {history_views.sentence(item.entry, item.passage_name, today)}
           </a>
         </EntryRow>
       }

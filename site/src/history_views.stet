@@ -1,7 +1,12 @@
 // Moves and notes from a passage's history.
 import widgets/relative_time { RelativeTime }
+import ../../share/calendar { Today }
 import ../../src/history { Entry }
 import ../../src/reports { PassageReport }
+
+pub fn sentence(entry: Entry, passage: Str, today: Today) -> Text {
+  entry.move.sentence(entry.who, passage, entry.promise.map(date => today.words(date)) else "")
+}
 
 // The children say what was done.
 pub view EntryRow(entry: Entry, children: view()) {
@@ -17,5 +22,12 @@ pub view EntryRow(entry: Entry, children: view()) {
 pub view Handover(passage: PassageReport) {
   if passage.handover is some(entry) and not entry.note.is_blank() {
     <p class="note quoted">"{entry.who} wrote: {entry.note}"</p>
+  }
+}
+
+pub view CurrentPromise(passage: PassageReport, today: Today) {
+  if passage.promise is some(date) {
+    who: Text = if passage.is_my_work { "You" } else { passage.worker }
+    <p class="promise">"{who} promised it by {today.words(date)}."</p>
   }
 }

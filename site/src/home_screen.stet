@@ -12,7 +12,7 @@ view Home() at "/" in Shell {
   live todays = await Server.calendars.todays()
 
   if @board is some(board) {
-    <Board board={board}/>
+    <Board board={board} todays={@todays}/>
   } else if not @musicians.is_empty() {
     <Work musicians={@musicians} todays={@todays}/>
   } else {

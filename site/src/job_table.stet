@@ -32,7 +32,7 @@ pub view JobTable(offered: List<Job>) {
       match field {
         "name" => <a href="/passages/{job.passage.id}">{row.name}</a>
         "need" => <DatedNeed passage={job.passage} today={job.today}/>
-        "actions" => <MoveButtons title={job.title} passage={job.passage}/>
+        "actions" => <MoveButtons title={job.title} passage={job.passage} today={job.today}/>
         else => "{@listed.cell_text(row, field)}"
       }
     }

@@ -2,7 +2,7 @@
 import ../../share/calendar { Today }
 import ../../src/reports { PassageReport }
 import ./due_badge { DueBadge }
-import ./history_views { Handover }
+import ./history_views { CurrentPromise, Handover }
 import ./move_buttons { MoveButtons }
 import ./wording
 
@@ -12,8 +12,9 @@ pub view PassageRow(title: Str, passage: PassageReport, today: Today) {
       <a href="/passages/{passage.id}"><strong>{passage.bars.heading()}</strong></a>
       if passage.stage != :proofread { " " <DueBadge passage={passage} today={today}/> }
       <small class="stage">{wording.stage(passage)}</small>
+      <CurrentPromise passage={passage} today={today}/>
       <Handover passage={passage}/>
     </div>
-    <MoveButtons title={title} passage={passage}/>
+    <MoveButtons title={title} passage={passage} today={today}/>
   </li>
 }

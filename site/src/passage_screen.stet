@@ -8,7 +8,7 @@ import ../../src/calendars
 import ../../src/passages
 import ../../src/reports { PassageReport }
 import ./due_badge { DatedNeed }
-import ./history_views { EntryRow }
+import ./history_views { CurrentPromise, EntryRow }
 import ./layout { Shell }
 import ./move_buttons { MoveButtons }
 import ./piece_screen { Instructions }
@@ -30,8 +30,9 @@ view PassageScreen(id: Text, cursor: Text = "") at "/passages/{id}" in Shell {
     <a class="button" href="/pieces/{@story.piece_id}">"The whole piece"</a>
   </header>
   if @passage.stage != :proofread { <p><DatedNeed passage={@passage} today={today}/></p> }
+  <CurrentPromise passage={@passage} today={today}/>
   <div class="row">
-    <MoveButtons title={@title} passage={@passage}/>
+    <MoveButtons title={@title} passage={@passage} today={today}/>
     if @story.may_remove {
       <RemoveButton piece_id={@story.piece_id} passage={@passage}/>
     }
@@ -47,7 +48,7 @@ view PassageScreen(id: Text, cursor: Text = "") at "/passages/{id}" in Shell {
     }
     <ol class="list">
       for i, entry in @story.entries key i {
-        <EntryRow entry={entry}>{entry.move.sentence(entry.who, "it")}</EntryRow>
+        <EntryRow entry={entry}>{history_views.sentence(entry, "it", today)}</EntryRow>
       }
     </ol>
     if not cursor.is_empty() { <p><a href="/passages/{id}">"Show the latest moves"</a></p> }

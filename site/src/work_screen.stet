@@ -6,7 +6,7 @@ import ../../src/calendars
 import ../../src/team
 import ./due_badge { DatedNeed }
 import ./forecast
-import ./history_views { Handover }
+import ./history_views { CurrentPromise, Handover }
 import ./job_table { JobTable }
 import ./jobs { Job }
 import ./layout { Shell }
@@ -78,11 +78,12 @@ view HeldJob(job: Job) {
       <p>"{wording.stage(job.passage)}, for {job.musician}."</p>
     </hgroup>
     <p><DatedNeed passage={job.passage} today={job.today}/></p>
+    <CurrentPromise passage={job.passage} today={job.today}/>
     if not job.instructions.is_blank() {
       <p class="note">"{job.musician} asks: {job.instructions}"</p>
     }
     <Handover passage={job.passage}/>
-    <div class="row"><MoveButtons title={job.title} passage={job.passage}/></div>
+    <div class="row"><MoveButtons title={job.title} passage={job.passage} today={job.today}/></div>
   </div>
 }
 
