@@ -20,3 +20,22 @@ pub fn Deadline.of(today: Today, stage: Stage, need: Need, start: Start) -> Dead
   days_before = if step == :proofreading { 1 } else { 1 + today.calendar.allowance }
   Deadline { step, due: shift(reached, -days_before), reached }
 }
+
+// How a promise stands. Each case but the first has the date that was promised.
+pub type Verdict = unpromised | passed(Date) | late(Date, days: Int) | in_time(Date)
+
+pub fn Deadline.verdict(self, promise: Date?, today: Today) -> Verdict {
+  date = promise else return :unpromised
+  if date < today.date { return :passed(date) }
+  if date > @due { :late(date, time.days_between(@due, date)) } else { :in_time(date) }
+}
+
+pub fn Verdict.sentence(self, who: Str, work: Str, today: Today) -> Text {
+  match self {
+    :unpromised => "Nobody has promised a date."
+    :passed(date) => "{who} promised {work} by {today.words(date)}, and that has passed."
+    :late(date, days) =>
+      "{who} has promised {work} by {today.words(date)}, which is {days.with_noun("day", "days")} late."
+    :in_time(date) => "{who} has promised {work} by {today.words(date)}, which is in time."
+  }
+}

@@ -22,7 +22,7 @@ pub data PassageReport {
   need_as_of: Moment,  // when she recorded the place that `need` counts from
   start: Start,
   moved_at: Moment,
-  worker: Text,  // The name of its holder, or of its proofreader once it's finished, or else "".
+  worker: Text,    // The name of its holder, or of its proofreader once it's finished, or else "".
   promise: Date?,  // its holder's
   is_my_work: Bool,
   is_my_transcription: Bool,

@@ -2,13 +2,14 @@
 import calls { Edit }
 import test_tabs { BrowserTab, css }
 import server/scenarios { becomes_true, move_clock, wait }
-import ./account { joined }
+import ./account { joined, signed_in }
 import ./boards { musician }
+import ./calendars { due_dates, set_zone }
 import ./main { play }
 import ./passages { add_passages }
 import ./pieces { add_piece }
-import ./team { code_of, enlist }
-import ./work { Cast, set_up }
+import ./team { code_of, enlist, set_disabled }
+import ./work { Cast, go_to, set_up, set_up_friday }
 
 with scenarios
 
@@ -21,6 +22,7 @@ test "the forecast counts whole days up to the first gap, and follows the work" 
     expect forecast(tab) == [
       "You have no material left in Nocturne",
       "What's stopping you is bars 1 to 8, which nobody has claimed to transcribe.",
+      "You'll reach it on Tuesday 2 March. Nobody has promised a date.",
     ]
 
     // Bars 6 to 16 are 11 bars, which is under 3 days at 4 a day. Bars 25 to 32 are past the gap.
@@ -31,6 +33,7 @@ test "the forecast counts whole days up to the first gap, and follows the work" 
     expect forecast(tab) == [
       "You have 2 days of material left in Nocturne",
       "What will stop you first is bars 17 to 24, which nobody has claimed to proofread.",
+      "You'll reach it on Thursday 4 March. Nobody has promised a date.",
     ]
 
     cast.bo.send(cast.call(:claim_proofreading, 17))
@@ -246,5 +249,172 @@ test "she's told when none of her volunteers may proofread a passage" with test_
     ]
     _ = enlist(cast.clara, cy)
     expect becomes_true(5s, () => tab.count(css(".reminders")) == 0)
+  })
+}
+
+// ## Whether it will arrive in time
+
+// These two wait for her screen to catch up.
+pub fn arrival(tab: BrowserTab) -> Text {
+  wait(3s)
+  tab.texts(css(".arrival")).join("")
+}
+
+pub fn running_late(tab: BrowserTab) -> List<Text> {
+  wait(3s)
+  tab.texts(css(".running-late a"))
+}
+
+test "she's told whether the promise for her first stop is in time, late or past" with test_tabs {
+  play(() => {
+    cast = set_up_friday()
+    tab = cast.clara.open_tab("/")
+    cast.ann.send(cast.call(:claim_transcription, 9))
+    expect arrival(tab) == "You'll reach it on Monday 11 January. Nobody has promised a date."
+
+    cast.ann.send(cast.promise(9, 8))
+    expect arrival(tab)
+      == "You'll reach it on Monday 11 January. Ann has promised the transcription by Friday 8 January, which is in time."
+    expect not tab.is_visible("Running late")
+
+    cast.ann.send(cast.promise(9, 10))
+    expect arrival(tab)
+      == "You'll reach it on Monday 11 January. Ann has promised the transcription by Sunday 10 January, which is 2 days late."
+    expect running_late(tab) == ["Bars 9 to 16 of Nocturne"]
+
+    // Her volunteers see neither.
+    his = cast.bo.open_tab("/")
+    his.click("Clara's board")
+    expect forecast(his).size == 2 and not his.is_visible("Running late")
+
+    // It's late as well as past, and she reaches it today.
+    go_to(11)
+    expect arrival(tab)
+      == "You'll reach it on Monday 11 January. Ann promised the transcription by Sunday 10 January, and that has passed."
+    expect forecast(tab)[0] == "You have 2 days of material left in Nocturne"
+    tab.click("Bars 9 to 16 of Nocturne")
+    expect tab.is_visible("Being transcribed by Ann.")
+  })
+}
+
+test "an open screen stops saying that a promise is in time at midnight" with test_tabs {
+  play(() => {
+    cast = set_up_friday()
+    cast.ann.send(cast.call(:claim_transcription, 9))
+    cast.ann.send(cast.promise(9, 8))
+    go_to(8, hour: 23)
+    tab = cast.clara.open_tab("/")
+    wait(59m)
+    expect arrival(tab).ends_with("which is in time.")
+    wait(1m)
+    expect arrival(tab).ends_with("by Friday 8 January, and that has passed.")
+  })
+}
+
+test "each step has its own promise, which her new place can make late" with test_tabs {
+  play(() => {
+    cast = set_up_friday()
+    (tab, piece) = (cast.clara.open_tab("/"), cast.bo.open_tab("/pieces/{cast.piece_id}"))
+    cast.ann.send(cast.call(:claim_transcription, 9))
+    cast.ann.send(cast.promise(9, 8))
+    cast.ann.send(cast.call(:deliver_transcription, 9))
+    cast.bo.send(cast.call(:claim_proofreading, 9))
+    expect due_dates(piece)[0] == "Proofreading due Sunday 10 January"
+    expect piece.count(css(".promise")) == 0
+
+    cast.bo.send(cast.promise(9, 10))
+    expect arrival(tab)
+      .ends_with("Bo has promised the proofreading by Sunday 10 January, which is in time.")
+    cast.record_place(4)
+    expect arrival(tab)
+      == "You'll reach it on Sunday 10 January. Bo has promised the proofreading by Sunday 10 January, which is 1 day late."
+
+    cast.bo.send(cast.call(:send_back, 9, note: "See bar 9."))
+    expect due_dates(piece)[0] == "Transcription was due Thursday 7 January"
+    expect piece.count(css(".promise")) == 0
+  })
+}
+
+test "while she can't begin, only her next bar's passage is running late" with test_tabs {
+  play(() => {
+    go_to(8)
+    cast = set_up()
+    go_to(15)
+    tab = cast.clara.open_tab("/")
+    expect arrival(tab) == "You needed it on Saturday 9 January. Nobody has promised a date."
+    expect running_late(tab) == ["Bars 1 to 8 of Nocturne"]
+    expect tab.texts(css(".running-late small"))
+      == ["Transcription was due Wednesday 6 January. Nobody has promised a date."]
+  })
+}
+
+test "the five earliest due are listed as running late, and the rest are counted" with test_tabs {
+  play(() => {
+    cast = set_up_friday()
+    waltz = Cast { ..cast, piece_id: add_piece(cast.clara, "Waltz", 40, pace: 8) }
+    add_passages(cast.clara, waltz.piece_id, 1, 40)
+    waltz.finish(1)
+    tab = cast.clara.open_tab("/")
+
+    // The waltz's are due on the 7th, 8th, 9th and 10th, and the nocturne's on the 8th, 10th, 12th
+    // and 14th.
+    go_to(10)
+    earliest: List<Text> = [
+      "Bars 9 to 16 of Waltz", "Bars 9 to 16 of Nocturne", "Bars 17 to 24 of Waltz",
+      "Bars 25 to 32 of Waltz", "Bars 17 to 24 of Nocturne",
+    ]
+    expect running_late(tab) == earliest[..4]
+    for (day, rest) in [(11, "1 more passage is"), (15, "3 more passages are")] {
+      go_to(day)
+      expect running_late(tab) == earliest
+      expect tab.texts(css(".running-late p")) == ["{rest} running late."]
+    }
+  })
+}
+
+test "in Auckland it's already Saturday" with test_tabs {
+  play(() => {
+    cast = set_up_friday()
+    cast.ann.send(cast.call(:claim_transcription, 9))
+    tab = cast.clara.open_tab("/")
+    set_zone(cast.clara, "Pacific/Auckland")
+    expect arrival(tab) == "You'll reach it on Tuesday 12 January. Nobody has promised a date."
+    expect cast.ann.send(cast.promise(9, 8)) fails e
+      and e.message == "Choose a date from today, Saturday 9 January, to 365 days ahead."
+    cast.ann.send(cast.promise(9, 9 + 365))
+  })
+}
+
+test "a disabled holder's promise counts as none, and so does an earlier claim's" with test_tabs {
+  play(() => {
+    cast = set_up_friday()
+    for (bar, day) in [(9, 8), (17, 20)] {
+      cast.bo.send(cast.call(:claim_transcription, bar))
+      cast.bo.send(cast.promise(bar, day))
+    }
+
+    (tab, anns) = (cast.clara.open_tab("/"), cast.ann.open_tab("/pieces/{cast.piece_id}"))
+    screen = anns.screen()
+    set_disabled("Bo", true)
+    expect arrival(tab).ends_with("Nobody has promised a date.") and running_late(tab) == []
+    expect anns.screen() == screen
+
+    set_disabled("Bo", false)
+    expect arrival(tab)
+      .ends_with("Bo has promised the transcription by Friday 8 January, which is in time.")
+    expect running_late(tab) == ["Bars 17 to 24 of Nocturne"]
+
+    bo = signed_in("Bo")
+    cast.clara.send(Server.team.dismiss(cast.clara.send(Server.team.mine()).volunteers[1].id))
+    _ = enlist(cast.clara, bo)
+    bo.send(cast.call(:claim_transcription, 9))
+    expect arrival(tab).ends_with("Nobody has promised a date.") and cast.passage(9).promise is none
+
+    cast.edit_piece(it => Details { ..it, is_for_later: true })
+    bo.send(cast.promise(9, 20))
+    expect due_dates(anns) == ["For later", "For later", "For later", "For later"]
+    expect anns.texts(css(".promise")) == ["Bo promised it by Wednesday 20 January."]
+    go_to(21)
+    expect arrival(tab) == "" and not tab.is_visible("Running late")
   })
 }

@@ -10,6 +10,8 @@ import ./history_views { EntryRow }
 import ./layout { Shell }
 import ./outlook { Outlook }
 import ./reminders { Reminders }
+import ./running_late { RunningLate }
+import ./timing
 import ./wording
 
 view BoardScreen(id: Text) at "/boards/{id}" in Shell {
@@ -22,8 +24,11 @@ view BoardScreen(id: Text) at "/boards/{id}" in Shell {
 pub view Board(board: BoardReport, todays: Map<Text, Today>) {
   today = todays.get(board.musician_id) else return
   <title>{forecast.headline(board)}</title>
-  <Forecast board={board}/>
-  if board.is_mine { <Reminders board={board}/> }
+  <Forecast board={board} today={today}/>
+  if board.is_mine {
+    <RunningLate board={board} today={today}/>
+    <Reminders board={board}/>
+  }
   for shelf in Shelf.all {
     pieces = board.pieces.filter(it => forecast.shelf(it) == shelf)
     if pieces.is_empty() { continue }
@@ -41,7 +46,7 @@ pub view Board(board: BoardReport, todays: Map<Text, Today>) {
   if not board.news.is_empty() { <LatestNews news={board.news} today={today}/> }
 }
 
-view Forecast(board: BoardReport) {
+view Forecast(board: BoardReport, today: Today) {
   live tone = board.first_stop.map(piece => forecast.tone(piece.ready.days())) else "primary"
 
   <div class="forecast tone-{@tone}">
@@ -49,6 +54,11 @@ view Forecast(board: BoardReport) {
     <hgroup aria-live="polite" aria-atomic="true">
       <h1>{forecast.headline(board)}</h1>
       <p>{forecast.first_stop(board)}</p>
+      if board.is_mine
+          and board.first_stop is some(piece)
+          and forecast.missing_passage(piece) is some(passage) {
+        <p class="arrival">{timing.arrival(passage, today)}</p>
+      }
     </hgroup>
     if board.first_stop is some(piece) { <GapLink piece={piece}/> }
   </div>

@@ -1,4 +1,5 @@
-// A volunteer's passages, from all their boards, in the order that they're due.
+// Lists of passages in the order that they're due: a volunteer's, from all their boards, and hers
+// that are running late.
 import ../../share/calendar { Today }
 import ../../share/deadlines { Deadline }
 import ../../share/lead { Need }
@@ -37,6 +38,11 @@ pub fn claimable(boards: [BoardReport], todays: Map<Text, Today>) -> List<Job> {
   )
 
   soonest_first(boards, todays, passage => passage.moves.any(move => move.is_claim()))
+}
+
+pub fn running_late(board: BoardReport, today: Today) -> List<Job> {
+  todays = Map.of(board.pieces, piece => (piece.musician_id, today))
+  soonest_first([board], todays, passage => timing.is_running_late(passage, today))
 }
 
 fn soonest_first(boards: [BoardReport], todays: Map<Text, Today>, is_wanted: fn(PassageReport) -> Bool) -> List<Job> {
