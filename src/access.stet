@@ -1,13 +1,13 @@
 // Who may see and do what. Queries and mutations get their rows from these functions, and don't
 // test the user themselves.
 import calls
-import server/backend { User }
+import server/backend { Tx, User }
 import server/private_rows { Private, Reader }
 import server/store
 import ./state { Board, Event, Offer, Offers, Passage, Piece, State }
 import ./workflow { Actor }
 
-// Someone who may see one board. Only `viewer_of` makes one, so a query can't skip its test.
+// Someone who may see one board. Only the next two functions make one, so a query can't skip them.
 pub check Viewer { reader: Reader, pub readonly actor: Actor }
 
 pub spec fn is_on_board(db: State, user: User, musician_id: Text) -> Bool {
@@ -31,6 +31,16 @@ pub fn viewer_of(db: State, user: User, musician_id: Text) -> Viewer? {
   if not db.boards.has(musician_id) { return none }
   actor = try db.actor_on(musician_id, user.id)
   Viewer { reader: private_rows.read_as(musician_id), actor }
+}
+
+// For a job, which has no `User`. It only gives the board of whoever the change is made for.
+pub fn acting_musician(db: State, tx: Tx) -> Viewer? {
+  claim if result is some(found) {
+    found.reader.owner == tx.user_id and found.actor == actor_for(tx.user_id, tx.user_id)
+  }
+
+  if not db.boards.has(tx.user_id) { return none }
+  Viewer { reader: private_rows.read_as(tx.user_id), actor: Actor { id: tx.user_id, part: :musician } }
 }
 
 pub fn Viewer.musician_id(self) -> Str { @reader.owner }
@@ -152,9 +162,9 @@ pub fn Viewer.piece_count(self, db: State) -> Int {
   db.pieces.count_by(it => it.musician, @musician_id())
 }
 
-pub fn Viewer.title_of(self, db: State, piece_id: Str) -> Text? {
-  stored = try db.pieces.get(piece_id)
-  copy stored.read(@reader)?.title
+pub fn Viewer.piece_of(self, db: State, of: Passage) -> Piece {
+  stored = db.pieces.get(of.piece_id) else panic("every passage is in a piece")
+  copy (stored.read(@reader) else panic("a passage is on its piece's board"))
 }
 
 // A stranger is told the same as someone whose piece has gone, so they can't tell what exists.

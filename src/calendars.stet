@@ -3,9 +3,10 @@ import calls { Edit }
 import time { Date }
 import tzdata
 import zone { Zone }
-import server/backend { Now, User }
+import server/backend { Now, Tx, User }
 import ../share/calendar { Calendar, Today }
 import ./access { Viewer }
+import ./promises
 import ./state { Board, State }
 
 pub data Choices { calendar: Calendar, zones: List<Text> }
@@ -14,14 +15,16 @@ export query mine(user: User, db: State) -> Choices {
   Choices { calendar: access.own_board(db, user).board(db).calendar, zones: tzdata.names() }
 }
 
-export mutation update(user: User, edit db: State, change: Edit<Calendar>) -> Calendar {
-  board = access.own_board(db, user).board(db)
+export mutation update(user: User, edit db: State, edit tx: Tx, change: Edit<Calendar>) -> Calendar {
+  viewer = access.own_board(db, user)
+  board = viewer.board(db)
   calendar = change.over(board.calendar)
   if tzdata.load(calendar.zone) is none {
     fail calls.invalid("Choose a time zone from the list, such as Europe/London.", field: "zone")
   }
 
   db.boards.put(user.id, Board { ..board, calendar })
+  if calendar.zone != board.calendar.zone { promises.follow_zone(edit db, viewer, tx.now) }
   calendar
 }
 

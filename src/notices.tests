@@ -13,13 +13,13 @@ import ./work { set_up }
 with scenarios
 
 // The first line of each mail to this person, at their address as they typed it.
-fn mail_to(name: Str, since: Checkpoint) -> List<Text> {
+pub fn mail_to(name: Str, since: Checkpoint) -> List<Text> {
   wait(20s)
   sent = since.outgoing_calls("MAIL {name}@example.com")
   List.filled_by(sent.size, i => Text(last_as_reply(sent[..i + 1]).body.lines()[0]))
 }
 
-fn quiet_moment() -> Checkpoint {
+pub fn quiet_moment() -> Checkpoint {
   wait(20s)
   checkpoint()
 }

@@ -9,6 +9,7 @@ import ./notices
 import ./passages
 import ./people
 import ./pieces
+import ./promises
 import ./reset
 import ./state { database }
 import ./team
@@ -38,6 +39,7 @@ pub fn add(edit router: backend.Router) {
   router.background(() => account_mail.send_links(database))
   router.background(() => notices.deliver())
   router.background(() => notices.deliver_removals())
+  database.background(edit router, operator => promises.watch(operator))
 }
 
 // Says who sent each request.

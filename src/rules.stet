@@ -10,8 +10,19 @@ pub State is saved_state.Stored {
   // This runs after every change, whichever mutation, job or sign-up made it. If a rule is broken,
   // nothing is saved. Those with `proved require` are also proved for every mutation.
   fn rules(before: State, after: State, edit tx: saved_state.Tx) {
-    State { names, wants_mail, disabled, boards, requests, volunteers, pieces, passages, events } =
-      after
+    State {
+      names,
+      wants_mail,
+      disabled,
+      boards,
+      requests,
+      volunteers,
+      pieces,
+      passages,
+      events,
+      alarms,
+    } = after
+
     user_id = copy tx.user_id
 
     own_name = names.all_changes(before.names, (id, _, _) => id == user_id)
@@ -115,6 +126,15 @@ pub State is saved_state.Stored {
       }),
     )
     proved require kept_promises
+
+    tx.guard_rule(
+      "a move leaves an alarm just when it leaves a promise",
+      passages.all_changes(before.passages, (id, was, now) => {
+        (some(earlier), some(passage)) = (was, now) else return true
+        not has_moved(earlier, passage)
+          or alarms.has((passage.musician_id, id)) == (passage.progress.promise is not none)
+      }),
+    )
 
     kept_revisions = tx.keeps_rule(
       "every move raises its passage's revision, by which a removal knows of it",

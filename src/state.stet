@@ -120,6 +120,12 @@ pub EventIndexes is store.Indexes<(Text, Text), Private<Event>> {
   }
 }
 
+pub data AlarmIndexes { rings: store.Due }
+
+pub AlarmIndexes is store.Indexes<(Text, Text), Moment> {
+  fn add_keys(edit self, _key: (Text, Text), at: Moment) { @rings.add(at) }
+}
+
 // The owner of every private row is the musician whose board it's on.
 pub type State {
   // By user id. Show these to others, and not email addresses.
@@ -140,6 +146,10 @@ pub type State {
   // The key is the musician's id and then the event's, so a board's events are in order.
   pub events: store.Table<(Text, Text), Private<Event>, store.InMemory, EventIndexes> =
     store.Table(),
+
+  // When each promise will pass, until that has been mailed (promises.stet). The key is the
+  // musician's id and then the passage's.
+  pub alarms: store.Table<(Text, Text), Moment, store.InMemory, AlarmIndexes> = store.Table(),
 }
 
 pub State is store.Tables

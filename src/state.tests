@@ -194,10 +194,13 @@ test "she chooses her volunteers from those who ask, and they may leave" {
   expect broken_rule("ann", db => db.volunteers.remove(("clara", "bo"))) == rule
 }
 
+fn set_alarm(edit db: State) { db.alarms.put(("clara", "opening"), Moment.epoch()) }
+
 // The move is recorded in the history, if it's one that there's a name for.
 fn rule_broken_by_move(user_id: Str, was: Progress, now: Progress) -> Text? {
   broken_rule(user_id, opening: was, db => {
     db.passages.put("opening", Passage { ..passage(1, 8, now), revision: 1 })
+    if now.promise is not none { set_alarm(edit db) }
     if move_between(was.stage, now.stage) is some(move) {
       record(edit db, "new", Event { ..event(user_id, move), promise: now.promise })
     }
@@ -248,15 +251,33 @@ test "a promise is recorded with its date, and only when it's made" {
   promised = Progress { stage: :transcribing, worker_id: "ann", promise: january(9) }
   (repeated, recorded) =
     (Passage { ..passage(1, 8, promised), revision: 1 }, event("ann", :promise))
-  expect broken_rule("ann", opening: promised, db => db.passages.put("opening", repeated))
-    == "each move is recorded once"
+  expect broken_rule("ann", opening: promised, db => {
+    db.passages.put("opening", repeated)
+    set_alarm(edit db)
+  }) == "each move is recorded once"
+
   expect broken_rule("ann", opening: promised, db => {
     record(edit db, "new", Event { ..recorded, promise: january(9) })
   }) == rule
 
   expect broken_rule("ann", opening: promised, db => {
     db.passages.put("opening", repeated)
+    set_alarm(edit db)
     record(edit db, "new", Event { ..recorded, promise: each(none, some(january(10))) })
+  }) == rule
+}
+
+test "a move leaves an alarm just when it leaves a promise" {
+  rule = "a move leaves an alarm just when it leaves a promise"
+  held = Progress { stage: :transcribing, worker_id: "ann" }
+  promised = Progress { ..held, promise: january(9) }
+  expect broken_rule("ann", opening: held, db => {
+    db.passages.put("opening", Passage { ..passage(1, 8, promised), revision: 1 })
+  }) == rule
+
+  expect broken_rule("ann", opening: promised, db => {
+    set_alarm(edit db)
+    db.passages.put("opening", Passage { ..passage(1, 8), revision: 1 })
   }) == rule
 }
 

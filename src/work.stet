@@ -9,6 +9,7 @@ import ./account
 import ./calendars
 import ./history
 import ./notices { Notice }
+import ./promises
 import ./state { Event, Passage, State }
 
 pub type Note = state.Note
@@ -143,7 +144,13 @@ fn save_move(
   note: Note,
   date: Date?,
 ) {
-  announce(db, edit tx, viewer, id, passage, move, note)
+  promises.replace_alarm(edit db, edit tx, viewer, id, passage, date)
+  if date is some(promised) {
+    promises.announce_if_late(db, edit tx, viewer, id, passage, promised, note)
+  } else {
+    announce(db, edit tx, viewer, id, passage, move, note)
+  }
+
   history.record(edit db, edit tx, passage.musician_id, id, move, note, date)
   progress = passage.progress.after(tx.user_id, move, date)
   db.put_passage(id, Passage {
@@ -163,7 +170,7 @@ fn announce(
   move: Move,
   note: Note,
 ) {
-  title = viewer.title_of(db, passage.piece_id) else panic("every passage is in a piece")
+  title = viewer.piece_of(db, passage).title
   sentence = move.sentence(account.name_of(db, tx.user_id), "{passage.bars.words()} of {title}")
   notice = Notice { musician_id: passage.musician_id, sentence, note, passage_id: id }
   for person_id in concerned_by(db, move, passage, viewer.volunteer_ids(db)) {
