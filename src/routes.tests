@@ -1,20 +1,23 @@
 // Runs generated actions on the real server and on a plain model, which is written from NOTES.md
 // and shares none of the server's code. Each action has to be accepted by both or by neither, and
-// both have to mail the same people and remind her of the same things.
+// both have to mail the same people and tell her the same things.
 import calls { Edit, Seen }
-import test_tabs { css }
+import test_tabs { BrowserTab, css }
+import zone
 import server/scenarios { Checkpoint, TestClient, checkpoint, kill, start, wait }
 import ../share/bars { span, Span }
+import ../share/calendar { Calendar, january, PracticeDays }
 import ../share/stages { Move, Stage }
 import ./account { signed_in }
 import ./boards
+import ./calendars { set_calendar }
 import ./main { play }
 import ./notices { removal }
 import ./passages
 import ./pieces { add_piece, Details, piece_has_changed }
 import ./reports { PieceReport }
 import ./team { enlist, set_disabled, volunteer }
-import ./work { Cast, set_up }
+import ./work { Cast, go_to, set_up }
 
 table Person | title: Str {
   clara      | "Clara"
@@ -26,6 +29,9 @@ table Person | title: Str {
 type Volunteer = Person where it != :clara
 
 type SmallBar = Int where 1 <= it <= 10
+
+type DaysAhead = Int where -1 <= it <= 4
+type FewDays = Int where 0 <= it <= 4
 
 // An action names a passage by one of its bars.
 type Action =
@@ -39,6 +45,9 @@ type Action =
   | leave(Volunteer)
   | disable_or_enable(Volunteer)
   | crash
+  | promise(Person?, SmallBar, days_ahead: DaysAhead)  // by its holder, if nobody is named
+  | next_day
+  | change_calendar(is_in_auckland: Bool, PracticeDays, allowance: FewDays)
 
 type Actions = List<Action> where it.size <= 24
 
@@ -48,8 +57,13 @@ data ModelPassage {
   stage: Stage = :to_transcribe,
   holder: Person? = none,
   history: List<(Person, Move)> = [],
+  promise: Int? = none,
+  is_promise_mailed: Bool = false,
+  proofread_on: Int = 0,
 }
 
+// Days are counted from 1 January 2027. It's always about noon in UTC, when Auckland is a day
+// ahead. A promise is in her zone, and the other days that are kept here are in UTC.
 data Model {
   clients: List<TestClient>,  // in the order of Person
   bar_count: Int = 8,
@@ -59,11 +73,20 @@ data Model {
   listed: List<ModelPassage> = [],
   mailed: List<Person> = [],  // once for each mail since the last comparison
   change_count: Int = 0,      // moves, and additions and removals of passages
+  day: Int = 8,
+  recorded_on: Int = 8,
+  days_ahead_of_utc: Int = 0,
+  practice_days: List<Text> = [
+    "Monday", "Tuesday", "Wednesday", "Thursday", "Friday", "Saturday", "Sunday",
+  ],
+  allowance: Int = 2,
 }
 
-// Clara has an empty waltz, and three volunteers.
+// Clara has an empty waltz, and three volunteers. Her nocturne is for later.
 fn set_up_model() -> (Cast, Model) {
+  go_to(8)
   var cast = set_up()
+  cast.edit_piece(it => Details { ..it, is_for_later: true })
   model = Model { clients: [cast.clara, cast.ann, cast.bo, volunteer(cast.clara, "Cy")] }
   cast.piece_id = add_piece(cast.clara, "Waltz", model.bar_count, pace: 2)
   (cast, model)
@@ -92,6 +115,7 @@ fn ModelPassage.make(edit self, who: Person, move: Move) -> Bool {
   }
 
   @holder = if @stage is :transcribing | :proofreading { who } else { none }
+  @promise = none
   @history.push((who, move))
   true
 }
@@ -101,6 +125,7 @@ fn Model.make(edit self, at: Int, who: Person, move: Move) -> Bool {
   holder = copy @listed[at].holder
   if not @listed[at].make(who, move) { return false }
   @change_count += 1
+  if move == :deliver_proofreading { @listed[at].proofread_on = @day }
   has_its_transcriber =
     @able_volunteers().any(it => @listed[at].history.has((it, :deliver_transcription)))
   for person in [Person.clara] + @able_volunteers() {
@@ -157,6 +182,109 @@ fn Model.reminders(self) -> List<Text> {
   sentences
 }
 
+// ## Dates
+
+fn Model.today(self) -> Int { @day + @days_ahead_of_utc }
+
+fn spelled(day: Int, pattern: Str = "%A %-d %B") -> Text {
+  zone.format(pattern, january(day).start_of_day())
+}
+
+// The day on which she reaches a passage and the day that its step is due, found a day at a time.
+fn Model.dates_of(self, passage: ModelPassage) -> (Int, Int)? {
+  if passage.stage == :proofread or passage.last <= @place { return none }
+  var start = @recorded_on
+  if passage.first > @place + 1 {
+    start = if @position_of(@place + 1) is some(at) and @listed[at].stage == :proofread {
+      max(start, @listed[at].proofread_on)
+    } else {
+      @day
+    }
+  }
+
+  var reached = start + @days_ahead_of_utc, learned = @place
+  loop {
+    reached += 1
+    if not @practice_days.has(spelled(reached, "%A")) { continue }
+    learned += 2
+    if learned >= passage.first { break }
+  }
+
+  (reached, reached - 1 - (if passage.step() == "Transcription" { @allowance } else { 0 }))
+}
+
+fn ModelPassage.step(self) -> Text {
+  if @stage is :to_transcribe | :transcribing { "Transcription" } else { "Proofreading" }
+}
+
+fn Model.badge(self, passage: ModelPassage) -> Text {
+  (_, due) = @dates_of(passage) else return "Already learned"
+  "{passage.step()} {if due < @today() { "was due" } else { "due" }} {spelled(due)}"
+}
+
+fn Model.counted_promise(self, passage: ModelPassage) -> Int? {
+  if @disabled.has(try passage.holder) { none } else { passage.promise }
+}
+
+fn Model.arrival(self) -> Text? {
+  passage = @listed[try @position_of((try @outlook().1).first)]
+  (reached, due) = try @dates_of(passage)
+  opening =
+    "{if reached < @today() { "You needed" } else { "You'll reach" }} it on {spelled(reached)}."
+  day = @counted_promise(passage) else return "{opening} Nobody has promised a date."
+  who = (try passage.holder).title
+  what = "promised the {passage.step().lower_ascii()} by {spelled(day)}"
+  if day < @today() { return "{opening} {who} {what}, and that has passed." }
+  if day <= due { return "{opening} {who} has {what}, which is in time." }
+  "{opening} {who} has {what}, which is {(day - due).with_noun("day", "days")} late."
+}
+
+fn Model.running_late(self) -> List<Text> {
+  var late = List<(Int, Int, Int)>()
+  for it in @listed {
+    (_, due) = @dates_of(it) else continue
+    is_promise_bad = @counted_promise(it) is some(day) and not (@today() <= day <= due)
+    if due < @today() or is_promise_bad { late.push((due, it.first, it.last)) }
+  }
+
+  late.sort()
+  late.truncate(5)
+  late.map(((_, first, last)) => Text("{span(first, last).heading()} of Waltz"))
+}
+
+fn Model.try_promise(edit self, cast: Cast, named: Person?, bar: Int, day: Int) {
+  at = @position_of(bar) else return
+  who = named else @listed[at].holder else Person.ann
+  is_allowed = @listed[at].holder == who and not @disabled.has(who) and day >= @today()
+  expect is_accepted(@client(who), cast.promise(bar, day)) == is_allowed
+  if not is_allowed { return }
+  @change_count += 1
+  @listed[at].promise = day
+  @listed[at].is_promise_mailed = false
+  @listed[at].history.push((who, :promise))
+  if @dates_of(@listed[at]) is some((_, due)) and day > due { @mailed.push(:clara) }
+}
+
+fn Model.mail_passed_promises(edit self) {
+  today = @today()
+  for edit it in @listed {
+    if it.is_promise_mailed or (it.promise else today) >= today { continue }
+    it.is_promise_mailed = true
+    @mailed.push(:clara)
+    if it.holder is some(who) and not @disabled.has(who) { @mailed.push(who) }
+  }
+}
+
+fn Model.compare_dates(self, board: BrowserTab, piece: BrowserTab) {
+  unfinished = @listed.filter(it => it.stage != :proofread).sorted_by(it => it.first)
+  expect piece.texts(css(".passage .need")) == unfinished.map(it => @badge(it))
+  expect piece.count(css(".promise")) == @listed.count(it => it.promise is not none)
+  expect board.texts(css(".arrival")).first() == @arrival()
+  expect board.texts(css(".running-late a")) == @running_late()
+}
+
+// ## Acting on both
+
 fn Model.client(self, who: Person) -> TestClient { copy @clients[Int(who)] }
 fn report(cast: Cast) -> PieceReport { cast.clara.send(Server.boards.piece(cast.piece_id)) }
 
@@ -204,7 +332,9 @@ fn Model.act(edit self, cast: Cast, action: Action) {
     :learn_up_to(bar) => {
       fits = bar - 1 <= @bar_count
       expect is_accepted(clara, Server.pieces.set_place(piece_id, Edit.of(@place, bar - 1))) == fits
-      if fits { @place = bar - 1 }
+      if not fits { return }
+      @place = bar - 1
+      @recorded_on = @day
     }
     :attempt(who, move, bar) => @try_move(cast, who, move, bar)
     :advance(bar, steps) => for (who, move) in usual_moves[..steps] {
@@ -216,6 +346,20 @@ fn Model.act(edit self, cast: Cast, action: Action) {
     :crash => {
       kill()
       start([])
+    }
+    :promise(who, bar, days_ahead) => @try_promise(cast, who, bar, @today() + days_ahead)
+    :next_day => {
+      @day += 1
+      go_to(@day)
+      @mail_passed_promises()
+    }
+    :change_calendar(is_in_auckland, practice_days, allowance) => {
+      name = if is_in_auckland { "Pacific/Auckland" } else { "UTC" }
+      set_calendar(clara, Calendar { zone: name, practice_days, allowance })
+      @days_ahead_of_utc = Int(is_in_auckland)
+      @practice_days = practice_days.map(it => Text(it.title))
+      @allowance = allowance
+      @mail_passed_promises()
     }
   }
 }
@@ -289,8 +433,11 @@ test "the server agrees with a plain model of one piece" (actions: Actions)
   set_time_limit(5m)
   play(() => {
     var (cast, model) = set_up_model()
-    opening: List<Action> = [:add(1, 6), :advance(1, 4), :advance(3, 3), :advance(5, 1)]
-    tab = cast.clara.open_tab("/")
+    opening: List<Action> = [
+      :add(1, 6), :advance(1, 4), :advance(3, 3), :advance(5, 1), :promise(none, 3, 1),
+      :promise(none, 5, 0),
+    ]
+    (tab, piece_tab) = (cast.clara.open_tab("/"), cast.clara.open_tab("/pieces/{cast.piece_id}"))
     wait(20s)  // for the mail from setting up
     for action in opening + actions {
       since = checkpoint()
@@ -298,6 +445,7 @@ test "the server agrees with a plain model of one piece" (actions: Actions)
       model.compare(cast)
       model.compare_mail(since)
       expect tab.texts(css(".reminders p")).sorted() == model.reminders().sorted()
+      model.compare_dates(tab, piece_tab)
     }
 
     for passage in model.listed {
@@ -362,6 +510,7 @@ test "a removal is stopped even by changes that leave the piece looking the same
     [:advance(3, 1), :attempt(:ann, :release, 3)],
     [:advance(3, 1), :leave(:ann)],
     [:attempt(:clara, :reopen, 1), :advance(1, 4)],
+    [:advance(3, 1), :promise(none, 3, 0), :attempt(:ann, :release, 3)],
     [:add(7, 8), :remove(7)],
     [:remove(3), :add(3, 4)],
   )
