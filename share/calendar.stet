@@ -30,6 +30,7 @@ pub const first_calendar = Calendar {
 // Her nth day of practice after `start`, which doesn't count itself.
 pub fn Calendar.practice_day(self, start: Date, n: Int) -> Date {
   require n >= 1
+  claim @is_nth_practice(start.weekday(), time.days_between(start, result), n)
 
   shift(start, @days_to_practice(start.weekday(), n))
 }
@@ -37,11 +38,16 @@ pub fn Calendar.practice_day(self, start: Date, n: Int) -> Date {
 // Whole weeks are skipped, since a long piece can take thousands of them.
 fn Calendar.days_to_practice(self, weekday: Int, n: Int) -> Int {
   require 1 <= weekday <= 7 and n >= 1
+  claim @is_nth_practice(weekday, result, n)
 
   per_week = Weekday.all.count(day => @practice_days.has(day))
   weeks = (n - 1) / per_week
   var days = weeks * 7, left = n - weeks * per_week
+  proof weeks_add_up(self, weekday, weeks)
   while left > 0 {
+    invariant days >= 0 and left >= 0 and @practice_count(weekday, days) + left == n
+    invariant left > 0 or @is_nth_practice(weekday, days, n)
+
     days += 1
     if @practice_days.has(Weekday.all[(weekday - 1 + days) % 7]) { left -= 1 }
   }
@@ -49,7 +55,54 @@ fn Calendar.days_to_practice(self, weekday: Int, n: Int) -> Int {
   days
 }
 
+// The day that's `days` after one with this weekday is her nth day of practice since then.
+pub spec fn Calendar.is_nth_practice(self, weekday: Int, days: Int, n: Int) -> Bool {
+  days >= 1 and @practises(weekday + days) and @practice_count(weekday, days) == n
+}
+
+spec fn Calendar.practice_count(self, weekday: Int, days: Int) -> Int {
+  if days <= 0 { return 0 }
+  @practice_count(weekday, days - 1) + Int(@practises(weekday + days))
+}
+
+// Monday is 1, and so is 8.
+spec fn Calendar.practises(self, weekday: Int) -> Bool {
+  @practice_days.has(match weekday % 7 {
+    1 => :monday
+    2 => :tuesday
+    3 => :wednesday
+    4 => :thursday
+    5 => :friday
+    6 => :saturday
+    else => :sunday
+  })
+}
+
+proof fn weeks_add_up(calendar: Calendar, weekday: Int, weeks: Int) {
+  require 1 <= weekday <= 7 and weeks >= 0
+  claim calendar.practice_count(weekday, weeks * 7)
+    == weeks * Weekday.all.count(day => calendar.practice_days.has(day))
+
+  if weeks > 0 {
+    weeks_add_up(calendar, weekday, weeks - 1)
+    one_more_week(calendar, weekday, (weeks - 1) * 7)
+  }
+}
+
+proof fn one_more_week(calendar: Calendar, weekday: Int, days: Int) {
+  require weekday >= 1 and days >= 0
+  claim calendar.practice_count(weekday, days + 7) - calendar.practice_count(weekday, days)
+    == Weekday.all.count(day => calendar.practice_days.has(day))
+
+  prove calendar.practice_count(weekday, days + 7) - calendar.practice_count(weekday, days)
+      == [1, 2, 3, 4, 5, 6, 7].count(it => calendar.practises(weekday + days + it)) by {
+    unfold calendar.practice_count(weekday, days + 7) 7
+  }
+}
+
 pub fn shift(date: Date, days: Int) -> Date {
+  claim time.days_between(date, result) == days
+
   date.plus_days(days) else panic("even the slowest piece is learned within 200 years")
 }
 

@@ -13,6 +13,28 @@ pub data Deadline { step: Step, due: Date, reached: Date }
 
 // Gives none for a passage that's proofread, learned or for later.
 pub fn Deadline.of(today: Today, stage: Stage, need: Need, start: Start) -> Deadline? {
+  spec from = match start {
+    :today => today.date
+    :on(date) => date
+  }
+
+  spec is_transcribed = stage is :to_proofread | :proofreading
+
+  claim (result is none) == (stage == :proofread or need is :for_later | :passed)
+  claim if result is some(it) and need is :ahead(ahead) {
+    today.calendar.is_nth_practice(
+      from.weekday(),
+      time.days_between(from, it.reached),
+      ahead.bars / ahead.pace + 1,
+    )
+      and (it.step == :proofreading) == is_transcribed
+      and time.days_between(it.due, it.reached)
+        == (if is_transcribed { 1 } else { 1 + today.calendar.allowance })
+  }
+
+  // Work that comes on its due date never keeps her waiting.
+  claim if result is some(it) { it.due < it.reached }
+
   step = try stage.step()
   :ahead(lead) = need else return none
   starting_date = if start is :on(date) { date } else { today.date }
@@ -25,6 +47,14 @@ pub fn Deadline.of(today: Today, stage: Stage, need: Need, start: Start) -> Dead
 pub type Verdict = unpromised | passed(Date) | late(Date, days: Int) | in_time(Date)
 
 pub fn Deadline.verdict(self, promise: Date?, today: Today) -> Verdict {
+  claim match result {
+    :unpromised => promise is none
+    :passed(date) => promise == date and date < today.date
+    :late(date, days) =>
+      promise == date and today.date <= date and days >= 1 and time.days_between(@due, date) == days
+    :in_time(date) => promise == date and today.date <= date <= @due
+  }
+
   date = promise else return :unpromised
   if date < today.date { return :passed(date) }
   if date > @due { :late(date, time.days_between(@due, date)) } else { :in_time(date) }
@@ -34,8 +64,7 @@ pub fn Verdict.sentence(self, who: Str, work: Str, today: Today) -> Text {
   match self {
     :unpromised => "Nobody has promised a date."
     :passed(date) => "{who} promised {work} by {today.words(date)}, and that has passed."
-    :late(date, days) =>
-      "{who} has promised {work} by {today.words(date)}, which is {days.with_noun("day", "days")} late."
+    :late(date, days) => "{who} has promised {work} by {today.words(date)}, which is {days.with_noun("day", "days")} late."
     :in_time(date) => "{who} has promised {work} by {today.words(date)}, which is in time."
   }
 }

@@ -40,7 +40,10 @@ pub fn acting_musician(db: State, tx: Tx) -> Viewer? {
   }
 
   if not db.boards.has(tx.user_id) { return none }
-  Viewer { reader: private_rows.read_as(tx.user_id), actor: Actor { id: tx.user_id, part: :musician } }
+  Viewer {
+    reader: private_rows.read_as(tx.user_id),
+    actor: Actor { id: tx.user_id, part: :musician },
+  }
 }
 
 pub fn Viewer.musician_id(self) -> Str { @reader.owner }

@@ -137,6 +137,9 @@ export query passage(user: User, db: State, id: Text, cursor: Text = "") -> Pass
             actor_for(user.id, it.musician_id),
             whole,
             it,
+          )
+          and true_reports.is_true_start(
+            db, result.passage.start, it.musician_id, it.piece_id, whole, it.bars,
           )))
   }
 

@@ -15,7 +15,17 @@ export query mine(user: User, db: State) -> Choices {
   Choices { calendar: access.own_board(db, user).board(db).calendar, zones: tzdata.names() }
 }
 
-export mutation update(user: User, edit db: State, edit tx: Tx, change: Edit<Calendar>) -> Calendar {
+export mutation update(
+  user: User,
+  edit db: State,
+  edit tx: Tx,
+  change: Edit<Calendar>,
+) -> Calendar {
+  // It saves what she gave, and no calendar adds to her material or moves her place.
+  claim if succeeds { db.boards.row(user.id)?.calendar == result }
+  claim identical(db.pieces, (old db).pieces)
+  claim every id: Text { identical(db.saved_passage(id), (old db).saved_passage(id)) }
+
   viewer = access.own_board(db, user)
   board = viewer.board(db)
   calendar = change.over(board.calendar)
@@ -31,6 +41,12 @@ export mutation update(user: User, edit db: State, edit tx: Tx, change: Edit<Cal
 // By musician, for each board that the user can see. An open screen runs a query that takes `now`
 // every two seconds, so this is the only one that does, and it reads no pieces or passages.
 export query todays(user: User, db: State, now: Now) -> Map<Text, Today> {
+  claim succeeds and every id, it in result {
+    access.is_on_board(db, user, id)
+      and it.date == date_on(db, id, now)
+      and it.calendar == db.boards.row(id)?.calendar
+  }
+
   var viewers = access.helped_boards(db, user)
   if access.viewer_of(db, user, user.id) is some(own) { viewers.push(own) }
   Map.of(viewers, viewer => (Text(viewer.musician_id()), today_on(db, viewer, now)))

@@ -18,8 +18,8 @@ import ./people
 import ./routes
 import ./state { database }
 
-// A private row can only be read by someone whom access.viewer_of has let in, by a job that acts for
-// its owner, and by the rules and invariants, which show nobody anything.
+// A private row can only be read by someone whom access.viewer_of has let in, by a job that acts
+// for its owner, and by the rules and invariants, which show nobody anything.
 claim never uses private_rows.read_as except [
   access.viewer_of,
   access.acting_musician,

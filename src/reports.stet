@@ -57,9 +57,8 @@ pub fn on_piece(db: State, viewer: Viewer, id: Text, piece: Piece) -> PieceRepor
   }
 
   passages = db.passages_of(viewer, id)
-  saved = passages.values()
-  runway.Runway { ready, gap } = runway.measure(piece, saved)
-  starts = runway.starts(piece, saved, calendars.zone_of(db, viewer))
+  runway.Runway { ready, gap } = runway.measure(piece, passages.values())
+  starts = starts_in(db, viewer, id, piece)
   PieceReport {
     id,
     musician_id: viewer.musician_id(),
@@ -87,6 +86,7 @@ fn on_passages(
 
   claim every it in result {
     passages.get(it.id) is some(passage)
+      and it.start == starts.of(it.bars)
       and true_reports.is_true_passage(db, it, viewer.actor, piece, passage)
   }
 
@@ -102,6 +102,10 @@ fn on_passages(
 }
 
 pub fn starts_in(db: State, viewer: Viewer, piece_id: Text, piece: Piece) -> Starts {
+  claim every bars: Span {
+    true_reports.is_true_start(db, result.of(bars), viewer.musician_id(), piece_id, piece, bars)
+  }
+
   runway.starts(piece, db.passages_of(viewer, piece_id).values(), calendars.zone_of(db, viewer))
 }
 
@@ -114,6 +118,7 @@ pub fn on_passage(
   passage: Passage,
 ) -> PassageReport {
   claim result.id == id and true_reports.is_true_passage(db, result, viewer.actor, piece, passage)
+  claim result.start == starts.of(passage.bars)
 
   Passage { revision, bars, progress, moved_at, .. } = passage
   PassageReport {

@@ -1,8 +1,10 @@
 // What it takes for a report to be true of the saved rows. The queries in boards.stet claim this of
 // what they send. These read the tables by key, so they share no index or walk with that code.
 import ../share/bars { Span }
+import ../share/deadlines { Start }
 import ../share/stages { Move }
 import ./boards { BoardReport }
+import ./calendars
 import ./reports { PassageReport, PieceReport }
 import ./runway
 import ./state { Passage, Piece, State }
@@ -65,6 +67,7 @@ pub spec fn is_true_piece(db: State, actor: Actor, report: PieceReport) -> Bool 
     and every listed in report.passages {
       its_passage(db, report, listed.id) is some(passage)
         and is_true_passage(db, listed, actor, piece, passage)
+        and is_true_start(db, listed.start, report.musician_id, report.id, piece, listed.bars)
     }
 }
 
@@ -123,6 +126,43 @@ pub spec fn is_true_passage(
     and every move: Move {
       report.moves.has(move) == (passage.progress.refusal(actor, move) is none)
     }
+}
+
+// Her days are counted from when she recorded her place. Past her next bar, they're counted from
+// today until that bar is proofread, and then from whichever came later.
+pub spec fn is_true_start(
+  db: State,
+  start: Start,
+  musician_id: Text,
+  piece_id: Text,
+  piece: Piece,
+  bars: Span,
+) -> Bool {
+  if bars.first <= piece.place + 1 {
+    return is_on_date_of(db, start, musician_id, piece.place_recorded_at)
+  }
+
+  if start == :today {
+    return every id: Text {
+      next_bar_ready_at(db.passage_on(musician_id, id), piece_id, piece) is none
+    }
+  }
+
+  any id: Text {
+    next_bar_ready_at(db.passage_on(musician_id, id), piece_id, piece) is some(at)
+      and is_on_date_of(db, start, musician_id, max(at, piece.place_recorded_at))
+  }
+}
+
+// When this passage was proofread, if it has been and it has her next bar.
+spec fn next_bar_ready_at(passage: Passage?, piece_id: Text, piece: Piece) -> Moment? {
+  it = try passage
+  has_next_bar = it.piece_id == piece_id and it.bars.first <= piece.place + 1 <= it.bars.last
+  if has_next_bar and it.progress.stage == :proofread { it.moved_at } else { none }
+}
+
+spec fn is_on_date_of(db: State, start: Start, musician_id: Text, at: Moment) -> Bool {
+  start is :on(date) and calendars.date_on(db, musician_id, at) == date
 }
 
 spec fn has_disabled_holder(db: State, passage: Passage) -> Bool {

@@ -50,6 +50,12 @@ export mutation make_move(
       and now.revision > was.revision
   }
 
+  // No move shifts her place, and a promise never makes a passage count as her material.
+  claim identical(db.pieces, (old db).pieces)
+  claim if succeeds and move == :promise {
+    db.saved_passage(id)?.progress.stage == saved?.progress.stage
+  }
+
   claim if succeeds {
     any key: (Text, Text) {
       (old db).events.row(key) is none

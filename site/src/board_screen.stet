@@ -23,6 +23,7 @@ view BoardScreen(id: Text) at "/boards/{id}" in Shell {
 
 pub view Board(board: BoardReport, todays: Map<Text, Today>) {
   today = todays.get(board.musician_id) else return
+
   <title>{forecast.headline(board)}</title>
   <Forecast board={board} today={today}/>
   if board.is_mine {

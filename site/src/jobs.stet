@@ -7,14 +7,15 @@ import ../../src/boards { BoardReport }
 import ../../src/reports { PassageReport }
 import ./timing
 
-pub data Job {
-  musician: Text,
-  title: Text,
-  instructions: Text,
-  passage: PassageReport,
-  today: Today,  // on its board
-  deadline: Deadline?,
+pub type Job {
+  pub readonly musician: Text,
+  pub readonly title: Text,
+  pub readonly instructions: Text,
+  pub readonly passage: PassageReport,
+  pub readonly today: Today,  // on its board
+  pub readonly deadline: Deadline?,
 }
+  claim @deadline == timing.deadline(@passage, @today)
 
 pub fn Job.name(self) -> Text { "{@passage.bars.heading()} of {@title}" }
 
@@ -41,11 +42,18 @@ pub fn claimable(boards: [BoardReport], todays: Map<Text, Today>) -> List<Job> {
 }
 
 pub fn running_late(board: BoardReport, today: Today) -> List<Job> {
+  claim is_in_order(result)
+  claim lists_just(result, [board], it => timing.is_running_late(it, today))
+
   todays = Map.of(board.pieces, piece => (piece.musician_id, today))
   soonest_first([board], todays, passage => timing.is_running_late(passage, today))
 }
 
-fn soonest_first(boards: [BoardReport], todays: Map<Text, Today>, is_wanted: fn(PassageReport) -> Bool) -> List<Job> {
+fn soonest_first(
+  boards: [BoardReport],
+  todays: Map<Text, Today>,
+  is_wanted: fn(PassageReport) -> Bool,
+) -> List<Job> {
   pieces = boards.flat_map(board => board.pieces)
   var jobs = List<Job>()
   for done, piece in pieces {

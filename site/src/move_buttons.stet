@@ -36,6 +36,7 @@ pub view MoveButtons(title: Str, passage: PassageReport, today: Today) {
       aria-label="{label(move)}, {@name}"
       on.close={@asking = none}
     >
+      // allow(unchecked-edit): The revision that's sent stops a promise from replacing a newer one.
       <form on.submit={await make(move, form)}>
         <h2>"{label(move)}: {@name}"</h2>
         <p id="move-hint">{hint(move)}</p>

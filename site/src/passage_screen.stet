@@ -21,6 +21,7 @@ view PassageScreen(id: Text, cursor: Text = "") at "/passages/{id}" in Shell {
   live title = @story.details.title
 
   today = @todays.get(@story.musician_id) else return
+
   <title>"{@passage.bars.heading()} of {@title}"</title>
   <header>
     <hgroup>

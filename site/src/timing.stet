@@ -14,6 +14,11 @@ pub fn due_words(deadline: Deadline, today: Today) -> Text {
 
 // Someone who can't sign in can't deliver, so their promise counts as none.
 pub fn verdict(passage: PassageReport, deadline: Deadline, today: Today) -> Verdict {
+  claim (result is :in_time(_))
+    == (not passage.is_holder_disabled
+      and passage.promise is some(date)
+      and today.date <= date <= deadline.due)
+
   deadline.verdict(if passage.is_holder_disabled { none } else { passage.promise }, today)
 }
 
@@ -29,6 +34,13 @@ pub fn arrival(passage: PassageReport, today: Today) -> Text {
 }
 
 pub fn is_running_late(passage: PassageReport, today: Today) -> Bool {
+  claim result
+    == (deadline(passage, today) is some(it)
+      and (it.due < today.date
+        or (not passage.is_holder_disabled
+          and passage.promise is some(date)
+          and (date < today.date or it.due < date))))
+
   found = deadline(passage, today) else return false
   found.due < today.date or verdict(passage, found, today) is :passed(_) | :late(_, _)
 }
