@@ -58,7 +58,7 @@ pub fn on_piece(db: State, viewer: Viewer, id: Text, piece: Piece) -> PieceRepor
 
   passages = db.passages_of(viewer, id)
   runway.Runway { ready, gap } = runway.measure(piece, passages.values())
-  starts = starts_in(db, viewer, id, piece)
+  starts = starts_among(db, viewer, id, piece, passages)
   PieceReport {
     id,
     musician_id: viewer.musician_id(),
@@ -102,11 +102,26 @@ fn on_passages(
 }
 
 pub fn starts_in(db: State, viewer: Viewer, piece_id: Text, piece: Piece) -> Starts {
+  starts_among(db, viewer, piece_id, piece, db.passages_of(viewer, piece_id))
+}
+
+fn starts_among(
+  db: State,
+  viewer: Viewer,
+  piece_id: Text,
+  piece: Piece,
+  passages: Map<Text, Passage>,
+) -> Starts {
+  proved require every id: Text {
+    saved = db.passage_on(viewer.musician_id(), id)
+    passages.get(id) == (if saved?.piece_id == piece_id { saved } else { none })
+  }
+
   claim every bars: Span {
     true_reports.is_true_start(db, result.of(bars), viewer.musician_id(), piece_id, piece, bars)
   }
 
-  runway.starts(piece, db.passages_of(viewer, piece_id).values(), calendars.zone_of(db, viewer))
+  runway.starts(piece, passages.values(), calendars.zone_of(db, viewer))
 }
 
 pub fn on_passage(
