@@ -1,5 +1,7 @@
 #!/usr/bin/env python3
 """Takes a board that's at both of its limits through the built server."""
+import datetime
+
 from support import built_server
 
 
@@ -25,15 +27,19 @@ def play(clara, ann, bo):
     one_more = {"piece_id": last_id, "first": 21, "last": 21}
     assert "10,000 passages" in refusal_of(lambda: clara.call("passages/add", **one_more))
 
-    # Ann holds every passage when she's removed.
+    # Ann holds every passage when she's removed, and has promised the first of each piece.
+    next_week = str(datetime.date.today() + datetime.timedelta(days=7))
     claiming = {"seen_revision": 0, "move": "claim_transcription", "note": ""}
     for piece in ann.call("boards/helped")[0]["pieces"]:
         for passage in piece["passages"]:
             ann.call("work/make_move", id=passage["id"], **claiming)
+        promising = {"seen_revision": 1, "move": "promise", "note": "", "date": next_week}
+        ann.call("work/make_move", id=piece["passages"][0]["id"], **promising)
 
+    built_server.set_zone(clara, "Pacific/Auckland")
     clara.call("team/dismiss", person_id=clara.call("team/mine")["volunteers"][0]["id"])
-    stages = [it["stage"] for piece in clara.call("boards/mine")["pieces"] for it in piece["passages"]]
-    assert stages == ["to_transcribe"] * 10_000
+    stages = [(it["stage"], it.get("promise")) for piece in clara.call("boards/mine")["pieces"] for it in piece["passages"]]
+    assert stages == [("to_transcribe", None)] * 10_000
 
     details, contents = (clara.call(f"pieces/{it}", id=last_id) for it in ["to_edit", "contents"])
     clara.call("pieces/remove", id=last_id, seen=details, seen_contents=contents)

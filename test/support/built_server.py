@@ -52,6 +52,11 @@ def enlist(musician, person):
     musician.call("team/let_in", person_id=musician.call("team/mine")["asking"][0]["id"])
 
 
+def set_zone(musician, zone):
+    was = musician.call("calendars/mine")["calendar"]
+    musician.call("calendars/update", change={"was": was, "now": {**was, "zone": zone}})
+
+
 def set_up(site, log):
     """Returns Clara and her two volunteers."""
     clara, ann, bo = (Person(site, log, name) for name in ["clara", "ann", "bo"])
