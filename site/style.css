@@ -42,7 +42,8 @@ fieldset[name=code] { display: contents }
 .list small { white-space: normal; overflow-wrap: anywhere }
 .note { white-space: pre-line; overflow-wrap: anywhere }
 .quoted { margin-top: .35rem; padding-inline-start: .75rem; border-inline-start: 3px solid var(--border) }
-.passage .need { margin-inline-start: .5rem }
+.passage a { margin-inline-end: .5rem }
+.need { white-space: normal }
 
 /* The forecast */
 .forecast {
@@ -69,3 +70,6 @@ fieldset[name=code] { display: contents }
 .held > :last-child { margin-top: auto }
 .dated-need { display: inline-flex; flex-wrap: wrap; align-items: baseline; gap: 0 .5rem }
 tbody td { padding-block: .6rem }
+
+/* On a phone, where each row is a card, the due date gets a line to itself. */
+tbody td.due-cell { flex-basis: 100% }

@@ -234,3 +234,32 @@ test "a volunteer's lists go by due date, and then by need" with test_tabs {
     expect tab.texts(css(".held h3, .held .need")) == listed
   })
 }
+
+test "each board in a volunteer's list goes by its own calendar and date" with test_tabs {
+  play(() => {
+    (cast, dora) = (set_up_friday(), musician("Dora"))
+    _ = enlist(dora, cast.ann)
+    set_calendar(dora, Calendar { ..first_calendar, zone: "Pacific/Auckland", allowance: 1 })
+    add_passages(dora, add_piece(dora, "Study", 8, pace: 2), 1, 8)
+    expect cast.ann.open_tab("/").texts(css("tbody a, tbody .need"))[..4] == [
+      "Bars 1 to 8 of Study", "Transcription was due Friday 8 January",
+      "Bars 9 to 16 of Nocturne", "Transcription due Friday 8 January",
+    ]
+  })
+}
+
+test "on a phone, a due date wraps and stays clear of what's beside it" with test_tabs {
+  play(() => {
+    cast = set_up_friday()
+    cast.ann.send(cast.call(:claim_transcription, 9))
+    tab = cast.clara.open_tab("/pieces/{cast.piece_id}")
+    tab.resize(390, 800)
+    badge = tab.bounding_boxes(css(".passage .need"))[0]
+    expect badge.x + badge.width <= tab.bounding_box("Release: bars 9 to 16 of Nocturne").x
+
+    work = cast.bo.open_tab("/")
+    work.resize(390, 800)
+    in_card = work.bounding_boxes(css("tbody .need"))[0]
+    expect work.bounding_boxes(css("tbody td:nth-child(3)")).all(it => not it.overlaps(in_card))
+  })
+}

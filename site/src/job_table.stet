@@ -19,7 +19,7 @@ pub view JobTable(offered: List<Job>) {
   // No column sorts, since the order of the due dates is what the table is for.
   live columns = [
     data_table.column("name", "Passage", sortable: false),
-    data_table.column("need", "When", sortable: false, has_data: false),
+    data_table.column("need", "When", sortable: false, cell_class: "due-cell", has_data: false),
     data_table.column("musician", "Musician", sortable: false, filter: true),
     data_table.column("kind", "Job", sortable: false, filter: true),
     data_table.actions_column("Claim", width: 150),
