@@ -1,8 +1,8 @@
 import calls { Edit }
 import server/access_test { Customer }
-import server/scenarios { anonymous }
+import server/scenarios { TestClient, anonymous }
 import server/two_worlds
-import ../share/calendar { Calendar, first_calendar }
+import ../share/calendar { Calendar, first_calendar, Weekday }
 import ./account { joined, signed_in }
 import ./boards { musician }
 import ./main { play }
@@ -11,7 +11,7 @@ import ./people { invited }
 import ./pieces { add_piece, Details, removal_of }
 import ./team { code_of, enlist, volunteer }
 import ./work { Cast, set_up }
-import ./calendars
+import ./calendars { set_calendar }
 
 // This fails if a user can see or change what's another's, or use what's only for staff. It finds
 // each export by itself.
@@ -38,8 +38,17 @@ test "only staff can tell what a member's email address is" with scenarios {
       () => admin.post_call(Server.people.invite("Ann", "ann@example.com", :member)),
       () => admin.post_call(Server.people.invite("Ann", "amy@example.com", :member)),
     )
+    try_a_calendar(bo)
   })
 }
+
+// two_worlds can't make up a calendar, so this shows it one.
+fn try_a_calendar(outsider: TestClient) {
+  _ = outsider.post_call(Server.calendars.update(Edit.of(first_calendar, first_calendar)))
+}
+
+// Scenes begin on 1 March, and this is the 10th.
+const promised_day = 69
 
 type Happening = claim_made | piece_added | passage_added | place_recorded | calendar_set
 
@@ -75,11 +84,9 @@ test "her volunteers can't tell that someone is asking to help" with scenarios {
   two_worlds.run(play, worlds => {
     (clara, cy) = (musician("Clara"), invited("cy").0)
     asking = Server.team.ask(code_of(clara), "My number is 555 0100.")
-    _ = worlds.secretly(
-      owner: clara,
-      outsiders: [volunteer(clara, "Bo")],
-      () => cy.post_call(asking),
-    )
+    bo = volunteer(clara, "Bo")
+    _ = worlds.secretly(owner: clara, outsiders: [bo], () => cy.post_call(asking))
+    try_a_calendar(bo)
   })
 }
 
@@ -87,14 +94,15 @@ test "her volunteers can't tell what another told her when they asked" with scen
   set_time_limit(5m)
   two_worlds.run(play, worlds => {
     (clara, cy) = (musician("Clara"), invited("cy").0)
-    code = code_of(clara)
+    (code, bo) = (code_of(clara), volunteer(clara, "Bo"))
     _ = worlds.secretly_either(
       owner: clara,
-      outsiders: [volunteer(clara, "Bo")],
+      outsiders: [bo],
       () => cy.post_call(Server.team.ask(code, "My number is 555 0100.")),
       () => cy.post_call(Server.team.ask(code, "My number is 555 0199.")),
     )
     clara.send(Server.team.let_in(clara.send(Server.team.mine()).asking[0].id))
+    try_a_calendar(bo)
   })
 }
 
@@ -107,11 +115,13 @@ test "her volunteers can't tell that one of them is disabled" with scenarios {
     _ = enlist(cast.clara, cy)
     cast.clara.send(Server.team.dismiss(cast.clara.send(Server.team.mine()).volunteers[1].id))
 
-    // Cy holds one passage, and is the only one who could proofread another.
+    // Cy has promised one passage, and is the only one who could proofread another.
     cast.transcribe(1)
     cy.send(cast.call(:claim_transcription, 9))
+    cy.send(cast.promise(9, promised_day))
     disabling = Server.people.set_disabled(cy_id, true)
     _ = worlds.secretly(owner: admin, outsiders: [cast.ann], () => admin.post_call(disabling))
+    try_a_calendar(cast.ann)
   })
 }
 
@@ -135,6 +145,13 @@ fn set_up_users(name: Str) -> Customer {
     ann: volunteer(user, "ann-{name}"),
     bo: volunteer(user, "bo-{name}"),
     piece_id,
+  }
+
+  // A calendar has no room for a name, so a zone of their own tells the two users apart.
+  zones = user.send(Server.calendars.mine()).zones
+  own_zone = zones[name.bytes.sum(byte => Int(byte)) % zones.size]
+  for day in Weekday.all {
+    set_calendar(user, Calendar { zone: own_zone, practice_days: [day], allowance: 2 })
   }
 
   dismissed = joined("gone-{name}")
@@ -163,5 +180,6 @@ fn make_every_move(cast: Cast, note: Str) {
   cast.bo.send(cast.call(:claim_proofreading, 1))
   cast.bo.send(cast.call(:send_back, 1, note))
   cast.ann.send(cast.call(:claim_transcription, 1))
+  cast.ann.send(cast.promise(1, promised_day, note))
   cast.ann.send(cast.call(:release, 1))
 }

@@ -59,7 +59,7 @@ pub fn Cast.call(self, move: Move, bar: Int, note: Str = "") -> calls.ExportCall
   Server.work.make_move(seen.id, Seen.of(seen.revision), move, note)
 }
 
-// The day is one of January 2027.
+// The day is counted from 1 January 2027.
 pub fn Cast.promise(self, bar: Int, day: Int, note: Str = "") -> calls.ExportCall<()> {
   seen = @passage(bar)
   Server.work.make_move(seen.id, Seen.of(seen.revision), :promise, note, january(day))
