@@ -69,7 +69,21 @@ pub fn Viewer.board(self, db: State) -> Board {
 
 // The boards on which the user is a volunteer.
 pub fn helped_boards(db: State, user: User) -> List<Viewer> {
+  claim every it in result {
+    is_on_board(db, user, it.reader.owner) and it.actor == actor_for(user.id, it.reader.owner)
+  }
+
+  claim every id: Text {
+    if db.boards.has(id) and db.volunteers.has((id, user.id)) {
+      any it in result { it.reader.owner == id }
+    }
+  }
+
   keys = db.volunteers.all_with_key(it => it.person, user.id).keys()
+  prove every id: Text {
+    if db.volunteers.has((id, user.id)) { keys.has((id, user.id)) }
+  }
+
   keys.filter_map(((musician_id, _)) => viewer_of(db, user, musician_id))
 }
 

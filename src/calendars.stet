@@ -47,12 +47,21 @@ export query todays(user: User, db: State, now: Now) -> Map<Text, Today> {
       and it.calendar == db.boards.row(id)?.calendar
   }
 
+  claim succeeds and every id: Text {
+    if access.is_on_board(db, user, id) { result.has(id) }
+  }
+
   var viewers = access.helped_boards(db, user)
   if access.viewer_of(db, user, user.id) is some(own) { viewers.push(own) }
-  Map.of(viewers, viewer => (Text(viewer.musician_id()), today_on(db, viewer, now)))
+  var found = Map<Text, Today>()
+  for viewer in viewers { found[viewer.musician_id()] = today_on(db, viewer, now) }
+  found
 }
 
 pub fn today_on(db: State, viewer: Viewer, now: Moment) -> Today {
+  claim result.date == date_on(db, viewer.musician_id(), now)
+  claim result.calendar == db.boards.row(viewer.musician_id())?.calendar
+
   Today { date: zone_of(db, viewer).to_local(now).date, calendar: viewer.board(db).calendar }
 }
 

@@ -138,6 +138,8 @@ pub spec fn is_true_start(
   piece: Piece,
   bars: Span,
 ) -> Bool {
+  opaque
+
   if bars.first <= piece.place + 1 {
     return is_on_date_of(db, start, musician_id, piece.place_recorded_at)
   }
