@@ -5,8 +5,12 @@ A work board that keeps proofread braille music arriving ahead of a blind musici
 > **You have 2 days of material left in Nocturne**
 >
 > What will stop you first is bars 17 to 24, which Bo is proofreading.
+>
+> You'll reach it on Monday 11 January. Bo has promised the proofreading by Sunday 10 January, which is in time.
 
-She enters pieces, passages and her pace, and records a day's bars with one press. Volunteers join by her link, claim the passages that she'll need soonest, do the work elsewhere and mark it delivered. A proofreader can send a passage back, and she can report a problem in one. Each delivery is emailed to whoever is next. [NOTES.md](NOTES.md) has the rules and any open question.
+She enters pieces, passages and her pace, and records a day's bars with one press. Volunteers join by her link, claim the passages that she'll need soonest, do the work elsewhere and mark it delivered. A proofreader can send a passage back, and she can report a problem in one. Each delivery is emailed to whoever is next.
+
+Under Calendar she sets her time zone, her practice days and the days allowed for proofreading, which give each step a due date. A passage's holder can promise a date. Her board lists what's running late, and she's emailed when a promise is late or has passed. [NOTES.md](NOTES.md) has the rules and any open question.
 
 ## Limits
 
@@ -28,64 +32,74 @@ Nobody has to be in charge. An admin, if you add one, looks after accounts and c
 
 ## What's proved
 
-The proofs are about calls that return. They take Stet's word for its store, and for who is signed in.
+The proofs are about calls that return. They take Stet's word for its store, its time zones, and who is signed in.
 
 **For every mutation,** including any that's added later (src/rules.stet):
-- Only the musician can change her pieces, pace or place, or add or remove her passages. A passage that someone holds can't be removed.
+- Only the musician can change her pieces, pace, place or calendar, or add or remove her passages. A passage that someone holds can't be removed.
 - No addition takes a board past 500 pieces or 10,000 passages.
 - No account proofreads a passage whose transcription it has ever delivered. One person with two accounts could, if she let both in.
 - A passage moves one step at a time, and each step raises its revision. Volunteers claim only for themselves, and only its holder delivers it.
+- Only its holder promises a passage, and any other move leaves it with no promise. A promise changes nothing else about its stage or who holds it.
 - Only she lets a volunteer in, and only one who asked.
 - Every move goes into the history, with who made it and when, and nothing else does. No record is altered, or erased while its passage remains.
 - Passages lie within their piece and don't overlap, only her volunteers hold them, and a removed passage leaves no history behind. A new release won't start on saved data that breaks one of these four.
 
-**For what she and her volunteers are sent,** compared with the saved rows (src/true_reports.stet):
+**For what she and her volunteers are sent,** compared with the saved rows (src/true_reports.stet and src/calendars.stet):
 - A board has all of her pieces. Each has her pace, her place, when she recorded that, and all of its own passages and no others.
 - Her material is exactly the proofread bars from her place to the first gap.
 - The gap is the passage that has the first bar that she lacks. If no passage has it, the gap runs from that bar up to the next passage, or to the piece's end.
 - Her first stop is the gap that she'd reach soonest, among all her pieces in progress. A tie goes to the piece with the lowest id. That this is the one she added first is the store's promise, and only tested.
 - A passage's history is read at most 100 moves at a time, however long it grows.
 - A passage is needed when she'd reach the first of its bars that she hasn't learned, unless its piece is for later. Its moves are just those that this person may make.
+- A passage has its saved promise, and the starting date that NOTES.md gives, in her zone.
+- Each board that someone can see, and no other, comes with her calendar and the server's date in her zone.
 - A passage is marked for her just when its holder is on the list of disabled accounts, and is never marked for a volunteer. Keeping that list is only checked and tested.
 - The names that a volunteer's Leave buttons are drawn from include every musician whom they help, and are found without listing any board's pieces or passages.
 
-**For what they ask** (src/workflow.stet, src/work.stet and src/pieces.stet):
-- Each of the seven moves is accepted from exactly the people whose move it is, if their screen is up to date and they give any note that it needs. That move is the one that's saved, with their note.
+**For what they ask** (src/workflow.stet, src/work.stet, src/pieces.stet and src/calendars.stet):
+- Each of the eight moves is accepted from exactly the people whose move it is, if their screen is up to date and they give any note that it needs. That move is the one that's saved, with their note. A promise also needs a date from today to 365 days ahead in her zone, and that's the date that's saved.
+- No move changes her place, no promise changes a passage's stage, and setting her calendar changes no piece or passage.
 - Any unfinished passage can be claimed by a new volunteer, at once or after she releases it.
 - She can record any place in her piece, and that's the place that's saved. Adding a piece saves the length, pace and place that she gave. Editing one saves the pace that she gave, and doesn't move her place.
 - A board with fewer than 500 pieces accepts another, if her place lies within it.
 - Removing a piece only erases passages that are still at the revisions that her page sent. That it sends those from when she pressed Remove is only tested, and so is the refusal after a passage has been removed.
 
 **For privacy** (src/access.stet and src/passage_rows.stet):
-- Code can only read her pieces, passages and history on behalf of her or one of her volunteers, for whom it gets a `Viewer`. There are two exceptions: the store's own rules, and for passages, any function that's added to the state module.
+- Code can only read her pieces, passages and history on behalf of her or one of her volunteers, for whom it gets a `Viewer`. The job that mails a passed promise acts for her. There are two exceptions: the store's own rules, and for passages, any function that's added to the state module.
 - An outsider who looks up her piece or passage is refused in the same words as if it didn't exist.
 
-**On the page** (site/src/forecast.stet and site/src/jobs.stet):
+**On the page** (share/deadlines.stet, and forecast.stet, timing.stet and jobs.stet in site/src/):
 - When a piece in progress has a gap, the text for her headline gives the bars up to her first stop divided by her pace, rounded down. The bars that she can record with one press never pass a gap.
-- A volunteer's two lists have just the passages that they hold or may claim, soonest needed first, then those for later, then those that she has learned without.
+- She reaches a passage that's N whole days ahead on practice day N + 1 after its starting date. Its proofreading is due the day before, and its transcription earlier by her allowance. It has no due date just when it's proofread, learned or for later.
+- A step is judged in time just when it has a promise from today to its due date, and its holder isn't marked as disabled. Putting that into words is only tested.
+- The list behind "Running late" has just the passages with a due date that has passed, or with a promise that has passed or is late and whose holder isn't marked. It's in order of due date.
+- A volunteer's two lists have just the passages that they hold or may claim, by due date and then soonest needed first, then those for later, then those that she has learned without.
 
 ## What's only checked or tested
 
-The server checks on every change that no move is recorded twice, that only staff set someone else's name, that each person chooses whether they're emailed, and that an account only goes on or off the list of disabled ones to match the account itself. The compiler checks that only one mutation can disable or enable an account.
+The server checks on every change that no move is recorded twice, that a move leaves an alarm for the mail just when it leaves a promise, that only staff set someone else's name, that each person chooses whether they're emailed, and that an account only goes on or off the list of disabled ones to match the account itself. The compiler checks that only one mutation can disable or enable an account.
 
 The rest is tested:
-- The sentence that names what will stop her, and her days when there's no gap.
+- The sentences that say what will stop her and when, how dates read, and her days when there's no gap.
+- That each screen uses its own board's date and calendar, and follows the date past midnight. A screen that has lost its connection says so, and keeps the last date that it had.
+- That "Running late" shows five and counts the rest, and that volunteers are shown neither it nor how a promise stands.
+- That a fair calendar is accepted, and an unknown zone refused.
 - That the screens draw the texts and lists above, and the other sentences, the strip, the news, and how the history is shown.
 - Her reminders, such as that she needs two volunteers or that someone can't sign in.
 - That her own board and the Leave buttons work when a volunteer's work can't be loaded.
 - That a fair request to add a passage, to remove a piece or a passage, to edit a piece, or to join or leave, is accepted. src/routes.tests compares the server with a plain model of one piece, on generated actions.
-- Who is emailed, which that model also checks after every action, and that someone who has left gets no mail but the one that says she removed them, even if other mail was waiting.
-- That no route lets an outsider tell what's on her board, even by a count or a refusal, and that volunteers can't tell what others wrote when they asked to help, or that one of them is disabled. Any code can see whose a piece or a passage is and who is disabled, and count her pieces and history, so only these tests cover that.
+- Who is emailed, which that model also checks after every action, along with the due dates and what's running late. That a passed promise is mailed once, at her midnight or the next start, and that someone who has left gets no mail but the one that says she removed them, even if other mail was waiting.
+- That no route lets an outsider tell what's on her board, even by a count or a refusal, and that volunteers can't tell what others wrote when they asked to help, or that one of them is disabled. Any code can see whose a piece or a passage is, who is disabled, her calendar and when a promise will pass, and count her pieces and history, so only these tests cover that.
 - Races, old screens, lost replies and crashes. Each race is tried in only about ten orders.
-- That her board still opens after 40,000 moves on one passage, and that a volunteer can leave a board of 400,000 passages from before the limits. Those are the scripts in slow/, which `stet test` doesn't run.
+- That her board still opens after 40,000 moves on one passage, that 10,000 promises can pass at once, and that a volunteer can leave a board of 400,000 passages from before the limits. Those are the scripts in slow/, which `stet test` doesn't run.
 
 Nobody has tried the page with a real screen reader yet.
 
 ## The code
 
-src/ is the server, site/ is the page, and share/ is for both. Start at src/state.stet for the data, src/workflow.stet for a passage's steps, and site/src/forecast.stet for what she's told. After changing a saved type, run `stet accept`.
+src/ is the server, site/ is the page, and share/ is for both. Start at src/state.stet for the data, src/workflow.stet for a passage's steps, share/deadlines.stet for due dates, and site/src/forecast.stet for what she's told. After changing a saved type, run `stet accept`.
 
-The page uses Stet's look, dialog, toasts, relative times and icons, and its data table for the passages to claim. A piece's passages are a list and not a table, and a board has headings and not tabs, so that a screen reader can read straight through them.
+The page uses Stet's look, dialog, toasts, relative times and icons, its combobox for her time zone, and its data table for the passages to claim. A piece's passages and those running late are lists and not tables, and a board has headings and not tabs, so that a screen reader can read straight through them.
 
 ## Putting it online
 Stet's pages are experimental, and `stet doc KNOWN.pages` lists their known bugs.
