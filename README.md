@@ -82,7 +82,7 @@ The server checks on every change that no move is recorded twice, that a move le
 The rest is tested:
 - The sentences that say what will stop her and when, how dates read, and her days when there's no gap.
 - That each screen uses its own board's date and calendar, and follows the date past midnight. A screen that has lost its connection says so, and keeps the last date that it had.
-- That "Running late" shows five and counts the rest, and that volunteers are shown neither it nor how a promise stands.
+- That "Running late" shows five and counts the rest, and that volunteers are shown neither it nor whether a promise is in time.
 - That a fair calendar is accepted, and an unknown zone refused.
 - That the screens draw the texts and lists above, and the other sentences, the strip, the news, and how the history is shown.
 - Her reminders, such as that she needs two volunteers or that someone can't sign in.
