@@ -1,7 +1,7 @@
 # Notes
 
 ## Open questions
-None.
+- Should the parts of a passage that has already been worked on start with a clean slate? The ticket has them go on "like a passage that she has just added", but one that's waiting for a transcriber may have been released or sent back. Rules 6 and 13 come first, so for now both parts keep its transcribers, its history and its last note.
 
 ## Rules that always hold
 
@@ -10,7 +10,7 @@ None.
 |-|-|-|
 | A visitor | The sign-in form | Joins, or signs in |
 | Anyone with an account | The name of a musician whose invitation link they have | Starts a board of their own, or asks to help on one |
-| A musician | All of her board, and who is asking to help | Enters pieces and passages, sets her pace, place and calendar, lets volunteers in and removes them, releases a stalled claim, and reports a problem in a proofread passage |
+| A musician | All of her board, and who is asking to help | Enters pieces and passages, splits a passage, sets her pace, place and calendar, lets volunteers in and removes them, releases a stalled claim, and reports a problem in a proofread passage |
 | A volunteer | The pieces, passages, calendar and history of each musician who has let them in | Claims a passage, and promises, delivers, sends back or releases what they've claimed. They may leave |
 | Staff and admins | The list of accounts, and no more of a board than anyone else | Invite and disable accounts. Admins give roles |
 
@@ -22,7 +22,7 @@ None.
 5. Only she can add or remove her passages. They lie within their piece, and no bar is in two of them.
 
 ### The work
-6. Nobody proofreads their own transcription, even after it has been sent back and someone else has corrected it.
+6. Nobody proofreads their own transcription, even after it has been sent back and someone else has corrected it, or she has split it.
 7. A passage is only proofread once one volunteer has delivered its transcription, and another its proofreading.
 8. One volunteer at a time holds a passage. Nobody is given work that they didn't claim, and only its holder can deliver it.
 9. A passage that someone holds can't be removed.
@@ -33,7 +33,7 @@ None.
 
 ### The history
 12. Every move is recorded once, under the name of whoever made it, with the time and their note. Nothing else is recorded.
-13. Nobody can alter what's recorded, not even she. It's only erased when she removes its passage, and then all of it goes.
+13. Nobody can alter what's recorded, not even she. It's only erased when she removes its passage, and then all of it goes. If the passage has been split, that's when she removes the last of its parts.
 14. Removing a piece never erases a move made after she pressed Remove.
 
 ### A board's size
@@ -46,6 +46,11 @@ None.
 19. Only its holder can promise a passage, and no promise outlives its claim.
 20. No date or promise adds to her material or moves her place.
 
+### Splitting a passage
+21. Only she can split a passage.
+22. The two parts have exactly the bars of the whole, with none in both.
+23. A split never changes her material, her pace or her place.
+
 ## Other rules
 - There are many musicians. Anyone may start a board, and a volunteer may help several.
 - She learns her pieces side by side, so each has its own place and pace. The days that she has left are those of the piece whose gap she'll reach first, and are never added up across pieces.
@@ -55,9 +60,9 @@ None.
 - Bars are numbered from 1 to at most 9999. A pickup counts as part of bar 1, and a movement that starts again at 1 is a piece of its own.
 - A pace is a whole number of bars a day, from 1 to 999.
 - Her place may go back, or past a gap, since she may forget bars or learn some by ear. It can't pass the end of the piece.
-- A piece has up to 200 passages. A passage's bars can't be edited, since work may have been done on them, so she removes it and adds another.
+- A piece has up to 200 passages. A passage's bars can't be edited, since work may have been done on them, so she splits it, or removes it and adds another.
 - A board that was saved before the limits, and is over one, keeps everything. It's only refused more of what it has too many of, so one with 600 pieces and few passages can still be given passages.
-- Removing a piece is refused if any of its passages has had a move, or been added or removed, since she pressed Remove, or if her screen was behind when she did. She can then press it again. It's also refused while someone holds a passage, and once if the piece has been edited since she opened it.
+- Removing a piece is refused if any of its passages has had a move, or been added, split or removed, since she pressed Remove, or if her screen was behind when she did. She can then press it again. It's also refused while someone holds a passage, and once if the piece has been edited since she opened it.
 - A passage's history is shown 100 moves at a time, with a link to the earlier ones.
 - Someone who asks to help shows the musician their email address. Other volunteers see only their name.
 - A disabled volunteer stays on her board and keeps their claims, since staff mustn't change her board. Until they're enabled, they don't count toward her two volunteers or as someone who could proofread. Her Volunteers screen marks them, and her board lists each passage that they hold. Other volunteers aren't told, and someone who has only asked to help isn't marked.
@@ -90,3 +95,11 @@ None.
 - If a passage will stop her first, her forecast says when she'll reach it, and whether its promise has passed, is late or is in time, or that there's none.
 - "Running late" has each passage with a due date, if that date or its promise has passed, or it's promised late. It lists the five earliest due, with ties as in a volunteer's lists, and counts the rest.
 - Only she sees those two, and in both a disabled holder's promise counts as none.
+
+### Splits
+- She can split a passage that's waiting for a transcriber and has two bars or more, even one that's learned or for later. She gives the bar that the second part starts at, from its second bar to its last.
+- The two parts take its place, each waiting for a transcriber, and go on by themselves. A split isn't a move, and nobody is emailed.
+- A split is refused if the passage has had a move since she opened the form, even one that was undone, or if her screen was behind when she did. She can then open the form again. It's also refused if the piece or the board has no room for one more passage.
+- Whoever delivered a transcription of the whole can't proofread either part.
+- Each part's history begins with the whole's moves, which still name the whole's bars, there and in the news. Each part shows the whole's last note until it has a handover of its own.
+- The whole's screen, a link to it and a claim on it all say that it has been removed or split.
