@@ -160,7 +160,7 @@ test "the strip draws each stretch at its share of the piece" with test_tabs {
   })
 }
 
-test "a volunteer is offered the work of all their boards, soonest needed first" with test_tabs {
+test "a volunteer is offered the work of all their boards, earliest due first" with test_tabs {
   play(() => {
     (cast, fanny) = (set_up(), musician("Fanny"))
     _ = enlist(fanny, cast.ann)
@@ -172,6 +172,7 @@ test "a volunteer is offered the work of all their boards, soonest needed first"
     cast.bo.send(cast.call(:claim_transcription, 33))
 
     tab = cast.ann.open_tab("/")
+    expect tab.is_visible("To claim, earliest due first")
     expect tab.texts(css("tbody a, tbody .need, tbody .as-of")) == [
       "Bars 9 to 16 of Nocturne",
       "Transcription was due Saturday 27 February",
@@ -229,6 +230,30 @@ test "she's told how long the passage that will stop her has been held" with tes
     tab.click("Release: bars 1 to 8 of Nocturne")
     tab.click("Confirm")
     expect tab.is_visible("Waiting for a transcriber.")
+  })
+}
+
+test "a claim was made just now for its first minute, and so is the next one" with test_tabs {
+  play(() => {
+    cast = set_up()
+    tab = cast.clara.open_tab("/")
+    for _ in 0..2 {
+      cast.ann.send(cast.call(:claim_transcription, 1))
+      var heard = List<Text>()
+      for _ in 0..130 {
+        wait(1s)
+        for sentence in tab.texts(css(".since")) {
+          if heard.last() != sentence { heard.push(sentence) }
+        }
+      }
+
+      expect heard == [
+        "It was claimed just now.",
+        "It was claimed 1 minute ago.",
+        "It was claimed 2 minutes ago.",
+      ]
+      cast.ann.send(cast.call(:release, 1))
+    }
   })
 }
 

@@ -68,16 +68,30 @@ view Forecast(board: BoardReport, today: Today) {
 view GapLink(piece: PieceReport) {
   <div class="row">
     if forecast.missing_passage(piece) is some(passage) {
-      if passage.stage.is_claimed() {
-        <p class="since">
-          "It was claimed " <RelativeTime at={passage.moved_at} is_past={true}/> "."
-        </p>
-      }
+      if passage.stage.is_claimed() { <ClaimAge key={passage.moved_at} at={passage.moved_at}/> }
       <a href="/passages/{passage.id}">"Open {passage.bars.words()} of {piece.details.title}"</a>
     } else if piece.is_mine {
       <a href="/pieces/{piece.id}">"Add passages to {piece.details.title}"</a>
     }
   </div>
+}
+
+// For the first minute, RelativeTime would say "now", and it can't be given other words.
+view ClaimAge(at: Moment) {
+  var is_recent = Clock.now() < at + 1m
+
+  task age {
+    run while @is_recent
+
+    await sleep(at + 1m - Clock.now())
+    @is_recent = false
+  }
+
+  <p class="since">
+    "It was claimed "
+    if @is_recent { "just now" } else { <RelativeTime at={at} is_past={true}/> }
+    "."
+  </p>
 }
 
 view LatestNews(news: List<News>, today: Today) {

@@ -62,7 +62,7 @@ view Jobs(helped: List<BoardReport>, todays: Map<Text, Today>) {
     </div>
   </section>
   <section tabindex="-1">
-    <h2>"To claim, soonest needed first"</h2>
+    <h2>"To claim, earliest due first"</h2>
     if @claimable.is_empty() {
       <p class="muted">"There's nothing for you to claim just now."</p>
     } else {
