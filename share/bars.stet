@@ -47,6 +47,12 @@ pub fn Span.split(self, size: Bar) -> List<Span> {
   parts
 }
 
+// The bars before `bar`, and the rest. Gives none if either would be empty.
+pub fn Span.split_at(self, bar: Int) -> (Span, Span)? {
+  if bar <= @first or bar > @last { return none }
+  (Span { first: @first, last: bar - 1 }, Span { first: bar, last: @last })
+}
+
 // A screen reader may read "5–8" as a subtraction, or skip the dash.
 pub fn Span.words(self) -> Text {
   if @first == @last { "bar {@first}" } else { "bars {@first} to {@last}" }

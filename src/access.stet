@@ -205,7 +205,8 @@ pub fn own_piece(db: State, user: User, id: Str) -> (Viewer, Piece) {
 
 // ## Passages
 
-pub const no_passage = "That passage has been removed, or isn't on a board that you can see."
+pub const no_passage =
+  "That passage has been removed or split, or isn't on a board that you can see."
 
 pub fn passage(db: State, user: User, id: Str) -> (Viewer, Passage) {
   claim succeeds == (db.owner_of_passage(id) is some(owner) and is_on_board(db, user, owner))

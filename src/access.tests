@@ -6,7 +6,7 @@ import ../share/calendar { Calendar, first_calendar, Weekday }
 import ./account { joined, signed_in }
 import ./boards { musician }
 import ./main { play }
-import ./passages { add_passages }
+import ./passages { add_passages, split_at }
 import ./people { invited }
 import ./pieces { add_piece, Details, removal_of }
 import ./team { code_of, enlist, volunteer }
@@ -157,6 +157,7 @@ fn set_up_users(name: Str) -> Customer {
   dismissed = joined("gone-{name}")
   (dismissed_id, _) = (enlist(user, dismissed), enlist(user, leaver))
   make_every_move(cast, "A note for {name}")
+  split_at(cast, 21)
   cast.bo.send(Server.team.leave(user.send(Server.boards.piece(piece_id)).musician_id))
   cast.bo.send(Server.team.ask(code_of(user), "I'd like to help {name} again."))
   _ = (cast.ann.send(Server.boards.helped()), cast.bo.send(Server.boards.my_parts()))

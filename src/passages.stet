@@ -15,6 +15,12 @@ pub fn board_is_full(limit: Str) -> calls.CallError {
   calls.invalid("A board can have up to {limit}. Remove a piece that you've finished with.")
 }
 
+fn check_room_on_board(db: State, viewer: Viewer, added_count: Int) {
+  if db.passage_count(viewer) + added_count > max_on_board {
+    fail board_is_full("{max_on_board.with_commas()} passages")
+  }
+}
+
 // Adds the bars as one passage, or as several of `size` bars each.
 export mutation add(
   user: User,
@@ -45,10 +51,7 @@ export mutation add(
     fail calls.invalid("A piece can have up to {max_in_piece} passages. Try longer ones.")
   }
 
-  if db.passage_count(viewer) + parts.size > max_on_board {
-    fail board_is_full("{max_on_board.with_commas()} passages")
-  }
-
+  check_room_on_board(db, viewer, parts.size)
   for done, bars in parts {
     // No older passage changes, and the parts that are to come overlap none.
     invariant every other_id: Text {
@@ -66,6 +69,59 @@ export mutation add(
   }
 
   parts
+}
+
+// The second part starts at `bar`. Both parts are new passages, so a screen that still shows the
+// whole can't act on either.
+export mutation split(
+  user: User,
+  edit db: State,
+  edit tx: Tx,
+  id: Text,
+  seen_revision: Seen<Int>,
+  bar: Int,
+) -> (Span, Span) {
+  whole = access.own_passage(db, user, id)
+  if split_refusal(whole) is some(refusal) { fail calls.invalid(refusal) }
+  seen_revision.check_unchanged(
+    whole.revision,
+    message: "That passage has changed, so it hasn't been split. Please look at it again.",
+  )
+
+  (first, second) = whole.bars.split_at(bar) else {
+    choices = "from {whole.bars.first + 1} to {whole.bars.last}"
+    fail calls.invalid("Choose a bar {choices}.", field: "bar")
+  }
+
+  viewer = access.own_board(db, user)
+  if db.passages_of(viewer, whole.piece_id).size >= max_in_piece {
+    fail calls.invalid("A piece can have up to {max_in_piece} passages.")
+  }
+
+  check_room_on_board(db, viewer, 1)
+  (first_id, second_id) = (tx.new_id(), tx.new_id())
+  db.add_passage(first_id, part_of(whole, first, tx.now))
+  db.add_passage(second_id, part_of(whole, second, tx.now))
+  db.remove_passage(id)
+  (first, second)
+}
+
+// Says why she can't split this passage anywhere, or gives none if she can.
+pub fn split_refusal(passage: Passage) -> Text? {
+  if passage.progress.stage != :to_transcribe {
+    return "Only a passage that's waiting for a transcriber can be split."
+  }
+
+  // Its history would have nowhere to go.
+  if passage.revision > 0 {
+    return "A passage that has been worked on can't be split yet."
+  }
+
+  if passage.bars.size() < 2 { "A passage of one bar can't be split." } else { none }
+}
+
+fn part_of(whole: Passage, bars: Span, now: Moment) -> Passage {
+  Passage { musician_id: whole.musician_id, piece_id: whole.piece_id, bars, moved_at: now }
 }
 
 export mutation remove(user: User, edit db: State, id: Text, seen_revision: Seen<Int>) {

@@ -1,12 +1,17 @@
 import calls { Edit }
 import tasks
-import test_tabs { css }
-import server/scenarios { TestClient, wait }
+import test_tabs { BrowserTab, css }
+import server/scenarios { TestClient, kill, start, wait }
+import ../share/bars { span }
+import ../share/stages { Move }
+import ./account { signed_in }
 import ./boards { musician }
+import ./calendars { due_dates }
 import ./main { play }
-import ./pieces { add_piece, Details }
+import ./notices { quiet_moment }
+import ./pieces { add_piece, Details, piece_has_changed }
 import ./team { volunteer }
-import ./work { set_up }
+import ./work { Cast, set_up, set_up_friday }
 
 with scenarios
 
@@ -131,5 +136,177 @@ test "her board takes 10,000 passages, and an addition that would pass that adds
     replies = tasks.map_index(3, i => clara.post_call(Server.passages.add(id, 9 + i, 9 + i, none)))
     expect replies.count(reply => reply.status() == 200) == 1
     expect replies.count(reply => reply.contains("10,000 passages")) == 2
+  })
+}
+
+// ## Splitting
+
+// The call that splits the passage which has the bar `within`.
+pub fn split_of(cast: Cast, within: Int, at: Int) -> calls.ExportCall<(Span, Span)> {
+  seen = cast.passage(within)
+  Server.passages.split(seen.id, Seen.of(seen.revision), at)
+}
+
+// Clara splits the passage that has this bar, so that the second part starts there.
+pub fn split_at(cast: Cast, bar: Int) { _ = cast.clara.send(split_of(cast, bar, at: bar)) }
+
+fn first_bars(cast: Cast) -> List<Int> {
+  cast.clara.send(Server.boards.piece(cast.piece_id)).passages.map(it => Int(it.bars.first))
+}
+
+fn forecast(board: BrowserTab) -> List<Text> {
+  wait(3s)
+  board.texts(css(".forecast h1, .forecast h1 + p"))
+}
+
+test "each part is transcribed and proofread by itself" with test_tabs {
+  play(() => {
+    cast = set_up_friday()
+    board = cast.clara.open_tab("/")
+    split_at(cast, 13)
+    cast.transcribe(9)
+    for move in [Move.claim_transcription, :deliver_transcription] {
+      cast.bo.send(cast.call(move, 13))
+    }
+
+    proofreading = [Move.claim_proofreading, :deliver_proofreading]
+    for move in proofreading { cast.bo.send(cast.call(move, 9)) }
+    expect forecast(board) == [
+      "You have 3 days of material left in Nocturne",
+      "What will stop you first is bars 13 to 16, which nobody has claimed to proofread.",
+    ]
+
+    for move in proofreading { cast.ann.send(cast.call(move, 13)) }
+    expect forecast(board)[0] == "You have 4 days of material left in Nocturne"
+  })
+}
+
+test "a split leaves her place and her material alone, and each part has its own date"
+    with test_tabs {
+  play(() => {
+    cast = set_up_friday()
+    cast.record_place(12)
+    (board, tab) = (cast.clara.open_tab("/"), cast.clara.open_tab("/pieces/{cast.piece_id}"))
+    expect forecast(board)[0] == "You have no material left in Nocturne"
+    split_at(cast, 13)
+    expect due_dates(tab)[..2] == ["Already learned", "Transcription was due Wednesday 6 January"]
+    expect tab.is_visible("Learned through bar 12 of 34, at 4 bars a day.")
+    expect forecast(board)[0] == "You have no material left in Nocturne"
+  })
+}
+
+test "the server refuses a split at any other stage or bar, or by anyone but her" {
+  play(() => {
+    cast = set_up_friday()
+    cast.ann.send(cast.call(:claim_transcription, 9))
+    for move in [Move.claim_transcription, :deliver_transcription] {
+      cast.bo.send(cast.call(move, 17))
+    }
+
+    before = cast.clara.send(Server.boards.mine())
+    for bar in [5, 13, 21] {
+      expect split_at(cast, bar) fails e
+        and e.message == "Only a passage that's waiting for a transcriber can be split."
+    }
+
+    for at in [Int.min_value(), 0, 25, 33, 10_000] {
+      expect cast.clara.send(split_of(cast, 25, at)) fails e
+        and e.message == "Choose a bar from 26 to 32."
+    }
+
+    splitting = split_of(cast, 25, at: 29)
+    expect cast.ann.send(splitting) fails e and e.kind is :forbidden
+    expect signed_in("admin").send(splitting) fails e and e.kind is :not_found
+    expect cast.clara.send(Server.boards.mine()) == before
+
+    cast.ann.send(cast.call(:claim_proofreading, 17))
+    expect split_at(cast, 21) fails e and e.message.contains("waiting for a transcriber")
+    split_at(cast, 34)
+    expect split_at(cast, 34) fails e and e.message == "A passage of one bar can't be split."
+  })
+}
+
+test "once a passage is split, a claim on the whole is refused, and so is the same split" {
+  play(() => {
+    cast = set_up_friday()
+    (splitting, claiming) = (split_of(cast, 17, at: 21), cast.call(:claim_transcription, 17))
+    expect cast.clara.send(splitting) == (span(17, 20), span(21, 24))
+    expect cast.bo.send(claiming) fails e and e.message.contains("has been removed or split")
+    expect cast.clara.send(splitting) fails e and e.kind is :not_found
+    expect first_bars(cast) == [1, 9, 17, 21, 25, 33]
+    expect [17, 21].all(bar => cast.passage(bar).stage == :to_transcribe)
+  })
+}
+
+test "of a claim and two splits at once, just one happens" {
+  play(() => {
+    cast = set_up()
+    splits = [split_of(cast, 9, at: 11), split_of(cast, 9, at: 13)]
+    claiming = cast.call(:claim_transcription, 9)
+    statuses = simulate(only: [], () => tasks.map_index(3, i => {
+      (if i == 2 { cast.ann.post_call(claiming) } else { cast.clara.post_call(splits[i]) }).status()
+    }))
+
+    expect statuses.count(it => it == 200) == 1 and statuses.all(it => it < 500)
+    last_bar = if statuses[0] == 200 { 10 } else if statuses[1] == 200 { 12 } else { 16 }
+    expect cast.passage(9).bars == span(9, last_bar)
+    expect (cast.passage(9).worker == "Ann") == (last_bar == 16)
+  })
+}
+
+test "a split is saved whole and once, even if the server crashes or its disk fails" {
+  play(() => {
+    cast = set_up()
+    splitting = split_of(cast, 9, at: 13)
+    same_call = cast.clara.with_header("idempotency-key", "split")
+    _ = simulate(() => same_call.post_call(splitting))
+    expect same_call.send(splitting) == (span(9, 12), span(13, 16))
+    expect first_bars(cast) == [1, 9, 13, 17, 25, 33]
+  })
+}
+
+test "a split needs room in its piece for one more passage" {
+  play(() => {
+    nocturne = set_up_friday()
+    sonata = Cast { ..nocturne, piece_id: add_piece(nocturne.clara, "Sonata", 398, pace: 4) }
+    add_passages(sonata.clara, sonata.piece_id, 1, 398, size: 2)
+    split_at(sonata, 2)
+    expect split_at(sonata, 4) fails e and e.message == "A piece can have up to 200 passages."
+    expect first_bars(sonata).size == 200
+  })
+}
+
+test "a split needs room on her board for one more passage, however few its piece has" {
+  set_time_limit(5m)
+  play(() => {
+    cast = set_up_friday()
+    for number in 1..=50 {
+      study_id = add_piece(cast.clara, "Study", 200, pace: 4)
+      add_passages(cast.clara, study_id, 1, if number == 1 { 194 } else { 200 }, size: 1)
+    }
+
+    // Her removal leaves five passages in the nocturne, and her addition fills the board again.
+    split_at(cast, 13)
+    cast.clara.send(Server.passages.remove(cast.passage(33).id, Seen.of(0)))
+    add_passages(cast.clara, add_piece(cast.clara, "Waltz", 8, pace: 2), 1, 8)
+    expect split_at(cast, 21) fails e
+      and e.message
+        == "A board can have up to 10,000 passages. Remove a piece that you've finished with."
+    expect first_bars(cast) == [1, 9, 13, 17, 25]
+  })
+}
+
+test "a piece isn't removed if she splits a passage while she's confirming" with test_tabs {
+  play(() => {
+    cast = set_up_friday()
+    tab = cast.clara.open_tab("/pieces/{cast.piece_id}/edit")
+    tab.click("Remove this piece")
+    split_at(cast, 29)
+    wait(2s)
+    tab.click("Remove")
+    expect tab.is_visible(piece_has_changed) and first_bars(cast).size == 6
+    tab.click("Remove this piece")
+    tab.click("Remove")
+    expect tab.is_visible("Nocturne has been removed.")
   })
 }
