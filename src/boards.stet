@@ -4,6 +4,7 @@ import server/backend { Tx, User }
 import ./access { actor_for, Viewer }
 import ./account
 import ./history { Entry }
+import ./passages
 import ./pieces { Details }
 import ./reports { PassageReport, PieceReport }
 import ./state { Board, Event, Piece, State }
@@ -32,6 +33,7 @@ pub data PassageStory {
   passage: PassageReport,
   entries: List<Entry>,  // one page of its history, oldest first
   earlier: Text?,        // the cursor for the page before that, if there is one
+  may_split: Bool,
   may_remove: Bool,
 }
 
@@ -154,6 +156,7 @@ export query passage(user: User, db: State, id: Text, cursor: Text = "") -> Pass
     passage: reports.on_passage(db, viewer, its_piece, starts, id, saved),
     entries: events.items.reversed().map(event => Entry.of(db, event)),
     earlier: events.next,
+    may_split: viewer.is_musician() and passages.split_refusal(saved) is none,
     may_remove: viewer.is_musician() and not saved.progress.stage.is_claimed(),
   }
 }

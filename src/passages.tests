@@ -1,14 +1,14 @@
 import calls { Edit }
 import tasks
 import test_tabs { BrowserTab, css }
-import server/scenarios { TestClient, kill, start, wait }
+import server/scenarios { TestClient, becomes_true, kill, start, wait }
 import ../share/bars { span }
 import ../share/stages { Move }
 import ./account { signed_in }
 import ./boards { musician }
 import ./calendars { due_dates }
 import ./main { play }
-import ./notices { quiet_moment }
+import ./notices { mail_to, quiet_moment }
 import ./pieces { add_piece, Details, piece_has_changed }
 import ./team { volunteer }
 import ./work { Cast, set_up, set_up_friday }
@@ -308,5 +308,131 @@ test "a piece isn't removed if she splits a passage while she's confirming" with
     tab.click("Remove this piece")
     tab.click("Remove")
     expect tab.is_visible("Nocturne has been removed.")
+  })
+}
+
+// ## Splitting, on the page
+
+fn screen_of(cast: Cast, person: TestClient, bar: Int) -> BrowserTab {
+  person.open_tab("/passages/{cast.passage(bar).id}")
+}
+
+fn confirm_split(tab: BrowserTab, at: Str) {
+  tab.type("The second part starts at bar", at)
+  tab.click("Split")
+}
+
+test "she splits the passage that will stop her, and open screens follow" with test_tabs {
+  play(() => {
+    cast = set_up_friday()
+    (tab, anns, bos) =
+      (cast.clara.open_tab("/"), cast.ann.open_tab("/"), screen_of(cast, cast.bo, 9))
+    since = quiet_moment()
+    tab.click("Open bars 9 to 16 of Nocturne")
+    tab.click("Split this passage")
+    expect tab.is_focused("The second part starts at bar")
+    confirm_split(tab, "13")
+    expect tab.address() == "/pieces/{cast.piece_id}"
+    expect tab.has_text(css(".toasts"), "Split into bars 9 to 12 and bars 13 to 16.")
+
+    board = cast.clara.open_tab("/")
+    for is_restarted in [false, true] {
+      if is_restarted {
+        kill()
+        start([])
+        for it in [tab, anns, board] { it.reload() }
+      }
+
+      expect due_dates(tab)[..2]
+        == ["Transcription due Friday 8 January", "Transcription due Saturday 9 January"]
+      expect tab.count(css(".passage")) == 6
+      expect anns.texts(css("tbody a"))[..2]
+        == ["Bars 9 to 12 of Nocturne", "Bars 13 to 16 of Nocturne"]
+      expect bos.has_text(css("h1"), "That passage has been removed or split")
+      expect forecast(board) == [
+        "You have 2 days of material left in Nocturne",
+        "What will stop you first is bars 9 to 12, which nobody has claimed to transcribe.",
+      ]
+      expect board.texts(css(".entry p"))[0] == "Bo finished proofreading bars 1 to 8 of Nocturne."
+      for name in ["Clara", "Ann", "Bo"] { expect mail_to(name, since) == [] }
+    }
+  })
+}
+
+test "the second part starts anywhere from the passage's second bar to its last" with test_tabs {
+  play(() => {
+    cast = set_up_friday()
+    tab = screen_of(cast, cast.clara, 17)
+    tab.click("Split this passage")
+    for at in ["17", "25", "0", "10000"] {
+      confirm_split(tab, at)
+      expect tab.texts(css(".field-error")) == ["Choose a bar from 18 to 24."]
+    }
+
+    confirm_split(tab, "18")
+    for (whole, at) in [("Bars 18 to 24", "24"), ("Bars 33 to 34", "34")] {
+      tab.click(whole)
+      tab.click("Split this passage")
+      confirm_split(tab, at)
+    }
+
+    expect tab.has_text(css(".toasts"), "Split into bar 33 and bar 34.")
+    expect tab.texts(css(".passage strong"))[2..]
+      == ["Bar 17", "Bars 18 to 23", "Bar 24", "Bars 25 to 32", "Bar 33", "Bar 34"]
+    for bar in [33, 34] {
+      expect not screen_of(cast, cast.clara, bar).is_visible("Split this passage")
+    }
+  })
+}
+
+test "only she is offered a split, of what waits for a transcriber, even if learned or for later"
+    with test_tabs {
+  play(() => {
+    cast = set_up_friday()
+    cast.ann.send(cast.call(:claim_transcription, 9))
+    cast.transcribe(17)
+    for (person, bar) in [(cast.clara, 1), (cast.clara, 9), (cast.clara, 17), (cast.ann, 25)] {
+      expect not screen_of(cast, person, bar).is_visible("Split this passage")
+    }
+
+    cast.record_place(32)
+    cast.edit_piece(it => Details { ..it, is_for_later: true })
+    for bar in [29, 34] {
+      tab = screen_of(cast, cast.clara, bar)
+      tab.click("Split this passage")
+      confirm_split(tab, "{bar}")
+    }
+
+    expect due_dates(cast.clara.open_tab("/pieces/{cast.piece_id}"))[3..]
+      == ["Already learned", "For later", "For later"]
+  })
+}
+
+test "a split is refused if the passage is claimed while her form is open" with test_tabs {
+  play(() => {
+    cast = set_up_friday()
+    tab = screen_of(cast, cast.clara, 9)
+    tab.click("Split this passage")
+    if each(true, false) { tab.set_network(:offline, optional: true) }
+    cast.ann.send(cast.call(:claim_transcription, 9))
+    wait(2s)
+    tab.set_network(:ok)
+    confirm_split(tab, "13")
+    expect tab.is_visible("Only a passage that's waiting for a transcriber can be split.")
+    expect (cast.passage(9).bars, cast.passage(9).worker) == (span(9, 16), "Ann")
+  })
+}
+
+test "she's told of her split, and it's made once, whatever the network does" with test_tabs {
+  play(() => {
+    cast = set_up_friday()
+    tab = screen_of(cast, cast.clara, 9)
+    tab.click("Split this passage")
+    tab.set_network(each(:lost_request(1), :lost_reply(1), :lost_reply(3), :repeat(5s)))
+    confirm_split(tab, "13")
+    expect becomes_true(45s, () => tab.is_visible("Split into bars 9 to 12 and bars 13 to 16."))
+    wait(45s)
+    expect tab.address() == "/pieces/{cast.piece_id}"
+    expect first_bars(cast) == [1, 9, 13, 17, 25, 33]
   })
 }

@@ -12,6 +12,7 @@ import ./history_views { CurrentPromise, EntryRow }
 import ./layout { Shell }
 import ./move_buttons { MoveButtons }
 import ./piece_screen { Instructions }
+import ./split_button { SplitButton }
 import ./wording
 
 view PassageScreen(id: Text, cursor: Text = "") at "/passages/{id}" in Shell {
@@ -34,6 +35,7 @@ view PassageScreen(id: Text, cursor: Text = "") at "/passages/{id}" in Shell {
   <CurrentPromise passage={@passage} today={today}/>
   <div class="row">
     <MoveButtons title={@title} passage={@passage} today={today}/>
+    <SplitButton story={@story}/>
     if @story.may_remove {
       <RemoveButton piece_id={@story.piece_id} passage={@passage}/>
     }
