@@ -154,7 +154,7 @@ export query passage(user: User, db: State, id: Text, cursor: Text = "") -> Pass
     piece_id: saved.piece_id,
     details: Details.of(its_piece),
     passage: reports.on_passage(db, viewer, its_piece, starts, id, saved),
-    entries: events.items.reversed().map(event => Entry.of(db, event)),
+    entries: events.items.reversed().map(event => Entry.of(db, event, saved)),
     earlier: events.next,
     may_split: viewer.is_musician() and passages.split_refusal(saved) is none,
     may_remove: viewer.is_musician() and not saved.progress.stage.is_claimed(),
@@ -180,11 +180,11 @@ fn report_on(db: State, viewer: Viewer) -> BoardReport {
 }
 
 fn news_of(db: State, viewer: Viewer, her_pieces: Map<Text, Piece>, event: Event) -> News {
-  moved = db.passage(viewer, event.passage_id) else panic("events are erased with their passage")
+  (passage_id, moved) = db.passage(viewer, event.passage_id).map(it => (event.passage_id, it))
+    else db.part_of(viewer, event.passage_id)
+    else panic("events are erased with the last of their passage")
+
   title = her_pieces.get(moved.piece_id)?.title else panic("every passage is in a piece")
-  News {
-    passage_id: event.passage_id,
-    passage_name: "{moved.bars.words()} of {title}",
-    entry: Entry.of(db, event),
-  }
+  entry = Entry.of(db, event, moved)
+  News { passage_id, passage_name: "{(entry.whole else moved.bars).words()} of {title}", entry }
 }

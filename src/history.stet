@@ -2,15 +2,19 @@
 import time { Date }
 import server/backend { Tx }
 import server/private_rows { Private }
+import ../share/bars { Span }
 import ../share/stages { Move }
 import ./account
-import ./state { Event, Note, State }
+import ./state { Event, Note, Passage, State }
 
-pub data Entry { who: Text, move: Move, note: Text, at: Moment, promise: Date? }
+// A move from before a split has the bars of the `whole` that it was made on.
+pub data Entry { who: Text, move: Move, note: Text, at: Moment, promise: Date?, whole: Span? }
 
-pub fn Entry.of(db: State, event: Event) -> Entry {
-  Event { actor_id, move, note, at, promise, .. } = event
-  Entry { who: account.name_of(db, actor_id), move, note, at, promise }
+// The event is one from this passage's history.
+pub fn Entry.of(db: State, event: Event, passage: Passage) -> Entry {
+  Event { passage_id, actor_id, move, note, at, promise } = event
+  whole = passage.wholes.first_where(it => it.id == passage_id)?.bars
+  Entry { who: account.name_of(db, actor_id), move, note, at, promise, whole }
 }
 
 pub fn record(
@@ -37,15 +41,20 @@ pub fn record(
   db.events.insert((musician_id, tx.new_id()), Private(musician_id, event))
 }
 
-pub fn erase(edit db: State, passage_id: Str) {
+// Erases a passage's moves, unless it or any part of it is still on the board.
+pub fn erase_if_unused(edit db: State, musician_id: Text, passage_id: Text) {
   claim every key: (Text, Text) {
-    if (old db).event(key)?.passage_id == passage_id { db.events.row(key) is none }
+    if key.0 == musician_id
+        and (old db).event(key)?.passage_id == passage_id
+        and not db.has_passage_or_part(musician_id, passage_id) {
+      db.events.row(key) is none
+    } else {
+      identical(db.events.row(key), (old db).events.row(key))
+    }
   }
 
-  claim every key: (Text, Text) {
-    (old db).event(key)?.passage_id == passage_id
-      or identical(db.events.row(key), (old db).events.row(key))
+  if db.has_passage_or_part(musician_id, passage_id) { return }
+  for key in db.events.all_with_key(it => it.passage, passage_id).under(musician_id).keys() {
+    db.events.remove(key)
   }
-
-  for key in db.events.all_with_key(it => it.passage, passage_id).keys() { db.events.remove(key) }
 }

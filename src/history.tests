@@ -1,9 +1,12 @@
 import calls { Seen }
 import test_tabs { css }
-import server/scenarios
+import server/scenarios { kill, start }
 import ./main { play }
-import ./passages
-import ./work { set_up }
+import ./passages { split_at }
+import ./pieces { removal_of }
+import ./team { volunteer }
+import ./work { Cast, set_up }
+import ./boards
 
 with scenarios
 
@@ -96,5 +99,86 @@ test "a long history is shown a page at a time, and doesn't bury the last handov
 
     tab.click("Show the latest moves")
     expect tab.texts(css(".entry .note")) == latest
+  })
+}
+
+// ## After a split
+
+// Ann transcribes the passage that has this bar, and Bo sends it back.
+fn send_back(cast: Cast, bar: Int) {
+  cast.transcribe(bar)
+  cast.bo.send(cast.call(:claim_proofreading, bar))
+  cast.bo.send(cast.call(:send_back, bar, note: "Bar 7 lacks an octave mark."))
+}
+
+fn remove_passage(cast: Cast, bar: Int) {
+  seen = cast.passage(bar)
+  cast.clara.send(Server.passages.remove(seen.id, Seen.of(seen.revision)))
+}
+
+fn news_names(cast: Cast) -> List<Text> {
+  board = cast.clara.send(Server.boards.mine()) else panic("she has a board")
+  board.news.map(it => it.passage_name)
+}
+
+test "whoever transcribed the whole can't proofread any part of it" {
+  play(() => {
+    cast = set_up()
+    cy = volunteer(cast.clara, "Cy")
+    send_back(cast, 1)
+    for bar in [5, 7] { split_at(cast, bar) }
+    for bar in [1, 5, 7] {
+      cy.send(cast.call(:claim_transcription, bar))
+      cy.send(cast.call(:deliver_transcription, bar))
+      expect cast.ann.send(cast.call(:claim_proofreading, bar)) fails e
+        and e.message == "You transcribed that passage, so someone else has to proofread it."
+      cast.bo.send(cast.call(:claim_proofreading, bar))
+    }
+  })
+}
+
+test "a split leaves the news as it was, and its links lead to a part" with test_tabs {
+  play(() => {
+    cast = set_up()
+    send_back(cast, 1)
+    tab = cast.clara.open_tab("/")
+    before = tab.texts(css(".entry p"))
+    split_at(cast, 5)
+    kill()
+    start([])
+    tab.reload()
+    expect tab.texts(css(".entry p")) == before
+    tab.click("Ann transcribed bars 1 to 8 of Nocturne.")
+    expect tab.texts(css("h1")) == ["Bars 1 to 4 of Nocturne"]
+  })
+}
+
+test "a whole's history is erased with the last of its parts, and no sooner" {
+  play(() => {
+    cast = set_up()
+    for bar in [1, 5] {
+      cast.ann.send(cast.call(:claim_transcription, bar))
+      cast.ann.send(cast.call(:release, bar))
+      split_at(cast, if bar == 1 { 5 } else { 7 })
+    }
+
+    (older, newer) = (Text("bars 1 to 8 of Nocturne"), Text("bars 5 to 8 of Nocturne"))
+    remove_passage(cast, 5)
+    expect news_names(cast) == [newer, newer, older, older]
+    match each("the first part", "the last part", "the piece") {
+      "the first part" => {
+        remove_passage(cast, 1)
+        expect news_names(cast) == [newer, newer, older, older]
+        remove_passage(cast, 7)
+      }
+      "the last part" => {
+        remove_passage(cast, 7)
+        expect news_names(cast) == [older, older]
+        remove_passage(cast, 1)
+      }
+      else => cast.clara.send(removal_of(cast.clara, cast.piece_id))
+    }
+
+    expect news_names(cast) == []
   })
 }

@@ -37,6 +37,21 @@ pub fn State.passages_held_by(self, viewer: Viewer, person_id: Text) -> Map<Text
   @passages.all_with_key(it => it.holder, (viewer.musician_id(), person_id)).to_map()
 }
 
+// The oldest of the parts that are left of a passage that has been split, and its id.
+pub fn State.part_of(self, viewer: Viewer, whole_id: Text) -> (Text, Passage)? {
+  claim if result is some((id, part)) { @passage_on(viewer.musician_id(), id) == part }
+
+  walk = @passages.all_with_key(it => it.whole, (viewer.musician_id(), whole_id))
+  id = copy try walk.limit(1).keys().first()
+  (id, try @passage(viewer, id))
+}
+
+// Whether this passage, or any part of it, is on this musician's board.
+pub fn State.has_passage_or_part(self, musician_id: Text, id: Text) -> Bool {
+  @passages.get(id)?.musician_id == musician_id
+    or @passages.count_by(it => it.whole, (musician_id, id)) > 0
+}
+
 // The passage with this id, if it's on this musician's board. Only claims can call this.
 pub spec fn State.passage_on(self, musician_id: Text, id: Text) -> Passage? {
   if @passages.row(id) is some(it) and it.musician_id == musician_id { it } else { none }

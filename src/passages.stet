@@ -5,7 +5,8 @@ import server/private_rows { Private }
 import ../share/bars { Bar, Span }
 import ./access { Viewer }
 import ./history
-import ./state { Passage, Piece, State }
+import ./state { Passage, Piece, State, Whole }
+import ./workflow { Progress }
 
 // A report on a piece or a board reads all of its passages, so their number is limited.
 const max_in_piece = 200
@@ -100,8 +101,8 @@ export mutation split(
 
   check_room_on_board(db, viewer, 1)
   (first_id, second_id) = (tx.new_id(), tx.new_id())
-  db.add_passage(first_id, part_of(whole, first, tx.now))
-  db.add_passage(second_id, part_of(whole, second, tx.now))
+  db.add_passage(first_id, new_part(id, whole, first, tx.now))
+  db.add_passage(second_id, new_part(id, whole, second, tx.now))
   db.remove_passage(id)
   (first, second)
 }
@@ -112,16 +113,15 @@ pub fn split_refusal(passage: Passage) -> Text? {
     return "Only a passage that's waiting for a transcriber can be split."
   }
 
-  // Its history would have nowhere to go.
-  if passage.revision > 0 {
-    return "A passage that has been worked on can't be split yet."
-  }
-
   if passage.bars.size() < 2 { "A passage of one bar can't be split." } else { none }
 }
 
-fn part_of(whole: Passage, bars: Span, now: Moment) -> Passage {
-  Passage { musician_id: whole.musician_id, piece_id: whole.piece_id, bars, moved_at: now }
+// The whole may have been released or sent back, so its transcribers and its history carry on.
+fn new_part(whole_id: Text, whole: Passage, bars: Span, now: Moment) -> Passage {
+  var wholes = whole.wholes
+  if whole.revision > 0 { wholes.insert(0, Whole { id: whole_id, bars: whole.bars }) }
+  progress = Progress { transcriber_ids: whole.progress.transcriber_ids }
+  Passage { ..whole, bars, progress, moved_at: now, revision: 0, wholes }
 }
 
 export mutation remove(user: User, edit db: State, id: Text, seen_revision: Seen<Int>) {
@@ -163,6 +163,9 @@ fn remove_one(edit db: State, id: Str, passage: Passage) {
     fail calls.invalid("Someone is working on {passage.bars.words()}. Release their claim first.")
   }
 
-  history.erase(edit db, id)
   db.remove_passage(id)
+  history.erase_if_unused(edit db, passage.musician_id, id)
+  for whole in passage.wholes {
+    history.erase_if_unused(edit db, passage.musician_id, whole.id)
+  }
 }

@@ -436,3 +436,25 @@ test "she's told of her split, and it's made once, whatever the network does" wi
     expect first_bars(cast) == [1, 9, 13, 17, 25, 33]
   })
 }
+
+test "any move since she opened the form stops a split, and none before that does" with test_tabs {
+  play(() => {
+    cast = set_up_friday()
+    tab = screen_of(cast, cast.clara, 9)
+    tab.click("Split this passage")
+    for move in [Move.claim_transcription, :release] { cast.ann.send(cast.call(move, 9)) }
+    wait(2s)
+    confirm_split(tab, "13")
+    expect tab.is_visible(
+      "That passage has changed, so it hasn't been split. Please look at it again."
+    )
+    expect first_bars(cast).size == 5
+
+    tab.click("Cancel")
+    for move in [Move.claim_transcription, :release] { cast.bo.send(cast.call(move, 9)) }
+    wait(2s)
+    tab.click("Split this passage")
+    confirm_split(tab, "13")
+    expect first_bars(cast).size == 6
+  })
+}

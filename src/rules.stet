@@ -111,7 +111,7 @@ pub State is saved_state.Stored {
       "a passage moves one step at a time, by the person whose step it is",
       passages.all_changes(before.passages, (_, was, now) => {
         passage = now else return true
-        earlier = was else return passage.progress == Progress {}
+        earlier = was else return before.is_new_or_split_off(passage)
         actor = before.actor_on(passage.musician_id, user_id) else return false
         is_their_step(earlier.progress, passage.progress, actor)
       }),
@@ -154,12 +154,24 @@ pub State is saved_state.Stored {
     )
     proved require kept_second_reader
 
+    kept_splits = tx.keeps_rule(
+      "what takes a passage's place is a part of it, with its transcribers and its history",
+      passages.all_changes(before.passages, (id, was, now) => {
+        (some(whole), none) = (was, now) else return true
+        after.all_passages_of(whole.piece_id).all((other_id, other) => {
+          is_in_its_place = not before.passages.has(other_id) and other.bars.overlaps(whole.bars)
+          not is_in_its_place or is_part_of(other, id, whole)
+        })
+      }),
+    )
+    proved require kept_splits
+
     kept_history = tx.keeps_rule(
       "the history is never altered, and is only erased with its passage",
-      events.all_changes(before.events, (_, was, now) => {
+      events.all_changes(before.events, ((musician_id, _), was, now) => {
         stored = was else return true
         event = stored.read(private_rows.read_as(stored.owner)) else return false
-        now is none and not passages.has(event.passage_id)
+        now is none and not after.has_passage_or_part(musician_id, event.passage_id)
       }),
     )
     proved require kept_history
@@ -256,13 +268,14 @@ pub State is saved_state.Stored {
     events_have_passages = events.all_changes(before.events, ((musician_id, _), _, now) => {
       stored = now else return true
       event = stored.read(private_rows.read_as(musician_id)) else return false
-      passages.get(event.passage_id)?.musician_id == musician_id
+      after.has_passage_or_part(musician_id, event.passage_id)
     })
 
     none_left_behind = passages.all_changes(before.passages, (id, was, now) => {
-      was is none
-        or now?.musician_id == was?.musician_id
-        or events.count_by(it => it.passage, id) == 0
+      earlier = was else return true
+      if now?.musician_id == earlier.musician_id and now?.wholes == earlier.wholes { return true }
+      after.leaves_no_history(earlier.musician_id, id)
+        and earlier.wholes.all(whole => after.leaves_no_history(earlier.musician_id, whole.id))
     })
 
     checks.guard_rule(
@@ -282,6 +295,11 @@ pub State is saved_state.Stored {
 fn State.has_room_for(self, passage: Passage, reader: Reader) -> Bool {
   stored = @pieces.get(passage.piece_id) else return false
   stored.read(reader) is some(piece) and passage.bars.last <= piece.bar_count
+}
+
+fn State.leaves_no_history(self, musician_id: Text, passage_id: Text) -> Bool {
+  @has_passage_or_part(musician_id, passage_id)
+    or @events.all_with_key(it => it.passage, passage_id).under(musician_id).keys().is_empty()
 }
 
 // This reads each piece's passages once, where `is_alone` would read them again for each of them.
@@ -328,11 +346,28 @@ fn State.is_alone(self, id: Text, passage: Passage) -> Bool {
 
 fn keeps_her_bars(was: Passage?, now: Passage?, user_id: Str) -> Bool {
   match (was, now) {
-    (some(a), some(b)) =>
-      a.musician_id == b.musician_id and a.piece_id == b.piece_id and a.bars == b.bars
+    (some(a), some(b)) => a.musician_id == b.musician_id
+      and a.piece_id == b.piece_id
+      and a.bars == b.bars
+      and a.wholes == b.wholes
     (some(passage), none) | (none, some(passage)) => passage.musician_id == user_id
     (none, none) => true
   }
+}
+
+fn State.is_new_or_split_off(self, passage: Passage) -> Bool {
+  (passage.progress == Progress {} and passage.wholes.is_empty())
+    or @all_passages_of(passage.piece_id).any((id, whole) => is_part_of(passage, id, whole))
+}
+
+// This checks `passages.split`, so it shares none of its code.
+fn is_part_of(part: Passage, whole_id: Str, whole: Passage) -> Bool {
+  whole.progress.stage == :to_transcribe
+    and whole.bars.first <= part.bars.first
+    and part.bars.last <= whole.bars.last
+    and part.progress == Progress { transcriber_ids: whole.progress.transcriber_ids }
+    and whole.wholes.all(it => part.wholes.has(it))
+    and (whole.revision <= 0 or part.wholes.has(Whole { id: whole_id, bars: whole.bars }))
 }
 
 // This and the next three functions check the moves in workflow.stet, so they share none of its

@@ -80,13 +80,20 @@ pub data Passage {
 
   // This goes up with each move, so that a screen that's out of date can be told from a fresh one.
   revision: Int = 0,
+
+  // The passages that it was split from, latest first, apart from any that had no moves.
+  wholes: List<Whole> = [],
 }
 
-// A key in `holder` is the musician's id and then the volunteer's.
+// A passage that has been split. Its moves stay under its id, for as long as it has a part left.
+pub data Whole { id: Text, bars: Span }
+
+// A key in `holder` or `whole` is the musician's id, and then the volunteer's or the whole's.
 pub data PassageIndexes {
   musician: store.Index<Text>,
   piece: store.Index<Text>,
   holder: store.Index<(Text, Text)>,
+  whole: store.Index<(Text, Text)>,
 }
 
 pub PassageIndexes is store.Indexes<Text, Passage> {
@@ -94,6 +101,7 @@ pub PassageIndexes is store.Indexes<Text, Passage> {
     @musician.add(passage.musician_id)
     @piece.add(passage.piece_id)
     if passage.progress.holder_id() is some(id) { @holder.add((passage.musician_id, id)) }
+    for whole in passage.wholes { @whole.add((passage.musician_id, whole.id)) }
   }
 }
 

@@ -352,3 +352,60 @@ test "a passage can't be removed without its history" {
   expect broken_rule("clara", db => db.passages.remove("opening"))
     == "every event is about a passage on its board"
 }
+
+// Ann transcribed the opening, and it was sent back.
+fn sent_back_state() -> State {
+  var db = sample_state(Progress {})
+  progress = Progress { transcriber_ids: ["ann"] }
+  db.passages.put("opening", Passage { ..passage(1, 8, progress), revision: 4 })
+  db
+}
+
+fn opening_part(first: Int, last: Int) -> Passage {
+  whole = Whole { id: "opening", bars: Span { first: 1, last: 8 } }
+  Passage { ..passage(first, last, Progress { transcriber_ids: ["ann"] }), wholes: [whole] }
+}
+
+fn split_opening(edit db: State, second: Passage) {
+  db.passages.remove("opening")
+  db.passages.put("first", opening_part(1, 4))
+  db.passages.put("second", second)
+}
+
+test "what takes a passage's place is a part of it, with its transcribers and its history" {
+  (before, fair) = (sent_back_state(), opening_part(5, 8))
+  expect rule_broken_from(before, "clara", 0, db => split_opening(edit db, fair)) is none
+  expect rule_broken_from(before, "clara", 0, db => split_opening(edit db, passage(5, 8)))
+    == "what takes a passage's place is a part of it, with its transcribers and its history"
+
+  // Earlier rules stop these first.
+  expect rule_broken_from(before, "bo", Role.admin.rank(), db => split_opening(edit db, fair))
+    == "only she adds or removes her passages, and their bars never change"
+
+  unfair = each(
+    Passage { ..fair, progress: Progress {} },
+    Passage { ..fair, progress: Progress { ..fair.progress, stage: :to_proofread } },
+    Passage { ..fair, wholes: [] },
+    opening_part(5, 9),
+  )
+  expect rule_broken_from(before, "clara", 0, db => split_opening(edit db, unfair))
+    == "a passage moves one step at a time, by the person whose step it is"
+}
+
+test "a whole's history stays while it has a part, and goes with the last" {
+  var before = sent_back_state()
+  split_opening(edit before, opening_part(5, 8))
+  expect rule_broken_from(before, "clara", 0, db => db.passages.remove("first")) is none
+  expect rule_broken_from(before, "clara", 0, db => {
+    db.passages.remove("first")
+    db.events.remove(("clara", "old"))
+  }) == "the history is never altered, and is only erased with its passage"
+
+  expect rule_broken_from(before, "clara", 0, db => {
+    for id in ["first", "second"] { db.passages.remove(id) }
+  }) == "every event is about a passage on its board"
+
+  expect rule_broken_from(before, "clara", 0, db => {
+    db.passages.put("first", Passage { ..opening_part(1, 4), wholes: [] })
+  }) == "only she adds or removes her passages, and their bars never change"
+}

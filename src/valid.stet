@@ -63,6 +63,6 @@ spec fn State.holders_are_volunteers(self) -> Bool {
 
 pub spec fn State.events_have_passages(self) -> Bool {
   every key: (Text, Text) {
-    if @event(key) is some(event) { @passages.row(event.passage_id)?.musician_id == key.0 }
+    if @event(key) is some(event) { @has_passage_or_part(key.0, event.passage_id) }
   }
 }
