@@ -229,14 +229,44 @@ pub fn own_passage(db: State, user: User, id: Str) -> Passage {
 // Volunteers can make a history as long as they like, so it's only ever read a page at a time.
 const events_per_page = 100
 
-// Newest first. The first page's cursor is "".
-pub fn Viewer.events_of(self, db: State, passage_id: Str, cursor: Str) -> store.Page<Event> {
-  rows = db.events.all_with_key(it => it.passage, passage_id).reversed()
-  page = rows.page(cursor, events_per_page, (_, stored) => some(copy stored))
-  store.Page { items: @read_events(page.items), next: page.next }
+// A passage's moves and then those of its wholes, which is newest first. A cursor is the id of the
+// last event on the page before, and any other text gives the first page.
+pub fn Viewer.events_of(
+  self,
+  db: State,
+  id: Str,
+  passage: Passage,
+  cursor: Str,
+) -> store.Page<Event> {
+  cursor_key = (Text(@musician_id()), Text(cursor))
+  end = if db.events.has(cursor_key) { some(cursor_key) } else { none }
+
+  // One more than a page shows whether there's another.
+  var rows = List<((Text, Text), Private<Event>)>()
+  for passage_id in [Text(id)] + passage.wholes.map(it => it.id) {
+    walk = db.events.all_with_key(it => it.passage, passage_id).before(end).reversed()
+    rows.append(walk.limit(events_per_page + 1 - rows.size).to_list())
+  }
+
+  has_more = rows.size > events_per_page
+  rows.truncate(events_per_page)
+  store.Page {
+    items: @read_events(rows.map(row => row.1)),
+    next: if has_more { rows.last().map(((key, _)) => key.1) } else { none },
+  }
 }
 
-pub fn Viewer.last_handover(self, db: State, passage_id: Str) -> Event? {
+// Until a part has been handed over itself, this is its whole's.
+pub fn Viewer.last_handover(self, db: State, id: Str, passage: Passage) -> Event? {
+  if @own_last_handover(db, id) is some(event) { return event }
+  for whole in passage.wholes {
+    if @own_last_handover(db, whole.id) is some(event) { return event }
+  }
+
+  none
+}
+
+fn Viewer.own_last_handover(self, db: State, passage_id: Str) -> Event? {
   rows = db.events.all_with_key(it => it.handover, passage_id).reversed().limit(1).values()
   copy @read_events(rows).first()
 }

@@ -147,7 +147,7 @@ export query passage(user: User, db: State, id: Text, cursor: Text = "") -> Pass
 
   (viewer, saved) = access.passage(db, user, id)
   (_, its_piece) = access.piece(db, user, saved.piece_id)
-  events = viewer.events_of(db, id, cursor)
+  events = viewer.events_of(db, id, saved, cursor)
   starts = reports.starts_in(db, viewer, saved.piece_id, its_piece)
   PassageStory {
     musician_id: saved.musician_id,

@@ -6,6 +6,7 @@ import ./passages { split_at }
 import ./pieces { removal_of }
 import ./team { volunteer }
 import ./work { Cast, set_up }
+import ../share/stages { Move }
 import ./boards
 
 with scenarios
@@ -180,5 +181,61 @@ test "a whole's history is erased with the last of its parts, and no sooner" {
     }
 
     expect news_names(cast) == []
+  })
+}
+
+test "each part shows the whole's moves before its own, and its note until it has one"
+    with test_tabs {
+  play(() => {
+    cast = set_up()
+    send_back(cast, 1)
+    split_at(cast, 5)
+    for move in [Move.claim_transcription, :release] { cast.bo.send(cast.call(move, 5)) }
+    split_at(cast, 7)
+    cast.ann.send(cast.call(:claim_transcription, 1))
+    cast.ann.send(cast.call(:deliver_transcription, 1, note: "These were fine."))
+    cast.ann.send(cast.call(:claim_transcription, 7))
+
+    tab = cast.ann.open_tab("/pieces/{cast.piece_id}")
+    inherited = "Bo wrote about bars 1 to 8: Bar 7 lacks an octave mark."
+    expect tab.texts(css(".passage .quoted"))
+      == ["Ann wrote: These were fine.", inherited, inherited]
+    tab.click("Bars 7 to 8")
+    expect tab.texts(css(".entry p")) == [
+      "Ann claimed bars 1 to 8 to transcribe.",
+      "Ann transcribed bars 1 to 8.",
+      "Bo claimed bars 1 to 8 to proofread.",
+      "Bo sent bars 1 to 8 back to be corrected.",
+      "Note: Bar 7 lacks an octave mark.",
+      "Bo claimed bars 5 to 8 to transcribe.",
+      "Bo released the claim on bars 5 to 8.",
+      "Ann claimed it to transcribe.",
+    ]
+  })
+}
+
+test "a part's pages have each move once, wherever its splits fall among them" {
+  set_time_limit(2m)
+  move_counts = each([2, 100, 2], [40, 30, 30], [102, 0, 100])
+  play(() => {
+    cast = set_up()
+    var notes = List<Text>()
+    for generation, count in move_counts {
+      if generation > 0 { split_at(cast, 1 + generation) }
+      for i in 0..count {
+        note = "Move {notes.size}."
+        cast.ann.send(cast.call(if i % 2 == 0 { :claim_transcription } else { :release }, 8, note))
+        notes.push(note)
+      }
+    }
+
+    var cursor: Text? = each("", "no such cursor")
+    for page in notes.reversed().chunks(100) {
+      story = cast.bo.send(Server.boards.passage(cast.passage(8).id, cursor else panic("it ended")))
+      expect story.entries.map(it => it.note) == page.reversed()
+      cursor = story.earlier
+    }
+
+    expect cursor is none
   })
 }

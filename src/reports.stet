@@ -154,7 +154,7 @@ pub fn on_passage(
     lacks_proofreader: progress.stage == :to_proofread and viewer.volunteer_ids(db).all(it => {
       progress.transcriber_ids.has(it) or viewer.knows_is_disabled(db, it)
     }),
-    handover: viewer.last_handover(db, id).map(event => Entry.of(db, event, passage)),
+    handover: viewer.last_handover(db, id, passage).map(event => Entry.of(db, event, passage)),
     moves: Move.all.filter(move => progress.refusal(viewer.actor, move) is none),
   }
 }

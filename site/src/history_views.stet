@@ -21,7 +21,8 @@ pub view EntryRow(entry: Entry, children: view()) {
 
 pub view Handover(passage: PassageReport) {
   if passage.handover is some(entry) and not entry.note.is_blank() {
-    <p class="note quoted">"{entry.who} wrote: {entry.note}"</p>
+    about: Text = if entry.whole is some(bars) { " about {bars.words()}" } else { "" }
+    <p class="note quoted">"{entry.who} wrote{about}: {entry.note}"</p>
   }
 }
 

@@ -51,7 +51,8 @@ view PassageScreen(id: Text, cursor: Text = "") at "/passages/{id}" in Shell {
     }
     <ol class="list">
       for i, entry in @story.entries key i {
-        <EntryRow entry={entry}>{history_views.sentence(entry, "it", today)}</EntryRow>
+        name = entry.whole.map(bars => bars.words()) else "it"
+        <EntryRow entry={entry}>{history_views.sentence(entry, name, today)}</EntryRow>
       }
     </ol>
     if not cursor.is_empty() { <p><a href="/passages/{id}">"Show the latest moves"</a></p> }
