@@ -13,7 +13,7 @@ import ./boards
 import ./calendars { set_calendar }
 import ./main { play }
 import ./notices { removal }
-import ./passages
+import ./passages { split_of }
 import ./pieces { add_piece, Details, piece_has_changed }
 import ./reports { PieceReport }
 import ./team { enlist, set_disabled, volunteer }
@@ -36,6 +36,8 @@ type FewDays = Int where 0 <= it <= 4
 // An action names a passage by one of its bars.
 type Action =
   | add(SmallBar, SmallBar)
+  | add_in_one(SmallBar, SmallBar)
+  | split(SmallBar, at: SmallBar)
   | remove(SmallBar)
   | resize(SmallBar)
   | learn_up_to(SmallBar)
@@ -72,7 +74,7 @@ data Model {
   disabled: List<Person> = [],
   listed: List<ModelPassage> = [],
   mailed: List<Person> = [],  // once for each mail since the last comparison
-  change_count: Int = 0,      // moves, and additions and removals of passages
+  change_count: Int = 0,      // moves, and additions, splits and removals of passages
   day: Int = 8,
   recorded_on: Int = 8,
   days_ahead_of_utc: Int = 0,
@@ -301,19 +303,34 @@ fn Model.try_move(edit self, cast: Cast, who: Person, move: Move, bar: Int) {
   expect is_accepted(@client(who), cast.call(move, bar, note: "See bar 3.")) == is_allowed
 }
 
+fn Model.try_add(edit self, cast: Cast, first: Int, last: Int, size: SmallBar) {
+  fits = last <= @bar_count and @listed.all(it => it.last < first or last < it.first)
+  expect is_accepted(cast.clara, Server.passages.add(cast.piece_id, first, last, size)) == fits
+  if not fits { return }
+  @change_count += 1
+  for bar in first..=last by size {
+    @listed.push(ModelPassage { first: bar, last: min(bar + size - 1, last) })
+  }
+}
+
+// Each part gets a copy of the history, by which the model also knows who has transcribed it.
+fn Model.try_split(edit self, cast: Cast, bar: Int, second_start: Int) {
+  at = @position_of(bar) else return
+  ModelPassage { first, last, stage, history, .. } = copy @listed[at]
+  is_allowed = stage == :to_transcribe and first < second_start <= last
+  expect is_accepted(cast.clara, split_of(cast, bar, at: second_start)) == is_allowed
+  if not is_allowed { return }
+  @change_count += 1
+  @listed[at] = ModelPassage { first, last: second_start - 1, history }
+  @listed.push(ModelPassage { first: second_start, last, history })
+}
+
 fn Model.act(edit self, cast: Cast, action: Action) {
   (clara, piece_id) = (cast.clara, cast.piece_id)
   match action {
-    :add(a, b) => {
-      (first, last) = (min(a, b), max(a, b))
-      fits = last <= @bar_count and @listed.all(it => it.last < first or last < it.first)
-      expect is_accepted(clara, Server.passages.add(piece_id, first, last, 2)) == fits
-      if not fits { return }
-      @change_count += 1
-      for bar in first..=last by 2 {
-        @listed.push(ModelPassage { first: bar, last: min(bar + 1, last) })
-      }
-    }
+    :add(a, b) => @try_add(cast, min(a, b), max(a, b), size: 2)
+    :add_in_one(a, b) => @try_add(cast, min(a, b), max(a, b), size: 10)
+    :split(bar, at) => @try_split(cast, bar, at)
     :remove(bar) => {
       at = @position_of(bar) else return
       (seen, is_free) = (cast.passage(bar), @listed[at].holder is none)
@@ -428,18 +445,12 @@ fn Model.compare(self, cast: Cast) {
     == @listed.sorted_by(it => it.first).map(it => (span(it.first, it.last), it.stage))
 }
 
-test "the server agrees with a plain model of one piece" (actions: Actions)
-    with scenarios, test_tabs {
-  set_time_limit(5m)
+fn check_against_model(actions: [Action]) {
   play(() => {
     var (cast, model) = set_up_model()
-    opening: List<Action> = [
-      :add(1, 6), :advance(1, 4), :advance(3, 3), :advance(5, 1), :promise(none, 3, 1),
-      :promise(none, 5, 0),
-    ]
     (tab, piece_tab) = (cast.clara.open_tab("/"), cast.clara.open_tab("/pieces/{cast.piece_id}"))
     wait(20s)  // for the mail from setting up
-    for action in opening + actions {
+    for action in actions {
       since = checkpoint()
       model.act(cast, action)
       model.compare(cast)
@@ -454,6 +465,27 @@ test "the server agrees with a plain model of one piece" (actions: Actions)
         == passage.history.map(((who, move)) => (Text(who.title), move))
     }
   })
+}
+
+test "the server agrees with a plain model of one piece" (actions: Actions)
+    with scenarios, test_tabs {
+  set_time_limit(5m)
+  opening: List<Action> = [
+    :add(1, 6), :advance(1, 4), :advance(3, 3), :advance(5, 1), :promise(none, 3, 1),
+    :promise(none, 5, 0),
+  ]
+  check_against_model(opening + actions)
+}
+
+test "it also agrees once a passage has been sent back and split" (actions: Actions)
+    with scenarios, test_tabs {
+  set_time_limit(5m)
+  opening: List<Action> = [
+    :add_in_one(1, 8), :advance(1, 7), :split(1, 3), :attempt(:cy, :claim_transcription, 3),
+    :attempt(:clara, :release, 3), :split(3, 5), :attempt(:bo, :claim_transcription, 1),
+    :attempt(:bo, :deliver_transcription, 1),
+  ]
+  check_against_model(opening + actions)
 }
 
 // ## Removing the piece
@@ -513,6 +545,7 @@ test "a removal is stopped even by changes that leave the piece looking the same
     [:advance(3, 1), :promise(none, 3, 0), :attempt(:ann, :release, 3)],
     [:add(7, 8), :remove(7)],
     [:remove(3), :add(3, 4)],
+    [:split(3, 4), :remove(3), :remove(4), :add(3, 4)],
   )
   check_removal([:advance(5, 2)], meanwhile, is_heard: each(true, false))
 }
