@@ -49,6 +49,13 @@ pub fn Span.split(self, size: Bar) -> List<Span> {
 
 // The bars before `bar`, and the rest. Gives none if either would be empty.
 pub fn Span.split_at(self, bar: Int) -> (Span, Span)? {
+  claim (result is not none) == (@first + 1 <= bar <= @last)
+  claim if result is some((before, rest)) {
+    (before.first, rest.first, rest.last) == (@first, bar, @last)
+      and before.last == bar - 1
+      and every it: Int { Int(before.has(it)) + Int(rest.has(it)) == Int(@has(it)) }
+  }
+
   if bar <= @first or bar > @last { return none }
   (Span { first: @first, last: bar - 1 }, Span { first: bar, last: @last })
 }

@@ -41,12 +41,20 @@ pub fn record(
   db.events.insert((musician_id, tx.new_id()), Private(musician_id, event))
 }
 
+pub fn has_moves(db: State, passage_id: Text) -> Bool {
+  claim every key: (Text, Text) {
+    if db.event(key)?.passage_id == passage_id { result }
+  }
+
+  db.events.count_by(it => it.passage, passage_id) > 0
+}
+
 // Erases a passage's moves, unless it or any part of it is still on the board.
 pub fn erase_if_unused(edit db: State, musician_id: Text, passage_id: Text) {
   claim every key: (Text, Text) {
     if key.0 == musician_id
         and (old db).event(key)?.passage_id == passage_id
-        and not db.has_passage_or_part(musician_id, passage_id) {
+        and not db.has_any_of(musician_id, passage_id) {
       db.events.row(key) is none
     } else {
       identical(db.events.row(key), (old db).events.row(key))
@@ -54,7 +62,16 @@ pub fn erase_if_unused(edit db: State, musician_id: Text, passage_id: Text) {
   }
 
   if db.has_passage_or_part(musician_id, passage_id) { return }
-  for key in db.events.all_with_key(it => it.passage, passage_id).under(musician_id).keys() {
-    db.events.remove(key)
+  keys = db.events.all_with_key(it => it.passage, passage_id).keys()
+  for done, key in keys {
+    invariant every other: (Text, Text) {
+      if other.0 == musician_id and keys[..done].has(other) {
+        db.events.row(other) is none
+      } else {
+        identical(db.events.row(other), (old db).events.row(other))
+      }
+    }
+
+    if key.0 == musician_id { db.events.remove(key) }
   }
 }

@@ -74,6 +74,15 @@ pub spec fn State.keeps_events_of(self, before: State) -> Bool {
   }
 }
 
+pub spec fn State.erases_only_unused_since(self, before: State) -> Bool {
+  every key: (Text, Text) {
+    identical(@events.row(key), before.events.row(key))
+      or (@events.row(key) is none
+        and before.event(key) is some(event)
+        and not @has_any_of(key.0, event.passage_id))
+  }
+}
+
 // An event that's added in either of two steps is new after both.
 pub proof fn new_events_add_up(first: State, middle: State, last: State, passage_id: Text) {
   require middle.keeps_events_of(first) and last.keeps_events_of(middle)

@@ -28,6 +28,11 @@ pub fn State.passage_count(self, viewer: Viewer) -> Int {
   @passages.count_by(it => it.musician, viewer.musician_id())
 }
 
+pub fn State.passage_count_of(self, viewer: Viewer, piece_id: Text) -> Int {
+  if @pieces.get(piece_id)?.owner != viewer.musician_id() { return 0 }
+  @passages.count_by(it => it.piece, piece_id)
+}
+
 pub fn State.passages_held_by(self, viewer: Viewer, person_id: Text) -> Map<Text, Passage> {
   claim every id: Text {
     saved = @passage_on(viewer.musician_id(), id)
@@ -48,6 +53,8 @@ pub fn State.part_of(self, viewer: Viewer, whole_id: Text) -> (Text, Passage)? {
 
 // Whether this passage, or any part of it, is on this musician's board.
 pub fn State.has_passage_or_part(self, musician_id: Text, id: Text) -> Bool {
+  claim result == @has_any_of(musician_id, id)
+
   @passages.get(id)?.musician_id == musician_id
     or @passages.count_by(it => it.whole, (musician_id, id)) > 0
 }
@@ -59,6 +66,10 @@ pub spec fn State.passage_on(self, musician_id: Text, id: Text) -> Passage? {
 
 pub spec fn State.passage_count_on(self, musician_id: Text) -> Int {
   @passages.rows_with(it => it.musician, musician_id).size()
+}
+
+pub spec fn State.passage_count_in(self, piece_id: Text) -> Int {
+  @passages.rows_with(it => it.piece, piece_id).size()
 }
 
 fn State.all_passages_of(self, piece_id: Str) -> Map<Text, Passage> {

@@ -82,6 +82,49 @@ export mutation split(
   seen_revision: Seen<Int>,
   bar: Int,
 ) -> (Span, Span) {
+  spec saved = (old db).passage_on(user.id, id)
+  spec is_allowed = (old db).boards.has(user.id)
+    and saved is some(it)
+    and it.progress.stage == :to_transcribe
+    and it.revision == seen_revision.value
+    and it.bars.first < bar <= it.bars.last
+    and (old db).passage_count_in(it.piece_id) < 200
+    and (old db).passage_count_on(user.id) < 10_000
+
+  claim if succeeds { saved is not none }
+  claim if (old db).is_valid() { succeeds == is_allowed }
+
+  // The whole goes, two parts come, and every other passage stays as it was.
+  claim if succeeds {
+    saved is some(was)
+      and (result.0.first, result.0.last) == (was.bars.first, bar - 1)
+      and (result.1.first, result.1.last) == (bar, was.bars.last)
+      and db.saved_passage(id) is none
+      and has_new_part(old db, db, was, result.0)
+      and has_new_part(old db, db, was, result.1)
+  }
+
+  claim if succeeds {
+    every other_id: Text {
+      match ((old db).saved_passage(other_id), db.saved_passage(other_id)) {
+        (some(was), now) => other_id == id or now == was
+        (none, some(now)) =>
+          now.piece_id == saved?.piece_id and (now.bars == result.0 or now.bars == result.1)
+        (none, none) => true
+      }
+    }
+  }
+
+  // She neither gains nor loses a proofread bar, and keeps her pace and her place.
+  claim identical(db.pieces, (old db).pieces)
+  claim every other_id: Text {
+    (was, now) = ((old db).saved_passage(other_id), db.saved_passage(other_id))
+    if was?.progress.stage == :proofread or now?.progress.stage == :proofread { now == was }
+  }
+
+  // It isn't a move, and it erases none.
+  claim identical(db.events, (old db).events)
+
   whole = access.own_passage(db, user, id)
   if split_refusal(whole) is some(refusal) { fail calls.invalid(refusal) }
   seen_revision.check_unchanged(
@@ -95,16 +138,26 @@ export mutation split(
   }
 
   viewer = access.own_board(db, user)
-  if db.passages_of(viewer, whole.piece_id).size >= max_in_piece {
+  if db.passage_count_of(viewer, whole.piece_id) >= max_in_piece {
     fail calls.invalid("A piece can have up to {max_in_piece} passages.")
   }
 
   check_room_on_board(db, viewer, 1)
-  (first_id, second_id) = (tx.new_id(), tx.new_id())
-  db.add_passage(first_id, new_part(id, whole, first, tx.now))
-  db.add_passage(second_id, new_part(id, whole, second, tx.now))
+  first_part = new_part(db, id, whole, first, tx.now)
+  second_part = new_part(db, id, whole, second, tx.now)
+  db.add_passage(tx.new_id(), first_part)
+  db.add_passage(tx.new_id(), second_part)
   db.remove_passage(id)
   (first, second)
+}
+
+spec fn has_new_part(before: State, after: State, whole: Passage, bars: Span) -> Bool {
+  any id: Text {
+    before.saved_passage(id) is none
+      and after.passage_on(whole.musician_id, id) is some(part)
+      and (part.piece_id, part.bars) == (whole.piece_id, bars)
+      and part.progress.stage == :to_transcribe
+  }
 }
 
 // Says why she can't split this passage anywhere, or gives none if she can.
@@ -117,9 +170,17 @@ pub fn split_refusal(passage: Passage) -> Text? {
 }
 
 // The whole may have been released or sent back, so its transcribers and its history carry on.
-fn new_part(whole_id: Text, whole: Passage, bars: Span, now: Moment) -> Passage {
+fn new_part(db: State, whole_id: Text, whole: Passage, bars: Span, now: Moment) -> Passage {
+  claim (result.musician_id, result.piece_id, result.bars)
+    == (whole.musician_id, whole.piece_id, bars)
+  claim if whole.progress.stage == :to_transcribe
+      and whole.bars.first <= bars.first
+      and bars.last <= whole.bars.last {
+    db.is_part_of(result, whole_id, whole)
+  }
+
   var wholes = whole.wholes
-  if whole.revision > 0 { wholes.insert(0, Whole { id: whole_id, bars: whole.bars }) }
+  if history.has_moves(db, whole_id) { wholes.insert(0, Whole { id: whole_id, bars: whole.bars }) }
   progress = Progress { transcriber_ids: whole.progress.transcriber_ids }
   Passage { ..whole, bars, progress, moved_at: now, revision: 0, wholes }
 }
@@ -140,32 +201,55 @@ pub fn remove_all_of(edit db: State, viewer: Viewer, piece_id: Str) {
     }
   }
 
-  for id, passage in db.passages_of(viewer, piece_id) {
+  claim if succeeds {
+    every id: Text {
+      db.passage_on(viewer.musician_id(), id)?.piece_id != piece_id
+    }
+  }
+
+  listed = db.passages_of(viewer, piece_id)
+  for id, passage in listed {
     // Rows only go, and an event only with its passage.
     invariant every other_id: Text {
       db.saved_passage(other_id) is none
         or identical(db.saved_passage(other_id), (old db).saved_passage(other_id))
     }
 
-    invariant every key: (Text, Text) {
-      identical(db.events.row(key), (old db).events.row(key))
-        or (db.events.row(key) is none
-          and (old db).event(key) is some(event)
-          and db.saved_passage(event.passage_id) is none)
+    invariant every other_id: Text {
+      if _rest.has(other_id) {
+        identical(db.saved_passage(other_id), (old db).saved_passage(other_id))
+      }
     }
+
+    invariant db.erases_only_unused_since(old db)
+    invariant if (old db).events_have_passages() { db.events_have_passages() }
 
     remove_one(edit db, id, passage)
   }
 }
 
-fn remove_one(edit db: State, id: Str, passage: Passage) {
+fn remove_one(edit db: State, id: Text, passage: Passage) {
+  claim db.erases_only_unused_since(old db)
+  claim if (old db).events_have_passages() and (old db).saved_passage(id) == passage {
+    db.events_have_passages()
+  }
+
   if passage.progress.stage.is_claimed() {
     fail calls.invalid("Someone is working on {passage.bars.words()}. Release their claim first.")
   }
 
   db.remove_passage(id)
   history.erase_if_unused(edit db, passage.musician_id, id)
-  for whole in passage.wholes {
+  for done, whole in passage.wholes {
+    invariant db.erases_only_unused_since(old db)
+    invariant every key: (Text, Text) {
+      if key.0 == passage.musician_id and db.event(key) is some(event) {
+        is_done = event.passage_id == id
+          or any i in 0..done { passage.wholes[i].id == event.passage_id }
+        not is_done or db.has_any_of(key.0, event.passage_id)
+      }
+    }
+
     history.erase_if_unused(edit db, passage.musician_id, whole.id)
   }
 }

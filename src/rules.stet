@@ -160,7 +160,7 @@ pub State is saved_state.Stored {
         (some(whole), none) = (was, now) else return true
         after.all_passages_of(whole.piece_id).all((other_id, other) => {
           is_in_its_place = not before.passages.has(other_id) and other.bars.overlaps(whole.bars)
-          not is_in_its_place or is_part_of(other, id, whole)
+          not is_in_its_place or before.is_part_of(other, id, whole)
         })
       }),
     )
@@ -208,6 +208,7 @@ pub State is saved_state.Stored {
       proved require if before.is_valid() { after.passages_fit() }
       proved require if before.is_valid() { after.passages_are_apart() }
       proved require if before.is_valid() { after.holders_are_volunteers() }
+      proved require if before.is_valid() { after.events_have_passages() }
       proved require if before.is_valid() { after.is_valid() }
     }
   }
@@ -265,11 +266,14 @@ pub State is saved_state.Stored {
     )
 
     // Her board's news would panic on an event that had lost its passage.
-    events_have_passages = events.all_changes(before.events, ((musician_id, _), _, now) => {
-      stored = now else return true
-      event = stored.read(private_rows.read_as(musician_id)) else return false
-      after.has_passage_or_part(musician_id, event.passage_id)
-    })
+    events_have_passages = if before.events.size() == 0 {
+      after.has_no_stray_events()
+    } else {
+      events.all_changes(before.events, ((musician_id, _), _, now) => {
+        stored = now else return true
+        after.has_passage_for(musician_id, stored)
+      })
+    }
 
     none_left_behind = passages.all_changes(before.passages, (id, was, now) => {
       earlier = was else return true
@@ -288,6 +292,7 @@ pub State is saved_state.Stored {
     proved require if has_passed { after.passages_fit() }
     proved require if has_passed { after.passages_are_apart() }
     proved require if has_passed { after.holders_are_volunteers() }
+    proved require if has_passed { after.events_have_passages() }
     proved require if has_passed { after.is_valid() }
   }
 }
@@ -297,9 +302,25 @@ fn State.has_room_for(self, passage: Passage, reader: Reader) -> Bool {
   stored.read(reader) is some(piece) and passage.bars.last <= piece.bar_count
 }
 
+fn State.has_passage_for(self, musician_id: Text, stored: Private<Event>) -> Bool {
+  event = stored.read(private_rows.read_as(musician_id)) else return false
+  @has_passage_or_part(musician_id, event.passage_id)
+}
+
+// For a start, where the proof needs a loop in place of `all_changes`.
+fn State.has_no_stray_events(self) -> Bool {
+  claim if result { @events_have_passages() }
+
+  for row in @events.all() {
+    if not @has_passage_for(row.key().0, row.value()) { return false }
+  }
+
+  true
+}
+
 fn State.leaves_no_history(self, musician_id: Text, passage_id: Text) -> Bool {
   @has_passage_or_part(musician_id, passage_id)
-    or @events.all_with_key(it => it.passage, passage_id).under(musician_id).keys().is_empty()
+    or @events.all_with_key(it => it.passage, passage_id).keys().all(key => key.0 != musician_id)
 }
 
 // This reads each piece's passages once, where `is_alone` would read them again for each of them.
@@ -357,17 +378,18 @@ fn keeps_her_bars(was: Passage?, now: Passage?, user_id: Str) -> Bool {
 
 fn State.is_new_or_split_off(self, passage: Passage) -> Bool {
   (passage.progress == Progress {} and passage.wholes.is_empty())
-    or @all_passages_of(passage.piece_id).any((id, whole) => is_part_of(passage, id, whole))
+    or @all_passages_of(passage.piece_id).any((id, whole) => @is_part_of(passage, id, whole))
 }
 
 // This checks `passages.split`, so it shares none of its code.
-fn is_part_of(part: Passage, whole_id: Str, whole: Passage) -> Bool {
+pub fn State.is_part_of(self, part: Passage, whole_id: Text, whole: Passage) -> Bool {
+  has_no_moves = @events.count_by(it => it.passage, whole_id) == 0
   whole.progress.stage == :to_transcribe
     and whole.bars.first <= part.bars.first
     and part.bars.last <= whole.bars.last
     and part.progress == Progress { transcriber_ids: whole.progress.transcriber_ids }
     and whole.wholes.all(it => part.wholes.has(it))
-    and (whole.revision <= 0 or part.wholes.has(Whole { id: whole_id, bars: whole.bars }))
+    and (has_no_moves or part.wholes.has(Whole { id: whole_id, bars: whole.bars }))
 }
 
 // This and the next three functions check the moves in workflow.stet, so they share none of its

@@ -98,6 +98,19 @@ pub data PassageIndexes {
 
 pub PassageIndexes is store.Indexes<Text, Passage> {
   fn add_keys(edit self, _id: Text, passage: Passage) {
+    claim every key: Text {
+      @musician.has(key) == ((old @musician).has(key) or key == passage.musician_id)
+        and @piece.has(key) == ((old @piece).has(key) or key == passage.piece_id)
+    }
+
+    claim every key: (Text, Text) {
+      is_hers = key.0 == passage.musician_id
+      @holder.has(key)
+          == ((old @holder).has(key) or (is_hers and passage.progress.holder_id() == key.1))
+        and @whole.has(key)
+          == ((old @whole).has(key) or (is_hers and any it in passage.wholes { it.id == key.1 }))
+    }
+
     @musician.add(passage.musician_id)
     @piece.add(passage.piece_id)
     if passage.progress.holder_id() is some(id) { @holder.add((passage.musician_id, id)) }

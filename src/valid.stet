@@ -63,6 +63,15 @@ spec fn State.holders_are_volunteers(self) -> Bool {
 
 pub spec fn State.events_have_passages(self) -> Bool {
   every key: (Text, Text) {
-    if @event(key) is some(event) { @has_passage_or_part(key.0, event.passage_id) }
+    if @event(key) is some(event) { @has_any_of(key.0, event.passage_id) }
+  }
+}
+
+// This passage is on this musician's board, or one that was split from it is.
+pub spec fn State.has_any_of(self, musician_id: Text, id: Text) -> Bool {
+  @passages.row(id)?.musician_id == musician_id or any part_id: Text {
+    @passages.row(part_id) is some(part)
+      and part.musician_id == musician_id
+      and any whole in part.wholes { whole.id == id }
   }
 }
