@@ -208,7 +208,6 @@ pub State is saved_state.Stored {
       proved require if before.is_valid() { after.passages_fit() }
       proved require if before.is_valid() { after.passages_are_apart() }
       proved require if before.is_valid() { after.holders_are_volunteers() }
-      proved require if before.is_valid() { after.events_have_passages() }
       proved require if before.is_valid() { after.is_valid() }
     }
   }
@@ -292,7 +291,6 @@ pub State is saved_state.Stored {
     proved require if has_passed { after.passages_fit() }
     proved require if has_passed { after.passages_are_apart() }
     proved require if has_passed { after.holders_are_volunteers() }
-    proved require if has_passed { after.events_have_passages() }
     proved require if has_passed { after.is_valid() }
   }
 }
