@@ -43,7 +43,18 @@ def play(clara, ann, bo):
 
     details, contents = (clara.call(f"pieces/{it}", id=last_id) for it in ["to_edit", "contents"])
     clara.call("pieces/remove", id=last_id, seen=details, seen_contents=contents)
-    clara.call("passages/add", piece_id=add_piece(clara), first=1, last=20, size=1)
+
+    # A split takes the last place on the board, and leaves no room for another.
+    last_id = add_piece(clara)
+    clara.call("passages/add", piece_id=last_id, first=1, last=18, size=1)
+    clara.call("passages/add", piece_id=last_id, first=19, last=21)
+
+    def split_last(bar):
+        whole = clara.call("boards/piece", id=last_id)["passages"][-1]
+        clara.call("passages/split", id=whole["id"], seen_revision=0, bar=bar)
+
+    split_last(20)
+    assert "10,000 passages" in refusal_of(lambda: split_last(21))
 
 
 built_server.run(play)
