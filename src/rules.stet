@@ -381,13 +381,13 @@ fn State.is_new_or_split_off(self, passage: Passage) -> Bool {
 
 // This checks `passages.split`, so it shares none of its code.
 pub fn State.is_part_of(self, part: Passage, whole_id: Text, whole: Passage) -> Bool {
-  has_no_moves = @events.count_by(it => it.passage, whole_id) == 0
+  has_moves = @events.count_by(it => it.passage, whole_id) > 0
+  latest: List<Whole> = if has_moves { [Whole { id: whole_id, bars: whole.bars }] } else { [] }
   whole.progress.stage == :to_transcribe
     and whole.bars.first <= part.bars.first
     and part.bars.last <= whole.bars.last
     and part.progress == Progress { transcriber_ids: whole.progress.transcriber_ids }
-    and whole.wholes.all(it => part.wholes.has(it))
-    and (has_no_moves or part.wholes.has(Whole { id: whole_id, bars: whole.bars }))
+    and part.wholes == latest + whole.wholes
 }
 
 // This and the next three functions check the moves in workflow.stet, so they share none of its
