@@ -8,13 +8,13 @@ A work board that keeps proofread braille music arriving ahead of a blind musici
 >
 > You'll reach it on Monday 11 January. Bo has promised the proofreading by Sunday 10 January, which is in time.
 
-She enters pieces, passages and her pace, and records a day's bars with one press. Volunteers join by her link, claim the passages that she'll need soonest, do the work elsewhere and mark it delivered. A proofreader can send a passage back, and she can report a problem in one. Each delivery is emailed to whoever is next.
+She enters pieces, passages and her pace, and records a day's bars with one press. Volunteers join by her link, claim the passages that she'll need soonest, do the work elsewhere and mark it delivered. A proofreader can send a passage back, and she can report a problem in one. Each delivery is emailed to whoever is next. She can split a passage that's waiting for a transcriber, so that two volunteers can share it.
 
 Under Calendar she sets her time zone, her practice days and the days allowed for proofreading, which give each step a due date. A passage's holder can promise a date. Her board lists what's running late, and she's emailed when a promise is late or has passed. [NOTES.md](NOTES.md) has the rules and any open question.
 
 ## Limits
 
-A board can have up to 500 pieces and 10,000 passages in all, counting those that are learned or for later, and a piece up to 200 passages. An addition that would pass a limit adds nothing. There's no limit on accounts or on moves, and anyone may join, so a script can still fill the server.
+A board can have up to 500 pieces and 10,000 passages in all, counting those that are learned or for later, and a piece up to 200 passages. An addition that would pass a limit adds nothing, and a split counts as adding one passage. There's no limit on accounts or on moves, and anyone may join, so a script can still fill the server.
 
 Someone who helps on dozens of full boards, or on a huge one from before the limits, may have too much work to send. Their work screen then says so, and still has Leave for each board. Their own board isn't affected.
 
@@ -35,33 +35,36 @@ Nobody has to be in charge. An admin, if you add one, looks after accounts and c
 The proofs are about calls that return. They take Stet's word for its store, its time zones, and who is signed in.
 
 **For every mutation,** including any that's added later (src/rules.stet):
-- Only the musician can change her pieces, pace, place or calendar, or add or remove her passages. A passage that someone holds can't be removed.
+- Only the musician can change her pieces, pace, place or calendar, or add, split or remove her passages. A passage that someone holds can't be removed.
 - No addition takes a board past 500 pieces or 10,000 passages.
 - No account proofreads a passage whose transcription it has ever delivered. One person with two accounts could, if she let both in.
+- A part of a split passage keeps the whole's transcribers and its link to the whole's history, so they can't proofread it either.
 - A passage moves one step at a time, and each step raises its revision. Volunteers claim only for themselves, and only its holder delivers it.
 - Only its holder promises a passage, and any other move leaves it with no promise. A promise changes nothing else about its stage or who holds it.
 - Only she lets a volunteer in, and only one who asked.
-- Every move goes into the history, with who made it and when, and nothing else does. No record is altered, or erased while its passage remains.
-- Passages lie within their piece and don't overlap, only her volunteers hold them, and a removed passage leaves no history behind. A new release won't start on saved data that breaks one of these four.
+- Every move goes into the history, with who made it and when, and nothing else does. No record is altered, or erased while its passage or any part of it remains.
+- Passages lie within their piece and don't overlap, only her volunteers hold them, and no history is left once its passage and all its parts have gone. A new release won't start on saved data that breaks one of these four.
 
 **For what she and her volunteers are sent,** compared with the saved rows (src/true_reports.stet and src/calendars.stet):
 - A board has all of her pieces. Each has her pace, her place, when she recorded that, and all of its own passages and no others.
 - Her material is exactly the proofread bars from her place to the first gap.
 - The gap is the passage that has the first bar that she lacks. If no passage has it, the gap runs from that bar up to the next passage, or to the piece's end.
 - Her first stop is the gap that she'd reach soonest, among all her pieces in progress. A tie goes to the piece with the lowest id. That this is the one she added first is the store's promise, and only tested.
-- A passage's history is read at most 100 moves at a time, however long it grows.
+- A passage's history is opened at most 100 moves at a time, however long it grows.
 - A passage is needed when she'd reach the first of its bars that she hasn't learned, unless its piece is for later. Its moves are just those that this person may make.
 - A passage has its saved promise, and the starting date that NOTES.md gives, in her zone.
 - Each board that someone can see, and no other, comes with her calendar and the server's date in her zone.
 - A passage is marked for her just when its holder is on the list of disabled accounts, and is never marked for a volunteer. Keeping that list is only checked and tested.
 - The names that a volunteer's Leave buttons are drawn from include every musician whom they help, and are found without listing any board's pieces or passages.
 
-**For what they ask** (src/workflow.stet, src/work.stet, src/pieces.stet and src/calendars.stet):
+**For what they ask** (src/workflow.stet, src/work.stet, src/pieces.stet, src/passages.stet and src/calendars.stet):
 - Each of the eight moves is accepted from exactly the people whose move it is, if their screen is up to date and they give any note that it needs. That move is the one that's saved, with their note. A promise also needs a date from today to 365 days ahead in her zone, and that's the date that's saved.
 - No move changes her place, no promise changes a passage's stage, and setting her calendar changes no piece or passage.
 - Any unfinished passage can be claimed by a new volunteer, at once or after she releases it.
 - She can record any place in her piece, and that's the place that's saved. Adding a piece saves the length, pace and place that she gave. Editing one saves the pace that she gave, and doesn't move her place.
 - A board with fewer than 500 pieces accepts another, if her place lies within it.
+- A split is accepted just when it's hers, the passage is waiting for a transcriber and is still at the revision that her page sent, the bar is from its second to its last, and the piece and the board have room for one more. That the page sends the revision from when she opened the form is only tested.
+- The two parts have exactly the bars of the whole, with none in both, and each is waiting for a transcriber. A split changes no other passage, no proofread bar, no pace or place, and nothing in the history.
 - Removing a piece only erases passages that are still at the revisions that her page sent. That it sends those from when she pressed Remove is only tested, and so is the refusal after a passage has been removed.
 
 **For privacy** (src/access.stet and src/passage_rows.stet):
@@ -85,6 +88,7 @@ The rest is tested:
 - That "Running late" shows five and counts the rest, and that volunteers are shown neither it nor whether a promise is in time.
 - That a fair calendar is accepted, and an unknown zone refused.
 - That the screens draw the texts and lists above, and the other sentences, the strip, the news, and how the history is shown.
+- Which screens offer a split, that a split emails nobody, and that a part shows its whole's moves and last note.
 - Her reminders, such as that she needs two volunteers or that someone can't sign in.
 - That her own board and the Leave buttons work when a volunteer's work can't be loaded.
 - That a fair request to add a passage, to remove a piece or a passage, to edit a piece, or to join or leave, is accepted. src/routes.tests compares the server with a plain model of one piece, on generated actions.
