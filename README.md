@@ -50,7 +50,7 @@ The proofs are about calls that return. They take Stet's word for its store, its
 - Her material is exactly the proofread bars from her place to the first gap.
 - The gap is the passage that has the first bar that she lacks. If no passage has it, the gap runs from that bar up to the next passage, or to the piece's end.
 - Her first stop is the gap that she'd reach soonest, among all her pieces in progress. A tie goes to the piece with the lowest id. That this is the one she added first is the store's promise, and only tested.
-- A passage's history is opened at most 100 moves at a time, however long it grows.
+- A passage's history is read at most 100 moves at a time, however long it grows.
 - A passage is needed when she'd reach the first of its bars that she hasn't learned, unless its piece is for later. Its moves are just those that this person may make.
 - A passage has its saved promise, and the starting date that NOTES.md gives, in her zone.
 - Each board that someone can see, and no other, comes with her calendar and the server's date in her zone.
