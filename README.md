@@ -18,6 +18,8 @@ A board can have up to 500 pieces and 10,000 passages in all, counting those tha
 
 Someone who helps on dozens of full boards, or on a huge one from before the limits, may have too much work to send. Their work screen then says so, and still has Leave for each board. Their own board isn't affected.
 
+A piece whose passages have been split thousands of times over, with moves between the splits, may be too much to remove at once. She can still remove its passages one at a time.
+
 A board that was saved before the limits, and is far over them, may not open, even for its musician. It keeps everything, and there's no way to shrink it from the board.
 
 ## Starting it

@@ -179,10 +179,10 @@ fn new_part(db: State, whole_id: Text, whole: Passage, bars: Span, now: Moment) 
     db.is_part_of(result, whole_id, whole)
   }
 
-  var wholes = whole.wholes
+  var wholes = whole.wholes.value
   if history.has_moves(db, whole_id) { wholes.insert(0, Whole { id: whole_id, bars: whole.bars }) }
   progress = Progress { transcriber_ids: whole.progress.transcriber_ids }
-  Passage { ..whole, bars, progress, moved_at: now, revision: 0, wholes }
+  Passage { ..whole, bars, progress, moved_at: now, revision: 0, wholes: Frozen.of(wholes) }
 }
 
 export mutation remove(user: User, edit db: State, id: Text, seen_revision: Seen<Int>) {

@@ -387,7 +387,7 @@ pub fn State.is_part_of(self, part: Passage, whole_id: Text, whole: Passage) -> 
     and whole.bars.first <= part.bars.first
     and part.bars.last <= whole.bars.last
     and part.progress == Progress { transcriber_ids: whole.progress.transcriber_ids }
-    and part.wholes == latest + whole.wholes
+    and part.wholes.value == latest + whole.wholes.value
 }
 
 // This and the next three functions check the moves in workflow.stet, so they share none of its

@@ -81,8 +81,9 @@ pub data Passage {
   // This goes up with each move, so that a screen that's out of date can be told from a fresh one.
   revision: Int = 0,
 
-  // The passages that it was split from, latest first, apart from any that had no moves.
-  wholes: List<Whole> = [],
+  // The passages that it was split from, latest first, apart from any that had no moves. There can
+  // be thousands, so this is Frozen, and reading a passage doesn't copy them.
+  wholes: Frozen<List<Whole>> = Frozen.of([]),
 }
 
 // A passage that has been split. Its moves stay under its id, for as long as it has a part left.

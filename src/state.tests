@@ -363,7 +363,10 @@ fn sent_back_state() -> State {
 
 fn opening_part(first: Int, last: Int) -> Passage {
   whole = Whole { id: "opening", bars: Span { first: 1, last: 8 } }
-  Passage { ..passage(first, last, Progress { transcriber_ids: ["ann"] }), wholes: [whole] }
+  Passage {
+    ..passage(first, last, Progress { transcriber_ids: ["ann"] }),
+    wholes: Frozen.of([whole]),
+  }
 }
 
 fn split_opening(edit db: State, second: Passage) {
@@ -385,7 +388,7 @@ test "what takes a passage's place is a part of it, with its transcribers and it
   unfair = each(
     Passage { ..fair, progress: Progress {} },
     Passage { ..fair, progress: Progress { ..fair.progress, stage: :to_proofread } },
-    Passage { ..fair, wholes: [] },
+    Passage { ..fair, wholes: Frozen.of([]) },
     opening_part(5, 9),
   )
   expect rule_broken_from(before, "clara", 0, db => split_opening(edit db, unfair))
@@ -406,6 +409,6 @@ test "a whole's history stays while it has a part, and goes with the last" {
   }) == "every event is about a passage on its board"
 
   expect rule_broken_from(before, "clara", 0, db => {
-    db.passages.put("first", Passage { ..opening_part(1, 4), wholes: [] })
+    db.passages.put("first", Passage { ..opening_part(1, 4), wholes: Frozen.of([]) })
   }) == "only she adds or removes her passages, and their bars never change"
 }
