@@ -44,8 +44,9 @@ class Tab:
             raise AssertionError(f"{text!r} isn't in {screen()[:500]!r}") from None
 
     def click(self, label):
+        # The server draws the first screen, whose buttons do nothing until its scripts have loaded.
         script = f"""{{
-          const found = [...document.querySelectorAll("a, button")]
+          const found = document.readyState != "complete" ? null : [...document.querySelectorAll("a, button")]
             .find(it => (it.ariaLabel ?? it.innerText).trim() == {json.dumps(label)})
           found?.click()
           found != null
