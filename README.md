@@ -34,30 +34,32 @@ Nobody has to be in charge. An admin, if you add one, looks after accounts and c
 
 ## What's proved
 
-The proofs are about calls that return. They take Stet's word for its store, its time zones, and who is signed in.
+The proofs say what's true when a call finishes, and not that it will finish. They take Stet's word for its store, its time zones, and who is signed in.
 
 **For every mutation,** including any that's added later (src/rules.stet):
 - Only the musician can change her pieces, pace, place or calendar, or add, split or remove her passages. A passage that someone holds can't be removed.
 - No addition takes a board past 500 pieces or 10,000 passages.
-- No account proofreads a passage whose transcription it has ever delivered. One person with two accounts could, if she let both in.
-- A part of a split passage keeps the whole's transcribers and its link to the whole's history, so they can't proofread it either.
-- A passage moves one step at a time, and each step raises its revision. Volunteers claim only for themselves, and only its holder delivers it.
+- Nobody who has delivered a passage's transcription can proofread it, or either part if she splits it. This doesn't cover work that was never delivered, bars that she removed and added again, or one person with two accounts.
+- Both parts of a split passage keep its history. Showing it with them is only tested.
+- A passage moves one step at a time. Volunteers claim only for themselves, and only its holder delivers it.
+- Each move raises the passage's revision, which is how the server tells that a screen is out of date.
 - Only its holder promises a passage, and any other move leaves it with no promise. A promise changes nothing else about its stage or who holds it.
 - Only she lets a volunteer in, and only one who asked.
 - Every move goes into the history, with who made it and when, and nothing else does. No record is altered, or erased while its passage or any part of it remains.
-- Passages lie within their piece and don't overlap, only her volunteers hold them, and no history is left once its passage and all its parts have gone. A new release won't start on saved data that breaks one of these four.
+- Passages lie within their piece and don't overlap, and only her volunteers hold them. No history is left once its passage and all its parts have gone. A new release won't start on saved data that breaks any of these.
 
 **For what she and her volunteers are sent,** compared with the saved rows (src/true_reports.stet and src/calendars.stet):
 - A board has all of her pieces. Each has her pace, her place, when she recorded that, and all of its own passages and no others.
 - Her material is exactly the proofread bars from her place to the first gap.
 - The gap is the passage that has the first bar that she lacks. If no passage has it, the gap runs from that bar up to the next passage, or to the piece's end.
-- Her first stop is the gap that she'd reach soonest, among all her pieces in progress. A tie goes to the piece with the lowest id. That this is the one she added first is the store's promise, and only tested.
-- A passage's history is read at most 100 moves at a time, however long it grows.
-- A passage is needed when she'd reach the first of its bars that she hasn't learned, unless its piece is for later. Its moves are just those that this person may make.
-- A passage has its saved promise, and the starting date that NOTES.md gives, in her zone.
+- What will stop her first is the gap with the fewest days of material before it, among her pieces in progress. That may not be the gap with the earliest date, if she recorded her places on different days. That a tie goes to the piece she added first is only tested.
+- A page of a passage's history has at most 100 moves.
+- A passage is needed when she'd reach the first of its bars that she hasn't learned, unless its piece is for later.
+- A passage comes with its saved promise, and just the moves that this person may make.
+- A passage's starting date, which its due dates count from, follows the rule in NOTES.md, in her zone. That rule uses the saved times of adding a piece and of proofreading a passage, and it isn't proved that the right times are saved.
 - Each board that someone can see, and no other, comes with her calendar and the server's date in her zone.
-- A passage is marked for her just when its holder is on the list of disabled accounts, and is never marked for a volunteer. Keeping that list is only checked and tested.
-- The names that a volunteer's Leave buttons are drawn from include every musician whom they help, and are found without listing any board's pieces or passages.
+- A passage is marked "can't sign in" for her just when its holder is on the list of disabled accounts, and never for a volunteer. Keeping that list is only checked and tested.
+- A volunteer's list of boards to leave has every musician whom they help, and is made without listing any board's pieces or passages.
 
 **For what they ask** (src/workflow.stet, src/work.stet, src/pieces.stet, src/passages.stet and src/calendars.stet):
 - Each of the eight moves is accepted from exactly the people whose move it is, if their screen is up to date and they give any note that it needs. That move is the one that's saved, with their note. A promise also needs a date from today to 365 days ahead in her zone, and that's the date that's saved.
@@ -65,20 +67,25 @@ The proofs are about calls that return. They take Stet's word for its store, its
 - Any unfinished passage can be claimed by a new volunteer, at once or after she releases it.
 - She can record any place in her piece, and that's the place that's saved. Adding a piece saves the length, pace and place that she gave. Editing one saves the pace that she gave, and doesn't move her place.
 - A board with fewer than 500 pieces accepts another, if her place lies within it.
-- A split is accepted just when it's hers, the passage is waiting for a transcriber and is still at the revision that her page sent, the bar is from its second to its last, and the piece and the board have room for one more. That the page sends the revision from when she opened the form is only tested.
+- She can split a passage just when it's waiting for a transcriber, it has had no move since she saw it, and the piece and the board have room for one more. The second part can start at any bar but its first.
 - The two parts have exactly the bars of the whole, with none in both, and each is waiting for a transcriber. A split changes no other passage, no proofread bar, no pace or place, and nothing in the history.
-- Removing a piece only erases passages that are still at the revisions that her page sent. That it sends those from when she pressed Remove is only tested, and so is the refusal after a passage has been removed.
+- Removing a piece never erases a passage or a move that she hasn't seen. That it's also refused after a passage has been removed is only tested.
+
+These rules start from what the page sends. That it sends what she typed or pressed, and what she saw when she opened the split form or pressed Remove, is only tested.
 
 **For privacy** (src/access.stet and src/passage_rows.stet):
-- Code can only read her pieces, passages and history on behalf of her or one of her volunteers, for whom it gets a `Viewer`. The job that mails a passed promise acts for her. There are two exceptions: the store's own rules, and for passages, any function that's added to the state module.
+- Code can only read her pieces, passages and history on behalf of her or one of her volunteers. The job that mails a passed promise acts for her. There are two exceptions: the store's own rules, and for passages, any function that's added to the state module.
 - An outsider who looks up her piece or passage is refused in the same words as if it didn't exist.
 
 **On the page** (share/deadlines.stet, and forecast.stet, timing.stet and jobs.stet in site/src/):
-- When a piece in progress has a gap, the text for her headline gives the bars up to her first stop divided by her pace, rounded down. The bars that she can record with one press never pass a gap.
+- When a piece in progress has a gap, the days in her headline are the bars before the gap that will stop her first, divided by her pace and rounded down.
+- The bars that she's offered to record with one press never pass a gap.
 - She reaches a passage that's N whole days ahead on practice day N + 1 after its starting date. Its proofreading is due the day before, and its transcription earlier by her allowance. It has no due date just when it's proofread, learned or for later.
-- A step is judged in time just when it has a promise from today to its due date, and its holder isn't marked as disabled. Putting that into words is only tested.
-- The list behind "Running late" has just the passages with a due date that has passed, or with a promise that has passed or is late and whose holder isn't marked. It's in order of due date.
-- A volunteer's two lists have just the passages that they hold or may claim, by due date and then soonest needed first, then those for later, then those that she has learned without.
+- A step is judged in time just when it has a promise from today to its due date, and its holder isn't marked "can't sign in". Putting that into words is only tested.
+- A passage with a due date is running late just when that date has passed, or its promise has passed or is late. The promise of a holder who's marked "can't sign in" doesn't count. The list has all of these, earliest due first.
+- A volunteer's two lists have just the passages that they hold or may claim. The earliest due come first, and on the same date the soonest needed. Then come those for later, and last those that she has already learned.
+
+For dates, it's the calculations that are proved. That the page gives them the right starting date, the right calendar and today's date is only tested.
 
 ## What's only checked or tested
 
@@ -86,11 +93,11 @@ The server checks on every change that no move is recorded twice, that a move le
 
 The rest is tested:
 - The sentences that say what will stop her and when, how dates read, and her days when there's no gap.
-- That each screen uses its own board's date and calendar, and follows the date past midnight. A screen that has lost its connection says so, and keeps the last date that it had.
+- That each screen follows the date past midnight. A screen that has lost its connection says so, and keeps the last date that it had.
 - That "Running late" shows five and counts the rest, and that volunteers are shown neither it nor whether a promise is in time.
-- That a fair calendar is accepted, and an unknown zone refused.
+- That a fair calendar is accepted and saved as she gave it, and an unknown zone refused.
 - That the screens draw the texts and lists above, and the other sentences, the strip, the news, and how the history is shown.
-- Which screens offer a split, that a split emails nobody, and that a part shows its whole's moves and last note.
+- Which screens offer a split, that a split emails nobody, and that each part shows the last note from before the split.
 - Her reminders, such as that she needs two volunteers or that someone can't sign in.
 - That her own board and the Leave buttons work when a volunteer's work can't be loaded.
 - That a fair request to add a passage, to remove a piece or a passage, to edit a piece, or to join or leave, is accepted. src/routes.tests compares the server with a plain model of one piece, on generated actions.
@@ -99,7 +106,7 @@ The rest is tested:
 - Races, old screens, lost replies and crashes. Each race is tried in only six to ten orders.
 - That her board still opens after 40,000 moves on one passage, that 10,000 promises can pass at once, and that a volunteer can leave a board of 400,000 passages from before the limits. Those are the scripts in slow/, which `stet test` doesn't run.
 
-Nobody has tried the page with a real screen reader yet.
+That a passage is saved with the time it was proofread, and not the time it was claimed, has only been tried by hand. Nobody has tried the page with a real screen reader yet. [REVIEWS.md](REVIEWS.md) says what the last review tried.
 
 ## The code
 
