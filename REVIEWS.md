@@ -1,5 +1,35 @@
 # Reviews
 
+## 8 January 2027, a second look
+
+**Two bugs found.** The second is only cosmetic. The six questions in the review below are still open.
+
+### Bugs
+1. **"My board", the first item in her navigation, doesn't work on any screen.**
+   - **Input:** create an account, press "Start my board", press "Calendar", and click "My board". Or try to reach it with Tab.
+   - **Right answer:** her board opens, as Volunteers, Calendar and Account do. It's the one link that's named for her forecast, which is what SPEC.md says she comes for.
+   - **What it did:** in Chromium, with the built server, the screen stays as it was and she's told nothing. The console has "this link has data that doesn't fit in its address, such as an empty part of its path". It's still given to a screen reader as a link, but it can't take the focus, and Tab goes from "Bars Ahead" straight to "Volunteers". Nothing is lost, and the "Bars Ahead" link does open her board, if she thinks to try it.
+   - **To see it:** give this line to `stet eval src/main.stet`, and the page panics at the last step. No test presses this link.
+
+         tab = joined("clara").open_tab("/"); tab.click("Start my board"); tab.click("Calendar"); tab.click("My board")
+
+2. **On a narrow screen, a due date runs off the edge.**
+   - **Input:** on Friday 8 January, Ann claims bars 1 to 8 of a new piece, and opens her work in a window that's 320 pixels wide.
+   - **Right answer:** "Transcription was due Wednesday 6 January" wraps, so that she can read the date. The piece's own screen fits at that width.
+   - **What it did:** the line sticks out of its card and is cut off before the month, and the page scrolls sideways. It needs 366 pixels, so it's just over on a phone of 360 too. On the passage's screen it needs 349.
+
+### What else was tried
+None of this showed a bug.
+- **Links and forms,** in Chromium, mostly by keyboard: every link that she or a volunteer can reach from the home page, adding, editing and removing a piece, adding passages, her place, her calendar, Back with a question open, and searching, filtering and paging the passages to claim.
+- **Accounts:** joining from her link, replacing the link, changing and resetting a password, an admin's invitation, and being disabled with a screen open.
+- **A real midnight** in Asia/Kabul, with her board and a promise's dialog open. The forecast followed, yesterday's date was refused, and she and the holder each got one email. Changing her zone back and forth sent no more.
+- **Crashes:** the server was killed ten times while six callers made moves. None of the 3,243 that it had accepted was lost or doubled. Mail that was waiting on a silent relay went once after a kill.
+- **A damaged data folder:** each file was cut short, changed by a bit, emptied and removed. The server either kept every move or refused to start. A second server wouldn't start on a folder that was in use.
+- **Upgrades** from the releases before the limits, the calendar and splitting. Each board was as it had been, and its old passages could be split and promised.
+- **Extremes:** bar 9999 at one bar a week is due on the right day in 2218. A volunteer who held 10,000 passages opened their work in 3 s, and left in 0.4 s.
+
+Not tried: a real screen reader, or backing up and restoring, since `stet deploy docker` needs a tool that isn't installed here.
+
 ## 8 January 2027, after splitting was added
 
 **No bug found.**
