@@ -1,10 +1,10 @@
 import test_server { every_time }
-import test_tabs
+import test_tabs { css }
 import server/scenarios { TestClient, becomes_true, wait }
 import ./account { joined }
 import ./main { play }
 import ./team { enlist }
-import ./work { set_up }
+import ./work { set_up, set_up_friday }
 
 with scenarios
 
@@ -50,5 +50,27 @@ test "someone whose work can't be loaded still has their own board, and can leav
     tab.set_network(:ok)
     expect becomes_true(40s, () => tab.is_visible("Transcribe: bars 1 to 8 of Nocturne"))
     expect not tab.is_visible("Leave Dora's board")
+  })
+}
+
+test "My board opens her forecast from every screen, by mouse or keyboard" with test_tabs {
+  (also_volunteers, is_by_mouse) = (each(false, true), each(true, false))
+  play(() => {
+    cast = set_up_friday()
+    if also_volunteers { _ = enlist(musician("Dora"), cast.clara) }
+    (piece, passage) = ("/pieces/{cast.piece_id}", "/passages/{cast.passage(9).id}")
+    for address in ["/volunteers", "/calendar", "/account", piece, passage] {
+      tab = cast.clara.open_tab(address)
+      if is_by_mouse {
+        tab.click("My board")
+      } else {
+        tab.press_in("Bars Ahead", "tab")
+        expect tab.is_focused("My board")
+        tab.press("enter")
+      }
+
+      expect tab.texts(css("h1")) == ["You have 2 days of material left in Nocturne"]
+      expect tab.texts(css("nav [aria-current=page]")) == ["My board"]
+    }
   })
 }
