@@ -1,0 +1,111 @@
+// What has to hold on every screen. These find the screens by following the links, so they also
+// cover any that's added later.
+import test_tabs { BrowserTab, css }
+import server/scenarios { TestClient }
+import ../share/stages { Move }
+import ./boards { musician }
+import ./main { play }
+import ./passages { add_passages, split_at }
+import ./pieces { add_piece }
+import ./team { code_of, enlist, set_disabled, volunteer }
+import ./work { Cast, set_up_friday }
+
+with scenarios
+
+// Every kind of link is on one of these boards. Clara also volunteers for Dora, as Ann does.
+fn set_up_every_link() -> Cast {
+  (cast, dora) = (set_up_friday(), musician("Dora"))
+  for person in [cast.clara, cast.ann] { _ = enlist(dora, person) }
+  add_passages(dora, add_piece(dora, "Study", 8, pace: 2), 1, 8)
+  _ = add_piece(cast.clara, "Waltz", 16, pace: 2)
+
+  // This passage has two pages of history, and its last moves stay in the news once it's split.
+  for _ in 0..51 {
+    for move in [Move.claim_transcription, :release] { cast.bo.send(cast.call(move, 33)) }
+  }
+
+  split_at(cast, 34)
+  cast.ann.send(cast.call(:claim_transcription, 9))
+  cast.ann.send(cast.promise(9, 10))
+  volunteer(cast.clara, "Cy").send(cast.call(:claim_transcription, 17))
+  for name in ["Bo", "Cy"] { set_disabled(name, true) }
+  cast
+}
+
+data Link { name: Text, address: Text }
+
+// The links that Tab comes to, each with the number of presses that it takes from the top.
+fn links_by_keyboard(tab: BrowserTab) -> List<(Link, Int)> {
+  var found = List<(Link, Int)>()
+  tab.focus("Skip to content")
+  for presses in 1..=tab.count(css("a, button, input, select, textarea, [tabindex]")) {
+    tab.press("tab")
+    if tab.is_focused("Skip to content") { break }
+    name = copy tab.texts(css("a:focus")).first() else continue
+    found.push((Link { name, address: tab.attribute(css("a:focus"), "href") else "" }, presses))
+  }
+
+  found
+}
+
+fn heading(tab: BrowserTab) -> Text { tab.texts(css("h1")).join(" ") }
+
+// Whether the tab shows what a link named, on a screen that had the heading `from`.
+fn has_opened(tab: BrowserTab, name: Str, from: Str) -> Bool {
+  opened = heading(tab)
+  if name.strip_suffix("'s board") is some(owner) { return opened.starts_with("{owner} has ") }
+  if name.strip_prefix("Add passages to ") is some(title) { return opened == title }
+  if name.strip_suffix(".") is not none {
+    // A move in the news opens its passage, or a part that still has that move.
+    return name.lower_ascii().contains(opened.lower_ascii())
+      or tab.is_visible(name.replace(" of {opened.cut_text(" of ").1 else ""}", ""))
+  }
+
+  match name {
+    "Bars Ahead" | "Go to the home page" => tab.address() == "/"
+    "My board" => opened.starts_with("You have ")
+    "Volunteers" | "Go to your volunteers" => opened == "Your volunteers"
+    "Calendar" => opened == "Your calendar"
+    "Work" | "See the work" => opened == "Your work"
+    "Account" => opened == "Your account"
+    "Edit piece or pace" => opened == "Edit {from}"
+    "The whole piece" => from.ends_with(" of {opened}")
+    "Show earlier moves" => opened == from and tab.is_visible("Show the latest moves")
+    "Show the latest moves" => opened == from and tab.is_visible("Show earlier moves")
+    else => [name, "{name} of {from}"].has(opened)
+      or "{name} ".starts_with("Open {opened.replace("Bar", "bar")} ")
+  }
+}
+
+test "Tab reaches every link that she or a volunteer is shown, and Enter opens what it names"
+    with test_tabs {
+  set_time_limit(5m)
+  is_musician = each(true, false)
+  play(() => {
+    cast = set_up_every_link()
+    tab = (if is_musician { cast.clara } else { cast.ann }).open_tab("/nowhere")
+    tab.press_in("Go to the home page", "enter")
+    var addresses: List<Text> = [tab.address(), "/join/{code_of(cast.clara)}"]
+    var followed = Set<Link>(), visited_count = 0
+    while copy addresses.get(visited_count) is some(address) {
+      visited_count += 1
+      tab.visit(address)
+      (from, links) = (heading(tab), links_by_keyboard(tab))
+      expect links.map(it => it.0.name) == tab.texts(css("a"))
+      for (link, presses) in links {
+        if followed.has(link) { continue }
+        followed.add(link)
+        tab.visit(address)
+        tab.focus("Skip to content")
+        for _ in 0..presses { tab.press("tab") }
+        tab.press("enter")
+        expect (link.name, heading(tab), has_opened(tab, link.name, from))
+          == (link.name, heading(tab), true)
+        if not addresses.has(tab.address()) { addresses.push(tab.address()) }
+      }
+    }
+
+    // This is the furthest link from the home page.
+    expect followed.any(it => it.name == "Show the latest moves")
+  })
+}
