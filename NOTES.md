@@ -51,6 +51,9 @@
 22. The two parts have exactly the bars of the whole, with none in both.
 23. A split never changes her material, her pace or her place.
 
+### The screens
+24. Every link that she or a volunteer is shown can be reached by keyboard, and opens what it names.
+
 ## Other rules
 - There are many musicians. Anyone may start a board, and a volunteer may help several.
 - She learns her pieces side by side, so each has its own place and pace. The days that she has left are those of the piece whose gap she'll reach first, and are never added up across pieces.
@@ -101,5 +104,5 @@
 - The two parts take its place, each waiting for a transcriber, and go on by themselves. A split isn't a move, and nobody is emailed.
 - A split is refused if the passage has had a move since she opened the form, even one that was undone, or if her screen was behind when she did. She can then open the form again. It's also refused if the piece or the board has no room for one more passage.
 - Whoever delivered a transcription of the whole counts as a transcriber of both parts. They can't proofread either, and are mailed if one is sent back.
-- Each part's history begins with the whole's moves, which still name the whole's bars, there and in the news. Each part shows the whole's last note until it has a handover of its own.
+- Each part's history begins with the whole's moves, which still name the whole's bars, there and in the news, where such a move opens one of the parts. Each part shows the whole's last note until it has a handover of its own.
 - The whole's screen, a link to it and a claim on it all say that it has been removed or split.

@@ -38,16 +38,16 @@ pub view Shell(children: view()) in Layout {
       <a class="brand" href="/"><Icon name={icons.grip_vertical}/>"Bars Ahead"</a>
       <nav aria-label="Main">
         if @parts.is_musician {
-          <NavLink section=""><Icon name={icons.music}/>"My board"</NavLink>
-          <NavLink section="volunteers"><Icon name={icons.users}/>"Volunteers"</NavLink>
-          <NavLink section="calendar"><Icon name={icons.calendar}/>"Calendar"</NavLink>
+          <NavLink to="/"><Icon name={icons.music}/>"My board"</NavLink>
+          <NavLink to="/volunteers"><Icon name={icons.users}/>"Volunteers"</NavLink>
+          <NavLink to="/calendar"><Icon name={icons.calendar}/>"Calendar"</NavLink>
         }
         if @parts.is_volunteer {
-          <NavLink section="work" is_home={not @parts.is_musician}>
+          <NavLink to="/work" is_home={not @parts.is_musician}>
             <Icon name={icons.list_checks}/>"Work"
           </NavLink>
         }
-        <NavLink section="account"><Icon name={icons.circle_user}/>"Account"</NavLink>
+        <NavLink to="/account"><Icon name={icons.circle_user}/>"Account"</NavLink>
       </nav>
       <div class="row">
         <span class="muted wide-only">{@name}</span>
@@ -59,11 +59,11 @@ pub view Shell(children: view()) in Layout {
 }
 
 // `is_home` says that the home page shows this section too.
-view NavLink(section: Str, is_home: Bool = false, children: view()) {
+view NavLink(to: Href, is_home: Bool = false, children: view()) {
   live shown = router.segments().first() else ""
-  live is_current = @shown == section or (is_home and @shown == "")
+  live is_current = to.text() == "/{@shown}" or (is_home and @shown == "")
 
-  <a href="/{section}" aria-current={if @is_current { "page" }}>
+  <a href={to} aria-current={if @is_current { "page" }}>
     children()
   </a>
 }
