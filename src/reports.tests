@@ -1,10 +1,11 @@
 // These read the forecast back from the page, and compare it with answers worked out by hand.
-import calls { Edit }
+import calls { Edit, Seen }
 import test_tabs { BrowserTab, css }
 import server/scenarios { becomes_true, move_clock, wait }
+import ../share/calendar { Calendar, first_calendar }
 import ./account { joined, signed_in }
 import ./boards { musician }
-import ./calendars { due_dates, set_zone }
+import ./calendars { due_dates, set_calendar, set_zone, weekdays }
 import ./main { play }
 import ./passages { add_passages }
 import ./pieces { add_piece }
@@ -274,6 +275,121 @@ test "she's told when none of her volunteers may proofread a passage" with test_
     ]
     _ = enlist(cast.clara, cy)
     expect becomes_true(5s, () => tab.count(css(".reminders")) == 0)
+  })
+}
+
+// ## Which gap comes first
+
+// On this day of January she adds a waltz, which is like the nocturne but at 7 bars a day.
+fn add_waltz(nocturne: Cast, day: Int) -> Cast {
+  go_to(day)
+  waltz = Cast { ..nocturne, piece_id: add_piece(nocturne.clara, "Waltz", 34, pace: 7) }
+  add_passages(waltz.clara, waltz.piece_id, 1, 34)
+  waltz
+}
+
+// Her headline, and the sentence that says when she'll reach the gap.
+fn first_stop(cast: Cast) -> (Text, Text) {
+  tab = cast.clara.open_tab("/")
+  (forecast(tab)[0], arrival(tab).cut('.').0)
+}
+
+test "the first stop is the gap with the earliest date, though another has less material"
+    with test_tabs {
+  play(() => {
+    nocturne = set_up_friday()
+    add_waltz(nocturne, day: 10).finish(1)
+    expect forecast(nocturne.clara.open_tab("/")) == [
+      "You have 2 days of material left in Nocturne",
+      "What will stop you first is bars 9 to 16, which nobody has claimed to transcribe.",
+      "You'll reach it on Monday 11 January. Nobody has promised a date.",
+    ]
+    anns = nocturne.ann.open_tab("/")
+    expect anns.is_visible("Clara has 2 days of material left in Nocturne.")
+    anns.click("Clara's board")
+    expect forecast(anns)[0] == "Clara has 2 days of material left in Nocturne"
+
+    // The nocturne's gap moves to Wednesday 13.
+    nocturne.record_place(0)
+    expect first_stop(nocturne)
+      == ("You have 1 day of material left in Waltz", "You'll reach it on Tuesday 12 January")
+  })
+}
+
+test "bars in no passage are dated as a passage there would be" with test_tabs {
+  play(() => {
+    nocturne = set_up_friday()
+    for bar in [9, 17, 25, 33] {
+      nocturne.clara.send(Server.passages.remove(nocturne.passage(bar).id, Seen.of(0)))
+    }
+
+    add_waltz(nocturne, day: 10).finish(1)
+    expect forecast(nocturne.clara.open_tab("/")) == [
+      "You have 2 days of material left in Nocturne",
+      "What will stop you first is bars 9 to 34, for which there's no passage yet.",
+    ]
+
+    nocturne.record_place(0)
+    expect first_stop(nocturne).0 == "You have 1 day of material left in Waltz"
+  })
+}
+
+test "the gaps' dates go by her practice days" with test_tabs {
+  play(() => {
+    // She now reaches the nocturne's gap on Wednesday 13.
+    nocturne = set_up_friday()
+    set_calendar(nocturne.clara, Calendar { ..first_calendar, practice_days: weekdays })
+    add_waltz(nocturne, day: 10).finish(1)
+    expect first_stop(nocturne)
+      == ("You have 1 day of material left in Waltz", "You'll reach it on Tuesday 12 January")
+  })
+}
+
+test "of two gaps on the same date, the one with less material before it is first" with test_tabs {
+  play(() => {
+    nocturne = set_up_friday()
+    add_waltz(nocturne, day: 9).finish(1)
+    expect first_stop(nocturne)
+      == ("You have 1 day of material left in Waltz", "You'll reach it on Monday 11 January")
+  })
+}
+
+test "a piece with no material is first, and then the earliest gap, even if its date has passed"
+    with test_tabs {
+  play(() => {
+    nocturne = set_up_friday()
+    waltz = add_waltz(nocturne, day: 12)
+    expect first_stop(nocturne)
+      == ("You have no material left in Waltz", "You'll reach it on Wednesday 13 January")
+    waltz.finish(1)
+    expect first_stop(nocturne)
+      == ("You have 2 days of material left in Nocturne", "You needed it on Monday 11 January")
+  })
+}
+
+test "of two pieces with no material, the one that she needed earlier is first" with test_tabs {
+  play(() => {
+    nocturne = set_up_friday()
+    _ = add_waltz(nocturne, day: 9)
+    go_to(10)
+    nocturne.record_place(8)
+    expect first_stop(nocturne)
+      == ("You have no material left in Waltz", "You'll reach it on Sunday 10 January")
+  })
+}
+
+test "a gap's date counts from when her next bar was proofread, and not claimed" with test_tabs {
+  play(() => {
+    go_to(8)
+    nocturne = set_up()
+    nocturne.transcribe(1)
+    nocturne.bo.send(nocturne.call(:claim_proofreading, 1))
+    add_waltz(nocturne, day: 10).finish(1)
+    nocturne.bo.send(nocturne.call(:deliver_proofreading, 1))
+    expect due_dates(nocturne.clara.open_tab("/pieces/{nocturne.piece_id}"))[0]
+      == "Transcription due Sunday 10 January"
+    expect first_stop(nocturne)
+      == ("You have 1 day of material left in Waltz", "You'll reach it on Tuesday 12 January")
   })
 }
 
