@@ -42,22 +42,24 @@ pub data PieceReport {
   place_recorded_at: Moment,
   ready: Lead,
   gap: Span?,
+  gap_date: Date?,  // when she reaches the gap, or would if the piece weren't for later
   passages: List<PassageReport>,  // in the order of their bars
-}
+} where (gap is none) == (gap_date is none)
 
 pub fn on_piece(db: State, viewer: Viewer, id: Text, piece: Piece) -> PieceReport {
   claim result.id == id and result.musician_id == viewer.musician_id()
 
-  // These three are steps to the last, which the queries rely on.
+  // These four are steps to the last, which the queries rely on.
   claim true_reports.has_her_material(db, result)
   claim true_reports.has_her_gap(db, result)
+  claim true_reports.has_her_gap_date(db, result, piece)
   claim true_reports.has_each_passage(db, result)
   claim if db.piece_on(viewer.musician_id(), id) == piece {
     true_reports.is_true_piece(db, viewer.actor, result)
   }
 
   passages = db.passages_of(viewer, id)
-  runway.Runway { ready, gap } = runway.measure(piece, passages.values())
+  measured = runway.measure(piece, passages.values())
   starts = starts_among(db, viewer, id, piece, passages)
   PieceReport {
     id,
@@ -67,8 +69,9 @@ pub fn on_piece(db: State, viewer: Viewer, id: Text, piece: Piece) -> PieceRepor
     details: Details.of(piece),
     place: piece.place,
     place_recorded_at: piece.place_recorded_at,
-    ready,
-    gap,
+    ready: measured.ready,
+    gap: measured.gap,
+    gap_date: measured.gap_date(starts, viewer.board(db).calendar),
     passages: on_passages(db, viewer, piece, starts, passages),
   }
 }
@@ -166,20 +169,14 @@ pub fn first_to_stop(pieces: [PieceReport]) -> PieceReport? {
     pieces.has(first) and first.gap is not none and not first.details.is_for_later
   }
 
+  // She's never told that she has material while a piece in progress has none, or of a gap that's
+  // later than another, unless it's stopping her now.
   claim every other in pieces {
-    if result is some(first) and other.gap is not none and not other.details.is_for_later {
-      first.ready.bars * other.ready.pace <= other.ready.bars * first.ready.pace
-    }
-  }
-
-  // A tie goes to the earliest, so she'd reach the gap of any earlier piece strictly later.
-  claim if result is some(first) {
-    any at in 0..pieces.size {
-      identical(pieces[at], first) and every other in pieces[..at] {
-        other.gap is none
-          or other.details.is_for_later
-          or first.ready.bars * other.ready.pace < other.ready.bars * first.ready.pace
-      }
+    if result is some(first)
+        and first.ready.bars > 0
+        and other.gap_date is some(other_date)
+        and not other.details.is_for_later {
+      other.ready.bars > 0 and first.gap_date is some(named_date) and named_date <= other_date
     }
   }
 

@@ -1,7 +1,9 @@
 // How far the musician can go in one piece, and what stops her there. The claims hold for any list
 // of passages, in any order.
+import time { Date }
 import zone { Zone }
 import ../share/bars { Bar, Place, Span }
+import ../share/calendar { Calendar }
 import ../share/deadlines { Start }
 import ../share/lead { Lead, Need }
 import ./state { Passage, Piece }
@@ -117,4 +119,13 @@ pub fn starts(piece: Piece, passages: [Passage], her_zone: Zone) -> Starts {
 
 pub fn Starts.of(self, bars: Span) -> Start {
   if bars.first <= @next_bar { @at_next_bar } else { @after_it }
+}
+
+// The day on which she comes to the gap, whether or not it's a passage.
+pub fn Runway.gap_date(self, from: Starts, her_calendar: Calendar) -> Date? {
+  // It never counts from today, since either the gap has her next bar or that bar is proofread.
+  proved require if @gap is some(bars) { from.of(bars) != :today }
+
+  :on(starting_date) = from.of(try @gap) else panic("a gap has a starting date")
+  her_calendar.practice_day(starting_date, @ready.days() + 1)
 }

@@ -1,5 +1,6 @@
 // What it takes for a report to be true of the saved rows. The queries in boards.stet claim this of
 // what they send. These read the tables by key, so they share no index or walk with that code.
+import time { Date }
 import ../share/bars { Span }
 import ../share/deadlines { Start }
 import ../share/stages { Move }
@@ -47,8 +48,13 @@ spec fn can_stop_her(piece: PieceReport) -> Bool {
   piece.gap is not none and not piece.details.is_for_later
 }
 
-// She'll reach a's gap sooner than b's, or just as soon if b wasn't added before it.
+// A piece with no material is first. Next is the earliest gap, then the least material, and then
+// the piece that she added first.
 spec fn goes_before(a: PieceReport, b: PieceReport) -> Bool {
+  if a.ready.bars == 0 and b.ready.bars > 0 { return true }
+  if a.ready.bars > 0 and b.ready.bars == 0 { return false }
+  (some(a_date), some(b_date)) = (a.gap_date, b.gap_date) else return false
+  if a_date != b_date { return a_date < b_date }
   (time_to_a, time_to_b) = (a.ready.bars * b.ready.pace, b.ready.bars * a.ready.pace)
   time_to_a < time_to_b or (time_to_a == time_to_b and a.id <= b.id)
 }
@@ -60,6 +66,7 @@ pub spec fn is_true_piece(db: State, actor: Actor, report: PieceReport) -> Bool 
   has_her_figures(report, piece)
     and has_her_material(db, report)
     and has_her_gap(db, report)
+    and has_her_gap_date(db, report, piece)
     and has_each_passage(db, report)
     and (every i in 1..report.passages.size {
       report.passages[i - 1].bars.first <= report.passages[i].bars.first
@@ -101,6 +108,21 @@ pub spec fn has_her_gap(db: State, report: PieceReport) -> Bool {
   gap.first == next
     and (is_in_a_passage(db, report, gap.last + 1) or gap.last == last_bar)
     and every bar in gap.first..=gap.last { not is_in_a_passage(db, report, bar) }
+}
+
+// With N whole days of material, she reaches the gap on practice day N + 1 after its starting date.
+pub spec fn has_her_gap_date(db: State, report: PieceReport, piece: Piece) -> Bool {
+  gap = report.gap else return report.gap_date is none
+  reached = report.gap_date else return false
+  board = db.boards.row(report.musician_id) else return false
+  any from: Date {
+    is_true_start(db, :on(from), report.musician_id, report.id, piece, gap)
+      and board.calendar.is_nth_practice(
+        from.weekday(),
+        time.days_between(from, reached),
+        report.ready.bars / report.ready.pace + 1,
+      )
+  }
 }
 
 pub spec fn has_each_passage(db: State, report: PieceReport) -> Bool {
