@@ -51,12 +51,13 @@
 22. The two parts have exactly the bars of the whole, with none in both.
 23. A split never changes her material, her pace or her place.
 
-### The screens
+### What she's shown
 24. Every link that she or a volunteer is shown can be reached by keyboard, and opens what it names.
+25. While every piece in progress has material, she reaches no gap on an earlier date than the one that her forecast names.
 
 ## Other rules
 - There are many musicians. Anyone may start a board, and a volunteer may help several.
-- She learns her pieces side by side, so each has its own place and pace. The days that she has left are those of the piece whose gap she'll reach first, and are never added up across pieces.
+- She learns her pieces side by side, so each has its own place and pace. The days that she has left are those of the piece that her forecast names, for her and her volunteers alike, and are never added up across pieces.
 - Her place never moves by itself. Days are days of practice from the place that she last recorded, and her board tells her volunteers how long ago that was.
 - She doesn't transcribe or proofread on her own board, but may volunteer on someone else's.
 - She tells pieces apart by their titles. The forecast, the mail and a volunteer's lists don't give the composer.
@@ -75,7 +76,8 @@
 - A claim never runs out by itself, even if its promise is missed. Its holder or the musician releases it.
 - Only a delivered transcription counts as someone's own. So they may proofread bars that they worked on if their claim was released first, if she has removed the passage and added its bars again, or if she has let in a second account of theirs.
 - A piece that she keeps for later is left out of the forecast, but volunteers can work on it.
-- If two gaps are exactly as near, the forecast names the piece that she added first. With no gaps, it gives the days in her longest piece.
+- Among her pieces in progress that have a gap, the forecast names one with no material before any that has some. Next comes the gap that she reaches on the earliest date, even if that has passed, and bars in no passage are dated as a passage there would be. On the same date it's the piece with less material, by the exact fraction of days, and then the one that she added first.
+- With no gaps, the forecast gives the days in her longest piece.
 - A volunteer's lists go by due date, and on the same date by the order that the passages will be reached. Those of pieces for later come next, and last those that she has learned without.
 - She's emailed when someone asks to help, or proofreads or releases a passage, including each one that they release by leaving. Volunteers are emailed when they're let in, when a transcription or a problem report arrives that they may proofread, and when she releases their claim, unless that's by removing them.
 - A passage that's sent back is mailed to its transcribers, even if they've turned mail off and so get none. If none of them is both on the board and able to sign in at that moment, it's mailed to her and her other volunteers instead, but not the sender.

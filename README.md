@@ -52,7 +52,8 @@ The proofs say what's true when a call finishes, and not that it will finish. Th
 - A board has all of her pieces. Each has her pace, her place, when she recorded that, and all of its own passages and no others.
 - Her material is exactly the proofread bars from her place to the first gap.
 - The gap is the passage that has the first bar that she lacks. If no passage has it, the gap runs from that bar up to the next passage, or to the piece's end.
-- What will stop her first is the gap with the fewest days of material before it, among her pieces in progress. That may not be the gap with the earliest date, if she recorded her places on different days. That a tie goes to the piece she added first is only tested.
+- With N whole days of material, she reaches the gap on practice day N + 1 after its starting date, whether or not it's a passage.
+- What will stop her first, among her pieces in progress, is a gap with no material before it, if there is one. Next comes the earliest date, and then the least material. So while every piece in progress has material, no piece's gap is earlier than the one that's named. That a tie goes to the piece she added first is only tested.
 - A page of a passage's history has at most 100 moves.
 - A passage is needed when she'd reach the first of its bars that she hasn't learned, unless its piece is for later.
 - A passage comes with its saved promise, and just the moves that this person may make.
@@ -93,6 +94,8 @@ The server checks on every change that no move is recorded twice, that a move le
 
 The rest is tested:
 - The sentences that say what will stop her and when, how dates read, and her days when there's no gap.
+- That a passage is saved with the time it was proofread, and not the time it was claimed.
+- That Tab reaches every link that she or a volunteer is shown, and that it opens what it names.
 - That each screen follows the date past midnight. A screen that has lost its connection says so, and keeps the last date that it had.
 - That "Running late" shows five and counts the rest, and that volunteers are shown neither it nor whether a promise is in time.
 - That a fair calendar is accepted and saved as she gave it, and an unknown zone refused.
@@ -106,7 +109,7 @@ The rest is tested:
 - Races, old screens, lost replies and crashes. Each race is tried in only six to ten orders.
 - That her board still opens after 40,000 moves on one passage, that 10,000 promises can pass at once, and that a volunteer can leave a board of 400,000 passages from before the limits. Those are the scripts in slow/, which `stet test` doesn't run.
 
-That a passage is saved with the time it was proofread, and not the time it was claimed, has only been tried by hand. Nobody has tried the page with a real screen reader yet. [REVIEWS.md](REVIEWS.md) says what the last review tried.
+Nobody has tried the page with a real screen reader yet. [REVIEWS.md](REVIEWS.md) says what the last review tried.
 
 ## The code
 

@@ -162,7 +162,7 @@ pub fn on_passage(
   }
 }
 
-// Of the pieces that she's learning, the one whose gap she'll reach soonest.
+// Of the pieces that she's learning, the one that's stopping her, or else will soonest.
 pub fn first_to_stop(pieces: [PieceReport]) -> PieceReport? {
   claim (result is none) == (every it in pieces { it.gap is none or it.details.is_for_later })
   claim if result is some(first) {
@@ -185,9 +185,16 @@ pub fn first_to_stop(pieces: [PieceReport]) -> PieceReport? {
   var soonest: PieceReport? = none
   for piece in pieces {
     if piece.gap is none or piece.details.is_for_later { continue }
-    if soonest is some(found) and not piece.ready.is_shorter_than(found.ready) { continue }
+    if soonest is some(found) and not piece.stops_her_before(found) { continue }
     soonest = piece
   }
 
   soonest
+}
+
+fn PieceReport.stops_her_before(self, other: PieceReport) -> Bool {
+  (some(date), some(other_date)) = (@gap_date, other.gap_date) else panic("both have a gap")
+  is_stopping_her = @ready.bars == 0
+  if is_stopping_her != (other.ready.bars == 0) { return is_stopping_her }
+  if date != other_date { date < other_date } else { @ready.is_shorter_than(other.ready) }
 }
