@@ -1,12 +1,13 @@
 import calls { Edit }
 import test_tabs { BrowserTab, css, open_blank_tab, role }
-import server/scenarios { TestClient, wait }
+import server/scenarios { TestClient, kill, start, wait }
 import ../share/calendar { first_calendar, Weekday }
 import ./account { sign_in_by_form, signed_in }
 import ./boards { musician }
 import ./main { play }
 import ./passages { add_passages }
 import ./pieces { add_piece, Details }
+import ./reports { arrival, running_late }
 import ./team { enlist }
 import ./work { Cast, go_to, set_up, set_up_friday }
 
@@ -182,6 +183,37 @@ test "she can't begin at a bar that's in no passage, or that she has reported" w
     go_to(15)
     tab = cast.bo.open_tab("/passages/{cast.passage(9).id}")
     expect tab.texts(css(".need")) == ["Transcription due Friday 15 January"]
+  })
+}
+
+test "a piece's dates count from when she took it up, and no other edit restarts them"
+    with test_tabs {
+  play(() => {
+    cast = set_up_friday()
+    cast.edit_piece(it => Details { ..it, is_for_later: true })
+    go_to(28)
+    tab = cast.clara.open_tab("/pieces/{cast.piece_id}/edit")
+    tab.click("I'm keeping this piece for later")
+    tab.click("Save")
+    expect due_dates(tab)[0] == "Transcription due Thursday 28 January"
+    tab.click("My board")
+    expect arrival(tab) == "You'll reach it on Sunday 31 January. Nobody has promised a date."
+    expect running_late(tab) == []
+
+    // Taking it up didn't record her place.
+    anns = cast.ann.open_tab("/pieces/{cast.piece_id}")
+    expect anns.attribute(css(".recorded time"), "datetime")?.starts_with("2027-01-08") == true
+
+    go_to(29)
+    cast.edit_piece(it => Details { ..it, title: "Notturno" })
+    kill()
+    start([])
+    tab.reload()
+    expect arrival(tab) == "You'll reach it on Sunday 31 January. Nobody has promised a date."
+
+    // Her recording is now the later of the two.
+    cast.record_place(0)
+    expect arrival(tab) == "You'll reach it on Monday 1 February. Nobody has promised a date."
   })
 }
 
