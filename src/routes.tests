@@ -40,6 +40,7 @@ type Action =
   | split(SmallBar, at: SmallBar)
   | remove(SmallBar)
   | resize(SmallBar)
+  | keep_for_later_or_take_up
   | learn_up_to(SmallBar)
   | attempt(Person, Move, SmallBar)
   | advance(SmallBar, steps: SmallBar)  // by the usual moves, so that a run gets far
@@ -77,6 +78,8 @@ data Model {
   change_count: Int = 0,      // moves, and additions, splits and removals of passages
   day: Int = 8,
   recorded_on: Int = 8,
+  is_for_later: Bool = false,
+  taken_up_on: Int = 8,
   days_ahead_of_utc: Int = 0,
   practice_days: List<Text> = [
     "Monday", "Tuesday", "Wednesday", "Thursday", "Friday", "Saturday", "Sunday",
@@ -194,8 +197,8 @@ fn spelled(day: Int, pattern: Str = "%A %-d %B") -> Text {
 
 // The day on which she reaches a passage and the day that its step is due, found a day at a time.
 fn Model.dates_of(self, passage: ModelPassage) -> (Int, Int)? {
-  if passage.stage == :proofread or passage.last <= @place { return none }
-  var start = @recorded_on
+  if passage.stage == :proofread or passage.last <= @place or @is_for_later { return none }
+  var start = max(@recorded_on, @taken_up_on)
   if passage.first > @place + 1 {
     start = if @position_of(@place + 1) is some(at) and @listed[at].stage == :proofread {
       max(start, @listed[at].proofread_on)
@@ -220,7 +223,8 @@ fn ModelPassage.step(self) -> Text {
 }
 
 fn Model.badge(self, passage: ModelPassage) -> Text {
-  (_, due) = @dates_of(passage) else return "Already learned"
+  if passage.last <= @place { return "Already learned" }
+  (_, due) = @dates_of(passage) else return "For later"
   "{passage.step()} {if due < @today() { "was due" } else { "due" }} {spelled(due)}"
 }
 
@@ -345,6 +349,11 @@ fn Model.act(edit self, cast: Cast, action: Action) {
       fits = @place <= bar_count and @listed.all(it => it.last <= bar_count)
       expect is_accepted(clara, Server.pieces.update(piece_id, change)) == fits
       if fits { @bar_count = bar_count }
+    }
+    :keep_for_later_or_take_up => {
+      if @is_for_later { @taken_up_on = @day }
+      @is_for_later = not @is_for_later
+      cast.edit_piece(it => Details { ..it, is_for_later: @is_for_later })
     }
     :learn_up_to(bar) => {
       fits = bar - 1 <= @bar_count
@@ -488,10 +497,33 @@ test "it also agrees once a passage has been sent back and split" (actions: Acti
   check_against_model(opening + actions)
 }
 
+test "it also agrees once the piece has been kept for later and taken up" (actions: Actions)
+    with scenarios, test_tabs {
+  set_time_limit(5m)
+  opening: List<Action> = [
+    :add(1, 6),
+    :advance(1, 4),
+    :keep_for_later_or_take_up,
+    :next_day,
+    :learn_up_to(1),
+    :next_day,
+    :keep_for_later_or_take_up,
+    :advance(3, 1),
+    :next_day,
+    :resize(9),
+    :remove(5),
+    :change_calendar(true, [:monday, :thursday], 1),
+    :promise(none, 3, 4),
+    :attempt(:clara, :reopen, 1),
+  ]
+  check_against_model(opening + actions)
+}
+
 // ## Removing the piece
 
-// Its length stays the same, since an edit to the piece stops a removal too (pieces.tests).
-type FewActions = List<Action> where it.size <= 4 and it.all(action => action is not :resize(_))
+// None of these edits the piece, since that stops a removal too (pieces.tests).
+type FewActions = List<Action>
+  where it.size <= 4 and it.all(action => action is not :resize(_) | :keep_for_later_or_take_up)
 
 // Her screen is open for `earlier`, and `meanwhile` comes between her press and her answer.
 fn check_removal(earlier: [Action], meanwhile: [Action], is_heard: Bool) {
