@@ -54,6 +54,7 @@
 ### What she's shown
 24. Every link that she or a volunteer is shown can be reached by keyboard, and opens what it names.
 25. While every piece in progress has material, she reaches no gap on an earlier date than the one that her forecast names.
+26. No date of a piece in progress counts from before she took it up. One that she took up before that time was saved keeps its dates.
 
 ## Other rules
 - There are many musicians. Anyone may start a board, and a volunteer may help several.
@@ -90,7 +91,8 @@
 - Her calendar has her time zone (at first UTC), her practice weekdays (at least one, at first all), and the calendar days allowed for proofreading (0 to 14, at first 2). A board that was saved without one has those first settings.
 - Today and the dates on her board are in her zone, by the server's clock, and an open screen follows them past midnight. Dates read "Monday 11 January", with the year if it isn't this one. A time such as "2 days ago" isn't a date, and its tooltip is in the reader's own zone.
 - If a passage is N whole days of practice ahead, she reaches it on practice day N + 1 after the starting date. Its proofreading is due the day before, and its transcription earlier by her allowance.
-- The starting date is when she last recorded her place, or else added the piece. For passages after her next bar, it's today while that bar isn't proofread or is in no passage, and afterwards the later of its latest proofreading and her recording.
+- The starting date is when she last recorded her place, or else added the piece. If she has since taken the piece up, after keeping it for later, it's when she last did that. For passages after her next bar, it's today while that bar isn't proofread or is in no passage, and afterwards its latest proofreading, if that's later still.
+- No other edit restarts a piece's dates, even one that lengthens a piece that she had learned. Taking a piece up doesn't record her place.
 - A passage shows when the step at hand is due, or was. One that's proofread, learned or for later has no due date.
 
 ### Promises

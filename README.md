@@ -38,6 +38,7 @@ The proofs say what's true when a call finishes, and not that it will finish. Th
 
 **For every mutation,** including any that's added later (src/rules.stet):
 - Only the musician can change her pieces, pace, place or calendar, or add, split or remove her passages. A passage that someone holds can't be removed.
+- A piece that she takes up, after keeping it for later, is saved with that time, and no other change alters it.
 - No addition takes a board past 500 pieces or 10,000 passages.
 - Nobody who has delivered a passage's transcription can proofread it, or either part if she splits it. This doesn't cover work that was never delivered, bars that she removed and added again, or one person with two accounts.
 - Both parts of a split passage keep its history. Showing it with them is only tested.
@@ -57,7 +58,7 @@ The proofs say what's true when a call finishes, and not that it will finish. Th
 - A page of a passage's history has at most 100 moves.
 - A passage is needed when she'd reach the first of its bars that she hasn't learned, unless its piece is for later.
 - A passage comes with its saved promise, and just the moves that this person may make.
-- A passage's starting date, which its due dates count from, follows the rule in NOTES.md, in her zone. That rule uses the saved times of adding a piece and of proofreading a passage, and it isn't proved that the right times are saved.
+- A passage's starting date, which its due dates count from, follows the rule in NOTES.md, in her zone, so it's never from before she last took the piece up. That rule also uses the saved times of adding a piece and of proofreading a passage, and it isn't proved that the right ones are saved.
 - Each board that someone can see, and no other, comes with her calendar and the server's date in her zone.
 - A passage is marked "can't sign in" for her just when its holder is on the list of disabled accounts, and never for a volunteer. Keeping that list is only checked and tested.
 - A volunteer's list of boards to leave has every musician whom they help, and is made without listing any board's pieces or passages.

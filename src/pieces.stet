@@ -28,6 +28,7 @@ fn Details.to_piece(
   self,
   place: Place,
   place_recorded_at: Moment,
+  taken_up_at: Moment?,
   removed_passage_count: Int,
 ) -> Piece {
   Details { title, composer, bar_count, pace, instructions, is_for_later } = self
@@ -44,6 +45,7 @@ fn Details.to_piece(
     is_for_later,
     place,
     place_recorded_at,
+    taken_up_at,
     removed_passage_count,
   }
 }
@@ -69,7 +71,7 @@ export mutation add(
   if viewer.piece_count(db) >= max_pieces { fail passages.board_is_full("{max_pieces} pieces") }
 
   id = tx.new_id()
-  piece = details.to_piece(place, tx.now, removed_passage_count: 0)
+  piece = details.to_piece(place, tx.now, taken_up_at: none, removed_passage_count: 0)
   db.pieces.insert(id, Private(viewer.musician_id(), piece))
   id
 }
@@ -79,7 +81,13 @@ export query to_edit(user: User, db: State, id: Text) -> Details {
   Details.of(piece)
 }
 
-export mutation update(user: User, edit db: State, id: Text, change: Edit<Details>) -> Details {
+export mutation update(
+  user: User,
+  edit db: State,
+  edit tx: Tx,
+  id: Text,
+  change: Edit<Details>,
+) -> Details {
   // It saves the pace that she gave, and never moves her place or makes that look fresher.
   claim if succeeds {
     (old db).piece_on(user.id, id) is some(was)
@@ -102,7 +110,10 @@ export mutation update(user: User, edit db: State, id: Text, change: Edit<Detail
     }
   }
 
-  edited = details.to_piece(piece.place, piece.place_recorded_at, piece.removed_passage_count)
+  is_taken_up = piece.is_for_later and not details.is_for_later
+  taken_up_at = if is_taken_up { some(tx.now) } else { piece.taken_up_at }
+  edited =
+    details.to_piece(piece.place, piece.place_recorded_at, taken_up_at, piece.removed_passage_count)
   db.pieces.put(id, Private(user.id, edited))
   details
 }
@@ -131,7 +142,7 @@ export mutation set_place(
 
   (_, piece) = access.own_piece(db, user, id)
   place = change.over(piece.place)
-  edited = Details.of(piece).to_piece(place, tx.now, piece.removed_passage_count)
+  edited = Details.of(piece).to_piece(place, tx.now, piece.taken_up_at, piece.removed_passage_count)
   db.pieces.put(id, Private(user.id, edited))
   place
 }

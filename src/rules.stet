@@ -72,6 +72,19 @@ pub State is saved_state.Stored {
     )
     proved require kept_pieces
 
+    time = tx.now
+    kept_taking_up = tx.keeps_rule(
+      "a piece has the time that she last took it up",
+      pieces.all_changes(before.pieces, (_, was, now) => {
+        (some(stored), some(changed)) = (was, now) else return true
+        earlier = stored.read(private_rows.read_as(stored.owner)) else return false
+        piece = changed.read(private_rows.read_as(changed.owner)) else return false
+        if earlier.is_for_later and not piece.is_for_later { return piece.taken_up_at == time }
+        piece.taken_up_at == earlier.taken_up_at
+      }),
+    )
+    proved require kept_taking_up
+
     kept_passages = tx.keeps_rule(
       "only she adds or removes her passages, and their bars never change",
       passages.all_changes(before.passages, (_, was, now) => keeps_her_bars(was, now, user_id)),
@@ -176,7 +189,6 @@ pub State is saved_state.Stored {
     )
     proved require kept_history
 
-    time = tx.now
     kept_honest = tx.keeps_rule(
       "the history has only real moves, each with who made it and when",
       events.all_changes(before.events, ((musician_id, _), _, now) => {

@@ -104,13 +104,14 @@ pub fn need(piece: Piece, bars: Span) -> Need {
 pub data Starts { next_bar: Int, at_next_bar: Start, after_it: Start }
 
 pub fn starts(piece: Piece, passages: [Passage], her_zone: Zone) -> Starts {
-  (next_bar, recorded_at) = (piece.place + 1, piece.place_recorded_at)
+  next_bar = piece.place + 1
+  began_at = max(piece.place_recorded_at, piece.taken_up_at else piece.place_recorded_at)
   ready = passages.first_where(it => it.progress.stage == :proofread and it.bars.has(next_bar))
   Starts {
     next_bar,
-    at_next_bar: :on(her_zone.to_local(recorded_at).date),
+    at_next_bar: :on(her_zone.to_local(began_at).date),
     after_it: if ready is some(it) {
-      :on(her_zone.to_local(max(it.moved_at, recorded_at)).date)
+      :on(her_zone.to_local(max(it.moved_at, began_at)).date)
     } else {
       :today
     },

@@ -61,6 +61,9 @@ pub data Piece {
   place: Place,
   place_recorded_at: Moment,
 
+  // When she last put it back in progress, after keeping it for later. Older releases didn't say.
+  taken_up_at: Moment? = none,
+
   // Without this, a passage that was added and then removed would leave no trace.
   removed_passage_count: Int = 0,
 } where place <= bar_count

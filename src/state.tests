@@ -101,6 +101,21 @@ test "only she can change her pieces, pace or place" {
   expect broken_rule("bo", Role.admin.rank(), db => db.pieces.remove("nocturne")) == rule
 }
 
+test "a piece has the time that she last took it up" {
+  rule = "a piece has the time that she last took it up"
+  (now, earlier) = (some(Moment.epoch()), each(none, some(Moment.epoch() - 1h)))
+  (was_for_later, is_for_later) = (each(true, false), each(true, false))
+  var before = sample_state(Progress {})
+  was = Piece { ..nocturne(), is_for_later: was_for_later, taken_up_at: earlier }
+  before.pieces.put("nocturne", Private("clara", was))
+  right_time = if was_for_later and not is_for_later { now } else { earlier }
+  for taken_up_at in [now, earlier, none] {
+    edited = Private("clara", Piece { ..was, pace: 9, is_for_later, taken_up_at })
+    expect rule_broken_from(before, "clara", 0, db => db.pieces.put("nocturne", edited))
+      == (if taken_up_at == right_time { none } else { rule })
+  }
+}
+
 test "only she adds or removes her passages, and their bars never change" {
   rule = "only she adds or removes her passages, and their bars never change"
   expect broken_rule("clara", db => db.passages.put("next", passage(9, 34))) is none

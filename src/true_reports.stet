@@ -150,8 +150,8 @@ pub spec fn is_true_passage(
     }
 }
 
-// Her days are counted from when she recorded her place. Past her next bar, they're counted from
-// today until that bar is proofread, and then from whichever came later.
+// Her days are counted from when she recorded her place or took the piece up. Past her next bar,
+// they're counted from today until that bar is proofread, and then from whichever came last.
 pub spec fn is_true_start(
   db: State,
   start: Start,
@@ -163,7 +163,7 @@ pub spec fn is_true_start(
   opaque
 
   if bars.first <= piece.place + 1 {
-    return is_on_date_of(db, start, musician_id, piece.place_recorded_at)
+    return is_on_date_of(db, start, musician_id, recorded_or_taken_up_at(piece))
   }
 
   if start == :today {
@@ -174,8 +174,13 @@ pub spec fn is_true_start(
 
   any id: Text {
     next_bar_ready_at(db.passage_on(musician_id, id), piece_id, piece) is some(at)
-      and is_on_date_of(db, start, musician_id, max(at, piece.place_recorded_at))
+      and is_on_date_of(db, start, musician_id, max(at, recorded_or_taken_up_at(piece)))
   }
+}
+
+spec fn recorded_or_taken_up_at(piece: Piece) -> Moment {
+  if piece.taken_up_at is some(at) and at > piece.place_recorded_at { return at }
+  piece.place_recorded_at
 }
 
 // When this passage was proofread, if it has been and it has her next bar.
