@@ -112,6 +112,16 @@ pub State is saved_state.Stored {
     )
     proved require kept_passage_limit
 
+    // Saving or removing a passage takes time for each of its wholes, while other changes wait.
+    kept_split_limit = tx.keeps_rule(
+      "no new passage has more than 200 wholes",
+      passages.all_changes(before.passages, (_, was, now) => {
+        (none, some(passage)) = (was, now) else return true
+        passage.wholes.size <= 200
+      }),
+    )
+    proved require kept_split_limit
+
     kept_claims = tx.keeps_rule(
       "a passage that someone holds can't be removed",
       passages.all_changes(before.passages, (_, was, now) => {

@@ -427,3 +427,31 @@ test "a whole's history stays while it has a part, and goes with the last" {
     db.passages.put("first", Passage { ..opening_part(1, 4), wholes: Frozen.of([]) })
   }) == "only she adds or removes her passages, and their bars never change"
 }
+
+// The wholes of a passage that has come from this many splits.
+pub fn many_wholes(count: Int) -> Frozen<List<Whole>> {
+  Frozen.of(List.filled_by(count, i => Whole { id: "whole-{i}", bars: Span { first: 1, last: 8 } }))
+}
+
+test "no new passage has more than 200 wholes, but one that's over can be worked on" {
+  count = each(199, 200, 2_500)
+  var before = sent_back_state()
+  whole = Passage {
+    ..passage(1, 8, Progress { transcriber_ids: ["ann"] }),
+    wholes: many_wholes(count),
+  }
+
+  before.passages.put("opening", whole)
+  wholes = Frozen.of(opening_part(1, 4).wholes.value + whole.wholes.value)
+  expect rule_broken_from(before, "clara", 0, db => {
+    db.passages.remove("opening")
+    db.passages.put("first", Passage { ..opening_part(1, 4), wholes })
+    db.passages.put("second", Passage { ..opening_part(5, 8), wholes })
+  }) == (if count == 199 { none } else { "no new passage has more than 200 wholes" })
+
+  expect rule_broken_from(before, "bo", 0, db => {
+    progress = Progress { ..whole.progress, stage: :transcribing, worker_id: "bo" }
+    db.passages.put("opening", Passage { ..whole, progress, revision: 1 })
+    record(edit db, "new", event("bo", :claim_transcription))
+  }) is none
+}
