@@ -18,7 +18,7 @@ A board can have up to 500 pieces and 10,000 passages in all, counting those tha
 
 Someone who helps on dozens of full boards, or on a huge one from before the limits, may have too much work to send. Their work screen then says so, and still has Leave for each board. Their own board isn't affected.
 
-A piece whose passages have been split thousands of times over, with moves between the splits, may be too much to remove at once. She can still remove its passages one at a time.
+The same bars can be split up to 200 times. After that, a split is refused and changes nothing. Only the splits of a passage that has had a move of its own count toward the 200. A board that was already past this limit keeps everything, but a piece there that was split thousands of times may be too much to remove at once, and other changes wait while that's tried. She can still remove its passages one at a time.
 
 A board that was saved before the limits, and is far over them, may not open, even for its musician. It keeps everything, and there's no way to shrink it from the board.
 
@@ -39,7 +39,7 @@ The proofs say what's true when a call finishes, and not that it will finish. Th
 **For every mutation,** including any that's added later (src/rules.stet):
 - Only the musician can change her pieces, pace, place or calendar, or add, split or remove her passages. A passage that someone holds can't be removed.
 - A piece that she takes up, after keeping it for later, is saved with that time, and no other change alters it.
-- No addition takes a board past 500 pieces or 10,000 passages.
+- No addition takes a board past 500 pieces or 10,000 passages, and no split takes a passage past the limit of 200 splits.
 - Nobody who has delivered a passage's transcription can proofread it, or either part if she splits it. This doesn't cover work that was never delivered, bars that she removed and added again, or one person with two accounts.
 - Both parts of a split passage keep its history. Showing it with them is only tested.
 - A passage moves one step at a time. Volunteers claim only for themselves, and only its holder delivers it.
@@ -69,7 +69,7 @@ The proofs say what's true when a call finishes, and not that it will finish. Th
 - Any unfinished passage can be claimed by a new volunteer, at once or after she releases it.
 - She can record any place in her piece, and that's the place that's saved. Adding a piece saves the length, pace and place that she gave. Editing one saves the pace that she gave, and doesn't move her place.
 - A board with fewer than 500 pieces accepts another, if her place lies within it.
-- She can split a passage just when it's waiting for a transcriber, it has had no move since she saw it, and the piece and the board have room for one more. The second part can start at any bar but its first.
+- She can split a passage just when it's waiting for a transcriber, it has had no move since she saw it, its bars are under the limit on splits, and the piece and the board have room for one more. The second part can start at any bar but its first.
 - The two parts have exactly the bars of the whole, with none in both, and each is waiting for a transcriber. A split changes no other passage, no proofread bar, no pace or place, and nothing in the history.
 - Removing a piece never erases a passage or a move that she hasn't seen. That it's also refused after a passage has been removed is only tested.
 

@@ -12,6 +12,9 @@ import ./workflow { Progress }
 const max_in_piece = 200
 const max_on_board = 10_000
 
+// Removing a piece takes time for each whole of each passage, and other boards wait for that.
+const max_wholes = 200
+
 pub fn board_is_full(limit: Str) -> calls.CallError {
   calls.invalid("A board can have up to {limit}. Remove a piece that you've finished with.")
 }
@@ -88,6 +91,7 @@ export mutation split(
     and it.progress.stage == :to_transcribe
     and it.revision == seen_revision.value
     and it.bars.first < bar <= it.bars.last
+    and it.wholes.size < 200
     and (old db).passage_count_in(it.piece_id) < 200
     and (old db).passage_count_on(user.id) < 10_000
 
@@ -135,6 +139,10 @@ export mutation split(
   (first, second) = whole.bars.split_at(bar) else {
     choices = "from {whole.bars.first + 1} to {whole.bars.last}"
     fail calls.invalid("Choose a bar {choices}.", field: "bar")
+  }
+
+  if whole.wholes.size >= max_wholes {
+    fail calls.invalid("The same bars can be split up to {max_wholes} times, and these have been.")
   }
 
   viewer = access.own_board(db, user)

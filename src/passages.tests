@@ -296,6 +296,33 @@ test "a split needs room on her board for one more passage, however few its piec
   })
 }
 
+test "the same bars are split 200 times, and then she's told why not, and nothing changes"
+    with test_tabs {
+  set_time_limit(5m)
+  play(() => {
+    var cast = set_up_friday()
+    cast.piece_id = add_piece(cast.clara, "Sonata", 300, pace: 4)
+    add_passages(cast.clara, cast.piece_id, 1, 300, size: 300)
+    for bar in 1..=200 {
+      for move in [Move.claim_transcription, :release] { cast.ann.send(cast.call(move, bar)) }
+      split_at(cast, bar + 1)
+      cast.clara.send(Server.passages.remove(cast.passage(bar).id, Seen.of(0)))
+    }
+
+    (before, tab) = (cast.clara.send(Server.boards.mine()), screen_of(cast, cast.clara, 201))
+    tab.click("Split this passage")
+    confirm_split(tab, "250")
+    expect tab.is_visible("The same bars can be split up to 200 times, and these have been.")
+    expect cast.clara.send(Server.boards.mine()) == before
+
+    // The passage can still be worked on, and her others split.
+    cast.finish(201)
+    add_passages(cast.clara, cast.piece_id, 1, 8)
+    split_at(cast, 5)
+    expect first_bars(cast) == [1, 5, 201]
+  })
+}
+
 test "a piece isn't removed if she splits a passage while she's confirming" with test_tabs {
   play(() => {
     cast = set_up_friday()

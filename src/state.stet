@@ -85,7 +85,8 @@ pub data Passage {
   revision: Int = 0,
 
   // The passages that it was split from, latest first, apart from any that had no moves. There can
-  // be thousands, so this is Frozen, and reading a passage doesn't copy them.
+  // be hundreds, or on an older board thousands, so this is Frozen, and reading a passage doesn't
+  // copy them.
   wholes: Frozen<List<Whole>> = Frozen.of([]),
 }
 

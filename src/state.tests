@@ -429,7 +429,7 @@ test "a whole's history stays while it has a part, and goes with the last" {
 }
 
 // The wholes of a passage that has come from this many splits.
-pub fn many_wholes(count: Int) -> Frozen<List<Whole>> {
+fn many_wholes(count: Int) -> Frozen<List<Whole>> {
   Frozen.of(List.filled_by(count, i => Whole { id: "whole-{i}", bars: Span { first: 1, last: 8 } }))
 }
 
