@@ -98,6 +98,14 @@ export mutation update(
       and db.pieces.differs_only_at(old db.pieces, id)
   }
 
+  // Only taking the piece up restarts its dates.
+  claim if succeeds {
+    (old db).piece_on(user.id, id) is some(was)
+      and db.piece_on(user.id, id) is some(now)
+      and now.taken_up_at
+        == (if was.is_for_later and not now.is_for_later { some(tx.now) } else { was.taken_up_at })
+  }
+
   // The piece is never cut shorter than its passages. The proof in rules.stet rests on this.
   claim if succeeds and (old db).is_valid() { db.passages_fit() }
 
