@@ -107,6 +107,7 @@ The rest is tested:
 - That a fair request to add a passage, to remove a piece or a passage, to edit a piece, or to join or leave, is accepted. src/routes.tests compares the server with a plain model of one piece, on generated actions.
 - Who is emailed, which that model also checks after every action, along with the due dates and what's running late. That a passed promise is mailed once, at her midnight or the next start, and that someone who has left gets no mail but the one that says she removed them, even if other mail was waiting.
 - That no route lets an outsider tell what's on her board, even by a count or a refusal, and that volunteers can't tell what others wrote when they asked to help, or that one of them is disabled. Any code can see whose a piece or a passage is, who is disabled, her calendar and when a promise will pass, and count her pieces and history, so only these tests cover that.
+- That a piece at the limit on splits is removed in under a second, and holds up another musician's change for no longer.
 - Races, old screens, lost replies and crashes. Each race is tried in only six to ten orders.
 - That her board still opens after 40,000 moves on one passage, that 10,000 promises can pass at once, and that a volunteer can leave a board of 400,000 passages from before the limits. Those are the scripts in slow/, which `stet test` doesn't run.
 

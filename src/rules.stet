@@ -338,8 +338,10 @@ fn State.has_no_stray_events(self) -> Bool {
   true
 }
 
+// Counting parts is slow once a change has removed many, so this first asks if any moves are left.
 fn State.leaves_no_history(self, musician_id: Text, passage_id: Text) -> Bool {
-  @has_passage_or_part(musician_id, passage_id)
+  @events.count_by(it => it.passage, passage_id) == 0
+    or @has_passage_or_part(musician_id, passage_id)
     or @events.all_with_key(it => it.passage, passage_id).keys().all(key => key.0 != musician_id)
 }
 

@@ -13,20 +13,21 @@ def passage_ids(clara, piece_id):
     return sorted(clara.call("pieces/contents", id=piece_id)["revisions"])
 
 
-def split_until_refused(clara, ann, piece_id):
-    """Returns the number of splits."""
-    for count in range(2500):
+def split_off_first_bars(clara, ann, piece_id, most_splits, most_with_moves):
+    """Stops at the limit on splits, and returns how many it made."""
+    for count in range(most_splits):
         ids = passage_ids(clara, piece_id)
         if len(ids) == 200:
             clara.call("passages/remove", id=ids[0], seen_revision=0)
-        for seen, move in enumerate(["claim_transcription", "release"]):
+        moves = ["claim_transcription", "release"] if count < most_with_moves else []
+        for seen, move in enumerate(moves):
             ann.call("work/make_move", id=ids[-1], seen_revision=seen, move=move, note="")
         try:
-            clara.call("passages/split", id=ids[-1], seen_revision=2, bar=count + 2)
+            clara.call("passages/split", id=ids[-1], seen_revision=len(moves), bar=count + 2)
         except AssertionError as refusal:
             assert "The same bars can be split" in str(refusal), refusal
             return count
-    return 2500
+    return most_splits
 
 
 def seconds_for(person, export, **arguments):
@@ -35,13 +36,8 @@ def seconds_for(person, export, **arguments):
     return time.monotonic() - began
 
 
-def play(clara, ann, bo):
-    clara.call("notices/set_wanted", is_wanted=False)
-    bo.call("boards/start")
-    piece_id = clara.call("pieces/add", details=VEXATIONS, place=0)
-    clara.call("passages/add", piece_id=piece_id, first=1, last=9999)
-    assert split_until_refused(clara, ann, piece_id) >= 199
-
+def check_removal(clara, bo, piece_id):
+    """Bo adds a piece to his own board meanwhile."""
     details, contents = (clara.call(f"pieces/{it}", id=piece_id) for it in ["to_edit", "contents"])
     removing = {"id": piece_id, "seen": details, "seen_contents": contents}
     with concurrent.futures.ThreadPoolExecutor() as pool:
@@ -50,6 +46,18 @@ def play(clara, ann, bo):
         times = [seconds_for(bo, "pieces/add", details=VEXATIONS, place=0), removal.result()]
     assert max(times) < 1, times
     assert clara.call("boards/mine")["news"] == []
+
+
+def play(clara, ann, bo):
+    clara.call("notices/set_wanted", is_wanted=False)
+    bo.call("boards/start")
+
+    # The second piece is the slowest to remove, since all of its 200 parts have 199 wholes.
+    for most_splits, most_with_moves, expected in [(2500, 2500, 200), (398, 199, 398)]:
+        piece_id = clara.call("pieces/add", details=VEXATIONS, place=0)
+        clara.call("passages/add", piece_id=piece_id, first=1, last=9999)
+        assert split_off_first_bars(clara, ann, piece_id, most_splits, most_with_moves) == expected
+        check_removal(clara, bo, piece_id)
 
 
 built_server.run(play)
