@@ -295,3 +295,35 @@ test "on a phone, a due date wraps and stays clear of what's beside it" with tes
     expect work.bounding_boxes(css("tbody td:nth-child(3)")).all(it => not it.overlaps(in_card))
   })
 }
+
+test "at 320 pixels, the longest due date can be read, and nothing scrolls sideways"
+    with test_tabs {
+  play(() => {
+    // Her pieces are added on Friday 2 October 2026.
+    go_to(-90)
+    var cast = set_up()
+    add_passages(cast.clara, add_piece(cast.clara, "Waltz", 8, pace: 4), 1, 8)
+    go_to(8)
+    (cast.clara, cast.ann) = (signed_in("Clara"), signed_in("Ann"))
+    cast.ann.send(cast.call(:claim_transcription, 1))
+    (piece, passage) = ("/pieces/{cast.piece_id}", "/passages/{cast.passage(1).id}")
+    for (person, address, holder, date) in [
+      (cast.ann, "/", ".held", ".need"),
+      (cast.ann, "/", "tbody tr", ".need"),
+      (cast.ann, passage, "main", ".need"),
+      (cast.ann, piece, ".passage", ".need"),
+      (cast.clara, passage, "main", ".need"),
+      (cast.clara, piece, ".passage", ".need"),
+      (cast.clara, "/", ".running-late li", "small"),
+    ] {
+      tab = person.open_tab(address)
+      tab.resize(320, 800)
+      expect tab.texts(css("{holder} {date}"))[0]
+        .starts_with("Transcription was due Wednesday 30 September 2026")
+      for selector in ["html", holder, "{holder} {date}"] {
+        expect (address, selector, tab.overflows_horizontally(css(selector)))
+          == (address, selector, false)
+      }
+    }
+  })
+}
