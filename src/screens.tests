@@ -3,12 +3,13 @@
 import test_tabs { BrowserTab, css }
 import server/scenarios { TestClient }
 import ../share/stages { Move }
+import ./account { signed_in }
 import ./boards { musician }
 import ./main { play }
 import ./passages { add_passages, split_at }
-import ./pieces { add_piece }
+import ./pieces { add_piece, Details }
 import ./team { code_of, enlist, set_disabled, volunteer }
-import ./work { Cast, set_up_friday }
+import ./work { Cast, go_to, set_up_friday }
 
 with scenarios
 
@@ -107,5 +108,36 @@ test "Tab reaches every link that she or a volunteer is shown, and Enter opens w
 
     // This is the furthest link from the home page.
     expect followed.any(it => it.name == "Show the latest moves")
+  })
+}
+
+test "at 320 pixels, no screen scrolls sideways, and no text sticks out or is cut off"
+    with test_tabs {
+  set_time_limit(5m)
+  name = each("Clara", "Ann")
+  play(() => {
+    // The title and the instructions can't break at a space, and a year on, each date has its year.
+    cast = set_up_every_link()
+    cast.edit_piece(it => Details { ..it, title: "W".repeat(120), instructions: "W".repeat(1000) })
+    code = code_of(cast.clara)
+    go_to(366)
+    tab = signed_in(name).open_tab("/")
+    tab.resize(320, 800)
+    var addresses: List<Text> = ["/", "/join/{code}"], visited_count = 0, faults = List<Text>()
+    while copy addresses.get(visited_count) is some(address) {
+      visited_count += 1
+      tab.visit(address)
+      for selector in ["html", ".card", ".list > li", "tbody tr", "h1, h2, h3, p, small, .badge"] {
+        if tab.count(css(selector)) > 0 and tab.overflows_horizontally(css(selector)) {
+          faults.push("{selector} in {heading(tab).first_bytes(30)}")
+        }
+      }
+
+      for (link, _) in links_by_keyboard(tab) {
+        if not addresses.has(link.address) { addresses.push(link.address) }
+      }
+    }
+
+    expect faults == []
   })
 }
