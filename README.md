@@ -97,6 +97,7 @@ The rest is tested:
 - The sentences that say what will stop her and when, how dates read, and her days when there's no gap.
 - That a passage is saved with the time it was proofread, and not the time it was claimed.
 - That Tab reaches every link that she or a volunteer is shown, and that it opens what it names.
+- That at 320 pixels wide, none of the screens that those links open scrolls sideways, even with the longest date or title.
 - That each screen follows the date past midnight. A screen that has lost its connection says so, and keeps the last date that it had.
 - That "Running late" shows five and counts the rest, and that volunteers are shown neither it nor whether a promise is in time.
 - That a fair calendar is accepted and saved as she gave it, and an unknown zone refused.

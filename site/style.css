@@ -36,14 +36,15 @@ fieldset[name=code] { display: contents }
 .move-dialog { width: 34rem }
 .move-dialog p { margin: 0 }
 
-/* Lists and notes, which wrap so that no sentence is cut off */
+/* Titles, lists, notes and dates all wrap, so that no sentence is cut off */
+main { overflow-wrap: anywhere }
 .list > li { flex-wrap: wrap }
 .list > li > div { flex: 1 1 14rem }
-.list small { white-space: normal; overflow-wrap: anywhere }
-.note { white-space: pre-line; overflow-wrap: anywhere }
+.list small { white-space: normal }
+.note { white-space: pre-line }
 .quoted { margin-top: .35rem; padding-inline-start: .75rem; border-inline-start: 3px solid var(--border) }
 .passage a { margin-inline-end: .5rem }
-.need { white-space: normal }
+.need { white-space: normal; overflow-wrap: normal; flex-shrink: 1 }
 
 /* The forecast */
 .forecast {
@@ -54,7 +55,6 @@ fieldset[name=code] { display: contents }
   border-radius: var(--radius);
   border-inline-start: .5rem solid var(--accent-color);
   background: color-mix(in srgb, var(--accent-color) 10%, var(--card));
-  overflow-wrap: anywhere;
 }
 .forecast h1 { font-size: clamp(1.6rem, 4vw, 2.4rem); line-height: 1.15 }
 .forecast hgroup p { margin-top: .6rem; font-size: 1.2rem; color: inherit }
@@ -70,6 +70,7 @@ fieldset[name=code] { display: contents }
 .held > :last-child { margin-top: auto }
 .dated-need { display: inline-flex; flex-wrap: wrap; align-items: baseline; gap: 0 .5rem }
 tbody td { padding-block: .6rem }
+tbody td a { white-space: normal }
 
 /* On a phone, where each row is a card, the due date gets a line to itself. */
 tbody td.due-cell { flex-basis: 100% }

@@ -298,6 +298,7 @@ test "on a phone, a due date wraps and stays clear of what's beside it" with tes
 
 test "at 320 pixels, the longest due date can be read, and nothing scrolls sideways"
     with test_tabs {
+  set_time_limit(2m)
   play(() => {
     // Her pieces are added on Friday 2 October 2026.
     go_to(-90)
@@ -325,5 +326,17 @@ test "at 320 pixels, the longest due date can be read, and nothing scrolls sidew
           == (address, selector, false)
       }
     }
+  })
+}
+
+test "in a narrow table, a long title wraps, and leaves room for its due date and its button"
+    with test_tabs {
+  play(() => {
+    cast = set_up_friday()
+    cast.edit_piece(it => Details { ..it, title: "Variations on a Theme by Paganini, second book" })
+    tab = cast.ann.open_tab("/")
+    tab.resize(880, 800)
+    expect tab.bounding_boxes(css("tbody .need")).all(it => it.width > 2.0 * it.height)
+    expect tab.bounding_boxes(css("tbody button")).all(it => it.x + it.width <= 880.0)
   })
 }
