@@ -1,7 +1,7 @@
 # Notes
 
 ## Open questions
-- Should the parts of a passage that has already been worked on start with a clean slate? The ticket has them go on "like a passage that she has just added", but one that's waiting for a transcriber may have been released or sent back. Rules 6 and 13 come first, so for now both parts keep its transcribers, its history and its last note.
+None.
 
 ## Rules that always hold
 
@@ -105,7 +105,7 @@
 
 ### Splits
 - She can split a passage that's waiting for a transcriber and has two bars or more, even one that's learned or for later. She gives the bar that the second part starts at, from its second bar to its last.
-- The two parts take its place, each waiting for a transcriber, and go on by themselves. A split isn't a move, and nobody is emailed.
+- The two parts take its place, each waiting for a transcriber, and go on by themselves. Both keep its transcribers, its history and its last note. A split isn't a move, and nobody is emailed.
 - A split is refused if the passage has had a move since she opened the form, even one that was undone, or if her screen was behind when she did. She can then open the form again. It's also refused if the piece or the board has no room for one more passage, or if the bars are at README.md's limit on splits.
 - Whoever delivered a transcription of the whole counts as a transcriber of both parts. They can't proofread either, and are mailed if one is sent back.
 - Each part's history begins with the whole's moves, which still name the whole's bars, there and in the news, where such a move opens one of the parts. Each part shows the whole's last note until it has a handover of its own.

@@ -20,6 +20,8 @@ Someone who helps on dozens of full boards, or on a huge one from before the lim
 
 The same bars can be split up to 200 times. After that, a split is refused and changes nothing. Only the splits of a passage that has had a move of its own count toward the 200. A board that was already past this limit keeps everything, but a piece there that was split thousands of times may be too much to remove at once, and other changes wait while that's tried. She can still remove its passages one at a time.
 
+Someone who holds thousands of passages that have each been split about 200 times may have too much to release at once. They can't leave, or be removed, until some of those claims are released.
+
 A board that was saved before the limits, and is far over them, may not open, even for its musician. It keeps everything, and there's no way to shrink it from the board.
 
 ## Starting it

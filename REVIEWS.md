@@ -1,5 +1,7 @@
 # Reviews
 
+Since these reviews, both bugs have been fixed, and so have questions 1, 5 and 6. The owner has settled questions 2 and 3, with no change.
+
 ## 8 January 2027, a second look
 
 **Two bugs found.** The second is only cosmetic. The six questions in the review below are still open.
