@@ -228,7 +228,9 @@ fn remove_listed(edit db: State, musician_id: Text, listed: Map<Text, Passage>) 
   }
 
   claim if succeeds {
-    (every id, _ in listed { db.saved_passage(id) is none })
+    (every id, it in listed {
+      db.saved_passage(id) is none and not it.progress.stage.is_claimed()
+    })
       and db.erases_only_unused_since(old db)
       and (not (old db).events_have_passages() or db.events_have_passages())
   }
