@@ -60,7 +60,7 @@ The proofs say what's true when a call finishes, and not that it will finish. Th
 - A page of a passage's history has at most 100 moves.
 - A passage is needed when she'd reach the first of its bars that she hasn't learned, unless its piece is for later.
 - A passage comes with its saved promise, and just the moves that this person may make.
-- A passage's starting date, which its due dates count from, follows the rule in NOTES.md, in her zone, so it's never from before she last took the piece up. That rule also uses the saved times of adding a piece and of proofreading a passage, and it isn't proved that the right ones are saved.
+- A passage's starting date, which its due dates count from, follows the rule in NOTES.md, in her zone, so it's never from before the saved time of taking the piece up. That rule also uses the saved times of adding a piece and of proofreading a passage, and it isn't proved that the right ones are saved.
 - Each board that someone can see, and no other, comes with her calendar and the server's date in her zone.
 - A passage is marked "can't sign in" for her just when its holder is on the list of disabled accounts, and never for a volunteer. Keeping that list is only checked and tested.
 - A volunteer's list of boards to leave has every musician whom they help, and is made without listing any board's pieces or passages.
