@@ -10,11 +10,11 @@ A work board that keeps proofread braille music arriving ahead of a blind musici
 
 She enters pieces, passages and her pace, and records a day's bars with one press. Volunteers join by her link, claim the passages that she'll need soonest, do the work elsewhere and mark it delivered. A proofreader can send a passage back, and she can report a problem in one. Each delivery is emailed to whoever is next. She can split a passage that's waiting for a transcriber, so that two volunteers can share it.
 
-Under Calendar she sets her time zone, her practice days and the days allowed for proofreading, which give each step a due date. A passage's holder can promise a date. Her board lists what's running late, and she's emailed when a promise is late or has passed. [NOTES.md](NOTES.md) has the rules and any open question.
+Under Calendar she sets her time zone, her practice days and the days allowed for proofreading, which give each step a due date. A passage's holder can promise a date. Her board lists what's running late, and she's emailed when a promise is late or has passed. [NOTES.md](NOTES.md) has the rules.
 
 ## Limits
 
-A board can have up to 500 pieces and 10,000 passages in all, counting those that are learned or for later, and a piece up to 200 passages. An addition that would pass a limit adds nothing, and a split counts as adding one passage. There's no limit on accounts or on moves, and anyone may join, so a script can still fill the server.
+A piece has up to 9,999 bars, and a pace is a whole number from 1 to 999 bars a day. A board can have up to 500 pieces and 10,000 passages in all, counting those that are learned or for later, and a piece up to 200 passages. An addition that would pass a limit adds nothing, and a split counts as adding one passage. There's no limit on accounts or on moves, and anyone may join, so a script can still fill the server.
 
 Someone who helps on dozens of full boards, or on a huge one from before the limits, may have too much work to send. Their work screen then says so, and still has Leave for each board. Their own board isn't affected.
 
@@ -22,7 +22,9 @@ The same bars can be split up to 200 times. After that, a split is refused and c
 
 Someone who holds thousands of passages that have each been split about 200 times may have too much to release at once. They can't leave, or be removed, until some of those claims are released.
 
-A board that was saved before the limits, and is far over them, may not open, even for its musician. It keeps everything, and there's no way to shrink it from the board.
+A board that was saved before the limits, and is far over them, may not open, even for its musician. It keeps everything, and there's no way to shrink it from the board. One that does open is only refused more of what it has too many of.
+
+The question before she removes a part says that its history will go too, but the moves from before the split stay while another part remains. Removing a piece with a huge history is slow, and took 2 seconds for 190,000 moves.
 
 ## Starting it
 
@@ -114,7 +116,7 @@ The rest is tested:
 - Races, old screens, lost replies and crashes. Each race is tried in only six to ten orders.
 - That her board still opens after 40,000 moves on one passage, that 10,000 promises can pass at once, and that a volunteer can leave a board of 400,000 passages from before the limits. Those are the scripts in slow/, which `stet test` doesn't run.
 
-Nobody has tried the page with a real screen reader yet. [REVIEWS.md](REVIEWS.md) says what the last review tried.
+Nobody has tried the page with a real screen reader yet.
 
 ## The code
 
