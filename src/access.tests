@@ -3,15 +3,17 @@ import server/access_test { Customer }
 import server/scenarios { TestClient, anonymous }
 import server/two_worlds
 import ../share/calendar { Calendar, first_calendar, Weekday }
-import ./account { joined, signed_in }
-import ./boards { musician }
+import ./boards
+import ./calendars
+import ./helpers {
+  add_passages, add_piece, Cast, code_of, enlist, invited, joined, musician, removal_of,
+  set_calendar, set_up, signed_in, split_at, volunteer,
+}
 import ./main { play }
-import ./passages { add_passages, split_at }
-import ./people { invited }
-import ./pieces { add_piece, Details, removal_of }
-import ./team { code_of, enlist, volunteer }
-import ./work { Cast, set_up }
-import ./calendars { set_calendar }
+import ./passages
+import ./people
+import ./pieces { Details }
+import ./team
 
 // This fails if a user can see or change what's another's, or use what's only for staff. It finds
 // each export by itself.

@@ -1,19 +1,11 @@
 import test_server { every_time }
 import test_tabs { css }
-import server/scenarios { TestClient, becomes_true, wait }
-import ./account { joined }
+import server/scenarios { becomes_true, wait }
+import ./helpers { enlist, joined, musician, set_up, set_up_friday }
 import ./main { play }
-import ./team { enlist }
-import ./work { set_up, set_up_friday }
+import ./team
 
 with scenarios
-
-// Someone who has joined and started a board.
-pub fn musician(name: Str) -> TestClient {
-  client = joined(name)
-  client.send(Server.boards.start())
-  client
-}
 
 test "a newcomer starts a board, which is nobody else's" with test_tabs {
   play(() => {

@@ -1,29 +1,18 @@
 import calls { Edit }
-import test_tabs { BrowserTab, css, open_blank_tab, role }
-import server/scenarios { TestClient, kill, start, wait }
+import test_tabs { css, open_blank_tab, role }
+import server/scenarios { kill, start, wait }
 import ../share/calendar { first_calendar, Weekday }
-import ./account { sign_in_by_form, signed_in }
-import ./boards { musician }
+import ./boards
+import ./helpers {
+  add_passages, add_piece, arrival, calendar_of, Cast, due_dates, enlist, go_to, musician,
+  running_late, set_calendar, set_up, set_up_friday, set_zone, sign_in_by_form, signed_in, weekdays,
+}
 import ./main { play }
-import ./passages { add_passages }
-import ./pieces { add_piece, Details }
-import ./reports { arrival, running_late }
-import ./team { enlist }
-import ./work { Cast, go_to, set_up, set_up_friday }
+import ./passages
+import ./pieces { Details }
+import ./team
 
 with scenarios
-
-pub const weekdays: List<Weekday> = [:monday, :tuesday, :wednesday, :thursday, :friday]
-
-fn calendar_of(owner: TestClient) -> Calendar { owner.send(Server.calendars.mine()).calendar }
-
-pub fn set_calendar(owner: TestClient, calendar: Calendar) {
-  _ = owner.send(Server.calendars.update(Edit.of(calendar_of(owner), calendar)))
-}
-
-pub fn set_zone(owner: TestClient, zone: Str) {
-  set_calendar(owner, Calendar { ..calendar_of(owner), zone })
-}
 
 test "she sets her calendar, and keeps it when she replaces her link" with test_tabs {
   play(() => {
@@ -110,12 +99,6 @@ test "neither a volunteer nor an admin can change her calendar" {
 }
 
 // ## Due dates
-
-// Those on a piece's screen, once it has caught up. A proofread passage has none.
-pub fn due_dates(tab: BrowserTab) -> List<Text> {
-  wait(3s)
-  tab.texts(css(".passage .need"))
-}
 
 test "due dates follow her pace and her practice days, and her headline doesn't" with test_tabs {
   play(() => {

@@ -1,13 +1,11 @@
 import calls { Seen }
 import test_tabs { css }
 import server/scenarios { kill, start }
-import ./main { play }
-import ./passages { split_at }
-import ./pieces { removal_of }
-import ./team { volunteer }
-import ./work { Cast, set_up }
 import ../share/stages { Move }
 import ./boards
+import ./helpers { Cast, removal_of, set_up, split_at, volunteer }
+import ./main { play }
+import ./passages
 
 with scenarios
 

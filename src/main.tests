@@ -1,9 +1,8 @@
 // Scenes run the real main on a simulated network, disk and clock.
 import server/rules
 import server/scenarios { kill, start }
-import ./account { joined }  // so that stet eval has it
-import ./team { set_disabled }
-import ./work { set_up }
+import ./helpers { joined, set_disabled, set_up }  // `joined` is for stet eval.
+import ./team
 
 // Starts the server and runs a scene.
 pub fn play(scene: fn()) { scenarios.run(main, settings: scene_settings(), scene) }

@@ -1,28 +1,16 @@
 import tasks
 import test_tabs
-import server/scenarios { Checkpoint, checkpoint, kill, last_as_reply, set_peer, start, wait }
-import ./account { signed_in }
+import server/scenarios { checkpoint, kill, last_as_reply, set_peer, start, wait }
 import ./boards
+import ./helpers {
+  add_passages, add_piece, code_of, mail_to, quiet_moment, removal, set_disabled, set_up, signed_in,
+  volunteer,
+}
 import ./main { play }
-import ./passages { add_passages }
 import ./people
-import ./pieces { add_piece }
-import ./team { code_of, set_disabled, volunteer }
-import ./work { set_up }
+import ./team
 
 with scenarios
-
-// The first line of each mail to this person, at their address as they typed it.
-pub fn mail_to(name: Str, since: Checkpoint) -> List<Text> {
-  wait(20s)
-  sent = since.outgoing_calls("MAIL {name}@example.com")
-  List.filled_by(sent.size, i => Text(last_as_reply(sent[..i + 1]).body.lines()[0]))
-}
-
-pub fn quiet_moment() -> Checkpoint {
-  wait(20s)
-  checkpoint()
-}
 
 test "she hears who asks to help, and they hear when she lets them in" {
   play(() => {
@@ -153,9 +141,6 @@ test "a passage that's sent back goes to everyone else if its transcriber can't 
     expect since.places_reached("Their note: See bar 3.").size == told.size
   })
 }
-
-pub const removal =
-  "Clara has removed you from their board. Any passages that you held have been released."
 
 test "a volunteer whom she removes gets one email, which names no piece or passage" {
   play(() => {

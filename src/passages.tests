@@ -4,20 +4,16 @@ import test_tabs { BrowserTab, css }
 import server/scenarios { TestClient, becomes_true, kill, start, wait }
 import ../share/bars { span }
 import ../share/stages { Move }
-import ./account { signed_in }
-import ./boards { musician }
-import ./calendars { due_dates }
+import ./boards
+import ./helpers {
+  add_passages, add_piece, Cast, due_dates, mail_to, musician, piece_has_changed, quiet_moment,
+  set_up, set_up_friday, signed_in, split_at, split_of, volunteer,
+}
 import ./main { play }
-import ./notices { mail_to, quiet_moment }
-import ./pieces { add_piece, Details, piece_has_changed }
-import ./team { volunteer }
-import ./work { Cast, set_up, set_up_friday }
+import ./pieces { Details }
+import ./work
 
 with scenarios
-
-pub fn add_passages(owner: TestClient, piece_id: Str, first: Int, last: Int, size: Int = 8) {
-  _ = owner.send(Server.passages.add(piece_id, first, last, size))
-}
 
 test "she adds passages out of order, splits the rest, and removes one" with test_tabs {
   play(() => {
@@ -140,15 +136,6 @@ test "her board takes 10,000 passages, and an addition that would pass that adds
 }
 
 // ## Splitting
-
-// The call that splits the passage which has the bar `within`.
-pub fn split_of(cast: Cast, within: Int, at: Int) -> calls.ExportCall<(Span, Span)> {
-  seen = cast.passage(within)
-  Server.passages.split(seen.id, Seen.of(seen.revision), at)
-}
-
-// Clara splits the passage that has this bar, so that the second part starts there.
-pub fn split_at(cast: Cast, bar: Int) { _ = cast.clara.send(split_of(cast, bar, at: bar)) }
 
 fn first_bars(cast: Cast) -> List<Int> {
   cast.clara.send(Server.boards.piece(cast.piece_id)).passages.map(it => Int(it.bars.first))

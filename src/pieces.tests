@@ -2,25 +2,15 @@ import tasks
 import test_tabs { css }
 import server/backend { fake_user }
 import server/saved_state { fake_tx }
-import server/scenarios { TestClient, wait }
-import ./account { joined }
-import ./boards { musician }
+import server/scenarios { wait }
+import ./boards
+import ./helpers {
+  add_passages, add_piece, Cast, joined, musician, piece_has_changed, removal_of, set_up,
+}
 import ./main { play }
-import ./passages { add_passages }
 import ./state { board_of }
-import ./work { Cast, set_up }
 
 with scenarios
-
-pub fn add_piece(owner: TestClient, title: Str, bar_count: Int, pace: Int, place: Int = 0) -> Text {
-  owner.send(Server.pieces.add(Details { title, bar_count, pace }, place))
-}
-
-// The call that her page would make if she pressed Remove now.
-pub fn removal_of(owner: TestClient, id: Str) -> calls.ExportCall<()> {
-  details = owner.send(Server.pieces.to_edit(id))
-  Server.pieces.remove(id, Seen.of(details), Seen.of(owner.send(Server.pieces.contents(id))))
-}
 
 test "she adds a piece, changes its pace, records her place and removes it" with test_tabs {
   play(() => {
@@ -145,9 +135,6 @@ test "a board that's already over one limit is only refused more of that kind" {
       and e.message.contains("10,000 passages")
   }
 }
-
-pub const piece_has_changed =
-  "That piece has changed, so it hasn't been removed. Please look at it again."
 
 test "a piece isn't removed if work arrives while she's confirming" with test_tabs {
   is_same_piece = each(true, false)

@@ -1,13 +1,11 @@
 import tasks
 import test_tabs
-import server/scenarios { Checkpoint, checkpoint, kill, move_clock, start, wait }
-import ./calendars { set_zone }
+import server/scenarios { Checkpoint, kill, move_clock, start, wait }
+import ./helpers {
+  Cast, go_to, mail_to, quiet_moment, running_late, set_disabled, set_up_friday, set_zone,
+}
 import ./main { play }
-import ./notices { mail_to, quiet_moment }
 import ./pieces { Details }
-import ./reports { running_late }
-import ./team { set_disabled }
-import ./work { Cast, go_to, set_up_friday }
 
 with scenarios
 

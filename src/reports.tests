@@ -3,14 +3,13 @@ import calls { Edit, Seen }
 import test_tabs { BrowserTab, css }
 import server/scenarios { becomes_true, move_clock, wait }
 import ../share/calendar { Calendar, first_calendar }
-import ./account { joined, signed_in }
-import ./boards { musician }
-import ./calendars { due_dates, set_calendar, set_zone, weekdays }
+import ./helpers {
+  add_passages, add_piece, arrival, Cast, code_of, due_dates, enlist, go_to, joined, musician,
+  running_late, set_calendar, set_disabled, set_up, set_up_friday, set_zone, signed_in, weekdays,
+}
 import ./main { play }
-import ./passages { add_passages }
-import ./pieces { add_piece }
-import ./team { code_of, enlist, set_disabled }
-import ./work { Cast, go_to, set_up, set_up_friday }
+import ./passages
+import ./team
 
 with scenarios
 
@@ -394,17 +393,6 @@ test "a gap's date counts from when her next bar was proofread, and not claimed"
 }
 
 // ## Whether it will arrive in time
-
-// These two wait for her screen to catch up.
-pub fn arrival(tab: BrowserTab) -> Text {
-  wait(3s)
-  tab.texts(css(".arrival")).join("")
-}
-
-pub fn running_late(tab: BrowserTab) -> List<Text> {
-  wait(3s)
-  tab.texts(css(".running-late a"))
-}
 
 test "she's told whether the promise for her first stop is in time, late or past" with test_tabs {
   play(() => {

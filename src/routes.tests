@@ -8,16 +8,14 @@ import server/scenarios { Checkpoint, TestClient, checkpoint, kill, start, wait 
 import ../share/bars { span, Span }
 import ../share/calendar { Calendar, january, PracticeDays }
 import ../share/stages { Move, Stage }
-import ./account { signed_in }
 import ./boards
-import ./calendars { set_calendar }
+import ./helpers {
+  add_piece, arrival, Cast, enlist, go_to, piece_has_changed, removal, running_late, set_calendar,
+  set_disabled, set_up, signed_in, split_of, volunteer,
+}
 import ./main { play }
-import ./notices { removal }
-import ./passages { split_of }
-import ./pieces { add_piece, Details, piece_has_changed }
+import ./pieces { Details }
 import ./reports { PieceReport }
-import ./team { enlist, set_disabled, volunteer }
-import ./work { Cast, go_to, set_up }
 
 table Person | title: Str {
   clara      | "Clara"

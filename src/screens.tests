@@ -1,15 +1,14 @@
 // What has to hold on every screen. These find the screens by following the links, so they also
 // cover any that's added later.
 import test_tabs { BrowserTab, css }
-import server/scenarios { TestClient }
+import server/scenarios
 import ../share/stages { Move }
-import ./account { signed_in }
-import ./boards { musician }
+import ./helpers {
+  add_passages, add_piece, Cast, code_of, enlist, go_to, musician, set_disabled, set_up_friday,
+  signed_in, split_at, volunteer,
+}
 import ./main { play }
-import ./passages { add_passages, split_at }
-import ./pieces { add_piece, Details }
-import ./team { code_of, enlist, set_disabled, volunteer }
-import ./work { Cast, go_to, set_up_friday }
+import ./pieces { Details }
 
 with scenarios
 

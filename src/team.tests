@@ -1,32 +1,17 @@
 import calls { Edit, Seen }
 import test_tabs { css, open_tab }
-import server/scenarios { TestClient, becomes_true, wait }
+import server/scenarios { becomes_true, wait }
 import ../share/stages { Move }
-import ./account { join_by_form, joined, signed_in }
-import ./boards { musician }
+import ./boards
+import ./helpers {
+  add_passages, add_piece, code_of, enlist, join_by_form, joined, musician, removal_of,
+  set_disabled, set_up, signed_in, volunteer,
+}
 import ./main { play }
-import ./passages { add_passages }
-import ./people
-import ./pieces { add_piece, Details, removal_of }
-import ./work { set_up }
+import ./passages
+import ./pieces { Details }
 
 with scenarios
-
-pub fn code_of(owner: TestClient) -> Text { owner.send(Server.team.mine()).invitation_code }
-
-// Puts someone on the owner's board, and returns their id.
-pub fn enlist(owner: TestClient, person: TestClient) -> Text {
-  person.send(Server.team.ask(code_of(owner), ""))
-  id = copy owner.send(Server.team.mine()).asking[0].id
-  owner.send(Server.team.let_in(id))
-  id
-}
-
-pub fn volunteer(owner: TestClient, name: Str) -> TestClient {
-  person = joined(name)
-  _ = enlist(owner, person)
-  person
-}
 
 test "a visitor follows her link, joins, asks, is let in, and later leaves" with test_tabs {
   play(() => {
@@ -103,14 +88,6 @@ test "she declines someone and replaces her link, so they can't ask again" with 
     expect mal.send(asking) fails e and e.message.contains("Ask the musician for a new one.")
     expect clara.send(Server.team.mine()).asking.is_empty()
   })
-}
-
-// The admin disables or enables the account that has this name.
-pub fn set_disabled(name: Str, is_disabled: Bool) {
-  admin = signed_in("admin")
-  person =
-    admin.send(Server.people.list()).first_where(it => it.name == name) else panic("no such name")
-  admin.send(Server.people.set_disabled(person.id, is_disabled))
 }
 
 test "she's told that a volunteer can't sign in, and what he holds, until he's enabled"

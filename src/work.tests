@@ -1,82 +1,18 @@
-import calls { Edit }
 import tasks
 import test_tabs { BrowserTab, css }
-import server/scenarios { TestClient, becomes_true, checkpoint, kill, move_clock, start, wait }
+import server/scenarios { TestClient, becomes_true, kill, start, wait }
 import ../share/calendar { january }
-import ./account { joined }
-import ./boards { musician }
+import ./boards
+import ./helpers {
+  add_passages, add_piece, Cast, enlist, go_to, joined, musician, removal_of, set_up, set_up_friday,
+  volunteer,
+}
 import ./main { play }
-import ./passages { add_passages }
-import ./pieces { add_piece, Details, removal_of }
+import ./passages
 import ./reports { PassageReport }
-import ./team { enlist, volunteer }
+import ./team
 
 with scenarios
-
-// Clara's nocturne, and her two volunteers.
-pub data Cast { clara: TestClient, ann: TestClient, bo: TestClient, piece_id: Text }
-
-// The nocturne has 34 bars in passages of 8, and she learns 4 bars a day.
-pub fn set_up() -> Cast {
-  clara = musician("Clara")
-  piece_id = add_piece(clara, "Nocturne", 34, pace: 4)
-  add_passages(clara, piece_id, 1, 34)
-  Cast { clara, ann: volunteer(clara, "Ann"), bo: volunteer(clara, "Bo"), piece_id }
-}
-
-// Scenes begin in March. This sets the server's clock to an hour, in UTC, of a day in January 2027.
-pub fn go_to(day: Int, hour: Int = 12) {
-  move_clock(january(day).start_of_day() + 1h * hour - Moment.epoch() - 1ms * checkpoint().at)
-  wait(3s)
-}
-
-// It's noon on Friday 8 January. She recorded place 0 today, and bars 1 to 8 were proofread today.
-pub fn set_up_friday() -> Cast {
-  go_to(8)
-  cast = set_up()
-  cast.finish(1)
-  cast
-}
-
-pub fn Cast.record_place(self, place: Int) {
-  was = @clara.send(Server.boards.piece(@piece_id)).place
-  _ = @clara.send(Server.pieces.set_place(@piece_id, Edit.of(was, place)))
-}
-
-pub fn Cast.edit_piece(self, change: fn(Details) -> Details) {
-  was = @clara.send(Server.pieces.to_edit(@piece_id))
-  _ = @clara.send(Server.pieces.update(@piece_id, Edit.of(was, change(was))))
-}
-
-// The passage that has this bar.
-pub fn Cast.passage(self, bar: Int) -> PassageReport {
-  listed = @clara.send(Server.boards.piece(@piece_id)).passages
-  listed.first_where(it => it.bars.has(bar)) else panic("no passage has that bar")
-}
-
-pub fn Cast.call(self, move: Move, bar: Int, note: Str = "") -> calls.ExportCall<()> {
-  seen = @passage(bar)
-  Server.work.make_move(seen.id, Seen.of(seen.revision), move, note)
-}
-
-// The day is counted from 1 January 2027.
-pub fn Cast.promise(self, bar: Int, day: Int, note: Str = "") -> calls.ExportCall<()> {
-  seen = @passage(bar)
-  Server.work.make_move(seen.id, Seen.of(seen.revision), :promise, note, january(day))
-}
-
-// Ann transcribes the passage that has this bar.
-pub fn Cast.transcribe(self, bar: Int) {
-  @ann.send(@call(:claim_transcription, bar))
-  @ann.send(@call(:deliver_transcription, bar))
-}
-
-// Ann transcribes it, and Bo proofreads it.
-pub fn Cast.finish(self, bar: Int) {
-  @transcribe(bar)
-  @bo.send(@call(:claim_proofreading, bar))
-  @bo.send(@call(:deliver_proofreading, bar))
-}
 
 fn first_status(tab: BrowserTab) -> Text { tab.texts(css(".passage .stage"))[0] }
 
