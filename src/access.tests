@@ -6,8 +6,8 @@ import ../share/calendar { Calendar, first_calendar, Weekday }
 import ./boards
 import ./calendars
 import ./helpers {
-  add_passages, add_piece, Cast, code_of, enlist, invited, joined, musician, removal_of,
-  set_calendar, set_up, signed_in, split_at, volunteer,
+  add_passages, add_piece, Cast, code_of, enlist, invited, joined, musician, piece_removal,
+  set_calendar, set_up, signed_in, volunteer,
 }
 import ./main { play }
 import ./passages
@@ -115,7 +115,7 @@ test "her volunteers can't tell that one of them is disabled" with scenarios {
   two_worlds.run(play, except: ["POST /_calls/account/sign_in"], worlds => {
     (cast, admin, (cy, cy_id)) = (set_up(), signed_in("admin"), invited("cy"))
     _ = enlist(cast.clara, cy)
-    cast.clara.send(Server.team.dismiss(cast.clara.send(Server.team.mine()).volunteers[1].id))
+    cast.dismiss("Bo")
 
     // Cy has promised one passage, and is the only one who could proofread another.
     cast.transcribe(1)
@@ -159,12 +159,12 @@ fn set_up_users(name: Str) -> Customer {
   dismissed = joined("gone-{name}")
   (dismissed_id, _) = (enlist(user, dismissed), enlist(user, leaver))
   make_every_move(cast, "A note for {name}")
-  split_at(cast, 21)
-  cast.bo.send(Server.team.leave(user.send(Server.boards.piece(piece_id)).musician_id))
+  cast.split_at(21)
+  cast.leave(cast.bo)
   cast.bo.send(Server.team.ask(code_of(user), "I'd like to help {name} again."))
   _ = (cast.ann.send(Server.boards.helped()), cast.bo.send(Server.boards.my_parts()))
   _ = cast.ann.send(Server.boards.my_musicians())
-  user.send(removal_of(user, add_piece(user, "A waltz for {name}", 8, pace: 2)))
+  user.send(piece_removal(user, add_piece(user, "A waltz for {name}", 8, pace: 2)))
   Customer {
     people: [copy user, copy cast.ann, copy cast.bo],
     staff: [copy admin, copy clerk],  // They may see every user's data.

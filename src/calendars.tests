@@ -8,7 +8,6 @@ import ./helpers {
   running_late, set_calendar, set_up, set_up_friday, set_zone, sign_in_by_form, signed_in, weekdays,
 }
 import ./main { play }
-import ./passages
 import ./pieces { Details }
 import ./team
 
@@ -160,7 +159,7 @@ test "she can't begin at a bar that's in no passage, or that she has reported" w
     if each(true, false) {
       cast.clara.send(cast.call(:reopen, 1, note: "A beat is missing."))
     } else {
-      cast.clara.send(Server.passages.remove(cast.passage(1).id, calls.Seen.of(4)))
+      cast.remove_passage(1)
     }
 
     go_to(15)

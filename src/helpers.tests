@@ -79,20 +79,19 @@ pub fn invited(name: Str, role: Role = :member) -> (TestClient, Text) {
   (admin, since) = (signed_in("admin"), checkpoint())
   admin.send(Server.people.invite(name, "{name}@example.com", role))
   anonymous().send(Server.reset.set_password(mailed_code(name, since), "a-password"))
-  (signed_in(name), id_of(admin, name))
+  (signed_in(name), account_id(admin, name))
 }
 
-pub fn id_of(staff: TestClient, name: Str) -> Text {
+pub fn account_id(staff: TestClient, name: Str) -> Text {
   everyone = staff.send(Server.people.list())
-  copy (everyone.first_where(it => it.email == "{name}@example.com") else panic("not listed")).id
+  found = everyone.first_where(it => it.email.equals_no_case_ascii("{name}@example.com"))
+  found?.id else panic("not listed")
 }
 
 // The admin disables or enables the account that has this name.
 pub fn set_disabled(name: Str, is_disabled: Bool) {
   admin = signed_in("admin")
-  person =
-    admin.send(Server.people.list()).first_where(it => it.name == name) else panic("no such name")
-  admin.send(Server.people.set_disabled(person.id, is_disabled))
+  admin.send(Server.people.set_disabled(account_id(admin, name), is_disabled))
 }
 
 // ## A board and its team
@@ -131,7 +130,7 @@ pub fn add_passages(owner: TestClient, piece_id: Str, first: Int, last: Int, siz
 }
 
 // The call that her page would make if she pressed Remove now.
-pub fn removal_of(owner: TestClient, id: Str) -> calls.ExportCall<()> {
+pub fn piece_removal(owner: TestClient, id: Str) -> calls.ExportCall<()> {
   details = owner.send(Server.pieces.to_edit(id))
   Server.pieces.remove(id, Seen.of(details), Seen.of(owner.send(Server.pieces.contents(id))))
 }
@@ -180,6 +179,18 @@ pub fn set_up_friday() -> Cast {
   cast
 }
 
+// The account id of the volunteer who has this name.
+pub fn Cast.id_of(self, name: Str) -> Text {
+  volunteers = @clara.send(Server.team.mine()).volunteers
+  volunteers.first_where(it => it.name == name)?.id else panic("no volunteer has that name")
+}
+
+pub fn Cast.dismiss(self, name: Str) { @clara.send(Server.team.dismiss(@id_of(name))) }
+
+pub fn Cast.leave(self, person: TestClient) {
+  person.send(Server.team.leave(person.send(Server.boards.piece(@piece_id)).musician_id))
+}
+
 pub fn Cast.record_place(self, place: Int) {
   was = @clara.send(Server.boards.piece(@piece_id)).place
   _ = @clara.send(Server.pieces.set_place(@piece_id, Edit.of(was, place)))
@@ -220,18 +231,29 @@ pub fn Cast.finish(self, bar: Int) {
   @bo.send(@call(:deliver_proofreading, bar))
 }
 
+// The call that removes the passage which has this bar.
+pub fn Cast.passage_removal(self, bar: Int) -> calls.ExportCall<()> {
+  seen = @passage(bar)
+  Server.passages.remove(seen.id, Seen.of(seen.revision))
+}
+
+pub fn Cast.remove_passage(self, bar: Int) { @clara.send(@passage_removal(bar)) }
+
 // The call that splits the passage which has the bar `within`.
-pub fn split_of(cast: Cast, within: Int, at: Int) -> calls.ExportCall<(Span, Span)> {
-  seen = cast.passage(within)
+pub fn Cast.split_of(self, within: Int, at: Int) -> calls.ExportCall<(Span, Span)> {
+  seen = @passage(within)
   Server.passages.split(seen.id, Seen.of(seen.revision), at)
 }
 
-// Clara splits the passage that has this bar, so that the second part starts there.
-pub fn split_at(cast: Cast, bar: Int) { _ = cast.clara.send(split_of(cast, bar, at: bar)) }
+// Splits the passage that has this bar, so that the second part starts there.
+pub fn Cast.split_at(self, bar: Int) { _ = @clara.send(@split_of(bar, at: bar)) }
 
 // ## What a screen says
 
-// These two wait for her screen to catch up.
+// The sentences at the top of a board, as they are at this moment.
+pub fn forecast(tab: BrowserTab) -> List<Text> { tab.texts(css(".forecast hgroup > *")) }
+
+// The next three wait for the screen to catch up.
 pub fn arrival(tab: BrowserTab) -> Text {
   wait(3s)
   tab.texts(css(".arrival")).join("")
@@ -242,7 +264,7 @@ pub fn running_late(tab: BrowserTab) -> List<Text> {
   tab.texts(css(".running-late a"))
 }
 
-// Those on a piece's screen, once it has caught up. A proofread passage has none.
+// Those on a piece's screen. A proofread passage has none.
 pub fn due_dates(tab: BrowserTab) -> List<Text> {
   wait(3s)
   tab.texts(css(".passage .need"))
@@ -262,5 +284,5 @@ pub fn quiet_moment() -> Checkpoint {
   checkpoint()
 }
 
-pub const removal =
+pub const dismissal_mail =
   "Clara has removed you from their board. Any passages that you held have been released."

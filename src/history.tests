@@ -1,11 +1,9 @@
-import calls { Seen }
 import test_tabs { css }
 import server/scenarios { kill, start }
 import ../share/stages { Move }
 import ./boards
-import ./helpers { Cast, removal_of, set_up, split_at, volunteer }
+import ./helpers { Cast, piece_removal, set_up, volunteer }
 import ./main { play }
-import ./passages
 
 with scenarios
 
@@ -60,8 +58,7 @@ test "the news has the latest six moves, and none from a passage that was remove
   play(() => {
     cast = set_up()
     for bar in [1, 9, 17] { cast.finish(bar) }
-    removed = cast.passage(9)
-    cast.clara.send(Server.passages.remove(removed.id, Seen.of(removed.revision)))
+    cast.remove_passage(9)
     expect cast.clara.open_tab("/").texts(css(".entry p")) == [
       "Bo finished proofreading bars 17 to 24 of Nocturne.",
       "Bo claimed bars 17 to 24 of Nocturne to proofread.",
@@ -110,11 +107,6 @@ fn send_back(cast: Cast, bar: Int) {
   cast.bo.send(cast.call(:send_back, bar, note: "Bar 7 lacks an octave mark."))
 }
 
-fn remove_passage(cast: Cast, bar: Int) {
-  seen = cast.passage(bar)
-  cast.clara.send(Server.passages.remove(seen.id, Seen.of(seen.revision)))
-}
-
 fn news_names(cast: Cast) -> List<Text> {
   board = cast.clara.send(Server.boards.mine()) else panic("she has a board")
   board.news.map(it => it.passage_name)
@@ -125,7 +117,7 @@ test "whoever transcribed the whole can't proofread any part of it" {
     cast = set_up()
     cy = volunteer(cast.clara, "Cy")
     send_back(cast, 1)
-    for bar in [5, 7] { split_at(cast, bar) }
+    for bar in [5, 7] { cast.split_at(bar) }
     for bar in [1, 5, 7] {
       cy.send(cast.call(:claim_transcription, bar))
       cy.send(cast.call(:deliver_transcription, bar))
@@ -142,7 +134,7 @@ test "a split leaves the news as it was, and its links lead to a part" with test
     send_back(cast, 1)
     tab = cast.clara.open_tab("/")
     before = tab.texts(css(".entry p"))
-    split_at(cast, 5)
+    cast.split_at(5)
     kill()
     start([])
     tab.reload()
@@ -158,24 +150,24 @@ test "a whole's history is erased with the last of its parts, and no sooner" {
     for bar in [1, 5] {
       cast.ann.send(cast.call(:claim_transcription, bar))
       cast.ann.send(cast.call(:release, bar))
-      split_at(cast, if bar == 1 { 5 } else { 7 })
+      cast.split_at(if bar == 1 { 5 } else { 7 })
     }
 
     (older, newer) = (Text("bars 1 to 8 of Nocturne"), Text("bars 5 to 8 of Nocturne"))
-    remove_passage(cast, 5)
+    cast.remove_passage(5)
     expect news_names(cast) == [newer, newer, older, older]
     match each("the first part", "the last part", "the piece") {
       "the first part" => {
-        remove_passage(cast, 1)
+        cast.remove_passage(1)
         expect news_names(cast) == [newer, newer, older, older]
-        remove_passage(cast, 7)
+        cast.remove_passage(7)
       }
       "the last part" => {
-        remove_passage(cast, 7)
+        cast.remove_passage(7)
         expect news_names(cast) == [older, older]
-        remove_passage(cast, 1)
+        cast.remove_passage(1)
       }
-      else => cast.clara.send(removal_of(cast.clara, cast.piece_id))
+      else => cast.clara.send(piece_removal(cast.clara, cast.piece_id))
     }
 
     expect news_names(cast) == []
@@ -187,9 +179,9 @@ test "each part shows the whole's moves before its own, and its note until it ha
   play(() => {
     cast = set_up()
     send_back(cast, 1)
-    split_at(cast, 5)
+    cast.split_at(5)
     for move in [Move.claim_transcription, :release] { cast.bo.send(cast.call(move, 5)) }
-    split_at(cast, 7)
+    cast.split_at(7)
     cast.ann.send(cast.call(:claim_transcription, 1))
     cast.ann.send(cast.call(:deliver_transcription, 1, note: "These were fine."))
     cast.ann.send(cast.call(:claim_transcription, 7))
@@ -219,7 +211,7 @@ test "a part's pages have each move once, wherever its splits fall among them" {
     cast = set_up()
     var notes = List<Text>()
     for generation, count in move_counts {
-      if generation > 0 { split_at(cast, 1 + generation) }
+      if generation > 0 { cast.split_at(1 + generation) }
       for i in 0..count {
         note = "Move {notes.size}."
         cast.ann.send(cast.call(if i % 2 == 0 { :claim_transcription } else { :release }, 8, note))

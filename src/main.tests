@@ -39,11 +39,12 @@ fn main_after_older_release() -> u8 {
 test "her board knows of an account that an older release disabled or enabled" with scenarios {
   was_disabled = each(false, true)
   scenarios.run(main_after_older_release, settings: scene_settings(), () => {
-    clara = set_up().clara
-    bo_id = copy clara.send(Server.team.mine()).volunteers[1].id
+    cast = set_up()
+    bo_id = cast.id_of("Bo")
     if was_disabled { set_disabled("Bo", true) }
     kill()
     start(["SWITCHED_ID={bo_id}"])
-    expect clara.send(Server.team.mine()).disabled_ids == (if was_disabled { [] } else { [bo_id] })
+    expect cast.clara.send(Server.team.mine()).disabled_ids
+      == (if was_disabled { [] } else { [bo_id] })
   })
 }

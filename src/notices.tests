@@ -1,13 +1,11 @@
 import tasks
 import test_tabs
 import server/scenarios { checkpoint, kill, last_as_reply, set_peer, start, wait }
-import ./boards
 import ./helpers {
-  add_passages, add_piece, code_of, mail_to, quiet_moment, removal, set_disabled, set_up, signed_in,
+  add_passages, add_piece, code_of, dismissal_mail, mail_to, quiet_moment, set_disabled, set_up,
   volunteer,
 }
 import ./main { play }
-import ./people
 import ./team
 
 with scenarios
@@ -54,7 +52,7 @@ test "she hears of each passage that a volunteer gives up by leaving" {
     cast.bo.send(cast.call(:claim_proofreading, 1))
     cast.bo.send(cast.call(:claim_transcription, 9))
     since = quiet_moment()
-    cast.bo.send(Server.team.leave(cast.bo.send(Server.boards.piece(cast.piece_id)).musician_id))
+    cast.leave(cast.bo)
     expect mail_to("Clara", since).sorted() == [
       "Bo released the claim on bars 1 to 8 of Nocturne.",
       "Bo released the claim on bars 9 to 16 of Nocturne.",
@@ -69,27 +67,23 @@ test "no move is mailed to someone who has turned it off, or has been removed" w
     cast.bo.open_tab("/account").click("Email me when something needs my attention")
     since = quiet_moment()
     cast.transcribe(1)
-    cast.clara.send(Server.team.dismiss(cast.clara.send(Server.team.mine()).volunteers[0].id))
+    cast.dismiss("Ann")
     cast.bo.send(cast.call(:claim_proofreading, 1))
     cast.bo.send(cast.call(:send_back, 1, note: "See bar 3."))
-    expect mail_to("Ann", since) == [removal] and mail_to("Bo", since) == []
+    expect mail_to("Ann", since) == [dismissal_mail] and mail_to("Bo", since) == []
   })
 }
 
 test "a note that waited for the relay is only mailed to someone who's still on her board" {
   play(() => {
     (cast, fate) = (set_up(), each("stays", "dismissed", "disabled"))
-    bo_id = copy cast.clara.send(Server.team.mine()).volunteers[1].id
     since = quiet_moment()
     set_peer("smtp", :down)
     cast.ann.send(cast.call(:claim_transcription, 1))
     cast.ann.send(cast.call(:deliver_transcription, 1, note: "It is in our folder."))
     wait(5s)
-    if fate == "dismissed" { cast.clara.send(Server.team.dismiss(bo_id)) }
-    if fate == "disabled" {
-      signed_in("admin").send(Server.people.set_disabled(bo_id, true))
-    }
-
+    if fate == "dismissed" { cast.dismiss("Bo") }
+    if fate == "disabled" { set_disabled("Bo", true) }
     set_peer("smtp", :ok)
     wait(15m)
     expect since.places_reached("It is in our folder.")
@@ -116,10 +110,7 @@ test "a passage that's sent back goes to everyone else if its transcriber can't 
     cast.transcribe(1)
     cast.bo.send(cast.call(:claim_proofreading, 1))
     if fate == "stays with mail off" { cast.ann.send(Server.notices.set_wanted(false)) }
-    if fate == "leaves" {
-      cast.ann.send(Server.team.leave(cast.ann.send(Server.boards.my_musicians())[0].id))
-    }
-
+    if fate == "leaves" { cast.leave(cast.ann) }
     if fate == "disabled" { set_disabled("Ann", true) }
     since = quiet_moment()
     cast.bo.send(cast.call(:send_back, 1, note: "See bar 3."))
@@ -146,16 +137,16 @@ test "a volunteer whom she removes gets one email, which names no piece or passa
   play(() => {
     cast = set_up()
     for bar in [1, 9] { cast.bo.send(cast.call(:claim_transcription, bar)) }
-    dismissing = Server.team.dismiss(cast.clara.send(Server.team.mine()).volunteers[1].id)
+    dismissing = Server.team.dismiss(cast.id_of("Bo"))
     since = quiet_moment()
     _ = simulate(only: [], () => tasks.map_index(2, _ => cast.clara.post_call(dismissing)))
     expect cast.passage(1).stage == :to_transcribe and cast.passage(9).stage == :to_transcribe
-    expect mail_to("Bo", since) == [removal]
+    expect mail_to("Bo", since) == [dismissal_mail]
 
     sent = last_as_reply(since.outgoing_calls("MAIL Bo@example.com"))
-    expect sent.header("subject") == removal
+    expect sent.header("subject") == dismissal_mail
     expect sent.body.lines().filter(it => not it.is_blank())
-      == [removal, "https://app.example", "You can turn these emails off under Account."]
+      == [dismissal_mail, "https://app.example", "You can turn these emails off under Account."]
 
     cast.clara.send(dismissing)
     wait(20s)
@@ -168,8 +159,7 @@ test "someone who's off her board is only ever mailed that she removed them" {
     (each("removed", "leaves", "declined"), each(true, false), each(false, true))
   play(() => {
     cast = set_up()
-    bo_id = copy cast.clara.send(Server.team.mine()).volunteers[1].id
-    board_id = copy cast.bo.send(Server.boards.my_musicians())[0].id
+    bo_id = cast.id_of("Bo")
     cast.bo.send(Server.notices.set_wanted(is_wanted))
     cast.bo.send(cast.call(:claim_transcription, 9))
     since = quiet_moment()
@@ -178,11 +168,7 @@ test "someone who's off her board is only ever mailed that she removed them" {
       cast.transcribe(1)
     }
 
-    if way == "removed" {
-      cast.clara.send(Server.team.dismiss(bo_id))
-    } else {
-      cast.bo.send(Server.team.leave(board_id))
-    }
+    if way == "removed" { cast.dismiss("Bo") } else { cast.leave(cast.bo) }
 
     if way == "declined" {
       cast.bo.send(Server.team.ask(code_of(cast.clara), ""))
@@ -197,6 +183,7 @@ test "someone who's off her board is only ever mailed that she removed them" {
       wait(15m)
     }
 
-    expect mail_to("Bo", since) == (if way == "removed" and is_wanted { [removal] } else { [] })
+    expect mail_to("Bo", since)
+      == (if way == "removed" and is_wanted { [dismissal_mail] } else { [] })
   })
 }

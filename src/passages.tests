@@ -6,8 +6,8 @@ import ../share/bars { span }
 import ../share/stages { Move }
 import ./boards
 import ./helpers {
-  add_passages, add_piece, Cast, due_dates, mail_to, musician, piece_has_changed, quiet_moment,
-  set_up, set_up_friday, signed_in, split_at, split_of, volunteer,
+  add_passages, add_piece, Cast, due_dates, forecast, mail_to, musician, piece_has_changed,
+  quiet_moment, set_up, set_up_friday, signed_in, volunteer,
 }
 import ./main { play }
 import ./pieces { Details }
@@ -141,16 +141,11 @@ fn first_bars(cast: Cast) -> List<Int> {
   cast.clara.send(Server.boards.piece(cast.piece_id)).passages.map(it => Int(it.bars.first))
 }
 
-fn forecast(board: BrowserTab) -> List<Text> {
-  wait(3s)
-  board.texts(css(".forecast h1, .forecast h1 + p"))
-}
-
 test "each part is transcribed and proofread by itself" with test_tabs {
   play(() => {
     cast = set_up_friday()
     board = cast.clara.open_tab("/")
-    split_at(cast, 13)
+    cast.split_at(13)
     cast.transcribe(9)
     for move in [Move.claim_transcription, :deliver_transcription] {
       cast.bo.send(cast.call(move, 13))
@@ -158,12 +153,14 @@ test "each part is transcribed and proofread by itself" with test_tabs {
 
     proofreading = [Move.claim_proofreading, :deliver_proofreading]
     for move in proofreading { cast.bo.send(cast.call(move, 9)) }
-    expect forecast(board) == [
+    wait(3s)
+    expect forecast(board)[..2] == [
       "You have 3 days of material left in Nocturne",
       "What will stop you first is bars 13 to 16, which nobody has claimed to proofread.",
     ]
 
     for move in proofreading { cast.ann.send(cast.call(move, 13)) }
+    wait(3s)
     expect forecast(board)[0] == "You have 4 days of material left in Nocturne"
   })
 }
@@ -175,7 +172,7 @@ test "a split leaves her place and her material alone, and each part has its own
     cast.record_place(12)
     (board, tab) = (cast.clara.open_tab("/"), cast.clara.open_tab("/pieces/{cast.piece_id}"))
     expect forecast(board)[0] == "You have no material left in Nocturne"
-    split_at(cast, 13)
+    cast.split_at(13)
     expect due_dates(tab)[..2] == ["Already learned", "Transcription was due Wednesday 6 January"]
     expect tab.is_visible("Learned through bar 12 of 34, at 4 bars a day.")
     expect forecast(board)[0] == "You have no material left in Nocturne"
@@ -192,31 +189,31 @@ test "the server refuses a split at any other stage or bar, or by anyone but her
 
     before = cast.clara.send(Server.boards.mine())
     for bar in [5, 13, 21] {
-      expect split_at(cast, bar) fails e
+      expect cast.split_at(bar) fails e
         and e.message == "Only a passage that's waiting for a transcriber can be split."
     }
 
     for at in [Int.min_value(), 0, 25, 33, 10_000] {
-      expect cast.clara.send(split_of(cast, 25, at)) fails e
+      expect cast.clara.send(cast.split_of(25, at)) fails e
         and e.message == "Choose a bar from 26 to 32."
     }
 
-    splitting = split_of(cast, 25, at: 29)
+    splitting = cast.split_of(25, at: 29)
     expect cast.ann.send(splitting) fails e and e.kind is :forbidden
     expect signed_in("admin").send(splitting) fails e and e.kind is :not_found
     expect cast.clara.send(Server.boards.mine()) == before
 
     cast.ann.send(cast.call(:claim_proofreading, 17))
-    expect split_at(cast, 21) fails e and e.message.contains("waiting for a transcriber")
-    split_at(cast, 34)
-    expect split_at(cast, 34) fails e and e.message == "A passage of one bar can't be split."
+    expect cast.split_at(21) fails e and e.message.contains("waiting for a transcriber")
+    cast.split_at(34)
+    expect cast.split_at(34) fails e and e.message == "A passage of one bar can't be split."
   })
 }
 
 test "once a passage is split, a claim on the whole is refused, and so is the same split" {
   play(() => {
     cast = set_up_friday()
-    (splitting, claiming) = (split_of(cast, 17, at: 21), cast.call(:claim_transcription, 17))
+    (splitting, claiming) = (cast.split_of(17, at: 21), cast.call(:claim_transcription, 17))
     expect cast.clara.send(splitting) == (span(17, 20), span(21, 24))
     expect cast.bo.send(claiming) fails e and e.message.contains("has been removed or split")
     expect cast.clara.send(splitting) fails e and e.kind is :not_found
@@ -228,7 +225,7 @@ test "once a passage is split, a claim on the whole is refused, and so is the sa
 test "of a claim and two splits at once, just one happens" {
   play(() => {
     cast = set_up()
-    splits = [split_of(cast, 9, at: 11), split_of(cast, 9, at: 13)]
+    splits = [cast.split_of(9, at: 11), cast.split_of(9, at: 13)]
     claiming = cast.call(:claim_transcription, 9)
     statuses = simulate(only: [], () => tasks.map_index(3, i => {
       (if i == 2 { cast.ann.post_call(claiming) } else { cast.clara.post_call(splits[i]) }).status()
@@ -244,7 +241,7 @@ test "of a claim and two splits at once, just one happens" {
 test "a split is saved whole and once, even if the server crashes or its disk fails" {
   play(() => {
     cast = set_up()
-    splitting = split_of(cast, 9, at: 13)
+    splitting = cast.split_of(9, at: 13)
     same_call = cast.clara.with_header("idempotency-key", "split")
     _ = simulate(() => same_call.post_call(splitting))
     expect same_call.send(splitting) == (span(9, 12), span(13, 16))
@@ -257,8 +254,8 @@ test "a split needs room in its piece for one more passage" {
     nocturne = set_up_friday()
     sonata = Cast { ..nocturne, piece_id: add_piece(nocturne.clara, "Sonata", 398, pace: 4) }
     add_passages(sonata.clara, sonata.piece_id, 1, 398, size: 2)
-    split_at(sonata, 2)
-    expect split_at(sonata, 4) fails e and e.message == "A piece can have up to 200 passages."
+    sonata.split_at(2)
+    expect sonata.split_at(4) fails e and e.message == "A piece can have up to 200 passages."
     expect first_bars(sonata).size == 200
   })
 }
@@ -273,10 +270,10 @@ test "a split needs room on her board for one more passage, however few its piec
     }
 
     // Her removal leaves five passages in the nocturne, and her addition fills the board again.
-    split_at(cast, 13)
-    cast.clara.send(Server.passages.remove(cast.passage(33).id, Seen.of(0)))
+    cast.split_at(13)
+    cast.remove_passage(33)
     add_passages(cast.clara, add_piece(cast.clara, "Waltz", 8, pace: 2), 1, 8)
-    expect split_at(cast, 21) fails e
+    expect cast.split_at(21) fails e
       and e.message
         == "A board can have up to 10,000 passages. Remove a piece that you've finished with."
     expect first_bars(cast) == [1, 9, 13, 17, 25]
@@ -292,8 +289,8 @@ test "the same bars are split 200 times, and then she's told why not, and nothin
     add_passages(cast.clara, cast.piece_id, 1, 300, size: 300)
     for bar in 1..=200 {
       for move in [Move.claim_transcription, :release] { cast.ann.send(cast.call(move, bar)) }
-      split_at(cast, bar + 1)
-      cast.clara.send(Server.passages.remove(cast.passage(bar).id, Seen.of(0)))
+      cast.split_at(bar + 1)
+      cast.remove_passage(bar)
     }
 
     (before, tab) = (cast.clara.send(Server.boards.mine()), screen_of(cast, cast.clara, 201))
@@ -305,7 +302,7 @@ test "the same bars are split 200 times, and then she's told why not, and nothin
     // The passage can still be worked on, and her others split.
     cast.finish(201)
     add_passages(cast.clara, cast.piece_id, 1, 8)
-    split_at(cast, 5)
+    cast.split_at(5)
     expect first_bars(cast) == [1, 5, 201]
   })
 }
@@ -315,7 +312,7 @@ test "a piece isn't removed if she splits a passage while she's confirming" with
     cast = set_up_friday()
     tab = cast.clara.open_tab("/pieces/{cast.piece_id}/edit")
     tab.click("Remove this piece")
-    split_at(cast, 29)
+    cast.split_at(29)
     wait(2s)
     tab.click("Remove")
     expect tab.is_visible(piece_has_changed) and first_bars(cast).size == 6
@@ -363,7 +360,7 @@ test "she splits the passage that will stop her, and open screens follow" with t
       expect anns.texts(css("tbody a"))[..2]
         == ["Bars 9 to 12 of Nocturne", "Bars 13 to 16 of Nocturne"]
       expect bos.has_text(css("h1"), "That passage has been removed or split")
-      expect forecast(board) == [
+      expect forecast(board)[..2] == [
         "You have 2 days of material left in Nocturne",
         "What will stop you first is bars 9 to 12, which nobody has claimed to transcribe.",
       ]

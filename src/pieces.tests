@@ -5,7 +5,7 @@ import server/saved_state { fake_tx }
 import server/scenarios { wait }
 import ./boards
 import ./helpers {
-  add_passages, add_piece, Cast, joined, musician, piece_has_changed, removal_of, set_up,
+  add_passages, add_piece, Cast, joined, musician, piece_has_changed, piece_removal, set_up,
 }
 import ./main { play }
 import ./state { board_of }
@@ -179,7 +179,7 @@ test "of a move and its piece's removal at once, just one happens" {
     cast = set_up()
     cast.finish(1)
     (reopening, removing) =
-      (cast.call(:reopen, 1, "See bar 3."), removal_of(cast.clara, cast.piece_id))
+      (cast.call(:reopen, 1, "See bar 3."), piece_removal(cast.clara, cast.piece_id))
     (reopened, removed) = simulate(only: [], () => {
       tasks.all(() => cast.clara.post_call(reopening), () => cast.clara.post_call(removing))
     })

@@ -1,19 +1,16 @@
 // These read the forecast back from the page, and compare it with answers worked out by hand.
-import calls { Edit, Seen }
-import test_tabs { BrowserTab, css }
+import test_tabs { css }
 import server/scenarios { becomes_true, move_clock, wait }
 import ../share/calendar { Calendar, first_calendar }
 import ./helpers {
-  add_passages, add_piece, arrival, Cast, code_of, due_dates, enlist, go_to, joined, musician,
-  running_late, set_calendar, set_disabled, set_up, set_up_friday, set_zone, signed_in, weekdays,
+  add_passages, add_piece, arrival, Cast, code_of, due_dates, enlist, forecast, go_to, joined,
+  musician, running_late, set_calendar, set_disabled, set_up, set_up_friday, set_zone, signed_in,
+  weekdays,
 }
 import ./main { play }
-import ./passages
 import ./team
 
 with scenarios
-
-fn forecast(tab: BrowserTab) -> List<Text> { tab.texts(css(".forecast hgroup > *")) }
 
 test "the forecast counts whole days up to the first gap, and follows the work" with test_tabs {
   play(() => {
@@ -28,7 +25,7 @@ test "the forecast counts whole days up to the first gap, and follows the work" 
     // Bars 6 to 16 are 11 bars, which is under 3 days at 4 a day. Bars 25 to 32 are past the gap.
     for bar in [1, 9, 25] { cast.finish(bar) }
     cast.transcribe(17)
-    _ = cast.clara.send(Server.pieces.set_place(cast.piece_id, Edit.of(0, 5)))
+    cast.record_place(5)
     wait(2s)
     expect forecast(tab) == [
       "You have 2 days of material left in Nocturne",
@@ -56,7 +53,7 @@ test "the first stop is the nearest in time, among the pieces in progress" with 
     nocturne = set_up()
     clara = copy nocturne.clara
     nocturne.finish(1)
-    _ = clara.send(Server.pieces.set_place(nocturne.piece_id, Edit.of(0, 1)))
+    nocturne.record_place(1)
     waltz = Cast { ..nocturne, piece_id: add_piece(clara, "Waltz", 40, pace: 8) }
     add_passages(clara, waltz.piece_id, 1, 10, size: 10)
     add_passages(clara, waltz.piece_id, 21, 40)
@@ -100,7 +97,7 @@ test "one press records a day's bars and says what's left, up to the end" with t
   play(() => {
     cast = set_up()
     for bar in [25, 33] { cast.finish(bar) }
-    _ = cast.clara.send(Server.pieces.set_place(cast.piece_id, Edit.of(0, 27)))
+    cast.record_place(27)
     tab = cast.clara.open_tab("/")
     expect forecast(tab) == [
       "You have 1 day of material left, with no gaps",
@@ -119,7 +116,7 @@ test "with no gaps, she has the days of her longest piece, and not their sum" wi
   play(() => {
     cast = set_up()
     for bar in [25, 33] { cast.finish(bar) }
-    _ = cast.clara.send(Server.pieces.set_place(cast.piece_id, Edit.of(0, 24)))
+    cast.record_place(24)
     prelude = Cast { ..cast, piece_id: add_piece(cast.clara, "Prelude", 5, pace: 1) }
     add_passages(cast.clara, prelude.piece_id, 1, 5)
     prelude.finish(1)
@@ -139,7 +136,7 @@ test "her place doesn't move by itself, and a volunteer is told how old it is" w
     expect forecast(tab)[0] == "Clara has 2 days of material left in Nocturne"
     expect tab.texts(css(".recorded")) == ["This is Clara's place as of 3 days ago."]
 
-    _ = cast.clara.send(Server.pieces.set_place(cast.piece_id, Edit.of(0, 4)))
+    cast.record_place(4)
     expect becomes_true(5s, () => tab.is_visible("This is Clara's place as of now."))
   })
 }
@@ -167,7 +164,7 @@ test "a volunteer is offered the work of all their boards, earliest due first" w
     add_passages(fanny, add_piece(fanny, "Waltz", 30, pace: 10, place: 1), 3, 30, size: 14)
     fugue = Details { title: "Fugue", bar_count: 8, pace: 1, is_for_later: true }
     add_passages(fanny, fanny.send(Server.pieces.add(fugue, 0)), 1, 8)
-    _ = cast.clara.send(Server.pieces.set_place(cast.piece_id, Edit.of(0, 8)))
+    cast.record_place(8)
     cast.transcribe(25)
     cast.bo.send(cast.call(:claim_transcription, 33))
 
@@ -318,10 +315,7 @@ test "the first stop is the gap with the earliest date, though another has less 
 test "bars in no passage are dated as a passage there would be" with test_tabs {
   play(() => {
     nocturne = set_up_friday()
-    for bar in [9, 17, 25, 33] {
-      nocturne.clara.send(Server.passages.remove(nocturne.passage(bar).id, Seen.of(0)))
-    }
-
+    for bar in [9, 17, 25, 33] { nocturne.remove_passage(bar) }
     add_waltz(nocturne, day: 10).finish(1)
     expect forecast(nocturne.clara.open_tab("/")) == [
       "You have 2 days of material left in Nocturne",
@@ -534,7 +528,7 @@ test "a disabled holder's promise counts as none, and so does an earlier claim's
     expect running_late(tab) == ["Bars 17 to 24 of Nocturne"]
 
     bo = signed_in("Bo")
-    cast.clara.send(Server.team.dismiss(cast.clara.send(Server.team.mine()).volunteers[1].id))
+    cast.dismiss("Bo")
     _ = enlist(cast.clara, bo)
     bo.send(cast.call(:claim_transcription, 9))
     expect arrival(tab).ends_with("Nobody has promised a date.") and cast.passage(9).promise is none

@@ -1,7 +1,7 @@
 // Runs generated actions on the real server and on a plain model, which is written from NOTES.md
 // and shares none of the server's code. Each action has to be accepted by both or by neither, and
 // both have to mail the same people and tell her the same things.
-import calls { Edit, Seen }
+import calls { Edit }
 import test_tabs { BrowserTab, css }
 import zone
 import server/scenarios { Checkpoint, TestClient, checkpoint, kill, start, wait }
@@ -10,8 +10,8 @@ import ../share/calendar { Calendar, january, PracticeDays }
 import ../share/stages { Move, Stage }
 import ./boards
 import ./helpers {
-  add_piece, arrival, Cast, enlist, go_to, piece_has_changed, removal, running_late, set_calendar,
-  set_disabled, set_up, signed_in, split_of, volunteer,
+  add_piece, arrival, Cast, dismissal_mail, enlist, go_to, piece_has_changed, running_late,
+  set_calendar, set_disabled, set_up, signed_in, volunteer,
 }
 import ./main { play }
 import ./pieces { Details }
@@ -320,7 +320,7 @@ fn Model.try_split(edit self, cast: Cast, bar: Int, second_start: Int) {
   at = @position_of(bar) else return
   ModelPassage { first, last, stage, history, .. } = copy @listed[at]
   is_allowed = stage == :to_transcribe and first < second_start <= last
-  expect is_accepted(cast.clara, split_of(cast, bar, at: second_start)) == is_allowed
+  expect is_accepted(cast.clara, cast.split_of(bar, at: second_start)) == is_allowed
   if not is_allowed { return }
   @change_count += 1
   @listed[at] = ModelPassage { first, last: second_start - 1, history }
@@ -335,8 +335,8 @@ fn Model.act(edit self, cast: Cast, action: Action) {
     :split(bar, at) => @try_split(cast, bar, at)
     :remove(bar) => {
       at = @position_of(bar) else return
-      (seen, is_free) = (cast.passage(bar), @listed[at].holder is none)
-      expect is_accepted(clara, Server.passages.remove(seen.id, Seen.of(seen.revision))) == is_free
+      is_free = @listed[at].holder is none
+      expect is_accepted(clara, cast.passage_removal(bar)) == is_free
       if not is_free { return }
       @change_count += 1
       @listed.remove(at)
@@ -403,9 +403,7 @@ fn Model.dismiss_or_enlist(edit self, cast: Cast, who: Person) {
     return @volunteers.push(who)
   }
 
-  helpers = cast.clara.send(Server.team.mine()).volunteers
-  helper = helpers.first_where(it => it.name == who.title) else panic("they're on her team")
-  cast.clara.send(Server.team.dismiss(helper.id))
+  cast.dismiss(who.title)
   @take_off_board(who, :clara)
   if not @disabled.has(who) { @mailed.push(who) }
 }
@@ -437,7 +435,9 @@ fn Model.compare_mail(edit self, since: Checkpoint) {
     expect (person, sent.size) == (person, @mailed.count(it => it == person))
     if person != :clara and not @volunteers.has(person) {
       expect sent.all(
-        it => it.contains(removal) and not it.contains("Waltz") and not it.contains("/passages/")
+        it => it.contains(dismissal_mail)
+          and not it.contains("Waltz")
+          and not it.contains("/passages/")
       )
     }
   }

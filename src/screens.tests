@@ -5,7 +5,7 @@ import server/scenarios
 import ../share/stages { Move }
 import ./helpers {
   add_passages, add_piece, Cast, code_of, enlist, go_to, musician, set_disabled, set_up_friday,
-  signed_in, split_at, volunteer,
+  signed_in, volunteer,
 }
 import ./main { play }
 import ./pieces { Details }
@@ -24,7 +24,7 @@ fn set_up_every_link() -> Cast {
     for move in [Move.claim_transcription, :release] { cast.bo.send(cast.call(move, 33)) }
   }
 
-  split_at(cast, 34)
+  cast.split_at(34)
   cast.ann.send(cast.call(:claim_transcription, 9))
   cast.ann.send(cast.promise(9, 10))
   volunteer(cast.clara, "Cy").send(cast.call(:claim_transcription, 17))

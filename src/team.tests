@@ -4,7 +4,7 @@ import server/scenarios { becomes_true, wait }
 import ../share/stages { Move }
 import ./boards
 import ./helpers {
-  add_passages, add_piece, code_of, enlist, join_by_form, joined, musician, removal_of,
+  add_passages, add_piece, code_of, enlist, join_by_form, joined, musician, piece_removal,
   set_disabled, set_up, signed_in, volunteer,
 }
 import ./main { play }
@@ -50,7 +50,7 @@ test "a volunteer can't change her pace, her place, her pieces or her passages" 
     faster = Edit.of(piece.details, Details { ..piece.details, pace: 9 })
     expect bo.send(Server.pieces.update(id, faster)) fails e and e.kind is :forbidden
     expect bo.send(Server.pieces.set_place(id, Edit.of(0, 4))) fails e and e.kind is :forbidden
-    expect bo.send(removal_of(clara, id)) fails e and e.kind is :forbidden
+    expect bo.send(piece_removal(clara, id)) fails e and e.kind is :forbidden
     expect add_passages(bo, id, 9, 16) fails e and e.kind is :forbidden
     expect bo.send(Server.passages.remove(piece.passages[0].id, Seen.of(0))) fails e
       and e.kind is :forbidden

@@ -4,11 +4,10 @@ import server/scenarios { TestClient, becomes_true, kill, start, wait }
 import ../share/calendar { january }
 import ./boards
 import ./helpers {
-  add_passages, add_piece, Cast, enlist, go_to, joined, musician, removal_of, set_up, set_up_friday,
-  volunteer,
+  add_passages, add_piece, Cast, enlist, go_to, joined, musician, piece_removal, set_up,
+  set_up_friday, volunteer,
 }
 import ./main { play }
-import ./passages
 import ./reports { PassageReport }
 import ./team
 
@@ -95,7 +94,7 @@ test "a claim that races with its volunteer's dismissal leaves them holding noth
 test "of a claim and the passage's removal at once, just one happens" {
   play(() => {
     cast = set_up()
-    removing = Server.passages.remove(cast.passage(1).id, Seen.of(0))
+    removing = cast.passage_removal(1)
     claiming = cast.call(:claim_transcription, 1)
     (claimed, removed) = simulate(only: [], () => {
       tasks.all(() => cast.ann.post_call(claiming), () => cast.clara.post_call(removing))
@@ -174,20 +173,16 @@ test "work in hand can't be removed, and is freed on just that board when its ho
     cy.send(cast.call(:claim_transcription, 9))
     cy.send(other.call(:claim_transcription, 1))
 
-    expect cast.clara.send(removal_of(cast.clara, cast.piece_id)) fails e
+    expect cast.clara.send(piece_removal(cast.clara, cast.piece_id)) fails e
       and e.message == "Someone is working on bars 1 to 8. Release their claim first."
-    expect cast.clara.send(Server.passages.remove(cast.passage(9).id, Seen.of(1))) fails e
+    expect cast.remove_passage(9) fails e
       and e.message == "Someone is working on bars 9 to 16. Release their claim first."
 
-    if each(true, false) {
-      cast.clara.send(Server.team.dismiss(cy_id))
-    } else {
-      cy.send(Server.team.leave(cy.send(Server.boards.piece(cast.piece_id)).musician_id))
-    }
+    if each(true, false) { cast.clara.send(Server.team.dismiss(cy_id)) } else { cast.leave(cy) }
 
     expect cast.passage(1).stage == :to_proofread and cast.passage(9).stage == :to_transcribe
     expect other.passage(1).worker == "Cy"
-    cast.clara.send(removal_of(cast.clara, cast.piece_id))
+    cast.clara.send(piece_removal(cast.clara, cast.piece_id))
     expect cast.clara.send(Server.boards.mine())?.news.size == 0
   })
 }
@@ -278,9 +273,8 @@ test "a promise ends with its claim, however that ends" {
       "sends back" => cast.bo.send(cast.call(:send_back, 9, note: "See bar 9."))
       "releases" => cast.bo.send(cast.call(:release, 9))
       "is released" => cast.clara.send(cast.call(:release, 9))
-      "leaves" => cast.bo.send(Server.team.leave(cast.bo.send(Server.boards.my_musicians())[0].id))
-      else =>
-        cast.clara.send(Server.team.dismiss(cast.clara.send(Server.team.mine()).volunteers[1].id))
+      "leaves" => cast.leave(cast.bo)
+      else => cast.dismiss("Bo")
     }
 
     expect cast.passage(9).promise is none
