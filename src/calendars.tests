@@ -4,8 +4,8 @@ import server/scenarios { kill, start, wait }
 import ../share/calendar { first_calendar, Weekday }
 import ./boards
 import ./helpers {
-  add_passages, add_piece, arrival, calendar_of, Cast, due_dates, enlist, go_to, musician,
-  running_late, set_calendar, set_up, set_up_friday, set_zone, sign_in_by_form, signed_in, weekdays,
+  add_piece, arrival, calendar_of, Cast, due_dates, enlist, go_to, musician, running_late,
+  set_calendar, set_up, set_up_friday, set_zone, sign_in_by_form, signed_in, weekdays,
 }
 import ./main { play }
 import ./pieces { Details }
@@ -219,18 +219,17 @@ test "the date turns at her midnight, whatever zone the reader is in" with test_
 test "a volunteer's lists go by due date, and then by need" with test_tabs {
   play(() => {
     go_to(4)
-    (dora, helpers) = (musician("Dora"), set_up())
-    for person in [helpers.ann, helpers.bo] { _ = enlist(dora, person) }
-    study = Cast { ..helpers, clara: dora, piece_id: add_piece(dora, "Study", 20, pace: 2) }
-    add_passages(dora, study.piece_id, 1, 20, size: 10)
+    (dora, cast) = (musician("Dora"), set_up())
+    for person in [cast.ann, cast.bo] { _ = enlist(dora, person) }
+    study = Cast { ..cast, clara: dora }.with_piece("Study", 20, pace: 2, in_passages_of: 10)
     study.finish(1)
 
     go_to(8)
-    helpers.record_place(0)
-    helpers.finish(1)
-    helpers.bo.send(helpers.call(:claim_transcription, 9))
-    helpers.bo.send(helpers.call(:deliver_transcription, 9))
-    tab = helpers.ann.open_tab("/")
+    cast.record_place(0)
+    cast.finish(1)
+    cast.bo.send(cast.call(:claim_transcription, 9))
+    cast.bo.send(cast.call(:deliver_transcription, 9))
+    tab = cast.ann.open_tab("/")
     listed: List<Text> = [
       "Bars 11 to 20 of Study",
       "Transcription was due Thursday 7 January",
@@ -241,9 +240,9 @@ test "a volunteer's lists go by due date, and then by need" with test_tabs {
     ]
     expect tab.texts(css("tbody a, tbody .need"))[..6] == listed
 
-    helpers.ann.send(helpers.call(:claim_transcription, 17))
-    helpers.ann.send(helpers.call(:claim_proofreading, 9))
-    helpers.ann.send(study.call(:claim_transcription, 11))
+    cast.ann.send(cast.call(:claim_transcription, 17))
+    cast.ann.send(cast.call(:claim_proofreading, 9))
+    cast.ann.send(study.call(:claim_transcription, 11))
     wait(3s)
     expect tab.texts(css(".held h3, .held .need")) == listed
   })
@@ -254,7 +253,7 @@ test "each board in a volunteer's list goes by its own calendar and date" with t
     (cast, dora) = (set_up_friday(), musician("Dora"))
     _ = enlist(dora, cast.ann)
     set_calendar(dora, Calendar { ..first_calendar, zone: "Pacific/Auckland", allowance: 1 })
-    add_passages(dora, add_piece(dora, "Study", 8, pace: 2), 1, 8)
+    _ = add_piece(dora, "Study", 8, pace: 2, in_passages_of: 8)
     expect cast.ann.open_tab("/").texts(css("tbody a, tbody .need"))[..4] == [
       "Bars 1 to 8 of Study", "Transcription was due Friday 8 January",
       "Bars 9 to 16 of Nocturne", "Transcription due Friday 8 January",
@@ -285,7 +284,7 @@ test "at 320 pixels, the longest due date can be read, and nothing scrolls sidew
     // Her pieces are added on Friday 2 October 2026.
     go_to(-90)
     var cast = set_up()
-    add_passages(cast.clara, add_piece(cast.clara, "Waltz", 8, pace: 4), 1, 8)
+    _ = add_piece(cast.clara, "Waltz", 8, pace: 4, in_passages_of: 8)
     go_to(8)
     (cast.clara, cast.ann) = (signed_in("Clara"), signed_in("Ann"))
     cast.ann.send(cast.call(:claim_transcription, 1))

@@ -121,8 +121,19 @@ pub fn volunteer(owner: TestClient, name: Str) -> TestClient {
 
 // ## Pieces
 
-pub fn add_piece(owner: TestClient, title: Str, bar_count: Int, pace: Int, place: Int = 0) -> Text {
-  owner.send(Server.pieces.add(Details { title, bar_count, pace }, place))
+// Returns the piece's id. It has no passages unless their size is given.
+pub fn add_piece(
+  owner: TestClient,
+  title: Str,
+  bar_count: Int,
+  pace: Int,
+  place: Int = 0,
+  in_passages_of: Int? = none,
+  is_for_later: Bool = false,
+) -> Text {
+  id = owner.send(Server.pieces.add(Details { title, bar_count, pace, is_for_later }, place))
+  if in_passages_of is some(size) { add_passages(owner, id, 1, bar_count, size) }
+  id
 }
 
 pub fn add_passages(owner: TestClient, piece_id: Str, first: Int, last: Int, size: Int = 8) {
@@ -166,8 +177,7 @@ pub data Cast { clara: TestClient, ann: TestClient, bo: TestClient, piece_id: Te
 // The nocturne has 34 bars in passages of 8, and she learns 4 bars a day.
 pub fn set_up() -> Cast {
   clara = musician("Clara")
-  piece_id = add_piece(clara, "Nocturne", 34, pace: 4)
-  add_passages(clara, piece_id, 1, 34)
+  piece_id = add_piece(clara, "Nocturne", 34, pace: 4, in_passages_of: 8)
   Cast { clara, ann: volunteer(clara, "Ann"), bo: volunteer(clara, "Bo"), piece_id }
 }
 
@@ -189,6 +199,22 @@ pub fn Cast.dismiss(self, name: Str) { @clara.send(Server.team.dismiss(@id_of(na
 
 pub fn Cast.leave(self, person: TestClient) {
   person.send(Server.team.leave(person.send(Server.boards.piece(@piece_id)).musician_id))
+}
+
+// The same people, with a piece that she adds to her board.
+pub fn Cast.with_piece(
+  self,
+  title: Str,
+  bar_count: Int,
+  pace: Int,
+  place: Int = 0,
+  in_passages_of: Int? = none,
+) -> Cast {
+  Cast { ..self, piece_id: add_piece(@clara, title, bar_count, pace, place, in_passages_of) }
+}
+
+pub fn Cast.add_passages(self, first: Int, last: Int, size: Int = 8) {
+  add_passages(@clara, @piece_id, first, last, size)
 }
 
 pub fn Cast.record_place(self, place: Int) {

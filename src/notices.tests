@@ -1,10 +1,7 @@
 import tasks
 import test_tabs
 import server/scenarios { checkpoint, kill, last_as_reply, set_peer, start, wait }
-import ./helpers {
-  add_passages, add_piece, code_of, dismissal_mail, mail_to, quiet_moment, set_disabled, set_up,
-  volunteer,
-}
+import ./helpers { code_of, dismissal_mail, mail_to, quiet_moment, set_disabled, set_up, volunteer }
 import ./main { play }
 import ./team
 
@@ -93,9 +90,7 @@ test "a note that waited for the relay is only mailed to someone who's still on 
 
 test "a title with accents and a line break is still mailed" {
   play(() => {
-    var cast = set_up()
-    cast.piece_id = add_piece(cast.clara, "Étude\r\nBcc: mal@example.com", 8, pace: 4)
-    add_passages(cast.clara, cast.piece_id, 1, 8)
+    cast = set_up().with_piece("Étude\r\nBcc: mal@example.com", 8, pace: 4, in_passages_of: 8)
     since = quiet_moment()
     cast.transcribe(1)
     expect mail_to("Bo", since).size == 1 and mail_to("mal", since) == []

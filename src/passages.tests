@@ -108,8 +108,8 @@ test "her board takes 10,000 passages, and an addition that would pass that adds
   play(() => {
     (clara, dora) = (musician("Clara"), musician("Dora"))
     for number in 1..=50 {
-      study = Details { title: "Study", bar_count: 200, pace: 4, is_for_later: number == 2 }
-      study_id = clara.send(Server.pieces.add(study, if number == 3 { 200 } else { 0 }))
+      place = if number == 3 { 200 } else { 0 }
+      study_id = add_piece(clara, "Study", 200, pace: 4, place: place, is_for_later: number == 2)
       add_passages(clara, study_id, 1, if number == 1 { 198 } else { 200 }, size: 1)
     }
 
@@ -123,7 +123,7 @@ test "her board takes 10,000 passages, and an addition that would pass that adds
     _ = clara.send(Server.pieces.set_place(id, Edit.of(0, 4)))
     opening = copy ann.send(Server.boards.piece(id)).passages[0]
     ann.send(Server.work.make_move(opening.id, Seen.of(0), :claim_transcription, ""))
-    add_passages(dora, add_piece(dora, "Waltz", 16, pace: 4), 1, 16)
+    _ = add_piece(dora, "Waltz", 16, pace: 4, in_passages_of: 8)
 
     // A removal makes room for one passage, which only one of her three devices gets.
     clara.send(
@@ -252,8 +252,7 @@ test "a split is saved whole and once, even if the server crashes or its disk fa
 test "a split needs room in its piece for one more passage" {
   play(() => {
     nocturne = set_up_friday()
-    sonata = Cast { ..nocturne, piece_id: add_piece(nocturne.clara, "Sonata", 398, pace: 4) }
-    add_passages(sonata.clara, sonata.piece_id, 1, 398, size: 2)
+    sonata = nocturne.with_piece("Sonata", 398, pace: 4, in_passages_of: 2)
     sonata.split_at(2)
     expect sonata.split_at(4) fails e and e.message == "A piece can have up to 200 passages."
     expect first_bars(sonata).size == 200
@@ -265,14 +264,14 @@ test "a split needs room on her board for one more passage, however few its piec
   play(() => {
     cast = set_up_friday()
     for number in 1..=50 {
-      study_id = add_piece(cast.clara, "Study", 200, pace: 4)
-      add_passages(cast.clara, study_id, 1, if number == 1 { 194 } else { 200 }, size: 1)
+      study = cast.with_piece("Study", 200, pace: 4)
+      study.add_passages(1, if number == 1 { 194 } else { 200 }, size: 1)
     }
 
     // Her removal leaves five passages in the nocturne, and her addition fills the board again.
     cast.split_at(13)
     cast.remove_passage(33)
-    add_passages(cast.clara, add_piece(cast.clara, "Waltz", 8, pace: 2), 1, 8)
+    _ = add_piece(cast.clara, "Waltz", 8, pace: 2, in_passages_of: 8)
     expect cast.split_at(21) fails e
       and e.message
         == "A board can have up to 10,000 passages. Remove a piece that you've finished with."
@@ -284,9 +283,7 @@ test "the same bars are split 200 times, and then she's told why not, and nothin
     with test_tabs {
   set_time_limit(5m)
   play(() => {
-    var cast = set_up_friday()
-    cast.piece_id = add_piece(cast.clara, "Sonata", 300, pace: 4)
-    add_passages(cast.clara, cast.piece_id, 1, 300, size: 300)
+    cast = set_up_friday().with_piece("Sonata", 300, pace: 4, in_passages_of: 300)
     for bar in 1..=200 {
       for move in [Move.claim_transcription, :release] { cast.ann.send(cast.call(move, bar)) }
       cast.split_at(bar + 1)
@@ -301,7 +298,7 @@ test "the same bars are split 200 times, and then she's told why not, and nothin
 
     // The passage can still be worked on, and her others split.
     cast.finish(201)
-    add_passages(cast.clara, cast.piece_id, 1, 8)
+    cast.add_passages(1, 8)
     cast.split_at(5)
     expect first_bars(cast) == [1, 5, 201]
   })

@@ -4,9 +4,7 @@ import server/backend { fake_user }
 import server/saved_state { fake_tx }
 import server/scenarios { wait }
 import ./boards
-import ./helpers {
-  add_passages, add_piece, Cast, joined, musician, piece_has_changed, piece_removal, set_up,
-}
+import ./helpers { add_piece, joined, musician, piece_has_changed, piece_removal, set_up }
 import ./main { play }
 import ./state { board_of }
 
@@ -98,8 +96,7 @@ test "her board takes 500 pieces, counting those that are learned or for later" 
     (clara, dora) = (musician("Clara"), musician("Dora"))
     learned_id = add_piece(clara, "Minuet", 16, pace: 4, place: 16)
     for number in 2..=500 {
-      study = Details { title: "Study {number}", bar_count: 8, pace: 4, is_for_later: number > 400 }
-      _ = clara.send(Server.pieces.add(study, 0))
+      _ = add_piece(clara, "Study {number}", 8, pace: 4, is_for_later: number > 400)
     }
 
     tab = clara.open_tab("/new-piece")
@@ -140,8 +137,7 @@ test "a piece isn't removed if work arrives while she's confirming" with test_ta
   is_same_piece = each(true, false)
   play(() => {
     nocturne = set_up()
-    waltz = Cast { ..nocturne, piece_id: add_piece(nocturne.clara, "Waltz", 8, pace: 2) }
-    add_passages(waltz.clara, waltz.piece_id, 1, 8)
+    waltz = nocturne.with_piece("Waltz", 8, pace: 2, in_passages_of: 8)
     tab = nocturne.clara.open_tab("/pieces/{nocturne.piece_id}/edit")
     tab.click("Remove this piece")
     (if is_same_piece { nocturne } else { waltz }).transcribe(1)

@@ -54,19 +54,16 @@ test "the first stop is the nearest in time, among the pieces in progress" with 
     clara = copy nocturne.clara
     nocturne.finish(1)
     nocturne.record_place(1)
-    waltz = Cast { ..nocturne, piece_id: add_piece(clara, "Waltz", 40, pace: 8) }
-    add_passages(clara, waltz.piece_id, 1, 10, size: 10)
-    add_passages(clara, waltz.piece_id, 21, 40)
+    waltz = nocturne.with_piece("Waltz", 40, pace: 8)
+    waltz.add_passages(1, 10, size: 10)
+    waltz.add_passages(21, 40)
     waltz.finish(1)
 
     // None of these can stop her, though each has less material.
-    prelude = Cast { ..nocturne, piece_id: add_piece(clara, "Prelude", 2, pace: 8) }
-    add_passages(clara, prelude.piece_id, 1, 2)
+    prelude = nocturne.with_piece("Prelude", 2, pace: 8, in_passages_of: 8)
     prelude.finish(1)
     _ = add_piece(clara, "Minuet", 16, pace: 4, place: 16)
-    _ = clara.send(
-      Server.pieces.add(Details { title: "Fugue", bar_count: 9, pace: 1, is_for_later: true }, 0)
-    )
+    _ = add_piece(clara, "Fugue", 9, pace: 1, is_for_later: true)
 
     tab = clara.open_tab("/")
     expect forecast(tab) == [
@@ -86,8 +83,7 @@ test "of two gaps that are exactly as near, she's told of the older piece's" wit
     nocturne = set_up()
     nocturne.finish(1)
     move_clock(-1h)
-    air = Cast { ..nocturne, piece_id: add_piece(nocturne.clara, "Air", 20, pace: 2) }
-    add_passages(air.clara, air.piece_id, 1, 20, size: 4)
+    air = nocturne.with_piece("Air", 20, pace: 2, in_passages_of: 4)
     air.finish(1)
     expect forecast(air.clara.open_tab("/"))[0] == "You have 2 days of material left in Nocturne"
   })
@@ -117,8 +113,7 @@ test "with no gaps, she has the days of her longest piece, and not their sum" wi
     cast = set_up()
     for bar in [25, 33] { cast.finish(bar) }
     cast.record_place(24)
-    prelude = Cast { ..cast, piece_id: add_piece(cast.clara, "Prelude", 5, pace: 1) }
-    add_passages(cast.clara, prelude.piece_id, 1, 5)
+    prelude = cast.with_piece("Prelude", 5, pace: 1, in_passages_of: 8)
     prelude.finish(1)
     expect forecast(cast.clara.open_tab("/"))[0] == "You have 5 days of material left, with no gaps"
   })
@@ -143,9 +138,8 @@ test "her place doesn't move by itself, and a volunteer is told how old it is" w
 
 test "the strip draws each stretch at its share of the piece" with test_tabs {
   play(() => {
-    var cast = set_up()
-    cast.piece_id = add_piece(cast.clara, "Waltz", 50, pace: 4, place: 4)
-    add_passages(cast.clara, cast.piece_id, 1, 30, size: 10)
+    cast = set_up().with_piece("Waltz", 50, pace: 4, place: 4)
+    cast.add_passages(1, 30, size: 10)
     cast.finish(1)
     cast.transcribe(11)
     tab = cast.clara.open_tab("/pieces/{cast.piece_id}")
@@ -162,8 +156,7 @@ test "a volunteer is offered the work of all their boards, earliest due first" w
     (cast, fanny) = (set_up(), musician("Fanny"))
     _ = enlist(fanny, cast.ann)
     add_passages(fanny, add_piece(fanny, "Waltz", 30, pace: 10, place: 1), 3, 30, size: 14)
-    fugue = Details { title: "Fugue", bar_count: 8, pace: 1, is_for_later: true }
-    add_passages(fanny, fanny.send(Server.pieces.add(fugue, 0)), 1, 8)
+    _ = add_piece(fanny, "Fugue", 8, pace: 1, in_passages_of: 8, is_for_later: true)
     cast.record_place(8)
     cast.transcribe(25)
     cast.bo.send(cast.call(:claim_transcription, 33))
@@ -279,9 +272,7 @@ test "she's told when none of her volunteers may proofread a passage" with test_
 // On this day of January she adds a waltz, which is like the nocturne but at 7 bars a day.
 fn add_waltz(nocturne: Cast, day: Int) -> Cast {
   go_to(day)
-  waltz = Cast { ..nocturne, piece_id: add_piece(nocturne.clara, "Waltz", 34, pace: 7) }
-  add_passages(waltz.clara, waltz.piece_id, 1, 34)
-  waltz
+  nocturne.with_piece("Waltz", 34, pace: 7, in_passages_of: 8)
 }
 
 // Her headline, and the sentence that says when she'll reach the gap.
@@ -474,8 +465,7 @@ test "while she can't begin, only her next bar's passage is running late" with t
 test "the five earliest due are listed as running late, and the rest are counted" with test_tabs {
   play(() => {
     cast = set_up_friday()
-    waltz = Cast { ..cast, piece_id: add_piece(cast.clara, "Waltz", 40, pace: 8) }
-    add_passages(cast.clara, waltz.piece_id, 1, 40)
+    waltz = cast.with_piece("Waltz", 40, pace: 8, in_passages_of: 8)
     waltz.finish(1)
     tab = cast.clara.open_tab("/")
 

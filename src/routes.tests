@@ -10,8 +10,8 @@ import ../share/calendar { Calendar, january, PracticeDays }
 import ../share/stages { Move, Stage }
 import ./boards
 import ./helpers {
-  add_piece, arrival, Cast, dismissal_mail, enlist, go_to, piece_has_changed, running_late,
-  set_calendar, set_disabled, set_up, signed_in, volunteer,
+  arrival, Cast, dismissal_mail, enlist, go_to, piece_has_changed, running_late, set_calendar,
+  set_disabled, set_up, signed_in, volunteer,
 }
 import ./main { play }
 import ./pieces { Details }
@@ -88,11 +88,10 @@ data Model {
 // Clara has an empty waltz, and three volunteers. Her nocturne is for later.
 fn set_up_model() -> (Cast, Model) {
   go_to(8)
-  var cast = set_up()
+  cast = set_up()
   cast.edit_piece(it => Details { ..it, is_for_later: true })
   model = Model { clients: [cast.clara, cast.ann, cast.bo, volunteer(cast.clara, "Cy")] }
-  cast.piece_id = add_piece(cast.clara, "Waltz", model.bar_count, pace: 2)
-  (cast, model)
+  (cast.with_piece("Waltz", model.bar_count, pace: 2), model)
 }
 
 fn Model.able_volunteers(self) -> List<Person> { @volunteers.filter(it => not @disabled.has(it)) }

@@ -4,8 +4,8 @@ import test_tabs { BrowserTab, css }
 import server/scenarios
 import ../share/stages { Move }
 import ./helpers {
-  add_passages, add_piece, Cast, code_of, enlist, go_to, musician, set_disabled, set_up_friday,
-  signed_in, volunteer,
+  add_piece, Cast, code_of, enlist, go_to, musician, set_disabled, set_up_friday, signed_in,
+  volunteer,
 }
 import ./main { play }
 import ./pieces { Details }
@@ -16,7 +16,7 @@ with scenarios
 fn set_up_every_link() -> Cast {
   (cast, dora) = (set_up_friday(), musician("Dora"))
   for person in [cast.clara, cast.ann] { _ = enlist(dora, person) }
-  add_passages(dora, add_piece(dora, "Study", 8, pace: 2), 1, 8)
+  _ = add_piece(dora, "Study", 8, pace: 2, in_passages_of: 8)
   _ = add_piece(cast.clara, "Waltz", 16, pace: 2)
 
   // This passage has two pages of history, and its last moves stay in the news once it's split.

@@ -4,8 +4,7 @@ import server/scenarios { TestClient, becomes_true, kill, start, wait }
 import ../share/calendar { january }
 import ./boards
 import ./helpers {
-  add_passages, add_piece, Cast, enlist, go_to, joined, musician, piece_removal, set_up,
-  set_up_friday, volunteer,
+  Cast, enlist, go_to, joined, musician, piece_removal, set_up, set_up_friday, volunteer,
 }
 import ./main { play }
 import ./reports { PassageReport }
@@ -165,8 +164,7 @@ test "a delivery is saved once, with its note, even if the server crashes or its
 test "work in hand can't be removed, and is freed on just that board when its holder goes" {
   play(() => {
     (cast, cy, fanny) = (set_up(), joined("Cy"), musician("Fanny"))
-    other = Cast { ..cast, clara: fanny, piece_id: add_piece(fanny, "Waltz", 8, pace: 2) }
-    add_passages(fanny, other.piece_id, 1, 8)
+    other = Cast { ..cast, clara: fanny }.with_piece("Waltz", 8, pace: 2, in_passages_of: 8)
     (cy_id, _) = (enlist(cast.clara, cy), enlist(fanny, cy))
     cast.transcribe(1)
     cy.send(cast.call(:claim_proofreading, 1))
