@@ -60,24 +60,24 @@ test "nobody off her board can tell what's happening on it, not even an admin" w
   happening = each(Happening.all)
   two_worlds.run(play, worlds => {
     (cast, asking, dismissed) = (set_up(), musician("Mal"), invited("cy").0)
-    cast.clara.send(Server.team.dismiss(enlist(cast.clara, dismissed)))
-    asking.send(Server.team.ask(code_of(cast.clara), ""))
-    waltz = add_piece(cast.clara, "Waltz", 16, pace: 2)
+    cast.musician.send(Server.team.dismiss(enlist(cast.musician, dismissed)))
+    asking.send(Server.team.ask(code_of(cast.musician), ""))
+    waltz = add_piece(cast.musician, "Waltz", 16, pace: 2)
     claiming = cast.call(:claim_transcription, 1, note: "The score is in our folder.")
     fugue = Details { title: "Fugue", bar_count: 9, pace: 1 }
     abroad = Calendar { ..first_calendar, zone: "Pacific/Auckland" }
     outsiders = [asking, dismissed, signed_in("admin"), anonymous()]
-    _ = worlds.secretly(owner: cast.clara, outsiders: outsiders, () => match happening {
+    _ = worlds.secretly(owner: cast.musician, outsiders: outsiders, () => match happening {
       :claim_made => cast.ann.post_call(claiming)
-      :piece_added => cast.clara.post_call(Server.pieces.add(fugue, 0))
-      :passage_added => cast.clara.post_call(Server.passages.add(waltz, 1, 8, none))
-      :place_recorded => cast.clara.post_call(Server.pieces.set_place(waltz, Edit.of(0, 4)))
+      :piece_added => cast.musician.post_call(Server.pieces.add(fugue, 0))
+      :passage_added => cast.musician.post_call(Server.passages.add(waltz, 1, 8, none))
+      :place_recorded => cast.musician.post_call(Server.pieces.set_place(waltz, Edit.of(0, 4)))
       :calendar_set =>
-        cast.clara.post_call(Server.calendars.update(Edit.of(first_calendar, abroad)))
+        cast.musician.post_call(Server.calendars.update(Edit.of(first_calendar, abroad)))
     })
 
     // This brings the id of any new passage into the scene, for the outsiders to try.
-    _ = cast.clara.send(Server.boards.piece(waltz))
+    _ = cast.musician.send(Server.boards.piece(waltz))
   })
 }
 
@@ -114,7 +114,7 @@ test "her volunteers can't tell that one of them is disabled" with scenarios {
   // Signing in tells whoever has Cy's own password.
   two_worlds.run(play, except: ["POST /_calls/account/sign_in"], worlds => {
     (cast, admin, (cy, cy_id)) = (set_up(), signed_in("admin"), invited("cy"))
-    _ = enlist(cast.clara, cy)
+    _ = enlist(cast.musician, cy)
     cast.dismiss("Bo")
 
     // Cy has promised one passage, and is the only one who could proofread another.
@@ -143,7 +143,7 @@ fn set_up_users(name: Str) -> Customer {
   piece_id = add_piece(user, "A nocturne for {name}", 34, pace: 4)
   add_passages(user, piece_id, 1, 24)
   cast = Cast {
-    clara: user,
+    musician: user,
     ann: volunteer(user, "ann-{name}"),
     bo: volunteer(user, "bo-{name}"),
     piece_id,
@@ -179,7 +179,7 @@ fn set_up_users(name: Str) -> Customer {
 
 fn make_every_move(cast: Cast, note: Str) {
   cast.finish(1)
-  cast.clara.send(cast.call(:reopen, 1, note))
+  cast.musician.send(cast.call(:reopen, 1, note))
   cast.bo.send(cast.call(:claim_proofreading, 1))
   cast.bo.send(cast.call(:send_back, 1, note))
   cast.ann.send(cast.call(:claim_transcription, 1))

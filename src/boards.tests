@@ -49,10 +49,10 @@ test "My board opens her forecast from every screen, by mouse or keyboard" with 
   (also_volunteers, is_by_mouse) = (each(false, true), each(true, false))
   play(() => {
     cast = set_up_friday()
-    if also_volunteers { _ = enlist(musician("Dora"), cast.clara) }
+    if also_volunteers { _ = enlist(musician("Dora"), cast.musician) }
     (piece, passage) = ("/pieces/{cast.piece_id}", "/passages/{cast.passage(9).id}")
     for address in ["/volunteers", "/calendar", "/account", piece, passage] {
-      tab = cast.clara.open_tab(address)
+      tab = cast.musician.open_tab(address)
       if is_by_mouse {
         tab.click("My board")
       } else {

@@ -93,7 +93,7 @@ test "neither a volunteer nor an admin can change her calendar" {
       _ = person.send(Server.calendars.update(change))
     }
 
-    expect calendar_of(cast.clara) == first_calendar
+    expect calendar_of(cast.musician) == first_calendar
   })
 }
 
@@ -102,7 +102,7 @@ test "neither a volunteer nor an admin can change her calendar" {
 test "due dates follow her pace and her practice days, and her headline doesn't" with test_tabs {
   play(() => {
     cast = set_up_friday()
-    (tab, board) = (cast.ann.open_tab("/pieces/{cast.piece_id}"), cast.clara.open_tab("/"))
+    (tab, board) = (cast.ann.open_tab("/pieces/{cast.piece_id}"), cast.musician.open_tab("/"))
     headline = "You have 2 days of material left in Nocturne"
     expect due_dates(tab)[..2]
       == ["Transcription due Friday 8 January", "Transcription due Sunday 10 January"]
@@ -114,7 +114,7 @@ test "due dates follow her pace and her practice days, and her headline doesn't"
     expect board.is_visible(headline)
 
     cast.edit_piece(it => Details { ..it, pace: 4 })
-    set_calendar(cast.clara, Calendar { ..first_calendar, practice_days: weekdays })
+    set_calendar(cast.musician, Calendar { ..first_calendar, practice_days: weekdays })
     expect due_dates(tab)[..3] == [
       "Transcription due Sunday 10 January",
       "Transcription due Tuesday 12 January",
@@ -129,7 +129,7 @@ test "later passages wait for her next bar, and an open screen follows the date"
     go_to(8)
     cast = set_up()
     go_to(15)
-    tab = cast.clara.open_tab("/pieces/{cast.piece_id}")
+    tab = cast.musician.open_tab("/pieces/{cast.piece_id}")
     expect due_dates(tab)[..3] == [
       "Transcription was due Wednesday 6 January",
       "Transcription due Friday 15 January",
@@ -157,7 +157,7 @@ test "she can't begin at a bar that's in no passage, or that she has reported" w
   play(() => {
     cast = set_up_friday()
     if each(true, false) {
-      cast.clara.send(cast.call(:reopen, 1, note: "A beat is missing."))
+      cast.musician.send(cast.call(:reopen, 1, note: "A beat is missing."))
     } else {
       cast.remove_passage(1)
     }
@@ -174,7 +174,7 @@ test "a piece's dates count from when she took it up, and no other edit restarts
     cast = set_up_friday()
     cast.edit_piece(it => Details { ..it, is_for_later: true })
     go_to(28)
-    tab = cast.clara.open_tab("/pieces/{cast.piece_id}/edit")
+    tab = cast.musician.open_tab("/pieces/{cast.piece_id}/edit")
     tab.click("I'm keeping this piece for later")
     tab.click("Save")
     expect due_dates(tab)[0] == "Transcription due Thursday 28 January"
@@ -204,7 +204,7 @@ test "the date turns at her midnight, whatever zone the reader is in" with test_
     go_to(8, hour: 2)  // It's Thursday evening in New York.
     cast = set_up()
     cast.finish(1)
-    set_zone(cast.clara, "America/New_York")
+    set_zone(cast.musician, "America/New_York")
     tab = open_blank_tab()
     tab.set_time_zone("Asia/Tokyo")
     tab.visit("/pieces/{cast.piece_id}")
@@ -221,7 +221,7 @@ test "a volunteer's lists go by due date, and then by need" with test_tabs {
     go_to(4)
     (dora, cast) = (musician("Dora"), set_up())
     for person in [cast.ann, cast.bo] { _ = enlist(dora, person) }
-    study = Cast { ..cast, clara: dora }.with_piece("Study", 20, pace: 2, in_passages_of: 10)
+    study = Cast { ..cast, musician: dora }.with_piece("Study", 20, pace: 2, in_passages_of: 10)
     study.finish(1)
 
     go_to(8)
@@ -265,7 +265,7 @@ test "on a phone, a due date wraps and stays clear of what's beside it" with tes
   play(() => {
     cast = set_up_friday()
     cast.ann.send(cast.call(:claim_transcription, 9))
-    tab = cast.clara.open_tab("/pieces/{cast.piece_id}")
+    tab = cast.musician.open_tab("/pieces/{cast.piece_id}")
     tab.resize(390, 800)
     badge = tab.bounding_boxes(css(".passage .need"))[0]
     expect badge.x + badge.width <= tab.bounding_box("Release: bars 9 to 16 of Nocturne").x
@@ -284,9 +284,9 @@ test "at 320 pixels, the longest due date can be read, and nothing scrolls sidew
     // Her pieces are added on Friday 2 October 2026.
     go_to(-90)
     var cast = set_up()
-    _ = add_piece(cast.clara, "Waltz", 8, pace: 4, in_passages_of: 8)
+    _ = add_piece(cast.musician, "Waltz", 8, pace: 4, in_passages_of: 8)
     go_to(8)
-    (cast.clara, cast.ann) = (signed_in("Clara"), signed_in("Ann"))
+    (cast.musician, cast.ann) = (signed_in("Clara"), signed_in("Ann"))
     cast.ann.send(cast.call(:claim_transcription, 1))
     (piece, passage) = ("/pieces/{cast.piece_id}", "/passages/{cast.passage(1).id}")
     for (person, address, holder, date) in [
@@ -294,9 +294,9 @@ test "at 320 pixels, the longest due date can be read, and nothing scrolls sidew
       (cast.ann, "/", "tbody tr", ".need"),
       (cast.ann, passage, "main", ".need"),
       (cast.ann, piece, ".passage", ".need"),
-      (cast.clara, passage, "main", ".need"),
-      (cast.clara, piece, ".passage", ".need"),
-      (cast.clara, "/", ".running-late li", "small"),
+      (cast.musician, passage, "main", ".need"),
+      (cast.musician, piece, ".passage", ".need"),
+      (cast.musician, "/", ".running-late li", "small"),
     ] {
       tab = person.open_tab(address)
       tab.resize(320, 800)

@@ -171,14 +171,14 @@ pub fn set_zone(owner: TestClient, zone: Str) {
 
 // ## The cast
 
-// Clara's nocturne, and her two volunteers.
-pub data Cast { clara: TestClient, ann: TestClient, bo: TestClient, piece_id: Text }
+// A musician, her two volunteers, and the piece of hers that these methods act on.
+pub data Cast { musician: TestClient, ann: TestClient, bo: TestClient, piece_id: Text }
 
-// The nocturne has 34 bars in passages of 8, and she learns 4 bars a day.
+// Clara's nocturne has 34 bars in passages of 8, and she learns 4 bars a day.
 pub fn set_up() -> Cast {
   clara = musician("Clara")
   piece_id = add_piece(clara, "Nocturne", 34, pace: 4, in_passages_of: 8)
-  Cast { clara, ann: volunteer(clara, "Ann"), bo: volunteer(clara, "Bo"), piece_id }
+  Cast { musician: clara, ann: volunteer(clara, "Ann"), bo: volunteer(clara, "Bo"), piece_id }
 }
 
 // It's noon on Friday 8 January. She recorded place 0 today, and bars 1 to 8 were proofread today.
@@ -191,11 +191,11 @@ pub fn set_up_friday() -> Cast {
 
 // The account id of the volunteer who has this name.
 pub fn Cast.id_of(self, name: Str) -> Text {
-  volunteers = @clara.send(Server.team.mine()).volunteers
+  volunteers = @musician.send(Server.team.mine()).volunteers
   volunteers.first_where(it => it.name == name)?.id else panic("no volunteer has that name")
 }
 
-pub fn Cast.dismiss(self, name: Str) { @clara.send(Server.team.dismiss(@id_of(name))) }
+pub fn Cast.dismiss(self, name: Str) { @musician.send(Server.team.dismiss(@id_of(name))) }
 
 pub fn Cast.leave(self, person: TestClient) {
   person.send(Server.team.leave(person.send(Server.boards.piece(@piece_id)).musician_id))
@@ -210,26 +210,26 @@ pub fn Cast.with_piece(
   place: Int = 0,
   in_passages_of: Int? = none,
 ) -> Cast {
-  Cast { ..self, piece_id: add_piece(@clara, title, bar_count, pace, place, in_passages_of) }
+  Cast { ..self, piece_id: add_piece(@musician, title, bar_count, pace, place, in_passages_of) }
 }
 
 pub fn Cast.add_passages(self, first: Int, last: Int, size: Int = 8) {
-  add_passages(@clara, @piece_id, first, last, size)
+  add_passages(@musician, @piece_id, first, last, size)
 }
 
 pub fn Cast.record_place(self, place: Int) {
-  was = @clara.send(Server.boards.piece(@piece_id)).place
-  _ = @clara.send(Server.pieces.set_place(@piece_id, Edit.of(was, place)))
+  was = @musician.send(Server.boards.piece(@piece_id)).place
+  _ = @musician.send(Server.pieces.set_place(@piece_id, Edit.of(was, place)))
 }
 
 pub fn Cast.edit_piece(self, change: fn(Details) -> Details) {
-  was = @clara.send(Server.pieces.to_edit(@piece_id))
-  _ = @clara.send(Server.pieces.update(@piece_id, Edit.of(was, change(was))))
+  was = @musician.send(Server.pieces.to_edit(@piece_id))
+  _ = @musician.send(Server.pieces.update(@piece_id, Edit.of(was, change(was))))
 }
 
 // The passage that has this bar.
 pub fn Cast.passage(self, bar: Int) -> PassageReport {
-  listed = @clara.send(Server.boards.piece(@piece_id)).passages
+  listed = @musician.send(Server.boards.piece(@piece_id)).passages
   listed.first_where(it => it.bars.has(bar)) else panic("no passage has that bar")
 }
 
@@ -263,7 +263,7 @@ pub fn Cast.passage_removal(self, bar: Int) -> calls.ExportCall<()> {
   Server.passages.remove(seen.id, Seen.of(seen.revision))
 }
 
-pub fn Cast.remove_passage(self, bar: Int) { @clara.send(@passage_removal(bar)) }
+pub fn Cast.remove_passage(self, bar: Int) { @musician.send(@passage_removal(bar)) }
 
 // The call that splits the passage which has the bar `within`.
 pub fn Cast.split_of(self, within: Int, at: Int) -> calls.ExportCall<(Span, Span)> {
@@ -272,7 +272,7 @@ pub fn Cast.split_of(self, within: Int, at: Int) -> calls.ExportCall<(Span, Span
 }
 
 // Splits the passage that has this bar, so that the second part starts there.
-pub fn Cast.split_at(self, bar: Int) { _ = @clara.send(@split_of(bar, at: bar)) }
+pub fn Cast.split_at(self, bar: Int) { _ = @musician.send(@split_of(bar, at: bar)) }
 
 // ## What a screen says
 

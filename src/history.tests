@@ -43,7 +43,7 @@ test "a passage in which she reports a problem stops being her material" with te
   play(() => {
     cast = set_up()
     for bar in [1, 9, 17] { cast.finish(bar) }
-    tab = cast.clara.open_tab("/pieces/{cast.piece_id}")
+    tab = cast.musician.open_tab("/pieces/{cast.piece_id}")
     tab.click("Report a problem: bars 9 to 16 of Nocturne")
     tab.type("What's wrong?", "Bar 12 is a beat short.")
     tab.click("Confirm")
@@ -59,7 +59,7 @@ test "the news has the latest six moves, and none from a passage that was remove
     cast = set_up()
     for bar in [1, 9, 17] { cast.finish(bar) }
     cast.remove_passage(9)
-    expect cast.clara.open_tab("/").texts(css(".entry p")) == [
+    expect cast.musician.open_tab("/").texts(css(".entry p")) == [
       "Bo finished proofreading bars 17 to 24 of Nocturne.",
       "Bo claimed bars 17 to 24 of Nocturne to proofread.",
       "Ann transcribed bars 17 to 24 of Nocturne.",
@@ -83,7 +83,7 @@ test "a long history is shown a page at a time, and doesn't bury the last handov
 
     expect cast.passage(1).handover?.note == "It's in our folder."
 
-    tab = cast.clara.open_tab("/passages/{cast.passage(1).id}")
+    tab = cast.musician.open_tab("/passages/{cast.passage(1).id}")
     latest = List.filled_by(50, i => Text("Note: Try {i + 1}."))
     expect tab.count(css(".entry")) == 100 and tab.texts(css(".entry .note")) == latest
     expect not tab.is_visible("Show the latest moves")
@@ -108,14 +108,14 @@ fn send_back(cast: Cast, bar: Int) {
 }
 
 fn news_names(cast: Cast) -> List<Text> {
-  board = cast.clara.send(Server.boards.mine()) else panic("she has a board")
+  board = cast.musician.send(Server.boards.mine()) else panic("she has a board")
   board.news.map(it => it.passage_name)
 }
 
 test "whoever transcribed the whole can't proofread any part of it" {
   play(() => {
     cast = set_up()
-    cy = volunteer(cast.clara, "Cy")
+    cy = volunteer(cast.musician, "Cy")
     send_back(cast, 1)
     for bar in [5, 7] { cast.split_at(bar) }
     for bar in [1, 5, 7] {
@@ -132,7 +132,7 @@ test "a split leaves the news as it was, and its links lead to a part" with test
   play(() => {
     cast = set_up()
     send_back(cast, 1)
-    tab = cast.clara.open_tab("/")
+    tab = cast.musician.open_tab("/")
     before = tab.texts(css(".entry p"))
     cast.split_at(5)
     kill()
@@ -167,7 +167,7 @@ test "a whole's history is erased with the last of its parts, and no sooner" {
         expect news_names(cast) == [older, older]
         cast.remove_passage(1)
       }
-      else => cast.clara.send(piece_removal(cast.clara, cast.piece_id))
+      else => cast.musician.send(piece_removal(cast.musician, cast.piece_id))
     }
 
     expect news_names(cast) == []

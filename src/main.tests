@@ -44,7 +44,7 @@ test "her board knows of an account that an older release disabled or enabled" w
     if was_disabled { set_disabled("Bo", true) }
     kill()
     start(["SWITCHED_ID={bo_id}"])
-    expect cast.clara.send(Server.team.mine()).disabled_ids
+    expect cast.musician.send(Server.team.mine()).disabled_ids
       == (if was_disabled { [] } else { [bo_id] })
   })
 }

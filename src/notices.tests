@@ -26,7 +26,7 @@ test "each move is mailed to just those whom it concerns" {
     expect mail_to("Clara", since) == ["Bo finished proofreading bars 1 to 8 of Nocturne."]
 
     later = checkpoint()
-    cast.clara.send(cast.call(:reopen, 1, note: "A beat is missing."))
+    cast.musician.send(cast.call(:reopen, 1, note: "A beat is missing."))
     cast.bo.send(cast.call(:claim_proofreading, 1))
     cast.bo.send(cast.call(:send_back, 1, note: "See bar 3."))
     expect mail_to("Bo", later) == ["Clara reported a problem in bars 1 to 8 of Nocturne."]
@@ -36,7 +36,7 @@ test "each move is mailed to just those whom it concerns" {
 
     last = checkpoint()
     cast.ann.send(cast.call(:claim_transcription, 1))
-    cast.clara.send(cast.call(:release, 1))
+    cast.musician.send(cast.call(:release, 1))
     expect mail_to("Ann", last) == ["Clara released the claim on bars 1 to 8 of Nocturne."]
     expect mail_to("Clara", later) == []
   })
@@ -101,7 +101,7 @@ test "a passage that's sent back goes to everyone else if its transcriber can't 
   fate = each("stays", "stays with mail off", "leaves", "disabled")
   play(() => {
     cast = set_up()
-    _ = volunteer(cast.clara, "Cy")
+    _ = volunteer(cast.musician, "Cy")
     cast.transcribe(1)
     cast.bo.send(cast.call(:claim_proofreading, 1))
     if fate == "stays with mail off" { cast.ann.send(Server.notices.set_wanted(false)) }
@@ -134,7 +134,7 @@ test "a volunteer whom she removes gets one email, which names no piece or passa
     for bar in [1, 9] { cast.bo.send(cast.call(:claim_transcription, bar)) }
     dismissing = Server.team.dismiss(cast.id_of("Bo"))
     since = quiet_moment()
-    _ = simulate(only: [], () => tasks.map_index(2, _ => cast.clara.post_call(dismissing)))
+    _ = simulate(only: [], () => tasks.map_index(2, _ => cast.musician.post_call(dismissing)))
     expect cast.passage(1).stage == :to_transcribe and cast.passage(9).stage == :to_transcribe
     expect mail_to("Bo", since) == [dismissal_mail]
 
@@ -143,7 +143,7 @@ test "a volunteer whom she removes gets one email, which names no piece or passa
     expect sent.body.lines().filter(it => not it.is_blank())
       == [dismissal_mail, "https://app.example", "You can turn these emails off under Account."]
 
-    cast.clara.send(dismissing)
+    cast.musician.send(dismissing)
     wait(20s)
     expect since.outgoing_calls("MAIL").size == 1
   })
@@ -166,8 +166,8 @@ test "someone who's off her board is only ever mailed that she removed them" {
     if way == "removed" { cast.dismiss("Bo") } else { cast.leave(cast.bo) }
 
     if way == "declined" {
-      cast.bo.send(Server.team.ask(code_of(cast.clara), ""))
-      cast.clara.send(Server.team.decline(bo_id))
+      cast.bo.send(Server.team.ask(code_of(cast.musician), ""))
+      cast.musician.send(Server.team.decline(bo_id))
     }
 
     cast.transcribe(17)

@@ -40,7 +40,7 @@ test "she adds passages out of order, splits the rest, and removes one" with tes
 test "a passage isn't removed if work arrives while she's confirming" with test_tabs {
   play(() => {
     cast = set_up()
-    tab = cast.clara.open_tab("/passages/{cast.passage(1).id}")
+    tab = cast.musician.open_tab("/passages/{cast.passage(1).id}")
     tab.click("Remove this passage")
     if each(true, false) {
       // A page that hears of the claim takes its question back.
@@ -138,13 +138,13 @@ test "her board takes 10,000 passages, and an addition that would pass that adds
 // ## Splitting
 
 fn first_bars(cast: Cast) -> List<Int> {
-  cast.clara.send(Server.boards.piece(cast.piece_id)).passages.map(it => Int(it.bars.first))
+  cast.musician.send(Server.boards.piece(cast.piece_id)).passages.map(it => Int(it.bars.first))
 }
 
 test "each part is transcribed and proofread by itself" with test_tabs {
   play(() => {
     cast = set_up_friday()
-    board = cast.clara.open_tab("/")
+    board = cast.musician.open_tab("/")
     cast.split_at(13)
     cast.transcribe(9)
     for move in [Move.claim_transcription, :deliver_transcription] {
@@ -170,7 +170,7 @@ test "a split leaves her place and her material alone, and each part has its own
   play(() => {
     cast = set_up_friday()
     cast.record_place(12)
-    (board, tab) = (cast.clara.open_tab("/"), cast.clara.open_tab("/pieces/{cast.piece_id}"))
+    (board, tab) = (cast.musician.open_tab("/"), cast.musician.open_tab("/pieces/{cast.piece_id}"))
     expect forecast(board)[0] == "You have no material left in Nocturne"
     cast.split_at(13)
     expect due_dates(tab)[..2] == ["Already learned", "Transcription was due Wednesday 6 January"]
@@ -187,21 +187,21 @@ test "the server refuses a split at any other stage or bar, or by anyone but her
       cast.bo.send(cast.call(move, 17))
     }
 
-    before = cast.clara.send(Server.boards.mine())
+    before = cast.musician.send(Server.boards.mine())
     for bar in [5, 13, 21] {
       expect cast.split_at(bar) fails e
         and e.message == "Only a passage that's waiting for a transcriber can be split."
     }
 
     for at in [Int.min_value(), 0, 25, 33, 10_000] {
-      expect cast.clara.send(cast.split_of(25, at)) fails e
+      expect cast.musician.send(cast.split_of(25, at)) fails e
         and e.message == "Choose a bar from 26 to 32."
     }
 
     splitting = cast.split_of(25, at: 29)
     expect cast.ann.send(splitting) fails e and e.kind is :forbidden
     expect signed_in("admin").send(splitting) fails e and e.kind is :not_found
-    expect cast.clara.send(Server.boards.mine()) == before
+    expect cast.musician.send(Server.boards.mine()) == before
 
     cast.ann.send(cast.call(:claim_proofreading, 17))
     expect cast.split_at(21) fails e and e.message.contains("waiting for a transcriber")
@@ -214,9 +214,9 @@ test "once a passage is split, a claim on the whole is refused, and so is the sa
   play(() => {
     cast = set_up_friday()
     (splitting, claiming) = (cast.split_of(17, at: 21), cast.call(:claim_transcription, 17))
-    expect cast.clara.send(splitting) == (span(17, 20), span(21, 24))
+    expect cast.musician.send(splitting) == (span(17, 20), span(21, 24))
     expect cast.bo.send(claiming) fails e and e.message.contains("has been removed or split")
-    expect cast.clara.send(splitting) fails e and e.kind is :not_found
+    expect cast.musician.send(splitting) fails e and e.kind is :not_found
     expect first_bars(cast) == [1, 9, 17, 21, 25, 33]
     expect [17, 21].all(bar => cast.passage(bar).stage == :to_transcribe)
   })
@@ -228,7 +228,11 @@ test "of a claim and two splits at once, just one happens" {
     splits = [cast.split_of(9, at: 11), cast.split_of(9, at: 13)]
     claiming = cast.call(:claim_transcription, 9)
     statuses = simulate(only: [], () => tasks.map_index(3, i => {
-      (if i == 2 { cast.ann.post_call(claiming) } else { cast.clara.post_call(splits[i]) }).status()
+      (if i == 2 {
+        cast.ann.post_call(claiming)
+      } else {
+        cast.musician.post_call(splits[i])
+      }).status()
     }))
 
     expect statuses.count(it => it == 200) == 1 and statuses.all(it => it < 500)
@@ -242,7 +246,7 @@ test "a split is saved whole and once, even if the server crashes or its disk fa
   play(() => {
     cast = set_up()
     splitting = cast.split_of(9, at: 13)
-    same_call = cast.clara.with_header("idempotency-key", "split")
+    same_call = cast.musician.with_header("idempotency-key", "split")
     _ = simulate(() => same_call.post_call(splitting))
     expect same_call.send(splitting) == (span(9, 12), span(13, 16))
     expect first_bars(cast) == [1, 9, 13, 17, 25, 33]
@@ -271,7 +275,7 @@ test "a split needs room on her board for one more passage, however few its piec
     // Her removal leaves five passages in the nocturne, and her addition fills the board again.
     cast.split_at(13)
     cast.remove_passage(33)
-    _ = add_piece(cast.clara, "Waltz", 8, pace: 2, in_passages_of: 8)
+    _ = add_piece(cast.musician, "Waltz", 8, pace: 2, in_passages_of: 8)
     expect cast.split_at(21) fails e
       and e.message
         == "A board can have up to 10,000 passages. Remove a piece that you've finished with."
@@ -290,11 +294,11 @@ test "the same bars are split 200 times, and then she's told why not, and nothin
       cast.remove_passage(bar)
     }
 
-    (before, tab) = (cast.clara.send(Server.boards.mine()), screen_of(cast, cast.clara, 201))
+    (before, tab) = (cast.musician.send(Server.boards.mine()), screen_of(cast, cast.musician, 201))
     tab.click("Split this passage")
     confirm_split(tab, "250")
     expect tab.is_visible("The same bars can be split up to 200 times, and these have been.")
-    expect cast.clara.send(Server.boards.mine()) == before
+    expect cast.musician.send(Server.boards.mine()) == before
 
     // The passage can still be worked on, and her others split.
     cast.finish(201)
@@ -307,7 +311,7 @@ test "the same bars are split 200 times, and then she's told why not, and nothin
 test "a piece isn't removed if she splits a passage while she's confirming" with test_tabs {
   play(() => {
     cast = set_up_friday()
-    tab = cast.clara.open_tab("/pieces/{cast.piece_id}/edit")
+    tab = cast.musician.open_tab("/pieces/{cast.piece_id}/edit")
     tab.click("Remove this piece")
     cast.split_at(29)
     wait(2s)
@@ -334,7 +338,7 @@ test "she splits the passage that will stop her, and open screens follow" with t
   play(() => {
     cast = set_up_friday()
     (tab, anns, bos) =
-      (cast.clara.open_tab("/"), cast.ann.open_tab("/"), screen_of(cast, cast.bo, 9))
+      (cast.musician.open_tab("/"), cast.ann.open_tab("/"), screen_of(cast, cast.bo, 9))
     since = quiet_moment()
     tab.click("Open bars 9 to 16 of Nocturne")
     tab.click("Split this passage")
@@ -343,7 +347,7 @@ test "she splits the passage that will stop her, and open screens follow" with t
     expect tab.address() == "/pieces/{cast.piece_id}"
     expect tab.has_text(css(".toasts"), "Split into bars 9 to 12 and bars 13 to 16.")
 
-    board = cast.clara.open_tab("/")
+    board = cast.musician.open_tab("/")
     for is_restarted in [false, true] {
       if is_restarted {
         kill()
@@ -370,7 +374,7 @@ test "she splits the passage that will stop her, and open screens follow" with t
 test "the second part starts anywhere from the passage's second bar to its last" with test_tabs {
   play(() => {
     cast = set_up_friday()
-    tab = screen_of(cast, cast.clara, 17)
+    tab = screen_of(cast, cast.musician, 17)
     tab.click("Split this passage")
     for at in ["17", "25", "0", "10000"] {
       confirm_split(tab, at)
@@ -388,7 +392,7 @@ test "the second part starts anywhere from the passage's second bar to its last"
     expect tab.texts(css(".passage strong"))[2..]
       == ["Bar 17", "Bars 18 to 23", "Bar 24", "Bars 25 to 32", "Bar 33", "Bar 34"]
     for bar in [33, 34] {
-      expect not screen_of(cast, cast.clara, bar).is_visible("Split this passage")
+      expect not screen_of(cast, cast.musician, bar).is_visible("Split this passage")
     }
   })
 }
@@ -399,19 +403,24 @@ test "only she is offered a split, of what waits for a transcriber, even if lear
     cast = set_up_friday()
     cast.ann.send(cast.call(:claim_transcription, 9))
     cast.transcribe(17)
-    for (person, bar) in [(cast.clara, 1), (cast.clara, 9), (cast.clara, 17), (cast.ann, 25)] {
+    for (person, bar) in [
+      (cast.musician, 1),
+      (cast.musician, 9),
+      (cast.musician, 17),
+      (cast.ann, 25),
+    ] {
       expect not screen_of(cast, person, bar).is_visible("Split this passage")
     }
 
     cast.record_place(32)
     cast.edit_piece(it => Details { ..it, is_for_later: true })
     for bar in [29, 34] {
-      tab = screen_of(cast, cast.clara, bar)
+      tab = screen_of(cast, cast.musician, bar)
       tab.click("Split this passage")
       confirm_split(tab, "{bar}")
     }
 
-    expect due_dates(cast.clara.open_tab("/pieces/{cast.piece_id}"))[3..]
+    expect due_dates(cast.musician.open_tab("/pieces/{cast.piece_id}"))[3..]
       == ["Already learned", "For later", "For later"]
   })
 }
@@ -419,7 +428,7 @@ test "only she is offered a split, of what waits for a transcriber, even if lear
 test "a split is refused if the passage is claimed while her form is open" with test_tabs {
   play(() => {
     cast = set_up_friday()
-    tab = screen_of(cast, cast.clara, 9)
+    tab = screen_of(cast, cast.musician, 9)
     tab.click("Split this passage")
     if each(true, false) { tab.set_network(:offline, optional: true) }
     cast.ann.send(cast.call(:claim_transcription, 9))
@@ -434,7 +443,7 @@ test "a split is refused if the passage is claimed while her form is open" with 
 test "she's told of her split, and it's made once, whatever the network does" with test_tabs {
   play(() => {
     cast = set_up_friday()
-    tab = screen_of(cast, cast.clara, 9)
+    tab = screen_of(cast, cast.musician, 9)
     tab.click("Split this passage")
     tab.set_network(each(:lost_request(1), :lost_reply(1), :lost_reply(3), :repeat(5s)))
     confirm_split(tab, "13")
@@ -448,7 +457,7 @@ test "she's told of her split, and it's made once, whatever the network does" wi
 test "any move since she opened the form stops a split, and none before that does" with test_tabs {
   play(() => {
     cast = set_up_friday()
-    tab = screen_of(cast, cast.clara, 9)
+    tab = screen_of(cast, cast.musician, 9)
     tab.click("Split this passage")
     for move in [Move.claim_transcription, :release] { cast.ann.send(cast.call(move, 9)) }
     wait(2s)

@@ -138,14 +138,14 @@ test "a piece isn't removed if work arrives while she's confirming" with test_ta
   play(() => {
     nocturne = set_up()
     waltz = nocturne.with_piece("Waltz", 8, pace: 2, in_passages_of: 8)
-    tab = nocturne.clara.open_tab("/pieces/{nocturne.piece_id}/edit")
+    tab = nocturne.musician.open_tab("/pieces/{nocturne.piece_id}/edit")
     tab.click("Remove this piece")
     (if is_same_piece { nocturne } else { waltz }).transcribe(1)
     wait(2s)
     tab.click("Remove")
     if is_same_piece {
       expect tab.is_visible(piece_has_changed)
-      story = nocturne.clara.send(Server.boards.passage(nocturne.passage(1).id))
+      story = nocturne.musician.send(Server.boards.passage(nocturne.passage(1).id))
       expect story.entries.map(it => it.move) == [:claim_transcription, :deliver_transcription]
       tab.click("Remove this piece")
       tab.click("Remove")
@@ -175,9 +175,9 @@ test "of a move and its piece's removal at once, just one happens" {
     cast = set_up()
     cast.finish(1)
     (reopening, removing) =
-      (cast.call(:reopen, 1, "See bar 3."), piece_removal(cast.clara, cast.piece_id))
+      (cast.call(:reopen, 1, "See bar 3."), piece_removal(cast.musician, cast.piece_id))
     (reopened, removed) = simulate(only: [], () => {
-      tasks.all(() => cast.clara.post_call(reopening), () => cast.clara.post_call(removing))
+      tasks.all(() => cast.musician.post_call(reopening), () => cast.musician.post_call(removing))
     })
 
     if reopened.status() == 200 {

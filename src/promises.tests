@@ -66,7 +66,7 @@ test "a promise that passes while the server is down is mailed once, at its next
     wait(17h)
     start([])
     expect_both_told(since)
-    expect running_late(cast.clara.open_tab("/"))
+    expect running_late(cast.musician.open_tab("/"))
       == ["Bars 9 to 16 of Nocturne", "Bars 17 to 24 of Nocturne"]
     expect cast.passage(17).worker == "Ann"
 
@@ -101,7 +101,7 @@ test "it passes at her midnight, in the zone that she has by then" {
   (name, hours) = each(("UTC", 24), ("Pacific/Auckland", 11), ("America/Los_Angeles", 32))
   play(() => {
     cast = promised_for_saturday()
-    set_zone(cast.clara, name)
+    set_zone(cast.musician, name)
     since = quiet_moment()
     go_to(9, hour: hours - 1)
     wait(59m)
@@ -116,9 +116,9 @@ test "a new zone can make a promise pass, but not twice" {
     cast = promised_for_saturday()
     go_to(9)
     since = quiet_moment()
-    set_zone(cast.clara, "Pacific/Auckland")
+    set_zone(cast.musician, "Pacific/Auckland")
     expect_both_told(since)
-    set_zone(cast.clara, "UTC")
+    set_zone(cast.musician, "UTC")
     go_to(10)
     expect_both_told(since)
   })
@@ -132,7 +132,7 @@ test "whoever is disabled or has turned mail off isn't told, and the other still
     if is_disabled {
       set_disabled(name, true)
     } else {
-      person = if name == "Ann" { cast.ann } else { cast.clara }
+      person = if name == "Ann" { cast.ann } else { cast.musician }
       person.send(Server.notices.set_wanted(false))
     }
 
@@ -151,7 +151,7 @@ test "a promise that passes as its holder moves it, and as she changes zone, is 
     since = quiet_moment()
     move_clock(9h)
     _ = simulate(only: [], () => {
-      tasks.all(() => cast.ann.send(moving), () => set_zone(cast.clara, "Europe/Paris"))
+      tasks.all(() => cast.ann.send(moving), () => set_zone(cast.musician, "Europe/Paris"))
     })
 
     expect_both_told(since)

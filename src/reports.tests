@@ -15,7 +15,7 @@ with scenarios
 test "the forecast counts whole days up to the first gap, and follows the work" with test_tabs {
   play(() => {
     cast = set_up()
-    tab = cast.clara.open_tab("/")
+    tab = cast.musician.open_tab("/")
     expect forecast(tab) == [
       "You have no material left in Nocturne",
       "What's stopping you is bars 1 to 8, which nobody has claimed to transcribe.",
@@ -51,7 +51,7 @@ test "the first stop is the nearest in time, among the pieces in progress" with 
   play(() => {
     // The nocturne has 7 bars at 4 a day. The waltz has more, 10, but at 8 a day they go sooner.
     nocturne = set_up()
-    clara = copy nocturne.clara
+    clara = copy nocturne.musician
     nocturne.finish(1)
     nocturne.record_place(1)
     waltz = nocturne.with_piece("Waltz", 40, pace: 8)
@@ -85,7 +85,7 @@ test "of two gaps that are exactly as near, she's told of the older piece's" wit
     move_clock(-1h)
     air = nocturne.with_piece("Air", 20, pace: 2, in_passages_of: 4)
     air.finish(1)
-    expect forecast(air.clara.open_tab("/"))[0] == "You have 2 days of material left in Nocturne"
+    expect forecast(air.musician.open_tab("/"))[0] == "You have 2 days of material left in Nocturne"
   })
 }
 
@@ -94,7 +94,7 @@ test "one press records a day's bars and says what's left, up to the end" with t
     cast = set_up()
     for bar in [25, 33] { cast.finish(bar) }
     cast.record_place(27)
-    tab = cast.clara.open_tab("/")
+    tab = cast.musician.open_tab("/")
     expect forecast(tab) == [
       "You have 1 day of material left, with no gaps",
       "Every piece in progress is proofread to its end.",
@@ -115,7 +115,8 @@ test "with no gaps, she has the days of her longest piece, and not their sum" wi
     cast.record_place(24)
     prelude = cast.with_piece("Prelude", 5, pace: 1, in_passages_of: 8)
     prelude.finish(1)
-    expect forecast(cast.clara.open_tab("/"))[0] == "You have 5 days of material left, with no gaps"
+    expect forecast(cast.musician.open_tab("/"))[0]
+      == "You have 5 days of material left, with no gaps"
   })
 }
 
@@ -142,7 +143,7 @@ test "the strip draws each stretch at its share of the piece" with test_tabs {
     cast.add_passages(1, 30, size: 10)
     cast.finish(1)
     cast.transcribe(11)
-    tab = cast.clara.open_tab("/pieces/{cast.piece_id}")
+    tab = cast.musician.open_tab("/pieces/{cast.piece_id}")
     for (paint, left, width) in [
       ("learned", 0, 8), ("ready", 8, 12), ("begun", 20, 20), ("waiting", 40, 20),
     ] {
@@ -214,7 +215,7 @@ test "she's told how long the passage that will stop her has been held" with tes
     wait(48h)
     cast.ann.send(cast.call(:claim_transcription, 1))
     wait(97h)
-    tab = cast.clara.open_tab("/")
+    tab = cast.musician.open_tab("/")
     expect tab.texts(css(".since")) == ["It was claimed 4 days ago."]
     tab.click("Open bars 1 to 8 of Nocturne")
     tab.click("Release: bars 1 to 8 of Nocturne")
@@ -226,7 +227,7 @@ test "she's told how long the passage that will stop her has been held" with tes
 test "a claim was made just now for its first minute, and so is the next one" with test_tabs {
   play(() => {
     cast = set_up()
-    tab = cast.clara.open_tab("/")
+    tab = cast.musician.open_tab("/")
     for _ in 0..2 {
       cast.ann.send(cast.call(:claim_transcription, 1))
       var heard = List<Text>()
@@ -255,14 +256,14 @@ test "she's told when none of her volunteers may proofread a passage" with test_
       :claim_proofreading, :send_back, :claim_transcription, :deliver_transcription,
     ]
     for move in moves { cast.bo.send(cast.call(move, 1, note: "I'll redo it.")) }
-    cy.send(Server.team.ask(code_of(cast.clara), ""))
+    cy.send(Server.team.ask(code_of(cast.musician), ""))
 
-    tab = cast.clara.open_tab("/")
+    tab = cast.musician.open_tab("/")
     expect tab.texts(css(".reminders p")) == [
       "1 person is asking to help.",
       "All your volunteers have transcribed bars 1 to 8 of Nocturne. Invite another to proofread.",
     ]
-    _ = enlist(cast.clara, cy)
+    _ = enlist(cast.musician, cy)
     expect becomes_true(5s, () => tab.count(css(".reminders")) == 0)
   })
 }
@@ -277,7 +278,7 @@ fn add_waltz(nocturne: Cast, day: Int) -> Cast {
 
 // Her headline, and the sentence that says when she'll reach the gap.
 fn first_stop(cast: Cast) -> (Text, Text) {
-  tab = cast.clara.open_tab("/")
+  tab = cast.musician.open_tab("/")
   (forecast(tab)[0], arrival(tab).cut('.').0)
 }
 
@@ -286,7 +287,7 @@ test "the first stop is the gap with the earliest date, though another has less 
   play(() => {
     nocturne = set_up_friday()
     add_waltz(nocturne, day: 10).finish(1)
-    expect forecast(nocturne.clara.open_tab("/")) == [
+    expect forecast(nocturne.musician.open_tab("/")) == [
       "You have 2 days of material left in Nocturne",
       "What will stop you first is bars 9 to 16, which nobody has claimed to transcribe.",
       "You'll reach it on Monday 11 January. Nobody has promised a date.",
@@ -308,7 +309,7 @@ test "bars in no passage are dated as a passage there would be" with test_tabs {
     nocturne = set_up_friday()
     for bar in [9, 17, 25, 33] { nocturne.remove_passage(bar) }
     add_waltz(nocturne, day: 10).finish(1)
-    expect forecast(nocturne.clara.open_tab("/")) == [
+    expect forecast(nocturne.musician.open_tab("/")) == [
       "You have 2 days of material left in Nocturne",
       "What will stop you first is bars 9 to 34, for which there's no passage yet.",
     ]
@@ -322,7 +323,7 @@ test "the gaps' dates go by her practice days" with test_tabs {
   play(() => {
     // She now reaches the nocturne's gap on Wednesday 13.
     nocturne = set_up_friday()
-    set_calendar(nocturne.clara, Calendar { ..first_calendar, practice_days: weekdays })
+    set_calendar(nocturne.musician, Calendar { ..first_calendar, practice_days: weekdays })
     add_waltz(nocturne, day: 10).finish(1)
     expect first_stop(nocturne)
       == ("You have 1 day of material left in Waltz", "You'll reach it on Tuesday 12 January")
@@ -370,7 +371,7 @@ test "a gap's date counts from when her next bar was proofread, and not claimed"
     nocturne.bo.send(nocturne.call(:claim_proofreading, 1))
     add_waltz(nocturne, day: 10).finish(1)
     nocturne.bo.send(nocturne.call(:deliver_proofreading, 1))
-    expect due_dates(nocturne.clara.open_tab("/pieces/{nocturne.piece_id}"))[0]
+    expect due_dates(nocturne.musician.open_tab("/pieces/{nocturne.piece_id}"))[0]
       == "Transcription due Sunday 10 January"
     expect first_stop(nocturne)
       == ("You have 1 day of material left in Waltz", "You'll reach it on Tuesday 12 January")
@@ -382,7 +383,7 @@ test "a gap's date counts from when her next bar was proofread, and not claimed"
 test "she's told whether the promise for her first stop is in time, late or past" with test_tabs {
   play(() => {
     cast = set_up_friday()
-    tab = cast.clara.open_tab("/")
+    tab = cast.musician.open_tab("/")
     cast.ann.send(cast.call(:claim_transcription, 9))
     expect arrival(tab) == "You'll reach it on Monday 11 January. Nobody has promised a date."
 
@@ -417,7 +418,7 @@ test "an open screen stops saying that a promise is in time at midnight" with te
     cast.ann.send(cast.call(:claim_transcription, 9))
     cast.ann.send(cast.promise(9, 8))
     go_to(8, hour: 23)
-    tab = cast.clara.open_tab("/")
+    tab = cast.musician.open_tab("/")
     wait(59m)
     expect arrival(tab).ends_with("which is in time.")
     wait(1m)
@@ -428,7 +429,7 @@ test "an open screen stops saying that a promise is in time at midnight" with te
 test "each step has its own promise, which her new place can make late" with test_tabs {
   play(() => {
     cast = set_up_friday()
-    (tab, piece) = (cast.clara.open_tab("/"), cast.bo.open_tab("/pieces/{cast.piece_id}"))
+    (tab, piece) = (cast.musician.open_tab("/"), cast.bo.open_tab("/pieces/{cast.piece_id}"))
     cast.ann.send(cast.call(:claim_transcription, 9))
     cast.ann.send(cast.promise(9, 8))
     cast.ann.send(cast.call(:deliver_transcription, 9))
@@ -454,7 +455,7 @@ test "while she can't begin, only her next bar's passage is running late" with t
     go_to(8)
     cast = set_up()
     go_to(15)
-    tab = cast.clara.open_tab("/")
+    tab = cast.musician.open_tab("/")
     expect arrival(tab) == "You needed it on Saturday 9 January. Nobody has promised a date."
     expect running_late(tab) == ["Bars 1 to 8 of Nocturne"]
     expect tab.texts(css(".running-late small"))
@@ -467,7 +468,7 @@ test "the five earliest due are listed as running late, and the rest are counted
     cast = set_up_friday()
     waltz = cast.with_piece("Waltz", 40, pace: 8, in_passages_of: 8)
     waltz.finish(1)
-    tab = cast.clara.open_tab("/")
+    tab = cast.musician.open_tab("/")
 
     // The waltz's are due on the 7th, 8th, 9th and 10th, and the nocturne's on the 8th, 10th, 12th
     // and 14th.
@@ -489,8 +490,8 @@ test "in Auckland it's already Saturday" with test_tabs {
   play(() => {
     cast = set_up_friday()
     cast.ann.send(cast.call(:claim_transcription, 9))
-    tab = cast.clara.open_tab("/")
-    set_zone(cast.clara, "Pacific/Auckland")
+    tab = cast.musician.open_tab("/")
+    set_zone(cast.musician, "Pacific/Auckland")
     expect arrival(tab) == "You'll reach it on Tuesday 12 January. Nobody has promised a date."
     expect cast.ann.send(cast.promise(9, 8)) fails e
       and e.message == "Choose a date from today, Saturday 9 January, to 365 days ahead."
@@ -506,7 +507,7 @@ test "a disabled holder's promise counts as none, and so does an earlier claim's
       cast.bo.send(cast.promise(bar, day))
     }
 
-    (tab, anns) = (cast.clara.open_tab("/"), cast.ann.open_tab("/pieces/{cast.piece_id}"))
+    (tab, anns) = (cast.musician.open_tab("/"), cast.ann.open_tab("/pieces/{cast.piece_id}"))
     screen = anns.screen()
     set_disabled("Bo", true)
     expect arrival(tab).ends_with("Nobody has promised a date.") and running_late(tab) == []
@@ -519,7 +520,7 @@ test "a disabled holder's promise counts as none, and so does an earlier claim's
 
     bo = signed_in("Bo")
     cast.dismiss("Bo")
-    _ = enlist(cast.clara, bo)
+    _ = enlist(cast.musician, bo)
     bo.send(cast.call(:claim_transcription, 9))
     expect arrival(tab).ends_with("Nobody has promised a date.") and cast.passage(9).promise is none
 

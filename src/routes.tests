@@ -90,7 +90,7 @@ fn set_up_model() -> (Cast, Model) {
   go_to(8)
   cast = set_up()
   cast.edit_piece(it => Details { ..it, is_for_later: true })
-  model = Model { clients: [cast.clara, cast.ann, cast.bo, volunteer(cast.clara, "Cy")] }
+  model = Model { clients: [cast.musician, cast.ann, cast.bo, volunteer(cast.musician, "Cy")] }
   (cast.with_piece("Waltz", model.bar_count, pace: 2), model)
 }
 
@@ -289,7 +289,7 @@ fn Model.compare_dates(self, board: BrowserTab, piece: BrowserTab) {
 // ## Acting on both
 
 fn Model.client(self, who: Person) -> TestClient { copy @clients[Int(who)] }
-fn report(cast: Cast) -> PieceReport { cast.clara.send(Server.boards.piece(cast.piece_id)) }
+fn report(cast: Cast) -> PieceReport { cast.musician.send(Server.boards.piece(cast.piece_id)) }
 
 // A 500, as from a broken rule, doesn't count as a refusal.
 fn is_accepted<T: Owned>(caller: TestClient, call: calls.ExportCall<T>) -> Bool {
@@ -306,7 +306,7 @@ fn Model.try_move(edit self, cast: Cast, who: Person, move: Move, bar: Int) {
 
 fn Model.try_add(edit self, cast: Cast, first: Int, last: Int, size: SmallBar) {
   fits = last <= @bar_count and @listed.all(it => it.last < first or last < it.first)
-  expect is_accepted(cast.clara, Server.passages.add(cast.piece_id, first, last, size)) == fits
+  expect is_accepted(cast.musician, Server.passages.add(cast.piece_id, first, last, size)) == fits
   if not fits { return }
   @change_count += 1
   for bar in first..=last by size {
@@ -319,7 +319,7 @@ fn Model.try_split(edit self, cast: Cast, bar: Int, second_start: Int) {
   at = @position_of(bar) else return
   ModelPassage { first, last, stage, history, .. } = copy @listed[at]
   is_allowed = stage == :to_transcribe and first < second_start <= last
-  expect is_accepted(cast.clara, cast.split_of(bar, at: second_start)) == is_allowed
+  expect is_accepted(cast.musician, cast.split_of(bar, at: second_start)) == is_allowed
   if not is_allowed { return }
   @change_count += 1
   @listed[at] = ModelPassage { first, last: second_start - 1, history }
@@ -327,7 +327,7 @@ fn Model.try_split(edit self, cast: Cast, bar: Int, second_start: Int) {
 }
 
 fn Model.act(edit self, cast: Cast, action: Action) {
-  (clara, piece_id) = (cast.clara, cast.piece_id)
+  (clara, piece_id) = (cast.musician, cast.piece_id)
   match action {
     :add(a, b) => @try_add(cast, min(a, b), max(a, b), size: 2)
     :add_in_one(a, b) => @try_add(cast, min(a, b), max(a, b), size: 10)
@@ -397,7 +397,7 @@ const usual_moves: List<(Person, Move)> = [
 fn Model.dismiss_or_enlist(edit self, cast: Cast, who: Person) {
   if not @volunteers.has(who) {
     if @disabled.has(who) { return }  // They can't ask.
-    _ = enlist(cast.clara, @client(who))
+    _ = enlist(cast.musician, @client(who))
     @mailed.extend([:clara, who])
     return @volunteers.push(who)
   }
@@ -454,7 +454,8 @@ fn Model.compare(self, cast: Cast) {
 fn check_against_model(actions: [Action]) {
   play(() => {
     var (cast, model) = set_up_model()
-    (tab, piece_tab) = (cast.clara.open_tab("/"), cast.clara.open_tab("/pieces/{cast.piece_id}"))
+    (tab, piece_tab) =
+      (cast.musician.open_tab("/"), cast.musician.open_tab("/pieces/{cast.piece_id}"))
     wait(20s)  // for the mail from setting up
     for action in actions {
       since = checkpoint()
@@ -466,7 +467,7 @@ fn check_against_model(actions: [Action]) {
     }
 
     for passage in model.listed {
-      story = cast.clara.send(Server.boards.passage(cast.passage(passage.first).id))
+      story = cast.musician.send(Server.boards.passage(cast.passage(passage.first).id))
       expect story.entries.map(it => (it.who, it.move))
         == passage.history.map(((who, move)) => (Text(who.title), move))
     }
@@ -528,7 +529,7 @@ fn check_removal(earlier: [Action], meanwhile: [Action], is_heard: Bool) {
     var (cast, model) = set_up_model()
     model.act(cast, :add(1, 6))
     model.act(cast, :advance(1, 4))
-    tab = cast.clara.open_tab("/pieces/{cast.piece_id}/edit")
+    tab = cast.musician.open_tab("/pieces/{cast.piece_id}/edit")
     for action in earlier { model.act(cast, action) }
     wait(5s)
 
@@ -552,7 +553,7 @@ fn check_removal(earlier: [Action], meanwhile: [Action], is_heard: Bool) {
       expect tab.has_text(css("body"), "Release their claim first.")
     }
 
-    expect is_accepted(cast.clara, Server.boards.piece(cast.piece_id)) == is_held
+    expect is_accepted(cast.musician, Server.boards.piece(cast.piece_id)) == is_held
   })
 }
 

@@ -15,9 +15,9 @@ with scenarios
 // Every kind of link is on one of these boards. Clara also volunteers for Dora, as Ann does.
 fn set_up_every_link() -> Cast {
   (cast, dora) = (set_up_friday(), musician("Dora"))
-  for person in [cast.clara, cast.ann] { _ = enlist(dora, person) }
+  for person in [cast.musician, cast.ann] { _ = enlist(dora, person) }
   _ = add_piece(dora, "Study", 8, pace: 2, in_passages_of: 8)
-  _ = add_piece(cast.clara, "Waltz", 16, pace: 2)
+  _ = add_piece(cast.musician, "Waltz", 16, pace: 2)
 
   // This passage has two pages of history, and its last moves stay in the news once it's split.
   for _ in 0..51 {
@@ -27,7 +27,7 @@ fn set_up_every_link() -> Cast {
   cast.split_at(34)
   cast.ann.send(cast.call(:claim_transcription, 9))
   cast.ann.send(cast.promise(9, 10))
-  volunteer(cast.clara, "Cy").send(cast.call(:claim_transcription, 17))
+  volunteer(cast.musician, "Cy").send(cast.call(:claim_transcription, 17))
   for name in ["Bo", "Cy"] { set_disabled(name, true) }
   cast
 }
@@ -83,9 +83,9 @@ test "Tab reaches every link that she or a volunteer is shown, and Enter opens w
   is_musician = each(true, false)
   play(() => {
     cast = set_up_every_link()
-    tab = (if is_musician { cast.clara } else { cast.ann }).open_tab("/nowhere")
+    tab = (if is_musician { cast.musician } else { cast.ann }).open_tab("/nowhere")
     tab.press_in("Go to the home page", "enter")
-    var addresses: List<Text> = [tab.address(), "/join/{code_of(cast.clara)}"]
+    var addresses: List<Text> = [tab.address(), "/join/{code_of(cast.musician)}"]
     var followed = Set<Link>(), visited_count = 0
     while copy addresses.get(visited_count) is some(address) {
       visited_count += 1
@@ -118,7 +118,7 @@ test "at 320 pixels, no screen scrolls sideways, and no text sticks out or is cu
     // The title and the instructions can't break at a space, and a year on, each date has its year.
     cast = set_up_every_link()
     cast.edit_piece(it => Details { ..it, title: "W".repeat(120), instructions: "W".repeat(1000) })
-    code = code_of(cast.clara)
+    code = code_of(cast.musician)
     go_to(366)
     tab = signed_in(name).open_tab("/")
     tab.resize(320, 800)

@@ -95,7 +95,7 @@ test "she's told that a volunteer can't sign in, and what he holds, until he's e
   play(() => {
     cast = set_up()
     cast.bo.send(cast.call(:claim_transcription, 9))
-    (board, volunteers) = (cast.clara.open_tab("/"), cast.clara.open_tab("/volunteers"))
+    (board, volunteers) = (cast.musician.open_tab("/"), cast.musician.open_tab("/volunteers"))
     anns = cast.ann.open_tab("/")
     anns.click("Clara's board")
     set_disabled("Bo", true)
@@ -108,7 +108,7 @@ test "she's told that a volunteer can't sign in, and what he holds, until he's e
     expect volunteers.has_text(css("main"), "You need at least two volunteers")
     expect anns.count(css(".reminders, .badge.danger")) == 0
 
-    releasing = cast.clara.open_tab("/", browser: "phone")
+    releasing = cast.musician.open_tab("/", browser: "phone")
     releasing.click("Open bars 9 to 16 of Nocturne to release the claim")
     expect releasing.is_visible("Release: bars 9 to 16 of Nocturne")
 
@@ -124,13 +124,13 @@ test "she's told that a volunteer can't sign in, and what he holds, until he's e
 test "a volunteer who can't sign in doesn't count as someone who could proofread" with test_tabs {
   play(() => {
     cast = set_up()
-    cy = volunteer(cast.clara, "Cy")
+    cy = volunteer(cast.musician, "Cy")
     cast.transcribe(1)
     moves: List<Move> = [
       :claim_proofreading, :send_back, :claim_transcription, :deliver_transcription,
     ]
     for move in moves { cy.send(cast.call(move, 1, note: "I'll redo it.")) }
-    tab = cast.clara.open_tab("/")
+    tab = cast.musician.open_tab("/")
     expect tab.count(css(".reminders")) == 0
 
     set_disabled("Bo", true)

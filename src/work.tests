@@ -43,10 +43,10 @@ test "at every stage, the server refuses each move that the page doesn't offer" 
     (cast, stranger) = (set_up(), joined("Mal"))
     steps: List<(TestClient, Move)> = [
       (cast.ann, :claim_transcription), (cast.ann, :deliver_transcription),
-      (cast.bo, :claim_proofreading), (cast.bo, :deliver_proofreading), (cast.clara, :reopen),
+      (cast.bo, :claim_proofreading), (cast.bo, :deliver_proofreading), (cast.musician, :reopen),
     ]
     for (mover, step) in steps {
-      for person in [cast.clara, cast.ann, cast.bo] {
+      for person in [cast.musician, cast.ann, cast.bo] {
         offered = copy person.send(Server.boards.piece(cast.piece_id)).passages[0].moves
         for move in Move.all.filter(it => not offered.has(it)) {
           expect person.send(cast.call(move, 1)) fails e and e.kind is :forbidden
@@ -62,7 +62,7 @@ test "at every stage, the server refuses each move that the page doesn't offer" 
 test "of three volunteers who claim a passage at once, one gets it" {
   play(() => {
     cast = set_up()
-    people = [cast.ann, cast.bo, volunteer(cast.clara, "Cy")]
+    people = [cast.ann, cast.bo, volunteer(cast.musician, "Cy")]
     claiming = cast.call(:claim_transcription, 1)
     replies = simulate(only: [], () => tasks.map_index(3, i => people[i].post_call(claiming)))
     expect replies.count(reply => reply.status() == 200) == 1
@@ -73,13 +73,13 @@ test "of three volunteers who claim a passage at once, one gets it" {
 test "a claim that races with its volunteer's dismissal leaves them holding nothing" {
   play(() => {
     (cast, cy) = (set_up(), joined("Cy"))
-    dismissing = Server.team.dismiss(enlist(cast.clara, cy))
+    dismissing = Server.team.dismiss(enlist(cast.musician, cy))
     claiming = cast.call(:claim_transcription, 1)
     (claimed, dismissed) = simulate(only: [], () => {
-      tasks.all(() => cy.post_call(claiming), () => cast.clara.post_call(dismissing))
+      tasks.all(() => cy.post_call(claiming), () => cast.musician.post_call(dismissing))
     })
 
-    story = cast.clara.send(Server.boards.passage(cast.passage(1).id))
+    story = cast.musician.send(Server.boards.passage(cast.passage(1).id))
     expect dismissed.status() == 200 and story.passage.stage == :to_transcribe
     if claimed.status() == 200 {
       expect story.entries.map(it => (it.who, it.move))
@@ -96,14 +96,14 @@ test "of a claim and the passage's removal at once, just one happens" {
     removing = cast.passage_removal(1)
     claiming = cast.call(:claim_transcription, 1)
     (claimed, removed) = simulate(only: [], () => {
-      tasks.all(() => cast.ann.post_call(claiming), () => cast.clara.post_call(removing))
+      tasks.all(() => cast.ann.post_call(claiming), () => cast.musician.post_call(removing))
     })
 
     if claimed.status() == 200 {
       expect removed.contains("changed_elsewhere") and cast.passage(1).worker == "Ann"
     } else {
       expect (claimed.status(), removed.status()) == (404, 200)
-      expect cast.clara.send(Server.boards.mine())?.news.size == 0
+      expect cast.musician.send(Server.boards.mine())?.news.size == 0
     }
   })
 }
@@ -125,9 +125,9 @@ test "a release that was meant for Ann's claim doesn't end Bo's" {
     cast = set_up()
     cast.ann.send(cast.call(:claim_transcription, 1))
     (releasing, delivering) = (cast.call(:release, 1), cast.call(:deliver_transcription, 1))
-    cast.clara.send(releasing)
+    cast.musician.send(releasing)
     cast.bo.send(cast.call(:claim_transcription, 1))
-    expect cast.clara.send(releasing) fails e and e.code == "changed_elsewhere"
+    expect cast.musician.send(releasing) fails e and e.code == "changed_elsewhere"
     expect cast.ann.send(delivering) fails e and e.message.contains("may have been released")
     expect cast.passage(1).worker == "Bo"
   })
@@ -164,24 +164,24 @@ test "a delivery is saved once, with its note, even if the server crashes or its
 test "work in hand can't be removed, and is freed on just that board when its holder goes" {
   play(() => {
     (cast, cy, fanny) = (set_up(), joined("Cy"), musician("Fanny"))
-    other = Cast { ..cast, clara: fanny }.with_piece("Waltz", 8, pace: 2, in_passages_of: 8)
-    (cy_id, _) = (enlist(cast.clara, cy), enlist(fanny, cy))
+    other = Cast { ..cast, musician: fanny }.with_piece("Waltz", 8, pace: 2, in_passages_of: 8)
+    (cy_id, _) = (enlist(cast.musician, cy), enlist(fanny, cy))
     cast.transcribe(1)
     cy.send(cast.call(:claim_proofreading, 1))
     cy.send(cast.call(:claim_transcription, 9))
     cy.send(other.call(:claim_transcription, 1))
 
-    expect cast.clara.send(piece_removal(cast.clara, cast.piece_id)) fails e
+    expect cast.musician.send(piece_removal(cast.musician, cast.piece_id)) fails e
       and e.message == "Someone is working on bars 1 to 8. Release their claim first."
     expect cast.remove_passage(9) fails e
       and e.message == "Someone is working on bars 9 to 16. Release their claim first."
 
-    if each(true, false) { cast.clara.send(Server.team.dismiss(cy_id)) } else { cast.leave(cy) }
+    if each(true, false) { cast.musician.send(Server.team.dismiss(cy_id)) } else { cast.leave(cy) }
 
     expect cast.passage(1).stage == :to_proofread and cast.passage(9).stage == :to_transcribe
     expect other.passage(1).worker == "Cy"
-    cast.clara.send(piece_removal(cast.clara, cast.piece_id))
-    expect cast.clara.send(Server.boards.mine())?.news.size == 0
+    cast.musician.send(piece_removal(cast.musician, cast.piece_id))
+    expect cast.musician.send(Server.boards.mine())?.news.size == 0
   })
 }
 
@@ -190,7 +190,7 @@ test "Release, Leave and Report a problem look like any other button" with test_
     cast = set_up()
     cast.finish(1)
     cast.ann.send(cast.call(:claim_transcription, 9))
-    (hers, anns) = (cast.clara.open_tab("/pieces/{cast.piece_id}"), cast.ann.open_tab("/"))
+    (hers, anns) = (cast.musician.open_tab("/pieces/{cast.piece_id}"), cast.ann.open_tab("/"))
     expect hers.texts(css(".passage button:not(.ghost)")) == ["Report a problem", "Release"]
     expect anns.texts(css(".musician button:not(.ghost)")) == ["Leave"]
   })
@@ -219,7 +219,7 @@ test "its holder promises a date and changes it, and the history has both" with 
     )
     expect tab.texts(css(".held .promise")) == ["You promised it by Sunday 10 January."]
 
-    hers = cast.clara.open_tab("/")
+    hers = cast.musician.open_tab("/")
     expect hers.texts(css(".entry p"))[0]
       == "Ann promised bars 9 to 16 of Nocturne by Sunday 10 January."
     hers.click("Nocturne")
@@ -238,7 +238,7 @@ test "a promise is only taken from its holder, for today or up to 365 days ahead
   play(() => {
     cast = set_up_friday()
     cast.ann.send(cast.call(:claim_transcription, 9))
-    for person in [cast.bo, cast.clara] {
+    for person in [cast.bo, cast.musician] {
       expect person.send(cast.promise(9, 10)) fails e and e.kind is :forbidden
     }
 
@@ -270,7 +270,7 @@ test "a promise ends with its claim, however that ends" {
       "delivers" => cast.bo.send(cast.call(:deliver_proofreading, 9))
       "sends back" => cast.bo.send(cast.call(:send_back, 9, note: "See bar 9."))
       "releases" => cast.bo.send(cast.call(:release, 9))
-      "is released" => cast.clara.send(cast.call(:release, 9))
+      "is released" => cast.musician.send(cast.call(:release, 9))
       "leaves" => cast.leave(cast.bo)
       else => cast.dismiss("Bo")
     }
@@ -299,7 +299,7 @@ test "of a promise and her release at once, just one happens" {
     cast.ann.send(cast.call(:claim_transcription, 9))
     (promising, releasing) = (cast.promise(9, 10), cast.call(:release, 9))
     (promised, released) = simulate(only: [], () => {
-      tasks.all(() => cast.ann.post_call(promising), () => cast.clara.post_call(releasing))
+      tasks.all(() => cast.ann.post_call(promising), () => cast.musician.post_call(releasing))
     })
 
     if promised.status() == 200 {
