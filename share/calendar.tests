@@ -4,9 +4,9 @@ pub fn january(day: Int) -> Date { shift(Date { year: 2027, month: 1, day: 1 }, 
 test "a date has its weekday, and its year if that isn't this one" {
   today = Today { date: january(8), calendar: first_calendar }
   expect today.words(january(11)) == "Monday 11 January"
-  expect today.words(january(365)) == "Friday 31 December"
-  expect today.words(january(8 + 365)) == "Saturday 8 January 2028"
-  expect today.words(january(-4)) == "Sunday 27 December 2026"
+  expect today.words(Date { year: 2027, month: 12, day: 31 }) == "Friday 31 December"
+  expect today.words(Date { year: 2028, month: 1, day: 8 }) == "Saturday 8 January 2028"
+  expect today.words(Date { year: 2026, month: 12, day: 27 }) == "Sunday 27 December 2026"
 }
 
 type Count = Int where 1 <= it <= 10_000

@@ -22,5 +22,5 @@ test "a passage that's proofread, learned or for later has no due date" {
 test "the last bar of the longest piece has a due date, even at a bar a week" {
   today = on_friday(Calendar { ..first_calendar, practice_days: [:friday] })
   expect Deadline.of(today, :to_proofread, :ahead(Lead { bars: 9_998, pace: 1 }), :today)?.reached
-    == january(8 + 9_999 * 7)
+    == shift(january(8), 9_999 * 7)
 }

@@ -1,4 +1,5 @@
 import calls { Edit }
+import time { Date }
 import server/access_test { Customer }
 import server/scenarios { TestClient, anonymous }
 import server/two_worlds
@@ -49,8 +50,8 @@ fn try_a_calendar(outsider: TestClient) {
   _ = outsider.post_call(Server.calendars.update(Edit.of(first_calendar, first_calendar)))
 }
 
-// Scenes begin on 1 March, and this is the 10th.
-const promised_day = 69
+// Scenes begin on 1 March.
+const promised_day = Date { year: 2027, month: 3, day: 10 }
 
 type Happening = claim_made | piece_added | passage_added | place_recorded | calendar_set
 

@@ -1,7 +1,7 @@
 import calls { Edit }
 import test_tabs { css, open_blank_tab, role }
 import server/scenarios { kill, start, wait }
-import ../share/calendar { first_calendar, Weekday }
+import ../share/calendar { first_calendar, january, Weekday }
 import ./boards
 import ./helpers {
   add_piece, arrival, calendar_of, Cast, due_dates, enlist, go_to, musician, running_late,
@@ -126,9 +126,9 @@ test "due dates follow her pace and her practice days, and her headline doesn't"
 
 test "later passages wait for her next bar, and an open screen follows the date" with test_tabs {
   play(() => {
-    go_to(8)
+    go_to(january(8))
     cast = set_up()
-    go_to(15)
+    go_to(january(15))
     tab = cast.musician.open_tab("/pieces/{cast.piece_id}")
     expect due_dates(tab)[..3] == [
       "Transcription was due Wednesday 6 January",
@@ -136,12 +136,12 @@ test "later passages wait for her next bar, and an open screen follows the date"
       "Transcription due Sunday 17 January",
     ]
 
-    go_to(16)
+    go_to(january(16))
     expect due_dates(tab)[2] == "Transcription due Monday 18 January"
     cast.finish(1)
     expect due_dates(tab)[..2]
       == ["Transcription due Saturday 16 January", "Transcription due Monday 18 January"]
-    go_to(17)
+    go_to(january(17))
     expect due_dates(tab)[..2]
       == ["Transcription was due Saturday 16 January", "Transcription due Monday 18 January"]
 
@@ -162,7 +162,7 @@ test "she can't begin at a bar that's in no passage, or that she has reported" w
       cast.remove_passage(1)
     }
 
-    go_to(15)
+    go_to(january(15))
     tab = cast.bo.open_tab("/passages/{cast.passage(9).id}")
     expect tab.texts(css(".need")) == ["Transcription due Friday 15 January"]
   })
@@ -173,7 +173,7 @@ test "a piece's dates count from when she took it up, and no other edit restarts
   play(() => {
     cast = set_up_friday()
     cast.edit_piece(it => Details { ..it, is_for_later: true })
-    go_to(28)
+    go_to(january(28))
     tab = cast.musician.open_tab("/pieces/{cast.piece_id}/edit")
     tab.click("I'm keeping this piece for later")
     tab.click("Save")
@@ -186,7 +186,7 @@ test "a piece's dates count from when she took it up, and no other edit restarts
     anns = cast.ann.open_tab("/pieces/{cast.piece_id}")
     expect anns.attribute(css(".recorded time"), "datetime")?.starts_with("2027-01-08") == true
 
-    go_to(29)
+    go_to(january(29))
     cast.edit_piece(it => Details { ..it, title: "Notturno" })
     kill()
     start([])
@@ -201,7 +201,7 @@ test "a piece's dates count from when she took it up, and no other edit restarts
 
 test "the date turns at her midnight, whatever zone the reader is in" with test_tabs {
   play(() => {
-    go_to(8, hour: 2)  // It's Thursday evening in New York.
+    go_to(january(8), hour: 2)  // It's Thursday evening in New York.
     cast = set_up()
     cast.finish(1)
     set_zone(cast.musician, "America/New_York")
@@ -218,13 +218,13 @@ test "the date turns at her midnight, whatever zone the reader is in" with test_
 
 test "a volunteer's lists go by due date, and then by need" with test_tabs {
   play(() => {
-    go_to(4)
+    go_to(january(4))
     (dora, cast) = (musician("Dora"), set_up())
     for person in [cast.ann, cast.bo] { _ = enlist(dora, person) }
     study = Cast { ..cast, musician: dora }.with_piece("Study", 20, pace: 2, in_passages_of: 10)
     study.finish(1)
 
-    go_to(8)
+    go_to(january(8))
     cast.record_place(0)
     cast.finish(1)
     cast.bo.send(cast.call(:claim_transcription, 9))
@@ -281,11 +281,10 @@ test "at 320 pixels, the longest due date can be read, and nothing scrolls sidew
     with test_tabs {
   set_time_limit(2m)
   play(() => {
-    // Her pieces are added on Friday 2 October 2026.
-    go_to(-90)
+    go_to(Date { year: 2026, month: 10, day: 2 })
     var cast = set_up()
     _ = add_piece(cast.musician, "Waltz", 8, pace: 4, in_passages_of: 8)
-    go_to(8)
+    go_to(january(8))
     (cast.musician, cast.ann) = (signed_in("Clara"), signed_in("Ann"))
     cast.ann.send(cast.call(:claim_transcription, 1))
     (piece, passage) = ("/pieces/{cast.piece_id}", "/passages/{cast.passage(1).id}")

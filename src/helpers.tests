@@ -4,6 +4,7 @@
 // the result, or fails as it would on the page. `post_call` returns the whole reply.
 import calls { Edit, Seen }
 import test_tabs { BrowserTab, css }
+import time { Date }
 import server/scenarios {
   Checkpoint, Reply, TestClient, anonymous, as_user, becomes_true, checkpoint, last_as_reply,
   move_clock, wait,
@@ -151,9 +152,9 @@ pub const piece_has_changed =
 
 // ## Dates
 
-// Scenes begin in March. This sets the server's clock to an hour, in UTC, of a day in January 2027.
-pub fn go_to(day: Int, hour: Int = 12) {
-  move_clock(january(day).start_of_day() + 1h * hour - Moment.epoch() - 1ms * checkpoint().at)
+// Scenes begin on 1 March 2027. This sets the server's clock to an hour of another day, in UTC.
+pub fn go_to(day: Date, hour: Int = 12) {
+  move_clock(day.start_of_day() + 1h * hour - Moment.epoch() - 1ms * checkpoint().at)
   wait(3s)
 }
 
@@ -183,7 +184,7 @@ pub fn set_up() -> Cast {
 
 // It's noon on Friday 8 January. She recorded place 0 today, and bars 1 to 8 were proofread today.
 pub fn set_up_friday() -> Cast {
-  go_to(8)
+  go_to(january(8))
   cast = set_up()
   cast.finish(1)
   cast
@@ -238,10 +239,9 @@ pub fn Cast.call(self, move: Move, bar: Int, note: Str = "") -> calls.ExportCall
   Server.work.make_move(seen.id, Seen.of(seen.revision), move, note)
 }
 
-// The day is counted from 1 January 2027.
-pub fn Cast.promise(self, bar: Int, day: Int, note: Str = "") -> calls.ExportCall<()> {
+pub fn Cast.promise(self, bar: Int, day: Date, note: Str = "") -> calls.ExportCall<()> {
   seen = @passage(bar)
-  Server.work.make_move(seen.id, Seen.of(seen.revision), :promise, note, january(day))
+  Server.work.make_move(seen.id, Seen.of(seen.revision), :promise, note, day)
 }
 
 // Ann transcribes the passage that has this bar.

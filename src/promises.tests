@@ -1,6 +1,7 @@
 import tasks
 import test_tabs
 import server/scenarios { Checkpoint, kill, move_clock, start, wait }
+import ../share/calendar { january }
 import ./helpers {
   Cast, go_to, mail_to, quiet_moment, running_late, set_disabled, set_up_friday, set_zone,
 }
@@ -19,10 +20,10 @@ test "she's emailed when someone promises a date after the due date, and only th
     cast = set_up_friday()
     cast.ann.send(cast.call(:claim_transcription, 9))
     since = quiet_moment()
-    cast.ann.send(cast.promise(9, 8))
+    cast.ann.send(cast.promise(9, january(8)))
     expect mail_count(since) == 0
 
-    cast.ann.send(cast.promise(9, 10, note: "I'm away tomorrow."))
+    cast.ann.send(cast.promise(9, january(10), note: "I'm away tomorrow."))
     expect mail_to("Clara", since) == [
       "Ann has promised the transcription of bars 9 to 16 of Nocturne by Sunday 10 January, which is 2 days late.",
     ]
@@ -31,10 +32,10 @@ test "she's emailed when someone promises a date after the due date, and only th
     cast.ann.send(cast.call(:deliver_transcription, 9))
     cast.bo.send(cast.call(:claim_proofreading, 9))
     later = quiet_moment()
-    cast.bo.send(cast.promise(9, 10))
+    cast.bo.send(cast.promise(9, january(10)))
     cast.record_place(4)  // That makes it late.
     cast.edit_piece(it => Details { ..it, is_for_later: true })
-    cast.bo.send(cast.promise(9, 30))
+    cast.bo.send(cast.promise(9, january(30)))
     expect mail_count(later) == 0
   })
 }
@@ -43,7 +44,7 @@ test "she's emailed when someone promises a date after the due date, and only th
 fn promised_for_saturday() -> Cast {
   cast = set_up_friday()
   cast.ann.send(cast.call(:claim_transcription, 17))
-  cast.ann.send(cast.promise(17, 9))
+  cast.ann.send(cast.promise(17, january(9)))
   cast
 }
 
@@ -60,7 +61,7 @@ test "a promise that passes while the server is down is mailed once, at its next
     with test_tabs {
   play(() => {
     cast = promised_for_saturday()
-    go_to(9, hour: 19)
+    go_to(january(9), hour: 19)
     since = quiet_moment()
     kill()
     wait(17h)
@@ -72,7 +73,7 @@ test "a promise that passes while the server is down is mailed once, at its next
 
     kill()
     start([])
-    go_to(11)
+    go_to(january(11))
     expect_both_told(since)
   })
 }
@@ -81,17 +82,17 @@ test "nothing is mailed on Sunday if she delivered, released or moved it on Satu
   change = each("delivers", "releases", "moves it")
   play(() => {
     cast = promised_for_saturday()
-    go_to(9, hour: 23)
+    go_to(january(9), hour: 23)
     cast.ann.send(match change {
       "delivers" => cast.call(:deliver_transcription, 17)
       "releases" => cast.call(:release, 17)
-      else => cast.promise(17, 10)
+      else => cast.promise(17, january(10))
     })
 
     since = quiet_moment()
-    go_to(10, hour: 23)
+    go_to(january(10), hour: 23)
     expect mail_count(since) == 0
-    go_to(11, hour: 0)
+    go_to(january(11), hour: 0)
     expect mail_count(since) == (if change == "moves it" { 2 } else { 0 })
   })
 }
@@ -103,7 +104,7 @@ test "it passes at her midnight, in the zone that she has by then" {
     cast = promised_for_saturday()
     set_zone(cast.musician, name)
     since = quiet_moment()
-    go_to(9, hour: hours - 1)
+    go_to(january(9), hour: hours - 1)
     wait(59m)
     expect mail_count(since) == 0
     wait(1m)
@@ -114,12 +115,12 @@ test "it passes at her midnight, in the zone that she has by then" {
 test "a new zone can make a promise pass, but not twice" {
   play(() => {
     cast = promised_for_saturday()
-    go_to(9)
+    go_to(january(9))
     since = quiet_moment()
     set_zone(cast.musician, "Pacific/Auckland")
     expect_both_told(since)
     set_zone(cast.musician, "UTC")
-    go_to(10)
+    go_to(january(10))
     expect_both_told(since)
   })
 }
@@ -137,7 +138,7 @@ test "whoever is disabled or has turned mail off isn't told, and the other still
     }
 
     since = quiet_moment()
-    go_to(10)
+    go_to(january(10))
     expect mail_to(if name == "Ann" { "Clara" } else { "Ann" }, since).size == 1
     expect mail_count(since) == 1
   })
@@ -146,8 +147,8 @@ test "whoever is disabled or has turned mail off isn't told, and the other still
 test "a promise that passes as its holder moves it, and as she changes zone, is mailed once" {
   play(() => {
     cast = promised_for_saturday()
-    moving = cast.promise(17, 10)
-    go_to(9, hour: 23)
+    moving = cast.promise(17, january(10))
+    go_to(january(9), hour: 23)
     since = quiet_moment()
     move_clock(9h)
     _ = simulate(only: [], () => {

@@ -1,7 +1,8 @@
 // These read the forecast back from the page, and compare it with answers worked out by hand.
 import test_tabs { css }
+import time { Date }
 import server/scenarios { becomes_true, move_clock, wait }
-import ../share/calendar { Calendar, first_calendar }
+import ../share/calendar { Calendar, first_calendar, january, shift }
 import ./helpers {
   add_passages, add_piece, arrival, Cast, code_of, due_dates, enlist, forecast, go_to, joined,
   musician, running_late, set_calendar, set_disabled, set_up, set_up_friday, set_zone, signed_in,
@@ -270,8 +271,8 @@ test "she's told when none of her volunteers may proofread a passage" with test_
 
 // ## Which gap comes first
 
-// On this day of January she adds a waltz, which is like the nocturne but at 7 bars a day.
-fn add_waltz(nocturne: Cast, day: Int) -> Cast {
+// On this day she adds a waltz, which is like the nocturne but at 7 bars a day.
+fn add_waltz(nocturne: Cast, day: Date) -> Cast {
   go_to(day)
   nocturne.with_piece("Waltz", 34, pace: 7, in_passages_of: 8)
 }
@@ -286,7 +287,7 @@ test "the first stop is the gap with the earliest date, though another has less 
     with test_tabs {
   play(() => {
     nocturne = set_up_friday()
-    add_waltz(nocturne, day: 10).finish(1)
+    add_waltz(nocturne, january(10)).finish(1)
     expect forecast(nocturne.musician.open_tab("/")) == [
       "You have 2 days of material left in Nocturne",
       "What will stop you first is bars 9 to 16, which nobody has claimed to transcribe.",
@@ -308,7 +309,7 @@ test "bars in no passage are dated as a passage there would be" with test_tabs {
   play(() => {
     nocturne = set_up_friday()
     for bar in [9, 17, 25, 33] { nocturne.remove_passage(bar) }
-    add_waltz(nocturne, day: 10).finish(1)
+    add_waltz(nocturne, january(10)).finish(1)
     expect forecast(nocturne.musician.open_tab("/")) == [
       "You have 2 days of material left in Nocturne",
       "What will stop you first is bars 9 to 34, for which there's no passage yet.",
@@ -324,7 +325,7 @@ test "the gaps' dates go by her practice days" with test_tabs {
     // She now reaches the nocturne's gap on Wednesday 13.
     nocturne = set_up_friday()
     set_calendar(nocturne.musician, Calendar { ..first_calendar, practice_days: weekdays })
-    add_waltz(nocturne, day: 10).finish(1)
+    add_waltz(nocturne, january(10)).finish(1)
     expect first_stop(nocturne)
       == ("You have 1 day of material left in Waltz", "You'll reach it on Tuesday 12 January")
   })
@@ -333,7 +334,7 @@ test "the gaps' dates go by her practice days" with test_tabs {
 test "of two gaps on the same date, the one with less material before it is first" with test_tabs {
   play(() => {
     nocturne = set_up_friday()
-    add_waltz(nocturne, day: 9).finish(1)
+    add_waltz(nocturne, january(9)).finish(1)
     expect first_stop(nocturne)
       == ("You have 1 day of material left in Waltz", "You'll reach it on Monday 11 January")
   })
@@ -343,7 +344,7 @@ test "a piece with no material is first, and then the earliest gap, even if its 
     with test_tabs {
   play(() => {
     nocturne = set_up_friday()
-    waltz = add_waltz(nocturne, day: 12)
+    waltz = add_waltz(nocturne, january(12))
     expect first_stop(nocturne)
       == ("You have no material left in Waltz", "You'll reach it on Wednesday 13 January")
     waltz.finish(1)
@@ -355,8 +356,8 @@ test "a piece with no material is first, and then the earliest gap, even if its 
 test "of two pieces with no material, the one that she needed earlier is first" with test_tabs {
   play(() => {
     nocturne = set_up_friday()
-    _ = add_waltz(nocturne, day: 9)
-    go_to(10)
+    _ = add_waltz(nocturne, january(9))
+    go_to(january(10))
     nocturne.record_place(8)
     expect first_stop(nocturne)
       == ("You have no material left in Waltz", "You'll reach it on Sunday 10 January")
@@ -365,11 +366,11 @@ test "of two pieces with no material, the one that she needed earlier is first" 
 
 test "a gap's date counts from when her next bar was proofread, and not claimed" with test_tabs {
   play(() => {
-    go_to(8)
+    go_to(january(8))
     nocturne = set_up()
     nocturne.transcribe(1)
     nocturne.bo.send(nocturne.call(:claim_proofreading, 1))
-    add_waltz(nocturne, day: 10).finish(1)
+    add_waltz(nocturne, january(10)).finish(1)
     nocturne.bo.send(nocturne.call(:deliver_proofreading, 1))
     expect due_dates(nocturne.musician.open_tab("/pieces/{nocturne.piece_id}"))[0]
       == "Transcription due Sunday 10 January"
@@ -387,12 +388,12 @@ test "she's told whether the promise for her first stop is in time, late or past
     cast.ann.send(cast.call(:claim_transcription, 9))
     expect arrival(tab) == "You'll reach it on Monday 11 January. Nobody has promised a date."
 
-    cast.ann.send(cast.promise(9, 8))
+    cast.ann.send(cast.promise(9, january(8)))
     expect arrival(tab)
       == "You'll reach it on Monday 11 January. Ann has promised the transcription by Friday 8 January, which is in time."
     expect not tab.is_visible("Running late")
 
-    cast.ann.send(cast.promise(9, 10))
+    cast.ann.send(cast.promise(9, january(10)))
     expect arrival(tab)
       == "You'll reach it on Monday 11 January. Ann has promised the transcription by Sunday 10 January, which is 2 days late."
     expect running_late(tab) == ["Bars 9 to 16 of Nocturne"]
@@ -403,7 +404,7 @@ test "she's told whether the promise for her first stop is in time, late or past
     expect forecast(his).size == 2 and not his.is_visible("Running late")
 
     // It's late as well as past, and she reaches it today.
-    go_to(11)
+    go_to(january(11))
     expect arrival(tab)
       == "You'll reach it on Monday 11 January. Ann promised the transcription by Sunday 10 January, and that has passed."
     expect forecast(tab)[0] == "You have 2 days of material left in Nocturne"
@@ -416,8 +417,8 @@ test "an open screen stops saying that a promise is in time at midnight" with te
   play(() => {
     cast = set_up_friday()
     cast.ann.send(cast.call(:claim_transcription, 9))
-    cast.ann.send(cast.promise(9, 8))
-    go_to(8, hour: 23)
+    cast.ann.send(cast.promise(9, january(8)))
+    go_to(january(8), hour: 23)
     tab = cast.musician.open_tab("/")
     wait(59m)
     expect arrival(tab).ends_with("which is in time.")
@@ -431,13 +432,13 @@ test "each step has its own promise, which her new place can make late" with tes
     cast = set_up_friday()
     (tab, piece) = (cast.musician.open_tab("/"), cast.bo.open_tab("/pieces/{cast.piece_id}"))
     cast.ann.send(cast.call(:claim_transcription, 9))
-    cast.ann.send(cast.promise(9, 8))
+    cast.ann.send(cast.promise(9, january(8)))
     cast.ann.send(cast.call(:deliver_transcription, 9))
     cast.bo.send(cast.call(:claim_proofreading, 9))
     expect due_dates(piece)[0] == "Proofreading due Sunday 10 January"
     expect piece.count(css(".promise")) == 0
 
-    cast.bo.send(cast.promise(9, 10))
+    cast.bo.send(cast.promise(9, january(10)))
     expect arrival(tab)
       .ends_with("Bo has promised the proofreading by Sunday 10 January, which is in time.")
     cast.record_place(4)
@@ -452,9 +453,9 @@ test "each step has its own promise, which her new place can make late" with tes
 
 test "while she can't begin, only her next bar's passage is running late" with test_tabs {
   play(() => {
-    go_to(8)
+    go_to(january(8))
     cast = set_up()
-    go_to(15)
+    go_to(january(15))
     tab = cast.musician.open_tab("/")
     expect arrival(tab) == "You needed it on Saturday 9 January. Nobody has promised a date."
     expect running_late(tab) == ["Bars 1 to 8 of Nocturne"]
@@ -472,14 +473,14 @@ test "the five earliest due are listed as running late, and the rest are counted
 
     // The waltz's are due on the 7th, 8th, 9th and 10th, and the nocturne's on the 8th, 10th, 12th
     // and 14th.
-    go_to(10)
+    go_to(january(10))
     earliest: List<Text> = [
       "Bars 9 to 16 of Waltz", "Bars 9 to 16 of Nocturne", "Bars 17 to 24 of Waltz",
       "Bars 25 to 32 of Waltz", "Bars 17 to 24 of Nocturne",
     ]
     expect running_late(tab) == earliest[..4]
     for (day, rest) in [(11, "1 more passage is"), (15, "3 more passages are")] {
-      go_to(day)
+      go_to(january(day))
       expect running_late(tab) == earliest
       expect tab.texts(css(".running-late p")) == ["{rest} running late."]
     }
@@ -493,9 +494,9 @@ test "in Auckland it's already Saturday" with test_tabs {
     tab = cast.musician.open_tab("/")
     set_zone(cast.musician, "Pacific/Auckland")
     expect arrival(tab) == "You'll reach it on Tuesday 12 January. Nobody has promised a date."
-    expect cast.ann.send(cast.promise(9, 8)) fails e
+    expect cast.ann.send(cast.promise(9, january(8))) fails e
       and e.message == "Choose a date from today, Saturday 9 January, to 365 days ahead."
-    cast.ann.send(cast.promise(9, 9 + 365))
+    cast.ann.send(cast.promise(9, shift(january(9), 365)))
   })
 }
 
@@ -504,7 +505,7 @@ test "a disabled holder's promise counts as none, and so does an earlier claim's
     cast = set_up_friday()
     for (bar, day) in [(9, 8), (17, 20)] {
       cast.bo.send(cast.call(:claim_transcription, bar))
-      cast.bo.send(cast.promise(bar, day))
+      cast.bo.send(cast.promise(bar, january(day)))
     }
 
     (tab, anns) = (cast.musician.open_tab("/"), cast.ann.open_tab("/pieces/{cast.piece_id}"))
@@ -525,10 +526,10 @@ test "a disabled holder's promise counts as none, and so does an earlier claim's
     expect arrival(tab).ends_with("Nobody has promised a date.") and cast.passage(9).promise is none
 
     cast.edit_piece(it => Details { ..it, is_for_later: true })
-    bo.send(cast.promise(9, 20))
+    bo.send(cast.promise(9, january(20)))
     expect due_dates(anns) == ["For later", "For later", "For later", "For later"]
     expect anns.texts(css(".promise")) == ["Bo promised it by Wednesday 20 January."]
-    go_to(21)
+    go_to(january(21))
     expect arrival(tab) == "" and not tab.is_visible("Running late")
   })
 }

@@ -87,7 +87,7 @@ data Model {
 
 // Clara has an empty waltz, and three volunteers. Her nocturne is for later.
 fn set_up_model() -> (Cast, Model) {
-  go_to(8)
+  go_to(january(8))
   cast = set_up()
   cast.edit_piece(it => Details { ..it, is_for_later: true })
   model = Model { clients: [cast.musician, cast.ann, cast.bo, volunteer(cast.musician, "Cy")] }
@@ -259,7 +259,7 @@ fn Model.try_promise(edit self, cast: Cast, named: Person?, bar: Int, day: Int) 
   at = @position_of(bar) else return
   who = named else @listed[at].holder else Person.ann
   is_allowed = @listed[at].holder == who and not @disabled.has(who) and day >= @today()
-  expect is_accepted(@client(who), cast.promise(bar, day)) == is_allowed
+  expect is_accepted(@client(who), cast.promise(bar, january(day))) == is_allowed
   if not is_allowed { return }
   @change_count += 1
   @listed[at].promise = day
@@ -373,7 +373,7 @@ fn Model.act(edit self, cast: Cast, action: Action) {
     :promise(who, bar, days_ahead) => @try_promise(cast, who, bar, @today() + days_ahead)
     :next_day => {
       @day += 1
-      go_to(@day)
+      go_to(january(@day))
       @mail_passed_promises()
     }
     :change_calendar(is_in_auckland, practice_days, allowance) => {

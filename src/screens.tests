@@ -1,7 +1,9 @@
 // What has to hold on every screen. These find the screens by following the links, so they also
 // cover any that's added later.
 import test_tabs { BrowserTab, css }
+import time { Date }
 import server/scenarios
+import ../share/calendar { january }
 import ../share/stages { Move }
 import ./helpers {
   add_piece, Cast, code_of, enlist, go_to, musician, set_disabled, set_up_friday, signed_in,
@@ -26,7 +28,7 @@ fn set_up_every_link() -> Cast {
 
   cast.split_at(34)
   cast.ann.send(cast.call(:claim_transcription, 9))
-  cast.ann.send(cast.promise(9, 10))
+  cast.ann.send(cast.promise(9, january(10)))
   volunteer(cast.musician, "Cy").send(cast.call(:claim_transcription, 17))
   for name in ["Bo", "Cy"] { set_disabled(name, true) }
   cast
@@ -119,7 +121,7 @@ test "at 320 pixels, no screen scrolls sideways, and no text sticks out or is cu
     cast = set_up_every_link()
     cast.edit_piece(it => Details { ..it, title: "W".repeat(120), instructions: "W".repeat(1000) })
     code = code_of(cast.musician)
-    go_to(366)
+    go_to(Date { year: 2028, month: 1, day: 1 })
     tab = signed_in(name).open_tab("/")
     tab.resize(320, 800)
     var addresses: List<Text> = ["/", "/join/{code}"], visited_count = 0, faults = List<Text>()

@@ -1,7 +1,7 @@
 import tasks
 import test_tabs { BrowserTab, css }
 import server/scenarios { TestClient, becomes_true, kill, start, wait }
-import ../share/calendar { january }
+import ../share/calendar { january, shift }
 import ./boards
 import ./helpers {
   Cast, enlist, go_to, joined, musician, piece_removal, set_up, set_up_friday, volunteer,
@@ -239,10 +239,12 @@ test "a promise is only taken from its holder, for today or up to 365 days ahead
     cast = set_up_friday()
     cast.ann.send(cast.call(:claim_transcription, 9))
     for person in [cast.bo, cast.musician] {
-      expect person.send(cast.promise(9, 10)) fails e and e.kind is :forbidden
+      expect person.send(cast.promise(9, january(10))) fails e and e.kind is :forbidden
     }
 
-    for refused in [cast.promise(9, 7), cast.promise(9, 8 + 366), cast.call(:promise, 9)] {
+    for refused in [
+      cast.promise(9, january(7)), cast.promise(9, shift(january(8), 366)), cast.call(:promise, 9),
+    ] {
       expect cast.ann.send(refused) fails e
         and e.message == "Choose a date from today, Friday 8 January, to 365 days ahead."
     }
@@ -253,7 +255,7 @@ test "a promise is only taken from its holder, for today or up to 365 days ahead
     ) fails e and e.message == "Only a promise has a date."
     expect cast.passage(9) == seen and seen.revision == 1 and seen.promise is none
 
-    cast.ann.send(cast.promise(9, 8 + 365))
+    cast.ann.send(cast.promise(9, shift(january(8), 365)))
     expect cast.bo.open_tab("/passages/{seen.id}").texts(css(".promise"))
       == ["Ann promised it by Saturday 8 January 2028."]
   })
@@ -265,7 +267,7 @@ test "a promise ends with its claim, however that ends" {
     cast = set_up_friday()
     cast.transcribe(9)
     cast.bo.send(cast.call(:claim_proofreading, 9))
-    cast.bo.send(cast.promise(9, 10))
+    cast.bo.send(cast.promise(9, january(10)))
     match ending {
       "delivers" => cast.bo.send(cast.call(:deliver_proofreading, 9))
       "sends back" => cast.bo.send(cast.call(:send_back, 9, note: "See bar 9."))
@@ -286,9 +288,12 @@ test "a promise keeps the time of the claim and the last note, and missing it re
     cast.ann.send(cast.call(:deliver_transcription, 9, note: "It's in our folder."))
     cast.bo.send(cast.call(:claim_proofreading, 9))
     claimed = cast.passage(9)
-    go_to(9)
-    for _ in 0..2 { cast.bo.send(cast.promise(9, 9, note: "After lunch.")) }
-    go_to(20)
+    go_to(january(9))
+    for _ in 0..2 {
+      cast.bo.send(cast.promise(9, january(9), note: "After lunch."))
+    }
+
+    go_to(january(20))
     expect cast.passage(9) == PassageReport { ..claimed, promise: january(9), revision: 5 }
   })
 }
@@ -297,7 +302,7 @@ test "of a promise and her release at once, just one happens" {
   play(() => {
     cast = set_up_friday()
     cast.ann.send(cast.call(:claim_transcription, 9))
-    (promising, releasing) = (cast.promise(9, 10), cast.call(:release, 9))
+    (promising, releasing) = (cast.promise(9, january(10)), cast.call(:release, 9))
     (promised, released) = simulate(only: [], () => {
       tasks.all(() => cast.ann.post_call(promising), () => cast.musician.post_call(releasing))
     })
