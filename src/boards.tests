@@ -17,6 +17,20 @@ test "a newcomer starts a board, which is nobody else's" with test_tabs {
   })
 }
 
+test "a volunteer starts a board of their own, and keeps their work" with test_tabs {
+  play(() => {
+    cast = set_up_friday()
+    cast.ann.send(cast.call(:claim_transcription, 9))
+    tab = cast.ann.open_tab("/")
+    tab.click("Account")
+    tab.click("Start my own board")
+    tab.click("My board")
+    expect tab.texts(css("h1")) == ["You have no piece in progress"]
+    tab.click("Work")
+    expect tab.texts(css(".held h3")) == ["Bars 9 to 16 of Nocturne"]
+  })
+}
+
 // A scene has no limit on memory, so here it's the network that keeps the boards from coming.
 test "someone whose work can't be loaded still has their own board, and can leave any other"
     with test_tabs {

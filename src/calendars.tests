@@ -4,7 +4,7 @@ import server/scenarios { kill, start, wait }
 import ../share/calendar { first_calendar, january, Weekday }
 import ./boards
 import ./helpers {
-  add_piece, arrival, calendar_of, Cast, due_dates, enlist, go_to, musician, running_late,
+  add_piece, arrival, calendar_of, Cast, due_dates, enlist, forecast, go_to, musician, running_late,
   set_calendar, set_up, set_up_friday, set_zone, sign_in_by_form, signed_in, weekdays,
 }
 import ./main { play }
@@ -196,6 +196,22 @@ test "a piece's dates count from when she took it up, and no other edit restarts
     // Her recording is now the later of the two.
     cast.record_place(0)
     expect arrival(tab) == "You'll reach it on Monday 1 February. Nobody has promised a date."
+  })
+}
+
+test "lengthening a piece that she had learned doesn't restart its dates" with test_tabs {
+  play(() => {
+    cast = set_up_friday()
+    cast.record_place(34)
+    go_to(january(20))
+    cast.edit_piece(it => Details { ..it, bar_count: 42 })
+    cast.add_passages(35, 42)
+    tab = cast.musician.open_tab("/")
+    expect forecast(tab)[0] == "You have no material left in Nocturne"
+    expect arrival(tab) == "You needed it on Saturday 9 January. Nobody has promised a date."
+    expect running_late(tab) == ["Bars 35 to 42 of Nocturne"]
+    expect tab.texts(css(".running-late small"))
+      == ["Transcription was due Wednesday 6 January. Nobody has promised a date."]
   })
 }
 

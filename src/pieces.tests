@@ -4,7 +4,9 @@ import server/backend { fake_user }
 import server/saved_state { fake_tx }
 import server/scenarios { wait }
 import ./boards
-import ./helpers { add_piece, joined, musician, piece_has_changed, piece_removal, set_up }
+import ./helpers {
+  add_piece, joined, musician, piece_has_changed, piece_removal, set_up, set_up_friday,
+}
 import ./main { play }
 import ./state { board_of }
 
@@ -52,6 +54,28 @@ test "a pace of nothing, or a place past the end, is explained" with test_tabs {
     tab.type("Pace in bars a day", "0")
     tab.click("Save")
     expect tab.is_visible("Enter a pace from 1 to 999 bars a day.")
+  })
+}
+
+test "a title has up to 120 characters, and instructions up to 1,000" with test_tabs {
+  play(() => {
+    cast = set_up_friday()
+    tab = cast.musician.open_tab("/pieces/{cast.piece_id}/edit")
+    attempts: List<(Int, Int, List<Text>)> = [
+      (121, 1_000, ["Enter a title of up to 120 characters."]),
+      (120, 1_001, ["Keep this to 1,000 characters."]),
+      (120, 1_000, []),
+    ]
+    for (title_size, instructions_size, problems) in attempts {
+      expect cast.musician.send(Server.pieces.to_edit(cast.piece_id)).title == "Nocturne"
+      tab.type("Title", "é".repeat(title_size))
+      tab.type("Instructions for volunteers", "é".repeat(instructions_size))
+      tab.click("Save")
+      expect tab.texts(css(".field-error")) == problems
+    }
+
+    saved = cast.musician.send(Server.pieces.to_edit(cast.piece_id))
+    expect saved.title == "é".repeat(120) and saved.instructions == "é".repeat(1_000)
   })
 }
 

@@ -6,7 +6,7 @@ import ../share/calendar { Calendar, first_calendar, january, shift }
 import ./helpers {
   add_passages, add_piece, arrival, Cast, code_of, due_dates, enlist, forecast, go_to, joined,
   musician, running_late, set_calendar, set_disabled, set_up, set_up_friday, set_zone, signed_in,
-  weekdays,
+  volunteer, weekdays,
 }
 import ./main { play }
 import ./team
@@ -45,6 +45,55 @@ test "the forecast counts whole days up to the first gap, and follows the work" 
     cast.ann.send(cast.call(:claim_transcription, 33))
     expect becomes_true(5s, () => forecast(tab)[1].ends_with("which Ann is transcribing."))
     expect forecast(tab)[0] == "You have 6 days of material left in Nocturne"
+  })
+}
+
+test "with no pieces, she's asked to add one, and her volunteers are told that nothing is urgent"
+    with test_tabs {
+  play(() => {
+    clara = musician("Clara")
+    expect forecast(clara.open_tab("/"))
+      == ["You have no piece in progress", "Add the piece that you'll learn next."]
+    anns = volunteer(clara, "Ann").open_tab("/")
+    anns.click("Clara's board")
+    expect forecast(anns) == ["Clara has no piece in progress", "Nothing is urgent."]
+  })
+}
+
+test "a piece's screen says how it stands, from no material to its end" with test_tabs {
+  play(() => {
+    go_to(january(8))
+    cast = set_up()
+    tab = cast.musician.open_tab("/pieces/{cast.piece_id}")
+    expect tab.texts(css(".outlook")) == [
+      "No material is ready. The first gap is bars 1 to 8, which nobody has claimed to transcribe.",
+    ]
+
+    for bar in [1, 9, 17, 25, 33] { cast.finish(bar) }
+    wait(2s)
+    expect tab.texts(css(".outlook"))
+      == ["Ready to learn: bars 1 to 34, which is 8 days of material. That's the end of the piece."]
+    anns = cast.ann.open_tab("/")
+    anns.click("Clara's board")
+    expect forecast(anns)[0] == "Clara has 8 days of material left, with no gaps"
+
+    tab.type("Learned through bar, in Nocturne", "34")
+    tab.click("Save my place in Nocturne")
+    expect tab.texts(css(".outlook")) == ["Learned to the end."]
+  })
+}
+
+test "her forecast calls the gap's holder you, and tells another volunteer their name"
+    with test_tabs {
+  play(() => {
+    cast = set_up_friday()
+    cast.ann.send(cast.call(:claim_transcription, 9))
+    for (person, who_is) in [(cast.ann, "you are"), (cast.bo, "Ann is")] {
+      tab = person.open_tab("/")
+      tab.click("Clara's board")
+      expect forecast(tab)[1]
+        == "What will stop Clara first is bars 9 to 16, which {who_is} transcribing."
+    }
   })
 }
 

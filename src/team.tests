@@ -5,7 +5,7 @@ import ../share/stages { Move }
 import ./boards
 import ./helpers {
   add_passages, add_piece, code_of, enlist, join_by_form, joined, musician, piece_removal,
-  set_disabled, set_up, signed_in, volunteer,
+  set_disabled, set_up, set_up_friday, signed_in, volunteer,
 }
 import ./main { play }
 import ./passages
@@ -38,6 +38,24 @@ test "a visitor follows her link, joins, asks, is let in, and later leaves" with
     his.click("Leave Clara's board")
     his.click("Yes, leave")
     expect clara.send(Server.team.mine()).volunteers.is_empty()
+  })
+}
+
+test "her link tells each person how they stand with her" with test_tabs {
+  play(() => {
+    cast = set_up_friday()
+    link = "/join/{code_of(cast.musician)}"
+    cys = joined("Cy").open_tab(link)
+    cys.click("Ask to help")
+    expect cys.is_visible("You've asked to help. You'll see the work once Clara lets you in.")
+    cys.visit("/")
+    expect cys.is_visible("You've asked to help Clara, who hasn't answered yet.")
+
+    expect cast.ann.open_tab(link).is_visible("You're one of Clara's volunteers.")
+    hers = cast.musician.open_tab(link)
+    expect hers.is_visible(
+      "This is your own invitation link. Send it to people who might help you."
+    )
   })
 }
 
