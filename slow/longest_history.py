@@ -14,9 +14,7 @@ MOVE_COUNT, LONGEST_NOTE = 40_000, "𝄞" * 1000
 
 
 def play(clara, ann, bo):
-    details = {"title": "Nocturne", "bar_count": 8, "pace": 4}
-    piece_id = clara.call("pieces/add", details=details, place=0)
-    clara.call("passages/add", piece_id=piece_id, first=1, last=8)
+    piece_id = built_server.add_piece(clara, "Nocturne", 8, pace=4, in_passages_of=8)
     clara.call("notices/set_wanted", is_wanted=False)
     passage_id = clara.call("boards/piece", id=piece_id)["passages"][0]["id"]
     for seen in range(MOVE_COUNT):

@@ -18,9 +18,7 @@ with tempfile.TemporaryDirectory() as folder:
         built_server.set_zone(clara, "Etc/GMT+12")
         [today] = (it["date"] for it in clara.call("calendars/todays").values())
         for _ in range(50):
-            details = {"title": "Vexations", "bar_count": 9999, "pace": 1}
-            piece_id = clara.call("pieces/add", details=details, place=0)
-            clara.call("passages/add", piece_id=piece_id, first=1, last=9999, size=50)
+            piece_id = built_server.add_piece(clara, "Vexations", 9999, pace=1, in_passages_of=50)
             for passage in clara.call("boards/piece", id=piece_id)["passages"]:
                 move = {"id": passage["id"], "note": ""}
                 ann.call("work/make_move", **move, seen_revision=0, move="claim_transcription")

@@ -24,13 +24,6 @@ def build_old_program(folder):
     return f"{folder}/tmp/main"
 
 
-def add_piece(musician, title, bar_count, size):
-    details = {"title": title, "bar_count": bar_count, "pace": 4}
-    piece_id = musician.call("pieces/add", details=details, place=0)
-    musician.call("passages/add", piece_id=piece_id, first=1, last=bar_count, size=size)
-    return piece_id
-
-
 with tempfile.TemporaryDirectory() as folder:
     with built_server.serving(build_old_program(f"{folder}/old"), folder) as server:
         clara, ann, bo = built_server.set_up(*server)
@@ -38,9 +31,11 @@ with tempfile.TemporaryDirectory() as folder:
         for musician in [ann, dora]:
             musician.call("boards/start")
         built_server.enlist(dora, ann)
-        add_piece(clara, "Nocturne", 24, size=8)
-        add_piece(ann, "Air", 8, size=8)
-        study_ids = [add_piece(dora, "Study", 200, size=1) for _ in range(2000)]
+        built_server.add_piece(clara, "Nocturne", 24, pace=4, in_passages_of=8)
+        built_server.add_piece(ann, "Air", 8, pace=4, in_passages_of=8)
+        study_ids = [
+            built_server.add_piece(dora, "Study", 200, pace=4, in_passages_of=1) for _ in range(2000)
+        ]
 
     with built_server.serving(os.environ["PROGRAM"], folder), chromium.tab_of(ann) as tab:
         tab.visit("/")

@@ -5,8 +5,6 @@ import time
 
 from support import built_server
 
-VEXATIONS = {"title": "Vexations", "bar_count": 9999, "pace": 7}
-
 
 def passage_ids(clara, piece_id):
     """They're oldest first, which here is also the order of their bars."""
@@ -30,20 +28,19 @@ def split_off_first_bars(clara, ann, piece_id, most_splits, most_with_moves):
     return most_splits
 
 
-def seconds_for(person, export, **arguments):
+def seconds_for(action):
     began = time.monotonic()
-    person.call(export, **arguments)
+    action()
     return time.monotonic() - began
 
 
 def check_removal(clara, bo, piece_id):
     """Bo adds a piece to his own board meanwhile."""
-    details, contents = (clara.call(f"pieces/{it}", id=piece_id) for it in ["to_edit", "contents"])
-    removing = {"id": piece_id, "seen": details, "seen_contents": contents}
+    removing = built_server.piece_removal(clara, piece_id)
     with concurrent.futures.ThreadPoolExecutor() as pool:
-        removal = pool.submit(seconds_for, clara, "pieces/remove", **removing)
+        removal = pool.submit(seconds_for, removing)
         time.sleep(0.02)
-        times = [seconds_for(bo, "pieces/add", details=VEXATIONS, place=0), removal.result()]
+        times = [seconds_for(lambda: built_server.add_piece(bo, "Air", 8, pace=2)), removal.result()]
     assert max(times) < 1, times
     assert clara.call("boards/mine")["news"] == []
 
@@ -54,8 +51,7 @@ def play(clara, ann, bo):
 
     # The second piece is the slowest to remove, since all of its 200 parts have 199 wholes.
     for most_splits, most_with_moves, expected in [(2500, 2500, 200), (398, 199, 398)]:
-        piece_id = clara.call("pieces/add", details=VEXATIONS, place=0)
-        clara.call("passages/add", piece_id=piece_id, first=1, last=9999)
+        piece_id = built_server.add_piece(clara, "Vexations", 9999, pace=7, in_passages_of=9999)
         assert split_off_first_bars(clara, ann, piece_id, most_splits, most_with_moves) == expected
         check_removal(clara, bo, piece_id)
 

@@ -5,9 +5,8 @@ import datetime
 from support import built_server
 
 
-def add_piece(clara):
-    details = {"title": "𝄞" * 120, "bar_count": 21, "pace": 4, "instructions": "𝄞" * 1000}
-    return clara.call("pieces/add", details=details, place=0)
+def add_wordiest_piece(clara):
+    return built_server.add_piece(clara, "𝄞" * 120, 21, pace=4, instructions="𝄞" * 1000)
 
 
 def refusal_of(attempt):
@@ -20,10 +19,10 @@ def refusal_of(attempt):
 
 def play(clara, ann, bo):
     for _ in range(500):
-        last_id = add_piece(clara)
+        last_id = add_wordiest_piece(clara)
         clara.call("passages/add", piece_id=last_id, first=1, last=20, size=1)
 
-    assert "500 pieces" in refusal_of(lambda: add_piece(clara))
+    assert "500 pieces" in refusal_of(lambda: add_wordiest_piece(clara))
     one_more = {"piece_id": last_id, "first": 21, "last": 21}
     assert "10,000 passages" in refusal_of(lambda: clara.call("passages/add", **one_more))
 
@@ -41,11 +40,10 @@ def play(clara, ann, bo):
     stages = [(it["stage"], it.get("promise")) for piece in clara.call("boards/mine")["pieces"] for it in piece["passages"]]
     assert stages == [("to_transcribe", None)] * 10_000
 
-    details, contents = (clara.call(f"pieces/{it}", id=last_id) for it in ["to_edit", "contents"])
-    clara.call("pieces/remove", id=last_id, seen=details, seen_contents=contents)
+    built_server.remove_piece(clara, last_id)
 
     # A split takes the last place on the board, and leaves no room for another.
-    last_id = add_piece(clara)
+    last_id = add_wordiest_piece(clara)
     clara.call("passages/add", piece_id=last_id, first=1, last=18, size=1)
     clara.call("passages/add", piece_id=last_id, first=19, last=21)
 

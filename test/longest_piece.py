@@ -4,9 +4,7 @@ from support import built_server
 
 
 def play(clara, ann, bo):
-    details = {"title": "Vexations", "bar_count": 9999, "pace": 7}
-    piece_id = clara.call("pieces/add", details=details, place=0)
-    clara.call("passages/add", piece_id=piece_id, first=1, last=9999, size=50)
+    piece_id = built_server.add_piece(clara, "Vexations", 9999, pace=7, in_passages_of=50)
     passages = clara.call("boards/piece", id=piece_id)["passages"]
     assert len(passages) == 200
 

@@ -4,9 +4,7 @@ from support import built_server
 
 
 def play(clara, ann, bo):
-    details = {"title": "Vexations", "bar_count": 9999, "pace": 7}
-    piece_id = clara.call("pieces/add", details=details, place=0)
-    clara.call("passages/add", piece_id=piece_id, first=1, last=9999)
+    piece_id = built_server.add_piece(clara, "Vexations", 9999, pace=7, in_passages_of=9999)
 
     def passages():
         return clara.call("boards/piece", id=piece_id)["passages"]
@@ -35,8 +33,7 @@ def play(clara, ann, bo):
     assert firsts == [1, 1] + [bar for bar in range(1, 200) for _ in releasing]
     assert page["passage"]["is_my_transcription"]
 
-    details, contents = (clara.call(f"pieces/{it}", id=piece_id) for it in ["to_edit", "contents"])
-    clara.call("pieces/remove", id=piece_id, seen=details, seen_contents=contents)
+    built_server.remove_piece(clara, piece_id)
     assert clara.call("boards/mine")["news"] == []
 
 

@@ -52,6 +52,25 @@ def enlist(musician, person):
     musician.call("team/let_in", person_id=musician.call("team/mine")["asking"][0]["id"])
 
 
+def add_piece(musician, title, bar_count, pace, in_passages_of=None, instructions=""):
+    """Returns the piece's id. It has no passages unless their size is given."""
+    details = {"title": title, "bar_count": bar_count, "pace": pace, "instructions": instructions}
+    piece_id = musician.call("pieces/add", details=details, place=0)
+    if in_passages_of:
+        musician.call("passages/add", piece_id=piece_id, first=1, last=bar_count, size=in_passages_of)
+    return piece_id
+
+
+def piece_removal(musician, piece_id):
+    """Returns a function that removes the piece as she sees it now, so that can be timed alone."""
+    details, contents = (musician.call(f"pieces/{it}", id=piece_id) for it in ["to_edit", "contents"])
+    return lambda: musician.call("pieces/remove", id=piece_id, seen=details, seen_contents=contents)
+
+
+def remove_piece(musician, piece_id):
+    piece_removal(musician, piece_id)()
+
+
 def set_zone(musician, zone):
     was = musician.call("calendars/mine")["calendar"]
     musician.call("calendars/update", change={"was": was, "now": {**was, "zone": zone}})
