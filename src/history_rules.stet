@@ -1,5 +1,43 @@
-// What the rules about the history need. None of it shares code with workflow.stet or history.stet.
+// The store's rules about the history. They share no code with workflow.stet or history.stet.
 part of state
+
+fn history_rules(before: State, after: State, edit tx: saved_state.Tx) {
+  (user_id, time) = (copy tx.user_id, tx.now)
+
+  kept_history = tx.keeps_rule(
+    "the history is never altered, and is only erased with its passage",
+    after.events.all_changes(before.events, ((musician_id, _), was, now) => {
+      stored = was else return true
+      event = stored.read(private_rows.read_as(stored.owner)) else return false
+      now is none and not after.has_passage_or_part(musician_id, event.passage_id)
+    }),
+  )
+  proved require kept_history
+
+  kept_honest = tx.keeps_rule(
+    "the history has only real moves, each with who made it and when",
+    after.events.all_changes(before.events, ((musician_id, _), _, now) => {
+      stored = now else return true
+      event = stored.read(private_rows.read_as(musician_id)) else return false
+      id = event.passage_id
+      is_real_move(before.passages.get(id), after.passages.get(id), musician_id, event)
+        and event.actor_id == user_id
+        and event.at == time
+    }),
+  )
+  proved require kept_honest
+
+  // It's proved that each move is recorded. That it isn't recorded twice is only guarded.
+  tx.guard_rule("each move is recorded once", after.all_passage_edits(before, (id, was, now) => {
+    not has_moved(was, now)
+      or after.events.count_by(it => it.passage, id)
+        == before.events.count_by(it => it.passage, id) + 1
+  }))
+
+  if not tx.skips_proof {
+    proved require after.records_each_move_since(before)
+  }
+}
 
 fn is_real_move(was: Passage?, now: Passage?, musician_id: Str, event: Event) -> Bool {
   (some(earlier), some(passage)) = (was, now) else return false
@@ -7,11 +45,6 @@ fn is_real_move(was: Passage?, now: Passage?, musician_id: Str, event: Event) ->
     and move_between(earlier.progress.stage, passage.progress.stage) == event.move
     and event.promise == passage.progress.promise
     and (event.move != :promise or (event.promise is not none and has_moved(earlier, passage)))
-}
-
-// A promise that repeats its date changes only the revision.
-fn has_moved(was: Passage, now: Passage) -> Bool {
-  now.progress != was.progress or now.revision != was.revision
 }
 
 table move_between(was: Stage, now: Stage) -> Move? {

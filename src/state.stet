@@ -1,8 +1,12 @@
 // What the server saves. Rows are held in memory, and each change is synced to a log on disk before
 // the reply is sent. rules.stet has the rules that every change follows.
 part history_rules
+part move_rules
 part passage_rows
+part people_rules
+part piece_rules
 part rules
+part split_rules
 part valid
 
 import time { Date }
