@@ -23,28 +23,28 @@ pub fn Span.overlaps(self, other: Span) -> Bool {
   @has(other.first) or other.has(@first)
 }
 
-// Cuts the span into parts of `size` bars. The last may be shorter.
-pub fn Span.split(self, size: Bar) -> List<Span> {
-  claim every part in result { @first <= part.first and part.last <= @last }
+// Cuts the span into runs of `size` bars. The last may be shorter.
+pub fn Span.divide(self, size: Bar) -> List<Span> {
+  claim every run in result { @first <= run.first and run.last <= @last }
   claim every later in 0..result.size {
     every earlier in 0..later { result[earlier].last < result[later].first }
   }
 
   claim every bar in @first..=@last {
-    any part in result { part.first <= bar <= part.last }
+    any run in result { run.first <= bar <= run.last }
   }
 
-  var parts = List<Span>(), first: Int = @first
+  var runs = List<Span>(), first: Int = @first
   while first <= @last {
     invariant every bar in @first..min(first, @last + 1) {
-      any part in parts { part.first <= bar <= part.last }
+      any run in runs { run.first <= bar <= run.last }
     }
 
-    parts.push(Span { first, last: min(first + size - 1, @last) })
+    runs.push(Span { first, last: min(first + size - 1, @last) })
     first += size
   }
 
-  parts
+  runs
 }
 
 // The bars before `bar`, and the rest. Gives none if either would be empty.

@@ -16,7 +16,7 @@ pub spec fn is_on_board(db: State, user: User, musician_id: Text) -> Bool {
 }
 
 pub spec fn actor_for(user_id: Text, musician_id: Text) -> Actor {
-  Actor { id: user_id, part: if user_id == musician_id { :musician } else { :volunteer } }
+  Actor { id: user_id, kind: if user_id == musician_id { :musician } else { :volunteer } }
 }
 
 // Gives none unless the user is this board's musician or one of her volunteers.
@@ -25,7 +25,7 @@ pub fn viewer_of(db: State, user: User, musician_id: Text) -> Viewer? {
   claim if result is some(found) {
     found.reader.owner == musician_id
       and found.actor.id == user.id
-      and (found.actor.part == :musician) == (user.id == musician_id)
+      and (found.actor.kind == :musician) == (user.id == musician_id)
   }
 
   if not db.boards.has(musician_id) { return none }
@@ -42,12 +42,12 @@ pub fn acting_musician(db: State, tx: Tx) -> Viewer? {
   if not db.boards.has(tx.user_id) { return none }
   Viewer {
     reader: private_rows.read_as(tx.user_id),
-    actor: Actor { id: tx.user_id, part: :musician },
+    actor: Actor { id: tx.user_id, kind: :musician },
   }
 }
 
 pub fn Viewer.musician_id(self) -> Str { @reader.owner }
-pub fn Viewer.is_musician(self) -> Bool { @actor.part == :musician }
+pub fn Viewer.is_musician(self) -> Bool { @actor.kind == :musician }
 
 fn Viewer.check_is_musician(self) {
   if not @is_musician() {

@@ -38,7 +38,7 @@ pub data PassageStory {
 }
 
 // What the user is here for. `waiting_for` names the musicians who have yet to answer them.
-pub data Parts { is_musician: Bool, is_volunteer: Bool, waiting_for: List<Text> }
+pub data Involvement { is_musician: Bool, is_volunteer: Bool, waiting_for: List<Text> }
 
 pub data Musician { key id: Text, name: Text }
 
@@ -49,8 +49,9 @@ export mutation start(edit db: State, edit tx: Tx) {
   db.boards.insert(tx.user_id, Board { invitation_code })
 }
 
-export query my_parts(user: User, db: State) -> Parts {
-  Parts {
+// This has nothing to do with the parts of a split. It keeps its name because open pages call it.
+export query my_parts(user: User, db: State) -> Involvement {
+  Involvement {
     is_musician: access.viewer_of(db, user, user.id) is not none,
     is_volunteer: not access.helped_boards(db, user).is_empty(),
     waiting_for: access.asked_musicians(db, user).map(id => account.name_of(db, id)),
@@ -132,16 +133,16 @@ export query passage(user: User, db: State, id: Text, cursor: Text = "") -> Pass
     db.saved_passage(id) is some(it)
       and access.is_on_board(db, user, it.musician_id)
       and (not db.is_valid()
-        or (db.piece_on(it.musician_id, it.piece_id) is some(whole)
+        or (db.piece_on(it.musician_id, it.piece_id) is some(saved_piece)
           and true_reports.is_true_passage(
             db,
             result.passage,
             actor_for(user.id, it.musician_id),
-            whole,
+            saved_piece,
             it,
           )
           and true_reports.is_true_start(
-            db, result.passage.start, it.musician_id, it.piece_id, whole, it.bars,
+            db, result.passage.start, it.musician_id, it.piece_id, saved_piece, it.bars,
           )))
   }
 

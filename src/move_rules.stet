@@ -54,15 +54,15 @@ fn is_their_step(was: Progress, now: Progress, actor: Actor) -> Bool {
   (held_it, has_it) = (was.worker_id == actor.id, now.worker_id == actor.id)
   match (was.stage, now.stage) {
     (:to_transcribe, :transcribing) | (:to_proofread, :proofreading) =>
-      has_it and actor.part == :volunteer
+      has_it and actor.kind == :volunteer
     (:transcribing, :to_proofread) => held_it and now.transcriber_ids.has(actor.id)
     (:proofreading, :proofread) => held_it and has_it
     (:proofreading, :to_transcribe) => held_it
     (:transcribing, :transcribing) | (:proofreading, :proofreading) =>
       now == was or (held_it and is_only_promised(was, now))
     (:transcribing, :to_transcribe) | (:proofreading, :to_proofread) =>
-      held_it or actor.part == :musician
-    (:proofread, :to_proofread) => actor.part == :musician
+      held_it or actor.kind == :musician
+    (:proofread, :to_proofread) => actor.kind == :musician
     else => now == was
   }
 }

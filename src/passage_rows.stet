@@ -24,11 +24,11 @@ pub fn State.passages_of(self, viewer: Viewer, piece_id: Text) -> Map<Text, Pass
   found
 }
 
-pub fn State.passage_count(self, viewer: Viewer) -> Int {
+pub fn State.board_passage_count(self, viewer: Viewer) -> Int {
   @passages.count_by(it => it.musician, viewer.musician_id())
 }
 
-pub fn State.passage_count_of(self, viewer: Viewer, piece_id: Text) -> Int {
+pub fn State.piece_passage_count(self, viewer: Viewer, piece_id: Text) -> Int {
   if @pieces.get(piece_id)?.owner != viewer.musician_id() { return 0 }
   @passages.count_by(it => it.piece, piece_id)
 }
@@ -64,11 +64,13 @@ pub spec fn State.passage_on(self, musician_id: Text, id: Text) -> Passage? {
   if @passages.row(id) is some(it) and it.musician_id == musician_id { it } else { none }
 }
 
-pub spec fn State.passage_count_on(self, musician_id: Text) -> Int {
+// The next two are `board_passage_count` and `piece_passage_count` for claims, which need no
+// Viewer.
+pub spec fn State.saved_board_passage_count(self, musician_id: Text) -> Int {
   @passages.rows_with(it => it.musician, musician_id).size()
 }
 
-pub spec fn State.passage_count_in(self, piece_id: Text) -> Int {
+pub spec fn State.saved_piece_passage_count(self, piece_id: Text) -> Int {
   @passages.rows_with(it => it.piece, piece_id).size()
 }
 

@@ -20,7 +20,7 @@ pub fn board_is_full(limit: Str) -> calls.CallError {
 }
 
 fn check_room_on_board(db: State, viewer: Viewer, added_count: Int) {
-  if db.passage_count(viewer) + added_count > max_on_board {
+  if db.board_passage_count(viewer) + added_count > max_on_board {
     fail board_is_full("{max_on_board.with_commas()} passages")
   }
 }
@@ -44,35 +44,35 @@ export mutation add(
     fail calls.invalid("This piece ends at bar {piece.bar_count}.", field: "last")
   }
 
-  whole = Span { first, last }
+  wanted = Span { first, last }
   existing = db.passages_of(viewer, piece_id).values()
-  if existing.first_where(other => other.bars.overlaps(whole)) is some(clash) {
+  if existing.first_where(other => other.bars.overlaps(wanted)) is some(clash) {
     fail calls.invalid("That overlaps the passage of {clash.bars.words()}.")
   }
 
-  parts = whole.split(size else whole.size())
-  if existing.size + parts.size > max_in_piece {
+  runs = wanted.divide(size else wanted.size())
+  if existing.size + runs.size > max_in_piece {
     fail calls.invalid("A piece can have up to {max_in_piece} passages. Try longer ones.")
   }
 
-  check_room_on_board(db, viewer, parts.size)
-  for done, bars in parts {
-    // No older passage changes, and the parts that are to come overlap none.
+  check_room_on_board(db, viewer, runs.size)
+  for done, bars in runs {
+    // No older passage changes, and those that are to come overlap none.
     invariant every other_id: Text {
       if (old db).saved_passage(other_id) is some(other) { db.saved_passage(other_id) == other }
     }
 
-    invariant db.passage_count_on(user.id) + parts.size - done <= max_on_board
+    invariant db.saved_board_passage_count(user.id) + runs.size - done <= max_on_board
     invariant if (old db).is_valid() { db.passages_are_apart() }
     invariant if (old db).is_valid() {
-      every i in done..parts.size { db.are_free(piece_id, parts[i]) }
+      every i in done..runs.size { db.are_free(piece_id, runs[i]) }
     }
 
     id = tx.new_id()
     db.add_passage(id, Passage { musician_id: user.id, piece_id, bars, moved_at: tx.now })
   }
 
-  parts
+  runs
 }
 
 // The second part starts at `bar`. Both parts are new passages, so a screen that still shows the
@@ -92,8 +92,8 @@ export mutation split(
     and it.revision == seen_revision.value
     and it.bars.first < bar <= it.bars.last
     and it.wholes.size < 200
-    and (old db).passage_count_in(it.piece_id) < 200
-    and (old db).passage_count_on(user.id) < 10_000
+    and (old db).saved_piece_passage_count(it.piece_id) < 200
+    and (old db).saved_board_passage_count(user.id) < 10_000
 
   claim if succeeds { saved is not none }
   claim if (old db).is_valid() { succeeds == is_allowed }
@@ -146,7 +146,7 @@ export mutation split(
   }
 
   viewer = access.own_board(db, user)
-  if db.passage_count_of(viewer, whole.piece_id) >= max_in_piece {
+  if db.piece_passage_count(viewer, whole.piece_id) >= max_in_piece {
     fail calls.invalid("A piece can have up to {max_in_piece} passages.")
   }
 

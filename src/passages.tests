@@ -15,7 +15,7 @@ import ./work
 
 with scenarios
 
-test "she adds passages out of order, splits the rest, and removes one" with test_tabs {
+test "she adds passages out of order, then several at once, and removes one" with test_tabs {
   play(() => {
     clara = musician("Clara")
     tab = clara.open_tab("/pieces/{add_piece(clara, "Nocturne", 34, pace: 4)}")

@@ -7,7 +7,7 @@ import ./access { Viewer }
 import ./passages
 import ./state { Composer, Note, Piece, State, Title }
 
-// A board is sent whole, so its size is limited. passages.stet has the other limit.
+// A board is sent all at once, so its size is limited. passages.stet has the other limit.
 const max_pieces = 500
 
 pub data Details {

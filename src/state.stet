@@ -94,7 +94,8 @@ pub data Passage {
   wholes: Frozen<List<Whole>> = Frozen.of([]),
 }
 
-// A passage that has been split. Its moves stay under its id, for as long as it has a part left.
+// A passage that has been split into two parts. Its moves stay under its id, for as long as it has
+// a part left.
 pub data Whole { id: Text, bars: Span }
 
 // A key in `holder` or `whole` is the musician's id, and then the volunteer's or the whole's.
@@ -184,10 +185,10 @@ pub type State {
 
 pub State is store.Tables
 
-// Gives none for someone who has no part on this musician's board.
+// Gives none for someone who isn't on this musician's board.
 pub fn State.actor_on(self, musician_id: Text, id: Text) -> Actor? {
-  if id == musician_id { return Actor { id, part: :musician } }
-  if @volunteers.has((musician_id, id)) { Actor { id, part: :volunteer } } else { none }
+  if id == musician_id { return Actor { id, kind: :musician } }
+  if @volunteers.has((musician_id, id)) { Actor { id, kind: :volunteer } } else { none }
 }
 
 pub const database = saved_state.Database<State>.new()

@@ -14,7 +14,7 @@ import ./workflow { Actor }
 // ## A board
 
 pub spec fn is_true_board(db: State, actor: Actor, report: BoardReport) -> Bool {
-  report.is_mine == (actor.part == :musician)
+  report.is_mine == (actor.kind == :musician)
     and has_her_pieces(db, actor, report.musician_id, report.pieces)
     and is_first_stop(report.first_stop, report.pieces)
 }
@@ -144,7 +144,7 @@ pub spec fn is_true_passage(
     and report.need_as_of == piece.place_recorded_at
     and report.promise == passage.progress.promise
     and report.is_my_work == (passage.progress.worker_id == actor.id)
-    and report.is_holder_disabled == (actor.part == :musician and has_disabled_holder(db, passage))
+    and report.is_holder_disabled == (actor.kind == :musician and has_disabled_holder(db, passage))
     and every move: Move {
       report.moves.has(move) == (passage.progress.refusal(actor, move) is none)
     }

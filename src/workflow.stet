@@ -3,9 +3,9 @@ import time { Date }
 import ../share/stages { Move, Stage }
 
 // What someone is on one board.
-pub type Part = musician | volunteer
+pub type ActorKind = musician | volunteer
 
-pub data Actor { id: Text, part: Part }
+pub data Actor { id: Text, kind: ActorKind }
 
 pub data Progress {
   stage: Stage = :to_transcribe,
@@ -44,7 +44,7 @@ pub table Refusal.message(self) -> Str {
 
 // Says why the actor may not make this move, or gives none if they may.
 pub fn Progress.refusal(self, actor: Actor, move: Move) -> Refusal? {
-  spec is_volunteer = actor.part == :volunteer
+  spec is_volunteer = actor.kind == :volunteer
   spec is_worker = @worker_id == actor.id
   spec is_transcriber = @transcriber_ids.has(actor.id)
 
@@ -63,11 +63,11 @@ pub fn Progress.refusal(self, actor: Actor, move: Move) -> Refusal? {
 
   is_proofreading = move is :claim_proofreading | :deliver_proofreading
   if is_proofreading and @transcriber_ids.has(actor.id) { return :own_transcription }
-  refusal_at(move, @stage, actor.part, is_holder: @holder_id() == actor.id)
+  refusal_at(move, @stage, actor.kind, is_holder: @holder_id() == actor.id)
 }
 
 // The first row that matches wins.
-table refusal_at(move: Move, stage: Stage, part: Part, is_holder: Bool) -> Refusal? {
+table refusal_at(move: Move, stage: Stage, kind: ActorKind, is_holder: Bool) -> Refusal? {
   :claim_transcription or :claim_proofreading | _      | :musician  | _     => :volunteers_only
   :claim_transcription                | :to_transcribe | _          | _     => none
   :claim_transcription                | :transcribing  | _          | _     => :taken
@@ -120,7 +120,7 @@ table stage_after(move: Move, stage: Stage) -> Stage {
 // A volunteer who goes quiet can't leave her stuck. Whatever has happened to an unfinished passage,
 // a new volunteer may claim it, at once or after she has released it.
 pub proof fn work_can_be_handed_on(progress: Progress, musician: Actor, newcomer: Actor) {
-  require musician.part == :musician and newcomer.part == :volunteer
+  require musician.kind == :musician and newcomer.kind == :volunteer
   require progress.stage != :proofread and not progress.transcriber_ids.has(newcomer.id)
   claim may_claim(newcomer, progress)
     or (progress.refusal(musician, :release) is none

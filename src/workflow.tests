@@ -1,7 +1,7 @@
 type Someone = clara | ann | bo | cy
 
 fn Someone.actor(self) -> Actor {
-  Actor { id: @name, part: if self == :clara { :musician } else { :volunteer } }
+  Actor { id: @name, kind: if self == :clara { :musician } else { :volunteer } }
 }
 
 fn after_moves(moves: [(Someone, Move)]) -> Progress {

@@ -7,7 +7,7 @@ import ./layout { Field, Shell }
 
 view AccountScreen() at "/account" in Shell {
   live is_staff = await Server.account.is_staff()
-  live parts = await Server.boards.my_parts()
+  live involvement = await Server.boards.my_parts()
   live wants_mail = await Server.notices.are_wanted()
   var is_changed = false
 
@@ -53,7 +53,7 @@ view AccountScreen() at "/account" in Shell {
       if @is_changed { "Your password has been changed." }
     </p>
   </form>
-  if not @parts.is_musician {
+  if not @involvement.is_musician {
     <section>
       <h2>"Do you learn music from braille?"</h2>
       <p>

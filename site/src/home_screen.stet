@@ -8,7 +8,7 @@ import ./work_screen { Work }
 view Home() at "/" in Shell {
   live board = await Server.boards.mine()
   live musicians = await Server.boards.my_musicians()
-  live parts = await Server.boards.my_parts()
+  live involvement = await Server.boards.my_parts()
   live todays = await Server.calendars.todays()
 
   if @board is some(board) {
@@ -18,7 +18,7 @@ view Home() at "/" in Shell {
   } else {
     <Welcome/>
   }
-  for i, musician in @parts.waiting_for key i {
+  for i, musician in @involvement.waiting_for key i {
     <p class="alert">"You've asked to help {musician}, who hasn't answered yet."</p>
   }
 }

@@ -27,7 +27,7 @@ pub view VisitorLayout(children: view()) in Layout { <main class="flow narrow">c
 // Goes around the screens that need an account.
 pub view Shell(children: view()) in Layout {
   live name = await Server.account.my_name()
-  live parts = await Server.boards.my_parts()
+  live involvement = await Server.boards.my_parts()
 
   task live { await Server.follow_changes() }
 
@@ -37,13 +37,13 @@ pub view Shell(children: view()) in Layout {
       // This icon has the six dots of a braille cell.
       <a class="brand" href="/"><Icon name={icons.grip_vertical}/>"Bars Ahead"</a>
       <nav aria-label="Main">
-        if @parts.is_musician {
+        if @involvement.is_musician {
           <NavLink to="/"><Icon name={icons.music}/>"My board"</NavLink>
           <NavLink to="/volunteers"><Icon name={icons.users}/>"Volunteers"</NavLink>
           <NavLink to="/calendar"><Icon name={icons.calendar}/>"Calendar"</NavLink>
         }
-        if @parts.is_volunteer {
-          <NavLink to="/work" is_home={not @parts.is_musician}>
+        if @involvement.is_volunteer {
+          <NavLink to="/work" is_home={not @involvement.is_musician}>
             <Icon name={icons.list_checks}/>"Work"
           </NavLink>
         }
