@@ -5,25 +5,9 @@ import server/private_rows { Private }
 import ../share/bars { Bar, Span }
 import ./access { Viewer }
 import ./history
+import ./limits
 import ./state { Passage, Piece, State, Whole }
 import ./workflow { Progress }
-
-// A report on a piece or a board reads all of its passages, so their number is limited.
-const max_in_piece = 200
-const max_on_board = 10_000
-
-// Removing a piece takes time for each whole of each passage, and other boards wait for that.
-const max_wholes = 200
-
-pub fn board_is_full(limit: Str) -> calls.CallError {
-  calls.invalid("A board can have up to {limit}. Remove a piece that you've finished with.")
-}
-
-fn check_room_on_board(db: State, viewer: Viewer, added_count: Int) {
-  if db.board_passage_count(viewer) + added_count > max_on_board {
-    fail board_is_full("{max_on_board.with_commas()} passages")
-  }
-}
 
 // Adds the bars as one passage, or as several of `size` bars each.
 export mutation add(
@@ -51,18 +35,15 @@ export mutation add(
   }
 
   runs = wanted.divide(size else wanted.size())
-  if existing.size + runs.size > max_in_piece {
-    fail calls.invalid("A piece can have up to {max_in_piece} passages. Try longer ones.")
-  }
-
-  check_room_on_board(db, viewer, runs.size)
+  limits.check_room_for_passages(db, viewer, piece_id, runs.size)
   for done, bars in runs {
     // No older passage changes, and those that are to come overlap none.
     invariant every other_id: Text {
       if (old db).saved_passage(other_id) is some(other) { db.saved_passage(other_id) == other }
     }
 
-    invariant db.saved_board_passage_count(user.id) + runs.size - done <= max_on_board
+    invariant db.saved_board_passage_count(user.id) + runs.size - done
+      <= limits.max_passages_on_board
     invariant if (old db).is_valid() { db.passages_are_apart() }
     invariant if (old db).is_valid() {
       every i in done..runs.size { db.are_free(piece_id, runs[i]) }
@@ -141,16 +122,7 @@ export mutation split(
     fail calls.invalid("Choose a bar {choices}.", field: "bar")
   }
 
-  if whole.wholes.size >= max_wholes {
-    fail calls.invalid("The same bars can be split up to {max_wholes} times, and these have been.")
-  }
-
-  viewer = access.own_board(db, user)
-  if db.piece_passage_count(viewer, whole.piece_id) >= max_in_piece {
-    fail calls.invalid("A piece can have up to {max_in_piece} passages.")
-  }
-
-  check_room_on_board(db, viewer, 1)
+  limits.check_room_for_split(db, access.own_board(db, user), whole)
   first_part = new_part(db, id, whole, first, tx.now)
   second_part = new_part(db, id, whole, second, tx.now)
   db.add_passage(tx.new_id(), first_part)

@@ -4,11 +4,9 @@ import server/backend { Tx, User }
 import server/private_rows { Private }
 import ../share/bars { Bar, Pace, Place }
 import ./access { Viewer }
+import ./limits
 import ./passages
 import ./state { Composer, Note, Piece, State, Title }
-
-// A board is sent all at once, so its size is limited. passages.stet has the other limit.
-const max_pieces = 500
 
 pub data Details {
   title: Title,
@@ -68,7 +66,7 @@ export mutation add(
   }
 
   viewer = access.own_board(db, user)
-  if viewer.piece_count(db) >= max_pieces { fail passages.board_is_full("{max_pieces} pieces") }
+  limits.check_room_for_piece(db, viewer)
 
   id = tx.new_id()
   piece = details.to_piece(place, tx.now, taken_up_at: none, removed_passage_count: 0)
