@@ -157,7 +157,7 @@ export query passage(user: User, db: State, id: Text, cursor: Text = "") -> Pass
     passage: reports.on_passage(db, viewer, its_piece, starts, id, saved),
     entries: events.items.reversed().map(event => Entry.of(db, event, saved)),
     earlier: events.next,
-    may_split: viewer.is_musician() and passages.split_refusal(saved) is none,
+    may_split: viewer.is_musician() and passages.why_split_is_not_offered(saved) is none,
     may_remove: viewer.is_musician() and not saved.progress.stage.is_claimed(),
   }
 }
