@@ -22,18 +22,8 @@ pub fn Details.of(piece: Piece) -> Details {
   Details { title, composer, bar_count, pace, instructions, is_for_later }
 }
 
-fn Details.to_piece(
-  self,
-  place: Place,
-  place_recorded_at: Moment,
-  taken_up_at: Moment?,
-  removed_passage_count: Int,
-) -> Piece {
+fn Details.new_piece(self, place: Place, now: Moment) -> Piece {
   Details { title, composer, bar_count, pace, instructions, is_for_later } = self
-  if place > bar_count {
-    fail calls.invalid("Your place can't be bar {place} in a piece that ends at bar {bar_count}.")
-  }
-
   Piece {
     title,
     composer,
@@ -42,9 +32,19 @@ fn Details.to_piece(
     instructions,
     is_for_later,
     place,
-    place_recorded_at,
-    taken_up_at,
-    removed_passage_count,
+    place_recorded_at: now,
+  }
+}
+
+// Whatever isn't a detail stays as it was.
+fn Details.applied_to(self, piece: Piece) -> Piece {
+  Details { title, composer, bar_count, pace, instructions, is_for_later } = self
+  Piece { ..piece, title, composer, bar_count, pace, instructions, is_for_later }
+}
+
+fn check_place_fits(place: Place, bar_count: Bar) {
+  if place > bar_count {
+    fail calls.invalid("Your place can't be bar {place} in a piece that ends at bar {bar_count}.")
   }
 }
 
@@ -67,10 +67,9 @@ export mutation add(
 
   viewer = access.own_board(db, user)
   limits.check_room_for_piece(db, viewer)
-
+  check_place_fits(place, details.bar_count)
   id = tx.new_id()
-  piece = details.to_piece(place, tx.now, taken_up_at: none, removed_passage_count: 0)
-  db.pieces.insert(id, Private(viewer.musician_id(), piece))
+  db.pieces.insert(id, Private(viewer.musician_id(), details.new_piece(place, tx.now)))
   id
 }
 
@@ -96,7 +95,8 @@ export mutation update(
       and db.pieces.differs_only_at(old db.pieces, id)
   }
 
-  // Only taking the piece up restarts its dates.
+  // Only taking the piece up restarts its dates. A rule in piece_rules.stet says that of every
+  // change, but its proof only knows what this function claims, so it needs this.
   claim if succeeds {
     (old db).piece_on(user.id, id) is some(was)
       and db.piece_on(user.id, id) is some(now)
@@ -116,10 +116,9 @@ export mutation update(
     }
   }
 
-  is_taken_up = piece.is_for_later and not details.is_for_later
-  taken_up_at = if is_taken_up { some(tx.now) } else { piece.taken_up_at }
-  edited =
-    details.to_piece(piece.place, piece.place_recorded_at, taken_up_at, piece.removed_passage_count)
+  check_place_fits(piece.place, details.bar_count)
+  var edited = details.applied_to(piece)
+  if piece.is_for_later and not edited.is_for_later { edited.taken_up_at = tx.now }
   db.pieces.put(id, Private(user.id, edited))
   details
 }
@@ -148,8 +147,8 @@ export mutation set_place(
 
   (_, piece) = access.own_piece(db, user, id)
   place = change.over(piece.place)
-  edited = Details.of(piece).to_piece(place, tx.now, piece.taken_up_at, piece.removed_passage_count)
-  db.pieces.put(id, Private(user.id, edited))
+  check_place_fits(place, piece.bar_count)
+  db.pieces.put(id, Private(user.id, Piece { ..piece, place, place_recorded_at: tx.now }))
   place
 }
 
