@@ -4,7 +4,7 @@ import time { Date }
 import zone { Zone }
 import ../share/bars { Bar, Place, Span }
 import ../share/calendar { Calendar }
-import ../share/deadlines { Start }
+import ../share/deadlines { day_reached, Start }
 import ../share/lead { Lead, Need }
 import ./state { Passage, Piece }
 
@@ -128,5 +128,5 @@ pub fn Runway.gap_date(self, from: Starts, her_calendar: Calendar) -> Date? {
   proved require if @gap is some(bars) { from.of(bars) != :today }
 
   :on(starting_date) = from.of(try @gap) else panic("a gap has a starting date")
-  her_calendar.practice_day(starting_date, @ready.days() + 1)
+  day_reached(her_calendar, starting_date, @ready)
 }
