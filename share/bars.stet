@@ -67,6 +67,10 @@ pub fn Span.words(self) -> Text {
 
 pub fn Span.heading(self) -> Text { @words().replace("bar", "Bar") }
 
+// What these bars are called away from their piece, as in "bars 9 to 16 of Nocturne".
+pub fn Span.full_name(self, title: Str) -> Text { "{@words()} of {title}" }
+pub fn Span.full_heading(self, title: Str) -> Text { "{@heading()} of {title}" }
+
 // The runs of a piece's bars that are in none of `spans`.
 pub fn left_out(spans: [Span], bar_count: Bar) -> List<Span> {
   var gaps = List<Span>(), next = 1

@@ -3,6 +3,8 @@ pub fn span(first: Int, last: Int) -> Span { Span { first, last } }
 type SmallBar = Int where 1 <= it <= 30
 
 expect span(5, 8).words() == "bars 5 to 8" and span(5, 5).heading() == "Bar 5"
+expect span(9, 16).full_name("Nocturne") == "bars 9 to 16 of Nocturne"
+expect span(9, 9).full_heading("Allegro barbaro") == "Bar 9 of Allegro barbaro"
 expect span(3, 20).divide(8) == [span(3, 10), span(11, 18), span(19, 20)]
 expect span(max_bar, max_bar).divide(max_bar) == [span(max_bar, max_bar)]
 expect span(9, 16).split_at(13) == (span(9, 12), span(13, 16))

@@ -187,5 +187,5 @@ fn news_of(db: State, viewer: Viewer, her_pieces: Map<Text, Piece>, event: Event
 
   title = her_pieces.get(moved.piece_id)?.title else panic("every passage is in a piece")
   entry = Entry.of(db, event, moved)
-  News { passage_id, passage_name: "{(entry.whole else moved.bars).words()} of {title}", entry }
+  News { passage_id, passage_name: (entry.whole else moved.bars).full_name(title), entry }
 }

@@ -39,7 +39,7 @@ pub fn announce_if_late(
 
 fn work_on(db: State, viewer: Viewer, passage: Passage) -> Text {
   step = passage.progress.stage.step() else panic("only a claim has a promise")
-  "the {step.name} of {passage.bars.words()} of {viewer.piece_of(db, passage).title}"
+  "the {step.name} of {passage.bars.full_name(viewer.piece_of(db, passage).title)}"
 }
 
 // ## When a promise passes

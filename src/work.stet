@@ -177,7 +177,7 @@ fn announce(
   note: Note,
 ) {
   title = viewer.piece_of(db, passage).title
-  sentence = move.sentence(account.name_of(db, tx.user_id), "{passage.bars.words()} of {title}")
+  sentence = move.sentence(account.name_of(db, tx.user_id), passage.bars.full_name(title))
   notice = Notice { musician_id: passage.musician_id, sentence, note, passage_id: id }
   for person_id in concerned_by(db, move, passage, viewer.volunteer_ids(db)) {
     if person_id != tx.user_id { notices.send(edit tx, person_id, notice) }

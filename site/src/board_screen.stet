@@ -69,7 +69,7 @@ view GapLink(piece: PieceReport) {
   <div class="row">
     if forecast.missing_passage(piece) is some(passage) {
       if passage.stage.is_claimed() { <ClaimAge key={passage.moved_at} at={passage.moved_at}/> }
-      <a href="/passages/{passage.id}">"Open {passage.bars.words()} of {piece.details.title}"</a>
+      <a href="/passages/{passage.id}">"Open {passage.bars.full_name(piece.details.title)}"</a>
     } else if piece.is_mine {
       <a href="/pieces/{piece.id}">"Add passages to {piece.details.title}"</a>
     }

@@ -17,7 +17,7 @@ pub type Job {
 }
   claim @deadline == timing.deadline(@passage, @today)
 
-pub fn Job.name(self) -> Text { "{@passage.bars.heading()} of {@title}" }
+pub fn Job.name(self) -> Text { @passage.bars.full_heading(@title) }
 
 pub fn held(boards: [BoardReport], todays: Map<Text, Today>) -> List<Job> {
   claim is_in_order(result)

@@ -11,7 +11,7 @@ import ./timing
 
 pub view MoveButtons(title: Str, passage: PassageReport, today: Today) {
   live decision = calls.deciding_on(passage.revision)
-  live name = "{passage.bars.words()} of {title}"
+  live name = passage.bars.full_name(title)
   var asking: Move? = none
 
   fn make(move: Move, note: Note, date: Date?) {

@@ -20,13 +20,14 @@ view PassageScreen(id: Text, cursor: Text = "") at "/passages/{id}" in Shell {
   live todays = await Server.calendars.todays()
   live passage = @story.passage
   live title = @story.details.title
+  live heading = @passage.bars.full_heading(@title)
 
   today = @todays.get(@story.musician_id) else return
 
-  <title>"{@passage.bars.heading()} of {@title}"</title>
+  <title>{@heading}</title>
   <header>
     <hgroup>
-      <h1>"{@passage.bars.heading()} of {@title}"</h1>
+      <h1>{@heading}</h1>
       <p>"{wording.stage(@passage)}."</p>
     </hgroup>
     <a class="button" href="/pieces/{@story.piece_id}">"The whole piece"</a>

@@ -30,7 +30,7 @@ pub view PlaceForm(piece: PieceReport) {
     if forecast.next_bars(piece, piece.details.pace) is some(day) {
       <button
         type="button"
-        aria-label="I've learned {day.words()} of {@title}"
+        aria-label="I've learned {day.full_name(@title)}"
         on.click={
           _ = await Server.pieces.set_place(piece.id, Edit.of(piece.place, day.last))
           await announce()

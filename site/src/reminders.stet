@@ -22,7 +22,7 @@ view DisabledHolders(board: BoardReport) {
     <div class="stack">
       for piece in board.pieces {
         for passage in piece.passages if passage.is_holder_disabled {
-          name = "{passage.bars.words()} of {piece.details.title}"
+          name = passage.bars.full_name(piece.details.title)
           <p>"{passage.worker} can't sign in, and holds {name}."</p>
           <a href="/passages/{passage.id}">"Open {name} to release the claim"</a>
         }
@@ -45,7 +45,7 @@ fn reminders(board: BoardReport) -> List<Text> {
   who = if board.disabled_count > 0 { "volunteers who can sign in" } else { "volunteers" }
   for piece in board.pieces {
     for passage in piece.passages.filter(it => it.lacks_proofreader) {
-      name = "{passage.bars.words()} of {piece.details.title}"
+      name = passage.bars.full_name(piece.details.title)
       sentences.push("All your {who} have transcribed {name}. Invite another to proofread.")
     }
   }

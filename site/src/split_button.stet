@@ -9,7 +9,7 @@ import ./layout { Field }
 
 pub view SplitButton(story: PassageStory) {
   live bars = story.passage.bars
-  live heading = "Split {@bars.words()} of {story.details.title}"
+  live heading = "Split {@bars.full_name(story.details.title)}"
 
   // The passage's revision when she opened the form. The form stays open if the passage is claimed
   // meanwhile, so that she hears why it's refused.
