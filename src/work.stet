@@ -150,21 +150,20 @@ fn save_move(
   note: Note,
   date: Date?,
 ) {
+  proved require (date is not none) == (move == :promise)
+
   promises.replace_alarm(edit db, edit tx, viewer, id, passage, date)
+  var moved_at = tx.now
   if date is some(promised) {
     promises.announce_if_late(db, edit tx, viewer, id, passage, promised, note)
+    moved_at = passage.moved_at  // A promise leaves the passage at its stage.
   } else {
     announce(db, edit tx, viewer, id, passage, move, note)
   }
 
   history.record(edit db, edit tx, passage.musician_id, id, move, note, date)
   progress = passage.progress.after(tx.user_id, move, date)
-  db.put_passage(id, Passage {
-    ..passage,
-    progress,
-    moved_at: if move == :promise { passage.moved_at } else { tx.now },
-    revision: passage.revision + 1,
-  })
+  db.put_passage(id, Passage { ..passage, progress, moved_at, revision: passage.revision + 1 })
 }
 
 fn announce(
