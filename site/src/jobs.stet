@@ -4,7 +4,7 @@ import ../../share/calendar { Today }
 import ../../share/deadlines { Deadline }
 import ../../share/lead { Need }
 import ../../src/boards { BoardReport }
-import ../../src/reports { PassageReport }
+import ../../src/reports { PassageReport, PieceReport }
 import ./timing
 
 pub type Job {
@@ -27,7 +27,11 @@ pub fn held(boards: [BoardReport], todays: Map<Text, Today>) -> List<Job> {
     it => it.is_my_work and it.stage is :transcribing | :proofreading,
   )
 
-  soonest_first(boards, todays, passage => passage.is_my_work and passage.stage.is_claimed())
+  soonest_first(
+    boards,
+    piece => today_for(piece, todays),
+    passage => passage.is_my_work and passage.stage.is_claimed(),
+  )
 }
 
 pub fn claimable(boards: [BoardReport], todays: Map<Text, Today>) -> List<Job> {
@@ -38,20 +42,27 @@ pub fn claimable(boards: [BoardReport], todays: Map<Text, Today>) -> List<Job> {
     it => it.moves.any(move => move is :claim_transcription | :claim_proofreading),
   )
 
-  soonest_first(boards, todays, passage => passage.moves.any(move => move.is_claim()))
+  soonest_first(
+    boards,
+    piece => today_for(piece, todays),
+    passage => passage.moves.any(move => move.is_claim()),
+  )
 }
 
 pub fn running_late(board: BoardReport, today: Today) -> List<Job> {
   claim is_in_order(result)
   claim lists_just(result, [board], it => timing.is_running_late(it, today))
 
-  todays = Map.of(board.pieces, piece => (piece.musician_id, today))
-  soonest_first([board], todays, passage => timing.is_running_late(passage, today))
+  soonest_first([board], _ => today, passage => timing.is_running_late(passage, today))
+}
+
+fn today_for(piece: PieceReport, todays: Map<Text, Today>) -> Today {
+  todays.get(piece.musician_id) else panic("a screen waits for each board's date")
 }
 
 fn soonest_first(
   boards: [BoardReport],
-  todays: Map<Text, Today>,
+  today_of: fn(PieceReport) -> Today,
   is_wanted: fn(PassageReport) -> Bool,
 ) -> List<Job> {
   pieces = boards.flat_map(board => board.pieces)
@@ -60,7 +71,7 @@ fn soonest_first(
     invariant jobs.map(job => job.passage)
       == pieces[..done].flat_map(it => it.passages.filter(is_wanted))
 
-    today = todays.get(piece.musician_id) else panic("a screen waits for each board's date")
+    today = today_of(piece)
     jobs.append(piece.passages.filter(is_wanted).map(passage => Job {
       musician: piece.musician,
       title: piece.details.title,
