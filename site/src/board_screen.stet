@@ -5,6 +5,7 @@ import ../../src/boards { BoardReport, News }
 import ../../src/calendars
 import ../../src/reports { PieceReport }
 import ./bar_strip { Legend }
+import ./captions
 import ./forecast { Shelf }
 import ./history_views { EntryRow }
 import ./layout { Shell }
@@ -12,7 +13,6 @@ import ./outlook { Outlook }
 import ./reminders { Reminders }
 import ./running_late { RunningLate }
 import ./timing
-import ./wording
 
 view BoardScreen(id: Text) at "/boards/{id}" in Shell {
   live board = await Server.boards.one(id)
@@ -119,7 +119,7 @@ view PieceCard(piece: PieceReport) {
   <div class="card stack piece">
     <hgroup>
       <h3><a href="/pieces/{piece.id}">{piece.details.title}</a></h3>
-      <p>{wording.byline(piece)}</p>
+      <p>{captions.of_piece(piece)}</p>
     </hgroup>
     if forecast.shelf(piece) != :learned { <Outlook piece={piece}/> }
   </div>

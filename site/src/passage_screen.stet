@@ -7,13 +7,13 @@ import ../../src/boards
 import ../../src/calendars
 import ../../src/passages
 import ../../src/reports { PassageReport }
+import ./captions
 import ./due_badge { DatedNeed }
 import ./history_views { CurrentPromise, EntryRow }
 import ./layout { Shell }
 import ./move_buttons { MoveButtons }
 import ./piece_screen { Instructions }
 import ./split_button { SplitButton }
-import ./wording
 
 view PassageScreen(id: Text, cursor: Text = "") at "/passages/{id}" in Shell {
   live story = await Server.boards.passage(id, cursor)
@@ -28,7 +28,7 @@ view PassageScreen(id: Text, cursor: Text = "") at "/passages/{id}" in Shell {
   <header>
     <hgroup>
       <h1>{@heading}</h1>
-      <p>"{wording.stage(@passage)}."</p>
+      <p>"{captions.of_passage(@passage)}."</p>
     </hgroup>
     <a class="button" href="/pieces/{@story.piece_id}">"The whole piece"</a>
   </header>

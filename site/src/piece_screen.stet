@@ -5,11 +5,11 @@ import ../../share/calendar { Today }
 import ../../src/boards
 import ../../src/calendars
 import ../../src/reports { PieceReport }
+import ./captions
 import ./layout { Shell }
 import ./outlook { Outlook }
 import ./passage_form { PassageForm }
 import ./passage_row { PassageRow }
-import ./wording
 
 view PieceScreen(id: Text) at "/pieces/{id}" in Shell {
   live piece = await Server.boards.piece(id)
@@ -20,7 +20,7 @@ view PieceScreen(id: Text) at "/pieces/{id}" in Shell {
   <header>
     <hgroup>
       <h1>{@details.title}</h1>
-      <p>{wording.byline(@piece)}</p>
+      <p>{captions.of_piece(@piece)}</p>
     </hgroup>
     if @piece.is_mine {
       <a class="button" href="/pieces/{id}/edit">"Edit piece or pace"</a>

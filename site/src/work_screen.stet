@@ -4,6 +4,7 @@ import ../../share/calendar { Today }
 import ../../src/boards { BoardReport, Musician }
 import ../../src/calendars
 import ../../src/team
+import ./captions
 import ./due_badge { DatedNeed }
 import ./forecast
 import ./history_views { CurrentPromise, Handover }
@@ -11,7 +12,6 @@ import ./job_table { JobTable }
 import ./jobs { Job }
 import ./layout { Shell }
 import ./move_buttons { MoveButtons }
-import ./wording
 
 view WorkScreen() at "/work" in Shell {
   live musicians = await Server.boards.my_musicians()
@@ -75,7 +75,7 @@ view HeldJob(job: Job) {
   <div class="card stack held">
     <hgroup>
       <h3><a href="/passages/{job.passage.id}">{job.name()}</a></h3>
-      <p>"{wording.stage(job.passage)}, for {job.musician}."</p>
+      <p>"{captions.of_passage(job.passage)}, for {job.musician}."</p>
     </hgroup>
     <p><DatedNeed passage={job.passage} today={job.today}/></p>
     <CurrentPromise passage={job.passage} today={job.today}/>

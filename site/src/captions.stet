@@ -1,8 +1,7 @@
-// The sentences that the screens say. They're written to be heard, so they have no dashes, slashes
-// or abbreviations.
+// The line that goes under a piece's title, or a passage's name.
 import ../../src/reports { PassageReport, PieceReport }
 
-pub fn byline(piece: PieceReport) -> Text {
+pub fn of_piece(piece: PieceReport) -> Text {
   details = piece.details
   composer = if details.composer.is_blank() { "" } else { "{details.composer}. " }
   place = if piece.place == 0 {
@@ -14,7 +13,7 @@ pub fn byline(piece: PieceReport) -> Text {
   "{composer}{place}, at {details.pace.with_noun("bar", "bars")} a day."
 }
 
-pub fn stage(passage: PassageReport) -> Text {
+pub fn of_passage(passage: PassageReport) -> Text {
   worker: Text = if passage.is_my_work { "you" } else { passage.worker }
   match passage.stage {
     :to_transcribe => "Waiting for a transcriber"
