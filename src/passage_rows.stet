@@ -78,7 +78,7 @@ fn State.all_passages_of(self, piece_id: Str) -> Map<Text, Passage> {
   @passages.all_with_key(it => it.piece, piece_id).to_map()
 }
 
-// rules.stet says who may make these changes.
+// The store's rules say who may make these changes.
 pub fn State.add_passage(edit self, id: Text, passage: Passage) { @passages.insert(id, passage) }
 pub fn State.put_passage(edit self, id: Text, passage: Passage) { @passages.put(id, passage) }
 pub fn State.remove_passage(edit self, id: Text) { @passages.remove(id) }
